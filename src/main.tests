@@ -1,0 +1,93 @@
+// These tests run the real main on a simulated network and clock, so a wait takes no time and a
+// race can be repeated. Each connection is named after its caller.
+import tasks
+import server/scenarios { checkpoint, close, send_sigterm, wait, write_bytes }
+
+fn with_server(scenario: fn()) {
+  scenarios.run(main, settings: ["--listen", "127.0.0.1:8090"], scenario)
+}
+
+// Sends a line on the named connection, and returns the lines that arrive within a second.
+fn send(who: Str, line: Str) -> List<Text> { exchange(who, "{line}\n") }
+
+fn heard_by(who: Str) -> List<Text> { exchange(who, "") }
+
+fn exchange(who: Str, text: Str) -> List<Text> {
+  write_bytes(who, text, 1s).bytes().utf8_lossy().lines().map(line => copy line)
+}
+
+// Sends a line that should be refused, and returns the word that says why.
+fn refusal(who: Str, line: Str) -> Text {
+  [reply] = send(who, line) else panic("a refusal is one line")
+  reply.cut(':').0.trim_prefix("ERR ")
+}
+
+fn guide(name: Str) {
+  expect send(name, "GUIDE {name}").last() == "OK guide {name}"
+}
+
+fn carrier(name: Str) {
+  expect send(name, "CARRIER {name}").last() == "OK carrier {name}"
+}
+
+// ## Calls
+
+test "a caller is greeted, and cut off if the first line isn't an introduction" with scenarios {
+  with_server(() => {
+    expect heard_by("ana") == ["HELLO this is the neighbors' relay. Say GUIDE name or CARRIER name"]
+    reply = write_bytes("ana", "EHLO there\nGUIDE ana\n", 1s)
+    expect reply.bytes() == "ERR say_who: begin with GUIDE name or CARRIER name\n"
+    expect reply.is_closed()
+  })
+}
+
+test "a later slip doesn't end the call, and BYE does" with scenarios {
+  with_server(() => {
+    carrier("pat")
+    expect refusal("pat", "DANCE") == "bad_command"
+    expect refusal("pat", "x".repeat(1_024)) == "bad_command"
+    expect refusal("pat", "x".repeat(1_025)) == "too_long"
+    reply = write_bytes("pat", "BYE\nDANCE\n", 1s)
+    expect reply.bytes() == "OK\n" and reply.is_closed()
+  })
+}
+
+test "of callers who ask for one name at once, one gets it" with scenarios {
+  with_server(() => {
+    replies = simulate(only: [], () => tasks.map_index(3, i => send("phone-{i}", "GUIDE ana")))
+    expect replies.count(lines => lines.has("OK guide ana")) == 1
+    expect replies.count(lines => lines.any(line => line.starts_with("ERR name_taken"))) == 2
+  })
+}
+
+test "a name is free again when its connection drops" with scenarios {
+  with_server(() => {
+    guide("ana")
+    close("ana")
+    wait(1s)
+    carrier("ana")
+  })
+}
+
+test "a silent carrier is cut off after half an hour, and a silent guide isn't" with scenarios {
+  with_server(() => {
+    guide("ana")
+    carrier("pat")
+    wait(29m)
+    expect heard_by("pat") == []
+    wait(2m)
+    expect heard_by("pat") == ["BYE you were silent for too long"]
+    expect send("ana", "BYE") == ["OK"]
+  })
+}
+
+test "a shutdown tells the callers, and doesn't wait for them" with scenarios {
+  with_server(() => {
+    guide("ana")
+    since = checkpoint()
+    send_sigterm()
+    expect since.exit_codes() == [0]
+    expect checkpoint().at - since.at < 1000
+    expect heard_by("ana") == ["BYE the relay is shutting down"]
+  })
+}

@@ -1,0 +1,43 @@
+// Reads the lines that callers send. README.md describes them.
+import ./name { Name }
+import ./refusal { Refusal }
+
+pub const max_line_size = 1_024
+
+pub type Role = guide | carrier
+
+// A call's first line.
+pub data Introduction { role: Role, name: Name }
+
+pub type Command = bye
+
+pub fn parse_introduction(line: [u8]) -> Introduction {
+  [keyword, word] = printable_text(line).words().list() else fail Refusal.say_who
+  role = Role.from_name(keyword.lower_ascii()) else fail Refusal.say_who
+  Introduction { role, name: parse_name(word) }
+}
+
+pub fn parse_command(line: [u8]) -> Command {
+  (keyword, rest) = printable_text(line).trim().cut(' ')
+  match (keyword.upper_ascii()[..], (rest else "").words().list()) {
+    ("BYE", []) => :bye
+    else => fail Refusal.bad_command
+  }
+}
+
+// With a control character, such as CR, a caller's words could pass for the relay's.
+fn printable_text(line: [u8]) -> Str {
+  text = line.utf8() else fail Refusal.bad_text
+  if text.char_list().any(char => char.is_unsafe_to_print()) { fail Refusal.bad_text }
+  text
+}
+
+fn parse_name(word: Str) -> Name { name.parse(word) else fail Refusal.bad_name }
+
+expect parse_introduction("guide  Ana") == Introduction { role: :guide, name: "ana" }
+expect parse_introduction("MAYOR ana") fails :say_who
+expect parse_introduction("GUIDE ana!") fails :bad_name
+expect parse_command(" bye ") == :bye
+expect parse_command("BYE now") fails :bad_command
+expect parse_command("BYE\rOK") fails :bad_text
+expect parse_command([0xff]) fails :bad_text

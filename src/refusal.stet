@@ -1,0 +1,12 @@
+// The reasons that a line is refused. A refused line changes nothing.
+
+pub table Refusal | explanation: Str {
+  say_who         | "begin with GUIDE name or CARRIER name"
+  bad_command     | "that isn't a command"
+  bad_name        | "a name is 1 to 32 letters, digits or hyphens"
+  bad_text        | "a line has to be UTF-8, with no control characters"
+  too_long        | "a line can have up to 1024 bytes"
+  name_taken      | "someone on the line has that name"
+}
+
+pub fn Refusal.line(self) -> Text { "ERR {@name}: {@explanation}" }

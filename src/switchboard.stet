@@ -1,0 +1,71 @@
+// The state that all connections share: the relay, and what each caller has yet to be sent.
+import shared_state { SharedState, Table, Tx, Visitor }
+import tasks
+import ./protocol { Command, Introduction }
+import ./relay { Caller, Relay }
+
+// A caller who falls further behind than this is disconnected.
+const max_outbox_size = 512 << 10
+
+const output_added = tasks.Notify.new()
+
+// If `is_last` is set, the call ends after this text.
+pub data Outbox { text: Text = "", is_last: Bool = false }
+
+pub shared port Shared = SharedState<Switchboard>
+
+pub type Switchboard {
+  relay: Frozen<Relay>,  // It's frozen so that a change to an outbox doesn't copy it.
+  outboxes: Table<Caller, Outbox> = Table(),
+}
+
+fn Switchboard.visit_tables(edit self, edit visitor: Visitor) { @outboxes.visit(edit visitor) }
+
+pub fn new() -> SharedState<Switchboard> {
+  shared_state.new(Switchboard { relay: Frozen.of(Relay()) }, Switchboard.visit_tables)
+}
+
+// ## Calls
+
+pub fn Switchboard.dial_in(edit self, edit tx: Tx, introduction: Introduction) -> Caller {
+  Introduction { role, name } = introduction
+  caller = @relay.edit_value(relay => relay.dial_in(name))
+  @outboxes.put(caller, Outbox {})
+  @tell(edit tx, caller, "OK {role.name} {name}")
+  caller
+}
+
+pub fn Switchboard.hang_up(edit self, caller: Caller) {
+  @outboxes.remove(caller)
+  @relay.edit_value(relay => relay.hang_up(caller))
+}
+
+pub fn Switchboard.run(edit self, edit tx: Tx, caller: Caller, command: Command) {
+  match command {
+    :bye => {
+      @tell(edit tx, caller, "OK")
+      @outboxes.at_to_edit(caller).is_last = true
+    }
+  }
+}
+
+// ## Outboxes
+
+// Wakes when something is added to the caller's outbox.
+pub fn output_for(caller: Caller) -> tasks.Notify { output_added.derive(Int(caller)) }
+
+// Replies and notices both go through here, so that a caller gets them in the order they happened.
+pub fn Switchboard.tell(edit self, edit tx: Tx, caller: Caller, lines: Str) {
+  edit outbox = @outboxes.at_to_edit(caller)
+  if outbox.is_last { return }
+  outbox.is_last = outbox.text.size + lines.size >= max_outbox_size
+  outbox.text.add(if outbox.is_last { "BYE you fell too far behind" } else { lines })
+  outbox.text.push('\n')
+  tx.wake_all(output_for(caller))
+}
+
+pub fn Switchboard.has_output(self, caller: Caller) -> Bool { @outboxes.at(caller).text != "" }
+
+pub fn Switchboard.take_outbox(edit self, caller: Caller) -> Outbox {
+  replace(edit @outboxes.at_to_edit(caller), Outbox {})
+}

@@ -1,0 +1,102 @@
+// Handles one connection: it passes each line to the switchboard, and sends the caller's outbox.
+import net
+import shared_state
+import tasks
+import server/listener
+import ./protocol { max_line_size }
+import ./refusal { Refusal }
+import ./relay { Caller }
+import ./switchboard { Shared }
+
+const greeting = "HELLO this is the neighbors' relay. Say GUIDE name or CARRIER name"
+
+// A carrier who has gone quiet mustn't keep a guide for good.
+const max_carrier_silence = 30m
+
+pub const options: listener.Options = listener.Options {
+  max_connections: 256,
+  files_per_connection: 0,
+  memory_per_connection: 1 << 20,
+  read_timeout: 60s,
+  shutdown_timeout: 4s,
+  // A command works on a copy of the relay.
+  limits: tasks.Limits { cpu: :per_slice(10s), memory: 128 << 20 },
+}
+
+// However the connection ends, even in a panic, its Call is dropped, and that hangs up.
+unique type Call { caller: Caller } cleanup hang_up(caller)
+
+fn hang_up(caller: Caller) {
+  shared_state.change(Shared, (board, _) => board.hang_up(caller))
+}
+
+pub fn handle_connection(edit connection: listener.Connection) {
+  connection.send("{greeting}\n")
+  connection.mark_idle()
+  first_line = connection.read_line(max_line_size)
+
+  // A bad first line closes the connection, since the client may be speaking some other protocol.
+  introduction = protocol.parse_introduction(first_line) catch refusal {
+    return connection.send("{refusal.line()}\n")
+  }
+
+  caller = shared_state.change(
+    Shared,
+    (board, tx) => board.dial_in(edit tx, introduction),
+  ) catch refusal {
+    return connection.send("{refusal.line()}\n")
+  }
+
+  call = Call { caller }
+
+  connection.idle_timeout = match introduction.role {
+    :guide => forever  // A guide may only be waiting. TCP keepalive drops a dead connection.
+    :carrier => max_carrier_silence
+  }
+
+  converse(edit connection, call)
+}
+
+fn converse(edit connection: listener.Connection, call: Call) {
+  caller = call.caller
+  loop {
+    outbox = shared_state.change(Shared, (board, _) => board.take_outbox(caller))
+    connection.send(outbox.text)
+    if outbox.is_last { return }
+
+    connection.mark_idle()  // A shutdown doesn't wait for a connection that is between requests.
+    line = connection.read_line_or(
+      max_line_size,
+      switchboard.output_for(caller),
+      () => shared_state.read(Shared, board => board.has_output(caller)),
+    ) catch :too_long {
+      connection.skip_line()
+      refuse(caller, :too_long)
+      continue
+    }
+
+    run_line(caller, line else continue) catch refusal { refuse(caller, refusal) }
+  }
+}
+
+fn run_line(caller: Caller, line: [u8]) {
+  command = protocol.parse_command(line)
+  shared_state.change(Shared, (board, tx) => board.run(edit tx, caller, command))
+}
+
+fn refuse(caller: Caller, refusal: Refusal) {
+  shared_state.change(Shared, (board, tx) => board.tell(edit tx, caller, refusal.line()))
+}
+
+// The listener calls this whenever a connection ends, unless handle_connection returned normally.
+pub fn send_goodbye(socket: net.Conn, reason: listener.EndReason) {
+  line = match reason {
+    :full => "BYE all lines are busy"
+    :draining => "BYE the relay is shutting down"
+    :idle => "BYE you were silent for too long"
+    :too_long => Refusal.too_long.line()
+    :stopped(_) | :closed | :aborted => return
+  }
+
+  _ = Net.write(socket, "{line}\n")
+}
