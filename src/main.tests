@@ -22,8 +22,10 @@ fn refusal(who: Str, line: Str) -> Text {
   reply.cut(':').0.trim_prefix("ERR ")
 }
 
-fn guide(name: Str) {
+// Dials in, and marks the lanes along each path.
+fn guide(name: Str, paths: [Str] = []) {
   expect send(name, "GUIDE {name}").last() == "OK guide {name}"
+  for path in paths { expect send(name, "KNOW {path}") == ["OK"] }
 }
 
 fn carrier(name: Str) {
@@ -89,5 +91,49 @@ test "a shutdown tells the callers, and doesn't wait for them" with scenarios {
     expect since.exit_codes() == [0]
     expect checkpoint().at - since.at < 1000
     expect heard_by("ana") == ["BYE the relay is shutting down"]
+  })
+}
+
+// ## The map
+
+test "the map has each marked lane once, and keeps it after its guides hang up" with scenarios {
+  with_server(() => {
+    guide("ana", ["well bakery chapel"])
+    guide("bo", ["chapel bakery", "chapel mill"])
+    expect send("ana", "BYE") == ["OK"]
+    expect send("bo", "MAP")
+      == ["OK 3", "LANE well bakery unguided", "LANE bakery chapel known", "LANE chapel mill known"]
+  })
+}
+
+test "a refused KNOW marks nothing" with scenarios {
+  with_server(() => {
+    guide("ana")
+    carrier("pat")
+    expect refusal("pat", "KNOW well mill") == "not_a_guide"
+    expect refusal("ana", "KNOW well mill mill") == "same_landmark"
+    expect send("pat", "MAP") == ["OK 0"]
+
+    for n in 0..5 {
+      expect send("ana", "KNOW {long_path(n * 100, 100)}") == ["OK"]
+    }
+
+    expect refusal("ana", "KNOW well mill") == "too_many_lanes"
+    expect send("pat", "MAP")[0] == "OK 500"
+  })
+}
+
+fn long_path(start: Int, lanes: Size) -> Text {
+  List.filled_by(lanes + 1, i => "p{start + i}").join(" ")
+}
+
+test "a caller who stops reading is cut off, and nobody else is" with scenarios {
+  with_server(() => {
+    guide("ana", [long_path(0, 100)])
+    carrier("pat")
+    _ = write_bytes("pat", "MAP\n".repeat(100), 0s)
+    wait(2m)
+    expect send("ana", "KNOW well mill") == ["OK"]
+    expect send("another-phone", "CARRIER pat").last() == "OK carrier pat"
   })
 }

@@ -1,15 +1,14 @@
 // Reads the lines that callers send. README.md describes them.
 import ./name { Name }
 import ./refusal { Refusal }
+import ./relay { Role }
 
 pub const max_line_size = 1_024
-
-pub type Role = guide | carrier
 
 // A call's first line.
 pub data Introduction { role: Role, name: Name }
 
-pub type Command = bye
+pub type Command = know(path: List<Name>) | map | bye
 
 pub fn parse_introduction(line: [u8]) -> Introduction {
   [keyword, word] = printable_text(line).words().list() else fail Refusal.say_who
@@ -20,6 +19,8 @@ pub fn parse_introduction(line: [u8]) -> Introduction {
 pub fn parse_command(line: [u8]) -> Command {
   (keyword, rest) = printable_text(line).trim().cut(' ')
   match (keyword.upper_ascii()[..], (rest else "").words().list()) {
+    ("KNOW", path) if path.size >= 2 => :know(path.map(word => parse_name(word)))
+    ("MAP", []) => :map
     ("BYE", []) => :bye
     else => fail Refusal.bad_command
   }
@@ -38,6 +39,8 @@ expect parse_introduction("guide  Ana") == Introduction { role: :guide, name: "a
 expect parse_introduction("MAYOR ana") fails :say_who
 expect parse_introduction("GUIDE ana!") fails :bad_name
 expect parse_command(" bye ") == :bye
+expect parse_command("know Well  mill") == :know(["well", "mill"])
+expect parse_command("KNOW well") fails :bad_command
 expect parse_command("BYE now") fails :bad_command
 expect parse_command("BYE\rOK") fails :bad_text
 expect parse_command([0xff]) fails :bad_text

@@ -7,6 +7,10 @@ pub table Refusal | explanation: Str {
   bad_text        | "a line has to be UTF-8, with no control characters"
   too_long        | "a line can have up to 1024 bytes"
   name_taken      | "someone on the line has that name"
+  not_a_guide     | "only a guide can do that"
+  same_landmark   | "name two different landmarks"
+  map_full        | "the map has no room for another lane"
+  too_many_lanes  | "a guide can mark up to 500 lanes"
 }
 
 pub fn Refusal.line(self) -> Text { "ERR {@name}: {@explanation}" }

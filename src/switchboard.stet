@@ -1,6 +1,7 @@
 // The state that all connections share: the relay, and what each caller has yet to be sent.
 import shared_state { SharedState, Table, Tx, Visitor }
 import tasks
+import ./notices
 import ./protocol { Command, Introduction }
 import ./relay { Caller, Relay }
 
@@ -29,7 +30,7 @@ pub fn new() -> SharedState<Switchboard> {
 
 pub fn Switchboard.dial_in(edit self, edit tx: Tx, introduction: Introduction) -> Caller {
   Introduction { role, name } = introduction
-  caller = @relay.edit_value(relay => relay.dial_in(name))
+  caller = @relay.edit_value(relay => relay.dial_in(role, name))
   @outboxes.put(caller, Outbox {})
   @tell(edit tx, caller, "OK {role.name} {name}")
   caller
@@ -42,6 +43,11 @@ pub fn Switchboard.hang_up(edit self, caller: Caller) {
 
 pub fn Switchboard.run(edit self, edit tx: Tx, caller: Caller, command: Command) {
   match command {
+    :know(path) => {
+      @relay.edit_value(relay => relay.mark_lanes(caller, path))
+      @tell(edit tx, caller, "OK")
+    }
+    :map => @tell(edit tx, caller, notices.map_lines(@relay.value).join("\n"))
     :bye => {
       @tell(edit tx, caller, "OK")
       @outboxes.at_to_edit(caller).is_last = true

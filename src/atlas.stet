@@ -1,0 +1,76 @@
+// The map that residents have drawn: landmarks, and the lanes between them. Nothing is ever
+// removed, so an id stays valid.
+import ./name { Name }
+import ./refusal { Refusal }
+
+pub const max_lanes = 2_000
+
+pub type LandmarkId = index of Atlas.landmarks
+pub type LaneId = index of Atlas.lanes
+
+pub data Landmark { name: Name, lanes: List<LaneId> = [] }
+
+// A lane has no name but its two ends, and can be walked either way.
+pub data Lane { one_end: LandmarkId, other_end: LandmarkId }
+
+pub fn Lane.end_opposite(self, end: LandmarkId) -> LandmarkId {
+  if end == @one_end { @other_end } else { @one_end }
+}
+
+pub type Atlas {
+  pub readonly landmarks: List<Landmark> = [],
+  pub readonly lanes: List<Lane> = [],
+  landmark_ids: Map<Name, LandmarkId> = Map(),
+}
+
+pub fn Atlas.new() -> Atlas { Atlas {} }
+
+pub fn Atlas.name_of(self, landmark: LandmarkId) -> Str { @landmarks[landmark].name }
+
+pub fn Atlas.find_landmark(self, name: Name) -> LandmarkId? { @landmark_ids.get(name) }
+
+pub fn Atlas.find_lane(self, one_end: Name, other_end: Name) -> LaneId? {
+  from = try @find_landmark(one_end)
+  to = try @find_landmark(other_end)
+  @landmarks[from].lanes.first_where(lane => @lanes[lane].end_opposite(from) == to)
+}
+
+// Returns the lane between two landmarks, and first adds it if it's new.
+pub fn Atlas.draw_lane(edit self, one_end: Name, other_end: Name) -> LaneId {
+  if one_end == other_end { fail Refusal.same_landmark }
+  if @find_lane(one_end, other_end) is some(lane) { return lane }
+  if @lanes.size >= max_lanes { fail Refusal.map_full }
+
+  from = @draw_landmark(one_end)
+  to = @draw_landmark(other_end)
+  @lanes.push(Lane { one_end: from, other_end: to })
+  lane = LaneId.at(@lanes, @lanes.size - 1)
+  @landmarks[from].lanes.push(lane)
+  @landmarks[to].lanes.push(lane)
+  lane
+}
+
+fn Atlas.draw_landmark(edit self, name: Name) -> LandmarkId {
+  if @find_landmark(name) is some(landmark) { return landmark }
+  @landmarks.push(Landmark { name })
+  landmark = LandmarkId.at(@landmarks, @landmarks.size - 1)
+  @landmark_ids[name] = landmark
+  landmark
+}
+
+test "a lane is the same from either end" {
+  var atlas = Atlas()
+  lane = atlas.draw_lane("well", "mill")
+  expect atlas.draw_lane("mill", "well") == lane and atlas.find_lane("mill", "well") == lane
+  expect atlas.draw_lane("mill", "school") != lane
+  expect atlas.find_lane("well", "school") is none and atlas.find_lane("well", "well") is none
+  expect atlas.draw_lane("well", "well") fails :same_landmark
+}
+
+test "a full map takes no new lane, but its lanes can still be marked" {
+  var atlas = Atlas()
+  for n in 0..max_lanes { _ = atlas.draw_lane("p{n}", "p{n + 1}") }
+
+  expect atlas.draw_lane("p0", "p2") fails :map_full
+  expect Int(atlas.draw_lane("p1", "p0")) == 0
+}
