@@ -1,7 +1,7 @@
 // Reads the lines that callers send. README.md describes them.
+import ./caller { Role }
 import ./name { Name }
 import ./refusal { Refusal }
-import ./relay { Role }
 
 pub const max_line_size = 1_024
 

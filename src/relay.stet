@@ -1,21 +1,16 @@
 // Who is on the line, and what they know. Nothing here waits or sends. A method that fails may have
 // done part of its work, so the caller discards the relay that it was called on.
-import ./atlas { Atlas, LaneId }
+import ./atlas { Atlas }
+import ./caller { Caller, Guides, Role }
 import ./name { Name }
 import ./refusal { Refusal }
 
 pub const max_lanes_per_guide = 500
 
-// A number for one call. It's never used again, though the caller's name may be.
-pub type Caller = distinct Int
-
-pub type Role = guide | carrier
-
 pub type Relay {
   pub readonly atlas: Atlas = Atlas(),
   pub readonly names: Map<Caller, Name> = Map(),
-  // The lanes that each guide has marked during this call, with the earliest caller first.
-  pub readonly guides: Map<Caller, Set<LaneId>> = Map(),
+  pub readonly guides: Guides = Map(),
   call_count: Int = 0,
 }
 

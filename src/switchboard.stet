@@ -1,9 +1,10 @@
 // The state that all connections share: the relay, and what each caller has yet to be sent.
 import shared_state { SharedState, Table, Tx, Visitor }
 import tasks
+import ./caller { Caller }
 import ./notices
 import ./protocol { Command, Introduction }
-import ./relay { Caller, Relay }
+import ./relay { Relay }
 
 // A caller who falls further behind than this is disconnected.
 const max_outbox_size = 512 << 10

@@ -3,9 +3,9 @@ import net
 import shared_state
 import tasks
 import server/listener
+import ./caller { Caller }
 import ./protocol { max_line_size }
 import ./refusal { Refusal }
-import ./relay { Caller }
 import ./switchboard { Shared }
 
 const greeting = "HELLO this is the neighbors' relay. Say GUIDE name or CARRIER name"

@@ -1,0 +1,10 @@
+// The people on the line.
+import ./atlas { LaneId }
+
+// A number for one call. It's never used again, though the caller's name may be.
+pub type Caller = distinct Int
+
+pub type Role = guide | carrier
+
+// The lanes that each guide on the line has marked during this call, earliest caller first.
+pub type Guides = Map<Caller, Set<LaneId>>

@@ -1,0 +1,127 @@
+import ./name { Name }
+
+// A map and its guides, who are numbered from 0.
+data Town { atlas: Atlas = Atlas(), guides: Guides = Map() }
+
+// Draws a path such as "a b c", and marks its lanes for the guide, if there is one.
+fn Town.draw(edit self, guide: Int?, path: Str) {
+  names = path.words().map(word => Name(word))
+  for i in 1..names.size {
+    lane = @atlas.draw_lane(names[i - 1], names[i]) catch _ { panic("a lane has two ends") }
+    if guide is some(number) { @guides.get_or_insert(Caller(number), Set()).add(lane) }
+  }
+}
+
+fn Town.request(self, from: Str, to: Str) -> Request? {
+  Request {
+    from: try @atlas.find_landmark(Name(from)),
+    to: try @atlas.find_landmark(Name(to)),
+    free_guides: @guides.keys(),
+  }
+}
+
+// Shows each step as its guide, or "?", and the landmark that it leads to.
+fn Town.route(self, from: Str, to: Str) -> Text? {
+  steps = try best_route(@atlas, @guides, @request(from, to) else panic("no such landmark"))
+  steps
+    .map(step => "{step.guide.map(guide => "{Int(guide)}") else "?"}{@atlas.name_of(step.to)}")
+    .join(" ")
+}
+
+test "one guide the long way round beats two guides the short way" {
+  var town = Town {}
+  town.draw(0, "a b")
+  town.draw(1, "b e")
+  expect town.route("a", "e") == "0b 1e"
+  town.draw(2, "a c d e")
+  expect town.route("a", "e") == "2c 2d 2e"
+}
+
+test "any guides beat a lane without one, which beats not getting there" {
+  var town = Town {}
+  town.draw(none, "a d")
+  town.draw(0, "a b")
+  town.draw(1, "b c")
+  town.draw(1, "x y")
+  expect town.route("a", "d") == "?d"
+  town.draw(2, "c d")
+  expect town.route("a", "d") == "0b 1c 2d"
+  expect town.route("a", "x") is none
+}
+
+test "the longest detour with the most changes still beats one lane without a guide" {
+  var town = Town {}
+  town.draw(none, "p0 p{max_lanes - 1}")
+  for n in 1..max_lanes { town.draw(n % 2, "p{n - 1} p{n}") }
+
+  expect town.route("p0", "p{max_lanes - 1}")?.words().count() == max_lanes - 1
+}
+
+// ## A slow model, which tries every path and every choice of guides
+
+type Spot = Int where 0 <= it < 6
+type GuideNumber = Int where 0 <= it < 4
+data Mark { one_end: Spot, other_end: Spot, guide: GuideNumber? }
+
+// The lanes without a guide, the changes of guide, and the lanes.
+type Score = (Int, Int, Int)
+
+fn add_step(score: Score, before: Int?, guide: Int?) -> Score {
+  is_change = guide is not none and guide != before
+  (score.0 + Int(guide is none), score.1 + Int(is_change), score.2 + 1)
+}
+
+fn best_score(marks: [Mark], path: List<Int>, before: Int?, score: Score, to: Int) -> Score? {
+  here = path[path.size - 1]
+  if here == to { return score }
+  var scores = List<Score>()
+  for mark in marks {
+    for (start, next) in [(mark.one_end, mark.other_end), (mark.other_end, mark.one_end)] {
+      if start != here or path.has(next) { continue }
+      guide: Int? = mark.guide
+      found = best_score(marks, path + [next], guide, add_step(score, before, guide), to)
+      if found is some(total) { scores.push(total) }
+    }
+  }
+
+  scores.min()
+}
+
+test "a route joins up, and is as good as the best of all routes" (
+  drawn: [Mark; 14],
+  busy: GuideNumber?,
+  own: GuideNumber?,
+) {
+  marks = drawn.filter(mark => mark.one_end != mark.other_end)
+  var town = Town {}
+  for mark in marks { town.draw(mark.guide, "{mark.one_end} {mark.other_end}") }
+
+  // A busy guide's lanes are on the map, but are no help.
+  usable = marks.map(mark => if mark.guide == busy { Mark { ..mark, guide: none } } else { mark })
+  free_guides = town.guides.keys().filter(guide => busy is not some(n) or Int(guide) != n)
+  guide = free_guides.first_where(guide => own is some(n) and Int(guide) == n)
+
+  for goal in 1..6 {
+    request = Request { ..(town.request("0", "{goal}") else continue), free_guides, guide }
+    expected = best_score(usable, [0], guide.map(caller => Int(caller)), (0, 0, 0), goal)
+    steps = best_route(town.atlas, town.guides, request) else {
+      expect expected is none
+      continue
+    }
+
+    var here = request.from, before = guide.map(caller => Int(caller)), score: Score = (0, 0, 0)
+    for step in steps {
+      ends = (town.atlas.landmarks[here].name, town.atlas.landmarks[step.to].name)
+      expect step.from == here and town.atlas.find_lane(ends.0, ends.1) == step.lane
+      if step.guide is some(caller) {
+        expect free_guides.has(caller) and town.guides[caller].has(step.lane)
+      }
+
+      score = add_step(score, before, step.guide.map(caller => Int(caller)))
+      before = step.guide.map(caller => Int(caller))
+      here = step.to
+    }
+
+    expect here == request.to and expected == score
+  }
+}
