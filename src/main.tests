@@ -137,3 +137,61 @@ test "a caller who stops reading is cut off, and nobody else is" with scenarios 
     expect send("another-phone", "CARRIER pat").last() == "OK carrier pat"
   })
 }
+
+// ## Walks
+
+// Ana knows the bottom of the hill and Bo the middle. Whoever marked the top has hung up.
+fn with_hillside(scenario: fn()) {
+  with_server(() => {
+    guide("ana", ["well bakery chapel"])
+    guide("bo", ["chapel mill"])
+    guide("cy", ["mill tank school", "pier ferry"])
+    expect send("cy", "BYE") == ["OK"]
+    carrier("pat")
+    scenario()
+  })
+}
+
+test "a walk begins with its whole route, and a call to its first guide" with scenarios {
+  with_hillside(() => {
+    expect send("pat", "WALK well school") == [
+      "OK",
+      "ROUTE 3",
+      "LEG ana well bakery chapel",
+      "LEG bo chapel mill",
+      "GAP mill tank school",
+      "TALKING ana",
+      "NEXT well bakery",
+    ]
+    expect heard_by("ana") == ["TALKING pat", "ASK well bakery"]
+    expect heard_by("bo") == []
+
+    expect send("pat", "CANCEL") == ["OK", "ENDED ana"]
+    expect heard_by("ana") == ["ENDED pat"]
+    expect send("pat", "WALK well pier") == ["OK", "NO-WAY well pier"]
+  })
+}
+
+test "a walk that makes no sense is refused" with scenarios {
+  with_hillside(() => {
+    expect refusal("ana", "WALK well mill") == "not_a_carrier"
+    expect refusal("ana", "CANCEL") == "not_a_carrier"
+    expect refusal("pat", "WALK well moon") == "no_such_landmark"
+    expect refusal("pat", "WALK moon well") == "no_such_landmark"
+    expect refusal("pat", "WALK well well") == "same_landmark"
+    expect refusal("pat", "CANCEL") == "not_walking"
+    _ = send("pat", "WALK well mill")
+    expect refusal("pat", "WALK mill well") == "already_walking"
+  })
+}
+
+test "of carriers who want one guide at once, one gets her and the rest are warned" with scenarios {
+  with_hillside(() => {
+    for i in 0..3 { carrier("c{i}") }
+
+    replies = simulate(only: [], () => tasks.map_index(3, i => send("c{i}", "WALK well chapel")))
+    expect replies.count(lines => lines.has("TALKING ana")) == 1
+    expect replies.count(lines => lines.last() == "NO-GUIDE well bakery chapel") == 2
+    expect heard_by("ana").count(line => line.starts_with("TALKING")) == 1
+  })
+}

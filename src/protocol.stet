@@ -8,7 +8,7 @@ pub const max_line_size = 1_024
 // A call's first line.
 pub data Introduction { role: Role, name: Name }
 
-pub type Command = know(path: List<Name>) | map | bye
+pub type Command = know(path: List<Name>) | walk(from: Name, to: Name) | cancel | map | bye
 
 pub fn parse_introduction(line: [u8]) -> Introduction {
   [keyword, word] = printable_text(line).words().list() else fail Refusal.say_who
@@ -20,6 +20,8 @@ pub fn parse_command(line: [u8]) -> Command {
   (keyword, rest) = printable_text(line).trim().cut(' ')
   match (keyword.upper_ascii()[..], (rest else "").words().list()) {
     ("KNOW", path) if path.size >= 2 => :know(path.map(word => parse_name(word)))
+    ("WALK", [from, to]) => :walk(parse_name(from), parse_name(to))
+    ("CANCEL", []) => :cancel
     ("MAP", []) => :map
     ("BYE", []) => :bye
     else => fail Refusal.bad_command

@@ -1,16 +1,20 @@
 // The reasons that a line is refused. A refused line changes nothing.
 
-pub table Refusal | explanation: Str {
-  say_who         | "begin with GUIDE name or CARRIER name"
-  bad_command     | "that isn't a command"
-  bad_name        | "a name is 1 to 32 letters, digits or hyphens"
-  bad_text        | "a line has to be UTF-8, with no control characters"
-  too_long        | "a line can have up to 1024 bytes"
-  name_taken      | "someone on the line has that name"
-  not_a_guide     | "only a guide can do that"
-  same_landmark   | "name two different landmarks"
-  map_full        | "the map has no room for another lane"
-  too_many_lanes  | "a guide can mark up to 500 lanes"
+pub table Refusal  | explanation: Str {
+  say_who          | "begin with GUIDE name or CARRIER name"
+  bad_command      | "that isn't a command"
+  bad_name         | "a name is 1 to 32 letters, digits or hyphens"
+  bad_text         | "a line has to be UTF-8, with no control characters"
+  too_long         | "a line can have up to 1024 bytes"
+  name_taken       | "someone on the line has that name"
+  not_a_guide      | "only a guide can do that"
+  not_a_carrier    | "only a carrier can do that"
+  no_such_landmark | "no resident has marked that landmark"
+  already_walking  | "CANCEL this walk first"
+  not_walking      | "begin a walk with WALK from to"
+  same_landmark    | "name two different landmarks"
+  map_full         | "the map has no room for another lane"
+  too_many_lanes   | "a guide can mark up to 500 lanes"
 }
 
 pub fn Refusal.line(self) -> Text { "ERR {@name}: {@explanation}" }

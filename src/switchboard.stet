@@ -37,23 +37,37 @@ pub fn Switchboard.dial_in(edit self, edit tx: Tx, introduction: Introduction) -
   caller
 }
 
-pub fn Switchboard.hang_up(edit self, caller: Caller) {
+pub fn Switchboard.hang_up(edit self, edit tx: Tx, caller: Caller) {
+  @change_relay(edit tx, caller, relay => relay.hang_up(caller))
   @outboxes.remove(caller)
-  @relay.edit_value(relay => relay.hang_up(caller))
 }
 
 pub fn Switchboard.run(edit self, edit tx: Tx, caller: Caller, command: Command) {
   match command {
-    :know(path) => {
-      @relay.edit_value(relay => relay.mark_lanes(caller, path))
-      @tell(edit tx, caller, "OK")
-    }
+    :know(path) => @change_relay(edit tx, caller, relay => relay.mark_lanes(caller, path))
+    :walk(from, to) => @change_relay(edit tx, caller, relay => relay.begin_walk(caller, from, to))
+    :cancel => @change_relay(edit tx, caller, relay => relay.end_walk(caller))
     :map => @tell(edit tx, caller, notices.map_lines(@relay.value).join("\n"))
     :bye => {
       @tell(edit tx, caller, "OK")
       @outboxes.at_to_edit(caller).is_last = true
     }
   }
+}
+
+// Makes a change for a caller, replies, and tells everyone what it means for them.
+fn Switchboard.change_relay<E>(
+  edit self,
+  edit tx: Tx,
+  caller: Caller,
+  change: fn(edit Relay) fails E,
+) {
+  var after = copy @relay.value
+  change(edit after)
+  @tell(edit tx, caller, "OK")
+  for notice in notices.between(@relay.value, after) { @tell(edit tx, notice.to, notice.line) }
+
+  @relay = Frozen.of(after)
 }
 
 // ## Outboxes

@@ -27,7 +27,7 @@ pub const options: listener.Options = listener.Options {
 unique type Call { caller: Caller } cleanup hang_up(caller)
 
 fn hang_up(caller: Caller) {
-  shared_state.change(Shared, (board, _) => board.hang_up(caller))
+  shared_state.change(Shared, (board, tx) => board.hang_up(edit tx, caller))
 }
 
 pub fn handle_connection(edit connection: listener.Connection) {
