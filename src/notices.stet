@@ -34,24 +34,45 @@ pub fn between(before: Relay, after: Relay) -> List<Notice> {
 
 fn ending_notices(before: Relay, after: Relay, carrier: Caller, earlier: Walk) -> List<Notice> {
   guide = earlier.guide else return []
-  if after.walks.get(carrier)?.guide == guide { return [] }
-  [
-    Notice { to: carrier, line: "ENDED {before.names[guide]}" },
-    Notice { to: guide, line: "ENDED {before.names[carrier]}" },
-  ]
+  var notices = List<Notice>()
+  if after.walks.get(carrier) is some(walk) {
+    if walk.guide == guide { return [] }
+    if handover_line(after, earlier, walk) is some(line) {
+      notices.push(Notice { to: carrier, line })
+      notices.push(Notice { to: guide, line })
+    }
+  }
+
+  notices.push(Notice { to: carrier, line: "ENDED {before.names[guide]}" })
+  notices.push(Notice { to: guide, line: "ENDED {before.names[carrier]}" })
+  notices
+}
+
+// It's a handover if a walk goes straight from one guide who's still on the line to another.
+fn handover_line(relay: Relay, earlier: read Walk?, walk: Walk) -> Text? {
+  from = try earlier?.guide
+  to = try walk.guide
+  if from == to { return none }
+  "HANDOVER {relay.atlas.name_of(walk.landmark)} {try relay.names.get(from)} {relay.names[to]}"
 }
 
 fn guide_lines(relay: Relay, carrier: Caller, earlier: read Walk?, walk: Walk) -> List<Text> {
+  var lines = List<Text>()
+  if handover_line(relay, earlier, walk) is some(line) { lines.push(line) }
+  if earlier?.guide != walk.guide { lines.push("TALKING {relay.names[carrier]}") }
+
   step = walk.current_step() else panic("a carrier with no route has no guide")
-  question = "ASK {landmarks_along(relay.atlas, [step])}"
-  if earlier?.guide != walk.guide { return ["TALKING {relay.names[carrier]}", question] }
-  if earlier?.current_step() == step { [] } else { [question] }
+  if earlier?.current_step() != step { lines.push("ASK {landmarks_along(relay.atlas, [step])}") }
+  lines
 }
 
 fn carrier_lines(relay: Relay, earlier: read Walk?, walk: Walk) -> List<Text> {
+  atlas = relay.atlas
   var lines = List<Text>()
   route = walk.route()
-  if walk.ahead is not none and earlier?.route().last_items(route.size) != route {
+  if walk.ahead is none {
+    lines.push("NO-WAY {atlas.name_of(walk.landmark)} {atlas.name_of(walk.destination)}")
+  } else if earlier?.route().last_items(route.size) != route {
     lines.append(route_lines(relay, route))
   }
 
@@ -59,7 +80,7 @@ fn carrier_lines(relay: Relay, earlier: read Walk?, walk: Walk) -> List<Text> {
     lines.push("TALKING {relay.names[guide]}")
   }
 
-  lines.push(prompt(relay, walk))
+  if not route.is_empty() { lines.push(prompt(atlas, walk, route)) }
   lines
 }
 
@@ -77,14 +98,15 @@ fn route_lines(relay: Relay, route: [Step]) -> List<Text> {
   lines
 }
 
-// What the carrier should do now.
-fn prompt(relay: Relay, walk: Walk) -> Text {
-  atlas = relay.atlas
-  step = walk.current_step()
-    else return "NO-WAY {atlas.name_of(walk.landmark)} {atlas.name_of(walk.destination)}"
-  if walk.guide is not none { return "NEXT {landmarks_along(atlas, [step])}" }
-  route = walk.route()
-  "NO-GUIDE {landmarks_along(atlas, legs_of(route)[0])}"
+// What the carrier should do now. A stretch without a guide is given in full.
+fn prompt(atlas: Atlas, walk: Walk, route: [Step]) -> Text {
+  lane = landmarks_along(atlas, route[..1])
+  match (walk.underfoot, walk.guide) {
+    (none, some(_)) => "NEXT {lane}"
+    (none, none) => "NO-GUIDE {landmarks_along(atlas, legs_of(route)[0])}"
+    (some(_), some(_)) => "WALKING {lane}"
+    (some(_), none) => "WALKING-ALONE {lane}"
+  }
 }
 
 fn landmarks_along(atlas: Atlas, steps: [Step]) -> Text {

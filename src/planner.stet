@@ -25,6 +25,17 @@ fn step_cost(guide_before: Caller?, guide: Caller?) -> u32 {
   if guide == guide_before { lane_cost } else { change_cost + lane_cost }
 }
 
+// A better route costs less.
+pub fn route_cost(guide_before: Caller?, route: [Step]) -> Int {
+  var cost = 0, guide = guide_before
+  for step in route {
+    cost += step_cost(guide, step.guide)
+    guide = step.guide
+  }
+
+  cost
+}
+
 // Returns none if no lanes lead there.
 //
 // This is Dijkstra's search, with a node for each landmark and each companion that the carrier

@@ -8,7 +8,14 @@ pub const max_line_size = 1_024
 // A call's first line.
 pub data Introduction { role: Role, name: Name }
 
-pub type Command = know(path: List<Name>) | walk(from: Name, to: Name) | cancel | map | bye
+pub type Command =
+  | know(path: List<Name>)
+  | walk(from: Name, to: Name)
+  | go(toward: Name, accepts_no_guide: Bool)
+  | at(landmark: Name)
+  | cancel
+  | map
+  | bye
 
 pub fn parse_introduction(line: [u8]) -> Introduction {
   [keyword, word] = printable_text(line).words().list() else fail Refusal.say_who
@@ -21,6 +28,9 @@ pub fn parse_command(line: [u8]) -> Command {
   match (keyword.upper_ascii()[..], (rest else "").words().list()) {
     ("KNOW", path) if path.size >= 2 => :know(path.map(word => parse_name(word)))
     ("WALK", [from, to]) => :walk(parse_name(from), parse_name(to))
+    ("GO", [toward]) => :go(parse_name(toward), accepts_no_guide: false)
+    ("ALONE", [toward]) => :go(parse_name(toward), accepts_no_guide: true)
+    ("AT", [landmark]) => :at(parse_name(landmark))
     ("CANCEL", []) => :cancel
     ("MAP", []) => :map
     ("BYE", []) => :bye

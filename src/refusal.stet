@@ -12,6 +12,11 @@ pub table Refusal  | explanation: Str {
   no_such_landmark | "no resident has marked that landmark"
   already_walking  | "CANCEL this walk first"
   not_walking      | "begin a walk with WALK from to"
+  not_next         | "that isn't the next landmark on your route"
+  no_guide         | "that lane has no guide. Wait for one, or set off with ALONE"
+  on_a_lane        | "say where this lane has brought you first, with AT"
+  not_on_a_lane    | "set off first, with GO"
+  not_this_lane    | "that isn't an end of your lane. If you're lost, CANCEL and WALK from there"
   same_landmark    | "name two different landmarks"
   map_full         | "the map has no room for another lane"
   too_many_lanes   | "a guide can mark up to 500 lanes"

@@ -4,9 +4,9 @@
 import ./atlas { Atlas }
 import ./caller { Caller, Guides, Role }
 import ./name { Name }
-import ./planner
+import ./planner { Step }
 import ./refusal { Refusal }
-import ./walk { Walk }
+import ./walk { Underfoot, Walk }
 
 pub const max_lanes_per_guide = 500
 
@@ -62,6 +62,32 @@ pub fn Relay.begin_walk(edit self, carrier: Caller, from: Name, to: Name) {
   @plan(carrier, Walk { destination, landmark })
 }
 
+// The carrier names the landmark and says whether they'd go without a guide, because a notice that
+// the route has changed may still be on its way to them.
+pub fn Relay.set_off(edit self, carrier: Caller, toward: Name, accepts_no_guide: Bool) {
+  walk = @walk_of(carrier)
+  if walk.underfoot is not none { fail Refusal.on_a_lane }
+  ahead = walk.ahead else fail Refusal.not_next
+  step = ahead.first() else panic("a walk ends at its destination")
+  if @atlas.name_of(step.to) != toward { fail Refusal.not_next }
+  if walk.guide is none and not accepts_no_guide { fail Refusal.no_guide }
+
+  underfoot = Underfoot { lane: step.lane, from: step.from }
+  @walks[carrier] = Walk { ..walk, landmark: step.to, underfoot, ahead: copy ahead[1..] }
+}
+
+// The carrier has come to the end of their lane, or gone back to its start.
+pub fn Relay.reach(edit self, carrier: Caller, name: Name) {
+  walk = @walk_of(carrier)
+  underfoot = walk.underfoot else fail Refusal.not_on_a_lane
+  landmark = @atlas.find_landmark(name) else fail Refusal.not_this_lane
+  if landmark != walk.landmark and landmark != underfoot.from { fail Refusal.not_this_lane }
+
+  if landmark == walk.destination { return @end_walk(carrier) }
+  ahead = if landmark == walk.landmark { walk.ahead } else { none }
+  @plan(carrier, Walk { ..walk, landmark, underfoot: none, ahead })
+}
+
 pub fn Relay.end_walk(edit self, carrier: Caller) {
   _ = @walk_of(carrier)
   @walks.retain((other, _) => other != carrier)
@@ -83,9 +109,18 @@ fn Relay.plan(edit self, carrier: Caller, take walk: Walk) {
     guide: walk.guide,
   }
 
-  walk.ahead = planner.best_route(@atlas, @guides, request)
+  best = planner.best_route(@atlas, @guides, request)
+  if not should_keep(walk.ahead, best, request) { walk.ahead = best }
   walk.guide = walk.current_step()?.guide
   @walks[carrier] = walk
+}
+
+// A carrier isn't given a new route unless it's better, or theirs no longer works.
+fn should_keep(route: List<Step>?, best: List<Step>?, request: planner.Request) -> Bool {
+  steps = route else return false
+  best_steps = best else return false
+  steps.all(step => step.guide is not some(guide) or request.free_guides.has(guide))
+    and planner.route_cost(request.guide, steps) <= planner.route_cost(request.guide, best_steps)
 }
 
 // The guides who aren't talking to any other carrier.

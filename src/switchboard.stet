@@ -46,6 +46,13 @@ pub fn Switchboard.run(edit self, edit tx: Tx, caller: Caller, command: Command)
   match command {
     :know(path) => @change_relay(edit tx, caller, relay => relay.mark_lanes(caller, path))
     :walk(from, to) => @change_relay(edit tx, caller, relay => relay.begin_walk(caller, from, to))
+    :go(toward, accepts_no_guide) => {
+      @change_relay(edit tx, caller, relay => relay.set_off(caller, toward, accepts_no_guide))
+    }
+    :at(landmark) => {
+      @change_relay(edit tx, caller, relay => relay.reach(caller, landmark))
+      if not @relay.walks.has(caller) { @tell(edit tx, caller, "ARRIVED {landmark}") }
+    }
     :cancel => @change_relay(edit tx, caller, relay => relay.end_walk(caller))
     :map => @tell(edit tx, caller, notices.map_lines(@relay.value).join("\n"))
     :bye => {

@@ -1,19 +1,30 @@
 // One carrier's walk.
-import ./atlas { LandmarkId }
+import ./atlas { LandmarkId, LaneId }
 import ./caller { Caller }
 import ./planner { Step }
 
+// The lane that a carrier has set off along, and the end that they left.
+pub data Underfoot { lane: LaneId, from: LandmarkId }
+
 pub data Walk {
   destination: LandmarkId,
-  landmark: LandmarkId,  // Where the carrier is.
-  // The route from there, or none if there's no way. Its guides are only penciled in, and may
+  landmark: LandmarkId,  // Where the carrier stands, or else where the lane underfoot leads.
+  underfoot: Underfoot? = none,
+  // The route from `landmark`, or none if there's no way. Its guides are only penciled in, and may
   // take other calls until the carrier reaches their lanes.
   ahead: List<Step>? = none,
   guide: Caller? = none,  // Who the carrier is talking to.
 }
 
-// All the steps that are left.
-pub fn Walk.route(self) -> List<Step> { @ahead else [] }
-
 // The step that the carrier needs directions for now.
-pub fn Walk.current_step(self) -> Step? { (try @ahead).first() }
+pub fn Walk.current_step(self) -> Step? {
+  underfoot = @underfoot else return (try @ahead).first()
+  Step { lane: underfoot.lane, from: underfoot.from, to: @landmark, guide: @guide }
+}
+
+// All the steps that are left, including the one underfoot.
+pub fn Walk.route(self) -> List<Step> {
+  var steps: List<Step> = @ahead else []
+  if @underfoot is not none and @current_step() is some(step) { steps.insert(0, step) }
+  steps
+}
