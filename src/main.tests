@@ -269,3 +269,82 @@ test "a route isn't changed for one that's only as good" with scenarios {
     expect walk_to("pat", "bakery") == ["OK", "NEXT bakery chapel"]
   })
 }
+
+// ## Guides who come and go
+
+test "when a guide's line drops, the carrier gets a new route and a new guide" with scenarios {
+  with_hillside(() => {
+    guide("di", ["well arch kiln chapel"])
+    _ = send("pat", "WALK well chapel")
+    close("ana")
+    expect heard_by("pat") == [
+      "HUNG-UP ana",
+      "ENDED ana",
+      "ROUTE 1",
+      "LEG di well arch kiln chapel",
+      "TALKING di",
+      "NEXT well arch",
+    ]
+    expect heard_by("di") == ["TALKING pat", "ASK well arch"]
+  })
+}
+
+test "when a guide further on hangs up, the gap is announced at once" with scenarios {
+  with_hillside(() => {
+    _ = send("pat", "WALK bakery mill")
+    _ = send("bo", "BYE")
+    expect heard_by("pat")
+      == ["HUNG-UP bo", "ROUTE 2", "LEG ana bakery chapel", "GAP chapel mill", "NEXT bakery chapel"]
+  })
+}
+
+test "a GO that crosses with the guide's hanging up is refused" with scenarios {
+  with_hillside(() => {
+    _ = send("pat", "WALK well bakery")
+    expect send("ana", "BYE").last() == "ENDED pat"
+    [.., warning, reply] = send("pat", "GO bakery") else panic("no warning")
+    expect warning == "NO-GUIDE well bakery" and reply.starts_with("ERR no_guide")
+  })
+}
+
+test "a carrier who loses a guide partway along a lane is told, and gets another" with scenarios {
+  with_hillside(() => {
+    _ = send("pat", "WALK well bakery")
+    _ = send("pat", "GO bakery")
+    close("ana")
+    expect heard_by("pat")
+      == ["HUNG-UP ana", "ENDED ana", "ROUTE 1", "GAP well bakery", "WALKING-ALONE well bakery"]
+
+    // The new Ana isn't asked about what the last one knew.
+    guide("ana")
+    expect heard_by("pat") == []
+    expect send("ana", "KNOW bakery well") == ["OK", "TALKING pat", "ASK well bakery"]
+    expect heard_by("pat")
+      == ["ROUTE 1", "LEG ana well bakery", "TALKING ana", "WALKING well bakery"]
+  })
+}
+
+test "a guide who comes free goes to the waiting carrier whose walk began first" with scenarios {
+  with_hillside(() => {
+    _ = send("pat", "WALK bakery mill")
+    for name in ["sam", "tam"] {
+      carrier(name)
+      expect send(name, "WALK well bakery").last() == "NO-GUIDE well bakery"
+    }
+
+    _ = walk_to("pat", "chapel")
+    expect heard_by("ana").last_items(3) == ["ENDED pat", "TALKING sam", "ASK well bakery"]
+    expect heard_by("tam") == []
+    close("sam")
+    expect heard_by("ana") == ["ENDED sam", "TALKING tam", "ASK well bakery"]
+  })
+}
+
+test "a carrier with no way there gets a route when someone marks one" with scenarios {
+  with_hillside(() => {
+    expect send("pat", "WALK well pier") == ["OK", "NO-WAY well pier"]
+    _ = send("bo", "KNOW well ferry")
+    expect heard_by("pat")
+      == ["ROUTE 2", "LEG bo well ferry", "GAP ferry pier", "TALKING bo", "NEXT well ferry"]
+  })
+}

@@ -15,6 +15,8 @@ pub fn between(before: Relay, after: Relay) -> List<Notice> {
 
   // The calls that end come first, since a guide may go straight on to another carrier.
   for carrier, earlier in before.walks {
+    for line in setback_lines(before, after, earlier) { notices.push(Notice { to: carrier, line }) }
+
     notices.append(ending_notices(before, after, carrier, earlier))
   }
 
@@ -30,6 +32,18 @@ pub fn between(before: Relay, after: Relay) -> List<Notice> {
   }
 
   notices
+}
+
+// What has gone wrong with a route.
+fn setback_lines(before: Relay, after: Relay, earlier: Walk) -> List<Text> {
+  var lines = List<Text>()
+  for step in earlier.route() {
+    if step.guide is some(guide) and not after.guides.has(guide) {
+      lines.push_unique("HUNG-UP {before.names[guide]}")
+    }
+  }
+
+  lines
 }
 
 fn ending_notices(before: Relay, after: Relay, carrier: Caller, earlier: Walk) -> List<Notice> {

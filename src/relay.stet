@@ -39,6 +39,8 @@ pub fn Relay.hang_up(edit self, caller: Caller) {
   }
 
   @guides.retain((guide, _) => guide != caller)
+  @replan_where(walk => walk.route().any(step => step.guide == caller))
+  @help_the_unguided()
 }
 
 // ## Lanes
@@ -49,6 +51,7 @@ pub fn Relay.mark_lanes(edit self, guide: Caller, path: [Name]) {
   for i in 1..path.size { lanes.add(@atlas.draw_lane(path[i - 1], path[i])) }
 
   if lanes.size > max_lanes_per_guide { fail Refusal.too_many_lanes }
+  @help_the_unguided()
 }
 
 // ## Walks
@@ -78,7 +81,7 @@ pub fn Relay.set_off(edit self, carrier: Caller, toward: Name, accepts_no_guide:
 
 // The carrier has come to the end of their lane, or gone back to its start.
 pub fn Relay.reach(edit self, carrier: Caller, name: Name) {
-  walk = @walk_of(carrier)
+  walk = copy @walk_of(carrier)
   underfoot = walk.underfoot else fail Refusal.not_on_a_lane
   landmark = @atlas.find_landmark(name) else fail Refusal.not_this_lane
   if landmark != walk.landmark and landmark != underfoot.from { fail Refusal.not_this_lane }
@@ -86,11 +89,13 @@ pub fn Relay.reach(edit self, carrier: Caller, name: Name) {
   if landmark == walk.destination { return @end_walk(carrier) }
   ahead = if landmark == walk.landmark { walk.ahead } else { none }
   @plan(carrier, Walk { ..walk, landmark, underfoot: none, ahead })
+  if @walks[carrier].guide != walk.guide { @help_the_unguided() }
 }
 
 pub fn Relay.end_walk(edit self, carrier: Caller) {
   _ = @walk_of(carrier)
   @walks.retain((other, _) => other != carrier)
+  @help_the_unguided()
 }
 
 fn Relay.walk_of(self, carrier: Caller) -> read Walk {
@@ -100,12 +105,28 @@ fn Relay.walk_of(self, carrier: Caller) -> read Walk {
 
 // ## Planning
 
+// Call this when a guide has come free or a lane has been added. The earliest walk is helped first.
+fn Relay.help_the_unguided(edit self) { @replan_where(walk => walk.guide is none) }
+
+fn Relay.replan_where(edit self, is_affected: fn(Walk) -> Bool) {
+  for carrier in @walks.keys() {
+    if is_affected(@walks[carrier]) { @plan(carrier, @walks[carrier]) }
+  }
+}
+
 // Gives a walk its route and its guide, and stores it. Nothing else connects a guide to a carrier.
 fn Relay.plan(edit self, carrier: Caller, take walk: Walk) {
+  free_guides = @guides_free_for(carrier)
+
+  // A guide stays to the end of the lane underfoot, but someone can step in if there's none.
+  if walk.guide is none and walk.underfoot is some(underfoot) {
+    walk.guide = free_guides.first_where(guide => @guides[guide].has(underfoot.lane))
+  }
+
   request = planner.Request {
     from: walk.landmark,
     to: walk.destination,
-    free_guides: @guides_free_for(carrier),
+    free_guides,
     guide: walk.guide,
   }
 

@@ -56,7 +56,8 @@ pub fn Switchboard.run(edit self, edit tx: Tx, caller: Caller, command: Command)
     :cancel => @change_relay(edit tx, caller, relay => relay.end_walk(caller))
     :map => @tell(edit tx, caller, notices.map_lines(@relay.value).join("\n"))
     :bye => {
-      @tell(edit tx, caller, "OK")
+      // The call ends now, however long it takes to send what's left.
+      @change_relay(edit tx, caller, relay => relay.hang_up(caller))
       @outboxes.at_to_edit(caller).is_last = true
     }
   }
