@@ -20,12 +20,17 @@ pub fn Lane.end_opposite(self, end: LandmarkId) -> LandmarkId {
 pub type Atlas {
   pub readonly landmarks: List<Landmark> = [],
   pub readonly lanes: List<Lane> = [],
+  pub readonly blocked: Set<LaneId> = Set(),
   landmark_ids: Map<Name, LandmarkId> = Map(),
 }
 
 pub fn Atlas.new() -> Atlas { Atlas {} }
 
 pub fn Atlas.name_of(self, landmark: LandmarkId) -> Str { @landmarks[landmark].name }
+
+pub fn Atlas.ends_of(self, lane: LaneId) -> (Name, Name) {
+  (@landmarks[@lanes[lane].one_end].name, @landmarks[@lanes[lane].other_end].name)
+}
 
 pub fn Atlas.find_landmark(self, name: Name) -> LandmarkId? { @landmark_ids.get(name) }
 
@@ -57,6 +62,10 @@ fn Atlas.draw_landmark(edit self, name: Name) -> LandmarkId {
   @landmark_ids[name] = landmark
   landmark
 }
+
+pub fn Atlas.block(edit self, lane: LaneId) { @blocked.add(lane) }
+
+pub fn Atlas.unblock(edit self, lane: LaneId) { @blocked.swap_remove(lane) }
 
 test "a lane is the same from either end" {
   var atlas = Atlas()

@@ -348,3 +348,60 @@ test "a carrier with no way there gets a route when someone marks one" with scen
       == ["ROUTE 2", "LEG bo well ferry", "GAP ferry pier", "TALKING bo", "NEXT well ferry"]
   })
 }
+
+// ## Blocked lanes
+
+test "a carrier who meets a blocked stairway is talked back, and taken round it" with scenarios {
+  with_hillside(() => {
+    guide("di", ["bakery arch mill"])
+    _ = send("pat", "WALK bakery chapel")
+    _ = send("pat", "GO chapel")
+    expect send("pat", "BLOCKED chapel bakery") == [
+      "OK",
+      "BLOCKED bakery chapel",
+      "ROUTE 3",
+      "LEG ana chapel bakery",
+      "LEG di bakery arch mill",
+      "LEG bo mill chapel",
+      "TURN-BACK chapel bakery",
+    ]
+    expect heard_by("ana").last() == "ASK chapel bakery"
+    expect send("pat", "BLOCKED chapel bakery") == ["OK"]
+    expect send("pat", "AT bakery")
+      == ["OK", "HANDOVER bakery ana di", "ENDED ana", "TALKING di", "NEXT bakery arch"]
+  })
+}
+
+test "a blocked lane is shut to every carrier until it's reported clear" with scenarios {
+  with_hillside(() => {
+    carrier("sam")
+    _ = send("pat", "WALK well mill")
+    expect refusal("sam", "BLOCKED well mill") == "no_such_lane"
+    expect send("sam", "BLOCKED well bakery") == ["OK"]
+    expect heard_by("pat") == ["BLOCKED well bakery", "ENDED ana", "NO-WAY well mill"]
+    expect refusal("pat", "ALONE bakery") == "not_next"
+    expect send("sam", "WALK bakery well") == ["OK", "NO-WAY bakery well"]
+
+    // Knowing a lane isn't news that it's open.
+    expect send("bo", "KNOW well bakery") == ["OK"]
+    expect send("bo", "MAP").has("LANE well bakery blocked")
+
+    _ = send("bo", "CLEAR bakery well")
+    expect heard_by("pat").last() == "NEXT well bakery"
+    expect heard_by("sam").last() == "NEXT bakery well"
+  })
+}
+
+test "a carrier who is already on the lane is told, and keeps the guide" with scenarios {
+  with_hillside(() => {
+    _ = send("pat", "WALK well mill")
+    _ = send("pat", "GO bakery")
+    _ = send("bo", "BLOCKED well bakery")
+    expect heard_by("pat") == ["BLOCKED well bakery"]
+    _ = send("bo", "BLOCKED chapel mill")
+    expect heard_by("pat") == ["BLOCKED chapel mill", "NO-WAY bakery mill", "WALKING well bakery"]
+    _ = send("bo", "CLEAR chapel mill")
+    expect heard_by("pat")
+      == ["ROUTE 2", "LEG ana well bakery chapel", "LEG bo chapel mill", "WALKING well bakery"]
+  })
+}

@@ -41,6 +41,10 @@ fn setback_lines(before: Relay, after: Relay, earlier: Walk) -> List<Text> {
     if step.guide is some(guide) and not after.guides.has(guide) {
       lines.push_unique("HUNG-UP {before.names[guide]}")
     }
+
+    if after.atlas.blocked.has(step.lane) and not before.atlas.blocked.has(step.lane) {
+      lines.push("BLOCKED {landmarks_along(after.atlas, [step])}")
+    }
   }
 
   lines
@@ -115,6 +119,7 @@ fn route_lines(relay: Relay, route: [Step]) -> List<Text> {
 // What the carrier should do now. A stretch without a guide is given in full.
 fn prompt(atlas: Atlas, walk: Walk, route: [Step]) -> Text {
   lane = landmarks_along(atlas, route[..1])
+  if walk.underfoot?.is_turning_back == true { return "TURN-BACK {lane}" }
   match (walk.underfoot, walk.guide) {
     (none, some(_)) => "NEXT {lane}"
     (none, none) => "NO-GUIDE {landmarks_along(atlas, legs_of(route)[0])}"
@@ -127,17 +132,23 @@ fn landmarks_along(atlas: Atlas, steps: [Step]) -> Text {
   "{atlas.name_of(steps[0].from)} {steps.map(step => atlas.name_of(step.to)).join(" ")}"
 }
 
-// The reply to MAP: a count, and then each lane and whether any guide on the line knows it.
+// The reply to MAP: a count, and then each lane. A lane is known if a guide on the line marked it.
 pub fn map_lines(relay: Relay) -> List<Text> {
   var known = Set<LaneId>()
   for _, lanes in relay.guides { known.add_all(lanes) }
 
   var lines: List<Text> = ["OK {relay.atlas.lanes.size}"]
-  for id: LaneId, lane in relay.atlas.lanes {
-    status = if known.has(id) { "known" } else { "unguided" }
-    ends = "{relay.atlas.name_of(lane.one_end)} {relay.atlas.name_of(lane.other_end)}"
-    lines.push("LANE {ends} {status}")
+  for lane: LaneId, _ in relay.atlas.lanes {
+    (one_end, other_end) = relay.atlas.ends_of(lane)
+    status = lane_status(is_blocked: relay.atlas.blocked.has(lane), is_known: known.has(lane))
+    lines.push("LANE {one_end} {other_end} {status}")
   }
 
   lines
+}
+
+table lane_status(is_blocked: Bool, is_known: Bool) -> Str {
+  true  | _     => "blocked"
+  false | true  => "known"
+  false | false => "unguided"
 }

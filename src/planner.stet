@@ -36,7 +36,7 @@ pub fn route_cost(guide_before: Caller?, route: [Step]) -> Int {
   cost
 }
 
-// Returns none if no lanes lead there.
+// Returns none if no open lanes lead there.
 //
 // This is Dijkstra's search, with a node for each landmark and each companion that the carrier
 // could reach it with. A companion is a free guide, or nobody.
@@ -65,6 +65,7 @@ pub fn best_route(atlas: Atlas, guides: Guides, request: Request) -> List<Step>?
     for next in low..high {
       guide = companions[next]
       for lane in atlas.landmarks[here].lanes {
+        if atlas.blocked.has(lane) { continue }
         if guide is some(someone) and not guides[someone].has(lane) { continue }
         to = atlas.lanes[lane].end_opposite(here)
         cost = step_cost(companions[current], guide)

@@ -91,13 +91,24 @@ test "a route joins up, and is as good as the best of all routes" (
   drawn: [Mark; 14],
   busy: GuideNumber?,
   own: GuideNumber?,
+  blocked: [(Spot, Spot); 2],
 ) {
   marks = drawn.filter(mark => mark.one_end != mark.other_end)
   var town = Town {}
   for mark in marks { town.draw(mark.guide, "{mark.one_end} {mark.other_end}") }
 
+  for (a, b) in blocked {
+    if town.atlas.find_lane("{a}", "{b}") is some(lane) { town.atlas.block(lane) }
+  }
+
+  open_marks = marks.filter(mark => {
+    not blocked.has((mark.one_end, mark.other_end))
+      and not blocked.has((mark.other_end, mark.one_end))
+  })
+
   // A busy guide's lanes are on the map, but are no help.
-  usable = marks.map(mark => if mark.guide == busy { Mark { ..mark, guide: none } } else { mark })
+  usable =
+    open_marks.map(mark => if mark.guide == busy { Mark { ..mark, guide: none } } else { mark })
   free_guides = town.guides.keys().filter(guide => busy is not some(n) or Int(guide) != n)
   guide = free_guides.first_where(guide => own is some(n) and Int(guide) == n)
 
@@ -113,6 +124,7 @@ test "a route joins up, and is as good as the best of all routes" (
     for step in steps {
       ends = (town.atlas.landmarks[here].name, town.atlas.landmarks[step.to].name)
       expect step.from == here and town.atlas.find_lane(ends.0, ends.1) == step.lane
+      expect not town.atlas.blocked.has(step.lane)
       if step.guide is some(caller) {
         expect free_guides.has(caller) and town.guides[caller].has(step.lane)
       }

@@ -14,6 +14,8 @@ pub type Command =
   | go(toward: Name, accepts_no_guide: Bool)
   | at(landmark: Name)
   | cancel
+  | blocked(one_end: Name, other_end: Name)
+  | clear(one_end: Name, other_end: Name)
   | map
   | bye
 
@@ -32,6 +34,8 @@ pub fn parse_command(line: [u8]) -> Command {
     ("ALONE", [toward]) => :go(parse_name(toward), accepts_no_guide: true)
     ("AT", [landmark]) => :at(parse_name(landmark))
     ("CANCEL", []) => :cancel
+    ("BLOCKED", [one_end, other_end]) => :blocked(parse_name(one_end), parse_name(other_end))
+    ("CLEAR", [one_end, other_end]) => :clear(parse_name(one_end), parse_name(other_end))
     ("MAP", []) => :map
     ("BYE", []) => :bye
     else => fail Refusal.bad_command

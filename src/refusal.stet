@@ -17,6 +17,7 @@ pub table Refusal  | explanation: Str {
   on_a_lane        | "say where this lane has brought you first, with AT"
   not_on_a_lane    | "set off first, with GO"
   not_this_lane    | "that isn't an end of your lane. If you're lost, CANCEL and WALK from there"
+  no_such_lane     | "no resident has marked a lane between those"
   same_landmark    | "name two different landmarks"
   map_full         | "the map has no room for another lane"
   too_many_lanes   | "a guide can mark up to 500 lanes"

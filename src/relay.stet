@@ -40,7 +40,7 @@ pub fn Relay.hang_up(edit self, caller: Caller) {
 
   @guides.retain((guide, _) => guide != caller)
   @replan_where(walk => walk.route().any(step => step.guide == caller))
-  @help_the_unguided()
+  @help_the_stuck()
 }
 
 // ## Lanes
@@ -51,7 +51,26 @@ pub fn Relay.mark_lanes(edit self, guide: Caller, path: [Name]) {
   for i in 1..path.size { lanes.add(@atlas.draw_lane(path[i - 1], path[i])) }
 
   if lanes.size > max_lanes_per_guide { fail Refusal.too_many_lanes }
-  @help_the_unguided()
+  @help_the_stuck()
+}
+
+// Only the carrier who reports it turns back. Another on the same lane may be past the obstacle.
+pub fn Relay.report_blocked(edit self, reporter: Caller, one_end: Name, other_end: Name) {
+  lane = @atlas.find_lane(one_end, other_end) else fail Refusal.no_such_lane
+  for carrier, edit walk in @walks {
+    if carrier == reporter { walk.turn_back_from(lane) }
+    if walk.has_ahead(lane) { walk.ahead = none }
+  }
+
+  @atlas.block(lane)
+  @replan_where(walk => walk.ahead is none)
+  @help_the_stuck()
+}
+
+pub fn Relay.report_clear(edit self, one_end: Name, other_end: Name) {
+  lane = @atlas.find_lane(one_end, other_end) else fail Refusal.no_such_lane
+  @atlas.unblock(lane)
+  @help_the_stuck()
 }
 
 // ## Walks
@@ -89,13 +108,13 @@ pub fn Relay.reach(edit self, carrier: Caller, name: Name) {
   if landmark == walk.destination { return @end_walk(carrier) }
   ahead = if landmark == walk.landmark { walk.ahead } else { none }
   @plan(carrier, Walk { ..walk, landmark, underfoot: none, ahead })
-  if @walks[carrier].guide != walk.guide { @help_the_unguided() }
+  if @walks[carrier].guide != walk.guide { @help_the_stuck() }
 }
 
 pub fn Relay.end_walk(edit self, carrier: Caller) {
   _ = @walk_of(carrier)
   @walks.retain((other, _) => other != carrier)
-  @help_the_unguided()
+  @help_the_stuck()
 }
 
 fn Relay.walk_of(self, carrier: Caller) -> read Walk {
@@ -105,8 +124,10 @@ fn Relay.walk_of(self, carrier: Caller) -> read Walk {
 
 // ## Planning
 
-// Call this when a guide has come free or a lane has been added. The earliest walk is helped first.
-fn Relay.help_the_unguided(edit self) { @replan_where(walk => walk.guide is none) }
+// Call this when a guide has come free or a lane has opened. The earliest walk is helped first.
+fn Relay.help_the_stuck(edit self) {
+  @replan_where(walk => walk.guide is none or walk.ahead is none)
+}
 
 fn Relay.replan_where(edit self, is_affected: fn(Walk) -> Bool) {
   for carrier in @walks.keys() {

@@ -54,6 +54,12 @@ pub fn Switchboard.run(edit self, edit tx: Tx, caller: Caller, command: Command)
       if not @relay.walks.has(caller) { @tell(edit tx, caller, "ARRIVED {landmark}") }
     }
     :cancel => @change_relay(edit tx, caller, relay => relay.end_walk(caller))
+    :blocked(one_end, other_end) => {
+      @change_relay(edit tx, caller, relay => relay.report_blocked(caller, one_end, other_end))
+    }
+    :clear(one_end, other_end) => {
+      @change_relay(edit tx, caller, relay => relay.report_clear(one_end, other_end))
+    }
     :map => @tell(edit tx, caller, notices.map_lines(@relay.value).join("\n"))
     :bye => {
       // The call ends now, however long it takes to send what's left.

@@ -4,7 +4,7 @@ import ./caller { Caller }
 import ./planner { Step }
 
 // The lane that a carrier has set off along, and the end that they left.
-pub data Underfoot { lane: LaneId, from: LandmarkId }
+pub data Underfoot { lane: LaneId, from: LandmarkId, is_turning_back: Bool = false }
 
 pub data Walk {
   destination: LandmarkId,
@@ -27,4 +27,18 @@ pub fn Walk.route(self) -> List<Step> {
   var steps: List<Step> = @ahead else []
   if @underfoot is not none and @current_step() is some(step) { steps.insert(0, step) }
   steps
+}
+
+// If the carrier is on this lane, sends them back to where it began. A second report doesn't turn
+// them round again.
+pub fn Walk.turn_back_from(edit self, lane: LaneId) {
+  underfoot = @underfoot else return
+  if underfoot.lane != lane or underfoot.is_turning_back { return }
+  @underfoot = Underfoot { lane, from: @landmark, is_turning_back: true }
+  @landmark = underfoot.from
+  @ahead = none
+}
+
+pub fn Walk.has_ahead(self, lane: LaneId) -> Bool {
+  @ahead is some(steps) and steps.any(step => step.lane == lane)
 }
