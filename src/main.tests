@@ -47,6 +47,8 @@ test "a later slip doesn't end the call, and BYE does" with scenarios {
   with_server(() => {
     carrier("pat")
     expect refusal("pat", "DANCE") == "bad_command"
+    expect send("pat", "HELP").first_items(2)
+      == ["OK 11", "HELP KNOW a b ...   a guide marks the lane from each landmark to the next"]
     expect refusal("pat", "x".repeat(1_024)) == "bad_command"
     expect refusal("pat", "x".repeat(1_025)) == "too_long"
     reply = write_bytes("pat", "BYE\nDANCE\n", 1s)
@@ -403,5 +405,40 @@ test "a carrier who is already on the lane is told, and keeps the guide" with sc
     _ = send("bo", "CLEAR chapel mill")
     expect heard_by("pat")
       == ["ROUTE 2", "LEG ana well bakery chapel", "LEG bo chapel mill", "WALKING well bakery"]
+  })
+}
+
+// ## Talk
+
+test "words reach only whoever the speaker is talking to now" with scenarios {
+  with_hillside(() => {
+    expect refusal("pat", "SAY hello?") == "nobody_there"
+    _ = send("pat", "WALK bakery mill")
+    expect send("pat", "SAY Which way?") == ["OK"]
+    expect send("ana", "SAY Up, by the blue door").last_items(2) == ["SAID pat Which way?", "OK"]
+    expect heard_by("pat") == ["SAID ana Up, by the blue door"]
+    expect refusal("bo", "SAY my turn?") == "nobody_there"
+    expect refusal("ana", "SAY left\rNEXT bakery cliff") == "bad_text"
+
+    _ = walk_to("pat", "chapel")
+    _ = send("pat", "SAY And now?")
+    expect heard_by("bo").last() == "SAID pat And now?"
+    expect heard_by("ana").last() == "ENDED pat"
+    expect refusal("ana", "SAY one more thing") == "nobody_there"
+  })
+}
+
+test "a carrier can't cut off a slow guide by talking" with scenarios {
+  with_hillside(() => {
+    _ = send("pat", "WALK well mill")
+    var replies = List<Text>()
+    for _ in 0..20 {
+      replies.append(exchange("pat", "SAY {"a".repeat(1_000)}\n".repeat(40)))
+    }
+
+    expect replies.size == 800 and replies[799].starts_with("ERR slow_down")
+    expect heard_by("ana").count(line => line.starts_with("SAID"))
+      == replies.count(line => line == "OK")
+    expect send("pat", "SAY sorry") == ["OK"]
   })
 }

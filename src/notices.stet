@@ -132,16 +132,16 @@ fn landmarks_along(atlas: Atlas, steps: [Step]) -> Text {
   "{atlas.name_of(steps[0].from)} {steps.map(step => atlas.name_of(step.to)).join(" ")}"
 }
 
-// The reply to MAP: a count, and then each lane. A lane is known if a guide on the line marked it.
-pub fn map_lines(relay: Relay) -> List<Text> {
+// Lists the map. A lane is known if a guide on the line marked it.
+pub fn lane_lines(relay: Relay) -> List<Text> {
   var known = Set<LaneId>()
   for _, lanes in relay.guides { known.add_all(lanes) }
 
-  var lines: List<Text> = ["OK {relay.atlas.lanes.size}"]
+  var lines = List<Text>()
   for lane: LaneId, _ in relay.atlas.lanes {
     (one_end, other_end) = relay.atlas.ends_of(lane)
     status = lane_status(is_blocked: relay.atlas.blocked.has(lane), is_known: known.has(lane))
-    lines.push("LANE {one_end} {other_end} {status}")
+    lines.push("{one_end} {other_end} {status}")
   }
 
   lines

@@ -16,8 +16,24 @@ pub type Command =
   | cancel
   | blocked(one_end: Name, other_end: Name)
   | clear(one_end: Name, other_end: Name)
+  | say(words: Text)
   | map
+  | help
   | bye
+
+pub const help: List<Text> = [
+  "KNOW a b ...   a guide marks the lane from each landmark to the next",
+  "WALK from to   a carrier asks for a route",
+  "GO landmark    sets off along the next lane, if it has a guide",
+  "ALONE landmark sets off along it even if it has none",
+  "AT landmark    says which end of the lane you've reached",
+  "CANCEL         gives up the walk",
+  "SAY words      talks to your guide or your carrier",
+  "BLOCKED a b    reports a lane as blocked",
+  "CLEAR a b      reports it as open again",
+  "MAP            lists the lanes",
+  "BYE            hangs up",
+]
 
 pub fn parse_introduction(line: [u8]) -> Introduction {
   [keyword, word] = printable_text(line).words().list() else fail Refusal.say_who
@@ -27,7 +43,8 @@ pub fn parse_introduction(line: [u8]) -> Introduction {
 
 pub fn parse_command(line: [u8]) -> Command {
   (keyword, rest) = printable_text(line).trim().cut(' ')
-  match (keyword.upper_ascii()[..], (rest else "").words().list()) {
+  arguments = (rest else "").trim()
+  match (keyword.upper_ascii()[..], arguments.words().list()) {
     ("KNOW", path) if path.size >= 2 => :know(path.map(word => parse_name(word)))
     ("WALK", [from, to]) => :walk(parse_name(from), parse_name(to))
     ("GO", [toward]) => :go(parse_name(toward), accepts_no_guide: false)
@@ -36,7 +53,9 @@ pub fn parse_command(line: [u8]) -> Command {
     ("CANCEL", []) => :cancel
     ("BLOCKED", [one_end, other_end]) => :blocked(parse_name(one_end), parse_name(other_end))
     ("CLEAR", [one_end, other_end]) => :clear(parse_name(one_end), parse_name(other_end))
+    ("SAY", [_, ..]) => :say(arguments)
     ("MAP", []) => :map
+    ("HELP", []) => :help
     ("BYE", []) => :bye
     else => fail Refusal.bad_command
   }
@@ -57,6 +76,8 @@ expect parse_introduction("GUIDE ana!") fails :bad_name
 expect parse_command(" bye ") == :bye
 expect parse_command("know Well  mill") == :know(["well", "mill"])
 expect parse_command("KNOW well") fails :bad_command
+expect parse_command("say  Suba  a escada, à direita") == :say("Suba  a escada, à direita")
+expect parse_command("SAY ") fails :bad_command
 expect parse_command("BYE now") fails :bad_command
 expect parse_command("BYE\rOK") fails :bad_text
 expect parse_command([0xff]) fails :bad_text

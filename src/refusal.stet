@@ -2,7 +2,7 @@
 
 pub table Refusal  | explanation: Str {
   say_who          | "begin with GUIDE name or CARRIER name"
-  bad_command      | "that isn't a command"
+  bad_command      | "HELP lists the commands, and what each one takes"
   bad_name         | "a name is 1 to 32 letters, digits or hyphens"
   bad_text         | "a line has to be UTF-8, with no control characters"
   too_long         | "a line can have up to 1024 bytes"
@@ -18,6 +18,8 @@ pub table Refusal  | explanation: Str {
   not_on_a_lane    | "set off first, with GO"
   not_this_lane    | "that isn't an end of your lane. If you're lost, CANCEL and WALK from there"
   no_such_lane     | "no resident has marked a lane between those"
+  nobody_there     | "you aren't talking to anyone"
+  slow_down        | "they have yet to read what they were sent"
   same_landmark    | "name two different landmarks"
   map_full         | "the map has no room for another lane"
   too_many_lanes   | "a guide can mark up to 500 lanes"

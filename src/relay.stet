@@ -43,6 +43,16 @@ pub fn Relay.hang_up(edit self, caller: Caller) {
   @help_the_stuck()
 }
 
+// Who hears what this caller says.
+pub fn Relay.partner_of(self, caller: Caller) -> Caller? {
+  if @walks.get(caller) is some(walk) { return walk.guide }
+  for carrier, walk in @walks {
+    if walk.guide == caller { return carrier }
+  }
+
+  none
+}
+
 // ## Lanes
 
 // Marks the lane between each landmark of `path` and the next.

@@ -4,10 +4,14 @@ import tasks
 import ./caller { Caller }
 import ./notices
 import ./protocol { Command, Introduction }
+import ./refusal { Refusal }
 import ./relay { Relay }
 
 // A caller who falls further behind than this is disconnected.
 const max_outbox_size = 512 << 10
+
+// Talk is refused well before that, so that nobody can cut off a slow partner by talking.
+const max_unread_talk = 64 << 10
 
 const output_added = tasks.Notify.new()
 
@@ -60,13 +64,27 @@ pub fn Switchboard.run(edit self, edit tx: Tx, caller: Caller, command: Command)
     :clear(one_end, other_end) => {
       @change_relay(edit tx, caller, relay => relay.report_clear(one_end, other_end))
     }
-    :map => @tell(edit tx, caller, notices.map_lines(@relay.value).join("\n"))
+    :say(words) => @say(edit tx, caller, words)
+    :help => @tell(edit tx, caller, listing("HELP", protocol.help))
+    :map => @tell(edit tx, caller, listing("LANE", notices.lane_lines(@relay.value)))
     :bye => {
       // The call ends now, however long it takes to send what's left.
       @change_relay(edit tx, caller, relay => relay.hang_up(caller))
       @outboxes.at_to_edit(caller).is_last = true
     }
   }
+}
+
+// A reply of several lines begins with their count.
+fn listing(keyword: Str, lines: [Text]) -> Text {
+  "OK {lines.size}{lines.map(line => "\n{keyword} {line}").join("")}"
+}
+
+fn Switchboard.say(edit self, edit tx: Tx, speaker: Caller, words: Str) {
+  partner = @relay.partner_of(speaker) else fail Refusal.nobody_there
+  if @outboxes.at(partner).text.size > max_unread_talk { fail Refusal.slow_down }
+  @tell(edit tx, partner, "SAID {@relay.names[speaker]} {words}")
+  @tell(edit tx, speaker, "OK")
 }
 
 // Makes a change for a caller, replies, and tells everyone what it means for them.
