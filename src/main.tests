@@ -408,6 +408,18 @@ test "a carrier who is already on the lane is told, and keeps the guide" with sc
   })
 }
 
+test "a carrier who goes back early hears the shorter route" with scenarios {
+  with_hillside(() => {
+    guide("di", ["well mill"])
+    _ = send("bo", "BLOCKED well mill")
+    _ = send("pat", "WALK well chapel")
+    _ = send("pat", "GO bakery")
+    _ = send("bo", "CLEAR well mill")
+    expect send("pat", "BLOCKED bakery chapel").has("LEG ana well bakery well")
+    expect send("pat", "AT well").has("ROUTE 2")
+  })
+}
+
 // ## Talk
 
 test "words reach only whoever the speaker is talking to now" with scenarios {

@@ -90,7 +90,7 @@ fn carrier_lines(relay: Relay, earlier: read Walk?, walk: Walk) -> List<Text> {
   route = walk.route()
   if walk.ahead is none {
     lines.push("NO-WAY {atlas.name_of(walk.landmark)} {atlas.name_of(walk.destination)}")
-  } else if earlier?.route().last_items(route.size) != route {
+  } else if earlier is not some(told) or what_is_left(told, walk) != route {
     lines.append(route_lines(relay, route))
   }
 
@@ -100,6 +100,12 @@ fn carrier_lines(relay: Relay, earlier: read Walk?, walk: Walk) -> List<Text> {
 
   if not route.is_empty() { lines.push(prompt(atlas, walk, route)) }
   lines
+}
+
+// What a carrier takes their route to be, unless they hear otherwise.
+fn what_is_left(earlier: Walk, walk: Walk) -> List<Step>? {
+  has_finished_lane = walk.underfoot is none and walk.landmark == earlier.landmark
+  if has_finished_lane { earlier.ahead } else { earlier.route() }
 }
 
 // A leg is a run of lanes with the same guide, or with none.

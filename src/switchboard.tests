@@ -1,0 +1,271 @@
+// Random days on a small hillside. The rules in NOTES.md are checked after every line, from nothing
+// but what each caller has said and heard.
+import random
+
+const guide_names: List<Text> = ["ana", "bo", "cy", "di"]
+const carrier_names: List<Text> = ["pat", "sam", "tam"]
+const landmarks: List<Text> = ["a", "b", "c", "d", "e", "f", "g", "h"]
+
+type Lane = (Text, Text)
+
+fn lane(a: Str, b: Str) -> Lane {
+  if a < b { (a, b) } else { (b, a) }
+}
+
+data ToldStep { from: Text, to: Text, guide: Text? }
+
+data Phone {
+  caller: Caller,
+  partner: Text? = none,
+  knows: Set<Lane> = Set(),
+  asked: Lane? = none,
+  destination: Text? = none,
+  landmark: Text = "",  // The last one that the carrier was at.
+  is_on_a_lane: Bool = false,
+  prompt: List<Text> = [],  // The words of the line that said what to do now.
+  route: List<ToldStep> = [],
+  no_way_from: Text? = none,
+}
+
+data Day {
+  board: Switchboard = Switchboard { relay: Frozen.of(Relay()) },
+  phones: Map<Text, Phone> = Map(),
+  lanes: Set<Lane> = Set(),
+  blocked: Set<Lane> = Set(),
+  keywords_heard: Set<Text> = Set(),
+}
+
+// ## What callers do
+
+fn play(seed: u64, turns: Size) -> Day {
+  var rng = random.new(seed), day = Day {}
+  names = guide_names + carrier_names
+  for _ in 0..turns {
+    name = pick(edit rng, names)
+    if not day.phones.has(name) {
+      day.dial_in(name)
+    } else if rng.below(25) == 0 {
+      day.drop_line(name)
+    } else {
+      day.send(name, choose_line(edit rng, name, day.phones[name]))
+    }
+
+    for listener in day.phones.keys() { day.listen(listener) }
+
+    for listener, phone in day.phones { day.check(listener, phone) }
+  }
+
+  day
+}
+
+fn pick(edit rng: random.Rng, options: [Text]) -> Text { options[rng.below(options.size)] }
+
+fn choose_line(edit rng: random.Rng, name: Str, phone: Phone) -> Text {
+  // Lanes join nearby landmarks, so that routes are long.
+  start = rng.below(landmarks.size - 2) + rng.below(2)
+  pair = "{landmarks[start]} {landmarks[min(start + 1 + rng.below(2), landmarks.size - 1)]}"
+  if guide_names.has(name) {
+    return pick(edit rng, ["KNOW {pair}", "KNOW {pair}", "CLEAR {pair}", "SAY {name}"])
+  }
+
+  if phone.destination is none {
+    return "WALK {pick(edit rng, landmarks)} {pick(edit rng, landmarks)}"
+  }
+
+  [_, from, to, ..] = phone.prompt else return pick(edit rng, ["CANCEL", "CLEAR {pair}"])
+  if rng.below(3) > 0 { return "{pick(edit rng, ["GO", "ALONE", "AT", "AT"])} {to}" }
+
+  other = pick(edit rng, landmarks)
+  pick(edit rng, [
+    "BLOCKED {from} {to}",
+    "BLOCKED {pair}",
+    "AT {from}",
+    "ALONE {other}",
+    "SAY {name}",
+  ])
+}
+
+fn Day.dial_in(edit self, name: Str) {
+  var tx = Tx.for_test()
+  introduction = Introduction {
+    role: if guide_names.has(name) { :guide } else { :carrier },
+    name: protocol.parse_introduction("GUIDE {name}").name,
+  }
+
+  @phones[name] = Phone { caller: @board.dial_in(edit tx, introduction) }
+}
+
+fn Day.drop_line(edit self, name: Str) {
+  var tx = Tx.for_test()
+  @board.hang_up(edit tx, @phones[name].caller)
+  @phones.swap_remove(name)
+}
+
+fn Day.send(edit self, name: Str, line: Str) {
+  edit phone = @phones[name]
+  var tx = Tx.for_test(), draft = copy @board
+  draft.run(edit tx, phone.caller, protocol.parse_command(line)) catch _ {
+    // Whoever does as they were told is let through.
+    if phone.prompt is ["NEXT", _, to] { expect line != "GO {to}" }
+    if phone.prompt is ["NO-GUIDE", _, to, ..] { expect line != "ALONE {to}" }
+    if phone.prompt is [_, _, to] and phone.is_on_a_lane { expect line != "AT {to}" }
+    return
+  }
+
+  @board = draft
+  match line.words().list() {
+    ["KNOW", a, b] => {
+      phone.knows.add(lane(a, b))
+      @lanes.add(lane(a, b))
+    }
+    ["BLOCKED", a, b] => { @blocked.add(lane(a, b)) }
+    ["CLEAR", a, b] => { @blocked.swap_remove(lane(a, b)) }
+    ["WALK", from, to] => {
+      phone = Phone { caller: phone.caller, landmark: from, destination: to }
+    }
+    ["CANCEL"] => {
+      phone = Phone { caller: phone.caller, partner: phone.partner }
+    }
+    ["GO" | "ALONE", to] => {
+      expect not @blocked.has(lane(phone.landmark, to))  // Rule 5
+      if phone.partner is none {                         // Rule 2
+        expect line == "ALONE {to}" and phone.prompt[..3] == ["NO-GUIDE", phone.landmark, to]
+      }
+
+      phone.is_on_a_lane = true
+    }
+    ["AT", landmark] => {
+      if phone.route.first()?.to == landmark { _ = phone.route.remove(0) }
+      phone.landmark = landmark
+      phone.is_on_a_lane = false
+    }
+    else => {}
+  }
+}
+
+// ## What they hear
+
+fn Day.listen(edit self, name: Str) {
+  var phone = @phones[name]
+  earlier_partner = copy phone.partner
+  text = @board.take_outbox(phone.caller).text
+  for line in text.lines() {
+    words: List<Text> = line.words().map(word => copy word)
+    @keywords_heard.add(words[0])
+    match words {
+      ["TALKING", other] => expect replace(edit phone.partner, other) is none  // Rule 3
+      ["ENDED", other] => expect phone.partner.take() == other
+      ["SAID", speaker, said] => expect phone.partner == speaker and said == speaker
+      ["ASK", from, to] => {
+        expect phone.knows.has(lane(from, to))  // Rule 1
+        phone.asked = (from, to)
+      }
+      ["HANDOVER", landmark, from, to] => {  // Rule 4
+        for guide in [from, to] {
+          expect @phones[guide].knows.any(known => known.0 == landmark or known.1 == landmark)
+        }
+
+        if phone.destination is not none {
+          expect phone.landmark == landmark and not phone.is_on_a_lane
+        }
+      }
+      ["ROUTE", _] => {
+        phone.route = []
+        phone.no_way_from = none
+      }
+      ["LEG", guide, ..] => phone.route.append(steps_along(words[2..], guide))
+      ["GAP", ..] => phone.route.append(steps_along(words[1..], none))
+      ["NO-WAY", from, _] => {
+        phone.route = []
+        phone.prompt = []
+        phone.no_way_from = from
+      }
+      ["NEXT" | "NO-GUIDE" | "WALKING" | "WALKING-ALONE" | "TURN-BACK", ..] => phone.prompt = words
+      ["ARRIVED", landmark] => {
+        expect phone.destination == landmark
+        phone = Phone { caller: phone.caller, partner: phone.partner }
+      }
+      else => {}
+    }
+  }
+
+  // A carrier goes straight from one guide to another only by a handover, or after a hang-up.
+  if carrier_names.has(name)
+      and earlier_partner is some(from)
+      and phone.partner is some(to)
+      and from != to {
+    expect text.contains("HANDOVER {phone.landmark} {from} {to}") or text.contains("HUNG-UP {from}")
+  }
+
+  @phones[name] = phone
+}
+
+fn steps_along(path: [Text], guide: Text?) -> List<ToldStep> {
+  List.filled_by(path.size - 1, i => ToldStep { from: path[i], to: path[i + 1], guide })
+}
+
+// ## What has to be true afterward
+
+fn Day.check(self, name: Str, phone: Phone) {
+  if phone.partner is some(partner) { expect @phones[partner].partner == name }  // Rule 3
+  destination = phone.destination else return
+
+  if phone.no_way_from is some(from) {
+    expect not @can_reach(from, destination)
+  } else {
+    @check_route(phone, destination)
+  }
+
+  [keyword, from, to, ..] = phone.prompt else {
+    expect phone.no_way_from == phone.landmark and phone.partner is none
+    return
+  }
+
+  if not phone.is_on_a_lane { expect from == phone.landmark }
+  if phone.partner is some(guide) {
+    expect keyword is "NEXT" | "WALKING" | "TURN-BACK"
+    expect @phones[guide].asked == (from, to)
+  } else {
+    expect keyword is "NO-GUIDE" | "WALKING-ALONE" | "TURN-BACK"
+
+    // Rule 7
+    expect @phones.all(
+      (_, other) => other.partner is not none or not other.knows.has(lane(from, to))
+    )
+  }
+}
+
+// Rule 6: the route that the carrier last heard still gets them there.
+fn Day.check_route(self, phone: Phone, destination: Str) {
+  first = phone.route[0]
+  expect phone.prompt[1..3] == [first.from, first.to] and first.guide == phone.partner
+  expect phone.route.last()?.to == destination
+  for i, step in phone.route {
+    if i > 0 { expect step.from == phone.route[i - 1].to }
+    walked = lane(step.from, step.to)
+    is_underfoot = i == 0 and phone.is_on_a_lane
+    expect @lanes.has(walked) and (is_underfoot or not @blocked.has(walked))
+    if step.guide is some(guide) { expect @phones[guide].knows.has(walked) }
+  }
+}
+
+fn Day.can_reach(self, from: Str, to: Str) -> Bool {
+  var reached = Set<Text>()
+  reached.add(from)
+  for _ in landmarks {
+    for (a, b) in @lanes.difference(@blocked) {
+      if reached.has(a) or reached.has(b) { reached.extend([a, b]) }
+    }
+  }
+
+  reached.has(to)
+}
+
+test "the rules hold all day" (seed: u64) { _ = play(seed, 300) }
+
+test "a long day has every kind of notice" {
+  heard = play(1, 5_000).keywords_heard
+  expect heard.keys().sorted().join(" ")
+    == "ARRIVED ASK BLOCKED ENDED GAP HANDOVER HUNG-UP LEG NEXT NO-GUIDE NO-WAY OK ROUTE SAID "
+      + "TALKING TURN-BACK WALKING WALKING-ALONE"
+}
