@@ -1,7 +1,9 @@
 // These tests run the real main on a simulated network and clock, so a wait takes no time and a
 // race can be repeated. Each connection is named after its caller.
 import tasks
-import server/scenarios { checkpoint, close, send_sigterm, wait, write_bytes }
+import server/scenarios {
+  checkpoint, close, power_loss, send_sigterm, set_disk_fault, start, wait, write_bytes,
+}
 
 fn with_server(scenario: fn()) {
   scenarios.run(main, settings: ["--listen", "127.0.0.1:8090"], scenario)
@@ -452,5 +454,71 @@ test "a carrier can't cut off a slow guide by talking" with scenarios {
     expect heard_by("ana").count(line => line.starts_with("SAID"))
       == replies.count(line => line == "OK")
     expect send("pat", "SAY sorry") == ["OK"]
+  })
+}
+
+// ## Restarts
+
+fn map_heard_by_a_new_caller() -> List<Text> {
+  carrier("newcomer")
+  send("newcomer", "MAP")
+}
+
+test "the map and its blocked lanes survive a power failure, and the guides don't" with scenarios {
+  with_server(() => {
+    guide("ana", ["well mill arch"])
+    for line in ["BLOCKED well mill", "BLOCKED mill arch"] { _ = send("ana", line) }
+
+    wait(2s)
+    _ = send("ana", "CLEAR well mill")
+    wait(2s)
+    power_loss()
+    start([])
+    expect map_heard_by_a_new_caller()
+      == ["OK 2", "LANE well mill unguided", "LANE mill arch blocked"]
+    expect send("newcomer", "WALK well mill").last() == "NO-GUIDE well mill"
+  })
+}
+
+test "a shutdown saves the last marks" with scenarios {
+  with_server(() => {
+    guide("ana", ["well mill"])
+    send_sigterm()
+    start([])
+    expect map_heard_by_a_new_caller() == ["OK 1", "LANE well mill unguided"]
+  })
+}
+
+test "calls go on while the disk is full, and the map is saved afterward" with scenarios {
+  with_server(() => {
+    set_disk_fault(:full)
+    guide("ana", ["well mill"])
+    wait(5s)
+    carrier("pat")
+    expect send("pat", "WALK well mill").last() == "NEXT well mill"
+
+    set_disk_fault(:ok)
+    wait(5s)
+    power_loss()
+    start([])
+    expect map_heard_by_a_new_caller() == ["OK 1", "LANE well mill unguided"]
+  })
+}
+
+test "whatever fails during a save, the map is as it was before or after" with scenarios {
+  with_server(() => {
+    guide("ana", ["well mill"])
+    wait(2s)
+    simulate(() => {
+      _ = send("ana", "KNOW mill arch kiln")
+      wait(2s)
+    })
+
+    power_loss()
+    start([])
+    before: List<Text> = ["LANE well mill unguided"]
+    after = before + ["LANE mill arch unguided", "LANE arch kiln unguided"]
+    lanes = map_heard_by_a_new_caller()
+    expect lanes[1..] == before or lanes[1..] == after
   })
 }

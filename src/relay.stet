@@ -11,14 +11,14 @@ import ./walk { Underfoot, Walk }
 pub const max_lanes_per_guide = 500
 
 pub type Relay {
-  pub readonly atlas: Atlas = Atlas(),
+  pub readonly atlas: Atlas,
   pub readonly names: Map<Caller, Name> = Map(),
   pub readonly guides: Guides = Map(),
   pub readonly walks: Map<Caller, Walk> = Map(),  // By carrier, with the earliest walk first.
   call_count: Int = 0,
 }
 
-pub fn Relay.new() -> Relay { Relay {} }
+pub fn Relay.new(take atlas: Atlas) -> Relay { Relay { atlas } }
 
 // ## Calls
 

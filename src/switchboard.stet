@@ -1,6 +1,7 @@
 // The state that all connections share: the relay, and what each caller has yet to be sent.
 import shared_state { SharedState, Table, Tx, Visitor }
 import tasks
+import ./atlas { Atlas }
 import ./caller { Caller }
 import ./notices
 import ./protocol { Command, Introduction }
@@ -21,14 +22,14 @@ pub data Outbox { text: Text = "", is_last: Bool = false }
 pub shared port Shared = SharedState<Switchboard>
 
 pub type Switchboard {
-  relay: Frozen<Relay>,  // It's frozen so that a change to an outbox doesn't copy it.
+  pub readonly relay: Frozen<Relay>,  // It's frozen so that a change to an outbox doesn't copy it.
   outboxes: Table<Caller, Outbox> = Table(),
 }
 
 fn Switchboard.visit_tables(edit self, edit visitor: Visitor) { @outboxes.visit(edit visitor) }
 
-pub fn new() -> SharedState<Switchboard> {
-  shared_state.new(Switchboard { relay: Frozen.of(Relay()) }, Switchboard.visit_tables)
+pub fn new(take atlas: Atlas) -> SharedState<Switchboard> {
+  shared_state.new(Switchboard { relay: Frozen.of(Relay(atlas)) }, Switchboard.visit_tables)
 }
 
 // ## Calls

@@ -28,7 +28,7 @@ data Phone {
 }
 
 data Day {
-  board: Switchboard = Switchboard { relay: Frozen.of(Relay()) },
+  board: Switchboard = Switchboard { relay: Frozen.of(Relay(Atlas())) },
   phones: Map<Text, Phone> = Map(),
   lanes: Set<Lane> = Set(),
   blocked: Set<Lane> = Set(),
