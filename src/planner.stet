@@ -36,11 +36,41 @@ pub fn route_cost(guide_before: Caller?, route: [Step]) -> Int {
   cost
 }
 
+// The cheapest way from each landmark to the destination, if changes of guide were free. That's far
+// quicker to find than a route, as it doesn't matter who knows a lane.
+fn estimates(atlas: Atlas, guides: Guides, request: Request) -> graph.ShortestPaths {
+  var is_guided = SideTable<LaneId, Bool>.filled(atlas.lanes, false)
+  for guide in request.free_guides {
+    for lane in guides[guide] { is_guided[lane] = true }
+  }
+
+  var search = graph.Search.new(atlas.landmarks.size)
+  search.start([graph.Step { to: Int(request.to), cost: 0 }])
+  while search.next() is some((node, _)) {
+    here = LandmarkId.at(atlas.landmarks, node)
+    for lane in atlas.landmarks[here].lanes {
+      if atlas.blocked.has(lane) { continue }
+      cost: u32 = if is_guided[lane] { lane_cost } else { unguided_cost + lane_cost }
+      _ = search.relax(graph.Step { to: Int(atlas.lanes[lane].end_opposite(here)), cost })
+    }
+  }
+
+  search.paths
+}
+
+// How many lanes of the best route have no guide, or none if there's no route.
+pub fn fewest_unguided(atlas: Atlas, guides: Guides, request: Request) -> Int? {
+  (try estimates(atlas, guides, request).cost(Int(request.from))) / unguided_cost
+}
+
 // Returns none if no open lanes lead there.
 //
-// This is Dijkstra's search, with a node for each landmark and each companion that the carrier
+// This is an A* search, with a node for each landmark and each companion that the carrier
 // could reach it with. A companion is a free guide, or nobody.
 pub fn best_route(atlas: Atlas, guides: Guides, request: Request) -> List<Step>? {
+  remaining = estimates(atlas, guides, request)
+  if remaining.cost(Int(request.from)) is none { return none }
+
   var companions: List<Caller?> = [none]
   for guide in request.free_guides { companions.push(guide) }
 
@@ -49,9 +79,9 @@ pub fn best_route(atlas: Atlas, guides: Guides, request: Request) -> List<Step>?
   var search = graph.Search.new(atlas.landmarks.size * width)
   search.start([graph.Step { to: Int(request.from) * width + first, cost: 0 }])
 
-  var reached = Set<LandmarkId>()
+  var cheapest = SideTable<LandmarkId, Int?>.filled(atlas.landmarks, none)
   var tried = List<Step>()  // The search numbers its edges by their place here.
-  while search.next() is some((node, _)) {
+  while search.next() is some((node, cost_so_far)) {
     here = LandmarkId.at(atlas.landmarks, node / width)
     if here == request.to {
       path = search.paths.path(node) else panic("the search has just reached this node")
@@ -59,22 +89,33 @@ pub fn best_route(atlas: Atlas, guides: Guides, request: Request) -> List<Step>?
     }
 
     // A change of guide costs the same whoever hands over, so it's only worth trying after the
-    // cheapest way to a landmark, which is the first.
+    // cheapest way to a landmark, which is the first. A later way has to beat making that change.
     current = node % width
-    (low, high) = if reached.add(here) { (0, width) } else { (current, current + 1) }
-    for next in low..high {
-      guide = companions[next]
-      for lane in atlas.landmarks[here].lanes {
-        if atlas.blocked.has(lane) { continue }
-        if guide is some(someone) and not guides[someone].has(lane) { continue }
-        to = atlas.lanes[lane].end_opposite(here)
+    var choices = (0, width)
+    if cheapest[here] is some(least) {
+      if cost_so_far >= least + change_cost { continue }
+      choices = (current, current + 1)
+    } else {
+      cheapest[here] = cost_so_far
+    }
+
+    for lane in atlas.landmarks[here].lanes {
+      if atlas.blocked.has(lane) { continue }
+      to = atlas.lanes[lane].end_opposite(here)
+      heuristic = u32(remaining.cost(Int(to)) else panic("an open lane leads both ways"))
+      for next in choices.0..choices.1 {
+        guide = companions[next]
         cost = step_cost(companions[current], guide)
-        if search.relax(graph.Step { to: Int(to) * width + next, cost, edge: u32(tried.size) }) {
+        if cheapest[to] is some(least) and cost_so_far + cost >= least + change_cost { continue }
+        if guide is some(someone) and not guides[someone].has(lane) { continue }
+
+        edge = u32(tried.size)
+        if search.relax(graph.Step { to: Int(to) * width + next, cost, edge, heuristic }) {
           tried.push(Step { lane, from: here, to, guide })
         }
       }
     }
   }
 
-  none
+  panic("the estimates found a way")
 }

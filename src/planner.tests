@@ -115,6 +115,7 @@ test "a route joins up, and is as good as the best of all routes" (
   for goal in 1..6 {
     request = Request { ..(town.request("0", "{goal}") else continue), free_guides, guide }
     expected = best_score(usable, [0], guide.map(caller => Int(caller)), (0, 0, 0), goal)
+    expect fewest_unguided(town.atlas, town.guides, request) == expected.map(best => best.0)
     steps = best_route(town.atlas, town.guides, request) else {
       expect expected is none
       continue

@@ -122,9 +122,9 @@ pub fn Relay.reach(edit self, carrier: Caller, name: Name) {
 }
 
 pub fn Relay.end_walk(edit self, carrier: Caller) {
-  _ = @walk_of(carrier)
+  had_guide = @walk_of(carrier).guide is not none
   @walks.retain((other, _) => other != carrier)
-  @help_the_stuck()
+  if had_guide { @help_the_stuck() }
 }
 
 fn Relay.walk_of(self, carrier: Caller) -> read Walk {
@@ -136,7 +136,22 @@ fn Relay.walk_of(self, carrier: Caller) -> read Walk {
 
 // Call this when a guide has come free or a lane has opened. The earliest walk is helped first.
 fn Relay.help_the_stuck(edit self) {
-  @replan_where(walk => walk.guide is none or walk.ahead is none)
+  for carrier in @walks.keys() {
+    if @can_help(carrier, @walks[carrier]) { @plan(carrier, @walks[carrier]) }
+  }
+}
+
+// Whether a carrier lacks a guide or a route, and could do better now. It's far quicker to ask this
+// than to plan.
+fn Relay.can_help(self, carrier: Caller, walk: Walk) -> Bool {
+  if walk.guide is not none and walk.ahead is not none { return false }
+  request = @request_for(carrier, walk)
+  if request.guide != walk.guide { return true }
+  if walk.underfoot is not none and walk.ahead is not none { return false }
+
+  fewest = planner.fewest_unguided(@atlas, @guides, request) else return false
+  steps = walk.ahead else return true
+  fewest < steps.count(step => step.guide is not some(guide) or not request.free_guides.has(guide))
 }
 
 fn Relay.replan_where(edit self, is_affected: fn(Walk) -> Bool) {
@@ -147,24 +162,24 @@ fn Relay.replan_where(edit self, is_affected: fn(Walk) -> Bool) {
 
 // Gives a walk its route and its guide, and stores it. Nothing else connects a guide to a carrier.
 fn Relay.plan(edit self, carrier: Caller, take walk: Walk) {
-  free_guides = @guides_free_for(carrier)
-
-  // A guide stays to the end of the lane underfoot, but someone can step in if there's none.
-  if walk.guide is none and walk.underfoot is some(underfoot) {
-    walk.guide = free_guides.first_where(guide => @guides[guide].has(underfoot.lane))
-  }
-
-  request = planner.Request {
-    from: walk.landmark,
-    to: walk.destination,
-    free_guides,
-    guide: walk.guide,
-  }
-
+  request = @request_for(carrier, walk)
+  walk.guide = request.guide
   best = planner.best_route(@atlas, @guides, request)
   if not should_keep(walk.ahead, best, request) { walk.ahead = best }
   walk.guide = walk.current_step()?.guide
   @walks[carrier] = walk
+}
+
+fn Relay.request_for(self, carrier: Caller, walk: Walk) -> planner.Request {
+  free_guides = @guides_free_for(carrier)
+
+  // A guide stays to the end of the lane underfoot, but someone can step in if there's none.
+  var guide = walk.guide
+  if guide is none and walk.underfoot is some(underfoot) {
+    guide = free_guides.first_where(free => @guides[free].has(underfoot.lane))
+  }
+
+  planner.Request { from: walk.landmark, to: walk.destination, free_guides, guide }
 }
 
 // A carrier isn't given a new route unless it's better, or theirs no longer works.
