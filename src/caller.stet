@@ -8,3 +8,7 @@ pub type Role = guide | carrier
 
 // The lanes that each guide on the line has marked during this call, earliest caller first.
 pub type Guides = Map<Caller, Set<LaneId>>
+
+pub spec fn knows(guides: Guides, guide: Caller, lane: LaneId) -> Bool {
+  guides.get(guide) is some(lanes) and lanes.has(lane)
+}

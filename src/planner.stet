@@ -2,7 +2,7 @@
 // then the fewest lanes.
 import graph
 import ./atlas { Atlas, LandmarkId, LaneId, max_lanes }
-import ./caller { Caller, Guides }
+import ./caller { Caller, Guides, knows }
 
 // One lane of a route, and who is to guide the carrier along it.
 pub data Step { lane: LaneId, from: LandmarkId, to: LandmarkId, guide: Caller? }
@@ -12,6 +12,26 @@ pub data Request {
   to: LandmarkId,
   free_guides: List<Caller>,  // The guides that the route may use.
   guide: Caller? = none,      // The one of them that the carrier is talking to already.
+}
+
+// The step's lane is open, and its guide, if it has one, is free and knows the lane.
+pub spec fn is_sound(step: Step, atlas: Atlas, guides: Guides, request: Request) -> Bool {
+  not atlas.blocked.has(step.lane)
+    and (step.guide is not some(guide)
+      or (request.free_guides.has(guide) and knows(guides, guide, step.lane)))
+}
+
+// Whether a route that was planned earlier can still be walked with the same guides.
+pub fn still_works(route: [Step], atlas: Atlas, guides: Guides, request: Request) -> Bool {
+  claim if result {
+    every step in route { is_sound(step, atlas, guides, request) }
+  }
+
+  route.all(step => {
+    if atlas.blocked.has(step.lane) { return false }
+    guide = step.guide else return true
+    request.free_guides.has(guide) and guides[guide].has(step.lane)
+  })
 }
 
 // A best route never takes a lane twice, so each of these outweighs any number of the one before.
@@ -68,6 +88,10 @@ pub fn fewest_unguided(atlas: Atlas, guides: Guides, request: Request) -> Int? {
 // This is an A* search, with a node for each landmark and each companion that the carrier
 // could reach it with. A companion is a free guide, or nobody.
 pub fn best_route(atlas: Atlas, guides: Guides, request: Request) -> List<Step>? {
+  claim if result is some(route) {
+    every step in route { is_sound(step, atlas, guides, request) }
+  }
+
   remaining = estimates(atlas, guides, request)
   if remaining.cost(Int(request.from)) is none { return none }
 
@@ -82,6 +106,8 @@ pub fn best_route(atlas: Atlas, guides: Guides, request: Request) -> List<Step>?
   var cheapest = SideTable<LandmarkId, Int?>.filled(atlas.landmarks, none)
   var tried = List<Step>()  // The search numbers its edges by their place here.
   while search.next() is some((node, cost_so_far)) {
+    invariant every step in tried { is_sound(step, atlas, guides, request) }
+
     here = LandmarkId.at(atlas.landmarks, node / width)
     if here == request.to {
       path = search.paths.path(node) else panic("the search has just reached this node")

@@ -2,7 +2,7 @@
 // method that fails may have done part of its work, so the caller discards the relay that it was
 // called on.
 import ./atlas { Atlas }
-import ./caller { Caller, Guides, Role }
+import ./caller { Caller, Guides, Role, knows }
 import ./name { Name }
 import ./planner { Step }
 import ./refusal { Refusal }
@@ -16,6 +16,30 @@ pub type Relay {
   pub readonly guides: Guides = Map(),
   pub readonly walks: Map<Caller, Walk> = Map(),  // By carrier, with the earliest walk first.
   call_count: Int = 0,
+}
+  // A guide who is on a call has marked the lane that the carrier needs directions for.
+  claim every _, walk in @walks { is_guided_rightly(walk, @guides) }
+
+  // No guide is on a call with two carriers.
+  claim every one, one_walk in @walks {
+    every other, other_walk in @walks {
+      if one_walk.guide is not none and one_walk.guide == other_walk.guide { one == other }
+    }
+  }
+
+  // No lane that a carrier has yet to set off along is blocked.
+  claim every _, walk in @walks {
+    if walk.ahead is some(steps) {
+      every step in steps { not @atlas.blocked.has(step.lane) }
+    }
+  }
+
+  claim every guide, _ in @guides { Int(guide) <= @call_count }
+
+spec fn is_guided_rightly(walk: Walk, guides: Guides) -> Bool {
+  guide = walk.guide else return true
+  step = walk.current_step() else return true
+  knows(guides, guide, step.lane)
 }
 
 pub fn Relay.new(take atlas: Atlas) -> Relay { Relay { atlas } }
@@ -45,6 +69,10 @@ pub fn Relay.hang_up(edit self, caller: Caller) {
 
 // Who hears what this caller says.
 pub fn Relay.partner_of(self, caller: Caller) -> Caller? {
+  claim if result is some(partner) {
+    @walks.get(caller)?.guide == partner or @walks.get(partner)?.guide == caller
+  }
+
   if @walks.get(caller) is some(walk) { return walk.guide }
   for carrier, walk in @walks {
     if walk.guide == caller { return carrier }
@@ -67,8 +95,8 @@ pub fn Relay.mark_lanes(edit self, guide: Caller, path: [Name]) {
 // Only the carrier who reports it turns back. Another on the same lane may be past the obstacle.
 pub fn Relay.report_blocked(edit self, reporter: Caller, one_end: Name, other_end: Name) {
   lane = @atlas.find_lane(one_end, other_end) else fail Refusal.no_such_lane
-  for carrier, edit walk in @walks {
-    if carrier == reporter { walk.turn_back_from(lane) }
+  if edit @walks.get(reporter) is some(walk) { walk.turn_back_from(lane) }
+  for _, edit walk in @walks {
     if walk.has_ahead(lane) { walk.ahead = none }
   }
 
@@ -97,6 +125,14 @@ pub fn Relay.begin_walk(edit self, carrier: Caller, from: Name, to: Name) {
 // The carrier names the landmark and says whether they'd go without a guide, because a notice that
 // the route has changed may still be on its way to them.
 pub fn Relay.set_off(edit self, carrier: Caller, toward: Name, accepts_no_guide: Bool) {
+  // Nobody sets off into a blocked lane, or without a guide unless they've said that they will.
+  claim if succeeds {
+    @walks.get(carrier) is some(now)
+      and now.underfoot is some(entered)
+      and not @atlas.blocked.has(entered.lane)
+      and (accepts_no_guide or (now.guide is some(guide) and knows(@guides, guide, entered.lane)))
+  }
+
   walk = @walk_of(carrier)
   if walk.underfoot is not none { fail Refusal.on_a_lane }
   ahead = walk.ahead else fail Refusal.not_next
@@ -162,10 +198,13 @@ fn Relay.replan_where(edit self, is_affected: fn(Walk) -> Bool) {
 
 // Gives a walk its route and its guide, and stores it. Nothing else connects a guide to a carrier.
 fn Relay.plan(edit self, carrier: Caller, take walk: Walk) {
+  proved require walk.guide is none or @walks.get(carrier)?.guide == walk.guide
+  proved require walk.underfoot is none or is_guided_rightly(walk, @guides)
+
   request = @request_for(carrier, walk)
   walk.guide = request.guide
   best = planner.best_route(@atlas, @guides, request)
-  if not should_keep(walk.ahead, best, request) { walk.ahead = best }
+  if not @should_keep(walk.ahead, best, request) { walk.ahead = best }
   walk.guide = walk.current_step()?.guide
   @walks[carrier] = walk
 }
@@ -183,10 +222,15 @@ fn Relay.request_for(self, carrier: Caller, walk: Walk) -> planner.Request {
 }
 
 // A carrier isn't given a new route unless it's better, or theirs no longer works.
-fn should_keep(route: List<Step>?, best: List<Step>?, request: planner.Request) -> Bool {
+fn Relay.should_keep(
+  self,
+  route: List<Step>?,
+  best: List<Step>?,
+  request: planner.Request,
+) -> Bool {
   steps = route else return false
   best_steps = best else return false
-  steps.all(step => step.guide is not some(guide) or request.free_guides.has(guide))
+  planner.still_works(steps, @atlas, @guides, request)
     and planner.route_cost(request.guide, steps) <= planner.route_cost(request.guide, best_steps)
 }
 
