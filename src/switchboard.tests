@@ -269,3 +269,15 @@ test "a long day has every kind of notice" {
     == "ARRIVED ASK BLOCKED ENDED GAP HANDOVER HUNG-UP LEG NEXT NO-GUIDE NO-WAY OK ROUTE SAID "
       + "TALKING TURN-BACK WALKING WALKING-ALONE"
 }
+
+test "a caller who falls too far behind is cut off, and never just misses a notice" {
+  var day = Day {}, tx = Tx.for_test()
+  day.dial_in("pat")
+  caller = day.phones["pat"].caller
+  day.board.tell(edit tx, caller, "x".repeat(max_outbox_size - 20))
+  day.board.tell(edit tx, caller, "NO-GUIDE well mill")
+  day.board.tell(edit tx, caller, "OK")
+
+  outbox = day.board.take_outbox(caller)
+  expect outbox.is_last and outbox.text.ends_with("x\nBYE you fell too far behind\n")
+}
