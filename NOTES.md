@@ -13,5 +13,17 @@
 3. As a guide I talk to one carrier at a time, and what we say reaches nobody else.
 4. I'm only handed over at a landmark that both guides know.
 5. I'm never sent into a lane that's reported blocked.
-6. My route gets me there with as few changes of guide as it can, and I get a new one when a guide on it hangs up or a lane on it is blocked.
+6. My route is planned with as few unguided lanes, and then as few changes of guide, as there can be, and I get a new one when a guide on it hangs up or a lane on it is blocked.
 7. I'm never left without a guide for my next lane while one who knows it is free.
+
+## Other rules
+- A guide's marks last for one call, since the next caller with that name may be someone else. They can't be taken back, except by hanging up.
+- A lane can be walked either way, and two landmarks have at most one between them. It never leaves the map, so report a mistaken one as blocked.
+- A blocked lane stays shut to everyone until someone reports it clear. Marking it again doesn't open it.
+- A carrier who reports the lane underfoot as blocked is turned back, and keeps their guide. Any other carrier on it is told, and may go to either end.
+- A route is looked at again at each landmark. It's kept unless it no longer works or there's a better one.
+- A guide stays to the end of a lane. If they hang up partway, a free guide who knows that lane steps in, which isn't a handover.
+- A guide who comes free goes to the waiting carrier whose walk began first, of those they can help.
+- A bad first line, or a name that's taken, ends the call. A later bad line doesn't.
+- A caller is cut off after a minute without introducing themselves, or with 512 KB unread, and a carrier after 30 minutes of silence, even while waiting. `SAY` is refused while the other has 64 KB unread.
+- The map is saved each second and at shutdown, and `OK` doesn't wait for that, so a crash can lose the last second's marks and reports. If the disk fails, calls go on and the relay logs it. Calls and walks aren't saved.
