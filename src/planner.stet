@@ -78,6 +78,9 @@ fn estimates(atlas: Atlas, guides: Guides, request: Request) -> graph.ShortestPa
   search.paths
 }
 
+// A long stretch without a guide costs more than a u32 holds. Guessing low only slows the search.
+fn as_heuristic(estimate: Int) -> u32 { u32.of(estimate) else u32.max_value() }
+
 // How many lanes of the best route have no guide, or none if there's no route.
 pub fn fewest_unguided(atlas: Atlas, guides: Guides, request: Request) -> Int? {
   (try estimates(atlas, guides, request).cost(Int(request.from))) / unguided_cost
@@ -128,7 +131,7 @@ pub fn best_route(atlas: Atlas, guides: Guides, request: Request) -> List<Step>?
     for lane in atlas.landmarks[here].lanes {
       if atlas.blocked.has(lane) { continue }
       to = atlas.lanes[lane].end_opposite(here)
-      heuristic = u32(remaining.cost(Int(to)) else panic("an open lane leads both ways"))
+      heuristic = as_heuristic(remaining.cost(Int(to)) else panic("an open lane leads both ways"))
       for next in choices.0..choices.1 {
         guide = companions[next]
         cost = step_cost(companions[current], guide)

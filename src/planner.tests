@@ -57,6 +57,13 @@ test "the longest detour with the most changes still beats one lane without a gu
   expect town.route("p0", "p{max_lanes - 1}")?.words().count() == max_lanes - 1
 }
 
+test "a route can cross the whole map without a guide" {
+  var town = Town {}
+  for n in 0..max_lanes { town.draw(none, "p{n} p{n + 1}") }
+
+  expect town.route("p0", "p{max_lanes}")?.count("?") == max_lanes
+}
+
 // ## A slow model, which tries every path and every choice of guides
 
 type Spot = Int where 0 <= it < 6

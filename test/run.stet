@@ -42,6 +42,10 @@ fn dial(port: net.Port, introduction: Str) -> Phone {
 
 fn landmark(number: Int) -> Text { number.zero_pad(32) }
 
+fn landmarks_down_from(top: Size) -> Text {
+  List.filled_by(top + 1, i => landmark(top - i)).join(" ")
+}
+
 // The map is one long path, and each guide knows a quarter of it.
 fn dial_guide(port: net.Port, number: Int) -> Phone {
   var phone = dial(port, "GUIDE guide-{number}")
@@ -102,6 +106,13 @@ fn main() {
   carriers.truncate(1)
   walk_between(edit carriers[0], lanes_per_guide, lane_count)
   _ = carriers[0].read_through("ARRIVED")
+
+  // With the guides gone, the warning names every landmark on the map.
+  for edit guide in guides { guide.send("BYE") }
+
+  carriers[0].send("WALK {landmark(lane_count)} {landmark(0)}")
+  warning = carriers[0].read_through("NO-GUIDE").last()
+  if warning != "NO-GUIDE {landmarks_down_from(lane_count)}" { panic("the warning isn't whole") }
 
   // On Windows, :term is a kill.
   stopped = exec.stop(server, :term, 30s)
