@@ -30,8 +30,10 @@ data Phone {
 data Day {
   board: Switchboard = Switchboard { relay: Frozen.of(Relay(Atlas())) },
   phones: Map<Text, Phone> = Map(),
+  closing: List<Caller> = [],  // They've said BYE, but their connections are still open.
   lanes: Set<Lane> = Set(),
   blocked: Set<Lane> = Set(),
+  words_in_flight: Text? = none,  // What was just said, until it's heard.
   keywords_heard: Set<Text> = Set(),
 }
 
@@ -45,13 +47,17 @@ fn play(seed: u64, turns: Size) -> Day {
     if not day.phones.has(name) {
       day.dial_in(name)
     } else if rng.below(25) == 0 {
-      day.drop_line(name)
+      if rng.below(2) == 0 { day.say_bye(name) } else { day.drop_line(name) }
     } else {
       day.send(name, choose_line(edit rng, name, day.phones[name]))
     }
 
+    // A connection may close well after its BYE, when someone else has the name.
+    if rng.below(20) == 0 and day.closing.pop() is some(caller) { day.close(caller) }
+
     for listener in day.phones.keys() { day.listen(listener) }
 
+    expect day.words_in_flight is none
     for listener, phone in day.phones { day.check(listener, phone) }
   }
 
@@ -60,12 +66,27 @@ fn play(seed: u64, turns: Size) -> Day {
 
 fn pick(edit rng: random.Rng, options: [Text]) -> Text { options[rng.below(options.size)] }
 
+// Lanes join nearby landmarks, so that routes are long. A path may double back, and one that runs
+// off the hillside names a landmark twice, which is refused.
+fn choose_path(edit rng: random.Rng, lanes: Size) -> Text {
+  var at = rng.below(landmarks.size), path = copy landmarks[at]
+  for _ in 0..lanes {
+    at = (at + [-2, -1, 1, 2][rng.below(4)]).clamp(0, landmarks.size - 1)
+    path.add(" {landmarks[at]}")
+  }
+
+  path
+}
+
 fn choose_line(edit rng: random.Rng, name: Str, phone: Phone) -> Text {
-  // Lanes join nearby landmarks, so that routes are long.
-  start = rng.below(landmarks.size - 2) + rng.below(2)
-  pair = "{landmarks[start]} {landmarks[min(start + 1 + rng.below(2), landmarks.size - 1)]}"
+  pair = choose_path(edit rng, 1)
   if guide_names.has(name) {
-    return pick(edit rng, ["KNOW {pair}", "KNOW {pair}", "CLEAR {pair}", "SAY {name}"])
+    if rng.below(12) == 0 {
+      return "BLOCKED {phone.asked.map(((from, to)) => "{from} {to}") else pair}"
+    }
+
+    path = choose_path(edit rng, 2 + rng.below(3))
+    return pick(edit rng, ["KNOW {pair}", "KNOW {path}", "CLEAR {pair}", "SAY {name}"])
   }
 
   if phone.destination is none {
@@ -95,29 +116,49 @@ fn Day.dial_in(edit self, name: Str) {
   @phones[name] = Phone { caller: @board.dial_in(edit tx, introduction) }
 }
 
-fn Day.drop_line(edit self, name: Str) {
+fn Day.close(edit self, caller: Caller) {
   var tx = Tx.for_test()
-  @board.hang_up(edit tx, @phones[name].caller)
+  @board.hang_up(edit tx, caller)
+}
+
+fn Day.drop_line(edit self, name: Str) {
+  @close(@phones[name].caller)
   @phones.swap_remove(name)
+}
+
+fn Day.say_bye(edit self, name: Str) {
+  caller = @phones[name].caller
+  @send(name, "BYE")
+  outbox = @board.take_outbox(caller)
+  expect outbox.is_last and outbox.text.starts_with("OK\n")
+  @phones.swap_remove(name)
+  @closing.push(caller)
 }
 
 fn Day.send(edit self, name: Str, line: Str) {
   edit phone = @phones[name]
+  words = words_of(line)
   var tx = Tx.for_test(), draft = copy @board
   draft.run(edit tx, phone.caller, protocol.parse_command(line)) catch _ {
     // Whoever does as they were told is let through.
     if phone.prompt is ["NEXT", _, to] { expect line != "GO {to}" }
     if phone.prompt is ["NO-GUIDE", _, to, ..] { expect line != "ALONE {to}" }
     if phone.prompt is [_, _, to] and phone.is_on_a_lane { expect line != "AT {to}" }
+    if phone.partner is not none { expect not line.starts_with("SAY") }
+    if words[0] == "KNOW" {
+      expect steps_along(words[1..], none).any(step => step.from == step.to)
+    }
+
     return
   }
 
   @board = draft
-  match line.words().list() {
-    ["KNOW", a, b] => {
-      phone.knows.add(lane(a, b))
-      @lanes.add(lane(a, b))
+  match words {
+    ["KNOW", ..] => for step in steps_along(words[1..], none) {
+      phone.knows.add(lane(step.from, step.to))
+      @lanes.add(lane(step.from, step.to))
     }
+    ["SAY", _] => @words_in_flight = name
     ["BLOCKED", a, b] => { @blocked.add(lane(a, b)) }
     ["CLEAR", a, b] => { @blocked.swap_remove(lane(a, b)) }
     ["WALK", from, to] => {
@@ -150,12 +191,17 @@ fn Day.listen(edit self, name: Str) {
   earlier_partner = copy phone.partner
   text = @board.take_outbox(phone.caller).text
   for line in text.lines() {
-    words: List<Text> = line.words().map(word => copy word)
+    words = words_of(line)
     @keywords_heard.add(words[0])
     match words {
       ["TALKING", other] => expect replace(edit phone.partner, other) is none  // Rule 3
-      ["ENDED", other] => expect phone.partner.take() == other
-      ["SAID", speaker, said] => expect phone.partner == speaker and said == speaker
+      ["ENDED", other] => {
+        expect phone.partner.take() == other
+        phone.asked = none
+      }
+      ["SAID", speaker, said] => {
+        expect phone.partner == speaker and said == speaker and @words_in_flight.take() == said
+      }
       ["ASK", from, to] => {
         expect phone.knows.has(lane(from, to))  // Rule 1
         phone.asked = (from, to)
@@ -200,6 +246,8 @@ fn Day.listen(edit self, name: Str) {
   @phones[name] = phone
 }
 
+fn words_of(line: Str) -> List<Text> { line.words().map(word => copy word) }
+
 fn steps_along(path: [Text], guide: Text?) -> List<ToldStep> {
   List.filled_by(path.size - 1, i => ToldStep { from: path[i], to: path[i + 1], guide })
 }
@@ -227,6 +275,12 @@ fn Day.check(self, name: Str, phone: Phone) {
     expect @phones[guide].asked == (from, to)
   } else {
     expect keyword is "NO-GUIDE" | "WALKING-ALONE" | "TURN-BACK"
+
+    // Rule 2: the warning names the whole stretch, and no more.
+    if not phone.is_on_a_lane {
+      size = phone.route.find_where(step => step.guide is not none) else phone.route.size
+      expect keyword == "NO-GUIDE" and steps_along(phone.prompt[1..], none) == phone.route[..size]
+    }
 
     // Rule 7
     expect @phones.all(
