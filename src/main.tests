@@ -328,6 +328,31 @@ test "a carrier who loses a guide partway along a lane is told, and gets another
   })
 }
 
+test "a guide's hanging up partway along a lane replans the rest of the route" with scenarios {
+  with_hillside(() => {
+    _ = send("pat", "WALK bakery mill")
+    _ = send("pat", "GO chapel")
+    guide("di", ["chapel mill"])
+    carrier("sam")
+    expect send("sam", "WALK chapel mill").has("TALKING bo")
+    close("ana")
+    expect heard_by("pat").has("LEG di chapel mill")
+  })
+}
+
+test "the guide who steps in is the one who saves a change of guide" with scenarios {
+  with_hillside(() => {
+    _ = send("pat", "WALK well chapel")
+    _ = send("pat", "GO bakery")
+    guide("di", ["well bakery"])
+    guide("ed", ["bakery chapel"])
+    guide("flo", ["well bakery arch chapel"])
+    close("ana")
+    expect heard_by("pat").last_items(4)
+      == ["ROUTE 1", "LEG flo well bakery arch chapel", "TALKING flo", "WALKING well bakery"]
+  })
+}
+
 test "a guide who comes free goes to the waiting carrier whose walk began first" with scenarios {
   with_hillside(() => {
     _ = send("pat", "WALK bakery mill")

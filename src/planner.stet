@@ -11,7 +11,15 @@ pub data Request {
   from: LandmarkId,
   to: LandmarkId,
   free_guides: List<Caller>,  // The guides that the route may use.
-  guide: Caller? = none,      // The one of them that the carrier is talking to already.
+  // Those of them that the carrier could come to `from` with, so that going on with one is no
+  // change. It's the carrier's own guide, or else any who could step in on the lane underfoot.
+  at_hand: List<Caller> = [],
+}
+
+// Who the carrier should come to the start of this route with.
+pub fn Request.guide_before(self, route: [Step]) -> Caller? {
+  if route.first()?.guide is some(guide) and @at_hand.has(guide) { return guide }
+  @at_hand.first()
 }
 
 // The step's lane is open, and its guide, if it has one, is free and knows the lane.
@@ -46,8 +54,8 @@ fn step_cost(guide_before: Caller?, guide: Caller?) -> u32 {
 }
 
 // A better route costs less.
-pub fn route_cost(guide_before: Caller?, route: [Step]) -> Int {
-  var cost = 0, guide = guide_before
+pub fn route_cost(request: Request, route: [Step]) -> Int {
+  var cost = 0, guide = request.guide_before(route)
   for step in route {
     cost += step_cost(guide, step.guide)
     guide = step.guide
@@ -102,9 +110,11 @@ pub fn best_route(atlas: Atlas, guides: Guides, request: Request) -> List<Step>?
   for guide in request.free_guides { companions.push(guide) }
 
   width = companions.size
-  first = companions.find(request.guide) else panic("a carrier's own guide is free for them")
+  firsts =
+    request.at_hand.map(guide => companions.find(guide) else panic("a guide who's at hand is free"))
+  starts: List<Int> = if firsts.is_empty() { [0] } else { firsts }
   var search = graph.Search.new(atlas.landmarks.size * width)
-  search.start([graph.Step { to: Int(request.from) * width + first, cost: 0 }])
+  search.start(starts.map(first => graph.Step { to: Int(request.from) * width + first, cost: 0 }))
 
   var cheapest = SideTable<LandmarkId, Int?>.filled(atlas.landmarks, none)
   var tried = List<Step>()  // The search numbers its edges by their place here.

@@ -97,7 +97,7 @@ fn best_score(marks: [Mark], path: List<Int>, before: Int?, score: Score, to: In
 test "a route joins up, and is as good as the best of all routes" (
   drawn: [Mark; 14],
   busy: GuideNumber?,
-  own: GuideNumber?,
+  own: [GuideNumber?; 2],
   blocked: [(Spot, Spot); 2],
 ) {
   marks = drawn.filter(mark => mark.one_end != mark.other_end)
@@ -117,18 +117,25 @@ test "a route joins up, and is as good as the best of all routes" (
   usable =
     open_marks.map(mark => if mark.guide == busy { Mark { ..mark, guide: none } } else { mark })
   free_guides = town.guides.keys().filter(guide => busy is not some(n) or Int(guide) != n)
-  guide = free_guides.first_where(guide => own is some(n) and Int(guide) == n)
+  at_hand = free_guides.filter(guide => own.any(number => number == Int(guide)))
+  firsts: List<Int?> = if at_hand.is_empty() {
+    [none]
+  } else {
+    at_hand.map(guide => some(Int(guide)))
+  }
 
   for goal in 1..6 {
-    request = Request { ..(town.request("0", "{goal}") else continue), free_guides, guide }
-    expected = best_score(usable, [0], guide.map(caller => Int(caller)), (0, 0, 0), goal)
+    request = Request { ..(town.request("0", "{goal}") else continue), free_guides, at_hand }
+    expected = firsts.filter_map(first => best_score(usable, [0], first, (0, 0, 0), goal)).min()
     expect fewest_unguided(town.atlas, town.guides, request) == expected.map(best => best.0)
     steps = best_route(town.atlas, town.guides, request) else {
       expect expected is none
       continue
     }
 
-    var here = request.from, before = guide.map(caller => Int(caller)), score: Score = (0, 0, 0)
+    var here = request.from, score: Score = (0, 0, 0)
+    var before = request.guide_before(steps).map(caller => Int(caller))
+    expect firsts.has(before)
     for step in steps {
       ends = (town.atlas.landmarks[here].name, town.atlas.landmarks[step.to].name)
       expect step.from == here and town.atlas.find_lane(ends.0, ends.1) == step.lane

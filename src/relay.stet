@@ -59,11 +59,12 @@ pub fn Relay.hang_up(edit self, caller: Caller) {
   @names.swap_remove(caller)
   @walks.retain((carrier, _) => carrier != caller)
   for _, edit walk in @walks {
+    if walk.route().any(step => step.guide == caller) { walk.ahead = none }
     if walk.guide == caller { walk.guide = none }
   }
 
   @guides.retain((guide, _) => guide != caller)
-  @replan_where(walk => walk.route().any(step => step.guide == caller))
+  @replan_where(walk => walk.ahead is none)
   @help_the_stuck()
 }
 
@@ -182,7 +183,7 @@ fn Relay.help_the_stuck(edit self) {
 fn Relay.can_help(self, carrier: Caller, walk: Walk) -> Bool {
   if walk.guide is not none and walk.ahead is not none { return false }
   request = @request_for(carrier, walk)
-  if request.guide != walk.guide { return true }
+  if walk.guide is none and not request.at_hand.is_empty() { return true }
   if walk.underfoot is not none and walk.ahead is not none { return false }
 
   fewest = planner.fewest_unguided(@atlas, @guides, request) else return false
@@ -202,9 +203,9 @@ fn Relay.plan(edit self, carrier: Caller, take walk: Walk) {
   proved require walk.underfoot is none or is_guided_rightly(walk, @guides)
 
   request = @request_for(carrier, walk)
-  walk.guide = request.guide
   best = planner.best_route(@atlas, @guides, request)
   if not @should_keep(walk.ahead, best, request) { walk.ahead = best }
+  walk.guide = request.guide_before(walk.ahead else [])
   walk.guide = walk.current_step()?.guide
   @walks[carrier] = walk
 }
@@ -213,12 +214,13 @@ fn Relay.request_for(self, carrier: Caller, walk: Walk) -> planner.Request {
   free_guides = @guides_free_for(carrier)
 
   // A guide stays to the end of the lane underfoot, but someone can step in if there's none.
-  var guide = walk.guide
-  if guide is none and walk.underfoot is some(underfoot) {
-    guide = free_guides.first_where(free => @guides[free].has(underfoot.lane))
+  at_hand: List<Caller> = match (walk.guide, walk.underfoot) {
+    (some(guide), _) => [guide]
+    (none, some(underfoot)) => free_guides.filter(free => @guides[free].has(underfoot.lane))
+    (none, none) => []
   }
 
-  planner.Request { from: walk.landmark, to: walk.destination, free_guides, guide }
+  planner.Request { from: walk.landmark, to: walk.destination, free_guides, at_hand }
 }
 
 // A carrier isn't given a new route unless it's better, or theirs no longer works.
@@ -231,7 +233,7 @@ fn Relay.should_keep(
   steps = route else return false
   best_steps = best else return false
   planner.still_works(steps, @atlas, @guides, request)
-    and planner.route_cost(request.guide, steps) <= planner.route_cost(request.guide, best_steps)
+    and planner.route_cost(request, steps) <= planner.route_cost(request, best_steps)
 }
 
 // The guides who aren't talking to any other carrier.

@@ -25,6 +25,7 @@ data Phone {
   prompt: List<Text> = [],  // The words of the line that said what to do now.
   route: List<ToldStep> = [],
   no_way_from: Text? = none,
+  is_route_fresh: Bool = false,  // The last line had it announced, or kept at a landmark.
 }
 
 data Day {
@@ -43,6 +44,9 @@ fn play(seed: u64, turns: Size) -> Day {
   var rng = random.new(seed), day = Day {}
   names = guide_names + carrier_names
   for _ in 0..turns {
+    for _, edit phone in day.phones { phone.is_route_fresh = false }
+
+    earlier = copy day.phones
     name = pick(edit rng, names)
     if not day.phones.has(name) {
       day.dial_in(name)
@@ -58,7 +62,10 @@ fn play(seed: u64, turns: Size) -> Day {
     for listener in day.phones.keys() { day.listen(listener) }
 
     expect day.words_in_flight is none
-    for listener, phone in day.phones { day.check(listener, phone) }
+    for listener, phone in day.phones {
+      day.check(listener, phone)
+      if phone.is_route_fresh { day.check_fresh_route(listener, earlier) }
+    }
   }
 
   day
@@ -179,6 +186,7 @@ fn Day.send(edit self, name: Str, line: Str) {
       if phone.route.first()?.to == landmark { _ = phone.route.remove(0) }
       phone.landmark = landmark
       phone.is_on_a_lane = false
+      phone.is_route_fresh = true
     }
     else => {}
   }
@@ -218,6 +226,7 @@ fn Day.listen(edit self, name: Str) {
       ["ROUTE", _] => {
         phone.route = []
         phone.no_way_from = none
+        phone.is_route_fresh = true
       }
       ["LEG", guide, ..] => phone.route.append(steps_along(words[2..], guide))
       ["GAP", ..] => phone.route.append(steps_along(words[1..], none))
@@ -313,6 +322,92 @@ fn Day.can_reach(self, from: Str, to: Str) -> Bool {
   }
 
   reached.has(to)
+}
+
+// ## Rule 6, against a slow model
+
+// The lanes without a guide, the changes of guide, and the lanes.
+type Score = (Int, Int, Int)
+
+fn add_step(score: Score, before: Text?, guide: Text?) -> Score {
+  is_change = guide is not none and guide != before
+  (score.0 + Int(guide is none), score.1 + Int(is_change), score.2 + 1)
+}
+
+fn score_of(first_guide: Text?, route: [ToldStep]) -> Score {
+  var score: Score = (0, 0, 0), before = first_guide
+  for step in route {
+    score = add_step(score, before, step.guide)
+    before = step.guide
+  }
+
+  score
+}
+
+// The best way to each landmark with each guide, or with nobody.
+type Ways = Map<(Text, Text?), Score>
+
+// Goes on from these ways, a lane at a time, until none can be bettered.
+fn Day.best_score(self, take ways: Ways, to: Str, guides: [Text]) -> Score? {
+  var steps = List<ToldStep>()
+  for (a, b) in @lanes.difference(@blocked) {
+    steps.append(steps_along([a, b, a], none))
+    for guide in guides {
+      if @phones[guide].knows.has((a, b)) { steps.append(steps_along([a, b, a], guide)) }
+    }
+  }
+
+  var unexplored = ways.keys()
+  while unexplored.pop() is some(way) {
+    for step in steps {
+      if step.from != way.0 { continue }
+      score = add_step(ways[way], way.1, step.guide)
+      next = (copy step.to, copy step.guide)
+      if ways.get(next) is some(known) and known <= score { continue }
+      ways[next] = score
+      unexplored.insert(0, next)
+    }
+  }
+
+  ways.entry_list().filter(entry => entry.key.0 == to).map(entry => entry.value).min()
+}
+
+fn is_free_for(phones: Map<Text, Phone>, guide: Text, carrier: Str) -> Bool {
+  phones.get(guide) is some(phone) and (phone.partner is none or phone.partner == carrier)
+}
+
+// One line can replan several carriers, so a route only has to be the best with the guides who were
+// free both before and after it. It can't count on one who was busy throughout.
+fn Day.check_fresh_route(self, name: Text, earlier: Map<Text, Phone>) {
+  phone = @phones[name]
+  first = phone.route.first() else return
+  destination = phone.destination else return
+  guides = guide_names.filter(
+    guide => is_free_for(earlier, guide, name) and is_free_for(@phones, guide, name)
+  )
+  own_guide = earlier[name].partner
+
+  var ways = Ways()
+  if not phone.is_on_a_lane {
+    ways[(first.from, own_guide)] = (0, 0, 0)
+  } else if own_guide is some(guide) and @phones.has(guide) {
+    expect first.guide == guide  // A guide stays to the end of a lane.
+    ways[(first.to, own_guide)] = (0, 0, 1)
+  } else {
+    ways[(first.to, none)] = (1, 0, 1)
+    for guide in guides {
+      if @phones[guide].knows.has(lane(first.from, first.to)) {
+        ways[(first.to, guide)] = (0, 1, 1)
+      }
+    }
+  }
+
+  best = @best_score(ways, destination, guides) else panic("the route is a way there")
+  expect score_of(own_guide, phone.route) <= best
+  for step in phone.route {
+    guide = step.guide else continue
+    expect is_free_for(earlier, guide, name) or @phones[guide].partner != earlier[guide].partner
+  }
 }
 
 test "the rules hold all day" (seed: u64) { _ = play(seed, 300) }
