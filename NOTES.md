@@ -21,7 +21,7 @@
 - A lane can be walked either way, and two landmarks have at most one between them. It never leaves the map, so report a mistaken one as blocked.
 - A blocked lane stays shut to everyone until someone reports it clear. Marking it again doesn't open it.
 - A carrier who reports the lane underfoot as blocked is turned back, and keeps their guide. Any other carrier on it is told, and may go to either end.
-- A route is looked at again at each landmark. It's kept unless it no longer works or there's a better one.
+- A route is looked at again at each landmark. It's kept unless it no longer works or there's a better one. A carrier who is waiting for a guide hears of a better one as soon as it opens.
 - A guide stays to the end of a lane. If they hang up partway, a free guide who knows that lane steps in, which isn't a handover.
 - A guide who comes free goes to the waiting carrier whose walk began first, of those they can help.
 - A bad first line, or a name that's taken, ends the call. A later bad line doesn't.

@@ -1,6 +1,8 @@
 // The people on the line.
 import ./atlas { LaneId }
 
+pub const max_callers = 256
+
 // A number for one call. It's never used again, though the caller's name may be.
 pub type Caller = distinct Int
 

@@ -369,6 +369,19 @@ test "a guide who comes free goes to the waiting carrier whose walk began first"
   })
 }
 
+test "a waiting carrier hears of a route with fewer changes, or fewer lanes" with scenarios {
+  with_hillside(() => {
+    expect send("pat", "WALK tank well").has("ROUTE 3")
+    guide("di", ["mill arch kiln well"])
+    expect heard_by("pat")
+      == ["ROUTE 2", "GAP tank mill", "LEG di mill arch kiln well", "NO-GUIDE tank mill"]
+    _ = send("di", "KNOW arch well")
+    expect heard_by("pat").has("LEG di mill arch well")
+    guide("ed", ["mill kiln well"])
+    expect heard_by("pat") == []
+  })
+}
+
 test "a carrier with no way there gets a route when someone marks one" with scenarios {
   with_hillside(() => {
     expect send("pat", "WALK well pier") == ["OK", "NO-WAY well pier"]

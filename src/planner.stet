@@ -3,6 +3,7 @@
 import graph
 import ./atlas { Atlas, LandmarkId, LaneId, max_lanes }
 import ./caller { Caller, Guides, knows }
+import ./crew { Crew }
 
 // One lane of a route, and who is to guide the carrier along it.
 pub data Step { lane: LaneId, from: LandmarkId, to: LandmarkId, guide: Caller? }
@@ -53,25 +54,35 @@ fn step_cost(guide_before: Caller?, guide: Caller?) -> u32 {
   if guide == guide_before { lane_cost } else { change_cost + lane_cost }
 }
 
-// A better route costs less.
+// A better route costs less. A guide who's no longer free counts as none.
 pub fn route_cost(request: Request, route: [Step]) -> Int {
-  var cost = 0, guide = request.guide_before(route)
-  for step in route {
-    cost += step_cost(guide, step.guide)
-    guide = step.guide
+  var cost = 0, before = request.guide_before(route)
+  for leg in route.chunks_by(step => step.guide) {
+    guide = request.free_guides.first_where(free => free == leg[0].guide)
+    cost += step_cost(before, guide) + (leg.size - 1) * step_cost(guide, guide)
+    before = guide
   }
 
   cost
 }
 
-// The cheapest way from each landmark to the destination, if changes of guide were free. That's far
-// quicker to find than a route, as it doesn't matter who knows a lane.
-fn estimates(atlas: Atlas, guides: Guides, request: Request) -> graph.ShortestPaths {
+// Whether each lane is known to a free guide.
+fn guided_lanes(atlas: Atlas, guides: Guides, request: Request) -> SideTable<LaneId, Bool> {
   var is_guided = SideTable<LaneId, Bool>.filled(atlas.lanes, false)
   for guide in request.free_guides {
     for lane in guides[guide] { is_guided[lane] = true }
   }
 
+  is_guided
+}
+
+// The cheapest way from each landmark to the destination, if changes of guide were free. That's far
+// quicker to find than a route, as it doesn't matter who knows a lane.
+fn estimates(
+  atlas: Atlas,
+  is_guided: SideTable<LaneId, Bool>,
+  request: Request,
+) -> graph.ShortestPaths {
   var search = graph.Search.new(atlas.landmarks.size)
   search.start([graph.Step { to: Int(request.to), cost: 0 }])
   while search.next() is some((node, _)) {
@@ -89,11 +100,6 @@ fn estimates(atlas: Atlas, guides: Guides, request: Request) -> graph.ShortestPa
 // A long stretch without a guide costs more than a u32 holds. Guessing low only slows the search.
 fn as_heuristic(estimate: Int) -> u32 { u32.of(estimate) else u32.max_value() }
 
-// How many lanes of the best route have no guide, or none if there's no route.
-pub fn fewest_unguided(atlas: Atlas, guides: Guides, request: Request) -> Int? {
-  (try estimates(atlas, guides, request).cost(Int(request.from))) / unguided_cost
-}
-
 // Returns none if no open lanes lead there.
 //
 // This is an A* search, with a node for each landmark and each companion that the carrier
@@ -103,7 +109,7 @@ pub fn best_route(atlas: Atlas, guides: Guides, request: Request) -> List<Step>?
     every step in route { is_sound(step, atlas, guides, request) }
   }
 
-  remaining = estimates(atlas, guides, request)
+  remaining = estimates(atlas, guided_lanes(atlas, guides, request), request)
   if remaining.cost(Int(request.from)) is none { return none }
 
   var companions: List<Caller?> = [none]
@@ -157,4 +163,73 @@ pub fn best_route(atlas: Atlas, guides: Guides, request: Request) -> List<Step>?
   }
 
   panic("the estimates found a way")
+}
+
+// A way to a landmark, which any guide of the crew could have finished.
+data Arrival { landmark: LandmarkId, cost: Int, estimate: Int, crew: Crew }
+
+fn Arrival.rank(self) -> (Int, LandmarkId) { (@cost + @estimate, @landmark) }
+
+fn comes_first(one: Arrival, other: Arrival) -> Bool { one.rank() < other.rank() }
+
+// Takes the most promising arrival, merged with all that are like it but for their crews.
+fn take_next(edit queue: Heap<Arrival>) -> Arrival? {
+  var arrival = try queue.pop(comes_first)
+  while queue.peek() is some(alike) and alike.rank() == arrival.rank() {
+    arrival.crew.add_all(alike.crew)
+    queue.pop(comes_first)
+  }
+
+  arrival
+}
+
+// Whether the best route costs less than `limit`. This is the same search, but it follows all the
+// guides who know a lane together and keeps no path, so it's far quicker than planning.
+pub fn has_route_under(limit: Int, atlas: Atlas, guides: Guides, request: Request) -> Bool {
+  var crews = SideTable<LaneId, Crew>.filled(atlas.lanes, Crew()), at_hand = Crew()
+  for place, guide in request.free_guides {
+    for lane in guides[guide] { crews[lane].add(place) }
+
+    if request.at_hand.has(guide) { at_hand.add(place) }
+  }
+
+  is_guided = SideTable<LaneId, Bool> { items: crews.items.map(crew => not crew.is_empty()) }
+  remaining = estimates(atlas, is_guided, request)
+  least_cost = remaining.cost(Int(request.from)) else return false
+  if least_cost >= limit { return false }
+
+  var cheapest = SideTable<LandmarkId, Int?>.filled(atlas.landmarks, none)
+  var arrived = SideTable<LandmarkId, Crew>.filled(atlas.landmarks, Crew())
+  var queue = Heap<Arrival>()
+  start = Arrival { landmark: request.from, cost: 0, estimate: least_cost, crew: at_hand }
+  queue.push(start, comes_first)
+  while take_next(edit queue) is some(arrival) {
+    here = arrival.landmark
+    if here == request.to { return true }
+
+    is_first = cheapest[here] is none
+    if is_first { cheapest[here] = arrival.cost }
+    crew = arrival.crew.without(arrived[here])
+    arrived[here].add_all(crew)
+
+    for lane in atlas.landmarks[here].lanes {
+      if atlas.blocked.has(lane) { continue }
+      to = atlas.lanes[lane].end_opposite(here)
+      estimate = remaining.cost(Int(to)) else panic("an open lane leads both ways")
+      ceiling = min(limit - estimate, cheapest[to].map(least => least + change_cost) else limit)
+
+      cost = arrival.cost + lane_cost
+      same_crew = crew.shared_with(crews[lane]).without(arrived[to])
+      if cost < ceiling and not same_crew.is_empty() {
+        queue.push(Arrival { landmark: to, cost, estimate, crew: same_crew }, comes_first)
+      }
+
+      afresh = cost + if is_guided[lane] { change_cost } else { unguided_cost }
+      if is_first and afresh < ceiling {
+        queue.push(Arrival { landmark: to, cost: afresh, estimate, crew: crews[lane] }, comes_first)
+      }
+    }
+  }
+
+  false
 }

@@ -1,3 +1,5 @@
+import random
+import ./caller { max_callers }
 import ./name { Name }
 
 // A map and its guides, who are numbered from 0.
@@ -127,9 +129,9 @@ test "a route joins up, and is as good as the best of all routes" (
   for goal in 1..6 {
     request = Request { ..(town.request("0", "{goal}") else continue), free_guides, at_hand }
     expected = firsts.filter_map(first => best_score(usable, [0], first, (0, 0, 0), goal)).min()
-    expect fewest_unguided(town.atlas, town.guides, request) == expected.map(best => best.0)
     steps = best_route(town.atlas, town.guides, request) else {
       expect expected is none
+      expect not has_route_under(Int.max_value(), town.atlas, town.guides, request)
       continue
     }
 
@@ -150,5 +152,38 @@ test "a route joins up, and is as good as the best of all routes" (
     }
 
     expect here == request.to and expected == score
+    cost = route_cost(request, steps)
+    expect has_route_under(cost + 1, town.atlas, town.guides, request)
+    expect not has_route_under(cost, town.atlas, town.guides, request)
+  }
+}
+
+test "the two searches agree on a wider map, with a guide on every line" (seed: u64) {
+  var rng = random.new(seed), town = Town {}
+  for row in 0..8 {
+    town.draw(none, List.filled_by(8, column => "{row}-{column}").join(" "))
+  }
+
+  town.draw(none, List.filled_by(8, row => "{row}-0").join(" "))
+  for guide in 0..max_callers {
+    var row = rng.below(8), column = rng.below(8)
+    for _ in 0..1 + rng.below(4) {
+      from = "{row}-{column}"
+      if rng.below(2) == 0 { row = (row + 1) % 8 } else { column = (column + 1) % 8 }
+      town.draw(guide, "{from} {row}-{column}")
+    }
+  }
+
+  everyone = town.request("0-0", "4-4") else panic("they were drawn")
+  for share in [1, 2, 8] {
+    request = Request {
+      ..everyone,
+      free_guides: everyone.free_guides.filter(_ => rng.below(share) == 0),
+    }
+
+    route = best_route(town.atlas, town.guides, request) else panic("the rows are joined")
+    cost = route_cost(request, route)
+    expect has_route_under(cost + 1, town.atlas, town.guides, request)
+    expect not has_route_under(cost, town.atlas, town.guides, request)
   }
 }

@@ -57,7 +57,8 @@ pub fn Relay.dial_in(edit self, role: Role, name: Name) -> Caller {
 
 pub fn Relay.hang_up(edit self, caller: Caller) {
   @names.swap_remove(caller)
-  @walks.retain((carrier, _) => carrier != caller)
+  if not @guides.has(caller) { return @drop_walk(caller) }
+
   for _, edit walk in @walks {
     if walk.route().any(step => step.guide == caller) { walk.ahead = none }
     if walk.guide == caller { walk.guide = none }
@@ -159,7 +160,12 @@ pub fn Relay.reach(edit self, carrier: Caller, name: Name) {
 }
 
 pub fn Relay.end_walk(edit self, carrier: Caller) {
-  had_guide = @walk_of(carrier).guide is not none
+  _ = @walk_of(carrier)
+  @drop_walk(carrier)
+}
+
+fn Relay.drop_walk(edit self, carrier: Caller) {
+  had_guide = @walks.get(carrier)?.guide is not none
   @walks.retain((other, _) => other != carrier)
   if had_guide { @help_the_stuck() }
 }
@@ -186,9 +192,8 @@ fn Relay.can_help(self, carrier: Caller, walk: Walk) -> Bool {
   if walk.guide is none and not request.at_hand.is_empty() { return true }
   if walk.underfoot is not none and walk.ahead is not none { return false }
 
-  fewest = planner.fewest_unguided(@atlas, @guides, request) else return false
-  steps = walk.ahead else return true
-  fewest < steps.count(step => step.guide is not some(guide) or not request.free_guides.has(guide))
+  limit = walk.ahead.map(steps => planner.route_cost(request, steps)) else Int.max_value()
+  planner.has_route_under(limit, @atlas, @guides, request)
 }
 
 fn Relay.replan_where(edit self, is_affected: fn(Walk) -> Bool) {
@@ -238,6 +243,10 @@ fn Relay.should_keep(
 
 // The guides who aren't talking to any other carrier.
 fn Relay.guides_free_for(self, carrier: Caller) -> List<Caller> {
-  @guides.keys()
-    .filter(guide => not @walks.any((other, walk) => other != carrier and walk.guide == guide))
+  var busy = Set<Caller>()
+  for other, walk in @walks {
+    if other != carrier and walk.guide is some(guide) { busy.add(guide) }
+  }
+
+  @guides.keys().filter(guide => not busy.has(guide))
 }

@@ -65,6 +65,7 @@ fn play(seed: u64, turns: Size) -> Day {
     for listener, phone in day.phones {
       day.check(listener, phone)
       if phone.is_route_fresh { day.check_fresh_route(listener, earlier) }
+      if is_waiting(phone) { day.check_waiting_route(phone) }
     }
   }
 
@@ -408,6 +409,20 @@ fn Day.check_fresh_route(self, name: Text, earlier: Map<Text, Phone>) {
     guide = step.guide else continue
     expect is_free_for(earlier, guide, name) or @phones[guide].partner != earlier[guide].partner
   }
+}
+
+fn is_waiting(phone: Phone) -> Bool {
+  phone.destination is not none and phone.partner is none and not phone.is_on_a_lane
+}
+
+// A waiting carrier hears of a better route as soon as there is one.
+fn Day.check_waiting_route(self, phone: Phone) {
+  destination = phone.destination else return
+  guides = guide_names.filter(guide => @phones.get(guide) is some(other) and other.partner is none)
+  var ways = Ways()
+  ways[(phone.landmark, none)] = (0, 0, 0)
+  best = @best_score(ways, destination, guides) else return
+  expect not phone.route.is_empty() and score_of(none, phone.route) <= best
 }
 
 test "the rules hold all day" (seed: u64) { _ = play(seed, 300) }

@@ -3,7 +3,7 @@ import net
 import shared_state
 import tasks
 import server/listener
-import ./caller { Caller }
+import ./caller { Caller, max_callers }
 import ./protocol { max_line_size }
 import ./refusal { Refusal }
 import ./switchboard { Shared }
@@ -14,7 +14,7 @@ const greeting = "HELLO this is the neighbors' relay. Say GUIDE name or CARRIER 
 const max_carrier_silence = 30m
 
 pub const options: listener.Options = listener.Options {
-  max_connections: 256,
+  max_connections: max_callers,
   files_per_connection: 0,
   memory_per_connection: 1 << 20,
   read_timeout: 60s,
