@@ -414,6 +414,20 @@ test "a carrier who meets a blocked stairway is talked back, and taken round it"
   })
 }
 
+test "a guide who's freed by a blocked lane goes to the carrier who waited first" with scenarios {
+  with_server(() => {
+    guide("ana", ["mill well bakery chapel"])
+    guide("bo", ["well arch kiln chapel"])
+    for name in ["pat", "sam", "tam"] { carrier(name) }
+
+    expect send("pat", "WALK well chapel").has("TALKING ana")
+    expect send("sam", "WALK well mill").last() == "NO-GUIDE well mill"
+    expect send("tam", "WALK bakery chapel").last() == "NO-GUIDE bakery chapel"
+    _ = send("tam", "BLOCKED bakery chapel")
+    expect heard_by("ana").last_items(3) == ["ENDED pat", "TALKING sam", "ASK well mill"]
+  })
+}
+
 test "a blocked lane is shut to every carrier until it's reported clear" with scenarios {
   with_hillside(() => {
     carrier("sam")

@@ -65,8 +65,7 @@ pub fn Relay.hang_up(edit self, caller: Caller) {
   }
 
   @guides.retain((guide, _) => guide != caller)
-  @replan_where(walk => walk.ahead is none)
-  @help_the_stuck()
+  @mend_routes()
 }
 
 // Who hears what this caller says.
@@ -103,8 +102,7 @@ pub fn Relay.report_blocked(edit self, reporter: Caller, one_end: Name, other_en
   }
 
   @atlas.block(lane)
-  @replan_where(walk => walk.ahead is none)
-  @help_the_stuck()
+  @mend_routes()
 }
 
 pub fn Relay.report_clear(edit self, one_end: Name, other_end: Name) {
@@ -155,8 +153,7 @@ pub fn Relay.reach(edit self, carrier: Caller, name: Name) {
 
   if landmark == walk.destination { return @end_walk(carrier) }
   ahead = if landmark == walk.landmark { walk.ahead } else { none }
-  @plan(carrier, Walk { ..walk, landmark, underfoot: none, ahead })
-  if @walks[carrier].guide != walk.guide { @help_the_stuck() }
+  @replan(carrier, Walk { ..walk, landmark, underfoot: none, ahead })
 }
 
 pub fn Relay.end_walk(edit self, carrier: Caller) {
@@ -177,6 +174,25 @@ fn Relay.walk_of(self, carrier: Caller) -> read Walk {
 
 // ## Planning
 
+// Call this when routes have been dropped. Those who have no guide are planned in their turn.
+fn Relay.mend_routes(edit self) {
+  for carrier in @walks.keys() {
+    walk = @walks[carrier]
+    if walk.guide is not none and walk.ahead is none { @replan(carrier, walk) }
+  }
+
+  @help_the_stuck()
+}
+
+// A guide who's let go is offered to those who are waiting, before anyone else is planned.
+fn Relay.replan(edit self, carrier: Caller, walk: Walk) {
+  proved require walk.guide is none or @walks.get(carrier)?.guide == walk.guide
+  proved require walk.underfoot is none or is_guided_rightly(walk, @guides)
+
+  @plan(carrier, walk)
+  if walk.guide is not none and @walks[carrier].guide != walk.guide { @help_the_stuck() }
+}
+
 // Call this when a guide has come free or a lane has opened. The earliest walk is helped first.
 fn Relay.help_the_stuck(edit self) {
   for carrier in @walks.keys() {
@@ -185,21 +201,15 @@ fn Relay.help_the_stuck(edit self) {
 }
 
 // Whether a carrier lacks a guide or a route, and could do better now. It's far quicker to ask this
-// than to plan.
+// than to plan. It's never true of one who might let a guide go, so one pass helps everyone.
 fn Relay.can_help(self, carrier: Caller, walk: Walk) -> Bool {
-  if walk.guide is not none and walk.ahead is not none { return false }
+  if walk.guide is not none and (walk.ahead is not none or walk.underfoot is none) { return false }
   request = @request_for(carrier, walk)
   if walk.guide is none and not request.at_hand.is_empty() { return true }
   if walk.underfoot is not none and walk.ahead is not none { return false }
 
   limit = walk.ahead.map(steps => planner.route_cost(request, steps)) else Int.max_value()
   planner.has_route_under(limit, @atlas, @guides, request)
-}
-
-fn Relay.replan_where(edit self, is_affected: fn(Walk) -> Bool) {
-  for carrier in @walks.keys() {
-    if is_affected(@walks[carrier]) { @plan(carrier, @walks[carrier]) }
-  }
 }
 
 // Gives a walk its route and its guide, and stores it. Nothing else connects a guide to a carrier.

@@ -20,7 +20,8 @@ data Phone {
   knows: Set<Lane> = Set(),
   asked: Lane? = none,
   destination: Text? = none,
-  landmark: Text = "",  // The last one that the carrier was at.
+  walk_number: Int = 0,  // An earlier walk has a lower one.
+  landmark: Text = "",   // The last one that the carrier was at.
   is_on_a_lane: Bool = false,
   prompt: List<Text> = [],  // The words of the line that said what to do now.
   route: List<ToldStep> = [],
@@ -31,6 +32,7 @@ data Phone {
 data Day {
   board: Switchboard = Switchboard { relay: Frozen.of(Relay(Atlas())) },
   phones: Map<Text, Phone> = Map(),
+  walk_count: Int = 0,
   closing: List<Caller> = [],  // They've said BYE, but their connections are still open.
   lanes: Set<Lane> = Set(),
   blocked: Set<Lane> = Set(),
@@ -66,6 +68,7 @@ fn play(seed: u64, turns: Size) -> Day {
       day.check(listener, phone)
       if phone.is_route_fresh { day.check_fresh_route(listener, earlier) }
       if is_waiting(phone) { day.check_waiting_route(phone) }
+      day.check_turn(listener, earlier)
     }
   }
 
@@ -170,7 +173,13 @@ fn Day.send(edit self, name: Str, line: Str) {
     ["BLOCKED", a, b] => { @blocked.add(lane(a, b)) }
     ["CLEAR", a, b] => { @blocked.swap_remove(lane(a, b)) }
     ["WALK", from, to] => {
-      phone = Phone { caller: phone.caller, landmark: from, destination: to }
+      @walk_count += 1
+      phone = Phone {
+        caller: phone.caller,
+        landmark: from,
+        destination: to,
+        walk_number: @walk_count,
+      }
     }
     ["CANCEL"] => {
       phone = Phone { caller: phone.caller, partner: phone.partner }
@@ -310,6 +319,19 @@ fn Day.check_route(self, phone: Phone, destination: Str) {
     is_underfoot = i == 0 and phone.is_on_a_lane
     expect @lanes.has(walked) and (is_underfoot or not @blocked.has(walked))
     if step.guide is some(guide) { expect @phones[guide].knows.has(walked) }
+  }
+}
+
+// A guide who comes free doesn't pass over this carrier for one whose walk began later.
+fn Day.check_turn(self, name: Text, earlier: Map<Text, Phone>) {
+  phone = @phones[name]
+  [_, from, to, ..] = phone.prompt else return
+  if phone.partner is not none or earlier[name].prompt != phone.prompt { return }
+  for other_name, other in @phones {
+    guide = other.partner else continue
+    if other.walk_number > phone.walk_number and earlier[other_name].partner != guide {
+      expect not @phones[guide].knows.has(lane(from, to))
+    }
   }
 }
 
