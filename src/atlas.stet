@@ -23,6 +23,58 @@ pub type Atlas {
   pub readonly blocked: Set<LaneId> = Set(),
   landmark_ids: Map<Name, LandmarkId> = Map(),
 }
+  // A name finds the one landmark that has it.
+  claim every name, id in @landmark_ids { @landmarks.get(Int(id))?.name == name }
+  claim every id: LandmarkId, landmark in @landmarks { @landmark_ids.get(landmark.name) == id }
+
+  // A landmark lists just the lanes that end there.
+  claim every id: LandmarkId, landmark in @landmarks {
+    every lane in landmark.lanes { @ends_at(lane, id) }
+  }
+
+  claim every id: LaneId, lane in @lanes { @lists(lane.one_end, id) and @lists(lane.other_end, id) }
+
+  // Two landmarks have at most one lane between them, so there's no way past one that's blocked.
+  claim every id: LaneId, lane in @lanes {
+    every other: LaneId, _ in @lanes {
+      if @joins(other, lane.one_end, lane.other_end) { other == id }
+    }
+  }
+
+  claim every method { @grew_from(old self) }
+
+spec fn Atlas.lists(self, landmark: LandmarkId, lane: LaneId) -> Bool {
+  @landmarks.get(Int(landmark)) is some(found) and found.lanes.has(lane)
+}
+
+pub spec fn Atlas.ends_at(self, lane: LaneId, landmark: LandmarkId) -> Bool {
+  @lanes.get(Int(lane)) is some(ends) and (ends.one_end == landmark or ends.other_end == landmark)
+}
+
+pub spec fn Atlas.joins(self, lane: LaneId, from: LandmarkId, to: LandmarkId) -> Bool {
+  @lanes.get(Int(lane)) is some(ends)
+    and ((ends.one_end == from and ends.other_end == to)
+      or (ends.one_end == to and ends.other_end == from))
+}
+
+pub spec fn Atlas.is_named(self, landmark: LandmarkId, name: Str) -> Bool {
+  @landmarks.get(Int(landmark)) is some(found) and found.name == name
+}
+
+// These are the names of the lane's two ends, in either order.
+pub spec fn Atlas.runs_between(self, lane: LaneId, one: Str, other: Str) -> Bool {
+  @lanes.get(Int(lane)) is some(ends)
+    and ((@is_named(ends.one_end, one) and @is_named(ends.other_end, other))
+      or (@is_named(ends.one_end, other) and @is_named(ends.other_end, one)))
+}
+
+// No lane has been moved and no landmark renamed, so what a guide marked still means the same.
+pub spec fn Atlas.grew_from(self, earlier: Atlas) -> Bool {
+  earlier.lanes.size <= @lanes.size
+    and earlier.landmarks.size <= @landmarks.size
+    and (every i, lane in earlier.lanes { @lanes[i] == lane })
+    and (every i, landmark in earlier.landmarks { @landmarks[i].name == landmark.name })
+}
 
 pub fn Atlas.new() -> Atlas { Atlas {} }
 
@@ -35,6 +87,11 @@ pub fn Atlas.ends_of(self, lane: LaneId) -> (Name, Name) {
 pub fn Atlas.find_landmark(self, name: Name) -> LandmarkId? { @landmark_ids.get(name) }
 
 pub fn Atlas.find_lane(self, one_end: Name, other_end: Name) -> LaneId? {
+  claim if result is some(lane) { @runs_between(lane, one_end, other_end) }
+  claim every lane: LaneId, _ in @lanes {
+    if @runs_between(lane, one_end, other_end) { result == lane }
+  }
+
   from = try @find_landmark(one_end)
   to = try @find_landmark(other_end)
   @landmarks[from].lanes.first_where(lane => @lanes[lane].end_opposite(from) == to)
@@ -42,6 +99,10 @@ pub fn Atlas.find_lane(self, one_end: Name, other_end: Name) -> LaneId? {
 
 // Returns the lane between two landmarks, and first adds it if it's new.
 pub fn Atlas.draw_lane(edit self, one_end: Name, other_end: Name) -> LaneId {
+  claim if succeeds { @runs_between(result, one_end, other_end) }
+  claim if one_end != other_end and old @lanes.size < max_lanes { succeeds }
+  claim identical(@blocked, old @blocked)
+
   if one_end == other_end { fail Refusal.same_landmark }
   if @find_lane(one_end, other_end) is some(lane) { return lane }
   if @lanes.size >= max_lanes { fail Refusal.map_full }
@@ -56,6 +117,9 @@ pub fn Atlas.draw_lane(edit self, one_end: Name, other_end: Name) -> LaneId {
 }
 
 fn Atlas.draw_landmark(edit self, name: Name) -> LandmarkId {
+  claim @is_named(result, name)
+  claim @lanes == old @lanes and identical(@blocked, old @blocked)
+
   if @find_landmark(name) is some(landmark) { return landmark }
   @landmarks.push(Landmark { name })
   landmark = LandmarkId.at(@landmarks, @landmarks.size - 1)
