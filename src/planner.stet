@@ -30,6 +30,14 @@ pub spec fn is_sound(step: Step, atlas: Atlas, guides: Guides, request: Request)
       or (request.free_guides.has(guide) and knows(guides, guide, step.lane)))
 }
 
+// The route goes from one landmark to the other, and each step is along its lane from where the
+// last one ended.
+pub spec fn leads(route: [Step], atlas: Atlas, from: LandmarkId, to: LandmarkId) -> Bool {
+  (route.first()?.from else to) == from and every i, step in route {
+    atlas.joins(step.lane, step.from, step.to) and step.to == (route.get(i + 1)?.from else to)
+  }
+}
+
 // Whether a route that was planned earlier can still be walked with the same guides.
 pub fn still_works(route: [Step], atlas: Atlas, guides: Guides, request: Request) -> Bool {
   claim if result {
@@ -100,6 +108,44 @@ fn estimates(
 // A long stretch without a guide costs more than a u32 holds. Guessing low only slows the search.
 fn as_heuristic(estimate: Int) -> u32 { u32.of(estimate) else u32.max_value() }
 
+// A step that the search has tried, and the place in its list of the step that led there.
+data Attempt { step: Step, previous: u32? }
+
+// An attempt ends at this landmark. With none, the carrier is still at the start.
+spec fn is_at(tried: [Attempt], attempt: u32?, start: LandmarkId, landmark: LandmarkId) -> Bool {
+  place = attempt else return landmark == start
+  tried.get(place)?.step.to == landmark
+}
+
+spec fn is_linked(tried: [Attempt], atlas: Atlas, start: LandmarkId) -> Bool {
+  every attempt in tried {
+    atlas.joins(attempt.step.lane, attempt.step.from, attempt.step.to)
+      and is_at(tried, attempt.previous, start, attempt.step.from)
+  }
+}
+
+// The steps that led to an attempt, ending with its own.
+fn trace_back(tried: [Attempt], last: u32?, atlas: Atlas, request: Request) -> List<Step> {
+  proved require is_linked(tried, atlas, request.from)
+  proved require is_at(tried, last, request.from, request.to)
+  claim leads(result, atlas, request.from, request.to)
+  claim every step in result { tried.any(attempt => attempt.step == step) }
+
+  var backward = List<Step>(), earliest = last
+  spec var reached = request.to
+  while earliest is some(place) {
+    invariant every step in backward { tried.any(attempt => attempt.step == step) }
+    invariant is_at(tried, earliest, request.from, reached)
+    invariant leads(backward.reversed(), atlas, reached, request.to)
+
+    backward.push(tried[place].step)
+    earliest = tried[place].previous
+    spec reached = tried[place].step.from
+  }
+
+  backward.reversed()
+}
+
 // Returns none if no open lanes lead there.
 //
 // This is an A* search, with a node for each landmark and each companion that the carrier
@@ -109,11 +155,19 @@ pub fn best_route(atlas: Atlas, guides: Guides, request: Request) -> List<Step>?
     every step in route { is_sound(step, atlas, guides, request) }
   }
 
+  claim if result is some(route) { leads(route, atlas, request.from, request.to) }
+
   remaining = estimates(atlas, guided_lanes(atlas, guides, request), request)
   if remaining.cost(Int(request.from)) is none { return none }
 
   var companions: List<Caller?> = [none]
-  for guide in request.free_guides { companions.push(guide) }
+  for guide in request.free_guides {
+    invariant every companion in companions {
+      companion is not some(free) or request.free_guides.has(free)
+    }
+
+    companions.push(guide)
+  }
 
   width = companions.size
   firsts =
@@ -123,15 +177,14 @@ pub fn best_route(atlas: Atlas, guides: Guides, request: Request) -> List<Step>?
   search.start(starts.map(first => graph.Step { to: Int(request.from) * width + first, cost: 0 }))
 
   var cheapest = SideTable<LandmarkId, Int?>.filled(atlas.landmarks, none)
-  var tried = List<Step>()  // The search numbers its edges by their place here.
+  var tried = List<Attempt>()  // The search numbers its edges by their place here.
   while search.next() is some((node, cost_so_far)) {
-    invariant every step in tried { is_sound(step, atlas, guides, request) }
+    invariant every attempt in tried { is_sound(attempt.step, atlas, guides, request) }
+    invariant is_linked(tried, atlas, request.from)
 
-    here = LandmarkId.at(atlas.landmarks, node / width)
-    if here == request.to {
-      path = search.paths.path(node) else panic("the search has just reached this node")
-      return path.edges.map(edge => tried[edge])
-    }
+    previous = search.paths.last_step(node).map(((_, edge)) => edge)
+    here = if previous is some(place) { tried[place].step.to } else { request.from }
+    if here == request.to { return trace_back(tried, previous, atlas, request) }
 
     // A change of guide costs the same whoever hands over, so it's only worth trying after the
     // cheapest way to a landmark, which is the first. A later way has to beat making that change.
@@ -145,18 +198,28 @@ pub fn best_route(atlas: Atlas, guides: Guides, request: Request) -> List<Step>?
     }
 
     for lane in atlas.landmarks[here].lanes {
+      invariant every attempt in tried { is_sound(attempt.step, atlas, guides, request) }
+      invariant is_linked(tried, atlas, request.from)
+      invariant is_at(tried, previous, request.from, here)
+
       if atlas.blocked.has(lane) { continue }
       to = atlas.lanes[lane].end_opposite(here)
       heuristic = as_heuristic(remaining.cost(Int(to)) else panic("an open lane leads both ways"))
       for next in choices.0..choices.1 {
+        invariant every attempt in tried { is_sound(attempt.step, atlas, guides, request) }
+        invariant is_linked(tried, atlas, request.from)
+        invariant is_at(tried, previous, request.from, here)
+
         guide = companions[next]
         cost = step_cost(companions[current], guide)
         if cheapest[to] is some(least) and cost_so_far + cost >= least + change_cost { continue }
         if guide is some(someone) and not guides[someone].has(lane) { continue }
 
+        step = Step { lane, from: here, to, guide }
+        prove is_sound(step, atlas, guides, request)
         edge = u32(tried.size)
         if search.relax(graph.Step { to: Int(to) * width + next, cost, edge, heuristic }) {
-          tried.push(Step { lane, from: here, to, guide })
+          tried.push(Attempt { step, previous })
         }
       }
     }

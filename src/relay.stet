@@ -34,12 +34,20 @@ pub type Relay {
     }
   }
 
+  // Every route joins up, from the carrier to their destination.
+  claim every _, walk in @walks { walk.joins_up(@atlas) }
+
   claim every guide, _ in @guides { Int(guide) <= @call_count }
 
 spec fn is_guided_rightly(walk: Walk, guides: Guides) -> Bool {
   guide = walk.guide else return true
   step = walk.current_step() else return true
   knows(guides, guide, step.lane)
+}
+
+// The guide is on the line, and isn't talking to any other carrier.
+spec fn Relay.is_free_for(self, guide: Caller, carrier: Caller) -> Bool {
+  @guides.has(guide) and every other, walk in @walks { other == carrier or walk.guide != guide }
 }
 
 pub fn Relay.new(take atlas: Atlas) -> Relay { Relay { atlas } }
@@ -59,10 +67,7 @@ pub fn Relay.hang_up(edit self, caller: Caller) {
   @names.swap_remove(caller)
   if not @guides.has(caller) { return @drop_walk(caller) }
 
-  for _, edit walk in @walks {
-    if walk.route().any(step => step.guide == caller) { walk.ahead = none }
-    if walk.guide == caller { walk.guide = none }
-  }
+  for _, edit walk in @walks { walk.lose_guide(caller) }
 
   @guides.retain((guide, _) => guide != caller)
   @mend_routes()
@@ -188,6 +193,7 @@ fn Relay.mend_routes(edit self) {
 fn Relay.replan(edit self, carrier: Caller, walk: Walk) {
   proved require walk.guide is none or @walks.get(carrier)?.guide == walk.guide
   proved require walk.underfoot is none or is_guided_rightly(walk, @guides)
+  proved require walk.joins_up(@atlas)
 
   @plan(carrier, walk)
   if walk.guide is not none and @walks[carrier].guide != walk.guide { @help_the_stuck() }
@@ -216,6 +222,7 @@ fn Relay.can_help(self, carrier: Caller, walk: Walk) -> Bool {
 fn Relay.plan(edit self, carrier: Caller, take walk: Walk) {
   proved require walk.guide is none or @walks.get(carrier)?.guide == walk.guide
   proved require walk.underfoot is none or is_guided_rightly(walk, @guides)
+  proved require walk.joins_up(@atlas)
 
   request = @request_for(carrier, walk)
   best = planner.best_route(@atlas, @guides, request)
@@ -253,8 +260,16 @@ fn Relay.should_keep(
 
 // The guides who aren't talking to any other carrier.
 fn Relay.guides_free_for(self, carrier: Caller) -> List<Caller> {
+  claim every guide: Caller { result.has(guide) == @is_free_for(guide, carrier) }
+
   var busy = Set<Caller>()
   for other, walk in @walks {
+    invariant every guide: Caller {
+      busy.has(guide) == any done, its_walk in @walks {
+        not _rest.has(done) and done != carrier and its_walk.guide == guide
+      }
+    }
+
     if other != carrier and walk.guide is some(guide) { busy.add(guide) }
   }
 

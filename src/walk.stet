@@ -1,7 +1,7 @@
 // One carrier's walk.
-import ./atlas { LandmarkId, LaneId }
+import ./atlas { Atlas, LandmarkId, LaneId }
 import ./caller { Caller }
-import ./planner { Step }
+import ./planner { Step, leads }
 
 // The lane that a carrier has set off along, and the end that they left.
 pub data Underfoot { lane: LaneId, from: LandmarkId, is_turning_back: Bool = false }
@@ -14,6 +14,12 @@ pub data Walk {
   // take other calls until the carrier reaches their lanes.
   ahead: List<Step>? = none,
   guide: Caller? = none,  // Who the carrier is talking to.
+}
+
+// The lane underfoot and the route ahead take the carrier to their destination without a break.
+pub spec fn Walk.joins_up(self, atlas: Atlas) -> Bool {
+  (@underfoot is not some(underfoot) or atlas.joins(underfoot.lane, underfoot.from, @landmark))
+    and (@ahead is not some(steps) or leads(steps, atlas, @landmark, @destination))
 }
 
 // The step that the carrier needs directions for now.
@@ -41,4 +47,16 @@ pub fn Walk.turn_back_from(edit self, lane: LaneId) {
 
 pub fn Walk.has_ahead(self, lane: LaneId) -> Bool {
   @ahead is some(steps) and steps.any(step => step.lane == lane)
+}
+
+// Drops a guide who has hung up, and the route too if they were on it.
+pub fn Walk.lose_guide(edit self, guide: Caller) {
+  claim @guide == if old @guide == guide { none } else { old @guide }
+  claim @ahead == old @ahead or @ahead is none
+  claim @landmark == old @landmark
+    and @underfoot == old @underfoot
+    and @destination == old @destination
+
+  if @route().any(step => step.guide == guide) { @ahead = none }
+  if @guide == guide { @guide = none }
 }
