@@ -78,7 +78,7 @@ pub spec fn Atlas.grew_from(self, earlier: Atlas) -> Bool {
 
 pub fn Atlas.new() -> Atlas { Atlas {} }
 
-pub fn Atlas.name_of(self, landmark: LandmarkId) -> Str { @landmarks[landmark].name }
+pub fn Atlas.name_of(self, landmark: LandmarkId) -> read Name { @landmarks[landmark].name }
 
 pub fn Atlas.ends_of(self, lane: LaneId) -> (Name, Name) {
   (@landmarks[@lanes[lane].one_end].name, @landmarks[@lanes[lane].other_end].name)

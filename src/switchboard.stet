@@ -98,7 +98,9 @@ fn Switchboard.change_relay<E>(
   var after = copy @relay.value
   change(edit after)
   @tell(edit tx, caller, "OK")
-  for notice in notices.between(@relay.value, after) { @tell(edit tx, notice.to, notice.line) }
+  for notice in notices.between(@relay.value, after) {
+    @tell(edit tx, notice.to, notice.message.lines())
+  }
 
   @relay = Frozen.of(after)
 }
