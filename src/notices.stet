@@ -10,8 +10,23 @@ import ./walk { Walk }
 
 pub data Notice { to: Caller, message: Message }
 
+// What a notice says is so of the relay.
+pub spec fn is_true(notice: Notice, relay: Relay) -> Bool {
+  match notice.message {
+    // A guide is only asked about two landmarks that are the ends of a lane they marked.
+    :ask(from, to) => relay.has_marked(notice.to, from, to)
+    else => true
+  }
+}
+
+spec fn are_true(notices: [Notice], relay: Relay) -> Bool {
+  every notice in notices { is_true(notice, relay) }
+}
+
 // What to tell whom, in order. Some may be for a caller who has just hung up.
 pub fn between(before: Relay, after: Relay) -> List<Notice> {
+  claim are_true(result, after)
+
   var notices = List<Notice>()
 
   // The calls that end come first, since a guide may go straight on to another carrier.
@@ -32,6 +47,8 @@ pub fn between(before: Relay, after: Relay) -> List<Notice> {
 
 // What has gone wrong with a route.
 fn setbacks(before: Relay, after: Relay, carrier: Caller, earlier: Walk) -> List<Notice> {
+  claim are_true(result, after)
+
   atlas = after.atlas
   var notices = List<Notice>()
   for step in earlier.route() {
@@ -49,6 +66,8 @@ fn setbacks(before: Relay, after: Relay, carrier: Caller, earlier: Walk) -> List
 }
 
 fn endings(before: Relay, after: Relay, carrier: Caller, earlier: Walk) -> List<Notice> {
+  claim are_true(result, after)
+
   guide = earlier.guide else return []
   var notices = List<Notice>()
   if after.walks.get(carrier) is some(walk) {
@@ -73,6 +92,9 @@ fn handover(relay: Relay, earlier: read Walk?, walk: Walk) -> Message? {
 }
 
 fn for_guide(relay: Relay, carrier: Caller, earlier: read Walk?, walk: Walk) -> List<Notice> {
+  proved require relay.walks.get(carrier) == walk
+  claim are_true(result, relay)
+
   guide = walk.guide else return []
   var notices = List<Notice>()
   if handover(relay, earlier, walk) is some(message) { notices.push(Notice { to: guide, message }) }
@@ -90,6 +112,9 @@ fn for_guide(relay: Relay, carrier: Caller, earlier: read Walk?, walk: Walk) -> 
 }
 
 fn for_carrier(relay: Relay, carrier: Caller, earlier: read Walk?, walk: Walk) -> List<Notice> {
+  proved require relay.walks.get(carrier) == walk
+  claim are_true(result, relay)
+
   atlas = relay.atlas
   var notices = List<Notice>()
   route = walk.route()

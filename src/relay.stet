@@ -1,7 +1,7 @@
 // Who is on the line, what they know, and who is guiding whom. Nothing here waits or sends. A
 // method that fails may have done part of its work, so the caller discards the relay that it was
 // called on.
-import ./atlas { Atlas }
+import ./atlas { Atlas, LaneId }
 import ./caller { Caller, Guides, Role, knows }
 import ./name { Name }
 import ./planner { Step }
@@ -38,6 +38,32 @@ pub type Relay {
   claim every _, walk in @walks { walk.joins_up(@atlas) }
 
   claim every guide, _ in @guides { Int(guide) <= @call_count }
+
+  // A guide begins with no marks, and only marking lanes changes them. The lanes keep their ends.
+  claim every method except [mark_lanes] { @has_marks_of(old self) }
+  claim every method { @atlas.grew_from(old @atlas) }
+
+pub spec fn Relay.has_marks_of(self, earlier: Relay) -> Bool {
+  every guide, lanes in @guides {
+    if earlier.guides.get(guide) is some(marked) {
+      identical(lanes, marked)
+    } else {
+      lanes.is_empty()
+    }
+  }
+}
+
+// The guide has marked a lane between landmarks with these names.
+pub spec fn Relay.has_marked(self, guide: Caller, one: Str, other: Str) -> Bool {
+  any lane: LaneId, _ in @atlas.lanes {
+    knows(@guides, guide, lane) and @atlas.runs_between(lane, one, other)
+  }
+}
+
+// The lane runs from a landmark of the path to the next.
+pub spec fn is_along(path: [Name], atlas: Atlas, lane: LaneId) -> Bool {
+  any i in 1..path.size { atlas.runs_between(lane, path[i - 1], path[i]) }
+}
 
 spec fn is_guided_rightly(walk: Walk, guides: Guides) -> Bool {
   guide = walk.guide else return true
@@ -91,6 +117,23 @@ pub fn Relay.partner_of(self, caller: Caller) -> Caller? {
 
 // Marks the lane between each landmark of `path` and the next.
 pub fn Relay.mark_lanes(edit self, guide: Caller, path: [Name]) {
+  // This guide gets those lanes, and nobody gets or loses any other.
+  claim if succeeds {
+    every i in 1..path.size { @has_marked(guide, path[i - 1], path[i]) }
+  }
+
+  claim if succeeds {
+    every someone: Caller {
+      every lane: LaneId {
+        if knows(old @guides, someone, lane) {
+          knows(@guides, someone, lane)
+        } else if knows(@guides, someone, lane) {
+          someone == guide and is_along(path, @atlas, lane)
+        }
+      }
+    }
+  }
+
   edit lanes = @guides.get(guide) else fail Refusal.not_a_guide
   for i in 1..path.size { lanes.add(@atlas.draw_lane(path[i - 1], path[i])) }
 
