@@ -15,6 +15,17 @@ pub spec fn is_true(notice: Notice, relay: Relay) -> Bool {
   match notice.message {
     // A guide is only asked about two landmarks that are the ends of a lane they marked.
     :ask(from, to) => relay.has_marked(notice.to, from, to)
+    // A handover is at a landmark that both guides know, where the second one's carrier stands.
+    :handover(landmark, from, to) => {
+      relay.is_known_to(from, landmark)
+        and relay.is_known_to(to, landmark)
+        and any _, walk in relay.walks {
+          walk.guide is some(guide)
+            and relay.names.get(guide) == to
+            and walk.underfoot is none
+            and relay.atlas.is_named(walk.landmark, landmark)
+        }
+    }
     else => true
   }
 }
@@ -25,6 +36,7 @@ spec fn are_true(notices: [Notice], relay: Relay) -> Bool {
 
 // What to tell whom, in order. Some may be for a caller who has just hung up.
 pub fn between(before: Relay, after: Relay) -> List<Notice> {
+  proved require after.follows(before)
   claim are_true(result, after)
 
   var notices = List<Notice>()
@@ -66,6 +78,7 @@ fn setbacks(before: Relay, after: Relay, carrier: Caller, earlier: Walk) -> List
 }
 
 fn endings(before: Relay, after: Relay, carrier: Caller, earlier: Walk) -> List<Notice> {
+  proved require after.walks.get(carrier) is not some(walk) or after.may_pass_on(earlier, walk)
   claim are_true(result, after)
 
   guide = earlier.guide else return []
@@ -92,6 +105,7 @@ fn handover(relay: Relay, earlier: read Walk?, walk: Walk) -> Message? {
 }
 
 fn for_guide(relay: Relay, carrier: Caller, earlier: read Walk?, walk: Walk) -> List<Notice> {
+  proved require earlier is not some(was) or relay.may_pass_on(was, walk)
   proved require relay.walks.get(carrier) == walk
   claim are_true(result, relay)
 

@@ -1,7 +1,7 @@
 // Who is on the line, what they know, and who is guiding whom. Nothing here waits or sends. A
 // method that fails may have done part of its work, so the caller discards the relay that it was
 // called on.
-import ./atlas { Atlas, LaneId }
+import ./atlas { Atlas, LandmarkId, LaneId }
 import ./caller { Caller, Guides, Role, knows }
 import ./name { Name }
 import ./planner { Step }
@@ -34,6 +34,11 @@ pub type Relay {
     }
   }
 
+  // A guide who is on a call knows the landmark where the carrier stands, or is heading.
+  claim every _, walk in @walks {
+    walk.guide is not some(guide) or @knows_landmark(guide, walk.landmark)
+  }
+
   // Every route joins up, from the carrier to their destination.
   claim every _, walk in @walks { walk.joins_up(@atlas) }
 
@@ -42,6 +47,61 @@ pub type Relay {
   // A guide begins with no marks, and only marking lanes changes them. The lanes keep their ends.
   claim every method except [mark_lanes] { @has_marks_of(old self) }
   claim every method { @atlas.grew_from(old @atlas) }
+
+  // A guide who's still on the line only leaves a carrier at a landmark that the guide knows.
+  claim every pub method { @follows(old self) }
+
+  // Nobody on the line has another's name.
+  claim every one, one_name in @names {
+    every other, other_name in @names {
+      if one_name == other_name { one == other }
+    }
+  }
+
+pub spec fn Relay.follows(self, earlier: Relay) -> Bool {
+  every carrier, walk in @walks {
+    earlier.walks.get(carrier) is not some(was) or @may_pass_on(was, walk)
+  }
+}
+
+pub spec fn Relay.may_pass_on(self, was: Walk, walk: Walk) -> Bool {
+  guide = was.guide else return true
+  walk.guide == guide
+    or not @names.has(guide)
+    or (walk.underfoot is none and @knows_landmark(guide, walk.landmark))
+}
+
+pub spec fn Relay.knows_landmark(self, guide: Caller, landmark: LandmarkId) -> Bool {
+  any lane: LaneId {
+    knows(@guides, guide, lane) and @atlas.ends_at(lane, landmark)
+  }
+}
+
+// The same, by the names that callers hear.
+pub spec fn Relay.is_known_to(self, guide_name: Name, landmark_name: Name) -> Bool {
+  any guide, name in @names {
+    name == guide_name
+      and @atlas.find_landmark(landmark_name) is some(landmark)
+      and @knows_landmark(guide, landmark)
+  }
+}
+
+// Nothing has changed but routes and guides.
+spec fn Relay.is_replan_of(self, earlier: Relay) -> Bool {
+  @has_same_setting(earlier)
+    and (every carrier, _ in @walks { earlier.walks.has(carrier) })
+    and every carrier, was in earlier.walks {
+      @walks.get(carrier) is some(walk) and walk.is_replan_of(was)
+    }
+}
+
+// Nothing has changed but walks.
+spec fn Relay.has_same_setting(self, earlier: Relay) -> Bool {
+  identical(@atlas, earlier.atlas)
+    and identical(@names, earlier.names)
+    and identical(@guides, earlier.guides)
+    and @call_count == earlier.call_count
+}
 
 pub spec fn Relay.has_marks_of(self, earlier: Relay) -> Bool {
   every guide, lanes in @guides {
@@ -224,7 +284,11 @@ fn Relay.walk_of(self, carrier: Caller) -> read Walk {
 
 // Call this when routes have been dropped. Those who have no guide are planned in their turn.
 fn Relay.mend_routes(edit self) {
+  claim @is_replan_of(old self)
+
   for carrier in @walks.keys() {
+    invariant @is_replan_of(old self)
+
     walk = @walks[carrier]
     if walk.guide is not none and walk.ahead is none { @replan(carrier, walk) }
   }
@@ -237,6 +301,15 @@ fn Relay.replan(edit self, carrier: Caller, walk: Walk) {
   proved require walk.guide is none or @walks.get(carrier)?.guide == walk.guide
   proved require walk.underfoot is none or is_guided_rightly(walk, @guides)
   proved require walk.joins_up(@atlas)
+  claim @has_same_setting(old self)
+  claim @walks.get(carrier) is some(now) and now.is_replan_of(walk)
+  claim every other: Caller {
+    other == carrier or match ((old @walks).get(other), @walks.get(other)) {
+      (some(was), some(now)) => now.is_replan_of(was)
+      (none, none) => true
+      else => false
+    }
+  }
 
   @plan(carrier, walk)
   if walk.guide is not none and @walks[carrier].guide != walk.guide { @help_the_stuck() }
@@ -244,7 +317,11 @@ fn Relay.replan(edit self, carrier: Caller, walk: Walk) {
 
 // Call this when a guide has come free or a lane has opened. The earliest walk is helped first.
 fn Relay.help_the_stuck(edit self) {
+  claim @is_replan_of(old self)
+
   for carrier in @walks.keys() {
+    invariant @is_replan_of(old self)
+
     if @can_help(carrier, @walks[carrier]) { @plan(carrier, @walks[carrier]) }
   }
 }
@@ -266,6 +343,11 @@ fn Relay.plan(edit self, carrier: Caller, take walk: Walk) {
   proved require walk.guide is none or @walks.get(carrier)?.guide == walk.guide
   proved require walk.underfoot is none or is_guided_rightly(walk, @guides)
   proved require walk.joins_up(@atlas)
+  claim @has_same_setting(old self)
+  claim @walks.get(carrier) is some(now) and now.is_replan_of(old walk)
+  claim every other: Caller {
+    other == carrier or @walks.get(other) == (old @walks).get(other)
+  }
 
   request = @request_for(carrier, walk)
   best = planner.best_route(@atlas, @guides, request)

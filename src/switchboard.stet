@@ -89,7 +89,7 @@ fn Switchboard.say(edit self, edit tx: Tx, speaker: Caller, words: Str) {
 }
 
 // Makes a change for a caller, replies, and tells everyone what it means for them.
-fn Switchboard.change_relay<E>(
+inline fn Switchboard.change_relay<E>(
   edit self,
   edit tx: Tx,
   caller: Caller,

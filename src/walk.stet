@@ -22,6 +22,14 @@ pub spec fn Walk.joins_up(self, atlas: Atlas) -> Bool {
     and (@ahead is not some(steps) or leads(steps, atlas, @landmark, @destination))
 }
 
+// Planning moves nobody, and leaves a guide with the carrier to the end of a lane.
+pub spec fn Walk.is_replan_of(self, was: Walk) -> Bool {
+  @destination == was.destination
+    and @landmark == was.landmark
+    and @underfoot == was.underfoot
+    and (@underfoot is none or was.guide is none or @guide == was.guide)
+}
+
 // The step that the carrier needs directions for now.
 pub fn Walk.current_step(self) -> Step? {
   underfoot = @underfoot else return (try @ahead).first()
