@@ -23,11 +23,12 @@ pub fn Request.guide_before(self, route: [Step]) -> Caller? {
   @at_hand.first()
 }
 
-// The step's lane is open, and its guide, if it has one, is free and knows the lane.
+// The step's lane is open. Its guide is free and knows the lane, or else no free guide does.
 pub spec fn is_sound(step: Step, atlas: Atlas, guides: Guides, request: Request) -> Bool {
-  not atlas.blocked.has(step.lane)
-    and (step.guide is not some(guide)
-      or (request.free_guides.has(guide) and knows(guides, guide, step.lane)))
+  not atlas.blocked.has(step.lane) and match step.guide {
+    some(guide) => request.free_guides.has(guide) and knows(guides, guide, step.lane)
+    none => every guide in request.free_guides { not knows(guides, guide, step.lane) }
+  }
 }
 
 // The route goes from one landmark to the other, and each step is along its lane from where the
@@ -38,7 +39,8 @@ pub spec fn leads(route: [Step], atlas: Atlas, from: LandmarkId, to: LandmarkId)
   }
 }
 
-// Whether a route that was planned earlier can still be walked with the same guides.
+// Whether a route that was planned earlier can still be walked with the same guides, and has no gap
+// that a free guide could fill.
 pub fn still_works(route: [Step], atlas: Atlas, guides: Guides, request: Request) -> Bool {
   claim if result {
     every step in route { is_sound(step, atlas, guides, request) }
@@ -46,7 +48,7 @@ pub fn still_works(route: [Step], atlas: Atlas, guides: Guides, request: Request
 
   route.all(step => {
     if atlas.blocked.has(step.lane) { return false }
-    guide = step.guide else return true
+    guide = step.guide else return not request.free_guides.any(free => guides[free].has(step.lane))
     request.free_guides.has(guide) and guides[guide].has(step.lane)
   })
 }
@@ -76,6 +78,12 @@ pub fn route_cost(request: Request, route: [Step]) -> Int {
 
 // Whether each lane is known to a free guide.
 fn guided_lanes(atlas: Atlas, guides: Guides, request: Request) -> SideTable<LaneId, Bool> {
+  claim every guide in request.free_guides {
+    every lane: LaneId {
+      if knows(guides, guide, lane) { result.items.get(Int(lane)) == true }
+    }
+  }
+
   var is_guided = SideTable<LaneId, Bool>.filled(atlas.lanes, false)
   for guide in request.free_guides {
     for lane in guides[guide] { is_guided[lane] = true }
@@ -157,7 +165,8 @@ pub fn best_route(atlas: Atlas, guides: Guides, request: Request) -> List<Step>?
 
   claim if result is some(route) { leads(route, atlas, request.from, request.to) }
 
-  remaining = estimates(atlas, guided_lanes(atlas, guides, request), request)
+  is_guided = guided_lanes(atlas, guides, request)
+  remaining = estimates(atlas, is_guided, request)
   if remaining.cost(Int(request.from)) is none { return none }
 
   var companions: List<Caller?> = [none]
@@ -213,7 +222,8 @@ pub fn best_route(atlas: Atlas, guides: Guides, request: Request) -> List<Step>?
         guide = companions[next]
         cost = step_cost(companions[current], guide)
         if cheapest[to] is some(least) and cost_so_far + cost >= least + change_cost { continue }
-        if guide is some(someone) and not guides[someone].has(lane) { continue }
+        fits = if guide is some(someone) { guides[someone].has(lane) } else { not is_guided[lane] }
+        if not fits { continue }
 
         step = Step { lane, from: here, to, guide }
         prove is_sound(step, atlas, guides, request)

@@ -51,12 +51,32 @@ pub type Relay {
   // A guide who's still on the line only leaves a carrier at a landmark that the guide knows.
   claim every pub method { @follows(old self) }
 
+  // This doesn't hold partway through a change, so it's Switchboard that claims it of every relay.
+  claim every pub method {
+    if succeeds and (old self).strands_nobody() { @strands_nobody() }
+  }
+
   // Nobody on the line has another's name.
   claim every one, one_name in @names {
     every other, other_name in @names {
       if one_name == other_name { one == other }
     }
   }
+
+// No carrier is without a guide for the lane that they need while a free guide knows it.
+pub spec fn Relay.strands_nobody(self) -> Bool {
+  every _, walk in @walks { not @strands(walk) }
+}
+
+spec fn Relay.strands(self, walk: Walk) -> Bool {
+  walk.guide is none
+    and walk.current_step() is some(step)
+    and any guide, lanes in @guides { lanes.has(step.lane) and not @is_busy(guide) }
+}
+
+spec fn Relay.is_busy(self, guide: Caller) -> Bool {
+  any _, walk in @walks { walk.guide == guide }
+}
 
 pub spec fn Relay.follows(self, earlier: Relay) -> Bool {
   every carrier, walk in @walks {
@@ -285,6 +305,7 @@ fn Relay.walk_of(self, carrier: Caller) -> read Walk {
 // Call this when routes have been dropped. Those who have no guide are planned in their turn.
 fn Relay.mend_routes(edit self) {
   claim @is_replan_of(old self)
+  claim @strands_nobody()
 
   for carrier in @walks.keys() {
     invariant @is_replan_of(old self)
@@ -303,6 +324,10 @@ fn Relay.replan(edit self, carrier: Caller, walk: Walk) {
   proved require walk.joins_up(@atlas)
   claim @has_same_setting(old self)
   claim @walks.get(carrier) is some(now) and now.is_replan_of(walk)
+  claim if (old self).strands_nobody() and (old @walks).get(carrier)?.guide == walk.guide {
+    @strands_nobody()
+  }
+
   claim every other: Caller {
     other == carrier or match ((old @walks).get(other), @walks.get(other)) {
       (some(was), some(now)) => now.is_replan_of(was)
@@ -318,9 +343,14 @@ fn Relay.replan(edit self, carrier: Caller, walk: Walk) {
 // Call this when a guide has come free or a lane has opened. The earliest walk is helped first.
 fn Relay.help_the_stuck(edit self) {
   claim @is_replan_of(old self)
+  claim @strands_nobody()
 
-  for carrier in @walks.keys() {
+  carriers = @walks.keys()
+  for at, carrier in carriers {
     invariant @is_replan_of(old self)
+    invariant every helped in carriers[..at] {
+      @walks.get(helped) is some(walk) and not @strands(walk)
+    }
 
     if @can_help(carrier, @walks[carrier]) { @plan(carrier, @walks[carrier]) }
   }
@@ -329,9 +359,18 @@ fn Relay.help_the_stuck(edit self) {
 // Whether a carrier lacks a guide or a route, and could do better now. It's far quicker to ask this
 // than to plan. It's never true of one who might let a guide go, so one pass helps everyone.
 fn Relay.can_help(self, carrier: Caller, walk: Walk) -> Bool {
+  proved require @walks.get(carrier) == walk
+  claim if @strands(walk) { result }
+  claim if result { walk.guide is none or walk.underfoot is not none }
+
   if walk.guide is not none and (walk.ahead is not none or walk.underfoot is none) { return false }
   request = @request_for(carrier, walk)
-  if walk.guide is none and not request.at_hand.is_empty() { return true }
+  if walk.guide is none
+      and walk.current_step() is some(step)
+      and request.free_guides.any(free => @guides[free].has(step.lane)) {
+    return true
+  }
+
   if walk.underfoot is not none and walk.ahead is not none { return false }
 
   limit = walk.ahead.map(steps => planner.route_cost(request, steps)) else Int.max_value()
@@ -345,6 +384,7 @@ fn Relay.plan(edit self, carrier: Caller, take walk: Walk) {
   proved require walk.joins_up(@atlas)
   claim @has_same_setting(old self)
   claim @walks.get(carrier) is some(now) and now.is_replan_of(old walk)
+  claim @walks.get(carrier) is some(now) and not @strands(now)
   claim every other: Caller {
     other == carrier or @walks.get(other) == (old @walks).get(other)
   }

@@ -25,6 +25,8 @@ pub type Switchboard {
   pub readonly relay: Frozen<Relay>,  // It's frozen so that a change to an outbox doesn't copy it.
   outboxes: Table<Caller, Outbox> = Table(),
 }
+  // Nobody is left without a guide for their next lane while one who knows it is free.
+  claim @relay.strands_nobody()
 
 fn Switchboard.visit_tables(edit self, edit visitor: Visitor) { @outboxes.visit(edit visitor) }
 
