@@ -1,34 +1,29 @@
 // The state that all connections share: the relay, and what each caller has yet to be sent.
-import shared_state { SharedState, Table, Tx, Visitor }
-import tasks
+import shared_state { SharedState, Tx, Visitor }
 import ./atlas { Atlas }
 import ./caller { Caller }
 import ./notices
+import ./outboxes { Outbox, Outboxes }
 import ./protocol { Command, Introduction }
 import ./refusal { Refusal }
 import ./relay { Relay }
 
-// A caller who falls further behind than this is disconnected.
-const max_outbox_size = 512 << 10
-
-// Talk is refused well before that, so that nobody can cut off a slow partner by talking.
+// Talk is refused well before an outbox fills, so that nobody can cut off a slow partner by
+// talking.
 const max_unread_talk = 64 << 10
-
-const output_added = tasks.Notify.new()
-
-// If `is_last` is set, the call ends after this text.
-pub data Outbox { text: Text = "", is_last: Bool = false }
 
 pub shared port Shared = SharedState<Switchboard>
 
 pub type Switchboard {
   pub readonly relay: Frozen<Relay>,  // It's frozen so that a change to an outbox doesn't copy it.
-  outboxes: Table<Caller, Outbox> = Table(),
+  outboxes: Outboxes = Outboxes(),
 }
   // Nobody is left without a guide for their next lane while one who knows it is free.
   claim @relay.strands_nobody()
 
-fn Switchboard.visit_tables(edit self, edit visitor: Visitor) { @outboxes.visit(edit visitor) }
+fn Switchboard.visit_tables(edit self, edit visitor: Visitor) {
+  @outboxes.visit_tables(edit visitor)
+}
 
 pub fn new(take atlas: Atlas) -> SharedState<Switchboard> {
   shared_state.new(Switchboard { relay: Frozen.of(Relay(atlas)) }, Switchboard.visit_tables)
@@ -39,8 +34,8 @@ pub fn new(take atlas: Atlas) -> SharedState<Switchboard> {
 pub fn Switchboard.dial_in(edit self, edit tx: Tx, introduction: Introduction) -> Caller {
   Introduction { role, name } = introduction
   caller = @relay.edit_value(relay => relay.dial_in(role, name))
-  @outboxes.put(caller, Outbox {})
-  @tell(edit tx, caller, "OK {role.name} {name}")
+  @outboxes.open(caller)
+  @outboxes.tell(edit tx, caller, "OK {role.name} {name}")
   caller
 }
 
@@ -58,7 +53,7 @@ pub fn Switchboard.run(edit self, edit tx: Tx, caller: Caller, command: Command)
     }
     :at(landmark) => {
       @change_relay(edit tx, caller, relay => relay.reach(caller, landmark))
-      if not @relay.walks.has(caller) { @tell(edit tx, caller, "ARRIVED {landmark}") }
+      if not @relay.walks.has(caller) { @outboxes.tell(edit tx, caller, "ARRIVED {landmark}") }
     }
     :cancel => @change_relay(edit tx, caller, relay => relay.end_walk(caller))
     :blocked(one_end, other_end) => {
@@ -68,12 +63,12 @@ pub fn Switchboard.run(edit self, edit tx: Tx, caller: Caller, command: Command)
       @change_relay(edit tx, caller, relay => relay.report_clear(one_end, other_end))
     }
     :say(words) => @say(edit tx, caller, words)
-    :help => @tell(edit tx, caller, listing("HELP", protocol.help))
-    :map => @tell(edit tx, caller, listing("LANE", notices.lane_lines(@relay.value)))
+    :help => @outboxes.tell(edit tx, caller, listing("HELP", protocol.help))
+    :map => @outboxes.tell(edit tx, caller, listing("LANE", notices.lane_lines(@relay.value)))
     :bye => {
       // The call ends now, however long it takes to send what's left.
       @change_relay(edit tx, caller, relay => relay.hang_up(caller))
-      @outboxes.at_to_edit(caller).is_last = true
+      @outboxes.close(caller)
     }
   }
 }
@@ -84,10 +79,20 @@ fn listing(keyword: Str, lines: [Text]) -> Text {
 }
 
 fn Switchboard.say(edit self, edit tx: Tx, speaker: Caller, words: Str) {
+  // Nobody hears a thing but the two who are on the call.
+  claim every other: Caller {
+    other == speaker
+      or @relay.walks.get(speaker)?.guide == other
+      or @relay.walks.get(other)?.guide == speaker
+      or @outboxes.by_caller.get(other) == (old @outboxes).by_caller.get(other)
+  }
+
+  claim identical(@relay, old @relay)
+
   partner = @relay.partner_of(speaker) else fail Refusal.nobody_there
-  if @outboxes.at(partner).text.size > max_unread_talk { fail Refusal.slow_down }
-  @tell(edit tx, partner, "SAID {@relay.names[speaker]} {words}")
-  @tell(edit tx, speaker, "OK")
+  if @outboxes.unread_size(partner) > max_unread_talk { fail Refusal.slow_down }
+  @outboxes.tell(edit tx, partner, "SAID {@relay.names[speaker]} {words}")
+  @outboxes.tell(edit tx, speaker, "OK")
 }
 
 // Makes a change for a caller, replies, and tells everyone what it means for them.
@@ -99,9 +104,9 @@ inline fn Switchboard.change_relay<E>(
 ) {
   var after = copy @relay.value
   change(edit after)
-  @tell(edit tx, caller, "OK")
+  @outboxes.tell(edit tx, caller, "OK")
   for notice in notices.between(@relay.value, after) {
-    @tell(edit tx, notice.to, notice.message.lines())
+    @outboxes.tell(edit tx, notice.to, notice.message.lines())
   }
 
   @relay = Frozen.of(after)
@@ -109,21 +114,10 @@ inline fn Switchboard.change_relay<E>(
 
 // ## Outboxes
 
-// Wakes when something is added to the caller's outbox.
-pub fn output_for(caller: Caller) -> tasks.Notify { output_added.derive(Int(caller)) }
-
-// Replies and notices both go through here, so that a caller gets them in the order they happened.
-pub fn Switchboard.tell(edit self, edit tx: Tx, caller: Caller, lines: Str) {
-  edit outbox = @outboxes.at_to_edit(caller)
-  if outbox.is_last { return }
-  outbox.is_last = outbox.text.size + lines.size >= max_outbox_size
-  outbox.text.add(if outbox.is_last { "BYE you fell too far behind" } else { lines })
-  outbox.text.push('\n')
-  tx.wake_all(output_for(caller))
+pub fn Switchboard.refuse(edit self, edit tx: Tx, caller: Caller, refusal: Refusal) {
+  @outboxes.tell(edit tx, caller, refusal.line())
 }
 
-pub fn Switchboard.has_output(self, caller: Caller) -> Bool { @outboxes.at(caller).text != "" }
+pub fn Switchboard.has_output(self, caller: Caller) -> Bool { @outboxes.unread_size(caller) > 0 }
 
-pub fn Switchboard.take_outbox(edit self, caller: Caller) -> Outbox {
-  replace(edit @outboxes.at_to_edit(caller), Outbox {})
-}
+pub fn Switchboard.take_outbox(edit self, caller: Caller) -> Outbox { @outboxes.take_for(caller) }

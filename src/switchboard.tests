@@ -460,9 +460,9 @@ test "a caller who falls too far behind is cut off, and never just misses a noti
   var day = Day {}, tx = Tx.for_test()
   day.dial_in("pat")
   caller = day.phones["pat"].caller
-  day.board.tell(edit tx, caller, "x".repeat(max_outbox_size - 20))
-  day.board.tell(edit tx, caller, "NO-GUIDE well mill")
-  day.board.tell(edit tx, caller, "OK")
+  day.board.outboxes.tell(edit tx, caller, "x".repeat(outboxes.max_outbox_size - 20))
+  day.board.outboxes.tell(edit tx, caller, "NO-GUIDE well mill")
+  day.board.outboxes.tell(edit tx, caller, "OK")
 
   outbox = day.board.take_outbox(caller)
   expect outbox.is_last and outbox.text.ends_with("x\nBYE you fell too far behind\n")

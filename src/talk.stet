@@ -4,6 +4,7 @@ import shared_state
 import tasks
 import server/listener
 import ./caller { Caller, max_callers }
+import ./outboxes
 import ./protocol { max_line_size }
 import ./refusal { Refusal }
 import ./switchboard { Shared }
@@ -67,7 +68,7 @@ fn converse(edit connection: listener.Connection, call: Call) {
     connection.mark_idle()  // A shutdown doesn't wait for a connection that is between requests.
     line = connection.read_line_or(
       max_line_size,
-      switchboard.output_for(caller),
+      outboxes.output_for(caller),
       () => shared_state.read(Shared, board => board.has_output(caller)),
     ) catch :too_long {
       connection.skip_line()
@@ -85,7 +86,7 @@ fn run_line(caller: Caller, line: [u8]) {
 }
 
 fn refuse(caller: Caller, refusal: Refusal) {
-  shared_state.change(Shared, (board, tx) => board.tell(edit tx, caller, refusal.line()))
+  shared_state.change(Shared, (board, tx) => board.refuse(edit tx, caller, refusal))
 }
 
 // The listener calls this whenever a connection ends, unless handle_connection returned normally.

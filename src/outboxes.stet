@@ -1,0 +1,62 @@
+// What each caller has yet to be sent.
+import shared_state { Table, Tx, Visitor }
+import tasks
+import ./caller { Caller }
+
+// A caller who falls further behind than this is disconnected.
+pub const max_outbox_size = 512 << 10
+
+const output_added = tasks.Notify.new()
+
+// If `is_last` is set, the call ends after this text.
+pub data Outbox { text: Text = "", is_last: Bool = false }
+
+pub type Outboxes { pub readonly by_caller: Table<Caller, Outbox> = Table() }
+
+pub fn Outboxes.new() -> Outboxes { Outboxes {} }
+
+pub fn Outboxes.visit_tables(edit self, edit visitor: Visitor) { @by_caller.visit(edit visitor) }
+
+pub fn Outboxes.open(edit self, caller: Caller) { @by_caller.put(caller, Outbox {}) }
+
+// The call ends once what's there has been sent.
+pub fn Outboxes.close(edit self, caller: Caller) { @by_caller.at_to_edit(caller).is_last = true }
+
+pub fn Outboxes.remove(edit self, caller: Caller) { @by_caller.remove(caller) }
+
+// Wakes when something is added to the caller's outbox.
+pub fn output_for(caller: Caller) -> tasks.Notify { output_added.derive(Int(caller)) }
+
+// Replies and notices both go through here, so that a caller gets them in the order they happened.
+pub fn Outboxes.tell(edit self, edit tx: Tx, caller: Caller, lines: Str) {
+  claim @has_added(old self, caller, lines)
+  claim every other: Caller {
+    other == caller or @by_caller.get(other) == (old @by_caller).get(other)
+  }
+
+  edit outbox = @by_caller.at_to_edit(caller)
+  if outbox.is_last { return }
+  outbox.is_last = outbox.text.size + lines.size >= max_outbox_size
+  outbox.text.add(if outbox.is_last { "BYE you fell too far behind" } else { lines })
+  outbox.text.push('\n')
+  tx.wake_all(output_for(caller))
+}
+
+// The lines are at the end of the caller's outbox, unless the call is ending and takes no more.
+pub spec fn Outboxes.has_added(self, earlier: Outboxes, caller: Caller, lines: Str) -> Bool {
+  earlier.by_caller.get(caller) is some(was)
+    and @by_caller.get(caller) is some(now)
+    and if was.is_last {
+      now == was
+    } else if now.is_last {
+      was.text.size + lines.size >= max_outbox_size
+    } else {
+      now.text == was.text + lines + "\n"
+    }
+}
+
+pub fn Outboxes.unread_size(self, caller: Caller) -> Size { @by_caller.at(caller).text.size }
+
+pub fn Outboxes.take_for(edit self, caller: Caller) -> Outbox {
+  replace(edit @by_caller.at_to_edit(caller), Outbox {})
+}
