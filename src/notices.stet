@@ -26,8 +26,42 @@ pub spec fn is_true(notice: Notice, relay: Relay) -> Bool {
             and relay.atlas.is_named(walk.landmark, landmark)
         }
     }
+    :prompt(prompt) => relay.walks.get(notice.to) is some(walk) and fits(prompt, walk, relay.atlas)
     else => true
   }
+}
+
+// A prompt names the lane that the carrier needs, and says truly whether it has a guide.
+spec fn fits(prompt: Prompt, walk: Walk, atlas: Atlas) -> Bool {
+  step = walk.current_step() else return false
+  (is_on_it, has_guide) = (walk.underfoot is not none, walk.guide is not none)
+  match prompt {
+    :next(from, to) => not is_on_it and has_guide and names(from, to, step, atlas)
+    :no_guide(stretch) => not is_on_it and not has_guide and is_first_gap(stretch, walk, atlas)
+    :walking(from, to) => is_on_it and has_guide and names(from, to, step, atlas)
+    :walking_alone(from, to) => is_on_it and not has_guide and names(from, to, step, atlas)
+    :turn_back(from, to) => is_on_it and names(from, to, step, atlas)
+  }
+}
+
+spec fn names(from: Name, to: Name, step: Step, atlas: Atlas) -> Bool {
+  atlas.is_named(step.from, from) and atlas.is_named(step.to, to)
+}
+
+// These are all the landmarks from where the carrier stands to the next guide, or to the end.
+pub spec fn is_first_gap(stretch: [Name], walk: Walk, atlas: Atlas) -> Bool {
+  steps = walk.ahead else return false
+  size = stretch.size - 1
+  1 <= size <= steps.size
+    and atlas.is_named(walk.landmark, stretch[0])
+    and (every i in 0..size {
+      steps[i].guide is none and atlas.is_named(steps[i].to, stretch[i + 1])
+    })
+    and (size == steps.size or steps[size].guide is not none)
+}
+
+pub spec fn has_prompt(notices: [Notice], carrier: Caller) -> Bool {
+  any notice in notices { notice.to == carrier and notice.message is :prompt(_) }
 }
 
 spec fn are_true(notices: [Notice], relay: Relay) -> Bool {
@@ -38,6 +72,11 @@ spec fn are_true(notices: [Notice], relay: Relay) -> Bool {
 pub fn between(before: Relay, after: Relay) -> List<Notice> {
   proved require after.follows(before)
   claim are_true(result, after)
+
+  // A carrier whose walk has changed is told what to do now, if they have a lane to go along.
+  claim every carrier, walk in after.walks {
+    before.walks.get(carrier) == walk or walk.current_step() is none or has_prompt(result, carrier)
+  }
 
   var notices = List<Notice>()
 
@@ -128,6 +167,7 @@ fn for_guide(relay: Relay, carrier: Caller, earlier: read Walk?, walk: Walk) -> 
 fn for_carrier(relay: Relay, carrier: Caller, earlier: read Walk?, walk: Walk) -> List<Notice> {
   proved require relay.walks.get(carrier) == walk
   claim are_true(result, relay)
+  claim walk.current_step() is none or has_prompt(result, carrier)
 
   atlas = relay.atlas
   var notices = List<Notice>()
@@ -165,6 +205,9 @@ fn legs_of(relay: Relay, route: [Step]) -> List<Leg> {
 
 // A stretch without a guide is given in full.
 fn prompt_for(atlas: Atlas, walk: Walk) -> Prompt? {
+  proved require walk.joins_up(atlas) and walk.is_with_next_guide()
+  claim if result is some(prompt) { fits(prompt, walk, atlas) } else { walk.current_step() is none }
+
   step = try walk.current_step()
   (from, to) = (atlas.name_of(step.from), atlas.name_of(step.to))
   if walk.underfoot is some(underfoot) {
@@ -179,6 +222,11 @@ fn prompt_for(atlas: Atlas, walk: Walk) -> Prompt? {
 }
 
 fn landmarks_along(atlas: Atlas, steps: [Step]) -> List<Name> {
+  claim result.size == steps.size + 1
+    and steps.size > 0
+    and atlas.is_named(steps[0].from, result[0])
+  claim every i, step in steps { atlas.is_named(step.to, result[i + 1]) }
+
   var names: List<Name> = [atlas.name_of(steps[0].from)]
   for step in steps { names.push(atlas.name_of(step.to)) }
 

@@ -2,6 +2,8 @@
 import shared_state { Table, Tx, Visitor }
 import tasks
 import ./caller { Caller }
+import ./message { Message, Prompt }
+import ./notices { Notice, has_prompt }
 
 // A caller who falls further behind than this is disconnected.
 pub const max_outbox_size = 512 << 10
@@ -11,7 +13,13 @@ const output_added = tasks.Notify.new()
 // If `is_last` is set, the call ends after this text.
 pub data Outbox { text: Text = "", is_last: Bool = false }
 
-pub type Outboxes { pub readonly by_caller: Table<Caller, Outbox> = Table() }
+pub type Outboxes {
+  pub readonly by_caller: Table<Caller, Outbox> = Table(),
+  // What each carrier was last told to do. Only proofs read this, and it takes no memory.
+  pub readonly last_prompts: ProofOnly<SpecMap<Caller, Prompt>> =
+    proof_only(SpecMap<Caller, Prompt>()),
+}
+  claim every method except [notify, notify_all] { identical(@last_prompts, old @last_prompts) }
 
 pub fn Outboxes.new() -> Outboxes { Outboxes {} }
 
@@ -40,6 +48,49 @@ pub fn Outboxes.tell(edit self, edit tx: Tx, caller: Caller, lines: Str) {
   outbox.text.add(if outbox.is_last { "BYE you fell too far behind" } else { lines })
   outbox.text.push('\n')
   tx.wake_all(output_for(caller))
+}
+
+pub fn Outboxes.notify_all(edit self, edit tx: Tx, notices: [Notice]) {
+  claim @has_recorded(old self, notices)
+
+  for at, notice in notices {
+    invariant @has_recorded(old self, notices[..at])
+
+    @notify(edit tx, notice.to, notice.message)
+  }
+}
+
+// A carrier's last prompt is one of those among the notices, if any is for them.
+pub spec fn Outboxes.has_recorded(self, earlier: Outboxes, notices: [Notice]) -> Bool {
+  every carrier: Caller {
+    if has_prompt(notices, carrier) {
+      any notice in notices {
+        notice.to == carrier
+          and notice.message is :prompt(prompt)
+          and @last_prompts.get(carrier) == prompt
+      }
+    } else {
+      @last_prompts.get(carrier) == earlier.last_prompts.get(carrier)
+    }
+  }
+}
+
+// A prompt is only recorded as it goes into the outbox.
+fn Outboxes.notify(edit self, edit tx: Tx, caller: Caller, message: Message) {
+  claim @has_added(old self, caller, message.lines())
+  claim every carrier: Caller {
+    @last_prompts.get(carrier)
+      == if carrier == caller and message is :prompt(prompt) {
+        some(prompt)
+      } else {
+        (old @last_prompts).get(carrier)
+      }
+  }
+
+  @tell(edit tx, caller, message.lines())
+  if message is :prompt(prompt) {
+    @last_prompts = proof_only(@last_prompts.with_entry(caller, prompt))
+  }
 }
 
 // The lines are at the end of the caller's outbox, unless the call is ending and takes no more.

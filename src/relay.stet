@@ -39,6 +39,8 @@ pub type Relay {
     walk.guide is not some(guide) or @knows_landmark(guide, walk.landmark)
   }
 
+  claim every _, walk in @walks { walk.is_with_next_guide() }
+
   // Every route joins up, from the carrier to their destination.
   claim every _, walk in @walks { walk.joins_up(@atlas) }
 
@@ -50,6 +52,8 @@ pub type Relay {
 
   // A guide who's still on the line only leaves a carrier at a landmark that the guide knows.
   claim every pub method { @follows(old self) }
+
+  claim every pub method except [set_off] { @lets_nobody_set_off(old self) }
 
   // This doesn't hold partway through a change, so it's Switchboard that claims it of every relay.
   claim every pub method {
@@ -76,6 +80,16 @@ spec fn Relay.strands(self, walk: Walk) -> Bool {
 
 spec fn Relay.is_busy(self, guide: Caller) -> Bool {
   any _, walk in @walks { walk.guide == guide }
+}
+
+// Whoever is on a lane was on that lane before.
+pub spec fn Relay.lets_nobody_set_off(self, earlier: Relay) -> Bool {
+  every carrier, _ in @walks { not @has_set_off(earlier, carrier) }
+}
+
+pub spec fn Relay.has_set_off(self, earlier: Relay, carrier: Caller) -> Bool {
+  @walks.get(carrier)?.underfoot is some(entered)
+    and earlier.walks.get(carrier)?.underfoot?.lane != entered.lane
 }
 
 pub spec fn Relay.follows(self, earlier: Relay) -> Bool {
@@ -260,6 +274,20 @@ pub fn Relay.set_off(edit self, carrier: Caller, toward: Name, accepts_no_guide:
       and not @atlas.blocked.has(entered.lane)
       and (accepts_no_guide or (now.guide is some(guide) and knows(@guides, guide, entered.lane)))
   }
+
+  // It's the first lane of their route, with the guide that they had, and nobody else is affected.
+  claim if succeeds {
+    (old @walks).get(carrier) is some(was)
+      and was.underfoot is none
+      and @walks.get(carrier) is some(now)
+      and now.current_step() == was.current_step()
+  }
+
+  claim every other: Caller {
+    other == carrier or @walks.get(other) == (old @walks).get(other)
+  }
+
+  claim @has_same_setting(old self)
 
   walk = @walk_of(carrier)
   if walk.underfoot is not none { fail Refusal.on_a_lane }

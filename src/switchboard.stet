@@ -21,6 +21,25 @@ pub type Switchboard {
   // Nobody is left without a guide for their next lane while one who knows it is free.
   claim @relay.strands_nobody()
 
+  // A carrier whose next lane has no guide was last told of that whole stretch.
+  claim every carrier, walk in @relay.walks {
+    if walk.guide is none and walk.underfoot is none and walk.current_step() is not none {
+      @outboxes.last_prompts.get(carrier) is some(:no_guide(stretch))
+        and notices.is_first_gap(stretch, walk, @relay.atlas)
+    }
+  }
+
+  // Nobody sets off along a lane without a guide, unless an earlier change warned them of it.
+  claim every pub method {
+    every carrier, walk in @relay.walks {
+      if @relay.has_set_off(old @relay.value, carrier) and walk.guide is none {
+        walk.underfoot is some(entered)
+          and (old @outboxes).last_prompts.get(carrier) is some(:no_guide([from, to, ..]))
+          and @relay.atlas.runs_between(entered.lane, from, to)
+      }
+    }
+  }
+
 fn Switchboard.visit_tables(edit self, edit visitor: Visitor) {
   @outboxes.visit_tables(edit visitor)
 }
@@ -104,11 +123,16 @@ inline fn Switchboard.change_relay<E>(
 ) {
   var after = copy @relay.value
   change(edit after)
-  @outboxes.tell(edit tx, caller, "OK")
-  for notice in notices.between(@relay.value, after) {
-    @outboxes.tell(edit tx, notice.to, notice.message.lines())
-  }
+  @commit(edit tx, caller, after)
+}
 
+fn Switchboard.commit(edit self, edit tx: Tx, caller: Caller, take after: Relay) {
+  proved require after.follows(@relay.value) and after.atlas.grew_from(@relay.atlas)
+  proved require after.strands_nobody()
+  claim identical(@relay.value, old after)
+
+  @outboxes.tell(edit tx, caller, "OK")
+  @outboxes.notify_all(edit tx, notices.between(@relay.value, after))
   @relay = Frozen.of(after)
 }
 

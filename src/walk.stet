@@ -22,6 +22,11 @@ pub spec fn Walk.joins_up(self, atlas: Atlas) -> Bool {
     and (@ahead is not some(steps) or leads(steps, atlas, @landmark, @destination))
 }
 
+// A carrier who's at a landmark is on a call with the guide of their next lane, if it has one.
+pub spec fn Walk.is_with_next_guide(self) -> Bool {
+  @current_step() is not some(step) or step.guide == @guide
+}
+
 // Planning moves nobody, and leaves a guide with the carrier to the end of a lane.
 pub spec fn Walk.is_replan_of(self, was: Walk) -> Bool {
   @destination == was.destination
@@ -61,6 +66,7 @@ pub fn Walk.has_ahead(self, lane: LaneId) -> Bool {
 pub fn Walk.lose_guide(edit self, guide: Caller) {
   claim @guide == if old @guide == guide { none } else { old @guide }
   claim @ahead == old @ahead or @ahead is none
+  claim if (old self).is_with_next_guide() { @is_with_next_guide() }
   claim @landmark == old @landmark
     and @underfoot == old @underfoot
     and @destination == old @destination
