@@ -52,6 +52,7 @@ pub fn Outboxes.tell(edit self, edit tx: Tx, caller: Caller, lines: Str) {
 
 pub fn Outboxes.notify_all(edit self, edit tx: Tx, notices: [Notice]) {
   claim @has_recorded(old self, notices)
+  claim before Outboxes.notify(_, _, to, message) { notices.has(Notice { to, message }) }
 
   for at, notice in notices {
     invariant @has_recorded(old self, notices[..at])

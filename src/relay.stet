@@ -41,10 +41,22 @@ pub type Relay {
 
   claim every _, walk in @walks { walk.is_with_next_guide() }
 
+  // No route counts on a guide who has hung up, or who hasn't marked their lane of it.
+  claim every _, walk in @walks {
+    if walk.ahead is some(steps) {
+      every step in steps {
+        step.guide is not some(guide) or knows(@guides, guide, step.lane)
+      }
+    }
+  }
+
   // Every route joins up, from the carrier to their destination.
   claim every _, walk in @walks { walk.joins_up(@atlas) }
 
   claim every guide, _ in @guides { Int(guide) <= @call_count }
+
+  // A lane stays blocked until it's reported clear.
+  claim every method except [report_clear] { @atlas.blocked.has_all(old @atlas.blocked) }
 
   // A guide begins with no marks, and only marking lanes changes them. The lanes keep their ends.
   claim every method except [mark_lanes] { @has_marks_of(old self) }
@@ -184,12 +196,22 @@ pub fn Relay.dial_in(edit self, role: Role, name: Name) -> Caller {
 }
 
 pub fn Relay.hang_up(edit self, caller: Caller) {
+  claim not @guides.has(caller)
+  claim every guide, _ in old @guides { guide == caller or @guides.has(guide) }
+
   @names.swap_remove(caller)
   if not @guides.has(caller) { return @drop_walk(caller) }
 
   for _, edit walk in @walks { walk.lose_guide(caller) }
 
   @guides.retain((guide, _) => guide != caller)
+  prove every carrier, walk in @walks {
+    (old @walks).get(carrier) is some(was)
+      and walk.underfoot == was.underfoot
+      and walk.landmark == was.landmark
+      and (was.guide == caller or walk.guide == was.guide)
+  }
+
   @mend_routes()
 }
 
@@ -237,6 +259,10 @@ pub fn Relay.mark_lanes(edit self, guide: Caller, path: [Name]) {
 
 // Only the carrier who reports it turns back. Another on the same lane may be past the obstacle.
 pub fn Relay.report_blocked(edit self, reporter: Caller, one_end: Name, other_end: Name) {
+  claim every lane: LaneId {
+    if (old @atlas).runs_between(lane, one_end, other_end) { succeeds and @atlas.blocked.has(lane) }
+  }
+
   lane = @atlas.find_lane(one_end, other_end) else fail Refusal.no_such_lane
   if edit @walks.get(reporter) is some(walk) { walk.turn_back_from(lane) }
   for _, edit walk in @walks {
@@ -248,6 +274,11 @@ pub fn Relay.report_blocked(edit self, reporter: Caller, one_end: Name, other_en
 }
 
 pub fn Relay.report_clear(edit self, one_end: Name, other_end: Name) {
+  claim every lane: LaneId {
+    @atlas.blocked.has(lane)
+      == ((old @atlas).blocked.has(lane) and not @atlas.runs_between(lane, one_end, other_end))
+  }
+
   lane = @atlas.find_lane(one_end, other_end) else fail Refusal.no_such_lane
   @atlas.unblock(lane)
   @help_the_stuck()
@@ -256,6 +287,19 @@ pub fn Relay.report_clear(edit self, one_end: Name, other_end: Name) {
 // ## Walks
 
 pub fn Relay.begin_walk(edit self, carrier: Caller, from: Name, to: Name) {
+  // A carrier who has no walk can begin one between any two landmarks, and it's between those.
+  claim succeeds
+    == (not @guides.has(carrier)
+      and not (old @walks).has(carrier)
+      and from != to
+      and @atlas.find_landmark(from) is not none
+      and @atlas.find_landmark(to) is not none)
+  claim if succeeds {
+    @walks.get(carrier) is some(walk)
+      and @atlas.is_named(walk.landmark, from)
+      and @atlas.is_named(walk.destination, to)
+  }
+
   if @guides.has(carrier) { fail Refusal.not_a_carrier }
   if @walks.has(carrier) { fail Refusal.already_walking }
   if from == to { fail Refusal.same_landmark }
@@ -273,6 +317,16 @@ pub fn Relay.set_off(edit self, carrier: Caller, toward: Name, accepts_no_guide:
       and now.underfoot is some(entered)
       and not @atlas.blocked.has(entered.lane)
       and (accepts_no_guide or (now.guide is some(guide) and knows(@guides, guide, entered.lane)))
+  }
+
+  // Whoever does as their prompt says is let through.
+  claim if (old @walks).get(carrier) is some(was)
+      and not (old @guides).has(carrier)
+      and was.underfoot is none
+      and was.current_step() is some(next)
+      and (old @atlas).is_named(next.to, toward)
+      and (accepts_no_guide or was.guide is not none) {
+    succeeds
   }
 
   // It's the first lane of their route, with the guide that they had, and nobody else is affected.
@@ -302,6 +356,17 @@ pub fn Relay.set_off(edit self, carrier: Caller, toward: Name, accepts_no_guide:
 
 // The carrier has come to the end of their lane, or gone back to its start.
 pub fn Relay.reach(edit self, carrier: Caller, name: Name) {
+  // The walk goes on from the landmark that they name, and only ends at its destination.
+  claim if succeeds and (old @walks).get(carrier) is some(was) {
+    if @walks.get(carrier) is some(now) {
+      now.underfoot is none
+        and @atlas.is_named(now.landmark, name)
+        and now.destination == was.destination
+    } else {
+      @atlas.is_named(was.destination, name)
+    }
+  }
+
   walk = copy @walk_of(carrier)
   underfoot = walk.underfoot else fail Refusal.not_on_a_lane
   landmark = @atlas.find_landmark(name) else fail Refusal.not_this_lane

@@ -1,12 +1,12 @@
 // The state that all connections share: the relay, and what each caller has yet to be sent.
 import shared_state { SharedState, Tx, Visitor }
-import ./atlas { Atlas }
-import ./caller { Caller }
+import ./atlas { Atlas, LaneId }
+import ./caller { Caller, knows }
 import ./notices
 import ./outboxes { Outbox, Outboxes }
 import ./protocol { Command, Introduction }
 import ./refusal { Refusal }
-import ./relay { Relay }
+import ./relay { Relay, is_along }
 
 // Talk is refused well before an outbox fills, so that nobody can cut off a slow partner by
 // talking.
@@ -20,6 +20,8 @@ pub type Switchboard {
 }
   // Nobody is left without a guide for their next lane while one who knows it is free.
   claim @relay.strands_nobody()
+
+  claim every pub method except [run] { @relay.has_marks_of(old @relay.value) }
 
   // A carrier whose next lane has no guide was last told of that whole stretch.
   claim every carrier, walk in @relay.walks {
@@ -64,6 +66,18 @@ pub fn Switchboard.hang_up(edit self, edit tx: Tx, caller: Caller) {
 }
 
 pub fn Switchboard.run(edit self, edit tx: Tx, caller: Caller, command: Command) {
+  // A guide only gets a mark by naming that lane in a KNOW of their own.
+  claim every guide: Caller {
+    every lane: LaneId {
+      if knows(@relay.guides, guide, lane) and not knows(old @relay.guides, guide, lane) {
+        guide == caller and command is :know(path) and is_along(path, @relay.atlas, lane)
+      }
+    }
+  }
+
+  // A refused line changes nothing in the relay.
+  claim if fails { identical(@relay, old @relay) }
+
   match command {
     :know(path) => @change_relay(edit tx, caller, relay => relay.mark_lanes(caller, path))
     :walk(from, to) => @change_relay(edit tx, caller, relay => relay.begin_walk(caller, from, to))

@@ -65,7 +65,8 @@ pub fn Walk.has_ahead(self, lane: LaneId) -> Bool {
 // Drops a guide who has hung up, and the route too if they were on it.
 pub fn Walk.lose_guide(edit self, guide: Caller) {
   claim @guide == if old @guide == guide { none } else { old @guide }
-  claim @ahead == old @ahead or @ahead is none
+  claim @ahead is not some(steps)
+    or (@ahead == old @ahead and every step in steps { step.guide != guide })
   claim if (old self).is_with_next_guide() { @is_with_next_guide() }
   claim @landmark == old @landmark
     and @underfoot == old @underfoot
