@@ -39,6 +39,83 @@ pub spec fn leads(route: [Step], atlas: Atlas, from: LandmarkId, to: LandmarkId)
   }
 }
 
+pub spec fn is_open_way(route: [Step], atlas: Atlas, from: LandmarkId, to: LandmarkId) -> Bool {
+  leads(route, atlas, from, to) and every step in route { not atlas.blocked.has(step.lane) }
+}
+
+pub spec fn has_way(atlas: Atlas, from: LandmarkId, to: LandmarkId) -> Bool {
+  any route: List<Step> { is_open_way(route, atlas, from, to) }
+}
+
+// Whether open lanes lead there, with guides or without.
+pub fn can_reach(atlas: Atlas, from: LandmarkId, to: LandmarkId) -> Bool {
+  claim if has_way(atlas, from, to) { result }
+
+  var is_reached = List.filled(atlas.landmarks.size, false)
+  is_reached[Int(from)] = true
+  var unexplored: List<LandmarkId> = [from]
+  while unexplored.pop() is some(here) {
+    invariant is_reached.size == atlas.landmarks.size and is_reached[Int(from)]
+    invariant every id: LandmarkId, _ in atlas.landmarks {
+      not is_reached[Int(id)]
+        or unexplored.has(id)
+        or is_explored(is_reached, atlas, id, atlas.landmarks[id].lanes)
+    }
+
+    lanes = atlas.landmarks[here].lanes
+    for at, lane in lanes {
+      invariant is_reached.size == atlas.landmarks.size and is_reached[Int(from)]
+      invariant is_explored(is_reached, atlas, here, lanes[..at])
+      invariant every id: LandmarkId, _ in atlas.landmarks {
+        id == here
+          or not is_reached[Int(id)]
+          or unexplored.has(id)
+          or is_explored(is_reached, atlas, id, atlas.landmarks[id].lanes)
+      }
+
+      next = atlas.lanes[lane].end_opposite(here)
+      if atlas.blocked.has(lane) or is_reached[Int(next)] { continue }
+      is_reached[Int(next)] = true
+      unexplored.push(next)
+    }
+  }
+
+  prove every route: List<Step> {
+    if is_open_way(route, atlas, from, to) { is_reached.get(Int(to)) == true }
+  } by {
+    stays_within(is_reached, route, atlas, from, to)
+  }
+
+  is_reached[Int(to)]
+}
+
+// Each of these lanes from a landmark is blocked, or its far end has been reached.
+spec fn is_explored(is_reached: [Bool], atlas: Atlas, here: LandmarkId, lanes: [LaneId]) -> Bool {
+  every lane in lanes {
+    atlas.blocked.has(lane)
+      or (atlas.lanes.get(Int(lane)) is some(ends)
+        and is_reached.get(Int(ends.end_opposite(here))) == true)
+  }
+}
+
+// No open way leaves a set of landmarks that have all been explored.
+proof fn stays_within(
+  is_reached: [Bool],
+  route: [Step],
+  atlas: Atlas,
+  from: LandmarkId,
+  to: LandmarkId,
+) {
+  require is_open_way(route, atlas, from, to) and is_reached.get(Int(from)) == true
+  require every id: LandmarkId, landmark in atlas.landmarks {
+    is_reached.get(Int(id)) != true or is_explored(is_reached, atlas, id, landmark.lanes)
+  }
+
+  claim is_reached.get(Int(to)) == true
+
+  if route.first() is some(step) { stays_within(is_reached, route[1..], atlas, step.to, to) }
+}
+
 // Whether a route that was planned earlier can still be walked with the same guides, and has no gap
 // that a free guide could fill.
 pub fn still_works(route: [Step], atlas: Atlas, guides: Guides, request: Request) -> Bool {
@@ -164,10 +241,11 @@ pub fn best_route(atlas: Atlas, guides: Guides, request: Request) -> List<Step>?
   }
 
   claim if result is some(route) { leads(route, atlas, request.from, request.to) }
+  claim if has_way(atlas, request.from, request.to) { result is not none }
 
+  if not can_reach(atlas, request.from, request.to) { return none }
   is_guided = guided_lanes(atlas, guides, request)
   remaining = estimates(atlas, is_guided, request)
-  if remaining.cost(Int(request.from)) is none { return none }
 
   var companions: List<Caller?> = [none]
   for guide in request.free_guides {
@@ -235,7 +313,7 @@ pub fn best_route(atlas: Atlas, guides: Guides, request: Request) -> List<Step>?
     }
   }
 
-  panic("the estimates found a way")
+  panic("open lanes lead there")
 }
 
 // A way to a landmark, which any guide of the crew could have finished.

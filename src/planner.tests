@@ -129,6 +129,7 @@ test "a route joins up, and is as good as the best of all routes" (
   for goal in 1..6 {
     request = Request { ..(town.request("0", "{goal}") else continue), free_guides, at_hand }
     expected = firsts.filter_map(first => best_score(usable, [0], first, (0, 0, 0), goal)).min()
+    expect can_reach(town.atlas, request.from, request.to) == (expected is not none)
     steps = best_route(town.atlas, town.guides, request) else {
       expect expected is none
       expect not has_route_under(Int.max_value(), town.atlas, town.guides, request)

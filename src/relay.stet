@@ -79,14 +79,16 @@ pub type Relay {
     }
   }
 
-// No carrier is without a guide for the lane that they need while a free guide knows it.
+// No carrier is without a guide for the lane that they need while a free guide knows it, or
+// without a guide and a route while open lanes lead to their destination.
 pub spec fn Relay.strands_nobody(self) -> Bool {
   every _, walk in @walks { not @strands(walk) }
 }
 
 spec fn Relay.strands(self, walk: Walk) -> Bool {
-  walk.guide is none
-    and walk.current_step() is some(step)
+  if walk.guide is not none { return false }
+  if walk.ahead is none and planner.has_way(@atlas, walk.landmark, walk.destination) { return true }
+  walk.current_step() is some(step)
     and any guide, lanes in @guides { lanes.has(step.lane) and not @is_busy(guide) }
 }
 
@@ -464,10 +466,9 @@ fn Relay.can_help(self, carrier: Caller, walk: Walk) -> Bool {
     return true
   }
 
-  if walk.underfoot is not none and walk.ahead is not none { return false }
-
-  limit = walk.ahead.map(steps => planner.route_cost(request, steps)) else Int.max_value()
-  planner.has_route_under(limit, @atlas, @guides, request)
+  steps = walk.ahead else return planner.can_reach(@atlas, walk.landmark, walk.destination)
+  walk.underfoot is none
+    and planner.has_route_under(planner.route_cost(request, steps), @atlas, @guides, request)
 }
 
 // Gives a walk its route and its guide, and stores it. Nothing else connects a guide to a carrier.
