@@ -39,6 +39,7 @@ pub type Relay {
     walk.guide is not some(guide) or @knows_landmark(guide, walk.landmark)
   }
 
+  // The guide on the call is the one that the route has for the next lane.
   claim every _, walk in @walks { walk.is_with_next_guide() }
 
   // No route counts on a guide who has hung up, or who hasn't marked their lane of it.
@@ -65,9 +66,11 @@ pub type Relay {
   // A guide who's still on the line only leaves a carrier at a landmark that the guide knows.
   claim every pub method { @follows(old self) }
 
+  // Nobody is put on a lane, except by setting off along it.
   claim every pub method except [set_off] { @lets_nobody_set_off(old self) }
 
-  // This doesn't hold partway through a change, so it's Switchboard that claims it of every relay.
+  // Nobody is stranded. That doesn't hold partway through a change, so each change only keeps it
+  // true, and Switchboard claims it of the relay that callers see.
   claim every pub method {
     if succeeds and (old self).strands_nobody() { @strands_nobody() }
   }
@@ -78,111 +81,6 @@ pub type Relay {
       if one_name == other_name { one == other }
     }
   }
-
-// No carrier is without a guide for the lane that they need while a free guide knows it, or
-// without a guide and a route while open lanes lead to their destination.
-pub spec fn Relay.strands_nobody(self) -> Bool {
-  every _, walk in @walks { not @strands(walk) }
-}
-
-spec fn Relay.strands(self, walk: Walk) -> Bool {
-  if walk.guide is not none { return false }
-  if walk.ahead is none and planner.has_way(@atlas, walk.landmark, walk.destination) { return true }
-  walk.current_step() is some(step)
-    and any guide, lanes in @guides { lanes.has(step.lane) and not @is_busy(guide) }
-}
-
-spec fn Relay.is_busy(self, guide: Caller) -> Bool {
-  any _, walk in @walks { walk.guide == guide }
-}
-
-// Whoever is on a lane was on that lane before.
-pub spec fn Relay.lets_nobody_set_off(self, earlier: Relay) -> Bool {
-  every carrier, _ in @walks { not @has_set_off(earlier, carrier) }
-}
-
-pub spec fn Relay.has_set_off(self, earlier: Relay, carrier: Caller) -> Bool {
-  @walks.get(carrier)?.underfoot is some(entered)
-    and earlier.walks.get(carrier)?.underfoot?.lane != entered.lane
-}
-
-pub spec fn Relay.follows(self, earlier: Relay) -> Bool {
-  every carrier, walk in @walks {
-    earlier.walks.get(carrier) is not some(was) or @may_pass_on(was, walk)
-  }
-}
-
-pub spec fn Relay.may_pass_on(self, was: Walk, walk: Walk) -> Bool {
-  guide = was.guide else return true
-  walk.guide == guide
-    or not @names.has(guide)
-    or (walk.underfoot is none and @knows_landmark(guide, walk.landmark))
-}
-
-pub spec fn Relay.knows_landmark(self, guide: Caller, landmark: LandmarkId) -> Bool {
-  any lane: LaneId {
-    knows(@guides, guide, lane) and @atlas.ends_at(lane, landmark)
-  }
-}
-
-// The same, by the names that callers hear.
-pub spec fn Relay.is_known_to(self, guide_name: Name, landmark_name: Name) -> Bool {
-  any guide, name in @names {
-    name == guide_name
-      and @atlas.find_landmark(landmark_name) is some(landmark)
-      and @knows_landmark(guide, landmark)
-  }
-}
-
-// Nothing has changed but routes and guides.
-spec fn Relay.is_replan_of(self, earlier: Relay) -> Bool {
-  @has_same_setting(earlier)
-    and (every carrier, _ in @walks { earlier.walks.has(carrier) })
-    and every carrier, was in earlier.walks {
-      @walks.get(carrier) is some(walk) and walk.is_replan_of(was)
-    }
-}
-
-// Nothing has changed but walks.
-spec fn Relay.has_same_setting(self, earlier: Relay) -> Bool {
-  identical(@atlas, earlier.atlas)
-    and identical(@names, earlier.names)
-    and identical(@guides, earlier.guides)
-    and @call_count == earlier.call_count
-}
-
-pub spec fn Relay.has_marks_of(self, earlier: Relay) -> Bool {
-  every guide, lanes in @guides {
-    if earlier.guides.get(guide) is some(marked) {
-      identical(lanes, marked)
-    } else {
-      lanes.is_empty()
-    }
-  }
-}
-
-// The guide has marked a lane between landmarks with these names.
-pub spec fn Relay.has_marked(self, guide: Caller, one: Str, other: Str) -> Bool {
-  any lane: LaneId, _ in @atlas.lanes {
-    knows(@guides, guide, lane) and @atlas.runs_between(lane, one, other)
-  }
-}
-
-// The lane runs from a landmark of the path to the next.
-pub spec fn is_along(path: [Name], atlas: Atlas, lane: LaneId) -> Bool {
-  any i in 1..path.size { atlas.runs_between(lane, path[i - 1], path[i]) }
-}
-
-spec fn is_guided_rightly(walk: Walk, guides: Guides) -> Bool {
-  guide = walk.guide else return true
-  step = walk.current_step() else return true
-  knows(guides, guide, step.lane)
-}
-
-// The guide is on the line, and isn't talking to any other carrier.
-spec fn Relay.is_free_for(self, guide: Caller, carrier: Caller) -> Bool {
-  @guides.has(guide) and every other, walk in @walks { other == carrier or walk.guide != guide }
-}
 
 pub fn Relay.new(take atlas: Atlas) -> Relay { Relay { atlas } }
 
@@ -207,14 +105,16 @@ pub fn Relay.hang_up(edit self, caller: Caller) {
   for _, edit walk in @walks { walk.lose_guide(caller) }
 
   @guides.retain((guide, _) => guide != caller)
+  spec dropped = self
+  @mend_routes()
+
+  // Any other guide who has left a carrier did so in that replanning.
   prove every carrier, walk in @walks {
     (old @walks).get(carrier) is some(was)
-      and walk.underfoot == was.underfoot
-      and walk.landmark == was.landmark
-      and (was.guide == caller or walk.guide == was.guide)
+      and dropped.walks.get(carrier) is some(kept)
+      and (was.guide == caller or kept.guide == was.guide)
+      and @may_pass_on(kept, walk)
   }
-
-  @mend_routes()
 }
 
 // Who hears what this caller says.
@@ -399,6 +299,7 @@ fn Relay.walk_of(self, carrier: Caller) -> read Walk {
 
 // Call this when routes have been dropped. Those who have no guide are planned in their turn.
 fn Relay.mend_routes(edit self) {
+  claim @follows(old self)
   claim @is_replan_of(old self)
   claim @strands_nobody()
 
@@ -533,4 +434,111 @@ fn Relay.guides_free_for(self, carrier: Caller) -> List<Caller> {
   }
 
   @guides.keys().filter(guide => not busy.has(guide))
+}
+
+// ## Terms for the claims
+
+// No carrier is without a guide for the lane that they need while a free guide knows it, or
+// without a guide and a route while open lanes lead to their destination.
+pub spec fn Relay.strands_nobody(self) -> Bool {
+  every _, walk in @walks { not @strands(walk) }
+}
+
+spec fn Relay.strands(self, walk: Walk) -> Bool {
+  if walk.guide is not none { return false }
+  if walk.ahead is none and planner.has_way(@atlas, walk.landmark, walk.destination) { return true }
+  walk.current_step() is some(step)
+    and any guide, lanes in @guides { lanes.has(step.lane) and not @is_busy(guide) }
+}
+
+spec fn Relay.is_busy(self, guide: Caller) -> Bool {
+  any _, walk in @walks { walk.guide == guide }
+}
+
+// Whoever is on a lane was on that lane before.
+pub spec fn Relay.lets_nobody_set_off(self, earlier: Relay) -> Bool {
+  every carrier, _ in @walks { not @has_set_off(earlier, carrier) }
+}
+
+pub spec fn Relay.has_set_off(self, earlier: Relay, carrier: Caller) -> Bool {
+  @walks.get(carrier)?.underfoot is some(entered)
+    and earlier.walks.get(carrier)?.underfoot?.lane != entered.lane
+}
+
+pub spec fn Relay.follows(self, earlier: Relay) -> Bool {
+  every carrier, walk in @walks {
+    earlier.walks.get(carrier) is not some(was) or @may_pass_on(was, walk)
+  }
+}
+
+pub spec fn Relay.may_pass_on(self, was: Walk, walk: Walk) -> Bool {
+  guide = was.guide else return true
+  walk.guide == guide
+    or not @names.has(guide)
+    or (walk.underfoot is none and @knows_landmark(guide, walk.landmark))
+}
+
+pub spec fn Relay.knows_landmark(self, guide: Caller, landmark: LandmarkId) -> Bool {
+  any lane: LaneId {
+    knows(@guides, guide, lane) and @atlas.ends_at(lane, landmark)
+  }
+}
+
+// The same, by the names that callers hear.
+pub spec fn Relay.is_known_to(self, guide_name: Name, landmark_name: Name) -> Bool {
+  any guide, name in @names {
+    name == guide_name
+      and @atlas.find_landmark(landmark_name) is some(landmark)
+      and @knows_landmark(guide, landmark)
+  }
+}
+
+// Nothing has changed but routes and guides.
+spec fn Relay.is_replan_of(self, earlier: Relay) -> Bool {
+  @has_same_setting(earlier)
+    and (every carrier, _ in @walks { earlier.walks.has(carrier) })
+    and every carrier, was in earlier.walks {
+      @walks.get(carrier) is some(walk) and walk.is_replan_of(was)
+    }
+}
+
+// Nothing has changed but walks.
+spec fn Relay.has_same_setting(self, earlier: Relay) -> Bool {
+  identical(@atlas, earlier.atlas)
+    and identical(@names, earlier.names)
+    and identical(@guides, earlier.guides)
+    and @call_count == earlier.call_count
+}
+
+pub spec fn Relay.has_marks_of(self, earlier: Relay) -> Bool {
+  every guide, lanes in @guides {
+    if earlier.guides.get(guide) is some(marked) {
+      identical(lanes, marked)
+    } else {
+      lanes.is_empty()
+    }
+  }
+}
+
+// The guide has marked a lane between landmarks with these names.
+pub spec fn Relay.has_marked(self, guide: Caller, one: Str, other: Str) -> Bool {
+  any lane: LaneId, _ in @atlas.lanes {
+    knows(@guides, guide, lane) and @atlas.runs_between(lane, one, other)
+  }
+}
+
+// The lane runs from a landmark of the path to the next.
+pub spec fn is_along(path: [Name], atlas: Atlas, lane: LaneId) -> Bool {
+  any i in 1..path.size { atlas.runs_between(lane, path[i - 1], path[i]) }
+}
+
+spec fn is_guided_rightly(walk: Walk, guides: Guides) -> Bool {
+  guide = walk.guide else return true
+  step = walk.current_step() else return true
+  knows(guides, guide, step.lane)
+}
+
+// The guide is on the line, and isn't talking to any other carrier.
+spec fn Relay.is_free_for(self, guide: Caller, carrier: Caller) -> Bool {
+  @guides.has(guide) and every other, walk in @walks { other == carrier or walk.guide != guide }
 }

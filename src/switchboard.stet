@@ -18,9 +18,11 @@ pub type Switchboard {
   pub readonly relay: Frozen<Relay>,  // It's frozen so that a change to an outbox doesn't copy it.
   outboxes: Outboxes = Outboxes(),
 }
-  // Nobody is left without a guide for their next lane while one who knows it is free.
+  // Nobody is left without a guide while one who knows their next lane is free, or with neither a
+  // guide nor a route while there's a way.
   claim @relay.strands_nobody()
 
+  // Only a command can give a guide marks, and `run` says which.
   claim every pub method except [run] { @relay.has_marks_of(old @relay.value) }
 
   // A carrier whose next lane has no guide was last told of that whole stretch.
