@@ -37,13 +37,15 @@ data Day {
   lanes: Set<Lane> = Set(),
   blocked: Set<Lane> = Set(),
   words_in_flight: Text? = none,  // What was just said, until it's heard.
+  secret: Text = "",              // What callers tell each other.
+  overheard: Text = "",           // All that anyone is sent, other than their own partner's words.
   keywords_heard: Set<Text> = Set(),
 }
 
 // ## What callers do
 
-fn play(seed: u64, turns: Size) -> Day {
-  var rng = random.new(seed), day = Day {}
+fn play(seed: u64, turns: Size, secret: Str = "left") -> Day {
+  var rng = random.new(seed), day = Day { secret }
   names = guide_names + carrier_names
   for _ in 0..turns {
     for _, edit phone in day.phones { phone.is_route_fresh = false }
@@ -55,7 +57,7 @@ fn play(seed: u64, turns: Size) -> Day {
     } else if rng.below(25) == 0 {
       if rng.below(2) == 0 { day.say_bye(name) } else { day.drop_line(name) }
     } else {
-      day.send(name, choose_line(edit rng, name, day.phones[name]))
+      day.send(name, choose_line(edit rng, name, day.phones[name], secret))
     }
 
     // A connection may close well after its BYE, when someone else has the name.
@@ -89,7 +91,7 @@ fn choose_path(edit rng: random.Rng, lanes: Size) -> Text {
   path
 }
 
-fn choose_line(edit rng: random.Rng, name: Str, phone: Phone) -> Text {
+fn choose_line(edit rng: random.Rng, name: Str, phone: Phone, secret: Str) -> Text {
   pair = choose_path(edit rng, 1)
   if guide_names.has(name) {
     if rng.below(12) == 0 {
@@ -97,7 +99,7 @@ fn choose_line(edit rng: random.Rng, name: Str, phone: Phone) -> Text {
     }
 
     path = choose_path(edit rng, 2 + rng.below(3))
-    return pick(edit rng, ["KNOW {pair}", "KNOW {path}", "CLEAR {pair}", "SAY {name}"])
+    return pick(edit rng, ["KNOW {pair}", "KNOW {path}", "CLEAR {pair}", "SAY {name} {secret}"])
   }
 
   if phone.destination is none {
@@ -113,7 +115,7 @@ fn choose_line(edit rng: random.Rng, name: Str, phone: Phone) -> Text {
     "BLOCKED {pair}",
     "AT {from}",
     "ALONE {other}",
-    "SAY {name}",
+    "SAY {name} {secret}",
   ])
 }
 
@@ -150,7 +152,9 @@ fn Day.send(edit self, name: Str, line: Str) {
   edit phone = @phones[name]
   words = words_of(line)
   var tx = Tx.for_test(), draft = copy @board
-  draft.run(edit tx, phone.caller, protocol.parse_command(line)) catch _ {
+  draft.run(edit tx, phone.caller, protocol.parse_command(line)) catch refusal {
+    @overheard.add("{name}: {refusal.line()}\n")
+
     // Whoever does as they were told is let through.
     if phone.prompt is ["NEXT", _, to] { expect line != "GO {to}" }
     if phone.prompt is ["NO-GUIDE", _, to, ..] { expect line != "ALONE {to}" }
@@ -169,7 +173,7 @@ fn Day.send(edit self, name: Str, line: Str) {
       phone.knows.add(lane(step.from, step.to))
       @lanes.add(lane(step.from, step.to))
     }
-    ["SAY", _] => @words_in_flight = name
+    ["SAY", ..] => @words_in_flight = name
     ["BLOCKED", a, b] => { @blocked.add(lane(a, b)) }
     ["CLEAR", a, b] => { @blocked.swap_remove(lane(a, b)) }
     ["WALK", from, to] => {
@@ -211,13 +215,15 @@ fn Day.listen(edit self, name: Str) {
   for line in text.lines() {
     words = words_of(line)
     @keywords_heard.add(words[0])
+    if words[0] != "SAID" { @overheard.add("{name}: {line}\n") }
     match words {
       ["TALKING", other] => expect replace(edit phone.partner, other) is none  // Rule 3
       ["ENDED", other] => {
         expect phone.partner.take() == other
         phone.asked = none
       }
-      ["SAID", speaker, said] => {
+      ["SAID", speaker, said, secret] => {
+        expect secret == @secret
         expect phone.partner == speaker and said == speaker and @words_in_flight.take() == said
       }
       ["ASK", from, to] => {
@@ -448,6 +454,10 @@ fn Day.check_waiting_route(self, phone: Phone) {
 }
 
 test "the rules hold all day" (seed: u64) { _ = play(seed, 300) }
+
+test "what's said on a call makes no difference to anything else that's heard" (seed: u64) {
+  expect play(seed, 150, "left").overheard == play(seed, 150, "upstairs").overheard
+}
 
 test "a long day has every kind of notice" {
   heard = play(1, 5_000).keywords_heard
