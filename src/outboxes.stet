@@ -54,11 +54,7 @@ pub fn Outboxes.notify_all(edit self, edit tx: Tx, notices: [Notice]) {
   claim @has_recorded(old self, notices)
   claim before Outboxes.notify(_, _, to, message) { notices.has(Notice { to, message }) }
 
-  for at, notice in notices {
-    invariant @has_recorded(old self, notices[..at])
-
-    @notify(edit tx, notice.to, notice.message)
-  }
+  for notice in notices { @notify(edit tx, notice.to, notice.message) }
 }
 
 // A carrier's last prompt is one of those among the notices, if any is for them.

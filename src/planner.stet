@@ -219,7 +219,6 @@ fn trace_back(tried: [Attempt], last: u32?, atlas: Atlas, request: Request) -> L
   var backward = List<Step>(), earliest = last
   spec var reached = request.to
   while earliest is some(place) {
-    invariant every step in backward { tried.any(attempt => attempt.step == step) }
     invariant is_at(tried, earliest, request.from, reached)
     invariant leads(backward.reversed(), atlas, reached, request.to)
 
@@ -285,18 +284,12 @@ pub fn best_route(atlas: Atlas, guides: Guides, request: Request) -> List<Step>?
     }
 
     for lane in atlas.landmarks[here].lanes {
-      invariant every attempt in tried { is_sound(attempt.step, atlas, guides, request) }
-      invariant is_linked(tried, atlas, request.from)
       invariant is_at(tried, previous, request.from, here)
 
       if atlas.blocked.has(lane) { continue }
       to = atlas.lanes[lane].end_opposite(here)
       heuristic = as_heuristic(remaining.cost(Int(to)) else panic("an open lane leads both ways"))
       for next in choices.0..choices.1 {
-        invariant every attempt in tried { is_sound(attempt.step, atlas, guides, request) }
-        invariant is_linked(tried, atlas, request.from)
-        invariant is_at(tried, previous, request.from, here)
-
         guide = companions[next]
         cost = step_cost(companions[current], guide)
         if cheapest[to] is some(least) and cost_so_far + cost >= least + change_cost { continue }
@@ -304,7 +297,6 @@ pub fn best_route(atlas: Atlas, guides: Guides, request: Request) -> List<Step>?
         if not fits { continue }
 
         step = Step { lane, from: here, to, guide }
-        prove is_sound(step, atlas, guides, request)
         edge = u32(tried.size)
         if search.relax(graph.Step { to: Int(to) * width + next, cost, edge, heuristic }) {
           tried.push(Attempt { step, previous })

@@ -285,6 +285,8 @@ pub fn Relay.end_walk(edit self, carrier: Caller) {
 }
 
 fn Relay.drop_walk(edit self, carrier: Caller) {
+  claim @follows(old self) and @has_same_setting(old self)
+
   had_guide = @walks.get(carrier)?.guide is not none
   @walks.retain((other, _) => other != carrier)
   if had_guide { @help_the_stuck() }
