@@ -4,6 +4,7 @@
 - **Where does the map come from?** The lanes are unmapped, so the map is whatever residents have marked. A lane stays on it when its guides hang up, which is how a route can have a stretch without a guide.
 - **How far round is a guide worth?** Any distance. A route has the fewest lanes without a guide, then the fewest changes of guide, then the fewest lanes. Lanes have no lengths.
 - **Is a guide kept for a carrier who will need them later?** No. A guide is only taken while talking, so one further on may be busy by the time the carrier gets there. The route is then planned again.
+- **Is a warning that's still on its way enough?** Yes, if the carrier says `ALONE`, which accepts the lane with or without a guide. If their guide has just hung up, they get `NO-GUIDE` and then `OK`. `GO` is refused in that case.
 - **Who may call?** Anyone who can reach the port, under any name that's free, and every caller is believed.
 - **Is a call voice?** No, it's lines of text. The relay doesn't read what callers say to each other, so rule 1 is about what the relay itself asks.
 
@@ -22,7 +23,7 @@
 - A blocked lane stays shut to everyone until someone reports it clear. Marking it again doesn't open it.
 - A carrier who reports the lane underfoot as blocked is turned back, and keeps their guide. Any other carrier on it is told, and may go to either end.
 - A route is looked at again at each landmark. It's kept unless it no longer works or there's a better one. A carrier who is waiting for a guide hears of a better one as soon as it opens.
-- A guide stays to the end of a lane. If they hang up partway, a free guide who knows that lane steps in, which isn't a handover.
+- A guide stays to the end of a lane. If they hang up partway, a free guide who knows that lane steps in, which isn't a handover. Of several, it's the one who makes for the best route.
 - A guide who comes free goes to the waiting carrier whose walk began first, of those they can help.
 - A bad first line, or a name that's taken, ends the call. A later bad line doesn't.
 - A caller is cut off after a minute without introducing themselves, or with 512 KB unread, and a carrier after 30 minutes of silence, even while waiting. `SAY` is refused while the other has 64 KB unread.

@@ -84,14 +84,26 @@ Notices may come at any time:
 There's room for 256 callers, 2,000 lanes, 500 lanes for each guide, and 1,024 bytes in a line.
 
 ## What's proved
-These hold of the relay's state, in src/relay.stet, whatever callers do:
-- A guide who is on a call has the lane that the carrier needs among their marked lanes.
-- No guide is on a call with two carriers, and the listener that's chosen for someone's words is on a call with them.
-- No lane that a carrier has yet to set off along is blocked.
-- A carrier only sets off along a lane that's open, and that either has a guide who knows it or that they've agreed to walk alone.
+These hold whatever commands callers send, in any order. The numbers are the rules in NOTES.md.
+
+1. An `ASK` names the two ends of a lane that its guide has marked. A guide has marked just the lanes that they named in a `KNOW` on this call.
+2. Nobody sets off along a lane without a guide unless they said `ALONE`, and their last prompt before that was a `NO-GUIDE` that named the whole stretch. `NEXT` is only said of a lane that has a guide.
+3. No guide is on a call with two carriers. `SAY` adds nothing to what any third caller is sent.
+4. A `HANDOVER` names the landmark where the carrier stands, and both guides have marked a lane that ends there. A guide who is still on the line never leaves a walk that's going on, except at such a landmark.
+5. A lane that's reported blocked stays blocked until it's reported clear. Meanwhile it's on no route ahead of a carrier, and nobody sets off along it.
+6. A route runs from the carrier to the destination that they named, a lane at a time and without a break. Each guide on it is still on the line, and has marked their lanes of it.
+7. No carrier is without a guide for their next lane while a free guide knows it. One who has no guide has a route, if any open lanes lead there.
+
+Also, `WALK` between two landmarks on the map is accepted from any carrier who has no walk, and so is `GO` or `ALONE` along the next lane, as the prompt allows. A refused command changes no mark, lane or walk.
+
+### Where the proofs stop
+- They begin with a command that has been parsed, and end with a notice that has been put in a caller's outbox. Reading a line, wording a notice (src/message.stet) and sending the outbox are only tested.
+- So in rule 2, the warning is sent ahead of the `OK` for `ALONE`, but the carrier may not have read it yet. A caller who is being cut off for falling behind is sent neither.
+- They say that an `ASK` or a `HANDOVER` is true, and not that one is sent whenever it's due. They say nothing of what the other notices hold, such as `ROUTE`, other than the prompts: `NEXT`, `NO-GUIDE`, `WALKING`, `WALKING-ALONE` and `TURN-BACK`.
+- They cover commands that finish. Indexes and sums are checked at run time, and the planner panics if its search misses a way that exists. A panic ends that call, and undoes the command.
 
 ## What's only tested
-- Reading commands, recording the lanes that they name, and turning the state into notices. That includes the words of `ASK`, and the warning before a stretch without a guide.
-- That a route joins up and is the best one. It's compared with a search of every path on small maps.
-- That a handover is at a landmark that both guides know, that routes are planned again, that a carrier who follows the prompts is let through, and that nobody waits while a guide for their next lane is free. Random days check these from what each caller hears.
+- **That a route is the best one (rule 6).** The planner is compared with a search of every path on small maps. On random days, each route that's announced or kept at a landmark is compared with a slow model, and so is a waiting carrier's after every line.
+- **What callers hear.** The random days check all seven rules from that alone. They also check that every change of route or guide is announced, that a freed guide goes to whoever waited first, that words arrive, and that what's said makes no difference to anything else that's heard.
+- Reading commands, timeouts, and callers who act at the same time.
 - That the map survives a restart, a power failure and a full disk, and that the built relay works at its limits.
