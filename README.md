@@ -99,6 +99,7 @@ Also, `WALK` between two landmarks on the map is accepted from any carrier who h
 ### Where the proofs stop
 - They begin with a command that has been parsed, and end with a notice that has been put in a caller's outbox. Reading a line, wording a notice (src/message.stet) and sending the outbox are only tested.
 - So in rule 2, the warning is sent ahead of the `OK` for `ALONE`, but the carrier may not have read it yet. A caller who is being cut off for falling behind is sent neither.
+- What a command does is proved of its method in src/relay.stet. That the switchboard calls the right one is only tested, though it's proved that only `KNOW` adds a mark and only `ALONE` sets off without a guide.
 - They say that an `ASK` or a `HANDOVER` is true, and not that one is sent whenever it's due. They say nothing of what the other notices hold, such as `ROUTE`, other than the prompts: `NEXT`, `NO-GUIDE`, `WALKING`, `WALKING-ALONE` and `TURN-BACK`.
 - They cover commands that finish. Indexes and sums are checked at run time, and the planner panics if its search misses a way that exists. A panic ends that call, and undoes the command.
 

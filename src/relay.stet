@@ -66,6 +66,13 @@ pub type Relay {
   // A guide who's still on the line only leaves a carrier at a landmark that the guide knows.
   claim every pub method { @follows(old self) }
 
+  // A walk keeps its destination.
+  claim every pub method {
+    every carrier, walk in @walks {
+      (old @walks).get(carrier) is not some(was) or was.destination == walk.destination
+    }
+  }
+
   // Nobody is put on a lane, except by setting off along it.
   claim every pub method except [set_off] { @lets_nobody_set_off(old self) }
 

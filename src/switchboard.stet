@@ -77,6 +77,13 @@ pub fn Switchboard.run(edit self, edit tx: Tx, caller: Caller, command: Command)
     }
   }
 
+  // Only a carrier's own ALONE sends them along a lane that has no guide.
+  claim every carrier, walk in @relay.walks {
+    if @relay.has_set_off(old @relay.value, carrier) and walk.guide is none {
+      carrier == caller and command is :go(_, true)
+    }
+  }
+
   // A refused line changes nothing in the relay.
   claim if fails { identical(@relay, old @relay) }
 
