@@ -115,12 +115,14 @@ pub fn Relay.hang_up(edit self, caller: Caller) {
   spec dropped = self
   @mend_routes()
 
-  // Any other guide who has left a carrier did so in that replanning.
+  // Any other guide who has left a carrier did so in that replanning, which moves nobody.
   prove every carrier, walk in @walks {
     (old @walks).get(carrier) is some(was)
       and dropped.walks.get(carrier) is some(kept)
       and (was.guide == caller or kept.guide == was.guide)
       and @may_pass_on(kept, walk)
+      and kept.destination == was.destination
+      and walk.destination == kept.destination
   }
 }
 
@@ -293,6 +295,9 @@ pub fn Relay.end_walk(edit self, carrier: Caller) {
 
 fn Relay.drop_walk(edit self, carrier: Caller) {
   claim @follows(old self) and @has_same_setting(old self)
+  claim every other, walk in @walks {
+    (old @walks).get(other) is some(was) and walk.is_replan_of(was)
+  }
 
   had_guide = @walks.get(carrier)?.guide is not none
   @walks.retain((other, _) => other != carrier)
