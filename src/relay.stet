@@ -107,7 +107,19 @@ pub fn Relay.hang_up(edit self, caller: Caller) {
   claim every guide, _ in old @guides { guide == caller or @guides.has(guide) }
 
   @names.swap_remove(caller)
-  if not @guides.has(caller) { return @drop_walk(caller) }
+  if @guides.has(caller) { @drop_guide(caller) } else { @drop_walk(caller) }
+}
+
+fn Relay.drop_guide(edit self, caller: Caller) {
+  proved require not @names.has(caller)
+  claim not @guides.has(caller)
+  claim every guide, _ in old @guides { guide == caller or @guides.has(guide) }
+  claim @follows(old self) and @strands_nobody()
+  claim every carrier, walk in @walks {
+    (old @walks).get(carrier) is some(was)
+      and walk.destination == was.destination
+      and walk.underfoot == was.underfoot
+  }
 
   for _, edit walk in @walks { walk.lose_guide(caller) }
 
@@ -115,14 +127,12 @@ pub fn Relay.hang_up(edit self, caller: Caller) {
   spec dropped = self
   @mend_routes()
 
-  // Any other guide who has left a carrier did so in that replanning, which moves nobody.
+  // Any other guide who has left a carrier did so in that replanning.
   prove every carrier, walk in @walks {
     (old @walks).get(carrier) is some(was)
       and dropped.walks.get(carrier) is some(kept)
       and (was.guide == caller or kept.guide == was.guide)
       and @may_pass_on(kept, walk)
-      and kept.destination == was.destination
-      and walk.destination == kept.destination
   }
 }
 
@@ -295,6 +305,7 @@ pub fn Relay.end_walk(edit self, carrier: Caller) {
 
 fn Relay.drop_walk(edit self, carrier: Caller) {
   claim @follows(old self) and @has_same_setting(old self)
+  claim if (old self).strands_nobody() { @strands_nobody() }
   claim every other, walk in @walks {
     (old @walks).get(other) is some(was) and walk.is_replan_of(was)
   }
