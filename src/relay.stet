@@ -312,6 +312,10 @@ fn Relay.drop_walk(edit self, carrier: Caller) {
 
   had_guide = @walks.get(carrier)?.guide is not none
   @walks.retain((other, _) => other != carrier)
+
+  // A carrier with no guide frees nobody by leaving.
+  prove had_guide or every guide, _ in @guides { not (old self).is_busy(guide) or @is_busy(guide) }
+  prove every other, walk in @walks { (old @walks).get(other) == walk }
   if had_guide { @help_the_stuck() }
 }
 
