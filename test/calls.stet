@@ -1,0 +1,80 @@
+// What the scripts share: the built relay, and phones that call it on real sockets.
+import exec
+import net
+import settings
+import tasks
+import unix
+
+pub const lane_count = 2_000
+pub const lanes_per_guide = 500
+
+// Runs a scene against a new relay with an empty map, and then stops it.
+pub fn with_relay<E>(data_folder: Str, scene: fn() fails E) {
+  program = Env.get("PROGRAM") else panic("PROGRAM isn't set")
+  command = exec.any_program(program, ["--listen", "127.0.0.1:{port()}", "--data", data_folder])
+  :started(server) = exec.start(command, exec.Start { output: :pipe, error: :inherit })
+    else panic("the relay didn't start")
+  if Exec.stream(server, :output)?.next() is none { panic("the relay didn't start") }
+
+  scene()
+
+  // On Windows, :term is a kill.
+  stopped = exec.stop(server, :term, 30s)
+  if stopped is not :exited(0) and Process.system() is not :windows {
+    panic("the relay didn't stop cleanly")
+  }
+}
+
+fn port() -> net.Port { settings.port("PORT") else panic("PORT isn't set") }
+
+pub type Phone { socket: net.Conn, lines: Deque<Text> = Deque(), partial_line: Text = "" }
+
+pub fn connect() -> Phone { Phone { socket: net.connect("127.0.0.1", port()) } }
+
+pub fn dial(introduction: Str) -> Phone {
+  var phone = connect()
+  phone.send(introduction)
+  phone
+}
+
+pub fn Phone.send(edit self, line: Str) {
+  @socket.add("{line}\n".bytes)
+  _ = @read_through("OK")
+}
+
+// Returns what arrives up to the first line that has this prefix, ending with that line.
+pub fn Phone.read_through(edit self, prefix: Str) -> List<Text> {
+  var lines = List<Text>()
+  loop {
+    line = @lines.pop_front() else {
+      @receive(prefix)
+      continue
+    }
+
+    if line.starts_with("ERR") { panic("refused: {line}") }
+    lines.push(line)
+    if line.starts_with(prefix) { return lines }
+  }
+}
+
+fn Phone.receive(edit self, awaited: Str) {
+  received = tasks.limit_waits(30s, () => @socket.next()) catch e {
+    panic("no {awaited} came: {e}")
+  }
+
+  bytes = received else panic("the relay hung up before {awaited}")
+  text = @partial_line + bytes.utf8_lossy()
+  for line in text.split('\n') { @lines.push_back(line) }
+
+  @partial_line = @lines.pop_back() else panic("a split has at least one part")
+}
+
+// Marks the lanes from one numbered landmark up to another.
+pub fn Phone.mark_path(edit self, first: Int, last: Int) {
+  for start in first..last by 25 {
+    @send("KNOW {List.filled_by(min(25, last - start) + 1, i => landmark(start + i)).join(" ")}")
+  }
+}
+
+// It's as long as a name can be.
+pub fn landmark(number: Int) -> Text { number.zero_pad(32) }
