@@ -1,5 +1,6 @@
 // What the scripts share: the built relay, and phones that call it on real sockets.
 import exec
+import io
 import net
 import settings
 import tasks
@@ -8,21 +9,28 @@ import unix
 pub const lane_count = 2_000
 pub const lanes_per_guide = 500
 
-// Runs a scene against a new relay with an empty map, and then stops it.
-pub fn with_relay<E>(data_folder: Str, scene: fn() fails E) {
+// Runs a scene against a new relay with an empty map, and then stops it. Nothing that callers do
+// within the quotas may make the relay panic, or run into a limit on memory or time.
+pub fn with_relay<E>(scene: fn() fails E) {
   program = Env.get("PROGRAM") else panic("PROGRAM isn't set")
-  command = exec.any_program(program, ["--listen", "127.0.0.1:{port()}", "--data", data_folder])
-  :started(server) = exec.start(command, exec.Start { output: :pipe, error: :inherit })
-    else panic("the relay didn't start")
-  if Exec.stream(server, :output)?.next() is none { panic("the relay didn't start") }
+  command = exec.any_program(program, ["--listen", "127.0.0.1:{port()}"])
+  streams = exec.Start { output: :pipe, error: :file("relay.log", :truncate) }
+  :started(server) = exec.start(command, streams) else panic("the relay didn't start")
+  if Exec.stream(server, :output)?.next() is none { panic("the relay didn't start: {log()}") }
 
   scene()
 
   // On Windows, :term is a kill.
   stopped = exec.stop(server, :term, 30s)
   if stopped is not :exited(0) and Process.system() is not :windows {
-    panic("the relay didn't stop cleanly")
+    panic("the relay didn't stop cleanly: {log()}")
   }
+
+  if log().contains("stopped:") { panic("the relay left work unfinished: {log()}") }
+}
+
+fn log() -> Text {
+  io.read_text("relay.log") catch _ { panic("the relay has no log") }
 }
 
 fn port() -> net.Port { settings.port("PORT") else panic("PORT isn't set") }
@@ -59,10 +67,10 @@ pub fn Phone.read_through(edit self, prefix: Str) -> List<Text> {
 
 fn Phone.receive(edit self, awaited: Str) {
   received = tasks.limit_waits(30s, () => @socket.next()) catch e {
-    panic("no {awaited} came: {e}")
+    panic("no {awaited} came, as {e}: {log()}")
   }
 
-  bytes = received else panic("the relay hung up before {awaited}")
+  bytes = received else panic("the relay hung up before {awaited}: {log()}")
   text = @partial_line + bytes.utf8_lossy()
   for line in text.split('\n') { @lines.push_back(line) }
 

@@ -1,30 +1,58 @@
-// One caller's line can give every carrier a new route. This checks that the built relay has the
-// memory to finish such a change, with the longest routes that there can be.
+// One caller can give every carrier a new route at once. This checks that the built relay has the
+// memory to finish each such change, with the longest routes that there can be.
 import ./calls { Phone, dial, landmark, lane_count }
 
 const guide_count = 4
 const carrier_count = 250
 
-fn main() { calls.with_relay("data", a_guide_drops) }
+fn main() { calls.with_relay(every_route_changes) }
 
-fn guide_name(number: Int) -> Text { "guide-{number}".pad_end(32, 'x') }
-
-fn a_guide_drops() {
-  // The guides take turns along one long path, so each lane is a leg of its own.
-  var guides = List<Phone>(), carriers = List<Phone>()
-  for number in 0..guide_count { guides.push(dial("GUIDE {guide_name(number)}")) }
+// The guides take turns along one long path, so that each lane is a leg of its own.
+fn dial_guides() -> List<Phone> {
+  var guides = List<Phone>()
+  for number in 0..guide_count { guides.push(dial_guide(number)) }
 
   for lane in 0..lane_count { guides[lane % guide_count].mark_path(lane, lane + 1) }
 
-  for number in 0..carrier_count { carriers.push(dial("CARRIER carrier-{number}")) }
+  guides
+}
 
+fn dial_guide(number: Int) -> Phone { dial("GUIDE {"guide-{number}".pad_end(32, 'x')}") }
+
+// Each of them hears this news, and then what to do now.
+fn all_hear(edit carriers: [Phone], news: Str) {
   for edit carrier in carriers {
-    carrier.send("WALK {landmark(0)} {landmark(lane_count)}")
-    _ = carrier.read_through("N")  // NEXT or NO-GUIDE
+    _ = carrier.read_through(news)
+    _ = carrier.read_through("N")  // NEXT, NO-GUIDE or NO-WAY
+  }
+}
+
+fn every_route_changes() {
+  var guides = dial_guides(), carriers = List<Phone>()
+  for number in 0..carrier_count {
+    carriers.push(dial("CARRIER carrier-{number}"))
+    carriers[number].send("WALK {landmark(0)} {landmark(lane_count)}")
   }
 
-  guides.truncate(guide_count - 1)
-  for edit carrier in carriers { _ = carrier.read_through("HUNG-UP") }
+  all_hear(edit carriers, "ROUTE")
 
-  _ = dial("GUIDE {guide_name(guide_count - 1)}")
+  guides.truncate(3)
+  all_hear(edit carriers, "HUNG-UP")
+
+  // That guide calls back. The first carrier has a guide, so only the others are waiting for news.
+  var returned = dial_guide(3)
+  returned.mark_path(3, 4)
+  all_hear(edit carriers[1..], "ROUTE")
+
+  returned.send("BLOCKED {landmark(3)} {landmark(4)}")
+  all_hear(edit carriers, "BLOCKED")
+  returned.send("CLEAR {landmark(3)} {landmark(4)}")
+  all_hear(edit carriers, "ROUTE")
+
+  returned.send("BYE")
+  all_hear(edit carriers, "HUNG-UP")
+
+  // When two lines drop at once, the second change finds the outboxes still holding the first.
+  guides.truncate(1)
+  for _ in 0..2 { all_hear(edit carriers, "HUNG-UP") }
 }

@@ -24,7 +24,7 @@ fn walk_between(edit carrier: Phone, from: Int, to: Int) {
   }
 }
 
-fn main() { calls.with_relay("data", a_full_day) }
+fn main() { calls.with_relay(a_full_day) }
 
 fn a_full_day() {
   var guides = List<Phone>(), carriers = List<Phone>()
