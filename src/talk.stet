@@ -1,7 +1,6 @@
 // Handles one connection: it passes each line to the switchboard, and sends the caller's outbox.
 import net
 import shared_state
-import tasks
 import server/listener
 import ./caller { Caller, max_callers }
 import ./outboxes
@@ -14,14 +13,14 @@ const greeting = "HELLO this is the neighbors' relay. Say GUIDE name or CARRIER 
 // A carrier who has gone quiet mustn't keep a guide for good.
 const max_carrier_silence = 30m
 
+// Don't limit a call's memory. Its hang-up does work for every carrier, and if that's stopped, the
+// caller stays on the relay. The quotas bound the work.
 pub const options: listener.Options = listener.Options {
   max_connections: max_callers,
   files_per_connection: 0,
   memory_per_connection: 1 << 20,
   read_timeout: 60s,
   shutdown_timeout: 4s,
-  // A command works on a copy of the relay.
-  limits: tasks.Limits { cpu: :per_slice(10s), memory: 128 << 20 },
 }
 
 // However the connection ends, even in a panic, its Call is dropped, and that hangs up.
