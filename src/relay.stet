@@ -82,6 +82,9 @@ pub type Relay {
     if succeeds and (old self).strands_nobody() { @strands_nobody() }
   }
 
+  // However many guides a change sets free, it only searches a few times for each carrier.
+  claim every pub method { search_count() <= 3 * (old @walks).size + 1 }
+
   // Nobody on the line has another's name.
   claim every one, one_name in @names {
     every other, other_name in @names {
@@ -115,6 +118,7 @@ fn Relay.drop_guide(edit self, caller: Caller) {
   claim not @guides.has(caller)
   claim every guide, _ in old @guides { guide == caller or @guides.has(guide) }
   claim @follows(old self) and @strands_nobody()
+  claim search_count() <= 3 * (old @walks).size
   claim every carrier, walk in @walks {
     (old @walks).get(carrier) is some(was)
       and walk.destination == was.destination
@@ -306,6 +310,7 @@ pub fn Relay.end_walk(edit self, carrier: Caller) {
 fn Relay.drop_walk(edit self, carrier: Caller) {
   claim @follows(old self) and @has_same_setting(old self)
   claim if (old self).strands_nobody() { @strands_nobody() }
+  claim search_count() <= 2 * (old @walks).size
   claim every other, walk in @walks {
     (old @walks).get(other) is some(was) and walk.is_replan_of(was)
   }
@@ -331,9 +336,11 @@ fn Relay.mend_routes(edit self) {
   claim @follows(old self)
   claim @is_replan_of(old self)
   claim @strands_nobody()
+  claim search_count() <= 3 * (old @walks).size
 
-  for carrier in @walks.keys() {
+  for at, carrier in @walks.keys() {
     invariant @is_replan_of(old self)
+    invariant search_count() <= at and @walks.size == (old @walks).size
 
     walk = @walks[carrier]
     if walk.guide is not none and walk.ahead is none { @replan(carrier, walk) }
@@ -349,6 +356,7 @@ fn Relay.replan(edit self, carrier: Caller, walk: Walk) {
   proved require walk.joins_up(@atlas)
   claim @has_same_setting(old self)
   claim @walks.get(carrier) is some(now) and now.is_replan_of(walk)
+  claim if (old @walks).has(carrier) { search_count() <= 2 * (old @walks).size + 1 }
   claim if (old self).strands_nobody() and (old @walks).get(carrier)?.guide == walk.guide {
     @strands_nobody()
   }
@@ -369,10 +377,12 @@ fn Relay.replan(edit self, carrier: Caller, walk: Walk) {
 fn Relay.help_the_stuck(edit self) {
   claim @is_replan_of(old self)
   claim @strands_nobody()
+  claim search_count() <= 2 * (old @walks).size
 
   carriers = @walks.keys()
   for at, carrier in carriers {
     invariant @is_replan_of(old self)
+    invariant search_count() <= 2 * at
     invariant every helped in carriers[..at] {
       @walks.get(helped) is some(walk) and not @strands(walk)
     }
@@ -387,6 +397,7 @@ fn Relay.can_help(self, carrier: Caller, walk: Walk) -> Bool {
   proved require @walks.get(carrier) == walk
   claim if @strands(walk) { result }
   claim if result { walk.guide is none or walk.underfoot is not none }
+  claim search_count() <= 1
 
   if walk.guide is not none and (walk.ahead is not none or walk.underfoot is none) { return false }
   request = @request_for(carrier, walk)
@@ -412,6 +423,9 @@ fn Relay.plan(edit self, carrier: Caller, take walk: Walk) {
   claim every other: Caller {
     other == carrier or @walks.get(other) == (old @walks).get(other)
   }
+
+  claim search_count() <= 1
+    and @walks.size == (old @walks).size + Int(not (old @walks).has(carrier))
 
   request = @request_for(carrier, walk)
   best = planner.best_route(@atlas, @guides, request)
@@ -482,6 +496,11 @@ spec fn Relay.strands(self, walk: Walk) -> Bool {
 
 spec fn Relay.is_busy(self, guide: Caller) -> Bool {
   any _, walk in @walks { walk.guide == guide }
+}
+
+// The searches for a route that have been made, which are most of the work of a change.
+spec fn search_count() -> Int {
+  planner.best_route.calls.size + planner.has_route_under.calls.size
 }
 
 // Whoever is on a lane was on that lane before.
