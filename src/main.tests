@@ -428,6 +428,25 @@ test "a guide who's freed by a blocked lane goes to the carrier who waited first
   })
 }
 
+test "a new route can use a guide who's freed by the same blocked lane" with scenarios {
+  is_sam_first = each(false, true)
+  has_sam_set_off = each(false, true)
+  with_server(() => {
+    guide("ana", ["well chapel mill", "kiln arch school"])
+    guide("bo", ["tank kiln mill chapel school"])
+    for name in ["pat", "sam"] { carrier(name) }
+
+    if is_sam_first { _ = send("sam", "WALK tank school") }
+    expect send("pat", "WALK well mill").has("LEG ana well chapel mill")
+    if not is_sam_first { _ = send("sam", "WALK tank school") }
+    if has_sam_set_off { _ = send("sam", "GO kiln") }
+
+    guide("cy", ["well mill"])
+    expect send("pat", "BLOCKED chapel mill").has("HANDOVER well ana cy")
+    expect heard_by("sam").has("LEG ana kiln arch school")
+  })
+}
+
 test "a blocked lane is shut to every carrier until it's reported clear" with scenarios {
   with_hillside(() => {
     carrier("sam")
