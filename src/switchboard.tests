@@ -405,15 +405,22 @@ fn is_free_for(phones: Map<Text, Phone>, guide: Text, carrier: Str) -> Bool {
   phones.get(guide) is some(phone) and (phone.partner is none or phone.partner == carrier)
 }
 
-// One line can replan several carriers, so a route only has to be the best with the guides who were
-// free both before and after it. It can't count on one who was busy throughout.
+// A route is the best with the guides who are free after the line. If the line took several from
+// their carriers, it may leave those out. It can't count on one who was busy throughout.
 fn Day.check_fresh_route(self, name: Text, earlier: Map<Text, Phone>) {
   phone = @phones[name]
   first = phone.route.first() else return
   destination = phone.destination else return
-  guides = guide_names.filter(
-    guide => is_free_for(earlier, guide, name) and is_free_for(@phones, guide, name)
-  )
+  let_go = guide_names.filter(guide => {
+    earlier.get(guide)?.partner is some(carrier)
+      and @phones.get(guide) is some(now)
+      and now.partner != carrier
+  })
+
+  guides = guide_names.filter(guide => {
+    is_free_for(@phones, guide, name) and (let_go.size <= 1 or is_free_for(earlier, guide, name))
+  })
+
   own_guide = earlier[name].partner
 
   var ways = Ways()
