@@ -83,7 +83,7 @@ pub type Relay {
   }
 
   // However many guides a change sets free, it only searches a few times for each carrier.
-  claim every pub method { search_count() <= 3 * (old @walks).size + 1 }
+  claim every pub method { search_count() <= 6 * (old @walks).size + 1 }
 
   // Nobody on the line has another's name.
   claim every one, one_name in @names {
@@ -118,7 +118,7 @@ fn Relay.drop_guide(edit self, caller: Caller) {
   claim not @guides.has(caller)
   claim every guide, _ in old @guides { guide == caller or @guides.has(guide) }
   claim @follows(old self) and @strands_nobody()
-  claim search_count() <= 3 * (old @walks).size
+  claim search_count() <= 6 * (old @walks).size
   claim every carrier, walk in @walks {
     (old @walks).get(carrier) is some(was)
       and walk.destination == was.destination
@@ -331,25 +331,46 @@ fn Relay.walk_of(self, carrier: Caller) -> read Walk {
 
 // ## Planning
 
-// Call this when routes have been dropped. Those who have no guide are planned in their turn.
+// Call this when routes have been dropped. Only a carrier who stands at a landmark can let a guide
+// go, so those who might are planned first, and everyone else in their turn.
 fn Relay.mend_routes(edit self) {
   claim @follows(old self)
   claim @is_replan_of(old self)
   claim @strands_nobody()
-  claim search_count() <= 3 * (old @walks).size
+  claim search_count() <= 6 * (old @walks).size
 
-  for at, carrier in @walks.keys() {
-    invariant @is_replan_of(old self)
-    invariant search_count() <= at and @walks.size == (old @walks).size
-
+  standing = @walks.keys().filter(carrier => {
     walk = @walks[carrier]
-    if walk.guide is not none and walk.ahead is none { @replan(carrier, walk) }
+    walk.guide is not none and walk.underfoot is none and walk.ahead is none
+  })
+
+  busy = @busy_guides()
+  @replan_together(standing, busy)
+
+  // They may now use a guide who was let go, and whom nobody was waiting for.
+  still_busy = @busy_guides()
+  if not still_busy.has_all(busy) { @replan_together(standing, still_busy) }
+  prove @is_replan_of(old self)
+}
+
+// These carriers can't take each other's guides, since one who's let go is first offered to those
+// who are waiting. That's done just once, as it may give every one of them a new route.
+fn Relay.replan_together(edit self, carriers: [Caller], busy: Set<Caller>) {
+  claim @is_replan_of(old self) and @walks.size == (old @walks).size
+  claim @strands_nobody()
+  claim search_count() <= carriers.size + 2 * (old @walks).size
+
+  for at, carrier in carriers {
+    invariant @is_replan_of(old self) and @walks.size == (old @walks).size
+    invariant search_count() <= at
+
+    @plan(carrier, @walks[carrier], withheld: busy)
   }
 
   @help_the_stuck()
 }
 
-// A guide who's let go is offered to those who are waiting, before anyone else is planned.
+// A guide who's let go is offered to those who are waiting.
 fn Relay.replan(edit self, carrier: Caller, walk: Walk) {
   proved require walk.guide is none or @walks.get(carrier)?.guide == walk.guide
   proved require walk.underfoot is none or is_guided_rightly(walk, @guides)
@@ -377,12 +398,12 @@ fn Relay.replan(edit self, carrier: Caller, walk: Walk) {
 fn Relay.help_the_stuck(edit self) {
   claim @is_replan_of(old self)
   claim @strands_nobody()
-  claim search_count() <= 2 * (old @walks).size
+  claim search_count() <= 2 * (old @walks).size and @walks.size == (old @walks).size
 
   carriers = @walks.keys()
   for at, carrier in carriers {
     invariant @is_replan_of(old self)
-    invariant search_count() <= 2 * at
+    invariant search_count() <= 2 * at and @walks.size == (old @walks).size
     invariant every helped in carriers[..at] {
       @walks.get(helped) is some(walk) and not @strands(walk)
     }
@@ -413,13 +434,14 @@ fn Relay.can_help(self, carrier: Caller, walk: Walk) -> Bool {
 }
 
 // Gives a walk its route and its guide, and stores it. Nothing else connects a guide to a carrier.
-fn Relay.plan(edit self, carrier: Caller, take walk: Walk) {
+// It doesn't use a guide who's `withheld`, other than the carrier's own.
+fn Relay.plan(edit self, carrier: Caller, take walk: Walk, withheld: Set<Caller> = Set()) {
   proved require walk.guide is none or @walks.get(carrier)?.guide == walk.guide
   proved require walk.underfoot is none or is_guided_rightly(walk, @guides)
   proved require walk.joins_up(@atlas)
   claim @has_same_setting(old self)
   claim @walks.get(carrier) is some(now) and now.is_replan_of(old walk)
-  claim @walks.get(carrier) is some(now) and not @strands(now)
+  claim if withheld.is_empty() { @walks.get(carrier) is some(now) and not @strands(now) }
   claim every other: Caller {
     other == carrier or @walks.get(other) == (old @walks).get(other)
   }
@@ -427,7 +449,7 @@ fn Relay.plan(edit self, carrier: Caller, take walk: Walk) {
   claim search_count() <= 1
     and @walks.size == (old @walks).size + Int(not (old @walks).has(carrier))
 
-  request = @request_for(carrier, walk)
+  request = @request_for(carrier, walk, withheld)
   best = planner.best_route(@atlas, @guides, request)
   if not @should_keep(walk.ahead, best, request) { walk.ahead = best }
   walk.guide = request.guide_before(walk.ahead else [])
@@ -435,8 +457,14 @@ fn Relay.plan(edit self, carrier: Caller, take walk: Walk) {
   @walks[carrier] = walk
 }
 
-fn Relay.request_for(self, carrier: Caller, walk: Walk) -> planner.Request {
-  free_guides = @guides_free_for(carrier)
+fn Relay.request_for(
+  self,
+  carrier: Caller,
+  walk: Walk,
+  withheld: Set<Caller> = Set(),
+) -> planner.Request {
+  free_guides =
+    @guides_free_for(carrier).filter(guide => guide == walk.guide or not withheld.has(guide))
 
   // A guide stays to the end of the lane underfoot, but someone can step in if there's none.
   at_hand: List<Caller> = match (walk.guide, walk.underfoot) {
@@ -460,6 +488,8 @@ fn Relay.should_keep(
   planner.still_works(steps, @atlas, @guides, request)
     and planner.route_cost(request, steps) <= planner.route_cost(request, best_steps)
 }
+
+fn Relay.busy_guides(self) -> Set<Caller> { Set.of(@walks.filter_map((_, walk) => walk.guide)) }
 
 // The guides who aren't talking to any other carrier.
 fn Relay.guides_free_for(self, carrier: Caller) -> List<Caller> {
