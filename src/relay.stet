@@ -82,9 +82,6 @@ pub type Relay {
     if succeeds and (old self).strands_nobody() { @strands_nobody() }
   }
 
-  // However many guides a change sets free, it only searches a few times for each carrier.
-  claim every pub method { search_count() <= 6 * (old @walks).size + 1 }
-
   // Nobody on the line has another's name.
   claim every one, one_name in @names {
     every other, other_name in @names {
@@ -108,6 +105,7 @@ pub fn Relay.dial_in(edit self, role: Role, name: Name) -> Caller {
 pub fn Relay.hang_up(edit self, caller: Caller) {
   claim not @guides.has(caller)
   claim every guide, _ in old @guides { guide == caller or @guides.has(guide) }
+  claim search_count() <= 6 * (old @walks).size
 
   @names.swap_remove(caller)
   if @guides.has(caller) { @drop_guide(caller) } else { @drop_walk(caller) }
@@ -175,6 +173,8 @@ pub fn Relay.mark_lanes(edit self, guide: Caller, path: [Name]) {
     }
   }
 
+  claim search_count() <= 2 * (old @walks).size
+
   edit lanes = @guides.get(guide) else fail Refusal.not_a_guide
   for i in 1..path.size { lanes.add(@atlas.draw_lane(path[i - 1], path[i])) }
 
@@ -187,6 +187,8 @@ pub fn Relay.report_blocked(edit self, reporter: Caller, one_end: Name, other_en
   claim every lane: LaneId {
     if (old @atlas).runs_between(lane, one_end, other_end) { succeeds and @atlas.blocked.has(lane) }
   }
+
+  claim search_count() <= 6 * (old @walks).size
 
   lane = @atlas.find_lane(one_end, other_end) else fail Refusal.no_such_lane
   if edit @walks.get(reporter) is some(walk) { walk.turn_back_from(lane) }
@@ -203,6 +205,8 @@ pub fn Relay.report_clear(edit self, one_end: Name, other_end: Name) {
     @atlas.blocked.has(lane)
       == ((old @atlas).blocked.has(lane) and not @atlas.runs_between(lane, one_end, other_end))
   }
+
+  claim search_count() <= 2 * (old @walks).size
 
   lane = @atlas.find_lane(one_end, other_end) else fail Refusal.no_such_lane
   @atlas.unblock(lane)
@@ -224,6 +228,8 @@ pub fn Relay.begin_walk(edit self, carrier: Caller, from: Name, to: Name) {
       and @atlas.is_named(walk.landmark, from)
       and @atlas.is_named(walk.destination, to)
   }
+
+  claim search_count() <= 1
 
   if @guides.has(carrier) { fail Refusal.not_a_carrier }
   if @walks.has(carrier) { fail Refusal.already_walking }
@@ -291,6 +297,8 @@ pub fn Relay.reach(edit self, carrier: Caller, name: Name) {
       @atlas.is_named(was.destination, name)
     }
   }
+
+  claim search_count() <= 2 * (old @walks).size + 1
 
   walk = copy @walk_of(carrier)
   underfoot = walk.underfoot else fail Refusal.not_on_a_lane
@@ -529,7 +537,7 @@ spec fn Relay.is_busy(self, guide: Caller) -> Bool {
 }
 
 // The searches for a route that have been made, which are most of the work of a change.
-spec fn search_count() -> Int {
+pub spec fn search_count() -> Int {
   planner.best_route.calls.size + planner.has_route_under.calls.size
 }
 

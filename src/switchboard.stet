@@ -6,7 +6,7 @@ import ./notices
 import ./outboxes { Outbox, Outboxes }
 import ./protocol { Command, Introduction }
 import ./refusal { Refusal }
-import ./relay { Relay, is_along }
+import ./relay { Relay, is_along, search_count }
 
 // Talk is refused well before an outbox fills, so that nobody can cut off a slow partner by
 // talking.
@@ -63,6 +63,8 @@ pub fn Switchboard.dial_in(edit self, edit tx: Tx, introduction: Introduction) -
 }
 
 pub fn Switchboard.hang_up(edit self, edit tx: Tx, caller: Caller) {
+  claim search_count() <= 6 * (old @relay.walks).size
+
   @change_relay(edit tx, caller, relay => relay.hang_up(caller))
   @outboxes.remove(caller)
 }
@@ -83,6 +85,9 @@ pub fn Switchboard.run(edit self, edit tx: Tx, caller: Caller, command: Command)
       carrier == caller and command is :go(_, true)
     }
   }
+
+  // However many guides a line sets free, it only takes a few searches for each carrier.
+  claim search_count() <= 6 * (old @relay.walks).size + 1
 
   // A refused line changes nothing in the relay.
   claim if fails { identical(@relay, old @relay) }
