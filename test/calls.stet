@@ -9,7 +9,7 @@ import unix
 pub const lane_count = 2_000
 pub const lanes_per_guide = 500
 
-// Runs a scene against a new relay with an empty map, and then stops it. Nothing that callers do
+// Starts the relay, runs a scene against it, and then stops it. Nothing that callers do
 // within the quotas may make the relay panic, or run into a limit on memory or time.
 pub fn with_relay<E>(scene: fn() fails E) {
   program = Env.get("PROGRAM") else panic("PROGRAM isn't set")
