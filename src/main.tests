@@ -302,6 +302,30 @@ test "when a guide further on hangs up, the gap is announced at once" with scena
   })
 }
 
+test "lines that drop together make one new route, which has none of them" with scenarios {
+  var dropped = List<Text>()
+  for name in ["ana", "bo", "cy", "di", "sam"] {
+    if each(false, true) { dropped.push(name) }
+  }
+
+  with_server(() => {
+    for name in ["ana", "bo", "cy", "di"] { guide(name, ["well bakery chapel"]) }
+
+    for name in ["sam", "pat"] {
+      carrier(name)
+      _ = send(name, "WALK well chapel")
+    }
+
+    _ = tasks.map(dropped, name => close(name))
+    lines = heard_by("pat")
+    expect lines.count(line => line.starts_with("ROUTE")) == Int(dropped.has("bo"))
+    for name in dropped {
+      expect not lines.any(line => line == "TALKING {name}" or line.starts_with("LEG {name} "))
+      expect send("another-{name}", "CARRIER {name}").last() == "OK carrier {name}"
+    }
+  })
+}
+
 test "a GO that crosses with the guide's hanging up is refused" with scenarios {
   with_hillside(() => {
     _ = send("pat", "WALK well bakery")
