@@ -102,40 +102,43 @@ pub fn Relay.dial_in(edit self, role: Role, name: Name) -> Caller {
   caller
 }
 
-pub fn Relay.hang_up(edit self, caller: Caller) {
-  claim not @guides.has(caller)
-  claim every guide, _ in old @guides { guide == caller or @guides.has(guide) }
+// Routes are planned just once, however many callers leave.
+pub fn Relay.hang_up(edit self, callers: Set<Caller>) {
+  claim every caller in callers { not @guides.has(caller) }
+  claim every guide, _ in old @guides { callers.has(guide) or @guides.has(guide) }
   claim search_count() <= 6 * (old @walks).size
 
-  @names.swap_remove(caller)
-  if @guides.has(caller) { @drop_guide(caller) } else { @drop_walk(caller) }
-}
-
-fn Relay.drop_guide(edit self, caller: Caller) {
-  proved require not @names.has(caller)
-  claim not @guides.has(caller)
-  claim every guide, _ in old @guides { guide == caller or @guides.has(guide) }
-  claim @follows(old self) and @strands_nobody()
-  claim search_count() <= 6 * (old @walks).size
-  claim every carrier, walk in @walks {
-    (old @walks).get(carrier) is some(was)
-      and walk.destination == was.destination
-      and walk.underfoot == was.underfoot
-  }
-
-  for _, edit walk in @walks { walk.lose_guide(caller) }
-
-  @guides.retain((guide, _) => guide != caller)
-  spec dropped = self
-  @mend_routes()
+  busy = @busy_guides().difference(callers)
+  @forget(callers)
+  spec left = self
+  @mend_routes(busy)
 
   // Any other guide who has left a carrier did so in that replanning.
   prove every carrier, walk in @walks {
     (old @walks).get(carrier) is some(was)
-      and dropped.walks.get(carrier) is some(kept)
-      and (was.guide == caller or kept.guide == was.guide)
+      and left.walks.get(carrier) is some(kept)
+      and (kept.guide == was.guide or (was.guide is some(guide) and callers.has(guide)))
       and @may_pass_on(kept, walk)
   }
+}
+
+// Removes these callers, and any route that counts on them.
+fn Relay.forget(edit self, callers: Set<Caller>) {
+  claim every caller in callers { not @guides.has(caller) and not @names.has(caller) }
+  claim every guide, _ in old @guides { callers.has(guide) or @guides.has(guide) }
+  claim @walks.size <= (old @walks).size
+  claim every carrier, walk in @walks {
+    (old @walks).get(carrier) is some(was)
+      and walk.destination == was.destination
+      and walk.underfoot == was.underfoot
+      and (walk.guide == was.guide or (was.guide is some(guide) and callers.has(guide)))
+  }
+
+  @names.retain((caller, _) => not callers.has(caller))
+  @walks.retain((carrier, _) => not callers.has(carrier))
+  for _, edit walk in @walks { walk.lose_guides(callers) }
+
+  @guides.retain((guide, _) => not callers.has(guide))
 }
 
 // Who hears what this caller says.
@@ -197,7 +200,7 @@ pub fn Relay.report_blocked(edit self, reporter: Caller, one_end: Name, other_en
   }
 
   @atlas.block(lane)
-  @mend_routes()
+  @mend_routes(@busy_guides())
 }
 
 pub fn Relay.report_clear(edit self, one_end: Name, other_end: Name) {
@@ -340,8 +343,9 @@ fn Relay.walk_of(self, carrier: Caller) -> read Walk {
 // ## Planning
 
 // Call this when routes have been dropped. Only a carrier who stands at a landmark can let a guide
-// go, so those who might are planned first, and everyone else in their turn.
-fn Relay.mend_routes(edit self) {
+// go, so those who might are planned first, and everyone else in their turn. The `busy` guides are
+// those who were on a call when the change began.
+fn Relay.mend_routes(edit self, busy: Set<Caller>) {
   claim @follows(old self)
   claim @is_replan_of(old self)
   claim @strands_nobody()
@@ -352,7 +356,6 @@ fn Relay.mend_routes(edit self) {
     walk.guide is not none and walk.underfoot is none and walk.ahead is none
   })
 
-  busy = @busy_guides()
   @replan_together(standing, busy)
 
   // They may now use a guide who was let go, and whom nobody was waiting for.

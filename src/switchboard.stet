@@ -17,6 +17,7 @@ pub shared port Shared = SharedState<Switchboard>
 pub type Switchboard {
   pub readonly relay: Frozen<Relay>,  // It's frozen so that a change to an outbox doesn't copy it.
   outboxes: Outboxes = Outboxes(),
+  dropped: Set<Caller> = Set(),  // Their connections have ended, and they have yet to be hung up.
 }
   // Nobody is left without a guide while one who knows their next lane is free, or with neither a
   // guide nor a route while there's a way.
@@ -62,11 +63,17 @@ pub fn Switchboard.dial_in(edit self, edit tx: Tx, introduction: Introduction) -
   caller
 }
 
-pub fn Switchboard.hang_up(edit self, edit tx: Tx, caller: Caller) {
+pub fn Switchboard.note_drop(edit self, caller: Caller) { @dropped.add(caller) }
+
+pub fn Switchboard.hang_up_dropped(edit self, edit tx: Tx) {
   claim search_count() <= 6 * (old @relay.walks).size
 
-  @change_relay(edit tx, caller, relay => relay.hang_up(caller))
-  @outboxes.remove(caller)
+  if @dropped.is_empty() { return }
+  dropped = replace(edit @dropped, Set())
+  var after = copy @relay.value
+  after.hang_up(dropped)
+  @commit(edit tx, after)
+  for caller in dropped { @outboxes.remove(caller) }
 }
 
 pub fn Switchboard.run(edit self, edit tx: Tx, caller: Caller, command: Command) {
@@ -114,7 +121,7 @@ pub fn Switchboard.run(edit self, edit tx: Tx, caller: Caller, command: Command)
     :map => @outboxes.tell(edit tx, caller, listing("LANE", notices.lane_lines(@relay.value)))
     :bye => {
       // The call ends now, however long it takes to send what's left.
-      @change_relay(edit tx, caller, relay => relay.hang_up(caller))
+      @change_relay(edit tx, caller, relay => relay.hang_up(Set.of([caller])))
       @outboxes.close(caller)
     }
   }
@@ -151,15 +158,15 @@ inline fn Switchboard.change_relay<E>(
 ) {
   var after = copy @relay.value
   change(edit after)
-  @commit(edit tx, caller, after)
+  @outboxes.tell(edit tx, caller, "OK")
+  @commit(edit tx, after)
 }
 
-fn Switchboard.commit(edit self, edit tx: Tx, caller: Caller, take after: Relay) {
+fn Switchboard.commit(edit self, edit tx: Tx, take after: Relay) {
   proved require after.follows(@relay.value) and after.atlas.grew_from(@relay.atlas)
   proved require after.strands_nobody()
   claim identical(@relay.value, old after)
 
-  @outboxes.tell(edit tx, caller, "OK")
   @outboxes.notify_all(edit tx, notices.between(@relay.value, after))
   @relay = Frozen.of(after)
 }

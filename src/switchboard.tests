@@ -55,13 +55,18 @@ fn play(seed: u64, turns: Size, secret: Str = "left") -> Day {
     if not day.phones.has(name) {
       day.dial_in(name)
     } else if rng.below(25) == 0 {
-      if rng.below(2) == 0 { day.say_bye(name) } else { day.drop_line(name) }
+      match rng.below(5) {
+        0 | 1 => day.say_bye(name)
+        2 | 3 => day.drop_lines([name])
+        else =>
+          day.drop_lines(day.phones.keys().filter(other => other == name or rng.below(3) == 0))
+      }
     } else {
       day.send(name, choose_line(edit rng, name, day.phones[name], secret))
     }
 
     // A connection may close well after its BYE, when someone else has the name.
-    if rng.below(20) == 0 and day.closing.pop() is some(caller) { day.close(caller) }
+    if rng.below(20) == 0 and day.closing.pop() is some(caller) { day.close([caller]) }
 
     for listener in day.phones.keys() { day.listen(listener) }
 
@@ -129,14 +134,16 @@ fn Day.dial_in(edit self, name: Str) {
   @phones[name] = Phone { caller: @board.dial_in(edit tx, introduction) }
 }
 
-fn Day.close(edit self, caller: Caller) {
+fn Day.close(edit self, callers: [Caller]) {
+  for caller in callers { @board.note_drop(caller) }
+
   var tx = Tx.for_test()
-  @board.hang_up(edit tx, caller)
+  @board.hang_up_dropped(edit tx)
 }
 
-fn Day.drop_line(edit self, name: Str) {
-  @close(@phones[name].caller)
-  @phones.swap_remove(name)
+fn Day.drop_lines(edit self, names: [Text]) {
+  @close(names.map(name => @phones[name].caller))
+  for name in names { @phones.swap_remove(name) }
 }
 
 fn Day.say_bye(edit self, name: Str) {

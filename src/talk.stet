@@ -1,6 +1,7 @@
 // Handles one connection: it passes each line to the switchboard, and sends the caller's outbox.
 import net
 import shared_state
+import tasks
 import server/listener
 import ./caller { Caller, max_callers }
 import ./outboxes
@@ -26,8 +27,16 @@ pub const options: listener.Options = listener.Options {
 // However the connection ends, even in a panic, its Call is dropped, and that hangs up.
 unique type Call { caller: Caller } cleanup hang_up(caller)
 
+// Lines that drop together are hung up together, or each would plan every route again.
 fn hang_up(caller: Caller) {
-  shared_state.change(Shared, (board, tx) => board.hang_up(edit tx, caller))
+  shared_state.change(Shared, (board, _) => board.note_drop(caller))
+  _ = tasks.sleep(0s)
+  hang_up_dropped()
+}
+
+// This also comes before each line, so that no line finds a caller whose connection has ended.
+fn hang_up_dropped() {
+  shared_state.change(Shared, (board, tx) => board.hang_up_dropped(edit tx))
 }
 
 pub fn handle_connection(edit connection: listener.Connection) {
@@ -40,6 +49,7 @@ pub fn handle_connection(edit connection: listener.Connection) {
     return connection.send("{refusal.line()}\n")
   }
 
+  hang_up_dropped()
   caller = shared_state.change(
     Shared,
     (board, tx) => board.dial_in(edit tx, introduction),
@@ -81,6 +91,7 @@ fn converse(edit connection: listener.Connection, call: Call) {
 
 fn run_line(caller: Caller, line: [u8]) {
   command = protocol.parse_command(line)
+  hang_up_dropped()
   shared_state.change(Shared, (board, tx) => board.run(edit tx, caller, command))
 }
 

@@ -62,16 +62,17 @@ pub fn Walk.has_ahead(self, lane: LaneId) -> Bool {
   @ahead is some(steps) and steps.any(step => step.lane == lane)
 }
 
-// Drops a guide who has hung up, and the route too if they were on it.
-pub fn Walk.lose_guide(edit self, guide: Caller) {
-  claim @guide == if old @guide == guide { none } else { old @guide }
+// Drops any guide who has hung up, and the route too if one of them was on it.
+pub fn Walk.lose_guides(edit self, gone: Set<Caller>) {
+  claim @guide == if old @guide is some(guide) and gone.has(guide) { none } else { old @guide }
   claim @ahead is not some(steps)
-    or (@ahead == old @ahead and every step in steps { step.guide != guide })
+    or (@ahead == old @ahead
+      and every step in steps { step.guide is not some(guide) or not gone.has(guide) })
   claim if (old self).is_with_next_guide() { @is_with_next_guide() }
   claim @landmark == old @landmark
     and @underfoot == old @underfoot
     and @destination == old @destination
 
-  if @route().any(step => step.guide == guide) { @ahead = none }
-  if @guide == guide { @guide = none }
+  if @route().any(step => step.guide is some(guide) and gone.has(guide)) { @ahead = none }
+  if @guide is some(guide) and gone.has(guide) { @guide = none }
 }

@@ -52,7 +52,9 @@ fn every_route_changes() {
   returned.send("BYE")
   all_hear(edit carriers, "HUNG-UP")
 
-  // When two lines drop at once, the second change finds the outboxes still holding the first.
+  // Two lines drop at once.
   guides.truncate(1)
-  for _ in 0..2 { all_hear(edit carriers, "HUNG-UP") }
+  for edit carrier in carriers { _ = carrier.read_through("HUNG-UP") }
+
+  all_hear(edit carriers, "HUNG-UP")
 }
