@@ -314,11 +314,6 @@ pub fn Relay.reach(edit self, carrier: Caller, name: Name) {
 }
 
 pub fn Relay.end_walk(edit self, carrier: Caller) {
-  _ = @walk_of(carrier)
-  @drop_walk(carrier)
-}
-
-fn Relay.drop_walk(edit self, carrier: Caller) {
   claim @follows(old self) and @has_same_setting(old self)
   claim if (old self).strands_nobody() { @strands_nobody() }
   claim search_count() <= 2 * (old @walks).size
@@ -326,7 +321,7 @@ fn Relay.drop_walk(edit self, carrier: Caller) {
     (old @walks).get(other) is some(was) and walk.is_replan_of(was)
   }
 
-  had_guide = @walks.get(carrier)?.guide is not none
+  had_guide = @walk_of(carrier).guide is not none
   @walks.retain((other, _) => other != carrier)
 
   // A carrier with no guide frees nobody by leaving.
@@ -342,9 +337,9 @@ fn Relay.walk_of(self, carrier: Caller) -> read Walk {
 
 // ## Planning
 
-// Call this when routes have been dropped. Only a carrier who stands at a landmark can let a guide
-// go, so those who might are planned first, and everyone else in their turn. The `busy` guides are
-// those who were on a call when the change began.
+// Call this when routes have been dropped, with the guides who were busy when the change began.
+// Carriers who stand at a landmark with a guide are planned first, since only they can let one go.
+// Everyone else is planned in their turn.
 fn Relay.mend_routes(edit self, busy: Set<Caller>) {
   claim @follows(old self)
   claim @is_replan_of(old self)

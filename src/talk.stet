@@ -14,8 +14,8 @@ const greeting = "HELLO this is the neighbors' relay. Say GUIDE name or CARRIER 
 // A carrier who has gone quiet mustn't keep a guide for good.
 const max_carrier_silence = 30m
 
-// Don't limit a call's memory. Its hang-up does work for every carrier, and if that's stopped, the
-// caller stays on the relay. The quotas bound the work.
+// A call has no memory limit of its own, since one line or hang-up may do work for every carrier.
+// The quotas bound that work.
 pub const options: listener.Options = listener.Options {
   max_connections: max_callers,
   files_per_connection: 0,
