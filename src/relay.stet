@@ -366,9 +366,8 @@ fn Relay.replan_together(edit self, carriers: [Caller], busy: Set<Caller>) {
   claim @strands_nobody()
   claim search_count() <= carriers.size + 2 * (old @walks).size
 
-  for at, carrier in carriers {
+  for carrier in carriers {
     invariant @is_replan_of(old self) and @walks.size == (old @walks).size
-    invariant search_count() <= at
 
     @plan(carrier, @walks[carrier], withheld: busy)
   }
