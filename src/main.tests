@@ -415,6 +415,82 @@ test "a carrier with no way there gets a route when someone marks one" with scen
   })
 }
 
+// ## Guides who take other calls
+
+// Leaves lanes on the map that nobody on the line knows.
+fn survey(paths: [Str]) {
+  guide("surveyor", paths)
+  expect send("surveyor", "BYE") == ["OK"]
+}
+
+const by_the_gate: List<Text> = [
+  "ROUTE 2",
+  "GAP well gate",
+  "LEG ana gate arch mill",
+  "NO-GUIDE well gate",
+]
+
+const by_the_pump: List<Text> = [
+  "ROUTE 2",
+  "GAP well pump",
+  "LEG bo pump oak shop mill",
+  "NO-GUIDE well pump",
+]
+
+// Pat waits at the well, a lane short of Ana. Sam has yet to begin a walk.
+fn with_pat_waiting(scenario: fn()) {
+  with_server(() => {
+    survey(["gate well pump"])
+    guide("ana", ["gate arch mill"])
+    for name in ["pat", "sam"] { carrier(name) }
+
+    expect send("pat", "WALK well mill") == ["OK"] + by_the_gate
+    scenario()
+  })
+}
+
+test "a waiting carrier's route changes when a guide on it takes another call" with scenarios {
+  with_pat_waiting(() => {
+    guide("bo", ["pump oak shop mill"])
+    expect send("sam", "WALK gate arch").has("TALKING ana")
+    expect heard_by("pat") == by_the_pump
+    expect refusal("pat", "ALONE gate") == "not_next"
+    _ = send("sam", "CANCEL")
+    expect heard_by("pat") == by_the_gate
+  })
+}
+
+test "a waiting carrier is warned of the longer gap if there's no other guide" with scenarios {
+  with_pat_waiting(() => {
+    _ = send("sam", "WALK gate arch")
+    expect heard_by("pat") == ["ROUTE 1", "GAP well gate arch mill", "NO-GUIDE well gate arch mill"]
+  })
+}
+
+test "a waiting carrier whose new route begins with a guide is put through" with scenarios {
+  with_pat_waiting(() => {
+    survey(["pump oak mill"])
+    guide("cy", ["well pump"])
+    _ = send("sam", "WALK gate arch")
+    expect heard_by("pat")
+      == ["ROUTE 2", "LEG cy well pump", "GAP pump oak mill", "TALKING cy", "NEXT well pump"]
+    expect heard_by("cy") == ["TALKING pat", "ASK well pump"]
+  })
+}
+
+test "a carrier hears nothing if the guide isn't on their route, or they've set off"
+    with scenarios {
+  with_pat_waiting(() => {
+    guide("bo", ["pump oak shop mill"])
+    expect send("sam", "WALK oak shop").has("TALKING bo")
+    expect heard_by("pat") == []
+    expect send("pat", "ALONE gate") == ["OK", "WALKING-ALONE well gate"]
+    carrier("tim")
+    expect send("tim", "WALK gate arch").has("TALKING ana")
+    expect heard_by("pat") == []
+  })
+}
+
 // ## Blocked lanes
 
 test "a carrier who meets a blocked stairway is talked back, and taken round it" with scenarios {
