@@ -82,6 +82,11 @@ pub type Relay {
     if succeeds and (old self).strands_nobody() { @strands_nobody() }
   }
 
+  // Nor is anybody misled, which is kept true in the same way.
+  claim every pub method {
+    if succeeds and (old self).misleads_nobody() { @misleads_nobody() }
+  }
+
   // Nobody on the line has another's name.
   claim every one, one_name in @names {
     every other, other_name in @names {
@@ -527,6 +532,18 @@ spec fn Relay.strands(self, walk: Walk) -> Bool {
   if walk.ahead is none and planner.has_way(@atlas, walk.landmark, walk.destination) { return true }
   walk.current_step() is some(step)
     and any guide, lanes in @guides { lanes.has(step.lane) and not @is_busy(guide) }
+}
+
+// No carrier waits at a landmark with a route that counts on a guide who's talking to someone else.
+pub spec fn Relay.misleads_nobody(self) -> Bool {
+  every _, walk in @walks { not @misleads(walk) }
+}
+
+spec fn Relay.misleads(self, walk: Walk) -> Bool {
+  walk.guide is none
+    and walk.underfoot is none
+    and walk.ahead is some(steps)
+    and any step in steps { step.guide is some(guide) and @is_busy(guide) }
 }
 
 spec fn Relay.is_busy(self, guide: Caller) -> Bool {

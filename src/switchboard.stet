@@ -23,6 +23,9 @@ pub type Switchboard {
   // guide nor a route while there's a way.
   claim @relay.strands_nobody()
 
+  // A carrier who waits at a landmark never counts on a guide who's talking to someone else.
+  claim @relay.misleads_nobody()
+
   // Only a command can give a guide marks, and `run` says which.
   claim every pub method except [run] { @relay.has_marks_of(old @relay.value) }
 
@@ -164,7 +167,7 @@ inline fn Switchboard.change_relay<E>(
 
 fn Switchboard.commit(edit self, edit tx: Tx, take after: Relay) {
   proved require after.follows(@relay.value) and after.atlas.grew_from(@relay.atlas)
-  proved require after.strands_nobody()
+  proved require after.strands_nobody() and after.misleads_nobody()
   claim identical(@relay.value, old after)
 
   @outboxes.notify_all(edit tx, notices.between(@relay.value, after))

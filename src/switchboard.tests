@@ -74,7 +74,7 @@ fn play(seed: u64, turns: Size, secret: Str = "left") -> Day {
     for listener, phone in day.phones {
       day.check(listener, phone)
       if phone.is_route_fresh { day.check_fresh_route(listener, earlier) }
-      if is_waiting(phone) { day.check_waiting_route(phone) }
+      if is_waiting(phone) { day.check_waiting_route(phone, earlier.get(listener)) }
       day.check_turn(listener, earlier)
     }
   }
@@ -457,14 +457,31 @@ fn is_waiting(phone: Phone) -> Bool {
   phone.destination is not none and phone.partner is none and not phone.is_on_a_lane
 }
 
-// A waiting carrier hears of a better route as soon as there is one.
-fn Day.check_waiting_route(self, phone: Phone) {
+// A waiting carrier always has the best route with the guides who are free. They only hear a new
+// one if it's better, or theirs can't be walked as they were told.
+fn Day.check_waiting_route(self, phone: Phone, earlier: read Phone?) {
   destination = phone.destination else return
   guides = guide_names.filter(guide => @phones.get(guide) is some(other) and other.partner is none)
+  expect @can_be_walked(phone.route, guides)  // Rule 8
+  if earlier is some(was)
+      and is_waiting(was)
+      and not was.route.is_empty()
+      and phone.is_route_fresh {
+    expect not @can_be_walked(was.route, guides)
+      or score_of(none, phone.route) < score_of(none, was.route)
+  }
+
   var ways = Ways()
   ways[(phone.landmark, none)] = (0, 0, 0)
   best = @best_score(ways, destination, guides) else return
   expect not phone.route.is_empty() and score_of(none, phone.route) <= best
+}
+
+fn Day.can_be_walked(self, route: [ToldStep], guides: [Text]) -> Bool {
+  route.all(step => {
+    not @blocked.has(lane(step.from, step.to))
+      and (step.guide is not some(guide) or guides.has(guide))
+  })
 }
 
 test "the rules hold all day" (seed: u64) { _ = play(seed, 300) }
