@@ -4,7 +4,6 @@
 - **Where does the map come from?** The lanes are unmapped, so the map is whatever residents have marked. A lane stays on it when its guides hang up, which is how a route can have a stretch without a guide.
 - **How far round is a guide worth?** Any distance. A route has the fewest lanes without a guide, then the fewest changes of guide, then the fewest lanes. Lanes have no lengths.
 - **Is a guide kept for a carrier who will need them later?** No. A guide is only taken while talking, so one further on may be busy by the time the carrier gets there. The route is then planned again.
-- **Should a waiting carrier be told when a guide further on takes another call?** They aren't, unless something else has their route looked at. So one who says `ALONE` for one lane may find more without a guide beyond it, when another way had fewer. Telling them would mean a new route for everyone who's waiting, each time that a guide they count on is taken.
 - **Should a route that's out of date before it's sent be dropped?** Every route is sent. So if many callers' commands change a very long route at the same moment, they can fill its carrier's 512 KB and cut them off, however fast they read. Eight `KNOW`s can do that to a route of 2,000 lanes.
 - **Is a warning that's still on its way enough?** Yes, if the carrier says `ALONE`, which accepts the lane with or without a guide. If their guide has just hung up, they get `NO-GUIDE` and then `OK`. `GO` is refused in that case.
 - **Who may call?** Anyone who can reach the port, under any name that's free, and every caller is believed. So anyone can block a lane, or fill the map for good.
@@ -26,8 +25,10 @@
 - A blocked lane stays shut to everyone until someone reports it clear. Marking it again doesn't open it.
 - A carrier who reports the lane underfoot as blocked is turned back, and keeps their guide. Any other carrier on it is told, and may go to either end.
 - A route is looked at again at each landmark. It's kept unless it no longer works or there's a better one. A carrier who is waiting for a guide hears of a better one as soon as it opens.
+- When a guide on a waiting carrier's route takes another call, the carrier gets the best route among the free guides, and is put through if it begins with one. Earlier walks go first. A carrier who has a guide, or is on a lane, isn't told until their route is next looked at.
+- Those new routes may take guides in their turn. The relay follows that up for about as many routes as there are walks. After that, a route that's upset keeps its lanes, with a `GAP` in place of the busy guide, so it may not be the best until it's next looked at.
 - A guide stays to the end of a lane. If they hang up partway, a free guide who knows that lane steps in, which isn't a handover. Of several, it's the one who makes for the best route.
-- A guide who comes free goes to the waiting carrier whose walk began first, of those they can help.
+- A guide who comes free goes to the waiting carrier whose walk began first, of those whose best route then begins with them.
 - If one report or hang-up sets several guides free, the new routes may leave some of them out until the next landmark.
 - A line with a control character, a tab or a mark that changes the direction of text is refused.
 - A bad first line, or a name that's taken, ends the call. A later bad line doesn't.

@@ -87,14 +87,15 @@ There's room for 256 callers, 2,000 lanes, 500 lanes for each guide, and 1,024 b
 These hold while the relay runs, whatever commands callers send, in any order. The numbers are the rules in NOTES.md.
 
 1. An `ASK` names the two ends of a lane that its guide has marked. A guide has marked just the lanes that they named in a `KNOW` on this call.
-2. Nobody sets off along a lane without a guide unless they said `ALONE`, and their last prompt before that was a `NO-GUIDE` that named the whole stretch, up to the next guide on their route. That guide may have taken another call since. `NEXT` is only said of a lane that has a guide.
+2. Nobody sets off along a lane without a guide unless they said `ALONE`, and their last prompt before that was a `NO-GUIDE` that named the whole stretch, up to the next guide on their route. That guide was free when they set off. `NEXT` is only said of a lane that has a guide.
 3. No guide is on a call with two carriers. `SAY` adds nothing to what any third caller is sent.
 4. A `HANDOVER` names the landmark where the carrier stands, and both guides have marked a lane that ends there. A guide who is still on the line never leaves a walk that's going on, except at such a landmark.
 5. A lane that's reported blocked stays blocked until it's reported clear. Meanwhile it's on no route ahead of a carrier, and nobody sets off along it.
-6. A route runs from the carrier to the destination that they named, a lane at a time and without a break. Each guide on it is still on the line, though perhaps busy, and has marked their lanes of it.
+6. A route runs from the carrier to the destination that they named, a lane at a time and without a break. Each guide on it is still on the line, though perhaps busy unless rule 8 applies, and has marked their lanes of it.
 7. No carrier is without a guide for their next lane while a free guide knows it. One who has no guide has a route, if any open lanes lead there. Partway along a lane, that's from the end that they're heading for.
+8. The route of a carrier who stands at a landmark with no guide names no guide who's on a call.
 
-Also, `WALK` between two landmarks on the map is accepted from any carrier who has no walk, and so is `GO` or `ALONE` along the next lane, as the prompt allows. A refused command changes no mark, lane or walk. A command or a hang-up takes no more than about six searches of the map for each walk.
+Also, `WALK` between two landmarks on the map is accepted from any carrier who has no walk, and so is `GO` or `ALONE` along the next lane, as the prompt allows. A refused command changes no mark, lane or walk. A command or a hang-up takes no more than about eight searches of the map for each walk.
 
 ### Where the proofs stop
 - They begin with a command that has been parsed, and end with a notice that has been put in a caller's outbox. Reading a line, noticing that a connection has dropped, wording a notice (src/message.stet) and sending the outbox are only tested.
@@ -104,7 +105,7 @@ Also, `WALK` between two landmarks on the map is accepted from any carrier who h
 - They cover commands that finish. Indexes and sums are checked at run time, and the planner panics if its search misses a way that exists. A panic, or 10 s of work on one command, ends that call and undoes the command. A hang-up that's undone is tried again before anyone's next line.
 
 ## What's only tested
-- **That a route is the best one (rule 6).** The planner is compared with a search of every path on small maps. On random days, each route that's announced or kept at a landmark is compared with a slow model, and so is a waiting carrier's after every line. A guide on a waiting carrier's route still counts there after taking another call.
-- **What callers hear.** The random days check all seven rules from that alone. They also check that every change of route or guide is announced, that a freed guide goes to whoever waited first, that words arrive, and that what's said makes no difference to anything else that's heard.
+- **That a route is the best one (rule 6).** The planner is compared with a search of every path on small maps. On random days, each route that's announced or kept at a landmark is compared with a slow model, and so is a waiting carrier's after every line.
+- **What callers hear.** The random days check all the rules from that alone. They also check that every change of route or guide is announced, that a waiting carrier is sent no needless route, that a freed guide goes to whoever waited first, that words arrive, and that what's said makes no difference to anything else that's heard.
 - Reading commands, timeouts, and callers who act or hang up at the same time.
 - That the map survives a restart, a power failure and a full disk, and that the built relay works at its limits.

@@ -10,11 +10,13 @@ import ./walk { Underfoot, Walk }
 
 pub const max_lanes_per_guide = 500
 
+pub type Walks = Map<Caller, Walk>
+
 pub type Relay {
   pub readonly atlas: Atlas,
   pub readonly names: Map<Caller, Name> = Map(),
   pub readonly guides: Guides = Map(),
-  pub readonly walks: Map<Caller, Walk> = Map(),  // By carrier, with the earliest walk first.
+  pub readonly walks: Walks = Map(),  // By carrier, with the earliest walk first.
   call_count: Int = 0,
 }
   // A guide who is on a call has marked the lane that the carrier needs directions for.
@@ -111,7 +113,7 @@ pub fn Relay.dial_in(edit self, role: Role, name: Name) -> Caller {
 pub fn Relay.hang_up(edit self, callers: Set<Caller>) {
   claim every caller in callers { not @guides.has(caller) }
   claim every guide, _ in old @guides { callers.has(guide) or @guides.has(guide) }
-  claim search_count() <= 6 * (old @walks).size
+  claim search_count() <= 8 * (old @walks).size
 
   busy = @busy_guides().difference(callers)
   @forget(callers)
@@ -181,13 +183,13 @@ pub fn Relay.mark_lanes(edit self, guide: Caller, path: [Name]) {
     }
   }
 
-  claim search_count() <= 2 * (old @walks).size
+  claim search_count() <= 4 * (old @walks).size
 
   edit lanes = @guides.get(guide) else fail Refusal.not_a_guide
   for i in 1..path.size { lanes.add(@atlas.draw_lane(path[i - 1], path[i])) }
 
   if lanes.size > max_lanes_per_guide { fail Refusal.too_many_lanes }
-  @help_the_stuck()
+  @improve_routes()
 }
 
 // Only the carrier who reports it turns back. Another on the same lane may be past the obstacle.
@@ -196,7 +198,7 @@ pub fn Relay.report_blocked(edit self, reporter: Caller, one_end: Name, other_en
     if (old @atlas).runs_between(lane, one_end, other_end) { succeeds and @atlas.blocked.has(lane) }
   }
 
-  claim search_count() <= 6 * (old @walks).size
+  claim search_count() <= 8 * (old @walks).size
 
   lane = @atlas.find_lane(one_end, other_end) else fail Refusal.no_such_lane
   if edit @walks.get(reporter) is some(walk) { walk.turn_back_from(lane) }
@@ -214,11 +216,11 @@ pub fn Relay.report_clear(edit self, one_end: Name, other_end: Name) {
       == ((old @atlas).blocked.has(lane) and not @atlas.runs_between(lane, one_end, other_end))
   }
 
-  claim search_count() <= 2 * (old @walks).size
+  claim search_count() <= 4 * (old @walks).size
 
   lane = @atlas.find_lane(one_end, other_end) else fail Refusal.no_such_lane
   @atlas.unblock(lane)
-  @help_the_stuck()
+  @improve_routes()
 }
 
 // ## Walks
@@ -237,14 +239,14 @@ pub fn Relay.begin_walk(edit self, carrier: Caller, from: Name, to: Name) {
       and @atlas.is_named(walk.destination, to)
   }
 
-  claim search_count() <= 1
+  claim search_count() <= 2 * (old @walks).size + 3
 
   if @guides.has(carrier) { fail Refusal.not_a_carrier }
   if @walks.has(carrier) { fail Refusal.already_walking }
   if from == to { fail Refusal.same_landmark }
   landmark = @atlas.find_landmark(from) else fail Refusal.no_such_landmark
   destination = @atlas.find_landmark(to) else fail Refusal.no_such_landmark
-  @plan(carrier, Walk { destination, landmark })
+  @replan(carrier, Walk { destination, landmark })
 }
 
 // The carrier names the landmark and says whether they'd go without a guide, because a notice that
@@ -306,7 +308,7 @@ pub fn Relay.reach(edit self, carrier: Caller, name: Name) {
     }
   }
 
-  claim search_count() <= 2 * (old @walks).size + 1
+  claim search_count() <= 4 * (old @walks).size + 1
 
   walk = copy @walk_of(carrier)
   underfoot = walk.underfoot else fail Refusal.not_on_a_lane
@@ -321,7 +323,8 @@ pub fn Relay.reach(edit self, carrier: Caller, name: Name) {
 pub fn Relay.end_walk(edit self, carrier: Caller) {
   claim @follows(old self) and @has_same_setting(old self)
   claim if (old self).strands_nobody() { @strands_nobody() }
-  claim search_count() <= 2 * (old @walks).size
+  claim if (old self).misleads_nobody() { @misleads_nobody() }
+  claim search_count() <= 4 * (old @walks).size
   claim every other, walk in @walks {
     (old @walks).get(other) is some(was) and walk.is_replan_of(was)
   }
@@ -332,7 +335,7 @@ pub fn Relay.end_walk(edit self, carrier: Caller) {
   // A carrier with no guide frees nobody by leaving.
   prove had_guide or every guide, _ in @guides { not (old self).is_busy(guide) or @is_busy(guide) }
   prove every other, walk in @walks { (old @walks).get(other) == walk }
-  if had_guide { @help_the_stuck() }
+  if had_guide { @improve_routes() }
 }
 
 fn Relay.walk_of(self, carrier: Caller) -> read Walk {
@@ -348,25 +351,39 @@ fn Relay.walk_of(self, carrier: Caller) -> read Walk {
 fn Relay.mend_routes(edit self, busy: Set<Caller>) {
   claim @follows(old self)
   claim @is_replan_of(old self)
-  claim @strands_nobody()
-  claim search_count() <= 6 * (old @walks).size
+  claim @strands_nobody() and @misleads_nobody()
+  claim search_count() <= 8 * (old @walks).size
 
+  told = @waiting_walks()
   standing = @walks.keys().filter(carrier => {
     walk = @walks[carrier]
     walk.guide is not none and walk.underfoot is none and walk.ahead is none
   })
 
-  @replan_together(standing, busy)
+  @replan_together(standing, busy, told)
 
   // They may now use a guide who was let go, and whom nobody was waiting for.
   still_busy = @busy_guides()
-  if not still_busy.has_all(busy) { @replan_together(standing, still_busy) }
+  if not still_busy.has_all(busy) { @replan_together(standing, still_busy, told) }
   prove @is_replan_of(old self)
+  @replan_the_misled(told)
+}
+
+// Call this when a guide has come free or a lane has opened.
+fn Relay.improve_routes(edit self) {
+  claim @is_replan_of(old self)
+  claim @strands_nobody() and @misleads_nobody()
+  claim search_count() <= 4 * (old @walks).size
+
+  told = @waiting_walks()
+  @help_the_stuck(told)
+  @replan_the_misled(told)
 }
 
 // These carriers can't take each other's guides, since one who's let go is first offered to those
 // who are waiting. That's done just once, as it may give every one of them a new route.
-fn Relay.replan_together(edit self, carriers: [Caller], busy: Set<Caller>) {
+fn Relay.replan_together(edit self, carriers: [Caller], busy: Set<Caller>, told: Walks) {
+  proved require @had_waiting(told)
   claim @is_replan_of(old self) and @walks.size == (old @walks).size
   claim @strands_nobody()
   claim search_count() <= carriers.size + 2 * (old @walks).size
@@ -377,17 +394,19 @@ fn Relay.replan_together(edit self, carriers: [Caller], busy: Set<Caller>) {
     @plan(carrier, @walks[carrier], withheld: busy)
   }
 
-  @help_the_stuck()
+  @help_the_stuck(told)
 }
 
-// A guide who's let go is offered to those who are waiting.
+// Those who are waiting are offered a guide who's let go, and stop counting on one who's taken.
 fn Relay.replan(edit self, carrier: Caller, walk: Walk) {
   proved require walk.guide is none or @walks.get(carrier)?.guide == walk.guide
   proved require walk.underfoot is none or is_guided_rightly(walk, @guides)
   proved require walk.joins_up(@atlas)
   claim @has_same_setting(old self)
   claim @walks.get(carrier) is some(now) and now.is_replan_of(walk)
-  claim if (old @walks).has(carrier) { search_count() <= 2 * (old @walks).size + 1 }
+  claim search_count()
+    <= if walk.guide is none { 2 * (old @walks).size + 3 } else { 4 * (old @walks).size + 1 }
+  claim if (old self).misleads_nobody() { @misleads_nobody() }
   claim if (old self).strands_nobody() and (old @walks).get(carrier)?.guide == walk.guide {
     @strands_nobody()
   }
@@ -401,11 +420,58 @@ fn Relay.replan(edit self, carrier: Caller, walk: Walk) {
   }
 
   @plan(carrier, walk)
-  if walk.guide is not none and @walks[carrier].guide != walk.guide { @help_the_stuck() }
+  if @walks[carrier].guide == walk.guide { return }
+  if walk.guide is none { @replan_the_misled(Map()) } else { @improve_routes() }
 }
 
-// Call this when a guide has come free or a lane has opened. The earliest walk is helped first.
-fn Relay.help_the_stuck(edit self) {
+// Call this when a guide has been taken. A new route may take another, and so mislead a carrier
+// whose turn has passed. Going back for them every time could take a search for each pair of
+// carriers, so after a while they just have the busy guides struck off their routes.
+fn Relay.replan_the_misled(edit self, told: Walks) {
+  proved require @had_waiting(told)
+  claim @is_replan_of(old self)
+  claim @misleads_nobody()
+  claim if (old self).strands_nobody() { @strands_nobody() }
+  claim search_count() <= 2 * (old @walks).size
+
+  carriers = @walks.keys()
+  var at = 0, plan_count = 0
+  while at < carriers.size {
+    invariant @is_replan_of(old self)
+    invariant if (old self).strands_nobody() { @strands_nobody() }
+    invariant search_count() <= plan_count <= carriers.size + at <= 2 * carriers.size
+
+    carrier = carriers[at]
+    at += 1
+    if not @is_misled(@walks[carrier]) { continue }
+    @plan(carrier, told.get(carrier) else @walks[carrier])
+    plan_count += 1
+    if @walks[carrier].guide is not none and plan_count <= carriers.size { at = 0 }
+  }
+
+  @strike_off_busy_guides()
+}
+
+fn Relay.strike_off_busy_guides(edit self) {
+  claim @is_replan_of(old self)
+  claim @misleads_nobody()
+  claim if (old self).strands_nobody() { @strands_nobody() }
+
+  busy = @busy_guides()
+  for _, edit walk in @walks {
+    if walk.is_waiting() and walk.counts_on(busy) { walk.strike_off(busy) }
+  }
+
+  prove every guide: Caller {
+    if @is_busy(guide) { busy.has(guide) }
+  }
+
+  prove every _, walk in @walks { not (walk.is_waiting() and walk.counts_on(busy)) }
+}
+
+// The earliest walk is helped first.
+fn Relay.help_the_stuck(edit self, told: Walks) {
+  proved require @had_waiting(told)
   claim @is_replan_of(old self)
   claim @strands_nobody()
   claim search_count() <= 2 * (old @walks).size and @walks.size == (old @walks).size
@@ -418,7 +484,9 @@ fn Relay.help_the_stuck(edit self) {
       @walks.get(helped) is some(walk) and not @strands(walk)
     }
 
-    if @can_help(carrier, @walks[carrier]) { @plan(carrier, @walks[carrier]) }
+    if @can_help(carrier, @walks[carrier]) or @was_told_as_good(carrier, told) {
+      @plan(carrier, told.get(carrier) else @walks[carrier])
+    }
   }
 }
 
@@ -431,6 +499,7 @@ fn Relay.can_help(self, carrier: Caller, walk: Walk) -> Bool {
   claim search_count() <= 1
 
   if walk.guide is not none and (walk.ahead is not none or walk.underfoot is none) { return false }
+  if @is_misled(walk) { return true }
   request = @request_for(carrier, walk)
   if walk.guide is none
       and walk.current_step() is some(step)
@@ -441,6 +510,15 @@ fn Relay.can_help(self, carrier: Caller, walk: Walk) -> Bool {
   steps = walk.ahead else return planner.can_reach(@atlas, walk.landmark, walk.destination)
   walk.underfoot is none
     and planner.has_route_under(planner.route_cost(request, steps), @atlas, @guides, request)
+}
+
+// Whether a waiting carrier has been given a new route that has turned out to be needless.
+fn Relay.was_told_as_good(self, carrier: Caller, told: Walks) -> Bool {
+  was = told.get(carrier) else return false
+  walk = @walks[carrier]
+  walk.guide is none
+    and walk != was
+    and @should_keep(was.ahead, walk.ahead, @request_for(carrier, was))
 }
 
 // Gives a walk its route and its guide, and stores it. Nothing else connects a guide to a carrier.
@@ -499,7 +577,19 @@ fn Relay.should_keep(
     and planner.route_cost(request, steps) <= planner.route_cost(request, best_steps)
 }
 
-fn Relay.busy_guides(self) -> Set<Caller> { Set.of(@walks.filter_map((_, walk) => walk.guide)) }
+fn Relay.is_misled(self, walk: Walk) -> Bool {
+  walk.is_waiting() and walk.counts_on(@busy_guides())
+}
+
+// One change may give a waiting carrier a route, take a guide who's on it, and plan it again. That
+// starts from the route that they were told, so that they aren't sent another that's no better.
+fn Relay.waiting_walks(self) -> Walks { @walks.filter((_, walk) => walk.is_waiting()) }
+
+fn Relay.busy_guides(self) -> Set<Caller> {
+  claim every guide: Caller { result.has(guide) == @is_busy(guide) }
+
+  Set.of(@walks.filter_map((_, walk) => walk.guide))
+}
 
 // The guides who aren't talking to any other carrier.
 fn Relay.guides_free_for(self, carrier: Caller) -> List<Caller> {
@@ -600,6 +690,16 @@ spec fn Relay.is_replan_of(self, earlier: Relay) -> Bool {
     and every carrier, was in earlier.walks {
       @walks.get(carrier) is some(walk) and walk.is_replan_of(was)
     }
+}
+
+// These carriers were waiting, and nothing has changed for them since but routes and guides.
+spec fn Relay.had_waiting(self, told: Walks) -> Bool {
+  every carrier, was in told {
+    was.is_waiting()
+      and was.joins_up(@atlas)
+      and @walks.get(carrier) is some(walk)
+      and walk.is_replan_of(was)
+  }
 }
 
 // Nothing has changed but walks.

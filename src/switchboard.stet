@@ -69,7 +69,7 @@ pub fn Switchboard.dial_in(edit self, edit tx: Tx, introduction: Introduction) -
 pub fn Switchboard.note_drop(edit self, caller: Caller) { @dropped.add(caller) }
 
 pub fn Switchboard.hang_up_dropped(edit self, edit tx: Tx) {
-  claim search_count() <= 6 * (old @relay.walks).size
+  claim search_count() <= 8 * (old @relay.walks).size
 
   if @dropped.is_empty() { return }
   dropped = replace(edit @dropped, Set())
@@ -97,7 +97,7 @@ pub fn Switchboard.run(edit self, edit tx: Tx, caller: Caller, command: Command)
   }
 
   // However many guides a line sets free, it only takes a few searches for each carrier.
-  claim search_count() <= 6 * (old @relay.walks).size + 1
+  claim search_count() <= 8 * (old @relay.walks).size + 3
 
   // A refused line changes nothing in the relay.
   claim if fails { identical(@relay, old @relay) }

@@ -343,9 +343,33 @@ fn Day.check_turn(self, name: Text, earlier: Map<Text, Phone>) {
   for other_name, other in @phones {
     guide = other.partner else continue
     if other.walk_number > phone.walk_number and earlier[other_name].partner != guide {
-      expect not @phones[guide].knows.has(lane(from, to))
+      expect not @phones[guide].knows.has(lane(from, to)) or @may_begin_alone(phone, guide, earlier)
     }
   }
+}
+
+// Even with this guide, the waiting carrier has a best route that begins with a gap. A guide isn't
+// kept for a later lane, so they may go to someone else, and leave the carrier's route as it was.
+fn Day.may_begin_alone(self, phone: Phone, guide: Text, earlier: Map<Text, Phone>) -> Bool {
+  destination = phone.destination else return false
+  ["NO-GUIDE", from, to, ..] = phone.prompt else return false
+  taken = guide_names.filter(name => {
+    @phones.get(name)?.partner is some(carrier) and earlier.get(name)?.partner != carrier
+  })
+
+  var guided = Ways(), alone = Ways()
+  guided[(to, guide)] = (0, 1, 1)
+  for next in landmarks {
+    if @lanes.difference(@blocked).has(lane(from, next)) { alone[(next, none)] = (1, 0, 1) }
+  }
+
+  @best_score(alone, destination, @free_guides() + taken) is some(best_alone)
+    and @best_score(guided, destination, @free_guides() + [guide]) is some(best_guided)
+    and best_alone <= best_guided
+}
+
+fn Day.free_guides(self) -> List<Text> {
+  guide_names.filter(guide => @phones.get(guide) is some(phone) and phone.partner is none)
 }
 
 fn Day.can_reach(self, from: Str, to: Str) -> Bool {
@@ -461,7 +485,7 @@ fn is_waiting(phone: Phone) -> Bool {
 // one if it's better, or theirs can't be walked as they were told.
 fn Day.check_waiting_route(self, phone: Phone, earlier: read Phone?) {
   destination = phone.destination else return
-  guides = guide_names.filter(guide => @phones.get(guide) is some(other) and other.partner is none)
+  guides = @free_guides()
   expect @can_be_walked(phone.route, guides)  // Rule 8
   if earlier is some(was)
       and is_waiting(was)

@@ -11,7 +11,7 @@ pub data Walk {
   landmark: LandmarkId,  // Where the carrier stands, or else where the lane underfoot leads.
   underfoot: Underfoot? = none,
   // The route from `landmark`, or none if there's no way. Its guides are only penciled in, and may
-  // take other calls until the carrier reaches their lanes.
+  // take other calls until the carrier reaches their lanes. A waiting carrier then gets a new one.
   ahead: List<Step>? = none,
   guide: Caller? = none,  // Who the carrier is talking to.
 }
@@ -60,6 +60,26 @@ pub fn Walk.turn_back_from(edit self, lane: LaneId) {
 
 pub fn Walk.has_ahead(self, lane: LaneId) -> Bool {
   @ahead is some(steps) and steps.any(step => step.lane == lane)
+}
+
+// The carrier stands at a landmark with no guide.
+pub fn Walk.is_waiting(self) -> Bool { @guide is none and @underfoot is none }
+
+pub fn Walk.counts_on(self, guides: Set<Caller>) -> Bool {
+  @ahead is some(steps) and steps.any(step => step.guide is some(guide) and guides.has(guide))
+}
+
+// The route keeps its lanes, and those that had one of these guides now have none.
+pub fn Walk.strike_off(edit self, guides: Set<Caller>) {
+  claim not @counts_on(guides)
+
+  @ahead = @ahead.map(steps => steps.map(step => {
+    if step.guide is some(guide) and guides.has(guide) {
+      Step { ..step, guide: none }
+    } else {
+      step
+    }
+  }))
 }
 
 // Drops any guide who has hung up, and the route too if one of them was on it.
