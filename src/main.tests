@@ -731,6 +731,28 @@ test "a carrier who goes back early hears the shorter route" with scenarios {
   })
 }
 
+// Pat has set off for the bakery with Ana, who also knows the way by the pump. Bo knows no lane.
+fn with_pat_on_the_stairs(scenario: fn()) {
+  with_server(() => {
+    guide("ana", ["well bakery mill", "well pump oak mill"])
+    guide("bo")
+    carrier("pat")
+    _ = send("pat", "WALK well mill")
+    expect send("pat", "GO bakery") == ["OK", "WALKING well bakery"]
+    _ = heard_by("ana")
+    scenario()
+  })
+}
+
+test "a carrier whose route has a lane both ways is told once that it's blocked" with scenarios {
+  with_pat_on_the_stairs(() => {
+    _ = send("bo", "BLOCKED bakery mill")
+    expect heard_by("pat").has("LEG ana well bakery well pump oak mill")
+    _ = send("bo", "BLOCKED well bakery")
+    expect heard_by("pat").filter(line => line.starts_with("BLOCKED")) == ["BLOCKED well bakery"]
+  })
+}
+
 // ## Talk
 
 test "words reach only whoever the speaker is talking to now" with scenarios {
