@@ -36,6 +36,7 @@ data Day {
   closing: List<Caller> = [],  // They've said BYE, but their connections are still open.
   lanes: Set<Lane> = Set(),
   blocked: Set<Lane> = Set(),
+  newly_blocked: Lane? = none,    // By the last line.
   words_in_flight: Text? = none,  // What was just said, until it's heard.
   secret: Text = "",              // What callers tell each other.
   overheard: Text = "",           // All that anyone is sent, other than their own partner's words.
@@ -50,6 +51,7 @@ fn play(seed: u64, turns: Size, secret: Str = "left") -> Day {
   for _ in 0..turns {
     for _, edit phone in day.phones { phone.is_route_fresh = false }
 
+    day.newly_blocked = none
     earlier = copy day.phones
     name = pick(edit rng, names)
     if not day.phones.has(name) {
@@ -181,7 +183,7 @@ fn Day.send(edit self, name: Str, line: Str) {
       @lanes.add(lane(step.from, step.to))
     }
     ["SAY", ..] => @words_in_flight = name
-    ["BLOCKED", a, b] => { @blocked.add(lane(a, b)) }
+    ["BLOCKED", a, b] => if @blocked.add(lane(a, b)) { @newly_blocked = lane(a, b) }
     ["CLEAR", a, b] => { @blocked.swap_remove(lane(a, b)) }
     ["WALK", from, to] => {
       @walk_count += 1
@@ -219,6 +221,7 @@ fn Day.listen(edit self, name: Str) {
   var phone = @phones[name]
   earlier_partner = copy phone.partner
   text = @board.take_outbox(phone.caller).text
+  @check_blocked_notices(phone, text)
   for line in text.lines() {
     words = words_of(line)
     @keywords_heard.add(words[0])
@@ -276,6 +279,16 @@ fn Day.listen(edit self, name: Str) {
   }
 
   @phones[name] = phone
+}
+
+// A carrier is told once of a lane that's newly blocked, if it's underfoot or on their route.
+fn Day.check_blocked_notices(self, phone: Phone, heard: Str) {
+  var steps = copy phone.route
+  if phone.is_on_a_lane { steps.insert(0, steps_along(phone.prompt[1..], none)[0]) }
+  step = steps.first_where(step => lane(step.from, step.to) == @newly_blocked)
+  expected: List<Text> = if step is some(first) { ["BLOCKED {first.from} {first.to}"] } else { [] }
+  expect heard.lines().filter(line => line.starts_with("BLOCKED")).map(line => copy line)
+    == expected
 }
 
 fn words_of(line: Str) -> List<Text> { line.words().map(word => copy word) }
