@@ -102,15 +102,20 @@ fn setbacks(before: Relay, after: Relay, carrier: Caller, earlier: Walk) -> List
 
   atlas = after.atlas
   var notices = List<Notice>()
-  for step in earlier.route() {
+  route = earlier.route()
+  for step in route {
     if step.guide is some(guide) and not after.guides.has(guide) {
       notices.push_unique(Notice { to: carrier, message: :hung_up(before.names[guide]) })
     }
+  }
 
-    if atlas.blocked.has(step.lane) and not before.atlas.blocked.has(step.lane) {
-      message = Message.blocked(atlas.name_of(step.from), atlas.name_of(step.to))
-      notices.push(Notice { to: carrier, message })
-    }
+  // A change blocks at most one lane, but a route may have it both ways.
+  shut = route.first_where(
+    step => atlas.blocked.has(step.lane) and not before.atlas.blocked.has(step.lane)
+  )
+  if shut is some(step) {
+    message = Message.blocked(atlas.name_of(step.from), atlas.name_of(step.to))
+    notices.push(Notice { to: carrier, message })
   }
 
   notices
