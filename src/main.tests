@@ -753,6 +753,53 @@ test "a carrier whose route has a lane both ways is told once that it's blocked"
   })
 }
 
+const back_to_the_well: List<Text> = [
+  "ROUTE 1",
+  "LEG ana bakery well pump oak mill",
+  "TURN-BACK bakery well",
+]
+
+test "a report from a carrier's own guide turns them back, once" with scenarios {
+  with_pat_on_the_stairs(() => {
+    expect send("ana", "BLOCKED well bakery") == ["OK", "ASK bakery well"]
+    expect heard_by("pat") == ["BLOCKED well bakery"] + back_to_the_well
+    expect send("pat", "BLOCKED well bakery") == ["OK"]
+  })
+}
+
+test "a carrier on a blocked lane is turned back when the only way is behind them" with scenarios {
+  (first, second) = each(("well bakery", "bakery mill"), ("bakery mill", "well bakery"))
+  with_pat_on_the_stairs(() => {
+    _ = send("bo", "BLOCKED {first}")
+    news = heard_by("pat")
+    if first == "well bakery" { expect news == ["BLOCKED well bakery"] }
+
+    _ = send("bo", "BLOCKED {second}")
+    expect heard_by("pat") == ["BLOCKED {second}"] + back_to_the_well
+    expect heard_by("ana") == ["ASK bakery well"]
+    expect send("pat", "AT well") == ["OK", "NEXT well pump"]
+  })
+}
+
+test "a carrier with no way from either end is turned back when one opens behind" with scenarios {
+  (line, route): (Text, List<Text>) = each(
+    ("CLEAR oak mill", ["ROUTE 1", "LEG ana bakery well pump oak mill"]),
+    ("KNOW well mill", ["ROUTE 2", "LEG ana bakery well", "LEG bo well mill"]),
+  )
+
+  with_pat_on_the_stairs(() => {
+    for lane in ["oak mill", "bakery mill", "well bakery"] { _ = send("bo", "BLOCKED {lane}") }
+
+    expect heard_by("pat")
+      == ["BLOCKED bakery mill", "NO-WAY bakery mill", "WALKING well bakery", "BLOCKED well bakery"]
+    _ = send("bo", line)
+    expect heard_by("pat") == route + ["TURN-BACK bakery well"]
+
+    // Pat was past the obstacle.
+    expect send("pat", "AT bakery") == ["OK", "ENDED ana", "NO-WAY bakery mill"]
+  })
+}
+
 // ## Talk
 
 test "words reach only whoever the speaker is talking to now" with scenarios {
