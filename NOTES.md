@@ -18,6 +18,7 @@
 6. My route is planned with as few unguided lanes, and then as few changes of guide, as there can be, and I get a new one when a guide on it hangs up or a lane on it is blocked.
 7. I'm never left without a guide for my next lane while one who knows it is free.
 8. While I wait at a landmark with no guide, my route never counts on a guide who's talking to someone else.
+9. On a blocked lane, I'm never told that there's no way while there's one from the end that I left.
 
 ## Other rules
 - A guide's marks last for one call, since the next caller with that name may be someone else. They can't be taken back, except by hanging up.

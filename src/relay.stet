@@ -89,6 +89,20 @@ pub type Relay {
     if succeeds and (old self).misleads_nobody() { @misleads_nobody() }
   }
 
+  // And nobody is left heading for a dead end.
+  claim every pub method {
+    if succeeds and (old self).cuts_nobody_off() { @cuts_nobody_off() }
+  }
+
+  // Nobody is turned round twice on one lane.
+  claim every pub method {
+    every carrier, walk in @walks {
+      if (old @walks).get(carrier)?.underfoot is some(was) and was.is_turning_back {
+        walk.underfoot is none or walk.underfoot == was
+      }
+    }
+  }
+
   // Nobody on the line has another's name.
   claim every one, one_name in @names {
     every other, other_name in @names {
@@ -196,6 +210,18 @@ pub fn Relay.mark_lanes(edit self, guide: Caller, path: [Name]) {
 pub fn Relay.report_blocked(edit self, reporter: Caller, one_end: Name, other_end: Name) {
   claim every lane: LaneId {
     if (old @atlas).runs_between(lane, one_end, other_end) { succeeds and @atlas.blocked.has(lane) }
+  }
+
+  // A carrier on that lane goes back the way they came, if they or their guide reported it.
+  claim every carrier, was in old @walks {
+    if (carrier == reporter or was.guide == reporter)
+        and was.underfoot is some(entered)
+        and not entered.is_turning_back
+        and (old @atlas).runs_between(entered.lane, one_end, other_end) {
+      @walks.get(carrier) is some(walk)
+        and walk.landmark == entered.from
+        and walk.underfoot?.is_turning_back == true
+    }
   }
 
   claim search_count() <= 8 * (old @walks).size
@@ -634,6 +660,10 @@ spec fn Relay.misleads(self, walk: Walk) -> Bool {
     and walk.underfoot is none
     and walk.ahead is some(steps)
     and any step in steps { step.guide is some(guide) and @is_busy(guide) }
+}
+
+pub spec fn Relay.cuts_nobody_off(self) -> Bool {
+  every _, walk in @walks { not walk.is_cut_off(@atlas) }
 }
 
 spec fn Relay.is_busy(self, guide: Caller) -> Bool {

@@ -4,6 +4,7 @@ import ./atlas { Atlas, LaneId }
 import ./caller { Caller, knows }
 import ./notices
 import ./outboxes { Outbox, Outboxes }
+import ./planner { has_way }
 import ./protocol { Command, Introduction }
 import ./refusal { Refusal }
 import ./relay { Relay, is_along, search_count }
@@ -25,6 +26,17 @@ pub type Switchboard {
 
   // A carrier who waits at a landmark never counts on a guide who's talking to someone else.
   claim @relay.misleads_nobody()
+
+  // Nobody goes on along a blocked lane when the only way is behind them.
+  claim @relay.cuts_nobody_off()
+
+  // A carrier on a blocked lane has a route, if there's a way from the end that they left.
+  claim every _, walk in @relay.walks {
+    if walk.underfoot is some(entered) and @relay.atlas.blocked.has(entered.lane) {
+      left = if entered.is_turning_back { walk.landmark } else { entered.from }
+      walk.ahead is not none or not has_way(@relay.atlas, left, walk.destination)
+    }
+  }
 
   // Only a command can give a guide marks, and `run` says which.
   claim every pub method except [run] { @relay.has_marks_of(old @relay.value) }
@@ -167,7 +179,7 @@ inline fn Switchboard.change_relay<E>(
 
 fn Switchboard.commit(edit self, edit tx: Tx, take after: Relay) {
   proved require after.follows(@relay.value) and after.atlas.grew_from(@relay.atlas)
-  proved require after.strands_nobody() and after.misleads_nobody()
+  proved require after.strands_nobody() and after.misleads_nobody() and after.cuts_nobody_off()
   claim identical(@relay.value, old after)
 
   @outboxes.notify_all(edit tx, notices.between(@relay.value, after))

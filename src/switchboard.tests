@@ -36,6 +36,7 @@ data Day {
   closing: List<Caller> = [],  // They've said BYE, but their connections are still open.
   lanes: Set<Lane> = Set(),
   blocked: Set<Lane> = Set(),
+  report: (Text, Lane)? = none,   // Who reported which lane as blocked, if the last line did.
   newly_blocked: Lane? = none,    // By the last line.
   words_in_flight: Text? = none,  // What was just said, until it's heard.
   secret: Text = "",              // What callers tell each other.
@@ -51,6 +52,7 @@ fn play(seed: u64, turns: Size, secret: Str = "left") -> Day {
   for _ in 0..turns {
     for _, edit phone in day.phones { phone.is_route_fresh = false }
 
+    day.report = none
     day.newly_blocked = none
     earlier = copy day.phones
     name = pick(edit rng, names)
@@ -77,6 +79,7 @@ fn play(seed: u64, turns: Size, secret: Str = "left") -> Day {
       day.check(listener, phone)
       if phone.is_route_fresh { day.check_fresh_route(listener, earlier) }
       if is_waiting(phone) { day.check_waiting_route(phone, earlier.get(listener)) }
+      if phone.is_on_a_lane { day.check_heading(listener, earlier[listener]) }
       day.check_turn(listener, earlier)
     }
   }
@@ -183,7 +186,10 @@ fn Day.send(edit self, name: Str, line: Str) {
       @lanes.add(lane(step.from, step.to))
     }
     ["SAY", ..] => @words_in_flight = name
-    ["BLOCKED", a, b] => if @blocked.add(lane(a, b)) { @newly_blocked = lane(a, b) }
+    ["BLOCKED", a, b] => {
+      @report = (name, lane(a, b))
+      if @blocked.add(lane(a, b)) { @newly_blocked = lane(a, b) }
+    }
     ["CLEAR", a, b] => { @blocked.swap_remove(lane(a, b)) }
     ["WALK", from, to] => {
       @walk_count += 1
@@ -305,6 +311,7 @@ fn Day.check(self, name: Str, phone: Phone) {
 
   if phone.no_way_from is some(from) {
     expect not @can_reach(from, destination)
+    if phone.is_on_a_lane { expect not @can_reach(phone.landmark, destination) }  // Rule 9
   } else {
     @check_route(phone, destination)
   }
@@ -345,6 +352,26 @@ fn Day.check_route(self, phone: Phone, destination: Str) {
     is_underfoot = i == 0 and phone.is_on_a_lane
     expect @lanes.has(walked) and (is_underfoot or not @blocked.has(walked))
     if step.guide is some(guide) { expect @phones[guide].knows.has(walked) }
+  }
+}
+
+// A carrier on a lane is turned back by their own report of it or their guide's, or when the only
+// way is behind them. Nothing else turns them, and nothing turns them twice.
+fn Day.check_heading(self, name: Text, was: Phone) {
+  phone = @phones[name]
+  destination = phone.destination else return
+  [keyword, from, to, ..] = was.prompt else panic("a carrier sets off as prompted")
+  is_reported = @report is some((reporter, reported))
+    and reported == lane(from, to)
+    and (reporter == name or reporter == was.partner)
+  is_way_behind = not @can_reach(to, destination) and @can_reach(from, destination)
+
+  if keyword == "TURN-BACK" {
+    expect phone.prompt == was.prompt
+  } else if is_reported or is_way_behind {
+    expect phone.prompt == ["TURN-BACK", to, from]
+  } else {
+    expect phone.prompt[0] != "TURN-BACK" and phone.prompt[1..] == [from, to]
   }
 }
 

@@ -1,7 +1,7 @@
 // One carrier's walk.
 import ./atlas { Atlas, LandmarkId, LaneId }
 import ./caller { Caller }
-import ./planner { Step, leads }
+import ./planner { Step, has_way, leads }
 
 // The lane that a carrier has set off along, and the end that they left.
 pub data Underfoot { lane: LaneId, from: LandmarkId, is_turning_back: Bool = false }
@@ -25,6 +25,15 @@ pub spec fn Walk.joins_up(self, atlas: Atlas) -> Bool {
 // A carrier who's at a landmark is on a call with the guide of their next lane, if it has one.
 pub spec fn Walk.is_with_next_guide(self) -> Bool {
   @current_step() is not some(step) or step.guide == @guide
+}
+
+// The carrier is going on along a blocked lane, though the only way is from the end that they left.
+pub spec fn Walk.is_cut_off(self, atlas: Atlas) -> Bool {
+  @underfoot is some(underfoot)
+    and atlas.blocked.has(underfoot.lane)
+    and not underfoot.is_turning_back
+    and not has_way(atlas, @landmark, @destination)
+    and has_way(atlas, underfoot.from, @destination)
 }
 
 // Planning moves nobody, and leaves a guide with the carrier to the end of a lane.
