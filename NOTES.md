@@ -24,7 +24,9 @@
 - A guide's marks last for one call, since the next caller with that name may be someone else. They can't be taken back, except by hanging up.
 - A lane can be walked either way, and two landmarks have at most one between them. It never leaves the map, so report a mistaken one as blocked.
 - A blocked lane stays shut to everyone until someone reports it clear. Marking it again doesn't open it.
-- A carrier who reports the lane underfoot as blocked is turned back, and keeps their guide. Any other carrier on it is told, and may go to either end.
+- A carrier is turned back if they or their own guide report the lane underfoot as blocked. Anyone else's report only tells them, until no open way leads on from the far end and one does from the end that they left. Then they're turned back too.
+- A carrier who's turned back keeps their guide, and `AT` still takes either end. Nobody is turned round twice on one lane, so they can hear `NO-WAY` though there's a way from the end that they were first heading for.
+- One report gives a carrier at most one `BLOCKED` notice, with the lane named the way that they'd first meet it.
 - A route is looked at again at each landmark. It's kept unless it no longer works or there's a better one. A carrier who is waiting for a guide hears of a better one as soon as it opens.
 - When a guide on a waiting carrier's route takes another call, the carrier gets the best route among the free guides, and is put through if it begins with one. Earlier walks go first. A carrier who has a guide, or is on a lane, isn't told until their route is next looked at.
 - Those new routes may take guides in their turn. The relay follows that up for about as many routes as there are walks. After that, a route that's upset keeps its lanes, with a `GAP` in place of the busy guide, so it may not be the best until it's next looked at.

@@ -72,7 +72,7 @@ Notices may come at any time:
 | carrier | `NEXT a b` | the next lane, which has a guide |
 | carrier | `NO-GUIDE a b …` | this stretch has none. Wait for one, or go `ALONE` |
 | carrier | `WALKING a b`, `WALKING-ALONE a b` | the lane underfoot |
-| carrier | `TURN-BACK a b` | go back to b, having found the lane blocked |
+| carrier | `TURN-BACK a b` | go back to b, as the lane is blocked |
 | carrier | `HUNG-UP guide`, `BLOCKED a b` | what has gone wrong with the route |
 | carrier | `ARRIVED landmark` | the walk is over |
 | guide | `ASK a b` | please talk the carrier along this lane |
@@ -92,8 +92,9 @@ These hold while the relay runs, whatever commands callers send, in any order. T
 4. A `HANDOVER` names the landmark where the carrier stands, and both guides have marked a lane that ends there. A guide who is still on the line never leaves a walk that's going on, except at such a landmark.
 5. A lane that's reported blocked stays blocked until it's reported clear. Meanwhile it's on no route ahead of a carrier, and nobody sets off along it.
 6. A route runs from the carrier to the destination that they named, a lane at a time and without a break. Each guide on it is still on the line, though perhaps busy unless rule 8 applies, and has marked their lanes of it.
-7. No carrier is without a guide for their next lane while a free guide knows it. One who has no guide has a route, if any open lanes lead there. Partway along a lane, that's from the end that they're heading for.
+7. No carrier is without a guide for their next lane while a free guide knows it. One who has no guide, or is on a lane, has a route if any open lanes lead there. Partway along a lane, that's from the end that they're heading for.
 8. The route of a carrier who stands at a landmark with no guide names no guide who's on a call.
+9. A carrier on a blocked lane has a route, if any open lanes lead there from the end that they left. They're turned back if the only way is from that end, or if they or their guide report the lane, and never twice on one lane.
 
 Also, `WALK` between two landmarks on the map is accepted from any carrier who has no walk, and so is `GO` or `ALONE` along the next lane, as the prompt allows. A refused command changes no mark, lane or walk. A command or a hang-up takes no more than about eight searches of the map for each walk.
 
@@ -106,6 +107,6 @@ Also, `WALK` between two landmarks on the map is accepted from any carrier who h
 
 ## What's only tested
 - **That a route is the best one (rule 6).** The planner is compared with a search of every path on small maps. On random days, each route that's announced or kept at a landmark is compared with a slow model, and so is a waiting carrier's after every line.
-- **What callers hear.** The random days check all the rules from that alone. They also check that every change of route or guide is announced, that a waiting carrier is sent no needless route, that a freed guide goes to whoever waited first, that words arrive, and that what's said makes no difference to anything else that's heard.
+- **What callers hear.** The random days check all the rules from that alone. They also check that every change of route or guide is announced, that a waiting carrier is sent no needless route, that nobody is turned back without cause, that a blocked lane is announced once, that a freed guide goes to whoever waited first, that words arrive, and that what's said makes no difference to anything else that's heard.
 - Reading commands, timeouts, and callers who act or hang up at the same time.
 - That the map survives a restart, a power failure and a full disk, and that the built relay works at its limits.

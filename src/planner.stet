@@ -43,18 +43,23 @@ pub spec fn is_open_way(route: [Step], atlas: Atlas, from: LandmarkId, to: Landm
   leads(route, atlas, from, to) and every step in route { not atlas.blocked.has(step.lane) }
 }
 
+// Unlike a list in code, this can be of any length.
+spec data Way { steps: List<Step> }
+
 pub spec fn has_way(atlas: Atlas, from: LandmarkId, to: LandmarkId) -> Bool {
-  any route: List<Step> { is_open_way(route, atlas, from, to) }
+  any way: Way { is_open_way(way.steps, atlas, from, to) }
 }
 
 // Whether open lanes lead there, with guides or without.
 pub fn can_reach(atlas: Atlas, from: LandmarkId, to: LandmarkId) -> Bool {
-  claim if has_way(atlas, from, to) { result }
+  claim result == has_way(atlas, from, to)
 
   var is_reached = List.filled(atlas.landmarks.size, false)
   is_reached[Int(from)] = true
   var unexplored: List<LandmarkId> = [from]
+  proof is_a_way(Way { steps: [] }, atlas, from, from)
   while unexplored.pop() is some(here) {
+    invariant are_in_reach(is_reached, unexplored, atlas, from)
     invariant is_reached.size == atlas.landmarks.size and is_reached[Int(from)]
     invariant every id: LandmarkId, _ in atlas.landmarks {
       not is_reached[Int(id)]
@@ -65,6 +70,7 @@ pub fn can_reach(atlas: Atlas, from: LandmarkId, to: LandmarkId) -> Bool {
     lanes = atlas.landmarks[here].lanes
     for at, lane in lanes {
       invariant is_reached.size == atlas.landmarks.size and is_reached[Int(from)]
+      invariant are_in_reach(is_reached, unexplored, atlas, from)
       invariant is_explored(is_reached, atlas, here, lanes[..at])
       invariant every id: LandmarkId, _ in atlas.landmarks {
         id == here
@@ -75,18 +81,48 @@ pub fn can_reach(atlas: Atlas, from: LandmarkId, to: LandmarkId) -> Bool {
 
       next = atlas.lanes[lane].end_opposite(here)
       if atlas.blocked.has(lane) or is_reached[Int(next)] { continue }
+      proof goes_on(atlas, from, Step { lane, from: here, to: next, guide: none })
       is_reached[Int(next)] = true
       unexplored.push(next)
     }
   }
 
-  prove every route: List<Step> {
-    if is_open_way(route, atlas, from, to) { is_reached.get(Int(to)) == true }
+  prove every way: Way {
+    if is_open_way(way.steps, atlas, from, to) { is_reached.get(Int(to)) == true }
   } by {
-    stays_within(is_reached, route, atlas, from, to)
+    stays_within(is_reached, way.steps, atlas, from, to)
   }
 
   is_reached[Int(to)]
+}
+
+// Open lanes lead to each landmark that the search has come to.
+spec fn are_in_reach(
+  is_reached: [Bool],
+  unexplored: [LandmarkId],
+  atlas: Atlas,
+  from: LandmarkId,
+) -> Bool {
+  (every id in unexplored { has_way(atlas, from, id) })
+    and every id: LandmarkId { is_reached.get(Int(id)) != true or has_way(atlas, from, id) }
+}
+
+// An open way can go on along an open lane.
+proof fn goes_on(atlas: Atlas, from: LandmarkId, step: Step) {
+  require has_way(atlas, from, step.from)
+  require atlas.joins(step.lane, step.from, step.to) and not atlas.blocked.has(step.lane)
+  claim has_way(atlas, from, step.to)
+
+  prove every way: Way {
+    if is_open_way(way.steps, atlas, from, step.from) { has_way(atlas, from, step.to) }
+  } by {
+    is_a_way(Way { steps: way.steps + [step] }, atlas, from, step.to)
+  }
+}
+
+proof fn is_a_way(way: Way, atlas: Atlas, from: LandmarkId, to: LandmarkId) {
+  require is_open_way(way.steps, atlas, from, to)
+  claim has_way(atlas, from, to)
 }
 
 // Each of these lanes from a landmark is blocked, or its far end has been reached.

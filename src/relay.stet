@@ -203,10 +203,11 @@ pub fn Relay.mark_lanes(edit self, guide: Caller, path: [Name]) {
   for i in 1..path.size { lanes.add(@atlas.draw_lane(path[i - 1], path[i])) }
 
   if lanes.size > max_lanes_per_guide { fail Refusal.too_many_lanes }
+  @turn_back_the_cut_off()
   @improve_routes()
 }
 
-// Only the carrier who reports it turns back. Another on the same lane may be past the obstacle.
+// Someone else's report doesn't by itself turn a carrier back, as they may be past the obstacle.
 pub fn Relay.report_blocked(edit self, reporter: Caller, one_end: Name, other_end: Name) {
   claim every lane: LaneId {
     if (old @atlas).runs_between(lane, one_end, other_end) { succeeds and @atlas.blocked.has(lane) }
@@ -227,12 +228,12 @@ pub fn Relay.report_blocked(edit self, reporter: Caller, one_end: Name, other_en
   claim search_count() <= 8 * (old @walks).size
 
   lane = @atlas.find_lane(one_end, other_end) else fail Refusal.no_such_lane
-  if edit @walks.get(reporter) is some(walk) { walk.turn_back_from(lane) }
-  for _, edit walk in @walks {
-    if walk.has_ahead(lane) { walk.ahead = none }
+  for carrier, edit walk in @walks {
+    walk.avoid(lane, has_met_obstacle: carrier == reporter or walk.guide == reporter)
   }
 
   @atlas.block(lane)
+  @turn_back_the_cut_off()
   @mend_routes(@busy_guides())
 }
 
@@ -246,7 +247,30 @@ pub fn Relay.report_clear(edit self, one_end: Name, other_end: Name) {
 
   lane = @atlas.find_lane(one_end, other_end) else fail Refusal.no_such_lane
   @atlas.unblock(lane)
+  @turn_back_the_cut_off()
   @improve_routes()
+}
+
+// Call this when the map has changed, and then plan.
+fn Relay.turn_back_the_cut_off(edit self) {
+  claim @cuts_nobody_off()
+  claim @has_same_setting(old self) and @walks.size == (old @walks).size
+  claim every carrier: Caller {
+    match ((old @walks).get(carrier), @walks.get(carrier)) {
+      (some(was), some(now)) => now == was or now.is_turn_of(was)
+      (none, none) => true
+      else => false
+    }
+  }
+
+  for _, edit walk in @walks {
+    underfoot = walk.underfoot else continue
+    if @atlas.blocked.has(underfoot.lane)
+        and not planner.can_reach(@atlas, walk.landmark, walk.destination)
+        and planner.can_reach(@atlas, underfoot.from, walk.destination) {
+      walk.turn_back_from(underfoot.lane)
+    }
+  }
 }
 
 // ## Walks
@@ -637,16 +661,17 @@ fn Relay.guides_free_for(self, carrier: Caller) -> List<Caller> {
 
 // ## Terms for the claims
 
-// No carrier is without a guide for the lane that they need while a free guide knows it, or
-// without a guide and a route while open lanes lead to their destination.
+// No carrier is without a guide for the lane that they need while a free guide knows it. One who
+// has no guide, or is on a lane, isn't without a route while open lanes lead to their destination.
 pub spec fn Relay.strands_nobody(self) -> Bool {
   every _, walk in @walks { not @strands(walk) }
 }
 
 spec fn Relay.strands(self, walk: Walk) -> Bool {
-  if walk.guide is not none { return false }
+  if walk.guide is not none and walk.underfoot is none { return false }
   if walk.ahead is none and planner.has_way(@atlas, walk.landmark, walk.destination) { return true }
-  walk.current_step() is some(step)
+  walk.guide is none
+    and walk.current_step() is some(step)
     and any guide, lanes in @guides { lanes.has(step.lane) and not @is_busy(guide) }
 }
 

@@ -20,8 +20,8 @@ pub type Switchboard {
   outboxes: Outboxes = Outboxes(),
   dropped: Set<Caller> = Set(),  // Their connections have ended, and they have yet to be hung up.
 }
-  // Nobody is left without a guide while one who knows their next lane is free, or with neither a
-  // guide nor a route while there's a way.
+  // Nobody is left without a guide while one who knows their next lane is free, and nobody who
+  // has no guide, or is on a lane, is left without a route while there's a way.
   claim @relay.strands_nobody()
 
   // A carrier who waits at a landmark never counts on a guide who's talking to someone else.

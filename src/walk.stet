@@ -44,6 +44,17 @@ pub spec fn Walk.is_replan_of(self, was: Walk) -> Bool {
     and (@underfoot is none or was.guide is none or @guide == was.guide)
 }
 
+// The carrier has just been turned back, and has yet to be given a route.
+pub spec fn Walk.is_turn_of(self, was: Walk) -> Bool {
+  was.underfoot is some(entered)
+    and not entered.is_turning_back
+    and @underfoot == Underfoot { lane: entered.lane, from: was.landmark, is_turning_back: true }
+    and @landmark == entered.from
+    and @destination == was.destination
+    and @guide == was.guide
+    and @ahead is none
+}
+
 // The step that the carrier needs directions for now.
 pub fn Walk.current_step(self) -> Step? {
   underfoot = @underfoot else return (try @ahead).first()
@@ -67,7 +78,23 @@ pub fn Walk.turn_back_from(edit self, lane: LaneId) {
   @ahead = none
 }
 
-pub fn Walk.has_ahead(self, lane: LaneId) -> Bool {
+// Drops the route if it has this lane, and turns back a carrier who can't get along it.
+pub fn Walk.avoid(edit self, lane: LaneId, has_met_obstacle: Bool) {
+  claim @ahead is not some(steps) or every step in steps { step.lane != lane }
+  claim if has_met_obstacle
+      and old @underfoot is some(entered)
+      and entered.lane == lane
+      and not entered.is_turning_back {
+    @is_turn_of(old self)
+  } else {
+    self == old self or self == Walk { ..old self, ahead: none }
+  }
+
+  if has_met_obstacle { @turn_back_from(lane) }
+  if @has_ahead(lane) { @ahead = none }
+}
+
+fn Walk.has_ahead(self, lane: LaneId) -> Bool {
   @ahead is some(steps) and steps.any(step => step.lane == lane)
 }
 
