@@ -1,9 +1,12 @@
 // These tests run the real main on a simulated network and clock, so a wait takes no time and a
 // race can be repeated. Each connection is named after its caller.
+import shared_state
 import tasks
 import server/scenarios {
   checkpoint, close, power_loss, send_sigterm, set_disk_fault, start, wait, write_bytes,
 }
+import ./atlas { Atlas }
+import ./protocol
 
 fn with_server(scenario: fn()) {
   scenarios.run(main, settings: ["--listen", "127.0.0.1:8090"], scenario)
@@ -324,6 +327,56 @@ test "lines that drop together make one new route, which has none of them" with 
       expect send("another-{name}", "CARRIER {name}").last() == "OK carrier {name}"
     }
   })
+}
+
+// This relay begins with Bo on the line, who alone knows the way from the well to the bakery. A
+// minute later it notes that Bo's connection has ended, as if the hang-up were then stopped.
+fn relay_that_loses_bo() -> u8 {
+  with Shared = switchboard.new(Atlas()) {
+    bo = shared_state.change(Shared, (board, tx) => {
+      caller = board.dial_in(edit tx, protocol.parse_introduction("GUIDE bo"))
+      board.run(edit tx, caller, protocol.parse_command("KNOW well bakery"))
+      caller
+    }) catch _ {
+      panic("the relay is empty")
+    }
+
+    _ = listener.serve(
+      "127.0.0.1",
+      8090,
+      talk.options,
+      _ => {},
+      connection => talk.handle_connection(edit connection),
+      talk.send_goodbye,
+      background: () => {
+        _ = tasks.sleep(1m)
+        shared_state.change(Shared, (board, _) => board.note_drop(bo))
+        _ = tasks.sleep(forever)
+      },
+    )
+  }
+
+  0
+}
+
+fn with_bo_gone(scenario: fn()) {
+  scenarios.run(relay_that_loses_bo, () => {
+    carrier("pat")
+    expect send("pat", "MAP") == ["OK 1", "LANE well bakery known"]
+    wait(2m)
+    scenario()
+  })
+}
+
+test "no command finds a guide whose hang-up has yet to run" with scenarios {
+  with_bo_gone(() => {
+    expect send("pat", "WALK well bakery")
+      == ["OK", "ROUTE 1", "GAP well bakery", "NO-GUIDE well bakery"]
+  })
+}
+
+test "a new caller can have the name of one whose hang-up has yet to run" with scenarios {
+  with_bo_gone(() => { expect send("bo", "GUIDE bo").last() == "OK guide bo" })
 }
 
 test "a GO that crosses with the guide's hanging up is refused" with scenarios {
