@@ -4,8 +4,6 @@
 - **Where does the map come from?** The lanes are unmapped, so the map is whatever residents have marked. A lane stays on it when its guides hang up, which is how a route can have a stretch without a guide.
 - **How far round is a guide worth?** Any distance. A route has the fewest lanes without a guide, then the fewest changes of guide, then the fewest lanes. Lanes have no lengths.
 - **Is a guide kept for a carrier who will need them later?** No. A guide is only taken while talking, so one further on may be busy by the time the carrier gets there. The route is then planned again.
-- **Should a route that's out of date before it's sent be dropped?** Every route is sent. So if many callers' commands change a very long route at the same moment, they can fill its carrier's 512 KB and cut them off, however fast they read. Eight `KNOW`s can do that to a route of 2,000 lanes.
-- **Is a warning that's still on its way enough?** Yes, if the carrier says `ALONE`, which accepts the lane with or without a guide. If their guide has just hung up, they get `NO-GUIDE` and then `OK`. `GO` is refused in that case.
 - **Who may call?** Anyone who can reach the port, under any name that's free, and every caller is believed. So anyone can block a lane, or fill the map for good.
 - **Is a call voice?** No, it's lines of text. The relay doesn't read what callers say to each other, so rule 1 is about what the relay itself asks.
 
@@ -33,7 +31,9 @@
 - A guide stays to the end of a lane. If they hang up partway, a free guide who knows that lane steps in, which isn't a handover. Of several, it's the one who makes for the best route.
 - A guide who comes free goes to the waiting carrier whose walk began first, of those whose best route then begins with them.
 - If one report or hang-up sets several guides free, the new routes may leave some of them out until the next landmark.
+- An `ALONE` that crosses with a hang-up or a new route is accepted, if it names the next landmark. The carrier then gets the warning just ahead of the `OK`. A `GO` is refused if the lane has lost its guide.
+- Every route is sent, even one that's already out of date. So if many commands change a very long route at the same moment, they can fill its carrier's 512 KB and cut them off, however fast they read. Eight `KNOW`s can do that to a route of 2,000 lanes.
 - A line with a control character, a tab or a mark that changes the direction of text is refused.
-- A bad first line, or a name that's taken, ends the call. A later bad line doesn't.
+- A bad first line, or a name that's taken, ends the call. A later bad line doesn't. A name is taken until its caller has said `BYE` or their connection has ended, so they can't redial under it before then.
 - A caller is cut off after a minute without introducing themselves or going on with a half-sent line, or with 512 KB unread, and a carrier after 30 minutes of silence, even while waiting. `SAY` is refused while the other has 64 KB unread.
 - The map is saved each second and at shutdown, and `OK` doesn't wait for that, so a crash can lose the last second's marks and reports. If the disk fails, calls go on and the relay logs it. Calls and walks aren't saved.
