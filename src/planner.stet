@@ -60,7 +60,6 @@ pub fn can_reach(atlas: Atlas, from: LandmarkId, to: LandmarkId) -> Bool {
   proof is_a_way(Way { steps: [] }, atlas, from, from)
   while unexplored.pop() is some(here) {
     invariant are_in_reach(is_reached, unexplored, atlas, from)
-    invariant is_reached.size == atlas.landmarks.size and is_reached[Int(from)]
     invariant every id: LandmarkId, _ in atlas.landmarks {
       not is_reached[Int(id)]
         or unexplored.has(id)
@@ -69,7 +68,6 @@ pub fn can_reach(atlas: Atlas, from: LandmarkId, to: LandmarkId) -> Bool {
 
     lanes = atlas.landmarks[here].lanes
     for at, lane in lanes {
-      invariant is_reached.size == atlas.landmarks.size and is_reached[Int(from)]
       invariant are_in_reach(is_reached, unexplored, atlas, from)
       invariant is_explored(is_reached, atlas, here, lanes[..at])
       invariant every id: LandmarkId, _ in atlas.landmarks {
