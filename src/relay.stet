@@ -417,6 +417,9 @@ fn Relay.mend_routes(edit self, busy: Set<Caller>) {
   if not still_busy.has_all(busy) { @replan_together(standing, still_busy, told) }
   prove @is_replan_of(old self)
   @replan_the_misled(told)
+
+  // This isn't needed, but without it the proof takes a long search.
+  prove @is_replan_of(old self)
 }
 
 // Call this when a guide has come free or a lane has opened.
