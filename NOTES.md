@@ -4,6 +4,7 @@
 - **Where does the map come from?** The lanes are unmapped, so the map is whatever residents have marked. A lane stays on it when its guides hang up, which is how a route can have a stretch without a guide.
 - **How far round is a guide worth?** Any distance. A route has the fewest lanes without a guide, then the fewest changes of guide, then the fewest lanes. Lanes have no lengths.
 - **Is a guide kept for a carrier who will need them later?** No. A guide is only taken while talking, so one further on may be busy by the time the carrier gets there. The route is then planned again.
+- **May a carrier whose route one line upsets twice be handed over needlessly?** They can be. After a report or a hang-up, a carrier who has a guide may choose another, and choose again when someone else takes a guide further on. Each choice is the best at its moment, but the second can end in a handover that the first guide would have saved, and others may have been planned around the first. It takes several carriers, and is rare.
 - **Who may call?** Anyone who can reach the port, under any name that's free, and every caller is believed. So anyone can block a lane, or fill the map for good.
 - **Is a call voice?** No, it's lines of text. The relay doesn't read what callers say to each other, so rule 1 is about what the relay itself asks.
 
@@ -29,7 +30,7 @@
 - When a guide on a waiting carrier's route takes another call, the carrier gets the best route among the free guides, and is put through if it begins with one. Earlier walks go first. A carrier who has a guide, or is on a lane, isn't told until their route is next looked at.
 - Those new routes may take guides in their turn. The relay follows that up for about as many routes as there are walks. After that, a route that's upset keeps its lanes, with a `GAP` in place of the busy guide, so it may not be the best until it's next looked at.
 - A guide stays to the end of a lane. If they hang up partway, a free guide who knows that lane steps in, which isn't a handover. Of several, it's the one who makes for the best route.
-- A guide who comes free goes to the waiting carrier whose walk began first, of those whose best route then begins with them.
+- A guide who comes free goes to the waiting carrier whose walk began first, of those whose best route then begins with them. They aren't taken back for an earlier walk whose route is upset later in the same change.
 - If one report or hang-up sets several guides free, the new routes may leave some of them out until the next landmark.
 - An `ALONE` that crosses with a hang-up or a new route is accepted, if it names the next landmark. The carrier then gets the warning just ahead of the `OK`. A `GO` is refused if the lane has lost its guide.
 - Every route is sent, even one that's already out of date. So if many commands change a very long route at the same moment, they can fill its carrier's 512 KB and cut them off, however fast they read. Eight `KNOW`s can do that to a route of 2,000 lanes.
