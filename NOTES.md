@@ -4,7 +4,7 @@
 - **Where does the map come from?** The lanes are unmapped, so the map is whatever residents have marked. A lane stays on it when its guides hang up, which is how a route can have a stretch without a guide.
 - **How far round is a guide worth?** Any distance. A route has the fewest lanes without a guide, then the fewest changes of guide, then the fewest lanes. Lanes have no lengths.
 - **Is a guide kept for a carrier who will need them later?** No. A guide is only taken while talking, so one further on may be busy by the time the carrier gets there. The route is then planned again.
-- **May a carrier whose route one line upsets twice be handed over needlessly?** They can be. After a report or a hang-up, a carrier who has a guide may choose another, and choose again when someone else takes a guide further on. Each choice is the best at its moment, but the second can end in a handover that the first guide would have saved, and others may have been planned around the first. It takes several carriers, and is rare.
+- **Must rule 6 be exact when one report or hang-up replans several carriers who have guides?** Today it isn't quite. Such a carrier may choose a guide, and choose again once others have chosen. Each choice is the best at its moment, but the first can be given up after others were planned around it. So someone can get a needless handover, or miss a guide who was free all along. It's rare, and `play(940323560014394652, 150)` in src/switchboard.tests shows it. Mending it would change how carriers who have a guide are replanned.
 - **Who may call?** Anyone who can reach the port, under any name that's free, and every caller is believed. So anyone can block a lane, or fill the map for good.
 - **Is a call voice?** No, it's lines of text. The relay doesn't read what callers say to each other, so rule 1 is about what the relay itself asks.
 

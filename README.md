@@ -106,7 +106,7 @@ Also, `WALK` between two landmarks on the map is accepted from any carrier who h
 - They cover commands that finish. Indexes and sums are checked at run time, and the planner panics if its search misses a way that exists. A panic, or 10 s of work on one command, ends that call and undoes the command. A hang-up that's undone is tried again before anyone's next line.
 
 ## What's only tested
-- **That a route is the best one (rule 6).** The planner is compared with a search of every path on small maps. On random days, each route that's announced or kept at a landmark is compared with a slow model, and so is a waiting carrier's after every line.
+- **That a route is the best one (rule 6).** The planner is compared with a search of every path on small maps. On random days, each route that's announced or kept at a landmark is compared with a slow model, and so is a waiting carrier's after every line. NOTES.md gives the cases in which a route can fall short, when one line replans several carriers.
 - **What callers hear.** The random days check all the rules from that alone. They also check that every change of route or guide is announced, that a waiting carrier is sent no needless route, that nobody is turned back without cause, that a blocked lane is announced once, that a freed guide goes to whoever waited first, that words arrive, and that what's said makes no difference to anything else that's heard.
 - Reading commands, timeouts, callers who act or hang up at the same time, and that no line finds a caller whose connection has ended.
 - That the map survives a restart, a power failure and a full disk, and that the built relay works at its limits.
