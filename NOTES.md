@@ -4,7 +4,8 @@
 - **Where does the map come from?** The lanes are unmapped, so the map is whatever residents have marked. A lane stays on it when its guides hang up, which is how a route can have a stretch without a guide.
 - **How far round is a guide worth?** Any distance. A route has the fewest lanes without a guide, then the fewest changes of guide, then the fewest lanes. Lanes have no lengths.
 - **Is a guide kept for a carrier who will need them later?** No. A guide is only taken while talking, so one further on may be busy by the time the carrier gets there. The route is then planned again.
-- **Must rule 6 be exact when one report or hang-up replans several carriers who have guides?** Today it isn't quite. Such a carrier may choose a guide, and choose again once others have chosen. Each choice is the best at its moment, but the first can be given up after others were planned around it. So someone can get a needless handover, or miss a guide who was free all along. It's rare, and `play(940323560014394652, 150)` in src/switchboard.tests shows it. Mending it would change how carriers who have a guide are replanned.
+- **Does `ADD` or `SKIP` repeat a `NO-WAY`?** Only if the stop that it named is skipped, and then it names the first that's left. Otherwise a carrier who still has no way just gets `OK`.
+- **Is a route kept when a carrier goes back to the start of their lane?** On a round it is, unless it no longer works or there's a better one. A plain `WALK` is planned afresh there, since its lines mustn't change, so it can get another route that's only as good.
 - **Who may call?** Anyone who can reach the port, under any name that's free, and every caller is believed. So anyone can block a lane, or fill the map for good.
 - **Is a call voice?** No, it's lines of text. The relay doesn't read what callers say to each other, so rule 1 is about what the relay itself asks.
 
@@ -14,10 +15,13 @@
 3. As a guide I talk to one carrier at a time, and what we say reaches nobody else.
 4. I'm only handed over at a landmark that both guides know.
 5. I'm never sent into a lane that's reported blocked.
-6. My route is planned with as few unguided lanes, and then as few changes of guide, as there can be, and I get a new one when a guide on it hangs up or a lane on it is blocked.
+6. My route is planned with as few unguided lanes, and then as few changes of guide, as there can be, and I get a new one when a guide on it hangs up or a lane on it is blocked. The other rules say when a route may fall short.
 7. I'm never left without a guide for my next lane while one who knows it is free.
 8. While I wait at a landmark with no guide, my route never counts on a guide who's talking to someone else.
 9. On a blocked lane, I'm never told that there's no way while there's one from the end that I left.
+10. While my round lasts, a stop leaves my list only when I say that I'm at it, or skip it. I hear `STOP` once each time that I cross one off, and `ARRIVED` only when none is left.
+
+Rules 1 to 9 hold on a round as they do on a walk. A route, or a way, is then to any stop that's left.
 
 ## Other rules
 - A guide's marks last for one call, since the next caller with that name may be someone else. They can't be taken back, except by hanging up.
@@ -32,6 +36,11 @@
 - A guide stays to the end of a lane. If they hang up partway, a free guide who knows that lane steps in, which isn't a handover. Of several, it's the one who makes for the best route.
 - A guide who comes free goes to the waiting carrier whose walk began first, of those whose best route then begins with them. They aren't taken back for an earlier walk whose route is upset later in the same change.
 - If one report or hang-up sets several guides free, the new routes may leave some of them out until the next landmark.
+- A route may also fall short when one report or hang-up replans several carriers who have guides. Such a carrier may choose a guide, and choose again once others have been planned around the first choice. So someone can get a needless handover, or miss a guide who was free all along.
+- A round's next stop is chosen afresh whenever its route is looked at, which includes each `ADD` and `SKIP`. If the route isn't kept, a tie goes to the stop named first. A stop with no open way stays on the list.
+- A round is one walk, and keeps its place among the earlier and later ones. It ends with its call, and a guide hears nothing about its stops.
+- A stop that's named twice counts once and keeps its first place. One that was crossed off may be added again, and so may either end of the lane underfoot.
+- If a line has several faults, `ROUND` is refused as `WALK` would be before it's refused with `too_many_stops`. For `ADD`, the order is `no_such_landmark`, `too_many_stops`, `same_landmark`. `SKIP` of a landmark that isn't on the map is `not_a_stop`.
 - An `ALONE` that crosses with a hang-up or a new route is accepted, if it names the next landmark. The carrier then gets the warning just ahead of the `OK`. A `GO` is refused if the lane has lost its guide.
 - Every route is sent, even one that's already out of date. So if many commands change a very long route at the same moment, they can fill its carrier's 512 KB and cut them off, however fast they read. Eight `KNOW`s can do that to a route of 2,000 lanes.
 - A line with a control character, a tab or a mark that changes the direction of text is refused.
