@@ -4,6 +4,7 @@
 - **Where does the map come from?** The lanes are unmapped, so the map is whatever residents have marked. A lane stays on it when its guides hang up, which is how a route can have a stretch without a guide.
 - **How far round is a guide worth?** Any distance. A route has the fewest lanes without a guide, then the fewest changes of guide, then the fewest lanes. Lanes have no lengths.
 - **Is a guide kept for a carrier who will need them later?** No. A guide is only taken while talking, so one further on may be busy by the time the carrier gets there. The route is then planned again.
+- **May a route fall short when just one of the replanned carriers has a guide?** Very rarely, it does. They're handed over for the sake of a guide further on, whom a waiting carrier takes in the same change, and then the handover was needless. `play(26247, 300)` in src/switchboard.tests shows it, as the random check doesn't excuse it. Mending it would change what a plain `WALK` hears.
 - **Does `ADD` or `SKIP` repeat a `NO-WAY`?** Only if the stop that it named is skipped, and then it names the first that's left. Otherwise a carrier who still has no way just gets `OK`.
 - **Is a route kept when a carrier goes back to the start of their lane?** On a round it is, unless it no longer works or there's a better one. A plain `WALK` is planned afresh there, since its lines mustn't change, so it can get another route that's only as good.
 - **Who may call?** Anyone who can reach the port, under any name that's free, and every caller is believed. So anyone can block a lane, or fill the map for good.
@@ -36,7 +37,7 @@ Rules 1 to 9 hold on a round as they do on a walk. A route, or a way, is then to
 - A guide stays to the end of a lane. If they hang up partway, a free guide who knows that lane steps in, which isn't a handover. Of several, it's the one who makes for the best route.
 - A guide who comes free goes to the waiting carrier whose walk began first, of those whose best route then begins with them. They aren't taken back for an earlier walk whose route is upset later in the same change.
 - If one report or hang-up sets several guides free, the new routes may leave some of them out until the next landmark.
-- A route may also fall short when one report or hang-up replans several carriers who have guides. Such a carrier may choose a guide, and choose again once others have been planned around the first choice. So someone can get a needless handover, or miss a guide who was free all along.
+- A route may also fall short when one report or hang-up replans several carriers who have guides. Such a carrier may choose a guide, and choose again once others have been planned around the first choice. So one of them can get a needless handover, miss a guide who was free all along, or count on one who stays busy.
 - A round's next stop is chosen afresh whenever its route is looked at, which includes each `ADD` and `SKIP`. If the route isn't kept, a tie goes to the stop named first. A stop with no open way stays on the list.
 - A round is one walk, and keeps its place among the earlier and later ones. It ends with its call, and a guide hears nothing about its stops.
 - A stop that's named twice counts once and keeps its first place. One that was crossed off may be added again, and so may either end of the lane underfoot.

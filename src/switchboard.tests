@@ -510,11 +510,30 @@ fn Day.check_fresh_route(self, name: Text, earlier: Map<Text, Phone>) {
   }
 
   best = @best_score(ways, destination, guides) else panic("the route is a way there")
+  if @may_fall_short(name, earlier) { return }
   expect score_of(own_guide, phone.route) <= best
   for step in phone.route {
     guide = step.guide else continue
     expect is_free_for(earlier, guide, name) or @phones[guide].partner != earlier[guide].partner
   }
+}
+
+// The line broke the routes of several carriers who had guides, and this is one of them.
+fn Day.may_fall_short(self, name: Text, earlier: Map<Text, Phone>) -> Bool {
+  replanned = earlier.filter((carrier, was) => {
+    @phones.has(carrier) and was.partner is not none and @has_lost_route(carrier, was)
+  })
+
+  replanned.size > 1 and replanned.has(name)
+}
+
+// A guide on the route has just hung up, or a report has shut a lane ahead or turned them back.
+fn Day.has_lost_route(self, name: Text, was: Phone) -> Bool {
+  ahead = was.route.last_items(max(was.route.size - Int(was.is_on_a_lane), 0))
+  is_turned = @phones[name].prompt is ["TURN-BACK", ..] and was.prompt is not ["TURN-BACK", ..]
+  was.route.any(step => step.guide is some(guide) and not @phones.has(guide))
+    or ahead.any(step => lane(step.from, step.to) == @newly_blocked)
+    or (@report is not none and is_turned)
 }
 
 fn is_waiting(phone: Phone) -> Bool {
@@ -549,6 +568,13 @@ fn Day.can_be_walked(self, route: [ToldStep], guides: [Text]) -> Bool {
 }
 
 test "the rules hold all day" (seed: u64) { _ = play(seed, 300) }
+
+test "a route may fall short when one line replans several carriers who have guides" {
+  _ = play(940323560014394652, 150)
+
+  // One route counts on a guide whom another carrier lets go, and then takes back.
+  _ = play(3177, 60)
+}
 
 test "what's said on a call makes no difference to anything else that's heard" (seed: u64) {
   expect play(seed, 150, "left").overheard == play(seed, 150, "upstairs").overheard
