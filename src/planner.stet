@@ -1,5 +1,5 @@
-// Finds the best route: the fewest lanes without a guide, then the fewest changes of guide, and
-// then the fewest lanes.
+// Finds the best route to any of a carrier's stops: the fewest lanes without a guide, then the
+// fewest changes of guide, and then the fewest lanes.
 import graph
 import ./atlas { Atlas, LandmarkId, LaneId, max_lanes }
 import ./caller { Caller, Guides, knows }
@@ -10,7 +10,7 @@ pub data Step { lane: LaneId, from: LandmarkId, to: LandmarkId, guide: Caller? }
 
 pub data Request {
   from: LandmarkId,
-  to: LandmarkId,
+  stops: List<LandmarkId>,    // The route may end at any of these. A tie goes to the first.
   free_guides: List<Caller>,  // The guides that the route may use.
   // Those of them that the carrier could come to `from` with, so that going on with one is no
   // change. It's the carrier's own guide, or else any who could step in on the lane underfoot.
@@ -39,6 +39,16 @@ pub spec fn leads(route: [Step], atlas: Atlas, from: LandmarkId, to: LandmarkId)
   }
 }
 
+pub spec fn leads_to_a_stop(
+  route: [Step],
+  atlas: Atlas,
+  from: LandmarkId,
+  stops: [LandmarkId],
+) -> Bool {
+  end = route.last()?.to else from
+  stops.has(end) and leads(route, atlas, from, end)
+}
+
 pub spec fn is_open_way(route: [Step], atlas: Atlas, from: LandmarkId, to: LandmarkId) -> Bool {
   leads(route, atlas, from, to) and every step in route { not atlas.blocked.has(step.lane) }
 }
@@ -50,9 +60,13 @@ pub spec fn has_way(atlas: Atlas, from: LandmarkId, to: LandmarkId) -> Bool {
   any way: Way { is_open_way(way.steps, atlas, from, to) }
 }
 
-// Whether open lanes lead there, with guides or without.
-pub fn can_reach(atlas: Atlas, from: LandmarkId, to: LandmarkId) -> Bool {
-  claim result == has_way(atlas, from, to)
+pub spec fn has_way_to_a_stop(atlas: Atlas, from: LandmarkId, stops: [LandmarkId]) -> Bool {
+  any stop in stops { has_way(atlas, from, stop) }
+}
+
+// Whether open lanes lead to any of these stops, with guides or without.
+pub fn can_reach(atlas: Atlas, from: LandmarkId, stops: [LandmarkId]) -> Bool {
+  claim result == has_way_to_a_stop(atlas, from, stops)
 
   var is_reached = List.filled(atlas.landmarks.size, false)
   is_reached[Int(from)] = true
@@ -85,13 +99,15 @@ pub fn can_reach(atlas: Atlas, from: LandmarkId, to: LandmarkId) -> Bool {
     }
   }
 
-  prove every way: Way {
-    if is_open_way(way.steps, atlas, from, to) { is_reached.get(Int(to)) == true }
+  prove every stop in stops {
+    every way: Way {
+      if is_open_way(way.steps, atlas, from, stop) { is_reached.get(Int(stop)) == true }
+    }
   } by {
-    stays_within(is_reached, way.steps, atlas, from, to)
+    stays_within(is_reached, way.steps, atlas, from, stop)
   }
 
-  is_reached[Int(to)]
+  stops.any(stop => is_reached[Int(stop)])
 }
 
 // Open lanes lead to each landmark that the search has come to.
@@ -203,15 +219,15 @@ fn guided_lanes(atlas: Atlas, guides: Guides, request: Request) -> SideTable<Lan
   is_guided
 }
 
-// The cheapest way from each landmark to the destination, if changes of guide were free. That's far
-// quicker to find than a route, as it doesn't matter who knows a lane.
+// The cheapest way from each landmark to a stop, if changes of guide were free. That's far quicker
+// to find than a route, as it doesn't matter who knows a lane.
 fn estimates(
   atlas: Atlas,
   is_guided: SideTable<LaneId, Bool>,
   request: Request,
 ) -> graph.ShortestPaths {
   var search = graph.Search.new(atlas.landmarks.size)
-  search.start([graph.Step { to: Int(request.to), cost: 0 }])
+  search.start(request.stops.map(stop => graph.Step { to: Int(stop), cost: 0 }))
   while search.next() is some((node, _)) {
     here = LandmarkId.at(atlas.landmarks, node)
     for lane in atlas.landmarks[here].lanes {
@@ -243,18 +259,26 @@ spec fn is_linked(tried: [Attempt], atlas: Atlas, start: LandmarkId) -> Bool {
   }
 }
 
-// The steps that led to an attempt, ending with its own.
-fn trace_back(tried: [Attempt], last: u32?, atlas: Atlas, request: Request) -> List<Step> {
+// A stop that the search has come to, by its place among the stops, and the attempt that got there.
+data Finish { place: Size, cost: Int, last: u32? }
+
+spec fn Finish.is_among(self, tried: [Attempt], request: Request) -> Bool {
+  request.stops.get(@place) is some(stop) and is_at(tried, @last, request.from, stop)
+}
+
+// The steps that led to a stop.
+fn trace_back(tried: [Attempt], finish: Finish, atlas: Atlas, request: Request) -> List<Step> {
   proved require is_linked(tried, atlas, request.from)
-  proved require is_at(tried, last, request.from, request.to)
-  claim leads(result, atlas, request.from, request.to)
+  proved require finish.is_among(tried, request)
+  claim leads_to_a_stop(result, atlas, request.from, request.stops)
   claim every step in result { tried.any(attempt => attempt.step == step) }
 
-  var backward = List<Step>(), earliest = last
-  spec var reached = request.to
+  var backward = List<Step>(), earliest = finish.last
+  spec stop = request.stops[finish.place]
+  spec var reached = stop
   while earliest is some(place) {
     invariant is_at(tried, earliest, request.from, reached)
-    invariant leads(backward.reversed(), atlas, reached, request.to)
+    invariant leads(backward.reversed(), atlas, reached, stop)
 
     backward.push(tried[place].step)
     earliest = tried[place].previous
@@ -264,19 +288,19 @@ fn trace_back(tried: [Attempt], last: u32?, atlas: Atlas, request: Request) -> L
   backward.reversed()
 }
 
-// Returns none if no open lanes lead there.
+// Returns none if no open lanes lead to any stop.
 //
 // This is an A* search, with a node for each landmark and each companion that the carrier
-// could reach it with. A companion is a free guide, or nobody.
+// could reach it with. A companion is a free guide, or nobody. One search covers all the stops.
 pub fn best_route(atlas: Atlas, guides: Guides, request: Request) -> List<Step>? {
   claim if result is some(route) {
     every step in route { is_sound(step, atlas, guides, request) }
   }
 
-  claim if result is some(route) { leads(route, atlas, request.from, request.to) }
-  claim if has_way(atlas, request.from, request.to) { result is not none }
+  claim if result is some(route) { leads_to_a_stop(route, atlas, request.from, request.stops) }
+  claim if has_way_to_a_stop(atlas, request.from, request.stops) { result is not none }
 
-  if not can_reach(atlas, request.from, request.to) { return none }
+  if not can_reach(atlas, request.from, request.stops) { return none }
   is_guided = guided_lanes(atlas, guides, request)
   remaining = estimates(atlas, is_guided, request)
 
@@ -298,13 +322,17 @@ pub fn best_route(atlas: Atlas, guides: Guides, request: Request) -> List<Step>?
 
   var cheapest = SideTable<LandmarkId, Int?>.filled(atlas.landmarks, none)
   var tried = List<Attempt>()  // The search numbers its edges by their place here.
+  var best: Finish? = none
   while search.next() is some((node, cost_so_far)) {
     invariant every attempt in tried { is_sound(attempt.step, atlas, guides, request) }
     invariant is_linked(tried, atlas, request.from)
+    invariant best is not some(finish) or finish.is_among(tried, request)
+
+    // The first stop that's found is the cheapest, but one that was named before it may yet tie.
+    if best is some(finish) and (finish.place == 0 or search.lower_bound > finish.cost) { break }
 
     previous = search.paths.last_step(node).map(((_, edge)) => edge)
     here = if previous is some(place) { tried[place].step.to } else { request.from }
-    if here == request.to { return trace_back(tried, previous, atlas, request) }
 
     // A change of guide costs the same whoever hands over, so it's only worth trying after the
     // cheapest way to a landmark, which is the first. A later way has to beat making that change.
@@ -315,6 +343,13 @@ pub fn best_route(atlas: Atlas, guides: Guides, request: Request) -> List<Step>?
       choices = (current, current + 1)
     } else {
       cheapest[here] = cost_so_far
+      if request.stops.find(here) is some(place) {
+        if best is not some(finish) or place < finish.place {
+          best = Finish { place, cost: cost_so_far, last: previous }
+        }
+
+        continue
+      }
     }
 
     for lane in atlas.landmarks[here].lanes {
@@ -339,7 +374,7 @@ pub fn best_route(atlas: Atlas, guides: Guides, request: Request) -> List<Step>?
     }
   }
 
-  panic("open lanes lead there")
+  trace_back(tried, best else panic("open lanes lead to a stop"), atlas, request)
 }
 
 // A way to a landmark, which any guide of the crew could have finished.
@@ -382,9 +417,9 @@ pub fn has_route_under(limit: Int, atlas: Atlas, guides: Guides, request: Reques
   queue.push(start, comes_first)
   while take_next(edit queue) is some(arrival) {
     here = arrival.landmark
-    if here == request.to { return true }
-
     is_first = cheapest[here] is none
+    if is_first and request.stops.has(here) { return true }
+
     if is_first { cheapest[here] = arrival.cost }
     crew = arrival.crew.without(arrived[here])
     arrived[here].add_all(crew)

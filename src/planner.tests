@@ -14,12 +14,12 @@ fn Town.draw(edit self, guide: Int?, path: Str) {
   }
 }
 
+// `to` names one stop or several, as in "b c".
 fn Town.request(self, from: Str, to: Str) -> Request? {
-  Request {
-    from: try @atlas.find_landmark(Name(from)),
-    to: try @atlas.find_landmark(Name(to)),
-    free_guides: @guides.keys(),
-  }
+  var stops = List<LandmarkId>()
+  for name in to.words() { stops.push(try @atlas.find_landmark(Name(name))) }
+
+  Request { from: try @atlas.find_landmark(Name(from)), stops, free_guides: @guides.keys() }
 }
 
 // Shows each step as its guide, or "?", and the landmark that it leads to.
@@ -66,6 +66,21 @@ test "a route can cross the whole map without a guide" {
   expect town.route("p0", "p{max_lanes}")?.count("?") == max_lanes
 }
 
+test "a route goes to the best stop, and a tie to the one that's named first" {
+  var town = Town {}
+  town.draw(0, "c b a d e")
+  town.draw(1, "b f")
+  town.draw(none, "a g")
+  town.draw(1, "x y")
+  expect town.route("a", "x g f c e") == "0b 0c"
+  expect town.route("a", "x g f e c") == "0d 0e"
+  expect town.route("a", "x g f e c b") == "0b"
+  expect town.route("a", "x g f") == "0b 1f"
+  expect town.route("a", "x g") == "?g"
+  expect town.route("a", "b a") == ""
+  expect town.route("a", "x y") is none
+}
+
 // ## A slow model, which tries every path and every choice of guides
 
 type Spot = Int where 0 <= it < 6
@@ -101,6 +116,7 @@ test "a route joins up, and is as good as the best of all routes" (
   busy: GuideNumber?,
   own: [GuideNumber?; 2],
   blocked: [(Spot, Spot); 2],
+  round: [Spot; 3],
 ) {
   marks = drawn.filter(mark => mark.one_end != mark.other_end)
   var town = Town {}
@@ -126,10 +142,18 @@ test "a route joins up, and is as good as the best of all routes" (
     at_hand.map(guide => some(Int(guide)))
   }
 
-  for goal in 1..6 {
-    request = Request { ..(town.request("0", "{goal}") else continue), free_guides, at_hand }
-    expected = firsts.filter_map(first => best_score(usable, [0], first, (0, 0, 0), goal)).min()
-    expect can_reach(town.atlas, request.from, request.to) == (expected is not none)
+  var goal_lists: List<List<Int>> = [[1], [2], [3], [4], [5], [1, 2, 3, 4, 5], [5, 4, 3]]
+  goal_lists.push(round.map(spot => Int(spot)))
+  for wanted in goal_lists {
+    goals = wanted.filter(goal => town.atlas.find_landmark("{goal}") is not none)
+    names = goals.map(goal => "{goal}").join(" ")
+    request = Request { ..(town.request("0", names) else continue), free_guides, at_hand }
+    scores = goals.map(goal => {
+      firsts.filter_map(first => best_score(usable, [0], first, (0, 0, 0), goal)).min()
+    })
+
+    expected = scores.filter_map(score => score).min()
+    expect can_reach(town.atlas, request.from, request.stops) == (expected is not none)
     steps = best_route(town.atlas, town.guides, request) else {
       expect expected is none
       expect not has_route_under(Int.max_value(), town.atlas, town.guides, request)
@@ -152,7 +176,7 @@ test "a route joins up, and is as good as the best of all routes" (
       here = step.to
     }
 
-    expect here == request.to and expected == score
+    expect expected == score and request.stops.find(here) == scores.find(expected)
     cost = route_cost(request, steps)
     expect has_route_under(cost + 1, town.atlas, town.guides, request)
     expect not has_route_under(cost, town.atlas, town.guides, request)
@@ -175,7 +199,7 @@ test "the two searches agree on a wider map, with a guide on every line" (seed: 
     }
   }
 
-  everyone = town.request("0-0", "4-4") else panic("they were drawn")
+  everyone = town.request("0-0", each("4-4", "4-4 2-5 5-3")) else panic("they were drawn")
   for share in [1, 2, 8] {
     request = Request {
       ..everyone,

@@ -266,8 +266,8 @@ fn Relay.turn_back_the_cut_off(edit self) {
   for _, edit walk in @walks {
     underfoot = walk.underfoot else continue
     if @atlas.blocked.has(underfoot.lane)
-        and not planner.can_reach(@atlas, walk.landmark, walk.destination)
-        and planner.can_reach(@atlas, underfoot.from, walk.destination) {
+        and not planner.can_reach(@atlas, walk.landmark, [walk.destination])
+        and planner.can_reach(@atlas, underfoot.from, [walk.destination]) {
       walk.turn_back_from(underfoot.lane)
     }
   }
@@ -560,7 +560,7 @@ fn Relay.can_help(self, carrier: Caller, walk: Walk) -> Bool {
     return true
   }
 
-  steps = walk.ahead else return planner.can_reach(@atlas, walk.landmark, walk.destination)
+  steps = walk.ahead else return planner.can_reach(@atlas, walk.landmark, [walk.destination])
   walk.underfoot is none
     and planner.has_route_under(planner.route_cost(request, steps), @atlas, @guides, request)
 }
@@ -614,7 +614,7 @@ fn Relay.request_for(
     (none, none) => []
   }
 
-  planner.Request { from: walk.landmark, to: walk.destination, free_guides, at_hand }
+  planner.Request { from: walk.landmark, stops: [walk.destination], free_guides, at_hand }
 }
 
 // A carrier isn't given a new route unless it's better, or theirs no longer works.
