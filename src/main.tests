@@ -53,7 +53,7 @@ test "a later slip doesn't end the call, and BYE does" with scenarios {
     carrier("pat")
     expect refusal("pat", "DANCE") == "bad_command"
     expect send("pat", "HELP").first_items(2)
-      == ["OK 11", "HELP KNOW a b ...   a guide marks the lane from each landmark to the next"]
+      == ["OK 12", "HELP KNOW a b ...   a guide marks the lane from each landmark to the next"]
     expect refusal("pat", "x".repeat(1_024)) == "bad_command"
     expect refusal("pat", "x".repeat(1_025)) == "too_long"
     reply = write_bytes("pat", "BYE\nDANCE\n", 1s)
@@ -850,6 +850,123 @@ test "a carrier with no way from either end is turned back when one opens behind
 
     // Pat was past the obstacle.
     expect send("pat", "AT bakery") == ["OK", "ENDED ana", "NO-WAY bakery mill"]
+  })
+}
+
+// ## Rounds
+
+// The village is one street, from the pump to the oak. Ana and Bo both know the chapel.
+fn with_village(scenario: fn()) {
+  with_server(() => {
+    guide("ana", ["pump well bakery chapel"])
+    guide("bo", ["chapel mill oak"])
+    carrier("pat")
+    scenario()
+  })
+}
+
+test "a round takes the best stop each time, and keeps its guide past one" with scenarios {
+  with_village(() => {
+    expect send("pat", "ROUND well oak chapel bakery") == [
+      "OK",
+      "NEXT-STOP bakery",
+      "ROUTE 1",
+      "LEG ana well bakery",
+      "TALKING ana",
+      "NEXT well bakery",
+    ]
+    expect heard_by("ana") == ["TALKING pat", "ASK well bakery"]
+    expect walk_to("pat", "bakery") == [
+      "OK",
+      "STOP bakery 2",
+      "NEXT-STOP chapel",
+      "ROUTE 1",
+      "LEG ana bakery chapel",
+      "NEXT bakery chapel",
+    ]
+    expect heard_by("ana") == ["ASK bakery chapel"]
+    expect walk_to("pat", "chapel") == [
+      "OK",
+      "STOP chapel 1",
+      "HANDOVER chapel ana bo",
+      "ENDED ana",
+      "NEXT-STOP oak",
+      "ROUTE 1",
+      "LEG bo chapel mill oak",
+      "TALKING bo",
+      "NEXT chapel mill",
+    ]
+    expect walk_to("pat", "mill") == ["OK", "NEXT mill oak"]
+    expect walk_to("pat", "oak") == ["OK", "STOP oak 0", "ENDED bo", "ARRIVED oak"]
+  })
+}
+
+test "a hang-up can change the next stop" with scenarios {
+  with_village(() => {
+    expect send("pat", "ROUND chapel well mill")[1..4]
+      == ["NEXT-STOP mill", "ROUTE 1", "LEG bo chapel mill"]
+    close("bo")
+    expect heard_by("pat") == [
+      "HUNG-UP bo",
+      "ENDED bo",
+      "NEXT-STOP well",
+      "ROUTE 1",
+      "LEG ana chapel bakery well",
+      "TALKING ana",
+      "NEXT chapel bakery",
+    ]
+    _ = walk_to("pat", "bakery")
+    expect walk_to("pat", "well") == [
+      "OK",
+      "STOP well 1",
+      "NEXT-STOP mill",
+      "ROUTE 2",
+      "LEG ana well bakery chapel",
+      "GAP chapel mill",
+      "NEXT well bakery",
+    ]
+  })
+}
+
+test "a guide who comes free can change the next stop" with scenarios {
+  with_village(() => {
+    carrier("sam")
+    carrier("tim")
+    expect send("sam", "WALK mill oak").has("TALKING bo")
+    expect send("tim", "WALK well pump").has("TALKING ana")
+    expect send("pat", "ROUND chapel well mill")
+      == ["OK", "NEXT-STOP mill", "ROUTE 1", "GAP chapel mill", "NO-GUIDE chapel mill"]
+    expect refusal("pat", "GO mill") == "no_guide"
+    expect send("tim", "CANCEL") == ["OK", "ENDED ana"]
+    expect heard_by("pat") == [
+      "NEXT-STOP well",
+      "ROUTE 1",
+      "LEG ana chapel bakery well",
+      "TALKING ana",
+      "NEXT chapel bakery",
+    ]
+  })
+}
+
+test "a round keeps its route when an earlier stop only ties, even on going back" with scenarios {
+  with_village(() => {
+    _ = send("bo", "BLOCKED well pump")
+    expect send("pat", "ROUND well pump bakery")[1] == "NEXT-STOP bakery"
+    _ = send("bo", "CLEAR well pump")
+    expect send("pat", "GO bakery") == ["OK", "WALKING well bakery"]
+    expect send("pat", "AT well") == ["OK", "NEXT well bakery"]
+  })
+}
+
+test "a round that makes no sense is refused" with scenarios {
+  with_village(() => {
+    expect refusal("pat", "ROUND well") == "bad_command"
+    expect refusal("pat", "ROUND well oak well") == "same_landmark"
+    expect refusal("pat", "ROUND well oak moon") == "no_such_landmark"
+    expect refusal("pat", "ROUND moon oak") == "no_such_landmark"
+    expect refusal("ana", "ROUND well oak") == "not_a_carrier"
+    expect send("pat", "WALK well chapel")[..2] == ["OK", "ROUTE 1"]
+    expect refusal("pat", "ROUND well oak") == "already_walking"
   })
 }
 

@@ -13,6 +13,7 @@ pub type Prompt =
   | turn_back(from: Name, to: Name)
 
 pub type Message =
+  | next_stop(Name)
   | route(legs: List<Leg>)
   | no_way(from: Name, to: Name)
   | prompt(Prompt)
@@ -25,6 +26,7 @@ pub type Message =
 
 pub fn Message.lines(self) -> Text {
   match self {
+    :next_stop(stop) => "NEXT-STOP {stop}"
     :route(legs) => "ROUTE {legs.size}{legs.map(leg => "\n{leg.line()}").join("")}"
     :no_way(from, to) => "NO-WAY {from} {to}"
     :prompt(:next(from, to)) => "NEXT {from} {to}"

@@ -177,10 +177,14 @@ fn for_carrier(relay: Relay, carrier: Caller, earlier: read Walk?, walk: Walk) -
   atlas = relay.atlas
   var notices = List<Notice>()
   route = walk.route()
+  stop = atlas.name_of(walk.next_stop())
   if walk.ahead is none {
-    message = Message.no_way(atlas.name_of(walk.landmark), atlas.name_of(walk.destination))
-    notices.push(Notice { to: carrier, message })
+    notices.push(Notice { to: carrier, message: :no_way(atlas.name_of(walk.landmark), stop) })
   } else if earlier is not some(told) or what_is_left(told, walk) != route {
+    if walk.is_round {
+      notices.push(Notice { to: carrier, message: :next_stop(stop) })
+    }
+
     notices.push(Notice { to: carrier, message: :route(legs_of(relay, route)) })
   }
 

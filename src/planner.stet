@@ -56,7 +56,7 @@ pub spec fn is_open_way(route: [Step], atlas: Atlas, from: LandmarkId, to: Landm
 // Unlike a list in code, this can be of any length.
 spec data Way { steps: List<Step> }
 
-pub spec fn has_way(atlas: Atlas, from: LandmarkId, to: LandmarkId) -> Bool {
+spec fn has_way(atlas: Atlas, from: LandmarkId, to: LandmarkId) -> Bool {
   any way: Way { is_open_way(way.steps, atlas, from, to) }
 }
 

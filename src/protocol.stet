@@ -11,6 +11,7 @@ pub data Introduction { role: Role, name: Name }
 pub type Command =
   | know(path: List<Name>)
   | walk(from: Name, to: Name)
+  | round(from: Name, stops: List<Name>)
   | go(toward: Name, accepts_no_guide: Bool)
   | at(landmark: Name)
   | cancel
@@ -24,6 +25,7 @@ pub type Command =
 pub const help: List<Text> = [
   "KNOW a b ...   a guide marks the lane from each landmark to the next",
   "WALK from to   a carrier asks for a route",
+  "ROUND from ... asks to be taken round all the stops that follow",
   "GO landmark    sets off along the next lane, if it has a guide",
   "ALONE landmark sets off along it even if it has none",
   "AT landmark    says which end of the lane you've reached",
@@ -45,8 +47,9 @@ pub fn parse_command(line: [u8]) -> Command {
   (keyword, rest) = printable_text(line).trim().cut(' ')
   arguments = (rest else "").trim()
   match (keyword.upper_ascii()[..], arguments.words().list()) {
-    ("KNOW", path) if path.size >= 2 => :know(path.map(word => parse_name(word)))
+    ("KNOW", path) if path.size >= 2 => :know(parse_names(path))
     ("WALK", [from, to]) => :walk(parse_name(from), parse_name(to))
+    ("ROUND", names) if names.size >= 2 => :round(parse_name(names[0]), parse_names(names[1..]))
     ("GO", [toward]) => :go(parse_name(toward), accepts_no_guide: false)
     ("ALONE", [toward]) => :go(parse_name(toward), accepts_no_guide: true)
     ("AT", [landmark]) => :at(parse_name(landmark))
@@ -70,12 +73,15 @@ fn printable_text(line: [u8]) -> Str {
 
 fn parse_name(word: Str) -> Name { name.parse(word) else fail Refusal.bad_name }
 
+fn parse_names(words: [Str]) -> List<Name> { words.map(word => parse_name(word)) }
+
 expect parse_introduction("guide  Ana") == Introduction { role: :guide, name: "ana" }
 expect parse_introduction("MAYOR ana") fails :say_who
 expect parse_introduction("GUIDE ana!") fails :bad_name
 expect parse_command(" bye ") == :bye
 expect parse_command("know Well  mill") == :know(["well", "mill"])
 expect parse_command("KNOW well") fails :bad_command
+expect parse_command("round Well oak mill") == :round("well", ["oak", "mill"])
 expect parse_command("say  Suba  a escada, à direita") == :say("Suba  a escada, à direita")
 expect parse_command("SAY ") fails :bad_command
 expect parse_command("BYE now") fails :bad_command

@@ -23,6 +23,7 @@ pub table Refusal  | explanation: Str {
   same_landmark    | "name two different landmarks"
   map_full         | "the map has no room for another lane"
   too_many_lanes   | "a guide can mark up to 500 lanes"
+  too_many_stops   | "a round can have up to 100 stops left"
 }
 
 pub fn Refusal.line(self) -> Text { "ERR {@name}: {@explanation}" }

@@ -9,6 +9,7 @@ import ./refusal { Refusal }
 import ./walk { Underfoot, Walk }
 
 pub const max_lanes_per_guide = 500
+const max_stops = 100
 
 pub type Walks = Map<Caller, Walk>
 
@@ -53,7 +54,7 @@ pub type Relay {
     }
   }
 
-  // Every route joins up, from the carrier to their destination.
+  // Every route joins up, from the carrier to one of their stops.
   claim every _, walk in @walks { walk.joins_up(@atlas) }
 
   claim every guide, _ in @guides { Int(guide) <= @call_count }
@@ -68,10 +69,10 @@ pub type Relay {
   // A guide who's still on the line only leaves a carrier at a landmark that the guide knows.
   claim every pub method { @follows(old self) }
 
-  // A walk keeps its destination.
-  claim every pub method {
+  // A walk keeps its stops. The methods that change them say how.
+  claim every pub method except [reach] {
     every carrier, walk in @walks {
-      (old @walks).get(carrier) is not some(was) or was.destination == walk.destination
+      (old @walks).get(carrier) is not some(was) or walk.has_stops_of(was)
     }
   }
 
@@ -150,7 +151,7 @@ fn Relay.forget(edit self, callers: Set<Caller>) {
   claim @walks.size <= (old @walks).size
   claim every carrier, walk in @walks {
     (old @walks).get(carrier) is some(was)
-      and walk.destination == was.destination
+      and walk.has_stops_of(was)
       and walk.underfoot == was.underfoot
       and (walk.guide == was.guide or (was.guide is some(guide) and callers.has(guide)))
   }
@@ -266,8 +267,8 @@ fn Relay.turn_back_the_cut_off(edit self) {
   for _, edit walk in @walks {
     underfoot = walk.underfoot else continue
     if @atlas.blocked.has(underfoot.lane)
-        and not planner.can_reach(@atlas, walk.landmark, [walk.destination])
-        and planner.can_reach(@atlas, underfoot.from, [walk.destination]) {
+        and not planner.can_reach(@atlas, walk.landmark, walk.stops)
+        and planner.can_reach(@atlas, underfoot.from, walk.stops) {
       walk.turn_back_from(underfoot.lane)
     }
   }
@@ -275,28 +276,51 @@ fn Relay.turn_back_the_cut_off(edit self) {
 
 // ## Walks
 
-pub fn Relay.begin_walk(edit self, carrier: Caller, from: Name, to: Name) {
-  // A carrier who has no walk can begin one between any two landmarks, and it's between those.
-  claim succeeds
-    == (not @guides.has(carrier)
-      and not (old @walks).has(carrier)
-      and from != to
-      and @atlas.find_landmark(from) is not none
-      and @atlas.find_landmark(to) is not none)
+pub fn Relay.begin_walk(edit self, carrier: Caller, from: Name, names: [Name], is_round: Bool) {
+  require not names.is_empty()
+
+  // A carrier who has no walk can begin one from any landmark to up to 100 others.
+  claim if succeeds or names.size <= 100 {
+    succeeds
+      == (not @guides.has(carrier)
+        and not (old @walks).has(carrier)
+        and not names.has(from)
+        and @atlas.find_landmark(from) is not none
+        and every name in names { @atlas.find_landmark(name) is not none })
+  }
+
+  // It's from that landmark, to just those stops.
   claim if succeeds {
     @walks.get(carrier) is some(walk)
       and @atlas.is_named(walk.landmark, from)
-      and @atlas.is_named(walk.destination, to)
+      and walk.is_round == is_round
+      and adds_stops([], names, walk.stops, @atlas)
   }
 
   claim search_count() <= 2 * (old @walks).size + 3
 
   if @guides.has(carrier) { fail Refusal.not_a_carrier }
   if @walks.has(carrier) { fail Refusal.already_walking }
-  if from == to { fail Refusal.same_landmark }
+  if names.has(from) { fail Refusal.same_landmark }
   landmark = @atlas.find_landmark(from) else fail Refusal.no_such_landmark
-  destination = @atlas.find_landmark(to) else fail Refusal.no_such_landmark
-  @replan(carrier, Walk { destination, landmark })
+  @replan(carrier, Walk { stops: with_stops([], names, @atlas), is_round, landmark })
+}
+
+// Puts these stops at the end of a list, other than any that it already has.
+fn with_stops(listed: [LandmarkId], names: [Name], atlas: Atlas) -> List<LandmarkId> {
+  claim if succeeds { adds_stops(listed, names, result, atlas) }
+  claim if listed.size + names.size <= 100
+      and every name in names { atlas.find_landmark(name) is not none } {
+    succeeds
+  }
+
+  var stops = copy listed
+  for name in names {
+    stops.push_unique(atlas.find_landmark(name) else fail Refusal.no_such_landmark)
+  }
+
+  if stops.size > max_stops { fail Refusal.too_many_stops }
+  stops
 }
 
 // The carrier names the landmark and says whether they'd go without a guide, because a notice that
@@ -337,7 +361,7 @@ pub fn Relay.set_off(edit self, carrier: Caller, toward: Name, accepts_no_guide:
   walk = @walk_of(carrier)
   if walk.underfoot is not none { fail Refusal.on_a_lane }
   ahead = walk.ahead else fail Refusal.not_next
-  step = ahead.first() else panic("a walk ends at its destination")
+  step = ahead.first() else panic("nobody stands at a stop that's left")
   if @atlas.name_of(step.to) != toward { fail Refusal.not_next }
   if walk.guide is none and not accepts_no_guide { fail Refusal.no_guide }
 
@@ -347,26 +371,38 @@ pub fn Relay.set_off(edit self, carrier: Caller, toward: Name, accepts_no_guide:
 
 // The carrier has come to the end of their lane, or gone back to its start.
 pub fn Relay.reach(edit self, carrier: Caller, name: Name) {
-  // The walk goes on from the landmark that they name, and only ends at its destination.
-  claim if succeeds and (old @walks).get(carrier) is some(was) {
-    if @walks.get(carrier) is some(now) {
-      now.underfoot is none
-        and @atlas.is_named(now.landmark, name)
-        and now.destination == was.destination
-    } else {
-      @atlas.is_named(was.destination, name)
-    }
+  // The landmark that they name is crossed off, and no other. The walk goes on from there, and ends
+  // just when no stop is left.
+  claim if succeeds {
+    (old @walks).get(carrier) is some(was)
+      and @atlas.find_landmark(name) is some(here)
+      and if @walks.get(carrier) is some(now) {
+        now.underfoot is none
+          and now.landmark == here
+          and now.is_round == was.is_round
+          and now.stops == was.stops.filter(stop => stop != here)
+          and not now.stops.is_empty()
+      } else {
+        every stop in was.stops { stop == here }
+      }
   }
 
   claim search_count() <= 4 * (old @walks).size + 1
 
-  walk = copy @walk_of(carrier)
+  var walk = copy @walk_of(carrier)
   underfoot = walk.underfoot else fail Refusal.not_on_a_lane
   landmark = @atlas.find_landmark(name) else fail Refusal.not_this_lane
   if landmark != walk.landmark and landmark != underfoot.from { fail Refusal.not_this_lane }
 
-  if landmark == walk.destination { return @end_walk(carrier) }
-  ahead = if landmark == walk.landmark { walk.ahead } else { none }
+  walk.remove_stop(landmark)
+  if walk.stops.is_empty() { return @end_walk(carrier) }
+
+  // A carrier who has gone back may keep their route on a round. A plain walk is planned afresh.
+  var ahead = walk.ahead
+  if landmark != walk.landmark and ahead is not none {
+    ahead = if walk.is_round { walk.route() } else { none }
+  }
+
   @replan(carrier, Walk { ..walk, landmark, underfoot: none, ahead })
 }
 
@@ -391,6 +427,22 @@ pub fn Relay.end_walk(edit self, carrier: Caller) {
 fn Relay.walk_of(self, carrier: Caller) -> read Walk {
   if @guides.has(carrier) { fail Refusal.not_a_carrier }
   @walks.get(carrier) else fail Refusal.not_walking
+}
+
+// ## Rounds
+
+// The stops that a carrier has left. One who isn't walking has none.
+pub fn Relay.stops_of(self, carrier: Caller) -> [LandmarkId] {
+  walk = @walks.get(carrier) else return []
+  walk.stops
+}
+
+// Whether the carrier has a round, and this stop is left on it.
+pub fn Relay.is_on_round(self, carrier: Caller, name: Name) -> Bool {
+  @walks.get(carrier) is some(walk)
+    and walk.is_round
+    and @atlas.find_landmark(name) is some(stop)
+    and walk.stops.has(stop)
 }
 
 // ## Planning
@@ -560,7 +612,7 @@ fn Relay.can_help(self, carrier: Caller, walk: Walk) -> Bool {
     return true
   }
 
-  steps = walk.ahead else return planner.can_reach(@atlas, walk.landmark, [walk.destination])
+  steps = walk.ahead else return planner.can_reach(@atlas, walk.landmark, walk.stops)
   walk.underfoot is none
     and planner.has_route_under(planner.route_cost(request, steps), @atlas, @guides, request)
 }
@@ -614,7 +666,7 @@ fn Relay.request_for(
     (none, none) => []
   }
 
-  planner.Request { from: walk.landmark, stops: [walk.destination], free_guides, at_hand }
+  planner.Request { from: walk.landmark, stops: walk.stops, free_guides, at_hand }
 }
 
 // A carrier isn't given a new route unless it's better, or theirs no longer works.
@@ -665,14 +717,17 @@ fn Relay.guides_free_for(self, carrier: Caller) -> List<Caller> {
 // ## Terms for the claims
 
 // No carrier is without a guide for the lane that they need while a free guide knows it. One who
-// has no guide, or is on a lane, isn't without a route while open lanes lead to their destination.
+// has no guide, or is on a lane, isn't without a route while open lanes lead to a stop.
 pub spec fn Relay.strands_nobody(self) -> Bool {
   every _, walk in @walks { not @strands(walk) }
 }
 
 spec fn Relay.strands(self, walk: Walk) -> Bool {
   if walk.guide is not none and walk.underfoot is none { return false }
-  if walk.ahead is none and planner.has_way(@atlas, walk.landmark, walk.destination) { return true }
+  if walk.ahead is none and planner.has_way_to_a_stop(@atlas, walk.landmark, walk.stops) {
+    return true
+  }
+
   walk.guide is none
     and walk.current_step() is some(step)
     and any guide, lanes in @guides { lanes.has(step.lane) and not @is_busy(guide) }
@@ -788,6 +843,17 @@ pub spec fn Relay.has_marked(self, guide: Caller, one: Str, other: Str) -> Bool 
 // The lane runs from a landmark of the path to the next.
 pub spec fn is_along(path: [Name], atlas: Atlas, lane: LaneId) -> Bool {
   any i in 1..path.size { atlas.runs_between(lane, path[i - 1], path[i]) }
+}
+
+// The stops that were listed keep their places, and are followed by the others with these names,
+// once each.
+spec fn adds_stops(listed: [LandmarkId], names: [Name], stops: [LandmarkId], atlas: Atlas) -> Bool {
+  listed.size <= stops.size <= 100
+    and stops[..listed.size] == listed
+    and (every name in names { atlas.find_landmark(name) is some(stop) and stops.has(stop) })
+    and every i in listed.size..stops.size {
+      not stops[..i].has(stops[i]) and any name in names { atlas.find_landmark(name) == stops[i] }
+    }
 }
 
 spec fn is_guided_rightly(walk: Walk, guides: Guides) -> Bool {

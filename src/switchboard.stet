@@ -2,9 +2,10 @@
 import shared_state { SharedState, Tx, Visitor }
 import ./atlas { Atlas, LaneId }
 import ./caller { Caller, knows }
+import ./name { Name }
 import ./notices
 import ./outboxes { Outbox, Outboxes }
-import ./planner { has_way }
+import ./planner { has_way_to_a_stop }
 import ./protocol { Command, Introduction }
 import ./refusal { Refusal }
 import ./relay { Relay, is_along, search_count }
@@ -34,7 +35,7 @@ pub type Switchboard {
   claim every _, walk in @relay.walks {
     if walk.underfoot is some(entered) and @relay.atlas.blocked.has(entered.lane) {
       left = if entered.is_turning_back { walk.landmark } else { entered.from }
-      walk.ahead is not none or not has_way(@relay.atlas, left, walk.destination)
+      walk.ahead is not none or not has_way_to_a_stop(@relay.atlas, left, walk.stops)
     }
   }
 
@@ -116,13 +117,23 @@ pub fn Switchboard.run(edit self, edit tx: Tx, caller: Caller, command: Command)
 
   match command {
     :know(path) => @change_relay(edit tx, caller, relay => relay.mark_lanes(caller, path))
-    :walk(from, to) => @change_relay(edit tx, caller, relay => relay.begin_walk(caller, from, to))
+    :walk(from, to) => {
+      @change_relay(edit tx, caller, relay => relay.begin_walk(caller, from, [to], is_round: false))
+    }
+    :round(from, stops) => {
+      @change_relay(edit tx, caller, relay => relay.begin_walk(caller, from, stops, is_round: true))
+    }
     :go(toward, accepts_no_guide) => {
       @change_relay(edit tx, caller, relay => relay.set_off(caller, toward, accepts_no_guide))
     }
     :at(landmark) => {
-      @change_relay(edit tx, caller, relay => relay.reach(caller, landmark))
-      if not @relay.walks.has(caller) { @outboxes.tell(edit tx, caller, "ARRIVED {landmark}") }
+      after = @accept(edit tx, caller, relay => relay.reach(caller, landmark))
+      if @relay.is_on_round(caller, landmark) {
+        tell_stop(edit @outboxes, edit tx, caller, landmark, after.stops_of(caller).size)
+      }
+
+      @commit(edit tx, after)
+      if not @relay.walks.has(caller) { tell_arrived(edit @outboxes, edit tx, caller, landmark) }
     }
     :cancel => @change_relay(edit tx, caller, relay => relay.end_walk(caller))
     :blocked(one_end, other_end) => {
@@ -140,6 +151,15 @@ pub fn Switchboard.run(edit self, edit tx: Tx, caller: Caller, command: Command)
       @outboxes.close(caller)
     }
   }
+}
+
+// These two are functions so that claims can say when they're called.
+fn tell_stop(edit outboxes: Outboxes, edit tx: Tx, carrier: Caller, stop: Name, left: Size) {
+  outboxes.tell(edit tx, carrier, "STOP {stop} {left}")
+}
+
+fn tell_arrived(edit outboxes: Outboxes, edit tx: Tx, carrier: Caller, landmark: Name) {
+  outboxes.tell(edit tx, carrier, "ARRIVED {landmark}")
 }
 
 // A reply of several lines begins with their count.
@@ -171,10 +191,21 @@ inline fn Switchboard.change_relay<E>(
   caller: Caller,
   change: fn(edit Relay) fails E,
 ) {
+  after = @accept(edit tx, caller, change)
+  @commit(edit tx, after)
+}
+
+// Makes a change to a copy of the relay, and replies. The copy has yet to be committed.
+inline fn Switchboard.accept<E>(
+  edit self,
+  edit tx: Tx,
+  caller: Caller,
+  change: fn(edit Relay) fails E,
+) -> Relay {
   var after = copy @relay.value
   change(edit after)
   @outboxes.tell(edit tx, caller, "OK")
-  @commit(edit tx, after)
+  after
 }
 
 fn Switchboard.commit(edit self, edit tx: Tx, take after: Relay) {

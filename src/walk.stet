@@ -1,14 +1,15 @@
-// One carrier's walk.
+// One carrier's walk, to a single destination or round several stops.
 import ./atlas { Atlas, LandmarkId, LaneId }
 import ./caller { Caller }
-import ./planner { Step, has_way, leads }
+import ./planner { Step, has_way_to_a_stop, leads_to_a_stop }
 
 // The lane that a carrier has set off along, and the end that they left.
 pub data Underfoot { lane: LaneId, from: LandmarkId, is_turning_back: Bool = false }
 
 pub data Walk {
-  destination: LandmarkId,
-  landmark: LandmarkId,  // Where the carrier stands, or else where the lane underfoot leads.
+  stops: List<LandmarkId>,  // Those that are left, in the order that they were named.
+  is_round: Bool,           // Otherwise it's a plain walk, whose only stop is its destination.
+  landmark: LandmarkId,     // Where the carrier stands, or else where the lane underfoot leads.
   underfoot: Underfoot? = none,
   // The route from `landmark`, or none if there's no way. Its guides are only penciled in, and may
   // take other calls until the carrier reaches their lanes. A waiting carrier then gets a new one.
@@ -16,10 +17,10 @@ pub data Walk {
   guide: Caller? = none,  // Who the carrier is talking to.
 }
 
-// The lane underfoot and the route ahead take the carrier to their destination without a break.
+// The lane underfoot and the route ahead take the carrier to one of their stops without a break.
 pub spec fn Walk.joins_up(self, atlas: Atlas) -> Bool {
   (@underfoot is not some(underfoot) or atlas.joins(underfoot.lane, underfoot.from, @landmark))
-    and (@ahead is not some(steps) or leads(steps, atlas, @landmark, @destination))
+    and (@ahead is not some(steps) or leads_to_a_stop(steps, atlas, @landmark, @stops))
 }
 
 // A carrier who's at a landmark is on a call with the guide of their next lane, if it has one.
@@ -32,13 +33,17 @@ pub spec fn Walk.is_cut_off(self, atlas: Atlas) -> Bool {
   @underfoot is some(underfoot)
     and atlas.blocked.has(underfoot.lane)
     and not underfoot.is_turning_back
-    and not has_way(atlas, @landmark, @destination)
-    and has_way(atlas, underfoot.from, @destination)
+    and not has_way_to_a_stop(atlas, @landmark, @stops)
+    and has_way_to_a_stop(atlas, underfoot.from, @stops)
+}
+
+pub spec fn Walk.has_stops_of(self, was: Walk) -> Bool {
+  @stops == was.stops and @is_round == was.is_round
 }
 
 // Planning moves nobody, and leaves a guide with the carrier to the end of a lane.
 pub spec fn Walk.is_replan_of(self, was: Walk) -> Bool {
-  @destination == was.destination
+  @has_stops_of(was)
     and @landmark == was.landmark
     and @underfoot == was.underfoot
     and (@underfoot is none or was.guide is none or @guide == was.guide)
@@ -50,7 +55,7 @@ pub spec fn Walk.is_turn_of(self, was: Walk) -> Bool {
     and not entered.is_turning_back
     and @underfoot == Underfoot { lane: entered.lane, from: was.landmark, is_turning_back: true }
     and @landmark == entered.from
-    and @destination == was.destination
+    and @has_stops_of(was)
     and @guide == was.guide
     and @ahead is none
 }
@@ -66,6 +71,18 @@ pub fn Walk.route(self) -> List<Step> {
   var steps: List<Step> = @ahead else []
   if @underfoot is not none and @current_step() is some(step) { steps.insert(0, step) }
   steps
+}
+
+// The stop where the route ends. With no way to any, it's the first that's left.
+pub fn Walk.next_stop(self) -> LandmarkId {
+  steps = @ahead else return @stops[0]
+  steps.last()?.to else @landmark
+}
+
+// Takes a stop off the list, if it's there, and drops a route that ends at it.
+pub fn Walk.remove_stop(edit self, stop: LandmarkId) {
+  if @next_stop() == stop { @ahead = none }
+  @stops.retain(other => other != stop)
 }
 
 // If the carrier is on this lane, sends them back to where it began. A second report doesn't turn
@@ -125,9 +142,7 @@ pub fn Walk.lose_guides(edit self, gone: Set<Caller>) {
     or (@ahead == old @ahead
       and every step in steps { step.guide is not some(guide) or not gone.has(guide) })
   claim if (old self).is_with_next_guide() { @is_with_next_guide() }
-  claim @landmark == old @landmark
-    and @underfoot == old @underfoot
-    and @destination == old @destination
+  claim @landmark == old @landmark and @underfoot == old @underfoot and @has_stops_of(old self)
 
   if @route().any(step => step.guide is some(guide) and gone.has(guide)) { @ahead = none }
   if @guide is some(guide) and gone.has(guide) { @guide = none }
