@@ -53,7 +53,7 @@ test "a later slip doesn't end the call, and BYE does" with scenarios {
     carrier("pat")
     expect refusal("pat", "DANCE") == "bad_command"
     expect send("pat", "HELP").first_items(2)
-      == ["OK 12", "HELP KNOW a b ...   a guide marks the lane from each landmark to the next"]
+      == ["OK 13", "HELP KNOW a b ...   a guide marks the lane from each landmark to the next"]
     expect refusal("pat", "x".repeat(1_024)) == "bad_command"
     expect refusal("pat", "x".repeat(1_025)) == "too_long"
     reply = write_bytes("pat", "BYE\nDANCE\n", 1s)
@@ -901,6 +901,19 @@ test "a round takes the best stop each time, and keeps its guide past one" with 
   })
 }
 
+test "a stop that's named twice counts once, and a tie goes to the first" with scenarios {
+  with_village(() => {
+    expect send("pat", "ROUND well pump bakery pump")[1] == "NEXT-STOP pump"
+    expect send("pat", "STOPS") == ["OK", "LEFT pump bakery"]
+    _ = send("pat", "CANCEL")
+    expect send("pat", "ROUND well bakery pump")[1] == "NEXT-STOP bakery"
+    _ = send("pat", "CANCEL")
+
+    // The mill is as near as the pump, but it needs a change of guide.
+    expect send("pat", "ROUND bakery mill pump")[1] == "NEXT-STOP pump"
+  })
+}
+
 test "a hang-up can change the next stop" with scenarios {
   with_village(() => {
     expect send("pat", "ROUND chapel well mill")[1..4]
@@ -948,6 +961,33 @@ test "a guide who comes free can change the next stop" with scenarios {
   })
 }
 
+test "a stop with no way stays on the round, and CANCEL says what's left" with scenarios {
+  with_village(() => {
+    for line in ["BLOCKED mill oak", "BLOCKED well pump"] { _ = send("bo", line) }
+
+    _ = send("pat", "ROUND well oak pump bakery")
+    expect walk_to("pat", "bakery") == ["OK", "STOP bakery 2", "ENDED ana", "NO-WAY bakery oak"]
+    _ = send("bo", "CLEAR well pump")
+    expect heard_by("pat") == [
+      "NEXT-STOP pump",
+      "ROUTE 1",
+      "LEG ana bakery well pump",
+      "TALKING ana",
+      "NEXT bakery well",
+    ]
+    expect send("pat", "CANCEL") == ["OK", "LEFT oak pump", "ENDED ana"]
+  })
+}
+
+test "a round ends with its call" with scenarios {
+  with_village(() => {
+    _ = send("pat", "ROUND well oak pump")
+    expect send("pat", "BYE") == ["OK", "ENDED ana"]
+    expect send("another-phone", "CARRIER pat").last() == "OK carrier pat"
+    expect refusal("another-phone", "STOPS") == "not_walking"
+  })
+}
+
 test "a round keeps its route when an earlier stop only ties, even on going back" with scenarios {
   with_village(() => {
     _ = send("bo", "BLOCKED well pump")
@@ -964,9 +1004,12 @@ test "a round that makes no sense is refused" with scenarios {
     expect refusal("pat", "ROUND well oak well") == "same_landmark"
     expect refusal("pat", "ROUND well oak moon") == "no_such_landmark"
     expect refusal("pat", "ROUND moon oak") == "no_such_landmark"
+    expect refusal("pat", "STOPS") == "not_walking"
+    expect refusal("ana", "STOPS") == "not_a_carrier"
     expect refusal("ana", "ROUND well oak") == "not_a_carrier"
     expect send("pat", "WALK well chapel")[..2] == ["OK", "ROUTE 1"]
     expect refusal("pat", "ROUND well oak") == "already_walking"
+    expect refusal("pat", "STOPS") == "no_round"
   })
 }
 

@@ -242,6 +242,10 @@ fn landmarks_along(atlas: Atlas, steps: [Step]) -> List<Name> {
   names
 }
 
+pub fn stops_line(atlas: Atlas, walk: Walk) -> Text {
+  "LEFT {walk.stops.map(stop => copy atlas.name_of(stop)).join(" ")}"
+}
+
 // Lists the map. A lane is known if a guide on the line marked it.
 pub fn lane_lines(relay: Relay) -> List<Text> {
   var known = Set<LaneId>()

@@ -14,6 +14,7 @@ pub type Command =
   | round(from: Name, stops: List<Name>)
   | go(toward: Name, accepts_no_guide: Bool)
   | at(landmark: Name)
+  | stops
   | cancel
   | blocked(one_end: Name, other_end: Name)
   | clear(one_end: Name, other_end: Name)
@@ -29,6 +30,7 @@ pub const help: List<Text> = [
   "GO landmark    sets off along the next lane, if it has a guide",
   "ALONE landmark sets off along it even if it has none",
   "AT landmark    says which end of the lane you've reached",
+  "STOPS          lists the stops that are left",
   "CANCEL         gives up the walk",
   "SAY words      talks to your guide or your carrier",
   "BLOCKED a b    reports a lane as blocked",
@@ -53,6 +55,7 @@ pub fn parse_command(line: [u8]) -> Command {
     ("GO", [toward]) => :go(parse_name(toward), accepts_no_guide: false)
     ("ALONE", [toward]) => :go(parse_name(toward), accepts_no_guide: true)
     ("AT", [landmark]) => :at(parse_name(landmark))
+    ("STOPS", []) => :stops
     ("CANCEL", []) => :cancel
     ("BLOCKED", [one_end, other_end]) => :blocked(parse_name(one_end), parse_name(other_end))
     ("CLEAR", [one_end, other_end]) => :clear(parse_name(one_end), parse_name(other_end))

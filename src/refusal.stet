@@ -12,6 +12,7 @@ pub table Refusal  | explanation: Str {
   no_such_landmark | "no resident has marked that landmark"
   already_walking  | "CANCEL this walk first"
   not_walking      | "begin a walk with WALK from to"
+  no_round         | "that's for a walk that began with ROUND"
   not_next         | "that isn't the next landmark on your route"
   no_guide         | "that lane has no guide. Wait for one, or set off with ALONE"
   on_a_lane        | "say where this lane has brought you first, with AT"

@@ -431,6 +431,12 @@ fn Relay.walk_of(self, carrier: Caller) -> read Walk {
 
 // ## Rounds
 
+pub fn Relay.round_of(self, carrier: Caller) -> read Walk {
+  walk = @walk_of(carrier)
+  if not walk.is_round { fail Refusal.no_round }
+  walk
+}
+
 // The stops that a carrier has left. One who isn't walking has none.
 pub fn Relay.stops_of(self, carrier: Caller) -> [LandmarkId] {
   walk = @walks.get(carrier) else return []

@@ -135,7 +135,19 @@ pub fn Switchboard.run(edit self, edit tx: Tx, caller: Caller, command: Command)
       @commit(edit tx, after)
       if not @relay.walks.has(caller) { tell_arrived(edit @outboxes, edit tx, caller, landmark) }
     }
-    :cancel => @change_relay(edit tx, caller, relay => relay.end_walk(caller))
+    :stops => {
+      left = notices.stops_line(@relay.atlas, @relay.round_of(caller))
+      @outboxes.tell(edit tx, caller, "OK\n{left}")
+    }
+    :cancel => {
+      after = @accept(edit tx, caller, relay => relay.end_walk(caller))
+      walk = @relay.walks[caller]
+      if walk.is_round {
+        @outboxes.tell(edit tx, caller, notices.stops_line(@relay.atlas, walk))
+      }
+
+      @commit(edit tx, after)
+    }
     :blocked(one_end, other_end) => {
       @change_relay(edit tx, caller, relay => relay.report_blocked(caller, one_end, other_end))
     }
