@@ -53,7 +53,7 @@ test "a later slip doesn't end the call, and BYE does" with scenarios {
     carrier("pat")
     expect refusal("pat", "DANCE") == "bad_command"
     expect send("pat", "HELP").first_items(2)
-      == ["OK 13", "HELP KNOW a b ...   a guide marks the lane from each landmark to the next"]
+      == ["OK 15", "HELP KNOW a b ...   a guide marks the lane from each landmark to the next"]
     expect refusal("pat", "x".repeat(1_024)) == "bad_command"
     expect refusal("pat", "x".repeat(1_025)) == "too_long"
     reply = write_bytes("pat", "BYE\nDANCE\n", 1s)
@@ -998,18 +998,144 @@ test "a round keeps its route when an earlier stop only ties, even on going back
   })
 }
 
+test "ADD and SKIP change the route on a lane, and get only OK if it stays" with scenarios {
+  with_village(() => {
+    for line in ["ROUND well oak", "GO bakery"] { _ = send("pat", line) }
+
+    _ = heard_by("ana")
+    expect send("pat", "ADD chapel")
+      == ["OK", "NEXT-STOP chapel", "ROUTE 1", "LEG ana well bakery chapel", "WALKING well bakery"]
+    expect send("pat", "ADD mill oak") == ["OK"]
+    expect send("pat", "STOPS") == ["OK", "LEFT oak chapel mill"]
+    expect send("pat", "SKIP chapel") == [
+      "OK",
+      "NEXT-STOP mill",
+      "ROUTE 2",
+      "LEG ana well bakery chapel",
+      "LEG bo chapel mill",
+      "WALKING well bakery",
+    ]
+    expect send("pat", "SKIP oak") == ["OK"]
+    expect refusal("pat", "SKIP oak") == "not_a_stop"
+    expect refusal("pat", "SKIP moon") == "not_a_stop"
+    expect refusal("pat", "SKIP mill") == "last_stop"
+    expect heard_by("ana") == []
+  })
+}
+
+test "a guide whom a SKIP lets go at a landmark goes to a carrier who's waiting" with scenarios {
+  with_village(() => {
+    carrier("sam")
+    _ = send("pat", "ROUND chapel pump")
+    _ = send("sam", "WALK well pump")
+    expect send("pat", "ADD mill") == ["OK"]  // It's nearer, but it needs a change of guide.
+    expect send("pat", "SKIP pump") == [
+      "OK",
+      "HANDOVER chapel ana bo",
+      "ENDED ana",
+      "NEXT-STOP mill",
+      "ROUTE 1",
+      "LEG bo chapel mill",
+      "TALKING bo",
+      "NEXT chapel mill",
+    ]
+    expect heard_by("sam") == ["ROUTE 1", "LEG ana well pump", "TALKING ana", "NEXT well pump"]
+  })
+}
+
+test "a round keeps its place ahead of a later walk, however its stops change" with scenarios {
+  with_village(() => {
+    for name in ["sam", "tim"] { carrier(name) }
+
+    _ = send("tim", "WALK mill oak")
+    _ = send("pat", "ROUND bakery chapel oak")
+    _ = send("sam", "WALK chapel mill")
+    expect walk_to("pat", "chapel").last() == "NO-GUIDE chapel mill oak"
+    expect send("pat", "ADD mill").last() == "NO-GUIDE chapel mill"
+    expect send("pat", "SKIP oak") == ["OK"]
+    _ = send("tim", "CANCEL")
+    expect heard_by("pat").has("TALKING bo") and heard_by("sam") == []
+  })
+}
+
+test "a SKIP turns back a carrier on a blocked lane, whose other stops are behind" with scenarios {
+  with_village(() => {
+    for line in ["ROUND well bakery pump", "GO bakery"] { _ = send("pat", line) }
+
+    _ = send("bo", "BLOCKED well bakery")
+    expect heard_by("pat") == ["BLOCKED well bakery"]
+    expect send("pat", "SKIP bakery")
+      == ["OK", "NEXT-STOP pump", "ROUTE 1", "LEG ana bakery well pump", "TURN-BACK bakery well"]
+    expect send("pat", "ADD well")
+      == ["OK", "NEXT-STOP well", "ROUTE 1", "LEG ana bakery well", "TURN-BACK bakery well"]
+    expect send("pat", "AT well")
+      == ["OK", "STOP well 1", "NEXT-STOP pump", "ROUTE 1", "LEG ana well pump", "NEXT well pump"]
+  })
+}
+
+test "a carrier with no way hears of a new first stop, or of a route to one that's added"
+    with scenarios {
+  with_village(() => {
+    for line in ["ROUND well oak", "GO bakery"] { _ = send("pat", line) }
+
+    expect send("pat", "BLOCKED bakery chapel").has("NO-WAY bakery oak")
+    expect send("pat", "ADD mill") == ["OK"]
+    expect send("pat", "SKIP oak") == ["OK", "NO-WAY bakery mill", "WALKING well bakery"]
+    expect send("pat", "ADD bakery")
+      == ["OK", "NEXT-STOP bakery", "ROUTE 1", "LEG ana well bakery", "WALKING well bakery"]
+  })
+}
+
+test "a stop is crossed off at either end of a lane, and may be added again" with scenarios {
+  with_village(() => {
+    for line in ["ROUND well bakery chapel", "GO bakery", "AT bakery", "GO chapel"] {
+      _ = send("pat", line)
+    }
+
+    expect send("pat", "ADD bakery") == ["OK"]
+    expect send("pat", "STOPS") == ["OK", "LEFT chapel bakery"]
+    expect send("pat", "AT bakery") == ["OK", "STOP bakery 1", "NEXT bakery chapel"]
+  })
+}
+
+test "a round has up to 100 stops left, and a refused ADD adds none" with scenarios {
+  with_village(() => {
+    hundred = long_path(1, 99)
+    guide("cy", ["oak {hundred}"])
+    expect refusal("pat", "ROUND well oak {hundred}") == "too_many_stops"
+    expect send("pat", "ROUND well {hundred} p1")[0] == "OK"
+    _ = send("pat", "CANCEL")
+    expect send("pat", "ROUND well {hundred}")[0] == "OK"
+    expect send("pat", "ADD p7") == ["OK"]
+    expect refusal("pat", "ADD oak") == "too_many_stops"
+    for line in ["SKIP p99", "SKIP p100"] { expect send("pat", line) == ["OK"] }
+
+    expect refusal("pat", "ADD oak well") == "same_landmark"
+    expect refusal("pat", "ADD oak moon") == "no_such_landmark"
+    expect send("pat", "STOPS") == ["OK", "LEFT {long_path(1, 97)}"]
+  })
+}
+
 test "a round that makes no sense is refused" with scenarios {
   with_village(() => {
     expect refusal("pat", "ROUND well") == "bad_command"
     expect refusal("pat", "ROUND well oak well") == "same_landmark"
     expect refusal("pat", "ROUND well oak moon") == "no_such_landmark"
     expect refusal("pat", "ROUND moon oak") == "no_such_landmark"
-    expect refusal("pat", "STOPS") == "not_walking"
-    expect refusal("ana", "STOPS") == "not_a_carrier"
+    for line in ["ADD", "SKIP", "SKIP oak mill", "STOPS oak"] {
+      expect refusal("pat", line) == "bad_command"
+    }
+
+    round_lines = ["ADD oak", "SKIP oak", "STOPS"]
+    for line in round_lines {
+      expect refusal("pat", line) == "not_walking"
+      expect refusal("ana", line) == "not_a_carrier"
+    }
+
     expect refusal("ana", "ROUND well oak") == "not_a_carrier"
     expect send("pat", "WALK well chapel")[..2] == ["OK", "ROUTE 1"]
     expect refusal("pat", "ROUND well oak") == "already_walking"
-    expect refusal("pat", "STOPS") == "no_round"
+    for line in round_lines { expect refusal("pat", line) == "no_round" }
   })
 }
 

@@ -73,9 +73,11 @@ pub fn between(before: Relay, after: Relay) -> List<Notice> {
   proved require after.follows(before)
   claim are_true(result, after)
 
-  // A carrier whose walk has changed is told what to do now, if they have a lane to go along.
+  // A carrier who has news is told what to do now, if they have a lane to go along.
   claim every carrier, walk in after.walks {
-    before.walks.get(carrier) == walk or walk.current_step() is none or has_prompt(result, carrier)
+    not has_news(before.walks.get(carrier), walk)
+      or walk.current_step() is none
+      or has_prompt(result, carrier)
   }
 
   var notices = List<Notice>()
@@ -88,12 +90,23 @@ pub fn between(before: Relay, after: Relay) -> List<Notice> {
 
   for carrier, walk in after.walks {
     earlier = before.walks.get(carrier)
-    if earlier == walk { continue }
+    if not has_news(earlier, walk) { continue }
     notices.append(for_carrier(after, carrier, earlier, walk))
     notices.append(for_guide(after, carrier, earlier, walk))
   }
 
   notices
+}
+
+// Any change to a walk is news, except one to its stops that leaves the route as it was. With no
+// route, the carrier was told of the first stop.
+fn has_news(earlier: read Walk?, walk: Walk) -> Bool {
+  was = earlier else return true
+  was.landmark != walk.landmark
+    or was.underfoot != walk.underfoot
+    or was.guide != walk.guide
+    or was.ahead != walk.ahead
+    or (walk.ahead is none and was.stops.first() != walk.stops.first())
 }
 
 // What has gone wrong with a route.
@@ -201,6 +214,7 @@ fn for_carrier(relay: Relay, carrier: Caller, earlier: read Walk?, walk: Walk) -
 
 // What a carrier takes their route to be, unless they hear otherwise.
 fn what_is_left(earlier: Walk, walk: Walk) -> List<Step>? {
+  if earlier.ahead is none { return none }
   has_finished_lane = walk.underfoot is none and walk.landmark == earlier.landmark
   if has_finished_lane { earlier.ahead } else { earlier.route() }
 }

@@ -14,6 +14,8 @@ pub type Command =
   | round(from: Name, stops: List<Name>)
   | go(toward: Name, accepts_no_guide: Bool)
   | at(landmark: Name)
+  | add(stops: List<Name>)
+  | skip(stop: Name)
   | stops
   | cancel
   | blocked(one_end: Name, other_end: Name)
@@ -30,6 +32,8 @@ pub const help: List<Text> = [
   "GO landmark    sets off along the next lane, if it has a guide",
   "ALONE landmark sets off along it even if it has none",
   "AT landmark    says which end of the lane you've reached",
+  "ADD stop ...   puts more stops on the round",
+  "SKIP stop      takes one off it",
   "STOPS          lists the stops that are left",
   "CANCEL         gives up the walk",
   "SAY words      talks to your guide or your carrier",
@@ -55,6 +59,8 @@ pub fn parse_command(line: [u8]) -> Command {
     ("GO", [toward]) => :go(parse_name(toward), accepts_no_guide: false)
     ("ALONE", [toward]) => :go(parse_name(toward), accepts_no_guide: true)
     ("AT", [landmark]) => :at(parse_name(landmark))
+    ("ADD", stops) if not stops.is_empty() => :add(parse_names(stops))
+    ("SKIP", [stop]) => :skip(parse_name(stop))
     ("STOPS", []) => :stops
     ("CANCEL", []) => :cancel
     ("BLOCKED", [one_end, other_end]) => :blocked(parse_name(one_end), parse_name(other_end))

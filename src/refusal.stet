@@ -13,6 +13,8 @@ pub table Refusal  | explanation: Str {
   already_walking  | "CANCEL this walk first"
   not_walking      | "begin a walk with WALK from to"
   no_round         | "that's for a walk that began with ROUND"
+  not_a_stop       | "that isn't one of the stops that are left"
+  last_stop        | "that's your only stop. To give up the round, CANCEL"
   not_next         | "that isn't the next landmark on your route"
   no_guide         | "that lane has no guide. Wait for one, or set off with ALONE"
   on_a_lane        | "say where this lane has brought you first, with AT"

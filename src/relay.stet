@@ -70,7 +70,7 @@ pub type Relay {
   claim every pub method { @follows(old self) }
 
   // A walk keeps its stops. The methods that change them say how.
-  claim every pub method except [reach] {
+  claim every pub method except [reach, add_stops, skip_stop] {
     every carrier, walk in @walks {
       (old @walks).get(carrier) is not some(was) or walk.has_stops_of(was)
     }
@@ -264,14 +264,7 @@ fn Relay.turn_back_the_cut_off(edit self) {
     }
   }
 
-  for _, edit walk in @walks {
-    underfoot = walk.underfoot else continue
-    if @atlas.blocked.has(underfoot.lane)
-        and not planner.can_reach(@atlas, walk.landmark, walk.stops)
-        and planner.can_reach(@atlas, underfoot.from, walk.stops) {
-      walk.turn_back_from(underfoot.lane)
-    }
-  }
+  for _, edit walk in @walks { walk.turn_back_if_cut_off(@atlas) }
 }
 
 // ## Walks
@@ -430,6 +423,42 @@ fn Relay.walk_of(self, carrier: Caller) -> read Walk {
 }
 
 // ## Rounds
+
+pub fn Relay.add_stops(edit self, carrier: Caller, names: [Name]) {
+  claim if succeeds {
+    adds_stops((old self).stops_of(carrier), names, @stops_of(carrier), @atlas)
+  }
+
+  claim search_count() <= 4 * (old @walks).size + 1
+
+  walk = copy @round_of(carrier)
+  stops = with_stops(walk.stops, names, @atlas)
+  if walk.underfoot is none and stops.has(walk.landmark) { fail Refusal.same_landmark }
+  @change_round(carrier, Walk { ..walk, stops })
+}
+
+pub fn Relay.skip_stop(edit self, carrier: Caller, name: Name) {
+  // That stop is taken off, and no other.
+  claim if succeeds {
+    @atlas.find_landmark(name) is some(skipped)
+      and @stops_of(carrier) == (old self).stops_of(carrier).filter(stop => stop != skipped)
+  }
+
+  claim search_count() <= 4 * (old @walks).size + 1
+
+  var walk = copy @round_of(carrier)
+  stop = @atlas.find_landmark(name) else fail Refusal.not_a_stop
+  if not walk.stops.has(stop) { fail Refusal.not_a_stop }
+  walk.remove_stop(stop)
+  if walk.stops.is_empty() { fail Refusal.last_stop }
+  @change_round(carrier, walk)
+}
+
+// Stores a round whose stops have changed, and looks at its route again.
+inline fn Relay.change_round(edit self, carrier: Caller, take walk: Walk) {
+  walk.turn_back_if_cut_off(@atlas)
+  @replan(carrier, walk)
+}
 
 pub fn Relay.round_of(self, carrier: Caller) -> read Walk {
   walk = @walk_of(carrier)

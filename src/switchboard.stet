@@ -135,6 +135,8 @@ pub fn Switchboard.run(edit self, edit tx: Tx, caller: Caller, command: Command)
       @commit(edit tx, after)
       if not @relay.walks.has(caller) { tell_arrived(edit @outboxes, edit tx, caller, landmark) }
     }
+    :add(stops) => @change_relay(edit tx, caller, relay => relay.add_stops(caller, stops))
+    :skip(stop) => @change_relay(edit tx, caller, relay => relay.skip_stop(caller, stop))
     :stops => {
       left = notices.stops_line(@relay.atlas, @relay.round_of(caller))
       @outboxes.tell(edit tx, caller, "OK\n{left}")

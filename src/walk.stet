@@ -1,7 +1,7 @@
 // One carrier's walk, to a single destination or round several stops.
 import ./atlas { Atlas, LandmarkId, LaneId }
 import ./caller { Caller }
-import ./planner { Step, has_way_to_a_stop, leads_to_a_stop }
+import ./planner { Step, can_reach, has_way_to_a_stop, leads_to_a_stop }
 
 // The lane that a carrier has set off along, and the end that they left.
 pub data Underfoot { lane: LaneId, from: LandmarkId, is_turning_back: Bool = false }
@@ -87,12 +87,25 @@ pub fn Walk.remove_stop(edit self, stop: LandmarkId) {
 
 // If the carrier is on this lane, sends them back to where it began. A second report doesn't turn
 // them round again.
-pub fn Walk.turn_back_from(edit self, lane: LaneId) {
+fn Walk.turn_back_from(edit self, lane: LaneId) {
   underfoot = @underfoot else return
   if underfoot.lane != lane or underfoot.is_turning_back { return }
   @underfoot = Underfoot { lane, from: @landmark, is_turning_back: true }
   @landmark = underfoot.from
   @ahead = none
+}
+
+// Turns back a carrier on a blocked lane, if the only way to a stop is from the end that they left.
+pub fn Walk.turn_back_if_cut_off(edit self, atlas: Atlas) {
+  claim not @is_cut_off(atlas)
+  claim if (old self).is_cut_off(atlas) { @is_turn_of(old self) } else { self == old self }
+
+  underfoot = @underfoot else return
+  if atlas.blocked.has(underfoot.lane)
+      and not can_reach(atlas, @landmark, @stops)
+      and can_reach(atlas, underfoot.from, @stops) {
+    @turn_back_from(underfoot.lane)
+  }
 }
 
 // Drops the route if it has this lane, and turns back a carrier who can't get along it.
