@@ -19,14 +19,19 @@ data Phone {
   partner: Text? = none,
   knows: Set<Lane> = Set(),
   asked: Lane? = none,
-  destination: Text? = none,
+  stops: List<Text> = [],  // Those that are left. A plain walk has one.
+  is_round: Bool = false,
   walk_number: Int = 0,  // An earlier walk has a lower one.
   landmark: Text = "",   // The last one that the carrier was at.
   is_on_a_lane: Bool = false,
   prompt: List<Text> = [],  // The words of the line that said what to do now.
   route: List<ToldStep> = [],
   no_way_from: Text? = none,
-  is_route_fresh: Bool = false,  // The last line had it announced, or kept at a landmark.
+  next_stop: Text? = none,           // As the last NEXT-STOP or NO-WAY named it.
+  reply: List<Text> = [],            // What the last line has to get first.
+  arrival: Text? = none,             // Where the last line ended the walk.
+  is_route_announced: Bool = false,  // By the last line.
+  is_route_fresh: Bool = false,      // The last line had it announced, or looked at and kept.
 }
 
 data Day {
@@ -36,17 +41,18 @@ data Day {
   closing: List<Caller> = [],  // They've said BYE, but their connections are still open.
   lanes: Set<Lane> = Set(),
   blocked: Set<Lane> = Set(),
-  report: (Text, Lane)? = none,   // Who reported which lane as blocked, if the last line did.
-  newly_blocked: Lane? = none,    // By the last line.
+  report: (Text, Lane)? = none,  // Who reported which lane as blocked, if the last line did.
+  newly_blocked: Lane? = none,  // By the last line.
   words_in_flight: Text? = none,  // What was just said, until it's heard.
-  secret: Text = "",              // What callers tell each other.
-  overheard: Text = "",           // All that anyone is sent, other than their own partner's words.
+  has_changed_stops: Bool = false,  // The last line was an ADD or a SKIP.
+  secret: Text = "",  // What callers tell each other.
+  overheard: Text = "",  // All that anyone is sent, other than their own partner's words.
   keywords_heard: Set<Text> = Set(),
 }
 
 // ## What callers do
 
-fn play(seed: u64, turns: Size, secret: Str = "left") -> Day {
+fn play(seed: u64, turns: Size, secret: Str = "left", has_rounds: Bool = false) -> Day {
   var rng = random.new(seed), day = Day { secret }
   names = guide_names + carrier_names
   for _ in 0..turns {
@@ -65,6 +71,8 @@ fn play(seed: u64, turns: Size, secret: Str = "left") -> Day {
         else =>
           day.drop_lines(day.phones.keys().filter(other => other == name or rng.below(3) == 0))
       }
+    } else if has_rounds and choose_round_line(edit rng, name, day.phones[name]) is some(line) {
+      day.send(name, line)
     } else {
       day.send(name, choose_line(edit rng, name, day.phones[name], secret))
     }
@@ -74,6 +82,7 @@ fn play(seed: u64, turns: Size, secret: Str = "left") -> Day {
 
     for listener in day.phones.keys() { day.listen(listener) }
 
+    if replace(edit day.has_changed_stops, false) { day.check_kept_route(name, earlier) }
     expect day.words_in_flight is none
     for listener, phone in day.phones {
       day.check(listener, phone)
@@ -112,7 +121,7 @@ fn choose_line(edit rng: random.Rng, name: Str, phone: Phone, secret: Str) -> Te
     return pick(edit rng, ["KNOW {pair}", "KNOW {path}", "CLEAR {pair}", "SAY {name} {secret}"])
   }
 
-  if phone.destination is none {
+  if phone.stops.is_empty() {
     return "WALK {pick(edit rng, landmarks)} {pick(edit rng, landmarks)}"
   }
 
@@ -127,6 +136,21 @@ fn choose_line(edit rng: random.Rng, name: Str, phone: Phone, secret: Str) -> Te
     "ALONE {other}",
     "SAY {name} {secret}",
   ])
+}
+
+// Most walks are rounds, and their stops change now and then.
+fn choose_round_line(edit rng: random.Rng, name: Str, phone: Phone) -> Text? {
+  if guide_names.has(name) or rng.below(4) >= (if phone.stops.is_empty() { 3 } else { 1 }) {
+    return none
+  }
+
+  var stops = pick(edit rng, landmarks)
+  for _ in 0..rng.below(3) { stops.add(" {pick(edit rng, landmarks)}") }
+
+  other = pick(edit rng, landmarks)
+  if phone.stops.is_empty() { return "ROUND {other} {stops}" }
+  listed = pick(edit rng, phone.stops)
+  pick(edit rng, ["ADD {stops}", "ADD {other}", "SKIP {listed}", "SKIP {other}", "STOPS"])
 }
 
 fn Day.dial_in(edit self, name: Str) {
@@ -172,6 +196,10 @@ fn Day.send(edit self, name: Str, line: Str) {
     if phone.prompt is ["NO-GUIDE", _, to, ..] { expect line != "ALONE {to}" }
     if phone.prompt is [_, _, to] and phone.is_on_a_lane { expect line != "AT {to}" }
     if phone.partner is not none { expect not line.starts_with("SAY") }
+    if words[0] is "ADD" | "SKIP" | "STOPS" {
+      expect round_refusal(phone, words, @lanes) == refusal
+    }
+
     if words[0] == "KNOW" {
       expect steps_along(words[1..], none).any(step => step.from == step.to)
     }
@@ -180,6 +208,12 @@ fn Day.send(edit self, name: Str, line: Str) {
   }
 
   @board = draft
+  if words[0] is "ADD" | "SKIP" | "STOPS" { expect round_refusal(phone, words, @lanes) is none }
+  phone.reply = ["OK"]
+  if phone.is_round and words[0] is "STOPS" | "CANCEL" {
+    phone.reply.push("LEFT {phone.stops.join(" ")}")
+  }
+
   match words {
     ["KNOW", ..] => for step in steps_along(words[1..], none) {
       phone.knows.add(lane(step.from, step.to))
@@ -191,17 +225,31 @@ fn Day.send(edit self, name: Str, line: Str) {
       if @blocked.add(lane(a, b)) { @newly_blocked = lane(a, b) }
     }
     ["CLEAR", a, b] => { @blocked.swap_remove(lane(a, b)) }
-    ["WALK", from, to] => {
+    ["WALK" | "ROUND", from, ..] => {
       @walk_count += 1
       phone = Phone {
         caller: phone.caller,
         landmark: from,
-        destination: to,
+        is_round: words[0] == "ROUND",
         walk_number: @walk_count,
+        reply: phone.reply,
       }
+
+      for stop in words[2..] { phone.stops.push_unique(stop) }
+    }
+    ["ADD", ..] => {
+      for stop in words[1..] { phone.stops.push_unique(stop) }
+
+      phone.is_route_fresh = true
+      @has_changed_stops = true
+    }
+    ["SKIP", skipped] => {
+      phone.stops.retain(stop => stop != skipped)
+      phone.is_route_fresh = true
+      @has_changed_stops = true
     }
     ["CANCEL"] => {
-      phone = Phone { caller: phone.caller, partner: phone.partner }
+      phone = Phone { caller: phone.caller, partner: phone.partner, reply: phone.reply }
     }
     ["GO" | "ALONE", to] => {
       expect not @blocked.has(lane(phone.landmark, to))  // Rule 5
@@ -216,9 +264,30 @@ fn Day.send(edit self, name: Str, line: Str) {
       phone.landmark = landmark
       phone.is_on_a_lane = false
       phone.is_route_fresh = true
+      if phone.stops.find(landmark) is some(place) {
+        _ = phone.stops.remove(place)
+        if phone.is_round { phone.reply.push("STOP {landmark} {phone.stops.size}") }
+        if phone.stops.is_empty() { phone.arrival = landmark }
+      }
     }
     else => {}
   }
+}
+
+// Why an ADD, a SKIP or a STOPS from a carrier who's walking should be refused.
+fn round_refusal(phone: Phone, words: [Text], lanes: Set<Lane>) -> Refusal? {
+  if not phone.is_round { return :no_round }
+  match words {
+    ["ADD", ..] if not words[1..].all(stop => is_on_map(stop, lanes)) => :no_such_landmark
+    ["ADD", ..] if not phone.is_on_a_lane and words.has(phone.landmark) => :same_landmark
+    ["SKIP", stop] if not phone.stops.has(stop) => :not_a_stop
+    ["SKIP", _] if phone.stops.size == 1 => :last_stop
+    else => none
+  }
+}
+
+fn is_on_map(landmark: Str, lanes: Set<Lane>) -> Bool {
+  lanes.any(ends => ends.0 == landmark or ends.1 == landmark)
 }
 
 // ## What they hear
@@ -228,9 +297,14 @@ fn Day.listen(edit self, name: Str) {
   earlier_partner = copy phone.partner
   text = @board.take_outbox(phone.caller).text
   @check_blocked_notices(phone, text)
+  check_stop_notices(replace(edit phone.reply, []), phone.arrival.take(), text)
+  phone.is_route_announced = false
+  var previous = ""
   for line in text.lines() {
     words = words_of(line)
     @keywords_heard.add(words[0])
+    expect (previous == "NEXT-STOP") == (words[0] == "ROUTE" and phone.is_round)
+    previous = words[0]
     if words[0] != "SAID" { @overheard.add("{name}: {line}\n") }
     match words {
       ["TALKING", other] => expect replace(edit phone.partner, other) is none  // Rule 3
@@ -251,25 +325,27 @@ fn Day.listen(edit self, name: Str) {
           expect @phones[guide].knows.any(known => known.0 == landmark or known.1 == landmark)
         }
 
-        if phone.destination is not none {
+        if not phone.stops.is_empty() {
           expect phone.landmark == landmark and not phone.is_on_a_lane
         }
       }
+      ["NEXT-STOP", stop] => phone.next_stop = stop
       ["ROUTE", _] => {
+        phone.is_route_announced = true
         phone.route = []
         phone.no_way_from = none
         phone.is_route_fresh = true
       }
       ["LEG", guide, ..] => phone.route.append(steps_along(words[2..], guide))
       ["GAP", ..] => phone.route.append(steps_along(words[1..], none))
-      ["NO-WAY", from, _] => {
+      ["NO-WAY", from, stop] => {
+        phone.next_stop = stop
         phone.route = []
         phone.prompt = []
         phone.no_way_from = from
       }
       ["NEXT" | "NO-GUIDE" | "WALKING" | "WALKING-ALONE" | "TURN-BACK", ..] => phone.prompt = words
-      ["ARRIVED", landmark] => {
-        expect phone.destination == landmark
+      ["ARRIVED", _] => {
         phone = Phone { caller: phone.caller, partner: phone.partner }
       }
       else => {}
@@ -285,6 +361,15 @@ fn Day.listen(edit self, name: Str) {
   }
 
   @phones[name] = phone
+}
+
+// Rule 10: STOP and LEFT come straight after the OK that they're due with, and ARRIVED comes last.
+// None of them comes at any other time.
+fn check_stop_notices(reply: [Text], arrival: Text?, heard: Str) {
+  var lines = heard.lines().map(line => copy line)
+  expect lines.first_items(reply.size) == reply
+  if arrival is some(landmark) { expect lines.pop() == "ARRIVED {landmark}" }
+  expect not lines[reply.size..].any(line => words_of(line)[0] is "STOP" | "LEFT" | "ARRIVED")
 }
 
 // A carrier is told once of a lane that's newly blocked, if it's underfoot or on their route.
@@ -307,13 +392,13 @@ fn steps_along(path: [Text], guide: Text?) -> List<ToldStep> {
 
 fn Day.check(self, name: Str, phone: Phone) {
   if phone.partner is some(partner) { expect @phones[partner].partner == name }  // Rule 3
-  destination = phone.destination else return
+  if phone.stops.is_empty() { return }
 
   if phone.no_way_from is some(from) {
-    expect not @can_reach(from, destination)
-    if phone.is_on_a_lane { expect not @can_reach(phone.landmark, destination) }  // Rule 9
+    expect not @can_reach(from, phone.stops) and phone.next_stop == phone.stops[0]
+    if phone.is_on_a_lane { expect not @can_reach(phone.landmark, phone.stops) }  // Rule 9
   } else {
-    @check_route(phone, destination)
+    @check_route(phone)
   }
 
   [keyword, from, to, ..] = phone.prompt else {
@@ -342,10 +427,11 @@ fn Day.check(self, name: Str, phone: Phone) {
 }
 
 // Rule 6: the route that the carrier last heard still gets them there.
-fn Day.check_route(self, phone: Phone, destination: Str) {
+fn Day.check_route(self, phone: Phone) {
   first = phone.route[0]
   expect phone.prompt[1..3] == [first.from, first.to] and first.guide == phone.partner
-  expect phone.route.last()?.to == destination
+  end = phone.route[phone.route.size - 1].to
+  expect phone.stops.has(end) and (phone.next_stop == end or not phone.is_round)
   for i, step in phone.route {
     if i > 0 { expect step.from == phone.route[i - 1].to }
     walked = lane(step.from, step.to)
@@ -359,12 +445,12 @@ fn Day.check_route(self, phone: Phone, destination: Str) {
 // way is behind them. Nothing else turns them, and nothing turns them twice.
 fn Day.check_heading(self, name: Text, was: Phone) {
   phone = @phones[name]
-  destination = phone.destination else return
+  if phone.stops.is_empty() { return }
   [keyword, from, to, ..] = was.prompt else panic("a carrier sets off as prompted")
   is_reported = @report is some((reporter, reported))
     and reported == lane(from, to)
     and (reporter == name or reporter == was.partner)
-  is_way_behind = not @can_reach(to, destination) and @can_reach(from, destination)
+  is_way_behind = not @can_reach(to, phone.stops) and @can_reach(from, phone.stops)
 
   if keyword == "TURN-BACK" {
     expect phone.prompt == was.prompt
@@ -391,7 +477,7 @@ fn Day.check_turn(self, name: Text, earlier: Map<Text, Phone>) {
 // Even with this guide, the waiting carrier has a best route that begins with a gap. A guide isn't
 // kept for a later lane, so they may go to someone else, and leave the carrier's route as it was.
 fn Day.may_begin_alone(self, phone: Phone, guide: Text, earlier: Map<Text, Phone>) -> Bool {
-  destination = phone.destination else return false
+  if phone.stops.is_empty() { return false }
   ["NO-GUIDE", from, to, ..] = phone.prompt else return false
   taken = guide_names.filter(name => {
     @phones.get(name)?.partner is some(carrier) and earlier.get(name)?.partner != carrier
@@ -403,8 +489,8 @@ fn Day.may_begin_alone(self, phone: Phone, guide: Text, earlier: Map<Text, Phone
     if @lanes.difference(@blocked).has(lane(from, next)) { alone[(next, none)] = (1, 0, 1) }
   }
 
-  @best_score(alone, destination, @free_guides() + taken) is some(best_alone)
-    and @best_score(guided, destination, @free_guides() + [guide]) is some(best_guided)
+  @best_score(alone, phone.stops, @free_guides() + taken) is some(best_alone)
+    and @best_score(guided, phone.stops, @free_guides() + [guide]) is some(best_guided)
     and best_alone <= best_guided
 }
 
@@ -412,7 +498,7 @@ fn Day.free_guides(self) -> List<Text> {
   guide_names.filter(guide => @phones.get(guide) is some(phone) and phone.partner is none)
 }
 
-fn Day.can_reach(self, from: Str, to: Str) -> Bool {
+fn Day.can_reach(self, from: Str, stops: [Text]) -> Bool {
   var reached = Set<Text>()
   reached.add(from)
   for _ in landmarks {
@@ -421,7 +507,7 @@ fn Day.can_reach(self, from: Str, to: Str) -> Bool {
     }
   }
 
-  reached.has(to)
+  stops.any(stop => reached.has(stop))
 }
 
 // ## Rule 6, against a slow model
@@ -448,7 +534,7 @@ fn score_of(first_guide: Text?, route: [ToldStep]) -> Score {
 type Ways = Map<(Text, Text?), Score>
 
 // Goes on from these ways, a lane at a time, until none can be bettered.
-fn Day.best_score(self, take ways: Ways, to: Str, guides: [Text]) -> Score? {
+fn Day.best_score(self, take ways: Ways, stops: [Text], guides: [Text]) -> Score? {
   var steps = List<ToldStep>()
   for (a, b) in @lanes.difference(@blocked) {
     steps.append(steps_along([a, b, a], none))
@@ -469,7 +555,7 @@ fn Day.best_score(self, take ways: Ways, to: Str, guides: [Text]) -> Score? {
     }
   }
 
-  ways.entry_list().filter(entry => entry.key.0 == to).map(entry => entry.value).min()
+  ways.entry_list().filter(entry => stops.has(entry.key.0)).map(entry => entry.value).min()
 }
 
 fn is_free_for(phones: Map<Text, Phone>, guide: Text, carrier: Str) -> Bool {
@@ -481,7 +567,7 @@ fn is_free_for(phones: Map<Text, Phone>, guide: Text, carrier: Str) -> Bool {
 fn Day.check_fresh_route(self, name: Text, earlier: Map<Text, Phone>) {
   phone = @phones[name]
   first = phone.route.first() else return
-  destination = phone.destination else return
+  if phone.stops.is_empty() { return }
   let_go = guide_names.filter(guide => {
     earlier.get(guide)?.partner is some(carrier)
       and @phones.get(guide) is some(now)
@@ -509,7 +595,7 @@ fn Day.check_fresh_route(self, name: Text, earlier: Map<Text, Phone>) {
     }
   }
 
-  best = @best_score(ways, destination, guides) else panic("the route is a way there")
+  best = @best_score(ways, phone.stops, guides) else panic("the route is a way there")
   if @may_fall_short(name, earlier) { return }
   expect score_of(own_guide, phone.route) <= best
   for step in phone.route {
@@ -536,27 +622,48 @@ fn Day.has_lost_route(self, name: Text, was: Phone) -> Bool {
     or (@report is not none and is_turned)
 }
 
+// After an ADD or a SKIP, a route that still works is only replaced by a better one. But if that
+// lets a guide go, someone else may be put through, and upset the new route in its turn.
+fn Day.check_kept_route(self, name: Text, earlier: Map<Text, Phone>) {
+  (was, phone) = (earlier[name], @phones[name])
+  last = was.route.last() else return
+  is_upset = was.partner is not none and @phones.any((other, now) => {
+    other != name
+      and not now.stops.is_empty()
+      and now.partner is not none
+      and earlier[other].partner is none
+  })
+
+  if is_upset { return }
+  guides = guide_names.filter(guide => is_free_for(earlier, guide, name))
+  ahead = was.route[Int(was.is_on_a_lane)..]
+  if phone.is_route_announced and phone.stops.has(last.to) and @can_be_walked(ahead, guides) {
+    expect score_of(was.partner, phone.route) < score_of(was.partner, was.route)
+  }
+}
+
 fn is_waiting(phone: Phone) -> Bool {
-  phone.destination is not none and phone.partner is none and not phone.is_on_a_lane
+  not phone.stops.is_empty() and phone.partner is none and not phone.is_on_a_lane
 }
 
 // A waiting carrier always has the best route with the guides who are free. They only hear a new
-// one if it's better, or theirs can't be walked as they were told.
+// one if it's better, or theirs can't be walked as they were told, or they've skipped its stop.
 fn Day.check_waiting_route(self, phone: Phone, earlier: read Phone?) {
-  destination = phone.destination else return
+  if phone.stops.is_empty() { return }
   guides = @free_guides()
   expect @can_be_walked(phone.route, guides)  // Rule 8
   if earlier is some(was)
       and is_waiting(was)
       and not was.route.is_empty()
-      and phone.is_route_fresh {
+      and phone.is_route_announced {
     expect not @can_be_walked(was.route, guides)
+      or not phone.stops.has(was.route[was.route.size - 1].to)
       or score_of(none, phone.route) < score_of(none, was.route)
   }
 
   var ways = Ways()
   ways[(phone.landmark, none)] = (0, 0, 0)
-  best = @best_score(ways, destination, guides) else return
+  best = @best_score(ways, phone.stops, guides) else return
   expect not phone.route.is_empty() and score_of(none, phone.route) <= best
 }
 
@@ -569,6 +676,10 @@ fn Day.can_be_walked(self, route: [ToldStep], guides: [Text]) -> Bool {
 
 test "the rules hold all day" (seed: u64) { _ = play(seed, 300) }
 
+test "the rules hold all day with rounds" (seed: u64) {
+  for later in 0..10 { _ = play(seed +% u64(later), 300, has_rounds: true) }
+}
+
 test "a route may fall short when one line replans several carriers who have guides" {
   _ = play(940323560014394652, 150)
 
@@ -577,7 +688,10 @@ test "a route may fall short when one line replans several carriers who have gui
 }
 
 test "what's said on a call makes no difference to anything else that's heard" (seed: u64) {
-  expect play(seed, 150, "left").overheard == play(seed, 150, "upstairs").overheard
+  for has_rounds in [false, true] {
+    expect play(seed, 150, "left", has_rounds).overheard
+      == play(seed, 150, "upstairs", has_rounds).overheard
+  }
 }
 
 test "a long day has every kind of notice" {
@@ -585,6 +699,8 @@ test "a long day has every kind of notice" {
   expect heard.keys().sorted().join(" ")
     == "ARRIVED ASK BLOCKED ENDED GAP HANDOVER HUNG-UP LEG NEXT NO-GUIDE NO-WAY OK ROUTE SAID "
       + "TALKING TURN-BACK WALKING WALKING-ALONE"
+  expect play(1, 5_000, has_rounds: true).keywords_heard.difference(heard).keys().sorted()
+    == ["LEFT", "NEXT-STOP", "STOP"]
 }
 
 test "a caller who falls too far behind is cut off, and never just misses a notice" {
