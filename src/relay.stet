@@ -76,6 +76,20 @@ pub type Relay {
     }
   }
 
+  // A round stays a round, and a plain walk keeps its destination.
+  claim every pub method {
+    every carrier, walk in @walks {
+      (old @walks).get(carrier) is not some(was)
+        or (was.is_round and walk.is_round)
+        or walk.has_stops_of(was)
+    }
+  }
+
+  // A walk doesn't end by itself. The methods that end one say whose.
+  claim every pub method except [reach, end_walk, hang_up] {
+    every carrier, _ in old @walks { @walks.has(carrier) }
+  }
+
   // Nobody is put on a lane, except by setting off along it.
   claim every pub method except [set_off] { @lets_nobody_set_off(old self) }
 
@@ -128,6 +142,7 @@ pub fn Relay.dial_in(edit self, role: Role, name: Name) -> Caller {
 pub fn Relay.hang_up(edit self, callers: Set<Caller>) {
   claim every caller in callers { not @guides.has(caller) }
   claim every guide, _ in old @guides { callers.has(guide) or @guides.has(guide) }
+  claim every carrier, _ in old @walks { callers.has(carrier) or @walks.has(carrier) }
   claim search_count() <= 8 * (old @walks).size
 
   busy = @busy_guides().difference(callers)
@@ -148,6 +163,7 @@ pub fn Relay.hang_up(edit self, callers: Set<Caller>) {
 fn Relay.forget(edit self, callers: Set<Caller>) {
   claim every caller in callers { not @guides.has(caller) and not @names.has(caller) }
   claim every guide, _ in old @guides { callers.has(guide) or @guides.has(guide) }
+  claim every carrier, _ in old @walks { callers.has(carrier) or @walks.has(carrier) }
   claim @walks.size <= (old @walks).size
   claim every carrier, walk in @walks {
     (old @walks).get(carrier) is some(was)
@@ -270,7 +286,7 @@ fn Relay.turn_back_the_cut_off(edit self) {
 // ## Walks
 
 pub fn Relay.begin_walk(edit self, carrier: Caller, from: Name, names: [Name], is_round: Bool) {
-  require not names.is_empty()
+  require names.size == 1 or (is_round and names.size > 1)
 
   // A carrier who has no walk can begin one from any landmark to up to 100 others.
   claim if succeeds or names.size <= 100 {
@@ -380,6 +396,7 @@ pub fn Relay.reach(edit self, carrier: Caller, name: Name) {
       }
   }
 
+  claim @keeps_others_stops(old self, carrier)
   claim search_count() <= 4 * (old @walks).size + 1
 
   var walk = copy @walk_of(carrier)
@@ -401,6 +418,8 @@ pub fn Relay.reach(edit self, carrier: Caller, name: Name) {
 
 pub fn Relay.end_walk(edit self, carrier: Caller) {
   claim @follows(old self) and @has_same_setting(old self)
+  claim if succeeds { not @walks.has(carrier) }
+  claim @keeps_others_stops(old self, carrier)
   claim if (old self).strands_nobody() { @strands_nobody() }
   claim if (old self).misleads_nobody() { @misleads_nobody() }
   claim search_count() <= 4 * (old @walks).size
@@ -429,21 +448,42 @@ pub fn Relay.add_stops(edit self, carrier: Caller, names: [Name]) {
     adds_stops((old self).stops_of(carrier), names, @stops_of(carrier), @atlas)
   }
 
+  // While there's room, any landmark can be added but the one where the carrier stands.
+  claim if not @guides.has(carrier)
+      and (old @walks).get(carrier) is some(was)
+      and was.is_round
+      and was.stops.size + names.size <= 100
+      and every name in names {
+        @atlas.find_landmark(name) is some(stop)
+          and (stop != was.landmark or was.underfoot is not none)
+      } {
+    succeeds
+  }
+
+  claim @keeps_others_stops(old self, carrier)
   claim search_count() <= 4 * (old @walks).size + 1
 
   walk = copy @round_of(carrier)
   stops = with_stops(walk.stops, names, @atlas)
-  if walk.underfoot is none and stops.has(walk.landmark) { fail Refusal.same_landmark }
+  if walk.underfoot is none and names.has(@atlas.name_of(walk.landmark)) {
+    fail Refusal.same_landmark
+  }
+
   @change_round(carrier, Walk { ..walk, stops })
 }
 
 pub fn Relay.skip_stop(edit self, carrier: Caller, name: Name) {
-  // That stop is taken off, and no other.
+  // Any stop but the last can be taken off, and no other goes with it.
+  claim succeeds
+    == (not @guides.has(carrier)
+      and (old self).is_on_round(carrier, name)
+      and any stop in (old self).stops_of(carrier) { @atlas.find_landmark(name) != stop })
   claim if succeeds {
     @atlas.find_landmark(name) is some(skipped)
       and @stops_of(carrier) == (old self).stops_of(carrier).filter(stop => stop != skipped)
   }
 
+  claim @keeps_others_stops(old self, carrier)
   claim search_count() <= 4 * (old @walks).size + 1
 
   var walk = copy @round_of(carrier)
@@ -456,6 +496,9 @@ pub fn Relay.skip_stop(edit self, carrier: Caller, name: Name) {
 
 // Stores a round whose stops have changed, and looks at its route again.
 inline fn Relay.change_round(edit self, carrier: Caller, take walk: Walk) {
+  proved require @walks.get(carrier)?.guide == walk.guide
+  proved require is_guided_rightly(walk, @guides) and walk.joins_up(@atlas)
+
   walk.turn_back_if_cut_off(@atlas)
   @replan(carrier, walk)
 }
@@ -791,6 +834,17 @@ spec fn Relay.is_busy(self, guide: Caller) -> Bool {
 // The searches for a route that have been made, which are most of the work of a change.
 pub spec fn search_count() -> Int {
   planner.best_route.calls.size + planner.has_route_under.calls.size
+}
+
+spec fn Relay.keeps_others_stops(self, earlier: Relay, carrier: Caller) -> Bool {
+  every other, _ in earlier.walks { other == carrier or @keeps_stops(earlier, other) }
+}
+
+// The carrier's walk goes on, with the same stops in the same order.
+pub spec fn Relay.keeps_stops(self, earlier: Relay, carrier: Caller) -> Bool {
+  earlier.walks.get(carrier) is some(was)
+    and @walks.get(carrier) is some(walk)
+    and walk.has_stops_of(was)
 }
 
 // Whoever is on a lane was on that lane before.

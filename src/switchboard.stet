@@ -42,6 +42,11 @@ pub type Switchboard {
   // Only a command can give a guide marks, and `run` says which.
   claim every pub method except [run] { @relay.has_marks_of(old @relay.value) }
 
+  // Only a command or a hang-up can change a carrier's stops, and those say how.
+  claim every pub method except [run, hang_up_dropped] {
+    every carrier, _ in old @relay.walks { @relay.keeps_stops(old @relay.value, carrier) }
+  }
+
   // A carrier whose next lane has no guide was last told of that whole stretch.
   claim every carrier, walk in @relay.walks {
     if walk.guide is none and walk.underfoot is none and walk.current_step() is not none {
@@ -83,6 +88,9 @@ pub fn Switchboard.note_drop(edit self, caller: Caller) { @dropped.add(caller) }
 
 pub fn Switchboard.hang_up_dropped(edit self, edit tx: Tx) {
   claim search_count() <= 8 * (old @relay.walks).size
+  claim every carrier, _ in old @relay.walks {
+    (old @dropped).has(carrier) or @relay.keeps_stops(old @relay.value, carrier)
+  }
 
   if @dropped.is_empty() { return }
   dropped = replace(edit @dropped, Set())
@@ -107,6 +115,37 @@ pub fn Switchboard.run(edit self, edit tx: Tx, caller: Caller, command: Command)
     if @relay.has_set_off(old @relay.value, carrier) and walk.guide is none {
       carrier == caller and command is :go(_, true)
     }
+  }
+
+  // Nobody else's line changes a carrier's stops.
+  claim every carrier, _ in old @relay.walks {
+    carrier == caller or @relay.keeps_stops(old @relay.value, carrier)
+  }
+
+  // A stop only leaves their list when they say that they're at it, skip it or give up the walk.
+  claim every stop in (old @relay.value).stops_of(caller) {
+    @relay.stops_of(caller).has(stop) or match command {
+      :at(name) | :skip(name) => @relay.atlas.is_named(stop, name)
+      :cancel | :bye => true
+      else => false
+    }
+  }
+
+  // They hear STOP once for each that they cross off a round, with the number that are left.
+  claim tell_stop.calls.size
+    == Int(succeeds and command is :at(name) and (old @relay.value).is_on_round(caller, name))
+  claim every tell_stop(_, _, carrier, stop, left) returned _ {
+    carrier == caller
+      and command == :at(stop)
+      and not @relay.is_on_round(caller, stop)
+      and left == @relay.stops_of(caller).size
+  }
+
+  // They hear ARRIVED just when that leaves none.
+  claim tell_arrived.calls.size
+    == Int(succeeds and command is :at(_) and @relay.stops_of(caller).is_empty())
+  claim before tell_arrived(_, _, carrier, landmark) {
+    carrier == caller and command == :at(landmark)
   }
 
   // However many guides a line sets free, it only takes a few searches for each carrier.

@@ -15,7 +15,7 @@ pub data Walk {
   // take other calls until the carrier reaches their lanes. A waiting carrier then gets a new one.
   ahead: List<Step>? = none,
   guide: Caller? = none,  // Who the carrier is talking to.
-}
+} where is_round or stops.size <= 1
 
 // The lane underfoot and the route ahead take the carrier to one of their stops without a break.
 pub spec fn Walk.joins_up(self, atlas: Atlas) -> Bool {
