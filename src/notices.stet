@@ -73,9 +73,11 @@ pub fn between(before: Relay, after: Relay) -> List<Notice> {
   proved require after.follows(before)
   claim are_true(result, after)
 
-  // A carrier who has news is told what to do now, if they have a lane to go along.
+  // A carrier whose walk has changed in more than its stops is told what to do now, if they have a
+  // lane to go along.
   claim every carrier, walk in after.walks {
-    not has_news(before.walks.get(carrier), walk)
+    (before.walks.get(carrier) is some(was)
+        and walk == Walk { ..was, stops: walk.stops, is_round: walk.is_round })
       or walk.current_step() is none
       or has_prompt(result, carrier)
   }

@@ -71,7 +71,6 @@ pub fn can_reach(atlas: Atlas, from: LandmarkId, stops: [LandmarkId]) -> Bool {
   var is_reached = List.filled(atlas.landmarks.size, false)
   is_reached[Int(from)] = true
   var unexplored: List<LandmarkId> = [from]
-  proof is_a_way(Way { steps: [] }, atlas, from, from)
   while unexplored.pop() is some(here) {
     invariant are_in_reach(is_reached, unexplored, atlas, from)
     invariant every id: LandmarkId, _ in atlas.landmarks {

@@ -221,7 +221,16 @@ pub fn Relay.mark_lanes(edit self, guide: Caller, path: [Name]) {
 
   if lanes.size > max_lanes_per_guide { fail Refusal.too_many_lanes }
   @turn_back_the_cut_off()
+  spec turned = self
   @improve_routes()
+
+  // Any guide who has left a carrier did so in that replanning.
+  prove every carrier, walk in @walks {
+    (old @walks).get(carrier) is some(was)
+      and turned.walks.get(carrier) is some(kept)
+      and kept.guide == was.guide
+      and @may_pass_on(kept, walk)
+  }
 }
 
 // Someone else's report doesn't by itself turn a carrier back, as they may be past the obstacle.
@@ -620,7 +629,10 @@ fn Relay.replan_the_misled(edit self, told: Walks) {
   carriers = @walks.keys()
   var at = 0, plan_count = 0
   while at < carriers.size {
+    // Only routes and guides change.
     invariant @is_replan_of(old self)
+
+    // A waiting carrier has no guide to let go, so their new route strands nobody.
     invariant if (old self).strands_nobody() { @strands_nobody() }
     invariant search_count() <= plan_count <= carriers.size + at <= 2 * carriers.size
 
