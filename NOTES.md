@@ -1,12 +1,10 @@
 # Notes
 
 ## Open questions about the spec
+- **May `ON` take a carrier into a stretch that no `NO-GUIDE` has named?** No. The ticket has `ON` go on with a guide or without, and give one prompt, but then they'd be on the stretch before they were warned, and rule 2 comes first. So there `ON` is simply an `AT`: they hear `NO-GUIDE`, and wait or say `ALONE`. A `GAP` in an earlier `ROUTE` isn't taken as the warning, since it never has been. If it should be, only a gap that's new at that landmark would stop them.
 - **Where does the map come from?** The lanes are unmapped, so the map is whatever residents have marked. A lane stays on it when its guides hang up, which is how a route can have a stretch without a guide.
 - **How far round is a guide worth?** Any distance. A route has the fewest lanes without a guide, then the fewest changes of guide, then the fewest lanes. Lanes have no lengths.
 - **Is a guide kept for a carrier who will need them later?** No. A guide is only taken while talking, so one further on may be busy by the time the carrier gets there. The route is then planned again.
-- **May a route fall short when just one of the replanned carriers has a guide?** Very rarely, it does. They're handed over for the sake of a guide further on, whom a waiting carrier takes in the same change, and then the handover was needless. `play(26247, 300)` in src/switchboard.tests shows it, as the random check doesn't excuse it. Mending it would change what a plain `WALK` hears.
-- **Does `ADD` or `SKIP` repeat a `NO-WAY`?** Only if the stop that it named is skipped, and then it names the first that's left. Otherwise a carrier who still has no way just gets `OK`.
-- **Is a route kept when a carrier goes back to the start of their lane?** On a round it is, unless it no longer works or there's a better one. A plain `WALK` is planned afresh there, since its lines mustn't change, so it can get another route that's only as good.
 - **Who may call?** Anyone who can reach the port, under any name that's free, and every caller is believed. So anyone can block a lane, or fill the map for good.
 - **Is a call voice?** No, it's lines of text. The relay doesn't read what callers say to each other, so rule 1 is about what the relay itself asks.
 
@@ -21,6 +19,7 @@
 8. While I wait at a landmark with no guide, my route never counts on a guide who's talking to someone else.
 9. On a blocked lane, I'm never told that there's no way while there's one from the end that I left.
 10. While my round lasts, a stop leaves my list only when I say that I'm at it, or skip it. I hear `STOP` once each time that I cross one off, and `ARRIVED` only when none is left.
+11. `ON` crosses off a stop, and ends my walk, just when `AT` would.
 
 Rules 1 to 9 hold on a round as they do on a walk. A route, or a way, is then to any stop that's left.
 
@@ -29,16 +28,20 @@ Rules 1 to 9 hold on a round as they do on a walk. A route, or a way, is then to
 - A lane can be walked either way, and two landmarks have at most one between them. It never leaves the map, so report a mistaken one as blocked.
 - A blocked lane stays shut to everyone until someone reports it clear. Marking it again doesn't open it.
 - A carrier is turned back if they or their own guide report the lane underfoot as blocked. Anyone else's report only tells them, until no open way leads on from the far end and one does from the end that they left. Then they're turned back too.
-- A carrier who's turned back keeps their guide, and `AT` still takes either end. Nobody is turned round twice on one lane, so they can hear `NO-WAY` though there's a way from the end that they were first heading for.
+- A carrier who's turned back keeps their guide, and `AT` and `ON` still take either end. Nobody is turned round twice on one lane, so they can hear `NO-WAY` though there's a way from the end that they were first heading for.
 - One report gives a carrier at most one `BLOCKED` notice, with the lane named the way that they'd first meet it.
 - A route is looked at again at each landmark. It's kept unless it no longer works or there's a better one. A carrier who is waiting for a guide hears of a better one as soon as it opens.
+- On a round, a carrier who goes back to the start of their lane keeps their route in the same way. A plain `WALK` is planned afresh there, so it can get another route that's only as good.
+- `ON` only goes on without a guide if every lane up to the next guide is in what's left of the stretch that they were warned of, and was still a `GAP` on the route that they last heard. What's left includes the lane that they've just walked, either way. So they're stopped and warned again if the stretch has grown or moved, or if they lost their guide partway along a lane that they set off along with one.
 - When a guide on a waiting carrier's route takes another call, the carrier gets the best route among the free guides, and is put through if it begins with one. Earlier walks go first. A carrier who has a guide, or is on a lane, isn't told until their route is next looked at.
 - Those new routes may take guides in their turn. The relay follows that up for about as many routes as there are walks. After that, a route that's upset keeps its lanes, with a `GAP` in place of the busy guide, so it may not be the best until it's next looked at.
 - A guide stays to the end of a lane. If they hang up partway, a free guide who knows that lane steps in, which isn't a handover. Of several, it's the one who makes for the best route.
 - A guide who comes free goes to the waiting carrier whose walk began first, of those whose best route then begins with them. They aren't taken back for an earlier walk whose route is upset later in the same change.
 - If one report or hang-up sets several guides free, the new routes may leave some of them out until the next landmark.
 - A route may also fall short when one report or hang-up replans several carriers who have guides. Such a carrier may choose a guide, and choose again once others have been planned around the first choice. So one of them can get a needless handover, miss a guide who was free all along, or count on one who stays busy.
+- If just one of the replanned carriers has a guide, they can still get a needless handover. They're handed over for the sake of a guide further on, whom a waiting carrier takes in the same change.
 - A round's next stop is chosen afresh whenever its route is looked at, which includes each `ADD` and `SKIP`. If the route isn't kept, a tie goes to the stop named first. A stop with no open way stays on the list.
+- `ADD` or `SKIP` only repeats a `NO-WAY` if the stop that it named is skipped, and then it names the first that's left. Otherwise a carrier who still has no way just gets `OK`.
 - A round is one walk, and keeps its place among the earlier and later ones. It ends with its call, and a guide hears nothing about its stops.
 - A stop that's named twice counts once and keeps its first place. One that was crossed off may be added again, and so may either end of the lane underfoot.
 - If a line has several faults, `ROUND` is refused as `WALK` would be before it's refused with `too_many_stops`. For `ADD`, the order is `no_such_landmark`, `too_many_stops`, `same_landmark`. `SKIP` of a landmark that isn't on the map is `not_a_stop`.
