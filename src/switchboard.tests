@@ -578,7 +578,9 @@ fn Day.check_fresh_route(self, name: Text, earlier: Map<Text, Phone>) {
     is_free_for(@phones, guide, name) and (let_go.size <= 1 or is_free_for(earlier, guide, name))
   })
 
-  own_guide = earlier[name].partner
+  // Only the handover is excused. From the new guide on, the route still has to be the best.
+  is_excused = @was_handed_over_in_vain(name, earlier, guides)
+  own_guide = if is_excused { phone.partner } else { earlier[name].partner }
 
   var ways = Ways()
   if not phone.is_on_a_lane {
@@ -611,6 +613,35 @@ fn Day.may_fall_short(self, name: Text, earlier: Map<Text, Phone>) -> Bool {
   })
 
   replanned.size > 1 and replanned.has(name)
+}
+
+// The line broke this carrier's route, and they were handed over for the sake of a guide further
+// on, whom a waiting carrier then took. With that guide, the handover would have been on a best
+// route.
+fn Day.was_handed_over_in_vain(
+  self,
+  name: Text,
+  earlier: Map<Text, Phone>,
+  guides: [Text],
+) -> Bool {
+  (was, phone) = (earlier[name], @phones[name])
+  (some(from), some(to)) = (was.partner, phone.partner) else return false
+  if from == to or not @phones.has(from) or not @has_lost_route(name, was) { return false }
+  taken = guide_names.filter(guide => {
+    @phones.get(guide)?.partner is some(other) and other != name and is_waiting(earlier[other])
+  })
+
+  var kept = Ways(), handed_over = Ways()
+  kept[(phone.landmark, from)] = (0, 0, 0)
+  for next in landmarks {
+    if @phones[to].knows.difference(@blocked).has(lane(phone.landmark, next)) {
+      handed_over[(next, to)] = (0, 1, 1)
+    }
+  }
+
+  not taken.is_empty()
+    and @best_score(handed_over, phone.stops, guides + taken)
+      == @best_score(kept, phone.stops, guides + taken)
 }
 
 // A guide on the route has just hung up, or a report has shut a lane ahead or turned them back.
@@ -685,6 +716,10 @@ test "a route may fall short when one line replans several carriers who have gui
 
   // One route counts on a guide whom another carrier lets go, and then takes back.
   _ = play(3177, 60)
+}
+
+test "a handover may be needless when a waiting carrier takes the guide that it was for" {
+  _ = play(26247, 300)
 }
 
 test "what's said on a call makes no difference to anything else that's heard" (seed: u64) {
