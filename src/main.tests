@@ -53,7 +53,7 @@ test "a later slip doesn't end the call, and BYE does" with scenarios {
     carrier("pat")
     expect refusal("pat", "DANCE") == "bad_command"
     expect send("pat", "HELP").first_items(2)
-      == ["OK 15", "HELP KNOW a b ...   a guide marks the lane from each landmark to the next"]
+      == ["OK 16", "HELP KNOW a b ...   a guide marks the lane from each landmark to the next"]
     expect refusal("pat", "x".repeat(1_024)) == "bad_command"
     expect refusal("pat", "x".repeat(1_025)) == "too_long"
     reply = write_bytes("pat", "BYE\nDANCE\n", 1s)
@@ -1136,6 +1136,110 @@ test "a round that makes no sense is refused" with scenarios {
     expect send("pat", "WALK well chapel")[..2] == ["OK", "ROUTE 1"]
     expect refusal("pat", "ROUND well oak") == "already_walking"
     for line in round_lines { expect refusal("pat", line) == "no_round" }
+  })
+}
+
+// ## Going straight on
+
+// Begins a walk or a round, and sets off along its first lane with a guide.
+fn set_off(walk: Str, toward: Str) {
+  _ = send("pat", walk)
+  expect send("pat", "GO {toward}")[0] == "OK"
+  _ = heard_by("ana")
+}
+
+test "ON takes a carrier from lane to lane and guide to guide, with one prompt" with scenarios {
+  with_village(() => {
+    set_off("WALK well oak", "bakery")
+    expect send("pat", "ON bakery") == ["OK", "WALKING bakery chapel"]
+    expect heard_by("ana") == ["ASK bakery chapel"]
+    expect send("pat", "ON chapel")
+      == ["OK", "HANDOVER chapel ana bo", "ENDED ana", "TALKING bo", "WALKING chapel mill"]
+    expect heard_by("ana") == ["HANDOVER chapel ana bo", "ENDED pat"]
+    expect heard_by("bo") == ["HANDOVER chapel ana bo", "TALKING pat", "ASK chapel mill"]
+    expect send("pat", "ON mill") == ["OK", "WALKING mill oak"]
+    expect send("pat", "ON oak") == ["OK", "ENDED bo", "ARRIVED oak"]
+  })
+}
+
+test "ON crosses off a stop, and mixes with AT and GO" with scenarios {
+  with_village(() => {
+    set_off("ROUND well bakery mill", "bakery")
+    expect send("pat", "ON bakery") == [
+      "OK",
+      "STOP bakery 1",
+      "NEXT-STOP mill",
+      "ROUTE 2",
+      "LEG ana bakery chapel",
+      "LEG bo chapel mill",
+      "WALKING bakery chapel",
+    ]
+    expect send("pat", "AT chapel")
+      == ["OK", "HANDOVER chapel ana bo", "ENDED ana", "TALKING bo", "NEXT chapel mill"]
+    _ = send("pat", "GO mill")
+    expect send("pat", "ON mill") == ["OK", "STOP mill 0", "ENDED bo", "ARRIVED mill"]
+  })
+}
+
+test "ON may go back along the same lane, from either end" with scenarios {
+  with_village(() => {
+    set_off("ROUND well bakery pump", "bakery")
+    expect send("pat", "ON bakery") == [
+      "OK",
+      "STOP bakery 1",
+      "NEXT-STOP pump",
+      "ROUTE 1",
+      "LEG ana bakery well pump",
+      "WALKING bakery well",
+    ]
+    expect heard_by("ana") == ["ASK bakery well"]
+    expect refusal("pat", "GO well") == "on_a_lane"
+
+    // This leaves the walk just as it was, and is still prompted.
+    expect send("pat", "ON bakery") == ["OK", "WALKING bakery well"]
+    expect heard_by("ana") == []
+  })
+}
+
+test "a carrier who's turned back goes on from the end that they left" with scenarios {
+  with_village(() => {
+    guide("cy", ["well steps bakery"])
+    set_off("WALK well bakery", "bakery")
+    expect send("pat", "BLOCKED well bakery").last() == "TURN-BACK bakery well"
+    expect send("pat", "ON well")
+      == ["OK", "HANDOVER well ana cy", "ENDED ana", "TALKING cy", "WALKING well steps"]
+  })
+}
+
+test "with no way, ON is an AT, and isn't remembered" with scenarios {
+  with_village(() => {
+    _ = send("bo", "BLOCKED mill oak")
+    set_off("ROUND well bakery oak", "bakery")
+    expect send("pat", "ON bakery") == ["OK", "STOP bakery 1", "ENDED ana", "NO-WAY bakery oak"]
+    _ = send("bo", "CLEAR mill oak")
+    expect heard_by("pat") == [
+      "NEXT-STOP oak",
+      "ROUTE 2",
+      "LEG ana bakery chapel",
+      "LEG bo chapel mill oak",
+      "TALKING ana",
+      "NEXT bakery chapel",
+    ]
+  })
+}
+
+test "HELP lists ON, and it's refused as AT is" with scenarios {
+  with_village(() => {
+    expect send("pat", "HELP").any(line => line.starts_with("HELP ON landmark"))
+    expect refusal("pat", "ON") == "bad_command"
+    expect refusal("ana", "ON well") == "not_a_carrier"
+    expect refusal("pat", "ON well") == "not_walking"
+    _ = send("pat", "WALK well chapel")
+    expect refusal("pat", "ON bakery") == "not_on_a_lane"
+    _ = send("pat", "GO bakery")
+    expect refusal("pat", "ON oak") == "not_this_lane"
+    expect refusal("pat", "ON moon") == "not_this_lane"
+    expect send("pat", "AT bakery") == ["OK", "NEXT bakery chapel"]
   })
 }
 

@@ -13,7 +13,7 @@ pub type Command =
   | walk(from: Name, to: Name)
   | round(from: Name, stops: List<Name>)
   | go(toward: Name, accepts_no_guide: Bool)
-  | at(landmark: Name)
+  | at(landmark: Name, goes_on: Bool)
   | add(stops: List<Name>)
   | skip(stop: Name)
   | stops
@@ -32,6 +32,7 @@ pub const help: List<Text> = [
   "GO landmark    sets off along the next lane, if it has a guide",
   "ALONE landmark sets off along it even if it has none",
   "AT landmark    says which end of the lane you've reached",
+  "ON landmark    says that too, and sets off along the next lane",
   "ADD stop ...   puts more stops on the round",
   "SKIP stop      takes one off it",
   "STOPS          lists the stops that are left",
@@ -58,7 +59,8 @@ pub fn parse_command(line: [u8]) -> Command {
     ("ROUND", names) if names.size >= 2 => :round(parse_name(names[0]), parse_names(names[1..]))
     ("GO", [toward]) => :go(parse_name(toward), accepts_no_guide: false)
     ("ALONE", [toward]) => :go(parse_name(toward), accepts_no_guide: true)
-    ("AT", [landmark]) => :at(parse_name(landmark))
+    ("AT", [landmark]) => :at(parse_name(landmark), goes_on: false)
+    ("ON", [landmark]) => :at(parse_name(landmark), goes_on: true)
     ("ADD", stops) if not stops.is_empty() => :add(parse_names(stops))
     ("SKIP", [stop]) => :skip(parse_name(stop))
     ("STOPS", []) => :stops

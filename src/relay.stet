@@ -425,6 +425,14 @@ pub fn Relay.reach(edit self, carrier: Caller, name: Name) {
   @replan(carrier, Walk { ..walk, landmark, underfoot: none, ahead })
 }
 
+// Where a carrier who has just reached a landmark can go straight on to, if anywhere.
+pub fn Relay.way_on(self, carrier: Caller) -> Name? {
+  walk = try @walks.get(carrier)
+  step = try walk.current_step()
+  if walk.guide is none { return none }
+  @atlas.name_of(step.to)
+}
+
 pub fn Relay.end_walk(edit self, carrier: Caller) {
   claim @follows(old self) and @has_same_setting(old self)
   claim if succeeds { not @walks.has(carrier) }

@@ -125,7 +125,7 @@ pub fn Switchboard.run(edit self, edit tx: Tx, caller: Caller, command: Command)
   // A stop only leaves their list when they say that they're at it, skip it or give up the walk.
   claim every stop in (old @relay.value).stops_of(caller) {
     @relay.stops_of(caller).has(stop) or match command {
-      :at(name) | :skip(name) => @relay.atlas.is_named(stop, name)
+      :at(name, _) | :skip(name) => @relay.atlas.is_named(stop, name)
       :cancel | :bye => true
       else => false
     }
@@ -133,19 +133,20 @@ pub fn Switchboard.run(edit self, edit tx: Tx, caller: Caller, command: Command)
 
   // They hear STOP once for each that they cross off a round, with the number that are left.
   claim tell_stop.calls.size
-    == Int(succeeds and command is :at(name) and (old @relay.value).is_on_round(caller, name))
+    == Int(succeeds and command is :at(name, _) and (old @relay.value).is_on_round(caller, name))
   claim every tell_stop(_, _, carrier, stop, left) returned _ {
     carrier == caller
-      and command == :at(stop)
+      and command is :at(name, _)
+      and name == stop
       and not @relay.is_on_round(caller, stop)
       and left == @relay.stops_of(caller).size
   }
 
   // They hear ARRIVED just when that leaves none.
   claim tell_arrived.calls.size
-    == Int(succeeds and command is :at(_) and @relay.stops_of(caller).is_empty())
+    == Int(succeeds and command is :at(_, _) and @relay.stops_of(caller).is_empty())
   claim before tell_arrived(_, _, carrier, landmark) {
-    carrier == caller and command == :at(landmark)
+    carrier == caller and command is :at(name, _) and name == landmark
   }
 
   // However many guides a line sets free, it only takes a few searches for each carrier.
@@ -165,13 +166,18 @@ pub fn Switchboard.run(edit self, edit tx: Tx, caller: Caller, command: Command)
     :go(toward, accepts_no_guide) => {
       @change_relay(edit tx, caller, relay => relay.set_off(caller, toward, accepts_no_guide))
     }
-    :at(landmark) => {
+    :at(landmark, goes_on) => {
       after = @accept(edit tx, caller, relay => relay.reach(caller, landmark))
       if @relay.is_on_round(caller, landmark) {
         tell_stop(edit @outboxes, edit tx, caller, landmark, after.stops_of(caller).size)
       }
 
-      @commit(edit tx, after)
+      if goes_on and after.way_on(caller) is some(toward) {
+        @commit_and_go_on(edit tx, after, caller, toward)
+      } else {
+        @commit(edit tx, after)
+      }
+
       if not @relay.walks.has(caller) { tell_arrived(edit @outboxes, edit tx, caller, landmark) }
     }
     :add(stops) => @change_relay(edit tx, caller, relay => relay.add_stops(caller, stops))
@@ -267,6 +273,24 @@ fn Switchboard.commit(edit self, edit tx: Tx, take after: Relay) {
   claim identical(@relay.value, old after)
 
   @outboxes.notify_all(edit tx, notices.between(@relay.value, after))
+  @relay = Frozen.of(after)
+}
+
+// Commits a carrier's reaching a landmark, and their setting off from it. Everyone hears what they
+// would of the two changes in turn, other than the carrier's prompt in between.
+fn Switchboard.commit_and_go_on(
+  edit self,
+  edit tx: Tx,
+  reached: Relay,
+  carrier: Caller,
+  toward: Name,
+) {
+  var after = copy reached
+  after.set_off(carrier, toward, accepts_no_guide: false)
+  var news = notices.between(@relay.value, reached)
+  news.retain(notice => notice.to != carrier or notice.message is not :prompt(_))
+  @outboxes.notify_all(edit tx, news)
+  @outboxes.notify_all(edit tx, notices.between(reached, after))
   @relay = Frozen.of(after)
 }
 
