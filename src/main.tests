@@ -1228,6 +1228,123 @@ test "with no way, ON is an AT, and isn't remembered" with scenarios {
   })
 }
 
+// Bo has hung up, and Pat has set off alone from the oak, warned of the stretch to the chapel.
+fn with_pat_alone(scenario: fn()) {
+  with_village(() => {
+    _ = send("bo", "BYE")
+    expect send("pat", "WALK oak bakery") == [
+      "OK",
+      "ROUTE 2",
+      "GAP oak mill chapel",
+      "LEG ana chapel bakery",
+      "NO-GUIDE oak mill chapel",
+    ]
+    expect send("pat", "ALONE mill") == ["OK", "WALKING-ALONE oak mill"]
+    scenario()
+  })
+}
+
+test "ON goes on alone along a stretch that the carrier was warned of" with scenarios {
+  with_pat_alone(() => {
+    expect send("pat", "ON mill") == ["OK", "WALKING-ALONE mill chapel"]
+    expect send("pat", "ON chapel") == ["OK", "TALKING ana", "WALKING chapel bakery"]
+  })
+}
+
+test "the warning still stands on going back, or when the stretch has shrunk" with scenarios {
+  with_pat_alone(() => {
+    expect send("pat", "ON oak") == ["OK", "WALKING-ALONE oak mill"]
+    guide("cy", ["mill chapel"])
+    expect send("pat", "ON oak") == [
+      "OK",
+      "ROUTE 3",
+      "GAP oak mill",
+      "LEG cy mill chapel",
+      "LEG ana chapel bakery",
+      "WALKING-ALONE oak mill",
+    ]
+  })
+}
+
+test "ON stops for the warning where a stretch with no guide begins" with scenarios {
+  with_village(() => {
+    _ = send("bo", "BYE")
+    set_off("WALK bakery oak", "chapel")
+    expect send("pat", "ON chapel") == ["OK", "ENDED ana", "NO-GUIDE chapel mill oak"]
+    expect refusal("pat", "ON mill") == "not_on_a_lane"
+    expect send("pat", "ALONE mill") == ["OK", "WALKING-ALONE chapel mill"]
+  })
+}
+
+test "ON stops for the warning when the next guide has taken another call" with scenarios {
+  with_village(() => {
+    set_off("WALK bakery mill", "chapel")
+    carrier("sam")
+    expect send("sam", "WALK oak mill").has("TALKING bo")
+    expect send("pat", "ON chapel")
+      == ["OK", "ENDED ana", "ROUTE 1", "GAP chapel mill", "NO-GUIDE chapel mill"]
+  })
+}
+
+test "a carrier who lost their guide on a lane is warned at either end of it" with scenarios {
+  with_village(() => {
+    set_off("WALK well chapel", "bakery")
+    _ = send("ana", "BYE")
+    expect heard_by("pat").last() == "WALKING-ALONE well bakery"
+    (end, warning) =
+      each(("bakery", "NO-GUIDE bakery chapel"), ("well", "NO-GUIDE well bakery chapel"))
+    expect send("pat", "ON {end}") == ["OK", warning]
+  })
+}
+
+test "ON stops for a new warning when the stretch has grown" with scenarios {
+  with_pat_alone(() => {
+    _ = send("ana", "BYE")
+    expect heard_by("pat").has("GAP oak mill chapel bakery")
+    expect send("pat", "ON mill") == ["OK", "NO-GUIDE mill chapel bakery"]
+  })
+}
+
+test "a warning doesn't stand for a lane that has since been promised a guide" with scenarios {
+  with_pat_alone(() => {
+    guide("cy", ["mill chapel"])
+    guide("di")
+    expect send("di", "KNOW oak mill").has("TALKING pat")
+    expect heard_by("pat").has("LEG cy mill chapel")
+    carrier("sam")
+    expect send("sam", "WALK chapel mill").has("TALKING cy")
+    expect send("pat", "ON mill") == [
+      "OK",
+      "ENDED di",
+      "ROUTE 2",
+      "GAP mill chapel",
+      "LEG ana chapel bakery",
+      "NO-GUIDE mill chapel",
+    ]
+  })
+}
+
+test "an ON that crosses with the next guide's hanging up never sets off unwarned" with scenarios {
+  with_village(() => {
+    set_off("WALK bakery mill", "chapel")
+    (lines, _) =
+      simulate(only: [], () => tasks.all(() => send("pat", "ON chapel"), () => send("bo", "BYE")))
+    heard = lines + heard_by("pat")
+    if heard.has("TALKING bo") {
+      expect heard[4..] == [
+        "WALKING chapel mill",
+        "HUNG-UP bo",
+        "ENDED bo",
+        "ROUTE 1",
+        "GAP chapel mill",
+        "WALKING-ALONE chapel mill",
+      ]
+    } else {
+      expect heard.last_items(3) == ["OK", "ENDED ana", "NO-GUIDE chapel mill"]
+    }
+  })
+}
+
 test "HELP lists ON, and it's refused as AT is" with scenarios {
   with_village(() => {
     expect send("pat", "HELP").any(line => line.starts_with("HELP ON landmark"))

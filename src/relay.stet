@@ -383,7 +383,7 @@ pub fn Relay.set_off(edit self, carrier: Caller, toward: Name, accepts_no_guide:
   if @atlas.name_of(step.to) != toward { fail Refusal.not_next }
   if walk.guide is none and not accepts_no_guide { fail Refusal.no_guide }
 
-  underfoot = Underfoot { lane: step.lane, from: step.from }
+  underfoot = Underfoot { lane: step.lane, from: step.from, warned_of: walk.first_gap() }
   @walks[carrier] = Walk { ..walk, landmark: step.to, underfoot, ahead: copy ahead[1..] }
 }
 
@@ -425,11 +425,15 @@ pub fn Relay.reach(edit self, carrier: Caller, name: Name) {
   @replan(carrier, Walk { ..walk, landmark, underfoot: none, ahead })
 }
 
-// Where a carrier who has just reached a landmark can go straight on to, if anywhere.
-pub fn Relay.way_on(self, carrier: Caller) -> Name? {
+// Where a carrier who has just reached a landmark can go straight on to, if anywhere. Without a
+// guide, they have to have been warned of the whole stretch already.
+pub fn Relay.way_on(self, earlier: Relay, carrier: Caller) -> Name? {
   walk = try @walks.get(carrier)
   step = try walk.current_step()
-  if walk.guide is none { return none }
+  if walk.guide is none and not earlier.walks[carrier].is_warned_of(walk.first_gap()) {
+    return none
+  }
+
   @atlas.name_of(step.to)
 }
 

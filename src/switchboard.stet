@@ -172,7 +172,7 @@ pub fn Switchboard.run(edit self, edit tx: Tx, caller: Caller, command: Command)
         tell_stop(edit @outboxes, edit tx, caller, landmark, after.stops_of(caller).size)
       }
 
-      if goes_on and after.way_on(caller) is some(toward) {
+      if goes_on and after.way_on(@relay.value, caller) is some(toward) {
         @commit_and_go_on(edit tx, after, caller, toward)
       } else {
         @commit(edit tx, after)
@@ -286,7 +286,7 @@ fn Switchboard.commit_and_go_on(
   toward: Name,
 ) {
   var after = copy reached
-  after.set_off(carrier, toward, accepts_no_guide: false)
+  after.set_off(carrier, toward, accepts_no_guide: true)
   var news = notices.between(@relay.value, reached)
   news.retain(notice => notice.to != carrier or notice.message is not :prompt(_))
   @outboxes.notify_all(edit tx, news)

@@ -4,7 +4,13 @@ import ./caller { Caller }
 import ./planner { Step, can_reach, has_way_to_a_stop, leads_to_a_stop }
 
 // The lane that a carrier has set off along, and the end that they left.
-pub data Underfoot { lane: LaneId, from: LandmarkId, is_turning_back: Bool = false }
+pub data Underfoot {
+  lane: LaneId,
+  from: LandmarkId,
+  is_turning_back: Bool = false,
+  // If they set off without a guide, the stretch that they were warned of, from this lane on.
+  warned_of: List<LaneId> = [],
+}
 
 pub data Walk {
   stops: List<LandmarkId>,  // Those that are left, in the order that they were named.
@@ -53,7 +59,7 @@ pub spec fn Walk.is_replan_of(self, was: Walk) -> Bool {
 pub spec fn Walk.is_turn_of(self, was: Walk) -> Bool {
   was.underfoot is some(entered)
     and not entered.is_turning_back
-    and @underfoot == Underfoot { lane: entered.lane, from: was.landmark, is_turning_back: true }
+    and @underfoot == Underfoot { ..entered, from: was.landmark, is_turning_back: true }
     and @landmark == entered.from
     and @has_stops_of(was)
     and @guide == was.guide
@@ -73,6 +79,22 @@ pub fn Walk.route(self) -> List<Step> {
   steps
 }
 
+// The lanes ahead, up to the first that has a guide.
+pub fn Walk.first_gap(self) -> List<LaneId> {
+  steps = @ahead else return []
+  size = steps.find_where(step => step.guide is not none) else steps.size
+  steps[..size].map(step => step.lane)
+}
+
+// Whether a carrier on a lane knows that these lanes have no guide. It isn't enough that they were
+// warned, as their route may have been given a guide since.
+pub fn Walk.is_warned_of(self, lanes: [LaneId]) -> Bool {
+  underfoot = @underfoot else return false
+  warned_of = Set.of(underfoot.warned_of)
+  unguided = Set.of(@route().filter(step => step.guide is none).map(step => step.lane))
+  lanes.all(lane => warned_of.has(lane) and unguided.has(lane))
+}
+
 // The stop where the route ends. With no way to any, it's the first that's left.
 pub fn Walk.next_stop(self) -> LandmarkId {
   steps = @ahead else return @stops[0]
@@ -90,7 +112,7 @@ pub fn Walk.remove_stop(edit self, stop: LandmarkId) {
 fn Walk.turn_back_from(edit self, lane: LaneId) {
   underfoot = @underfoot else return
   if underfoot.lane != lane or underfoot.is_turning_back { return }
-  @underfoot = Underfoot { lane, from: @landmark, is_turning_back: true }
+  @underfoot = Underfoot { ..underfoot, from: @landmark, is_turning_back: true }
   @landmark = underfoot.from
   @ahead = none
 }
