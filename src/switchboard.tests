@@ -24,7 +24,9 @@ data Phone {
   walk_number: Int = 0,  // An earlier walk has a lower one.
   landmark: Text = "",   // The last one that the carrier was at.
   is_on_a_lane: Bool = false,
-  prompt: List<Text> = [],  // The words of the line that said what to do now.
+  prompt: List<Text> = [],     // The words of the line that said what to do now.
+  warning: Set<Lane> = Set(),  // The stretch that they last set off along, if it had no guide.
+  heard: List<Text> = [],      // After the last line.
   route: List<ToldStep> = [],
   no_way_from: Text? = none,
   next_stop: Text? = none,           // As the last NEXT-STOP or NO-WAY named it.
@@ -52,15 +54,17 @@ data Day {
 
 // ## What callers do
 
-fn play(seed: u64, turns: Size, secret: Str = "left", has_rounds: Bool = false) -> Day {
+fn play(
+  seed: u64,
+  turns: Size,
+  secret: Str = "left",
+  has_rounds: Bool = false,
+  has_on: Bool = false,
+) -> Day {
   var rng = random.new(seed), day = Day { secret }
   names = guide_names + carrier_names
   for _ in 0..turns {
-    for _, edit phone in day.phones { phone.is_route_fresh = false }
-
-    day.report = none
-    day.newly_blocked = none
-    earlier = copy day.phones
+    earlier = day.begin_turn()
     name = pick(edit rng, names)
     if not day.phones.has(name) {
       day.dial_in(name)
@@ -74,26 +78,45 @@ fn play(seed: u64, turns: Size, secret: Str = "left", has_rounds: Bool = false) 
     } else if has_rounds and choose_round_line(edit rng, name, day.phones[name]) is some(line) {
       day.send(name, line)
     } else {
-      day.send(name, choose_line(edit rng, name, day.phones[name], secret))
+      line = choose_line(edit rng, name, day.phones[name], secret)
+      if has_on and line.strip_prefix("AT ") is some(landmark) and rng.below(4) > 0 {
+        day.send_on(name, landmark)
+        continue
+      }
+
+      day.send(name, line)
     }
 
     // A connection may close well after its BYE, when someone else has the name.
     if rng.below(20) == 0 and day.closing.pop() is some(caller) { day.close([caller]) }
 
-    for listener in day.phones.keys() { day.listen(listener) }
-
-    if replace(edit day.has_changed_stops, false) { day.check_kept_route(name, earlier) }
-    expect day.words_in_flight is none
-    for listener, phone in day.phones {
-      day.check(listener, phone)
-      if phone.is_route_fresh { day.check_fresh_route(listener, earlier) }
-      if is_waiting(phone) { day.check_waiting_route(phone, earlier.get(listener)) }
-      if phone.is_on_a_lane { day.check_heading(listener, earlier[listener]) }
-      day.check_turn(listener, earlier)
-    }
+    day.end_turn(name, earlier)
   }
 
   day
+}
+
+// Returns the phones as they are before the line.
+fn Day.begin_turn(edit self) -> Map<Text, Phone> {
+  for _, edit phone in @phones { phone.is_route_fresh = false }
+
+  @report = none
+  @newly_blocked = none
+  @phones
+}
+
+fn Day.end_turn(edit self, name: Text, earlier: Map<Text, Phone>) {
+  for listener in @phones.keys() { @listen(listener) }
+
+  if replace(edit @has_changed_stops, false) { @check_kept_route(name, earlier) }
+  expect @words_in_flight is none
+  for listener, phone in @phones {
+    @check(listener, phone)
+    if phone.is_route_fresh { @check_fresh_route(listener, earlier) }
+    if is_waiting(phone) { @check_waiting_route(phone, earlier.get(listener)) }
+    if phone.is_on_a_lane { @check_heading(listener, earlier[listener]) }
+    @check_turn(listener, earlier)
+  }
 }
 
 fn pick(edit rng: random.Rng, options: [Text]) -> Text { options[rng.below(options.size)] }
@@ -253,8 +276,10 @@ fn Day.send(edit self, name: Str, line: Str) {
     }
     ["GO" | "ALONE", to] => {
       expect not @blocked.has(lane(phone.landmark, to))  // Rule 5
-      if phone.partner is none {                         // Rule 2
+      phone.warning = Set()
+      if phone.partner is none {  // Rule 2
         expect line == "ALONE {to}" and phone.prompt[..3] == ["NO-GUIDE", phone.landmark, to]
+        phone.warning = lanes_along(phone.prompt[1..])
       }
 
       phone.is_on_a_lane = true
@@ -272,6 +297,47 @@ fn Day.send(edit self, name: Str, line: Str) {
     }
     else => {}
   }
+}
+
+// Rule 11. The day goes on by an AT and then any GO or ALONE that's due, with every check after
+// each. On a copy of the switchboard, one ON has to do and say the same, less a prompt and an OK.
+fn Day.send_on(edit self, name: Text, landmark: Str) {
+  was = copy @phones[name]
+  var tx = Tx.for_test(), board = copy @board
+  board.run(edit tx, was.caller, protocol.parse_command("ON {landmark}")) catch refusal {
+    @take_turn(name, "AT {landmark}")
+    expect @overheard.ends_with("{name}: {refusal.line()}\n")
+    return
+  }
+
+  @take_turn(name, "AT {landmark}")
+  var expected = Map.of(@phones.keys(), listener => (listener, @phones[listener].heard))
+  if line_to_go_on(was, @phones[name]) is some(line) {
+    @take_turn(name, line)
+    ["OK", prompt] = @phones[name].heard else panic("setting off gets an OK and a prompt")
+    _ = expected[name].pop()
+    expected[name].push(prompt)
+  }
+
+  expect board.relay.value == @board.relay.value
+  for listener, phone in @phones {
+    expect board.take_outbox(phone.caller).text.lines().map(line => copy line) == expected[listener]
+  }
+}
+
+fn Day.take_turn(edit self, name: Text, line: Str) {
+  earlier = @begin_turn()
+  @send(name, line)
+  @end_turn(name, earlier)
+}
+
+// Rule 2: the prompt that ON leaves out can't be a warning that would have been news.
+fn line_to_go_on(was: Phone, now: Phone) -> Text? {
+  [keyword, _, to, ..] = now.prompt else return none
+  if keyword == "NEXT" { return "GO {to}" }
+  stretch = lanes_along(now.prompt[1..])
+  gaps = Set.of(was.route.filter(step => step.guide is none).map(step => lane(step.from, step.to)))
+  if was.warning.has_all(stretch) and gaps.has_all(stretch) { "ALONE {to}" } else { none }
 }
 
 // Why an ADD, a SKIP or a STOPS from a carrier who's walking should be refused.
@@ -360,6 +426,7 @@ fn Day.listen(edit self, name: Str) {
     expect text.contains("HANDOVER {phone.landmark} {from} {to}") or text.contains("HUNG-UP {from}")
   }
 
+  phone.heard = text.lines().map(line => copy line)
   @phones[name] = phone
 }
 
@@ -386,6 +453,10 @@ fn words_of(line: Str) -> List<Text> { line.words().map(word => copy word) }
 
 fn steps_along(path: [Text], guide: Text?) -> List<ToldStep> {
   List.filled_by(path.size - 1, i => ToldStep { from: path[i], to: path[i + 1], guide })
+}
+
+fn lanes_along(path: [Text]) -> Set<Lane> {
+  Set.of(steps_along(path, none).map(step => lane(step.from, step.to)))
 }
 
 // ## What has to be true afterward
@@ -709,6 +780,12 @@ test "the rules hold all day" (seed: u64) { _ = play(seed, 300) }
 
 test "the rules hold all day with rounds" (seed: u64) {
   for later in 0..10 { _ = play(seed +% u64(later), 300, has_rounds: true) }
+}
+
+test "the rules hold all day with ON" (seed: u64) {
+  for later in 0..10 {
+    _ = play(seed +% u64(later), 300, has_rounds: later > 2, has_on: true)
+  }
 }
 
 test "a route may fall short when one line replans several carriers who have guides" {
