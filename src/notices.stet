@@ -64,6 +64,12 @@ pub spec fn has_prompt(notices: [Notice], carrier: Caller) -> Bool {
   any notice in notices { notice.to == carrier and notice.message is :prompt(_) }
 }
 
+pub spec fn has_warning(notices: [Notice], carrier: Caller) -> Bool {
+  any notice in notices {
+    notice.to == carrier and notice.message is :prompt(:no_guide(_))
+  }
+}
+
 spec fn are_true(notices: [Notice], relay: Relay) -> Bool {
   every notice in notices { is_true(notice, relay) }
 }

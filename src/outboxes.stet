@@ -3,7 +3,8 @@ import shared_state { Table, Tx, Visitor }
 import tasks
 import ./caller { Caller }
 import ./message { Message, Prompt }
-import ./notices { Notice, has_prompt }
+import ./name { Name }
+import ./notices { Notice, has_prompt, has_warning }
 
 // A caller who falls further behind than this is disconnected.
 pub const max_outbox_size = 512 << 10
@@ -18,8 +19,18 @@ pub type Outboxes {
   // What each carrier was last told to do. Only proofs read this, and it takes no memory.
   pub readonly last_prompts: ProofOnly<SpecMap<Caller, Prompt>> =
     proof_only(SpecMap<Caller, Prompt>()),
+  // The same for the last NO-GUIDE that each was sent.
+  pub readonly last_warnings: ProofOnly<SpecMap<Caller, List<Name>>> =
+    proof_only(SpecMap<Caller, List<Name>>()),
 }
-  claim every method except [notify, notify_all] { identical(@last_prompts, old @last_prompts) }
+  claim every method except [notify, notify_all] {
+    identical(@last_prompts, old @last_prompts) and identical(@last_warnings, old @last_warnings)
+  }
+
+  claim every carrier: Caller {
+    @last_prompts.get(carrier) is not some(:no_guide(stretch))
+      or @last_warnings.get(carrier) == stretch
+  }
 
 pub fn Outboxes.new() -> Outboxes { Outboxes {} }
 
@@ -52,6 +63,11 @@ pub fn Outboxes.tell(edit self, edit tx: Tx, caller: Caller, lines: Str) {
 
 pub fn Outboxes.notify_all(edit self, edit tx: Tx, notices: [Notice]) {
   claim @has_recorded(old self, notices)
+  claim every carrier: Caller {
+    has_warning(notices, carrier)
+      or @last_warnings.get(carrier) == (old @last_warnings).get(carrier)
+  }
+
   claim before Outboxes.notify(_, _, to, message) { notices.has(Notice { to, message }) }
 
   for notice in notices { @notify(edit tx, notice.to, notice.message) }
@@ -84,9 +100,22 @@ fn Outboxes.notify(edit self, edit tx: Tx, caller: Caller, message: Message) {
       }
   }
 
+  claim every carrier: Caller {
+    @last_warnings.get(carrier)
+      == if carrier == caller and message is :prompt(:no_guide(stretch)) {
+        some(stretch)
+      } else {
+        (old @last_warnings).get(carrier)
+      }
+  }
+
   @tell(edit tx, caller, message.lines())
   if message is :prompt(prompt) {
     @last_prompts = proof_only(@last_prompts.with_entry(caller, prompt))
+  }
+
+  if message is :prompt(:no_guide(stretch)) {
+    @last_warnings = proof_only(@last_warnings.with_entry(caller, stretch))
   }
 }
 

@@ -93,6 +93,9 @@ pub type Relay {
   // Nobody is put on a lane, except by setting off along it.
   claim every pub method except [set_off] { @lets_nobody_set_off(old self) }
 
+  // What they're taken to have been warned of is the stretch that was ahead when they set off.
+  claim every pub method { @keeps_warnings(old self) }
+
   // Nobody is stranded. That doesn't hold partway through a change, so each change only keeps it
   // true, and Switchboard claims it of the relay that callers see.
   claim every pub method {
@@ -363,13 +366,7 @@ pub fn Relay.set_off(edit self, carrier: Caller, toward: Name, accepts_no_guide:
   }
 
   // It's the first lane of their route, with the guide that they had, and nobody else is affected.
-  claim if succeeds {
-    (old @walks).get(carrier) is some(was)
-      and was.underfoot is none
-      and @walks.get(carrier) is some(now)
-      and now.current_step() == was.current_step()
-  }
-
+  claim if succeeds { @is_setting_off(old self, carrier) }
   claim every other: Caller {
     other == carrier or @walks.get(other) == (old @walks).get(other)
   }
@@ -428,6 +425,13 @@ pub fn Relay.reach(edit self, carrier: Caller, name: Name) {
 // Where a carrier who has just reached a landmark can go straight on to, if anywhere. Without a
 // guide, they have to have been warned of the whole stretch already.
 pub fn Relay.way_on(self, earlier: Relay, carrier: Caller) -> Name? {
+  proved require not @walks.has(carrier) or earlier.walks.get(carrier)?.underfoot is not none
+  claim if result is some(toward) {
+    @may_go_on(earlier, carrier, toward)
+  } else {
+    @must_stop(earlier, carrier)
+  }
+
   walk = try @walks.get(carrier)
   step = try walk.current_step()
   if walk.guide is none and not earlier.walks[carrier].is_warned_of(walk.first_gap()) {
@@ -874,6 +878,54 @@ pub spec fn Relay.keeps_stops(self, earlier: Relay, carrier: Caller) -> Bool {
 // Whoever is on a lane was on that lane before.
 pub spec fn Relay.lets_nobody_set_off(self, earlier: Relay) -> Bool {
   every carrier, _ in @walks { not @has_set_off(earlier, carrier) }
+}
+
+pub spec fn Relay.keeps_warnings(self, earlier: Relay) -> Bool {
+  every carrier, walk in @walks {
+    walk.underfoot is not some(entered)
+      or (earlier.walks.get(carrier) is some(was) and match was.underfoot {
+        some(kept) => kept.warned_of == entered.warned_of
+        none => was.has_first_gap(entered.warned_of)
+      })
+  }
+}
+
+// The carrier has gone from a landmark onto the first lane of their route, with the guide that they
+// had, and nothing else has changed.
+pub spec fn Relay.is_setting_off(self, earlier: Relay, carrier: Caller) -> Bool {
+  @has_same_setting(earlier)
+    and (every other: Caller {
+      other == carrier or @walks.get(other) == earlier.walks.get(other)
+    })
+    and earlier.walks.get(carrier) is some(was)
+    and was.underfoot is none
+    and @walks.get(carrier) is some(now)
+    and now.has_stops_of(was)
+    and now.current_step() == was.current_step()
+    and now.underfoot is some(entered)
+    and entered.from == was.landmark
+    and entered.warned_of == was.first_gap()
+    and (now.guide is not none or now.is_on_stretch(entered.warned_of))
+}
+
+// That's the carrier's next landmark, and they expect each lane that comes before their next guide.
+pub spec fn Relay.may_go_on(self, earlier: Relay, carrier: Caller, toward: Name) -> Bool {
+  @walks.get(carrier) is some(walk)
+    and walk.current_step() is some(next)
+    and @atlas.is_named(next.to, toward)
+    and (walk.guide is not none
+      or (earlier.walks.get(carrier) is some(was)
+        and every lane in walk.first_gap() { was.expects_no_guide(lane) }))
+}
+
+// The carrier has arrived, or has no way, or doesn't expect a lane that comes before their next
+// guide.
+pub spec fn Relay.must_stop(self, earlier: Relay, carrier: Caller) -> Bool {
+  walk = @walks.get(carrier) else return true
+  walk.current_step() is none
+    or (walk.guide is none
+      and earlier.walks.get(carrier) is some(was)
+      and any lane in walk.first_gap() { not was.expects_no_guide(lane) })
 }
 
 pub spec fn Relay.has_set_off(self, earlier: Relay, carrier: Caller) -> Bool {

@@ -9,6 +9,7 @@ import ./planner { has_way_to_a_stop }
 import ./protocol { Command, Introduction }
 import ./refusal { Refusal }
 import ./relay { Relay, is_along, search_count }
+import ./walk { Walk }
 
 // Talk is refused well before an outbox fills, so that nobody can cut off a slow partner by
 // talking.
@@ -55,16 +56,11 @@ pub type Switchboard {
     }
   }
 
-  // Nobody sets off along a lane without a guide, unless an earlier change warned them of it.
-  claim every pub method {
-    every carrier, walk in @relay.walks {
-      if @relay.has_set_off(old @relay.value, carrier) and walk.guide is none {
-        walk.underfoot is some(entered)
-          and (old @outboxes).last_prompts.get(carrier) is some(:no_guide([from, to, ..]))
-          and @relay.atlas.runs_between(entered.lane, from, to)
-      }
-    }
-  }
+  // What a carrier on a lane is taken to have been warned of, their last NO-GUIDE did name.
+  claim has_warned(@outboxes, @relay.value)
+
+  // Only a command sets anyone off, and `run` says what they must have been warned of.
+  claim every pub method except [run] { @relay.lets_nobody_set_off(old @relay.value) }
 
 fn Switchboard.visit_tables(edit self, edit visitor: Visitor) {
   @outboxes.visit_tables(edit visitor)
@@ -110,10 +106,40 @@ pub fn Switchboard.run(edit self, edit tx: Tx, caller: Caller, command: Command)
     }
   }
 
-  // Only a carrier's own ALONE sends them along a lane that has no guide.
+  // Only a carrier's own ALONE or ON sends them along a lane that has no guide. With ALONE, their
+  // last prompt warned them of it.
   claim every carrier, walk in @relay.walks {
     if @relay.has_set_off(old @relay.value, carrier) and walk.guide is none {
-      carrier == caller and command is :go(_, true)
+      carrier == caller
+        and (command is :at(_, true)
+          or (command is :go(_, true)
+            and walk.underfoot is some(entered)
+            and (old @outboxes).last_prompts.get(carrier) is some(:no_guide([from, to, ..]))
+            and @relay.atlas.runs_between(entered.lane, from, to)))
+    }
+  }
+
+  // With ON, an earlier NO-GUIDE named that lane and each one after it, up to the next guide. That
+  // goes for the lane that they've just walked too.
+  claim if succeeds
+      and command is :at(_, true)
+      and @relay.walks.get(caller) is some(walk)
+      and walk.underfoot is some(entered)
+      and walk.guide is none {
+    walk.is_on_stretch(entered.warned_of) and every lane in entered.warned_of {
+      was_named(old @outboxes, caller, lane, @relay.atlas)
+        and (old @relay.walks).get(caller) is some(was)
+        and was.expects_no_guide(lane)
+    }
+  }
+
+  // AT leaves a carrier at the landmark that they name. ON sets them off from it, if it may.
+  claim if succeeds and command is :at(name, goes_on) and @relay.walks.get(caller) is some(walk) {
+    if walk.underfoot is some(entered) {
+      goes_on and @relay.atlas.is_named(entered.from, name)
+    } else {
+      @relay.atlas.is_named(walk.landmark, name)
+        and (not goes_on or @relay.must_stop(old @relay.value, caller))
     }
   }
 
@@ -270,8 +296,10 @@ inline fn Switchboard.accept<E>(
 fn Switchboard.commit(edit self, edit tx: Tx, take after: Relay) {
   proved require after.follows(@relay.value) and after.atlas.grew_from(@relay.atlas)
   proved require after.strands_nobody() and after.misleads_nobody() and after.cuts_nobody_off()
+  proved require after.keeps_warnings(@relay.value)
   claim identical(@relay.value, old after)
 
+  proof warnings_stand(self, after)
   @outboxes.notify_all(edit tx, notices.between(@relay.value, after))
   @relay = Frozen.of(after)
 }
@@ -285,13 +313,80 @@ fn Switchboard.commit_and_go_on(
   carrier: Caller,
   toward: Name,
 ) {
+  proved require reached.follows(@relay.value) and reached.atlas.grew_from(@relay.atlas)
+  proved require reached.strands_nobody()
+    and reached.misleads_nobody()
+    and reached.cuts_nobody_off()
+  proved require reached.keeps_warnings(@relay.value)
+  proved require reached.may_go_on(@relay.value, carrier, toward)
+  proved require not reached.guides.has(carrier) and reached.walks.get(carrier)?.underfoot is none
+  claim succeeds and @relay.is_setting_off(reached, carrier)
+
   var after = copy reached
   after.set_off(carrier, toward, accepts_no_guide: true)
+  proof warnings_stand(self, reached)
+  prove every lane in reached.walks[carrier].first_gap() {
+    @relay.walks[carrier].expects_no_guide(lane)
+      and was_named(@outboxes, carrier, lane, @relay.atlas)
+  }
+
+  prove every lane in reached.walks[carrier].first_gap() {
+    was_named(@outboxes, carrier, lane, after.atlas)
+  }
+
+  prove has_warned(@outboxes, after)
   var news = notices.between(@relay.value, reached)
   news.retain(notice => notice.to != carrier or notice.message is not :prompt(_))
   @outboxes.notify_all(edit tx, news)
   @outboxes.notify_all(edit tx, notices.between(reached, after))
   @relay = Frozen.of(after)
+}
+
+spec fn has_warned(outboxes: Outboxes, relay: Relay) -> Bool {
+  every carrier, walk in relay.walks {
+    walk.underfoot is not some(entered)
+      or every lane in entered.warned_of { was_named(outboxes, carrier, lane, relay.atlas) }
+  }
+}
+
+// A carrier who sets off without a guide was standing, and so had been prompted with that stretch.
+proof fn warnings_stand(board: Switchboard, after: Relay) {
+  require after.keeps_warnings(board.relay.value) and after.atlas.grew_from(board.relay.atlas)
+  claim has_warned(board.outboxes, after)
+
+  prove every carrier, walk in after.walks {
+    if walk.underfoot is some(entered) {
+      every lane in entered.warned_of { was_named(board.outboxes, carrier, lane, after.atlas) }
+    }
+  } by {
+    if walk.underfoot is some(entered) {
+      was = board.relay.walks[carrier]
+      if was.underfoot is none
+          and entered.warned_of.size > 0
+          and board.outboxes.last_warnings.get(carrier) is some(stretch) {
+        names_the_gap(stretch, entered.warned_of, was, board.relay.atlas)
+      }
+
+      prove every lane in entered.warned_of {
+        was_named(board.outboxes, carrier, lane, board.relay.atlas)
+      }
+    }
+  }
+}
+
+proof fn names_the_gap(stretch: [Name], lanes: [LaneId], walk: Walk, atlas: Atlas) {
+  require notices.is_first_gap(stretch, walk, atlas)
+    and walk.has_first_gap(lanes)
+    and walk.joins_up(atlas)
+  claim every lane in lanes { is_along(stretch, atlas, lane) }
+
+  prove lanes.size == stretch.size - 1
+  prove every i in 1..stretch.size { atlas.runs_between(lanes[i - 1], stretch[i - 1], stretch[i]) }
+}
+
+// The last NO-GUIDE that the carrier was sent named this lane.
+spec fn was_named(outboxes: Outboxes, carrier: Caller, lane: LaneId, atlas: Atlas) -> Bool {
+  outboxes.last_warnings.get(carrier) is some(stretch) and is_along(stretch, atlas, lane)
 }
 
 // ## Outboxes

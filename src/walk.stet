@@ -66,6 +66,27 @@ pub spec fn Walk.is_turn_of(self, was: Walk) -> Bool {
     and @ahead is none
 }
 
+// These are all the lanes ahead, up to the next guide or the end.
+pub spec fn Walk.has_first_gap(self, lanes: [LaneId]) -> Bool {
+  steps = @ahead else return lanes.size == 0
+  lanes.size <= steps.size
+    and (every i, lane in lanes { steps[i].lane == lane and steps[i].guide is none })
+    and (lanes.size == steps.size or steps[lanes.size].guide is not none)
+}
+
+// The same, from the lane underfoot.
+pub spec fn Walk.is_on_stretch(self, lanes: [LaneId]) -> Bool {
+  @underfoot is some(entered) and lanes.first() == entered.lane and @has_first_gap(lanes[1..])
+}
+
+// The carrier was warned of this lane, and it's on their route with no guide.
+pub spec fn Walk.expects_no_guide(self, lane: LaneId) -> Bool {
+  @underfoot is some(entered)
+    and entered.warned_of.has(lane)
+    and ((entered.lane == lane and @guide is none)
+      or (@ahead is some(steps) and any step in steps { step.lane == lane and step.guide is none }))
+}
+
 // The step that the carrier needs directions for now.
 pub fn Walk.current_step(self) -> Step? {
   underfoot = @underfoot else return (try @ahead).first()
@@ -81,6 +102,8 @@ pub fn Walk.route(self) -> List<Step> {
 
 // The lanes ahead, up to the first that has a guide.
 pub fn Walk.first_gap(self) -> List<LaneId> {
+  claim @has_first_gap(result)
+
   steps = @ahead else return []
   size = steps.find_where(step => step.guide is not none) else steps.size
   steps[..size].map(step => step.lane)
@@ -89,6 +112,8 @@ pub fn Walk.first_gap(self) -> List<LaneId> {
 // Whether a carrier on a lane knows that these lanes have no guide. It isn't enough that they were
 // warned, as their route may have been given a guide since.
 pub fn Walk.is_warned_of(self, lanes: [LaneId]) -> Bool {
+  claim result == (@underfoot is not none and every lane in lanes { @expects_no_guide(lane) })
+
   underfoot = @underfoot else return false
   warned_of = Set.of(underfoot.warned_of)
   unguided = Set.of(@route().filter(step => step.guide is none).map(step => step.lane))
