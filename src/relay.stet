@@ -380,7 +380,7 @@ pub fn Relay.set_off(edit self, carrier: Caller, toward: Name, accepts_no_guide:
   if @atlas.name_of(step.to) != toward { fail Refusal.not_next }
   if walk.guide is none and not accepts_no_guide { fail Refusal.no_guide }
 
-  underfoot = Underfoot { lane: step.lane, from: step.from, warned_of: walk.first_gap() }
+  underfoot = Underfoot { lane: step.lane, from: step.from, warned_of: Frozen.of(walk.first_gap()) }
   @walks[carrier] = Walk { ..walk, landmark: step.to, underfoot, ahead: copy ahead[1..] }
 }
 
@@ -884,8 +884,8 @@ pub spec fn Relay.keeps_warnings(self, earlier: Relay) -> Bool {
   every carrier, walk in @walks {
     walk.underfoot is not some(entered)
       or (earlier.walks.get(carrier) is some(was) and match was.underfoot {
-        some(kept) => kept.warned_of == entered.warned_of
-        none => was.has_first_gap(entered.warned_of)
+        some(kept) => kept.warned_of.value == entered.warned_of.value
+        none => was.has_first_gap(entered.warned_of.value)
       })
   }
 }
@@ -904,8 +904,8 @@ pub spec fn Relay.is_setting_off(self, earlier: Relay, carrier: Caller) -> Bool 
     and now.current_step() == was.current_step()
     and now.underfoot is some(entered)
     and entered.from == was.landmark
-    and entered.warned_of == was.first_gap()
-    and (now.guide is not none or now.is_on_stretch(entered.warned_of))
+    and entered.warned_of.value == was.first_gap()
+    and (now.guide is not none or now.is_on_stretch(entered.warned_of.value))
 }
 
 // That's the carrier's next landmark, and they expect each lane that comes before their next guide.

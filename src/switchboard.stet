@@ -126,7 +126,7 @@ pub fn Switchboard.run(edit self, edit tx: Tx, caller: Caller, command: Command)
       and @relay.walks.get(caller) is some(walk)
       and walk.underfoot is some(entered)
       and walk.guide is none {
-    walk.is_on_stretch(entered.warned_of) and every lane in entered.warned_of {
+    walk.is_on_stretch(entered.warned_of.value) and every lane in entered.warned_of.value {
       was_named(old @outboxes, caller, lane, @relay.atlas)
         and (old @relay.walks).get(caller) is some(was)
         and was.expects_no_guide(lane)
@@ -345,7 +345,7 @@ fn Switchboard.commit_and_go_on(
 spec fn has_warned(outboxes: Outboxes, relay: Relay) -> Bool {
   every carrier, walk in relay.walks {
     walk.underfoot is not some(entered)
-      or every lane in entered.warned_of { was_named(outboxes, carrier, lane, relay.atlas) }
+      or every lane in entered.warned_of.value { was_named(outboxes, carrier, lane, relay.atlas) }
   }
 }
 
@@ -356,18 +356,20 @@ proof fn warnings_stand(board: Switchboard, after: Relay) {
 
   prove every carrier, walk in after.walks {
     if walk.underfoot is some(entered) {
-      every lane in entered.warned_of { was_named(board.outboxes, carrier, lane, after.atlas) }
+      every lane in entered.warned_of.value {
+        was_named(board.outboxes, carrier, lane, after.atlas)
+      }
     }
   } by {
     if walk.underfoot is some(entered) {
       was = board.relay.walks[carrier]
       if was.underfoot is none
-          and entered.warned_of.size > 0
+          and entered.warned_of.value.size > 0
           and board.outboxes.last_warnings.get(carrier) is some(stretch) {
-        names_the_gap(stretch, entered.warned_of, was, board.relay.atlas)
+        names_the_gap(stretch, entered.warned_of.value, was, board.relay.atlas)
       }
 
-      prove every lane in entered.warned_of {
+      prove every lane in entered.warned_of.value {
         was_named(board.outboxes, carrier, lane, board.relay.atlas)
       }
     }

@@ -9,7 +9,8 @@ pub data Underfoot {
   from: LandmarkId,
   is_turning_back: Bool = false,
   // If they set off without a guide, the stretch that they were warned of, from this lane on.
-  warned_of: List<LaneId> = [],
+  // It's frozen so that other callers' lines don't copy it.
+  warned_of: Frozen<List<LaneId>>,
 }
 
 pub data Walk {
@@ -82,7 +83,7 @@ pub spec fn Walk.is_on_stretch(self, lanes: [LaneId]) -> Bool {
 // The carrier was warned of this lane, and it's on their route with no guide.
 pub spec fn Walk.expects_no_guide(self, lane: LaneId) -> Bool {
   @underfoot is some(entered)
-    and entered.warned_of.has(lane)
+    and entered.warned_of.value.has(lane)
     and ((entered.lane == lane and @guide is none)
       or (@ahead is some(steps) and any step in steps { step.lane == lane and step.guide is none }))
 }
@@ -115,7 +116,7 @@ pub fn Walk.is_warned_of(self, lanes: [LaneId]) -> Bool {
   claim result == (@underfoot is not none and every lane in lanes { @expects_no_guide(lane) })
 
   underfoot = @underfoot else return false
-  warned_of = Set.of(underfoot.warned_of)
+  warned_of = Set.of(underfoot.warned_of.value)
   unguided = Set.of(@route().filter(step => step.guide is none).map(step => step.lane))
   lanes.all(lane => warned_of.has(lane) and unguided.has(lane))
 }
