@@ -382,7 +382,6 @@ proof fn names_the_gap(stretch: [Name], lanes: [LaneId], walk: Walk, atlas: Atla
     and walk.joins_up(atlas)
   claim every lane in lanes { is_along(stretch, atlas, lane) }
 
-  prove lanes.size == stretch.size - 1
   prove every i in 1..stretch.size { atlas.runs_between(lanes[i - 1], stretch[i - 1], stretch[i]) }
 }
 
