@@ -101,32 +101,41 @@ Where the carrier can't go on, `ON` is simply an `AT`, and isn't remembered. Tha
 There's room for 256 callers, 2,000 lanes, 500 lanes for each guide, 100 stops left on each round, and 1,024 bytes in a line. With all of that in use, the relay can need about 1 GB of memory.
 
 ## What's proved
-These hold while the relay runs, whatever commands callers send, in any order. The numbers are the rules in NOTES.md. A plain walk's only stop is its destination.
+These hold while the relay runs, whatever commands callers send, in any order. The numbers are the rules in NOTES.md. A plain walk's only stop is its destination. A stretch is all the unguided lanes up to the next guide on the route, or to its end.
 
 1. An `ASK` names the two ends of a lane that its guide has marked. A guide has marked just the lanes that they named in a `KNOW` on this call.
-2. Nobody sets off along a lane without a guide unless they said `ALONE`, and their last prompt before that was a `NO-GUIDE` that named the whole stretch, up to the next guide on their route. That guide was free when they set off. The one other way is by their own `ON`, when the last `NO-GUIDE` that they were sent named every lane up to the next guide, and their route until then had each of those with no guide. `NEXT` is only said of a lane that has a guide.
+2. A carrier only sets off without a guide by their own `ALONE` or `ON`, and `NEXT` is only said of a lane that has a guide.
+   - With `ALONE`, their last prompt was a `NO-GUIDE` that named the whole stretch. The guide at the end of it, if any, is free when they set off.
+   - With `ON`, their last `NO-GUIDE` named every lane of the stretch, and their route until then had no guide for any of them.
 3. No guide is on a call with two carriers. `SAY` adds nothing to what any third caller is sent.
-4. A `HANDOVER` names the landmark where the carrier stands, or that their `ON` takes them past, and both guides have marked a lane that ends there. A guide who is still on the line never leaves a walk that's going on, except at such a landmark.
+4. A `HANDOVER` names the landmark where the carrier stands, or that their `ON` takes them past, and both guides have marked a lane that ends there. A guide who stays on the line only leaves a walk partway at a landmark that they know.
 5. A lane that's reported blocked stays blocked until it's reported clear. Meanwhile it's on no route ahead of a carrier, and nobody sets off along it.
-6. A route runs from the carrier to a stop that they have left, a lane at a time and without a break. Each guide on it is still on the line, though perhaps busy unless rule 8 applies, and has marked their lanes of it.
-7. No carrier is without a guide for their next lane while a free guide knows it. One who has no guide, or is on a lane, has a route if any open lanes lead to a stop. Partway along a lane, that's from the end that they're heading for.
+6. A route runs without a break from the carrier to one of their stops. Each guide on it is still on the line, though perhaps busy, and has marked their lanes of it. That it's the best route is only tested.
+7. No carrier is without a guide while a free guide knows the lane that they're on, or at a landmark their next one. A carrier who has no guide, or is on a lane, has a route if any open lanes lead to a stop. On a lane, that's from the end that they're heading for.
 8. The route of a carrier who stands at a landmark with no guide names no guide who's on a call.
 9. A carrier on a blocked lane has a route, if any open lanes lead to a stop from the end that they left. They're turned back if the only way is from that end, or if they or their guide report the lane, and never twice on one lane.
-10. A stop only leaves a carrier's list by their own `AT`, `ON` or `SKIP` that names it, or when they cancel or their call ends. An `AT` or an `ON` at a stop crosses it off. On a round it gets one `STOP`, with the number left, and no other line gets one. `ARRIVED` is sent just when an `AT` or an `ON` leaves no stop.
-11. So `ON` crosses off a stop, and ends a walk, by the same rule as `AT`. It then sets the carrier off from that landmark, unless they have no route, or the next lane has no guide and they aren't on record as warned of its whole stretch. `AT` never sets them off.
+10. A stop only leaves a carrier's list by their own `AT`, `ON` or `SKIP` that names it, or when they cancel or their call ends. An `AT` or an `ON` that's accepted at a stop crosses it off. On a round it gets one `STOP`, with the number left, and no other line gets one. `ARRIVED` is sent just when an `AT` or an `ON` leaves no stop.
+11. So an `ON` that's accepted crosses off a stop, and ends a walk, by the same rule as `AT`. It then sets the carrier off if their next lane has a guide. If it has none, it does so just when the stretch lies within the one that they last set off along, and their route until then had no guide for any of it. `AT` never sets them off.
 
-Also, a `WALK` or a `ROUND` from one landmark on the map to up to 100 others is accepted from any carrier who has no walk, and so is `GO` or `ALONE` along the next lane, as the prompt allows. On a round, any stop but the only one can be skipped, and while there's room any landmark can be added but the one where the carrier stands. `ROUND` and `ADD` put just the stops that they name on the list, once each, after those that were there, and never make it longer than 100. A refused command changes no mark, lane or walk. A command or a hang-up takes no more than about eight searches of the map for each walk.
+It's also proved that:
+- A carrier who has no walk can begin one from any landmark on the map: a `WALK` to another, or a `ROUND` of up to 100 others. `GO` or `ALONE` along the next lane is accepted, as the prompt allows.
+- On a round, any stop but the only one can be skipped. While there's room, any landmark can be added but the one where the carrier stands.
+- `ROUND` and `ADD` put just the stops that they name on the list, once each, after those that were there, and never make it longer than 100.
+- A refused command changes no mark, lane or walk.
+- A command or a hang-up takes no more than about eight searches for a route for each walk.
 
 ### Where the proofs stop
-- They begin with a command that has been parsed, and end with a notice that has been put in a caller's outbox. Reading a line, noticing that a connection has dropped, wording a notice (src/message.stet) and sending the outbox are only tested.
+- **They don't say that a carrier ever arrives.** Two carriers who each need the other's guides can keep being turned round. REVIEWS.md has a case.
+- They say what `AT` and `ON` do once they're accepted. That they're accepted at either end of the lane, and nowhere else, is only tested.
+- They begin with a command that has been read, and end with a notice that's queued for a caller. Reading a line, noticing that a connection has dropped, wording a notice and sending it are only tested.
 - So in rule 2, the warning is sent ahead of the `OK` for `ALONE` or `ON`, but the carrier may not have read it yet. A caller who is being cut off for falling behind is sent neither.
-- What a command does is proved of its method in src/relay.stet. That the switchboard calls the right one is only tested, though it's proved that only `KNOW` adds a mark and only `ALONE` or `ON` sets off without a guide, and rules 10 and 11 are proved of the switchboard itself.
-- They say that an `ASK` or a `HANDOVER` is true, and not that one is sent whenever it's due. They say nothing of what the other notices hold, such as `ROUTE`, `NEXT-STOP` and `LEFT`, other than `STOP`, `ARRIVED` and the prompts: `NEXT`, `NO-GUIDE`, `WALKING`, `WALKING-ALONE` and `TURN-BACK`.
+- `NO-GUIDE`, `STOP` and `ARRIVED` are proved to be right, and to be sent when they're due. `ASK` and `HANDOVER` are proved to be true if they're sent, and `NEXT`, `WALKING`, `WALKING-ALONE` and `TURN-BACK` to name the right lane. The rest is only tested, such as that a carrier who's turned back hears `TURN-BACK`, and all that `ROUTE`, `NEXT-STOP`, `NO-WAY` and `LEFT` say.
+- What one command does, such as `BLOCKED` or `ADD`, is mostly proved of its method in src/relay.stet. That the command calls the right method is only tested. Rule 2, that only `KNOW` adds a mark, and rules 10 and 11 for a round don't depend on that.
 - They cover commands that finish. Indexes and sums are checked at run time, and the planner panics if its search misses a way that exists. A panic, or 10 s of work on one command, ends that call and undoes the command. A hang-up that's undone is tried again before anyone's next line.
 
 ## What's only tested
 - **That a route is the best one (rule 6).** The planner is compared with a search of every path on small maps, which also checks that a tie goes to the stop named first. On random days, each route that's announced or kept at a landmark, or after an `ADD` or a `SKIP`, is compared with a slow model, and so is a waiting carrier's after every line. NOTES.md gives the cases in which a route can fall short, when one line replans several carriers.
 - **What callers hear.** The random days, with rounds and without, check all the rules from that alone. They also check that every change of route or guide is announced, that a waiting carrier is sent no needless route, that nobody is turned back without cause, that a blocked lane is announced once, that a freed guide goes to whoever waited first, that `STOP` comes straight after its `OK`, that `LEFT` has the stops in the order named, that words arrive, and that what's said makes no difference to anything else that's heard.
-- **That `ON` says what `AT` does.** On random days, each `ON` is compared with an `AT` and then a `GO` or an `ALONE`, in its refusal, in what it changes and in what everyone hears. That also checks that a warning stays on record for as long as NOTES.md says.
+- **That `ON` says what `AT` does.** On random days, each `ON` is compared with an `AT` and then a `GO` or an `ALONE`, in its refusal, in what it changes and in what everyone hears. That also checks that a warning counts for as long as NOTES.md says.
 - Reading commands, timeouts, callers who act or hang up at the same time, and that no line finds a caller whose connection has ended.
 - That the map survives a restart, a power failure and a full disk, and that the built relay works at its limits.
