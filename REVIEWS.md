@@ -1,5 +1,51 @@
 # Reviews
 
+## 2027-01-09, a second look at the same code (9cad748)
+Two bugs. The first can happen in ordinary use, and the second takes a nearly full relay. The bug and the gaps in the review below are still open.
+
+### Bug 1: directions meant for one carrier are given to another
+Ana knows `bakery chapel`. Pat has sent `WALK bakery chapel` and `GO chapel`. Sam has sent `WALK chapel bakery`, and is waiting for her.
+
+    ana: SAY Turn left, and the gate code is      (she's still typing)
+    pat: AT chapel      OK, ENDED ana, ARRIVED chapel
+    ana: 4471           (she ends the line)
+
+- **What it did:** Sam heard `TALKING ana`, `NEXT chapel bakery` and `SAID ana Turn left, and the gate code is 4471`. Ana got `ENDED pat`, `TALKING sam`, `ASK chapel bakery` and `OK`. Sam can't tell that the words were for someone else, and will follow them.
+- **The right answer:** Sam doesn't hear them, and Ana learns that they weren't delivered, as she does with `nobody_there` when no one is waiting. Rule 3 says that what a guide and a carrier say reaches nobody else, and Ana began that line while she was talking to Pat.
+- **It doesn't need a half-sent line.** When Pat's `ON` led to a handover, and Ana sent a whole `SAY` straight after it, without having read the `ENDED`, the waiting carrier heard it 100 times out of 100.
+- The proof of rule 3 still holds, since it's about whoever the partner is when the line is run. NOTES.md says what happens to a `GO` or an `ALONE` that crosses with a change, but not to a `SAY`. Mending this may need a change to the protocol.
+
+### Bug 2: one dropped call can stall the relay for minutes, and cut off whoever speaks
+This has 255 callers and under 2,000 lanes, so it's within the limits. Callers dial in this order:
+
+1. A guide marks `foot n0`, `square school` and, for k from 0 to 3, `well{k} gate{k}` and `pump{k} oak{k} mill{k}`. Then they hang up.
+2. Ana marks `n1 t0`, `t1 t2` and `t3 t4`, and Bo `t0 t1` and `t2 t3`.
+3. Guides `h{k}`, for k from 0 to 4, each mark `t4 end`, `gate{k} arch{k} mill{k}` and `well{k-1} pump{k-1}`. `h0` also marks `stairs school`. Cy marks `square stairs`.
+4. 122 guides each mark a random 500 of the 1,939 lanes from `n{i}` to `n{(i+d) mod 277}`, where i is 0 to 276 and d is 1, 3, 7, 20, 44, 71 or 109.
+5. 120 carriers send `WALK foot end`, and four more send `WALK well{k} mill{k}`, for k from 3 down to 0. They all wait. Sam sends `WALK square school`, and gets Cy.
+6. `h0`'s connection closes. Then other callers each send one line, in turn.
+
+- **What it did:** the first guide to send `HELP` was cut off at 40 s, with no reply and no `BYE`, and so was another every 20 s. Then a new caller was cut off at `CARRIER new`, and Sam at `GO stairs`. After 130 s Sam had yet to hear `HUNG-UP h0`, and I stopped the relay. The log says `task stopped: it used its 10000 ms of processor time`.
+- **The right answer:** the carriers hear `HUNG-UP h0` and get new routes (rule 6), and nobody else loses their call. README.md says that 10 s of work "ends that call", and that the hang-up is tried again, but not that it then ends other people's calls. A carrier who's cut off loses their round, and a guide their marks.
+- **How often:** in all four runs, each with different random marks. Two went as above. The other two recovered at 90 s, after three callers had been cut off. The hang-up needs only a little over 10 s here, so a faster machine may get through it. With 100 guides in step 4 and 100 carriers it took 7 s, and nobody was cut off.
+- I built this case to be slow. On a grid with 250 callers and random rounds, no `BYE` took over 0.1 s.
+
+### For the owner to decide
+I saw each of these happen. They follow on from the seven in the review below.
+
+8. **A guide who's busy for a moment can cost a carrier any distance.** Ana knew `well mill` and was talking to Sam, so Pat's `WALK well mill` got Bo's way round, of 300 lanes. `ALONE mill` was `not_next`. When Ana came free, Pat was still at the well and heard nothing, and `GO mill` was refused too. NOTES.md allows both.
+9. **A guide isn't told that the lane they're talking a carrier along is blocked,** if someone else reported it. Pat heard `BLOCKED a b`, and Ana nothing. A guide who stepped in later got a plain `ASK a b`, and Pat `WALKING a b`.
+10. **A slip in a `KNOW` becomes a shortcut with no guide.** After `KNOW well bakery chapel mill`, a mistaken `KNOW well mill` and a hang-up, Pat was offered `NO-GUIDE well mill`, which is no real lane. Until someone reports it as blocked, it looks like any other.
+11. **A caller who reads nothing for a minute can be cut off by talk.** A guide sent 326 KB of `SAY`, until it was refused, and the carrier's call ended a minute later. That's the server library's write timeout, which NOTES.md doesn't list among the cutoffs.
+
+### What I tried, and found nothing in
+- The timeouts in real time, over 37 minutes. A silent carrier was cut off at 30 minutes, even while their guide kept talking. A silent guide stayed on, and so did a carrier who spoke once. A half-sent line ended the call after a minute, even with notices arriving.
+- 24 callers at once, for 42,000 calls and 4.2 million random lines. Calls ended by `BYE`, a close, a reset, or partway through a line with replies unread. No call was cut off, no guide was left on the map, and memory stayed at 7 MB. The map was the same after a kill and three restarts.
+- Writes that fail and then recover, a shutdown while they fail, the data folder replaced while in use, SIGINT, and a new relay taking over from a running one. The map was saved, or the relay logged that it wasn't and exited with 1. SIGHUP ends it like a crash (gap 2).
+- A caller who sends their lines and closes at once, or closes only their sending side, and 2,000 instant redials under one name.
+- Every character up to U+20000 in a `SAY`, and lines of up to 50 MB that end in a command.
+- 100 guides sending 10,000 `KNOW`s at once, with 100 rounds under way. That took 28 s in all, and another caller's lines were answered within 0.5 s.
+
 ## 2027-01-09, after `ON` (eda4021)
 One bug, which is rare. None in `ON` itself.
 
