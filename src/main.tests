@@ -1380,6 +1380,60 @@ test "words reach only whoever the speaker is talking to now" with scenarios {
   })
 }
 
+// Ana is talking Pat along the lane, and Sam is waiting for her at its end.
+fn with_sam_next_in_line(scenario: fn()) {
+  with_server(() => {
+    guide("ana", ["bakery chapel"])
+    for name in ["pat", "sam"] { carrier(name) }
+
+    for line in ["WALK bakery chapel", "GO chapel"] { _ = send("pat", line) }
+
+    _ = send("sam", "WALK chapel bakery")
+    expect send("ana", "SAY Mind the dog").last() == "OK"
+    expect heard_by("pat") == ["SAID ana Mind the dog"]
+    scenario()
+  })
+}
+
+test "words for one carrier don't reach the next" with scenarios {
+  line = "SAY Turn left, and the gate code is 4471"
+  typed = each(0, line.size - 4)
+  with_sam_next_in_line(() => {
+    _ = exchange("ana", line[..typed])
+    _ = send("pat", "AT chapel")
+    expect heard_by("ana") == ["ENDED pat", "TALKING sam", "ASK chapel bakery"]
+    expect heard_by("sam").last() == "NEXT chapel bakery"
+
+    expect refusal("ana", line[typed..]) == "new_partner"
+    expect refusal("ana", line) == "new_partner"
+    expect heard_by("pat") == [] and heard_by("sam") == []
+  })
+}
+
+test "words for one guide don't reach the next, but the same two can go on talking" with scenarios {
+  with_server(() => {
+    guide("ana", ["well bakery"])
+    guide("bo", ["bakery chapel"])
+    carrier("pat")
+    for line in ["WALK well bakery", "GO bakery", "AT bakery", "WALK bakery well"] {
+      _ = send("pat", line)
+    }
+
+    expect send("pat", "SAY Me again") == ["OK"]
+    expect send("ana", "SAY Hello").last_items(2) == ["SAID pat Me again", "OK"]
+    expect heard_by("pat") == ["SAID ana Hello"]
+
+    for line in ["CANCEL", "WALK well chapel", "GO bakery", "ON bakery"] { _ = send("pat", line) }
+
+    expect refusal("pat", "SAY Thanks, Ana") == "new_partner"
+    expect heard_by("bo") == ["HANDOVER bakery ana bo", "TALKING pat", "ASK bakery chapel"]
+    expect heard_by("ana").last() == "ENDED pat"
+    expect refusal("ana", "SAY Bye") == "nobody_there"
+    expect send("bo", "SAY Hello") == ["OK"]
+    expect heard_by("pat") == ["SAID bo Hello"]
+  })
+}
+
 test "a carrier can't cut off a slow guide by talking" with scenarios {
   with_hillside(() => {
     _ = send("pat", "WALK well mill")
