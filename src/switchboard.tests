@@ -46,6 +46,7 @@ data Day {
   report: (Text, Lane)? = none,  // Who reported which lane as blocked, if the last line did.
   newly_blocked: Lane? = none,  // By the last line.
   words_in_flight: Text? = none,  // What was just said, until it's heard.
+  may_hear: Map<Caller, Set<Caller>> = Map(),  // Each call's first partner, and any that it named.
   has_changed_stops: Bool = false,  // The last line was an ADD or a SKIP.
   secret: Text = "",  // What callers tell each other.
   overheard: Text = "",  // All that anyone is sent, other than their own partner's words.
@@ -373,7 +374,10 @@ fn Day.listen(edit self, name: Str) {
     previous = words[0]
     if words[0] != "SAID" { @overheard.add("{name}: {line}\n") }
     match words {
-      ["TALKING", other] => expect replace(edit phone.partner, other) is none  // Rule 3
+      ["TALKING", other] => {
+        expect replace(edit phone.partner, other) is none  // Rule 3
+        _ = @may_hear.get_or_insert(phone.caller, Set.of([@phones[other].caller]))
+      }
       ["ENDED", other] => {
         expect phone.partner.take() == other
         phone.asked = none
@@ -381,6 +385,7 @@ fn Day.listen(edit self, name: Str) {
       ["SAID", speaker, said, secret] => {
         expect secret == @secret
         expect phone.partner == speaker and said == speaker and @words_in_flight.take() == said
+        expect @may_hear[@phones[speaker].caller].has(phone.caller)  // Rule 12
       }
       ["ASK", from, to] => {
         expect phone.knows.has(lane(from, to))  // Rule 1
