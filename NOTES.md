@@ -50,5 +50,5 @@ Rules 1 to 9 hold on a round as they do on a walk. A route, or a way, is then to
 - Every route is sent, even one that's already out of date. So if many commands change a very long route at the same moment, they can fill its carrier's 512 KB and cut them off, however fast they read. Eight `KNOW`s can do that to a route of 2,000 lanes.
 - A line with a control character, a tab or a mark that changes the direction of text is refused.
 - A bad first line, or a name that's taken, ends the call. A later bad line doesn't. A name is taken until its caller has said `BYE` or their connection has ended, so they can't redial under it before then.
-- A caller is cut off after a minute without introducing themselves or going on with a half-sent line, or with 512 KB unread, and a carrier after 30 minutes of silence, even while waiting. `SAY` is refused while the other has 64 KB unread.
+- A caller is cut off after a minute without introducing themselves or going on with a half-sent line, or with 512 KB unread, and a carrier after 30 minutes of silence, even while waiting. `SAY` and `TELL` are refused while the other has 64 KB unread, though `not_them` and `new_partner` come first.
 - The map is saved each second and at shutdown, and `OK` doesn't wait for that, so a crash can lose the last second's marks and reports. If the disk fails, calls go on and the relay logs it. Calls and walks aren't saved.

@@ -63,6 +63,7 @@ The relay says `HELLO`, and a call begins with `GUIDE name` or `CARRIER name`. A
 | carrier | `AT landmark` | say which end of the lane they've reached |
 | carrier | `ON landmark` | say that, and go straight on along the next lane |
 | anyone | `SAY words` | talk to their guide or carrier |
+| anyone | `TELL name words` | do that, but only if that's who it is |
 | anyone | `BLOCKED a b`, `CLEAR a b` | report a lane as blocked, or as open again |
 | anyone | `MAP`, `HELP` | get `OK n` and then n lines. A lane is `known`, `unguided` or `blocked` |
 | anyone | `BYE` | hang up |
@@ -97,6 +98,10 @@ A round's route is the best one to any stop that's left, so a hang-up, a blocked
                       WALKING bakery chapel
 
 Where the carrier can't go on, `ON` is simply an `AT`, and isn't remembered. That's at the last stop, with no way, and at a stretch without a guide that they have yet to be warned of. There they hear `NO-GUIDE`, and wait or say `ALONE`. After that, `ON` takes them along the rest of that stretch, and stops them again if it grows or moves.
+
+Your partner can change while you type, and the relay can't know whom you meant. So once you're put through to anyone but your last partner, `SAY` is refused with `new_partner` until a `TELL` of yours is accepted. Your first partner on a call needs no `TELL`, and someone who has redialed is someone new. `TELL` is refused with `not_them` if you have another partner, and with `nobody_there` if you have none.
+
+Two limits are left. `TELL` goes by name, so if Pat hangs up while you type, and another caller takes that name and is put through to you, your `TELL pat` reaches them. And a `SAY` that you began before you had any partner reaches your first.
 
 There's room for 256 callers, 2,000 lanes, 500 lanes for each guide, 100 stops left on each round, and 1,024 bytes in a line. With all of that in use, the relay can need about 1 GB of memory.
 

@@ -53,7 +53,7 @@ test "a later slip doesn't end the call, and BYE does" with scenarios {
     carrier("pat")
     expect refusal("pat", "DANCE") == "bad_command"
     expect send("pat", "HELP").first_items(2)
-      == ["OK 16", "HELP KNOW a b ...   a guide marks the lane from each landmark to the next"]
+      == ["OK 17", "HELP KNOW a b ...   a guide marks the lane from each landmark to the next"]
     expect refusal("pat", "x".repeat(1_024)) == "bad_command"
     expect refusal("pat", "x".repeat(1_025)) == "too_long"
     reply = write_bytes("pat", "BYE\nDANCE\n", 1s)
@@ -1373,7 +1373,7 @@ test "words reach only whoever the speaker is talking to now" with scenarios {
     expect refusal("ana", "SAY left\rNEXT bakery cliff") == "bad_text"
 
     _ = walk_to("pat", "chapel")
-    _ = send("pat", "SAY And now?")
+    _ = send("pat", "TELL bo And now?")
     expect heard_by("bo").last() == "SAID pat And now?"
     expect heard_by("ana").last() == "ENDED pat"
     expect refusal("ana", "SAY one more thing") == "nobody_there"
@@ -1431,6 +1431,65 @@ test "words for one guide don't reach the next, but the same two can go on talki
     expect refusal("ana", "SAY Bye") == "nobody_there"
     expect send("bo", "SAY Hello") == ["OK"]
     expect heard_by("pat") == ["SAID bo Hello"]
+    expect send("pat", "TELL bo Hello") == ["OK"]
+    expect heard_by("bo") == ["SAID pat Hello"]
+  })
+}
+
+test "TELL reaches only the partner that it names, and then so does SAY" with scenarios {
+  with_sam_next_in_line(() => {
+    _ = send("pat", "AT chapel")
+    for name in ["ana", "sam"] { _ = heard_by(name) }
+
+    expect refusal("ana", "TELL pat 4471") == "not_them"
+    expect refusal("ana", "SAY 4471") == "new_partner"
+    expect send("ana", "TELL Sam Go down the steps") == ["OK"]
+    expect send("ana", "SAY Then left") == ["OK"]
+    expect heard_by("sam") == ["SAID ana Go down the steps", "SAID ana Then left"]
+    expect send("sam", "SAY Thanks") == ["OK"]
+    expect heard_by("ana") == ["SAID sam Thanks"] and heard_by("pat") == []
+  })
+}
+
+test "words that cross with a change of partner reach the one that was meant, or nobody"
+    with scenarios {
+  line = each("SAY 4471", "TELL pat 4471")
+  with_sam_next_in_line(() => {
+    (to_ana, to_pat) =
+      simulate(only: [], () => tasks.all(() => send("ana", line), () => send("pat", "AT chapel")))
+    expect (to_ana + heard_by("ana")).has("OK") == (to_pat + heard_by("pat")).has("SAID ana 4471")
+    expect heard_by("sam").last() == "NEXT chapel bakery"
+  })
+}
+
+test "a partner is new after a redial, or after someone else has come between" with scenarios {
+  has_redialed = each(false, true)
+  with_server(() => {
+    guide("ana", ["well mill"])
+    for name in ["pat", "sam"] { carrier(name) }
+
+    _ = send("pat", "WALK well mill")
+    if has_redialed {
+      close("pat")
+      carrier("pat")
+    } else {
+      _ = send("pat", "CANCEL")
+      for line in ["WALK well mill", "CANCEL"] { _ = send("sam", line) }
+    }
+
+    _ = send("pat", "WALK well mill")
+    expect heard_by("ana").last_items(2) == ["TALKING pat", "ASK well mill"]
+    expect refusal("ana", "SAY Left") == "new_partner"
+    expect send("pat", "SAY Which way?") == ["OK"]
+  })
+}
+
+test "HELP lists TELL, and one that makes no sense is refused" with scenarios {
+  with_village(() => {
+    expect send("pat", "HELP").any(line => line.starts_with("HELP TELL name"))
+    expect refusal("pat", "TELL ana Hello") == "nobody_there"
+    expect refusal("pat", "TELL ana") == "bad_command"
+    expect refusal("pat", "TELL a_b Hello") == "bad_name"
   })
 }
 
@@ -1443,6 +1502,7 @@ test "a carrier can't cut off a slow guide by talking" with scenarios {
     }
 
     expect replies.size == 800 and replies[799].starts_with("ERR slow_down")
+    expect refusal("pat", "TELL ana Hello?") == "slow_down"
     expect heard_by("ana").count(line => line.starts_with("SAID"))
       == replies.count(line => line == "OK")
     expect send("pat", "SAY sorry") == ["OK"]

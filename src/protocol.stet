@@ -20,7 +20,7 @@ pub type Command =
   | cancel
   | blocked(one_end: Name, other_end: Name)
   | clear(one_end: Name, other_end: Name)
-  | say(words: Text)
+  | say(words: Text, to: Name?)
   | map
   | help
   | bye
@@ -38,6 +38,7 @@ pub const help: List<Text> = [
   "STOPS          lists the stops that are left",
   "CANCEL         gives up the walk",
   "SAY words      talks to your guide or your carrier",
+  "TELL name ...  does that only if it's them. A new partner needs one before a SAY",
   "BLOCKED a b    reports a lane as blocked",
   "CLEAR a b      reports it as open again",
   "MAP            lists the lanes",
@@ -67,7 +68,8 @@ pub fn parse_command(line: [u8]) -> Command {
     ("CANCEL", []) => :cancel
     ("BLOCKED", [one_end, other_end]) => :blocked(parse_name(one_end), parse_name(other_end))
     ("CLEAR", [one_end, other_end]) => :clear(parse_name(one_end), parse_name(other_end))
-    ("SAY", [_, ..]) => :say(arguments)
+    ("SAY", [_, ..]) => :say(arguments, to: none)
+    ("TELL", [partner, _, ..]) => :say(arguments[partner.size..].trim(), to: parse_name(partner))
     ("MAP", []) => :map
     ("HELP", []) => :help
     ("BYE", []) => :bye
@@ -93,7 +95,8 @@ expect parse_command(" bye ") == :bye
 expect parse_command("know Well  mill") == :know(["well", "mill"])
 expect parse_command("KNOW well") fails :bad_command
 expect parse_command("round Well oak mill") == :round("well", ["oak", "mill"])
-expect parse_command("say  Suba  a escada, à direita") == :say("Suba  a escada, à direita")
+expect parse_command("say  Suba  a escada, à direita") == :say("Suba  a escada, à direita", none)
+expect parse_command("tell  Pat  Up  there ") == :say("Up  there", "pat")
 expect parse_command("SAY ") fails :bad_command
 expect parse_command("BYE now") fails :bad_command
 expect parse_command("BYE\rOK") fails :bad_text

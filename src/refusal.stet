@@ -22,6 +22,8 @@ pub table Refusal  | explanation: Str {
   not_this_lane    | "that isn't an end of your lane. If you're lost, CANCEL and WALK from there"
   no_such_lane     | "no resident has marked a lane between those"
   nobody_there     | "you aren't talking to anyone"
+  not_them         | "you're talking to someone else"
+  new_partner      | "you're talking to someone new. Name them first, with TELL name words"
   slow_down        | "they have yet to read what they were sent"
   same_landmark    | "name two different landmarks"
   map_full         | "the map has no room for another lane"

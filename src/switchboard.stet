@@ -1,5 +1,6 @@
 // The state that all connections share: the relay, and what each caller has yet to be sent.
 import shared_state { SharedState, Tx, Visitor }
+import ./addressees { Addressees }
 import ./atlas { Atlas, LaneId }
 import ./caller { Caller, knows }
 import ./name { Name }
@@ -20,6 +21,7 @@ pub shared port Shared = SharedState<Switchboard>
 pub type Switchboard {
   pub readonly relay: Frozen<Relay>,  // It's frozen so that a change to an outbox doesn't copy it.
   outboxes: Outboxes = Outboxes(),
+  addressees: Addressees = Addressees(),
   dropped: Set<Caller> = Set(),  // Their connections have ended, and they have yet to be hung up.
 }
   // Nobody is left without a guide while one who knows their next lane is free, and nobody who
@@ -64,6 +66,7 @@ pub type Switchboard {
 
 fn Switchboard.visit_tables(edit self, edit visitor: Visitor) {
   @outboxes.visit_tables(edit visitor)
+  @addressees.visit_tables(edit visitor)
 }
 
 pub fn new(take atlas: Atlas) -> SharedState<Switchboard> {
@@ -93,7 +96,10 @@ pub fn Switchboard.hang_up_dropped(edit self, edit tx: Tx) {
   var after = copy @relay.value
   after.hang_up(dropped)
   @commit(edit tx, after)
-  for caller in dropped { @outboxes.remove(caller) }
+  for caller in dropped {
+    @outboxes.remove(caller)
+    @addressees.remove(caller)
+  }
 }
 
 pub fn Switchboard.run(edit self, edit tx: Tx, caller: Caller, command: Command) {
@@ -227,7 +233,7 @@ pub fn Switchboard.run(edit self, edit tx: Tx, caller: Caller, command: Command)
     :clear(one_end, other_end) => {
       @change_relay(edit tx, caller, relay => relay.report_clear(one_end, other_end))
     }
-    :say(words) => @say(edit tx, caller, words)
+    :say(words, to) => @say(edit tx, caller, words, to)
     :help => @outboxes.tell(edit tx, caller, listing("HELP", protocol.help))
     :map => @outboxes.tell(edit tx, caller, listing("LANE", notices.lane_lines(@relay.value)))
     :bye => {
@@ -252,7 +258,7 @@ fn listing(keyword: Str, lines: [Text]) -> Text {
   "OK {lines.size}{lines.map(line => "\n{keyword} {line}").join("")}"
 }
 
-fn Switchboard.say(edit self, edit tx: Tx, speaker: Caller, words: Str) {
+fn Switchboard.say(edit self, edit tx: Tx, speaker: Caller, words: Str, to: Name?) {
   // Nobody hears a thing but the two who are on the call.
   claim every other: Caller {
     other == speaker
@@ -264,7 +270,10 @@ fn Switchboard.say(edit self, edit tx: Tx, speaker: Caller, words: Str) {
   claim identical(@relay, old @relay)
 
   partner = @relay.partner_of(speaker) else fail Refusal.nobody_there
+  if to is some(name) and @relay.names[partner] != name { fail Refusal.not_them }
+  if to is none and @addressees.of(speaker) != partner { fail Refusal.new_partner }
   if @outboxes.unread_size(partner) > max_unread_talk { fail Refusal.slow_down }
+  if to is not none { @addressees.note_named(speaker, partner) }
   @outboxes.tell(edit tx, partner, "SAID {@relay.names[speaker]} {words}")
   @outboxes.tell(edit tx, speaker, "OK")
 }
@@ -301,6 +310,7 @@ fn Switchboard.commit(edit self, edit tx: Tx, take after: Relay) {
 
   proof warnings_stand(self, after)
   @outboxes.notify_all(edit tx, notices.between(@relay.value, after))
+  @addressees.note_calls(after.walks)
   @relay = Frozen.of(after)
 }
 
@@ -339,6 +349,7 @@ fn Switchboard.commit_and_go_on(
   news.retain(notice => notice.to != carrier or notice.message is not :prompt(_))
   @outboxes.notify_all(edit tx, news)
   @outboxes.notify_all(edit tx, notices.between(reached, after))
+  @addressees.note_calls(after.walks)
   @relay = Frozen.of(after)
 }
 

@@ -47,6 +47,8 @@ data Day {
   newly_blocked: Lane? = none,  // By the last line.
   words_in_flight: Text? = none,  // What was just said, until it's heard.
   may_hear: Map<Caller, Set<Caller>> = Map(),  // Each call's first partner, and any that it named.
+  last_partners: Map<Caller, Caller> = Map(),
+  must_tell: Set<Caller> = Set(),  // They've had a new partner since their last TELL.
   has_changed_stops: Bool = false,  // The last line was an ADD or a SKIP.
   secret: Text = "",  // What callers tell each other.
   overheard: Text = "",  // All that anyone is sent, other than their own partner's words.
@@ -62,7 +64,7 @@ fn play(
   has_rounds: Bool = false,
   has_on: Bool = false,
 ) -> Day {
-  var rng = random.new(seed), day = Day { secret }
+  var rng = random.new(seed), tell_rng = random.new(~seed), day = Day { secret }
   names = guide_names + carrier_names
   for _ in 0..turns {
     earlier = day.begin_turn()
@@ -85,7 +87,7 @@ fn play(
         continue
       }
 
-      day.send(name, line)
+      day.send(name, choose_tell(edit tell_rng, line, day.phones[name]) else line)
     }
 
     // A connection may close well after its BYE, when someone else has the name.
@@ -162,6 +164,14 @@ fn choose_line(edit rng: random.Rng, name: Str, phone: Phone, secret: Str) -> Te
   ])
 }
 
+// Some talk is by TELL, which mostly names the right partner.
+fn choose_tell(edit rng: random.Rng, line: Str, phone: Phone) -> Text? {
+  words = try line.strip_prefix("SAY ")
+  if rng.below(3) > 0 { return none }
+  anyone = pick(edit rng, guide_names + carrier_names)
+  "TELL {if rng.below(3) > 0 { phone.partner else anyone } else { anyone }} {words}"
+}
+
 // Most walks are rounds, and their stops change now and then.
 fn choose_round_line(edit rng: random.Rng, name: Str, phone: Phone) -> Text? {
   if guide_names.has(name) or rng.below(4) >= (if phone.stops.is_empty() { 3 } else { 1 }) {
@@ -219,7 +229,7 @@ fn Day.send(edit self, name: Str, line: Str) {
     if phone.prompt is ["NEXT", _, to] { expect line != "GO {to}" }
     if phone.prompt is ["NO-GUIDE", _, to, ..] { expect line != "ALONE {to}" }
     if phone.prompt is [_, _, to] and phone.is_on_a_lane { expect line != "AT {to}" }
-    if phone.partner is not none { expect not line.starts_with("SAY") }
+    if words[0] is "SAY" | "TELL" { expect talk_refusal(phone, words, @must_tell) == refusal }
     if words[0] is "ADD" | "SKIP" | "STOPS" {
       expect round_refusal(phone, words, @lanes) == refusal
     }
@@ -233,6 +243,7 @@ fn Day.send(edit self, name: Str, line: Str) {
 
   @board = draft
   if words[0] is "ADD" | "SKIP" | "STOPS" { expect round_refusal(phone, words, @lanes) is none }
+  if words[0] is "SAY" | "TELL" { expect talk_refusal(phone, words, @must_tell) is none }
   phone.reply = ["OK"]
   if phone.is_round and words[0] is "STOPS" | "CANCEL" {
     phone.reply.push("LEFT {phone.stops.join(" ")}")
@@ -244,6 +255,12 @@ fn Day.send(edit self, name: Str, line: Str) {
       @lanes.add(lane(step.from, step.to))
     }
     ["SAY", ..] => @words_in_flight = name
+    ["TELL", partner, ..] => {
+      @words_in_flight = name
+      caller = phone.caller
+      @must_tell.swap_remove(caller)
+      @may_hear[caller].add(@phones[partner].caller)
+    }
     ["BLOCKED", a, b] => {
       @report = (name, lane(a, b))
       if @blocked.add(lane(a, b)) { @newly_blocked = lane(a, b) }
@@ -341,6 +358,16 @@ fn line_to_go_on(was: Phone, now: Phone) -> Text? {
   if was.warning.has_all(stretch) and gaps.has_all(stretch) { "ALONE {to}" } else { none }
 }
 
+// Why a SAY or a TELL should be refused.
+fn talk_refusal(phone: Phone, words: [Text], must_tell: Set<Caller>) -> Refusal? {
+  partner = phone.partner else return :nobody_there
+  match words {
+    ["TELL", name, ..] if name != partner => :not_them
+    ["SAY", ..] if must_tell.has(phone.caller) => :new_partner
+    else => none
+  }
+}
+
 // Why an ADD, a SKIP or a STOPS from a carrier who's walking should be refused.
 fn round_refusal(phone: Phone, words: [Text], lanes: Set<Lane>) -> Refusal? {
   if not phone.is_round { return :no_round }
@@ -376,7 +403,11 @@ fn Day.listen(edit self, name: Str) {
     match words {
       ["TALKING", other] => {
         expect replace(edit phone.partner, other) is none  // Rule 3
-        _ = @may_hear.get_or_insert(phone.caller, Set.of([@phones[other].caller]))
+        partner = @phones[other].caller
+        _ = @may_hear.get_or_insert(phone.caller, Set.of([partner]))
+        if replace(edit @last_partners.get_or_insert(phone.caller, partner), partner) != partner {
+          @must_tell.add(phone.caller)
+        }
       }
       ["ENDED", other] => {
         expect phone.partner.take() == other
