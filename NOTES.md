@@ -21,6 +21,7 @@
 10. While my round lasts, a stop leaves my list only when I say that I'm at it, or skip it. I hear `STOP` once each time that I cross one off, and `ARRIVED` only when none is left.
 11. `ON` crosses off a stop, and ends my walk, just when `AT` would.
 12. My words reach only my first partner on this call, or one whom I've named.
+13. Within the limits, nobody else's hang-up ends my call.
 
 Rules 1 to 9 hold on a round as they do on a walk. A route, or a way, is then to any stop that's left.
 

@@ -1,6 +1,7 @@
 // These tests run the real main on a simulated network and clock, so a wait takes no time and a
 // race can be repeated. Each connection is named after its caller.
 import shared_state
+import sim
 import tasks
 import server/scenarios {
   checkpoint, close, power_loss, send_sigterm, set_disk_fault, start, wait, write_bytes,
@@ -329,6 +330,77 @@ test "lines that drop together make one new route, which has none of them" with 
   })
 }
 
+// The mishap comes a minute after the relay starts.
+fn serve_with(mishap: concurrent fn()) {
+  _ = listener.serve(
+    "127.0.0.1",
+    8090,
+    talk.options,
+    _ => {},
+    connection => talk.handle_connection(edit connection),
+    talk.send_goodbye,
+    background: () => {
+      _ = tasks.sleep(1m)
+      mishap()
+      _ = tasks.sleep(forever)
+    },
+  )
+}
+
+// This relay stands still for two minutes, as a slow machine may over one hang-up. Whatever is sent
+// meanwhile reaches it at the same moment.
+fn relay_that_stalls() -> u8 {
+  with Shared = switchboard.new(Atlas()) { serve_with(mishap: () => sim.block_core(2m)) }
+
+  0
+}
+
+// A scene's work takes no time, and on a slow enough machine any limit would stop a hang-up.
+test "no limit on time or memory ends a call that does the work of someone else's hang-up" {
+  limits = talk.options.limits.for_server()
+  expect limits.cpu.limit() == forever and limits.memory == tasks.Limits {}.memory
+}
+
+fn longest_name(number: Int) -> Text { number.zero_pad(32) }
+
+// Pat waits at one end of the longest road, and each of these guides knows its last lane. Four
+// routes along it, with their warnings, are more than an outbox holds.
+fn with_the_longest_road(guides: [Str], scenario: fn()) {
+  scenarios.run(relay_that_stalls, () => {
+    for first in 0..2_000 by 500 {
+      paths = List.filled_by(20, n => List.filled_by(26, i => longest_name(first + 25 * n + i)))
+      guide("surveyor-{first}")
+      _ = exchange("surveyor-{first}", paths.map(path => "KNOW {path.join(" ")}\n").join(""))
+      close("surveyor-{first}")
+    }
+
+    for name in guides { guide(name, ["{longest_name(1_999)} {longest_name(2_000)}"]) }
+
+    carrier("pat")
+    expect send("pat", "WALK {longest_name(0)} {longest_name(2_000)}")[1] == "ROUTE 2"
+    scenario()
+  })
+}
+
+test "a carrier who's reading stays on, however several guides hang up at once" with scenarios {
+  guides = ["ana", "bo", "cy", "di"]
+  says_bye = guides.map(_ => each(true, false))
+  is_anyone_speaking = each(false, true)
+  with_the_longest_road(guides, () => {
+    for name in guides { guide("beside-{name}") }
+
+    wait(1m)
+    for n, name in guides {
+      if says_bye[n] { expect send(name, "BYE") == [] } else { close(name) }
+      if is_anyone_speaking { expect send("beside-{name}", "HELP") == [] }
+    }
+
+    heard = write_bytes("pat", "", 3m)
+    expect heard.bytes().contains("HUNG-UP ana") and not heard.is_closed()
+    expect send("pat", "CANCEL") == ["OK"]
+  })
+}
+
 // This relay begins with Bo on the line, who alone knows the way from the well to the bakery. A
 // minute later it notes that Bo's connection has ended, as if the hang-up were then stopped.
 fn relay_that_loses_bo() -> u8 {
@@ -341,19 +413,7 @@ fn relay_that_loses_bo() -> u8 {
       panic("the relay is empty")
     }
 
-    _ = listener.serve(
-      "127.0.0.1",
-      8090,
-      talk.options,
-      _ => {},
-      connection => talk.handle_connection(edit connection),
-      talk.send_goodbye,
-      background: () => {
-        _ = tasks.sleep(1m)
-        shared_state.change(Shared, (board, _) => board.note_drop(bo))
-        _ = tasks.sleep(forever)
-      },
-    )
+    serve_with(mishap: () => shared_state.change(Shared, (board, _) => board.note_drop(bo)))
   }
 
   0
