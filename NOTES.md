@@ -2,6 +2,7 @@
 
 ## Open questions about the spec
 - **May `ON` take a carrier into a stretch that no `NO-GUIDE` has named?** No. The ticket has `ON` go on with a guide or without, and give one prompt, but then they'd be on the stretch before they were warned, and rule 2 comes first. So there `ON` is simply an `AT`: they hear `NO-GUIDE`, and wait or say `ALONE`. A `GAP` in an earlier `ROUTE` isn't taken as the warning, since it never has been. If it should be, only a gap that's new at that landmark would stop them.
+- **Is 512 KB unread one of the limits in rule 13?** Yes. A carrier's connection gets a turn to send between one hang-up and the next, so one who keeps up stays on. But each hang-up may send them a route of up to 200 KB, and if those come faster than their line can carry them, they're cut off. To stop that, the relay would have to leave out routes that are out of date.
 - **Where does the map come from?** The lanes are unmapped, so the map is whatever residents have marked. A lane stays on it when its guides hang up, which is how a route can have a stretch without a guide.
 - **How far round is a guide worth?** Any distance. A route has the fewest lanes without a guide, then the fewest changes of guide, then the fewest lanes. Lanes have no lengths.
 - **Is a guide kept for a carrier who will need them later?** No. A guide is only taken while talking, so one further on may be busy by the time the carrier gets there. The route is then planned again.
@@ -48,8 +49,8 @@ Rules 1 to 9 hold on a round as they do on a walk. A route, or a way, is then to
 - A stop that's named twice counts once and keeps its first place. One that was crossed off may be added again, and so may either end of the lane underfoot.
 - If a line has several faults, `ROUND` is refused as `WALK` would be before it's refused with `too_many_stops`. For `ADD`, the order is `no_such_landmark`, `too_many_stops`, `same_landmark`. `SKIP` of a landmark that isn't on the map is `not_a_stop`.
 - An `ALONE` that crosses with a hang-up or a new route is accepted, if it names the next landmark. The carrier then gets the warning just ahead of the `OK`. A `GO` is refused if the lane has lost its guide.
-- Every route is sent, even one that's already out of date. So if many commands change a very long route at the same moment, they can fill its carrier's 512 KB and cut them off, however fast they read. Eight `KNOW`s can do that to a route of 2,000 lanes.
+- Every route is sent, even one that's already out of date. So if many commands other than `BYE` change a very long route at the same moment, they can fill its carrier's 512 KB and cut them off, however fast they read. Eight `KNOW`s can do that to a route of 2,000 lanes.
 - A line with a control character, a tab or a mark that changes the direction of text is refused.
 - A bad first line, or a name that's taken, ends the call. A later bad line doesn't. A name is taken until its caller has said `BYE` or their connection has ended, so they can't redial under it before then.
-- A caller is cut off after a minute without introducing themselves or going on with a half-sent line, or with 512 KB unread, and a carrier after 30 minutes of silence, even while waiting. `SAY` and `TELL` are refused while the other has 64 KB unread, though `not_them` and `new_partner` come first.
+- A caller is cut off after a minute without introducing themselves or going on with a half-sent line, or with 512 KB unread. One who reads nothing for a minute can be cut off too, once their connection has no room for what they're sent. So is a carrier after 30 minutes of silence, even while waiting. `SAY` and `TELL` are refused while the other has 64 KB unread, though `not_them` and `new_partner` come first.
 - The map is saved each second and at shutdown, and `OK` doesn't wait for that, so a crash can lose the last second's marks and reports. If the disk fails, calls go on and the relay logs it. Calls and walks aren't saved.

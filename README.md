@@ -103,7 +103,7 @@ Your partner can change while you type, and the relay can't know whom you meant.
 
 Two limits are left. `TELL` goes by name, so if Pat hangs up while you type, and another caller takes that name and is put through to you, your `TELL pat` reaches them. And a `SAY` that you began before you had any partner reaches your first.
 
-There's room for 256 callers, 2,000 lanes, 500 lanes for each guide, 100 stops left on each round, and 1,024 bytes in a line. With all of that in use, the relay can need about 1 GB of memory.
+There's room for 256 callers, 2,000 lanes, 500 lanes for each guide, 100 stops left on each round, and 1,024 bytes in a line. With all of that in use, the relay can need about 1 GB of memory. On a map that's built to be slow to search, one line or hang-up can then keep everyone waiting for 15 s, or longer on a slow machine. Nobody loses their call by that.
 
 ## What's proved
 These hold while the relay runs, whatever commands callers send, in any order. The numbers are the rules in NOTES.md. A plain walk's only stop is its destination. A stretch is all the unguided lanes up to the next guide on the route, or to its end.
@@ -136,11 +136,12 @@ It's also proved that:
 - So in rule 2, the warning is sent ahead of the `OK` for `ALONE` or `ON`, but the carrier may not have read it yet. A caller who is being cut off for falling behind is sent neither.
 - `NO-GUIDE`, `STOP` and `ARRIVED` are proved to be right, and to be sent when they're due. `ASK` and `HANDOVER` are proved to be true if they're sent, and `NEXT`, `WALKING`, `WALKING-ALONE` and `TURN-BACK` to name the right lane. The rest is only tested, such as that a carrier who's turned back hears `TURN-BACK`, and all that `ROUTE`, `NEXT-STOP`, `NO-WAY` and `LEFT` say.
 - What one command does, such as `BLOCKED` or `ADD`, is mostly proved of its method in src/relay.stet. That the command calls the right method is only tested. Rule 2, that only `KNOW` adds a mark, and rules 10 and 11 for a round don't depend on that.
-- They cover commands that finish. Indexes and sums are checked at run time, and the planner panics if its search misses a way that exists. A panic, or 10 s of work on one command, ends that call and undoes the command. A hang-up that's undone is tried again before anyone's next line.
+- They cover commands that finish. Indexes and sums are checked at run time, and the planner panics if its search misses a way that exists. A panic ends that call and undoes the command. A hang-up that's undone is tried again before anyone's next line, so a panic in one would end other calls.
 
 ## What's only tested
 - **That a route is the best one (rule 6).** The planner is compared with a search of every path on small maps, which also checks that a tie goes to the stop named first. On random days, each route that's announced or kept at a landmark, or after an `ADD` or a `SKIP`, is compared with a slow model, and so is a waiting carrier's after every line. NOTES.md gives the cases in which a route can fall short, when one line replans several carriers.
 - **What callers hear.** The random days, with rounds and without, check all the rules from that alone. They also check that every change of route or guide is announced, that a waiting carrier is sent no needless route, that nobody is turned back without cause, that a blocked lane is announced once, that a freed guide goes to whoever waited first, that `STOP` comes straight after its `OK`, that `LEFT` has the stops in the order named, that words arrive, and that what's said makes no difference to anything else that's heard.
 - **That `ON` says what `AT` does.** On random days, each `ON` is compared with an `AT` and then a `GO` or an `ALONE`, in its refusal, in what it changes and in what everyone hears. That also checks that a warning counts for as long as NOTES.md says.
+- **That nobody else's hang-up ends a call (rule 13),** however long it takes, and however many come at once. The gate leaves out slow/pause.stet, which holds the built relay still for over a minute.
 - Reading commands, timeouts, callers who act or hang up at the same time, and that no line finds a caller whose connection has ended.
 - That the map survives a restart, a power failure and a full disk, and that the built relay works at its limits.

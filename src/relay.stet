@@ -182,6 +182,8 @@ fn Relay.forget(edit self, callers: Set<Caller>) {
   @guides.retain((guide, _) => not callers.has(guide))
 }
 
+pub fn Relay.hang_up_count(self) -> Int { @call_count - @names.size }
+
 // Who hears what this caller says.
 pub fn Relay.partner_of(self, caller: Caller) -> Caller? {
   claim if result is some(partner) {

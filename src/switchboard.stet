@@ -85,6 +85,8 @@ pub fn Switchboard.dial_in(edit self, edit tx: Tx, introduction: Introduction) -
 
 pub fn Switchboard.note_drop(edit self, caller: Caller) { @dropped.add(caller) }
 
+pub fn Switchboard.has_dropped(self) -> Bool { not @dropped.is_empty() }
+
 pub fn Switchboard.hang_up_dropped(edit self, edit tx: Tx) {
   claim search_count() <= 8 * (old @relay.walks).size
   claim every carrier, _ in old @relay.walks {

@@ -14,10 +14,11 @@ const greeting = "HELLO this is the neighbors' relay. Say GUIDE name or CARRIER 
 // A carrier who has gone quiet mustn't keep a guide for good.
 const max_carrier_silence = 30m
 
-// A call has no memory limit of its own, since one line or hang-up may do work for every carrier.
-// The quotas bound that work.
+// A call has no limit of its own on time or memory, since one line or hang-up may do work for every
+// carrier, and a hang-up may fall to any call. The quotas bound that work.
 pub const options: listener.Options = listener.Options {
   max_connections: max_callers,
+  limits: tasks.Limits { cpu: :per_slice(forever) },
   files_per_connection: 0,
   memory_per_connection: 1 << 20,
   read_timeout: 60s,
@@ -27,16 +28,30 @@ pub const options: listener.Options = listener.Options {
 // However the connection ends, even in a panic, its Call is dropped, and that hangs up.
 unique type Call { caller: Caller } cleanup hang_up(caller)
 
-// Lines that drop together are hung up together, or each would plan every route again.
 fn hang_up(caller: Caller) {
   shared_state.change(Shared, (board, _) => board.note_drop(caller))
-  _ = tasks.sleep(0s)
   hang_up_dropped()
 }
 
 // This also comes before each line, so that no line finds a caller whose connection has ended.
 fn hang_up_dropped() {
+  if not shared_state.read(Shared, board => board.has_dropped()) { return }
+  give_everyone_a_turn()
   shared_state.change(Shared, (board, tx) => board.hang_up_dropped(edit tx))
+}
+
+// Call this before a hang-up. It returns once every connection has had a turn since the last one.
+// So lines that drop together are hung up together, and a carrier takes one new route before they
+// get the next, where a few long ones would fill their outbox.
+fn give_everyone_a_turn() {
+  loop {
+    count = hang_up_count()
+    if tasks.sleep(0s) is not :woke or hang_up_count() == count { return }
+  }
+}
+
+fn hang_up_count() -> Int {
+  shared_state.read(Shared, board => board.relay.hang_up_count())
 }
 
 pub fn handle_connection(edit connection: listener.Connection) {
@@ -91,6 +106,7 @@ fn converse(edit connection: listener.Connection, call: Call) {
 
 fn run_line(caller: Caller, line: [u8]) {
   command = protocol.parse_command(line)
+  if command is :bye { give_everyone_a_turn() }
   hang_up_dropped()
   shared_state.change(Shared, (board, tx) => board.run(edit tx, caller, command))
 }

@@ -11,14 +11,16 @@ pub const lanes_per_guide = 500
 
 // Starts the relay, runs a scene against it, and then stops it. Nothing that callers do
 // within the quotas may make the relay panic, or run into a limit on memory or time.
-pub fn with_relay<E>(scene: fn() fails E) {
+pub fn with_relay<E>(scene: fn() fails E) { with_process(_ => scene()) }
+
+pub fn with_process<E>(scene: fn(exec.Child) fails E) {
   program = Env.get("PROGRAM") else panic("PROGRAM isn't set")
   command = exec.any_program(program, ["--listen", "127.0.0.1:{port()}"])
   streams = exec.Start { output: :pipe, error: :file("relay.log", :truncate) }
   :started(server) = exec.start(command, streams) else panic("the relay didn't start")
   if Exec.stream(server, :output)?.next() is none { panic("the relay didn't start: {log()}") }
 
-  scene()
+  scene(server)
 
   // On Windows, :term is a kill.
   stopped = exec.stop(server, :term, 30s)
@@ -35,7 +37,12 @@ fn log() -> Text {
 
 fn port() -> net.Port { settings.port("PORT") else panic("PORT isn't set") }
 
-pub type Phone { socket: net.Conn, lines: Deque<Text> = Deque(), partial_line: Text = "" }
+pub type Phone {
+  socket: net.Conn,
+  lines: Deque<Text> = Deque(),
+  partial_line: Text = "",
+  pub patience: Duration = 30s,  // How long it waits to hear something.
+}
 
 pub fn connect() -> Phone { Phone { socket: net.connect("127.0.0.1", port()) } }
 
@@ -45,8 +52,10 @@ pub fn dial(introduction: Str) -> Phone {
   phone
 }
 
+pub fn Phone.write(edit self, text: Str) { @socket.add(text.bytes) }
+
 pub fn Phone.send(edit self, line: Str) {
-  @socket.add("{line}\n".bytes)
+  @write("{line}\n")
   _ = @read_through("OK")
 }
 
@@ -66,7 +75,7 @@ pub fn Phone.read_through(edit self, prefix: Str) -> List<Text> {
 }
 
 fn Phone.receive(edit self, awaited: Str) {
-  received = tasks.limit_waits(30s, () => @socket.next()) catch e {
+  received = tasks.limit_waits(@patience, () => @socket.next()) catch e {
     panic("no {awaited} came, as {e}: {log()}")
   }
 

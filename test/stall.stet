@@ -74,6 +74,9 @@ fn a_guide_drops() {
   }
 
   var sam = dial_carrier("sam", "WALK square school", "NEXT")
+  for edit guide in guides { guide.patience = 5m }
+
+  sam.patience = 5m
   _ = chain.remove(0)
   for edit guide in guides { guide.send("HELP") }
 
