@@ -1420,6 +1420,77 @@ test "HELP lists ON, and it's refused as AT is" with scenarios {
   })
 }
 
+// ## Routes that keep their lanes
+
+// Pat and Sam have each turned round twice, because the other had the guide that they needed next.
+// Each has just set off from their start for the third time.
+fn with_two_going_to_and_fro(scenario: fn()) {
+  with_server(() => {
+    guide("ana", ["well oak", "kiln gate"])
+    guide("bo", ["well elm", "barn gate"])
+    guide("cy", ["oak mill", "pump barn"])
+    guide("di", ["elm mill", "pump kiln"])
+    for name in ["pat", "sam"] { carrier(name) }
+
+    for (who, line, prompt) in [
+      ("pat", "WALK well mill", "NEXT well oak"),
+      ("sam", "WALK pump gate", "NEXT pump barn"),
+      ("pat", "GO oak", "WALKING well oak"),
+      ("sam", "GO barn", "WALKING pump barn"),
+      ("pat", "ON oak", "WALKING oak well"),
+      ("pat", "ON well", "WALKING well elm"),
+      ("sam", "ON barn", "WALKING barn pump"),
+      ("sam", "ON pump", "WALKING pump kiln"),
+      ("pat", "ON elm", "WALKING elm well"),
+      ("pat", "ON well", "WALKING well oak"),
+      ("sam", "ON kiln", "WALKING kiln pump"),
+      ("sam", "ON pump", "WALKING pump barn"),
+    ] {
+      expect send(who, line).last() == prompt
+    }
+
+    scenario()
+  })
+}
+
+const held_at_the_oak: List<Text> = [
+  "OK",
+  "ENDED ana",
+  "ROUTE 1",
+  "GAP oak mill",
+  "NO-GUIDE oak mill",
+]
+
+test "two carriers who each have the other's next guide both arrive" with scenarios {
+  with_two_going_to_and_fro(() => {
+    expect send("pat", "ON oak") == held_at_the_oak
+    expect send("sam", "ON barn")
+      == ["OK", "HANDOVER barn cy bo", "ENDED cy", "TALKING bo", "WALKING barn gate"]
+    expect heard_by("pat") == ["ROUTE 1", "LEG cy oak mill", "TALKING cy", "NEXT oak mill"]
+    expect send("sam", "ON gate").last() == "ARRIVED gate"
+    _ = send("pat", "GO mill")
+    expect send("pat", "ON mill").last() == "ARRIVED mill"
+  })
+}
+
+test "a route is freed by a blocked lane, or a hang-up by a guide who knows one" with scenarios {
+  (who, line, news): (Text, Text, List<Text>) =
+    each(("di", "BLOCKED oak mill", ["BLOCKED oak mill"]), ("cy", "BYE", []))
+  with_two_going_to_and_fro(() => {
+    expect send("pat", "ON oak") == held_at_the_oak
+    _ = send(who, line)
+    expect heard_by("pat")
+      == news + [
+        "ROUTE 3",
+        "LEG ana oak well",
+        "LEG bo well elm",
+        "LEG di elm mill",
+        "TALKING ana",
+        "NEXT oak well",
+      ]
+  })
+}
+
 // ## Talk
 
 test "words reach only whoever the speaker is talking to now" with scenarios {
