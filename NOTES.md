@@ -23,6 +23,7 @@
 11. `ON` crosses off a stop, and ends my walk, just when `AT` would.
 12. My words reach only my first partner on this call, or one whom I've named.
 13. Within the limits, nobody else's hang-up ends my call.
+14. If there's a way and I follow every prompt, going `ALONE` where I must, I reach a stop whatever other carriers' walks do, while the lanes, the guides and my stops stay the same.
 
 Rules 1 to 9 hold on a round as they do on a walk. A route, or a way, is then to any stop that's left.
 

@@ -824,6 +824,43 @@ test "the rules hold all day with ON" (seed: u64) {
   }
 }
 
+// Rule 14. While Pat is on each lane, the other carriers try to take guides who come later on Pat's
+// route. Returns whether Pat has arrived, or has no way, after three lanes for each landmark.
+fn walk_against_rivals(seed: u64) -> Bool {
+  var rng = random.new(seed), day = Day {}
+  for name in guide_names + carrier_names {
+    day.dial_in(name)
+    day.listen(name)
+  }
+
+  for name in guide_names {
+    for _ in 0..3 { day.take_turn(name, "KNOW {choose_path(edit rng, 1)}") }
+  }
+
+  stops = "{pick(edit rng, landmarks)} {pick(edit rng, landmarks)}"
+  day.take_turn("pat", pick(edit rng, ["WALK {stops}", "ROUND {stops}"]))
+  for _ in 0..3 * landmarks.size {
+    [keyword, _, to, ..] = copy day.phones["pat"].prompt else return true
+    if not day.phones["pat"].is_on_a_lane {
+      day.take_turn("pat", "{if keyword == "NEXT" { "GO" } else { "ALONE" }} {to}")
+    }
+
+    for rival in ["sam", "tam"] {
+      if not day.phones[rival].stops.is_empty() { day.take_turn(rival, "CANCEL") }
+      step = rng.choice(day.phones["pat"].route[1..].first_items(2)) else continue
+      day.take_turn(rival, "WALK {step.from} {step.to}")
+    }
+
+    if rng.below(2) == 0 { day.send_on("pat", to) } else { day.take_turn("pat", "AT {to}") }
+  }
+
+  day.phones["pat"].stops.is_empty()
+}
+
+test "a carrier who follows every prompt arrives, whatever the others do" (seed: u64) {
+  for later in 0..20 { expect walk_against_rivals(seed +% u64(later)) }
+}
+
 test "a route may fall short when one line replans several carriers who have guides" {
   _ = play(940323560014394652, 150)
 
