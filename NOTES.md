@@ -2,6 +2,7 @@
 
 ## Open questions about the spec
 - **May `ON` take a carrier into a stretch that no `NO-GUIDE` has named?** No. The ticket has `ON` go on with a guide or without, and give one prompt, but then they'd be on the stretch before they were warned, and rule 2 comes first. So there `ON` is simply an `AT`: they hear `NO-GUIDE`, and wait or say `ALONE`. A `GAP` in an earlier `ROUTE` isn't taken as the warning, since it never has been. If it should be, only a gap that's new at that landmark would stop them.
+- **Which route keeps its lanes, the third time at a landmark?** The one that the carrier has once their `AT` or `ON` is answered. It's looked at as usual that time, so that rule 6 gives way no sooner than it must. The ticket's "the route that I then have" could also mean the one that they came with.
 - **Is 512 KB unread one of the limits in rule 13?** Yes. A carrier's connection gets a turn to send between one hang-up and the next, so one who keeps up stays on. But each hang-up may send them a route of up to 200 KB, and if those come faster than their line can carry them, they're cut off. To stop that, the relay would have to leave out routes that are out of date.
 - **Where does the map come from?** The lanes are unmapped, so the map is whatever residents have marked. A lane stays on it when its guides hang up, which is how a route can have a stretch without a guide.
 - **How far round is a guide worth?** Any distance. A route has the fewest lanes without a guide, then the fewest changes of guide, then the fewest lanes. Lanes have no lengths.
@@ -15,7 +16,7 @@
 3. As a guide I talk to one carrier at a time, and what we say reaches nobody else.
 4. I'm only handed over at a landmark that both guides know.
 5. I'm never sent into a lane that's reported blocked.
-6. My route is planned with as few unguided lanes, and then as few changes of guide, as there can be, and I get a new one when a guide on it hangs up or a lane on it is blocked. The other rules say when a route may fall short.
+6. My route is planned with as few unguided lanes, and then as few changes of guide, as there can be, and I get a new one when a guide on it hangs up or a lane on it is blocked. It gives way to a route that keeps its lanes, as README.md describes, and the other rules say when else a route may fall short.
 7. I'm never left without a guide for my next lane while one who knows it is free.
 8. While I wait at a landmark with no guide, my route never counts on a guide who's talking to someone else.
 9. On a blocked lane, I'm never told that there's no way while there's one from the end that I left.
@@ -35,7 +36,9 @@ Rules 1 to 9 hold on a round as they do on a walk. A route, or a way, is then to
 - A carrier who's turned back keeps their guide, and `AT` and `ON` still take either end. Nobody is turned round twice on one lane, so they can hear `NO-WAY` though there's a way from the end that they were first heading for.
 - One report gives a carrier at most one `BLOCKED` notice, with the lane named the way that they'd first meet it.
 - A route is looked at again at each landmark. It's kept unless it no longer works or there's a better one. A carrier who is waiting for a guide hears of a better one as soon as it opens.
-- On a round, a carrier who goes back to the start of their lane keeps their route in the same way. A plain `WALK` is planned afresh there, so it can get another route that's only as good.
+- Going back to the start of a lane counts as reaching that landmark, and a route that keeps its lanes keeps that one too. What frees a route starts the count again even if it hadn't got to three. The landmark where the carrier stands then counts once, and on a lane none does.
+- A route that's freed isn't planned again just for that. A waiting carrier hears of a better one at once, and anyone else when theirs breaks or is next looked at. Only lanes that are underfoot or ahead count as the route's.
+- On a round, a carrier who goes back to the start of their lane keeps their route in the same way. A plain `WALK` is planned afresh there, unless it keeps its lanes, so it can get another route that's only as good.
 - `ON` only goes on without a guide if every lane up to the next guide is in what's left of the stretch that they were warned of, and was still a `GAP` on the route that they last heard. What's left includes the lane that they've just walked, either way. So they're stopped and warned again if the stretch has grown or moved, or if they lost their guide partway along a lane that they set off along with one.
 - When a guide on a waiting carrier's route takes another call, the carrier gets the best route among the free guides, and is put through if it begins with one. Earlier walks go first. A carrier who has a guide, or is on a lane, isn't told until their route is next looked at.
 - Those new routes may take guides in their turn. The relay follows that up for about as many routes as there are walks. After that, a route that's upset keeps its lanes, with a `GAP` in place of the busy guide, so it may not be the best until it's next looked at.

@@ -90,6 +90,8 @@ Notices may come at any time:
 
 A round's route is the best one to any stop that's left, so a hang-up, a blocked lane or a freed guide can change the next stop. So can `ADD` and `SKIP`, which get only `OK` if the route stays.
 
+The best route could lead to and fro for ever, as other carriers take guides and let them go. So when a carrier reaches a landmark for the third time, counting their start once, the route that they then have keeps its lanes. Only its guides change, and they're the best for those lanes. Where none is free, the carrier hears `NO-GUIDE`, and waits or goes `ALONE`. A better way may be passed up meanwhile. The route is freed, and the count starts again from where they are, by crossing off a stop, an `ADD` or a `SKIP`, a blocked lane on the route, or a hang-up by a guide who knows one of its lanes.
+
 `ON` does for an `AT` and the `GO` or `ALONE` after it. It takes either end of the lane, and is refused just as `AT` is. Everyone hears what the `AT` would have told them, but the carrier's one prompt is for the lane that's now underfoot. In the walk above:
 
     GO bakery         OK
@@ -130,7 +132,7 @@ It's also proved that:
 - A command or a hang-up takes no more than about eight searches for a route for each walk.
 
 ### Where the proofs stop
-- **They don't say that a carrier ever arrives.** Two carriers who each need the other's guides can keep being turned round. REVIEWS.md has a case.
+- They don't say that a carrier ever arrives (rule 14). That's only tested.
 - They say what `AT` and `ON` do once they're accepted. That they're accepted at either end of the lane, and nowhere else, is only tested.
 - They begin with a command that has been read, and end with a notice that's queued for a caller. Reading a line, noticing that a connection has dropped, wording a notice and sending it are only tested.
 - So in rule 2, the warning is sent ahead of the `OK` for `ALONE` or `ON`, but the carrier may not have read it yet. A caller who is being cut off for falling behind is sent neither.

@@ -1491,6 +1491,86 @@ test "a route is freed by a blocked lane, or a hang-up by a guide who knows one"
   })
 }
 
+// Pat's round begins at the well, and they've set off and gone back this many times.
+fn with_pat_dithering(times: Size, scenario: fn()) {
+  with_village(() => {
+    guide("cy", ["mill oak"])
+    guide("di", ["well pump", "pier ferry"])
+    _ = send("di", "BLOCKED pier ferry")
+    expect send("pat", "ROUND well oak ferry").has("LEG bo chapel mill oak")
+    for _ in 0..times { go_back_to_the_well() }
+
+    scenario()
+  })
+}
+
+fn go_back_to_the_well() {
+  expect send("pat", "GO bakery")[0] == "OK"
+  expect send("pat", "AT well") == ["OK", "NEXT well bakery"]
+}
+
+// A shorter way opens, and Pat goes on to the bakery.
+fn takes_the_short_cut() -> Bool {
+  expect send("ana", "KNOW bakery oak").last() == "OK"
+  _ = heard_by("pat")
+  walk_to("pat", "bakery").last() == "NEXT bakery oak"
+}
+
+test "a better way is passed up from the third time at a landmark, counting the start"
+    with scenarios {
+  times = each(0, 1, 2, 3)
+  with_pat_dithering(times, () => { expect takes_the_short_cut() == (times < 2) })
+}
+
+test "a route is looked at as usual that third time, and then keeps its lanes" with scenarios {
+  with_pat_dithering(1, () => {
+    _ = send("pat", "GO bakery")
+    _ = send("ana", "KNOW bakery mill")
+    expect send("pat", "AT well").has("LEG ana well bakery mill")
+    expect not takes_the_short_cut()
+  })
+}
+
+test "a route that keeps its lanes still gets the best guides for them" with scenarios {
+  with_pat_dithering(2, () => {
+    guide("ed", ["bakery oak", "bakery chapel mill oak"])
+    expect walk_to("pat", "bakery") == ["OK", "NEXT bakery chapel"]
+    _ = send("ana", "KNOW chapel mill oak")
+    expect walk_to("pat", "chapel")
+      == ["OK", "NEXT-STOP oak", "ROUTE 1", "LEG ana chapel mill oak", "NEXT chapel mill"]
+  })
+}
+
+test "only what bears on a route frees it, and then the count starts again" with scenarios {
+  (who, line, frees) = each(
+    ("pat", "ADD pier", true),
+    ("pat", "SKIP ferry", true),
+    ("cy", "BYE", true),
+    ("pat", "SKIP pier", false),
+    ("di", "BYE", false),
+    ("di", "BLOCKED well pump", false),
+    ("di", "CLEAR pier ferry", false),
+  )
+  times_after = each(0, 1, 2)
+  with_pat_dithering(2, () => {
+    _ = send(who, line)
+    for _ in 0..times_after { go_back_to_the_well() }
+
+    expect takes_the_short_cut() == (frees and times_after < 2)
+  })
+}
+
+test "crossing off a stop starts the count again" with scenarios {
+  with_village(() => {
+    _ = send("pat", "ROUND well bakery pump oak")
+    for _ in 0..2 { go_back_to_the_well() }
+
+    for landmark in ["bakery", "well", "pump", "well"] { _ = walk_to("pat", landmark) }
+
+    expect takes_the_short_cut()
+  })
+}
+
 // ## Talk
 
 test "words reach only whoever the speaker is talking to now" with scenarios {

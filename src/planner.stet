@@ -376,6 +376,29 @@ pub fn best_route(atlas: Atlas, guides: Guides, request: Request) -> List<Step>?
   trace_back(tried, best else panic("open lanes lead to a stop"), atlas, request)
 }
 
+// The best route along just these lanes. A guide stays for as long as they know the way, and then
+// whoever knows most of what follows takes over.
+pub fn with_best_guides(route: [Step], guides: Guides, request: Request) -> List<Step> {
+  at_hand = request.free_guides.filter(free => request.at_hand.has(free))
+  var steps = List<Step>(), guide = who_goes_farthest(at_hand, route, guides)
+  for at, step in route {
+    if guide is not some(own) or not guides[own].has(step.lane) {
+      guide = who_goes_farthest(request.free_guides, route[at..], guides)
+    }
+
+    steps.push(Step { ..step, guide })
+  }
+
+  steps
+}
+
+// Returns none if none of them knows the first lane.
+fn who_goes_farthest(choices: [Caller], route: [Step], guides: Guides) -> Caller? {
+  first = try route.first()
+  able = choices.filter(guide => guides[guide].has(first.lane))
+  able.max_by(guide => route.find_where(step => not guides[guide].has(step.lane)) else route.size)
+}
+
 // A way to a landmark, which any guide of the crew could have finished.
 data Arrival { landmark: LandmarkId, cost: Int, estimate: Int, crew: Crew }
 

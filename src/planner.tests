@@ -183,6 +183,27 @@ test "a route joins up, and is as good as the best of all routes" (
   }
 }
 
+test "the best guides for a path are as good as a search of just that path" (
+  marks: [(GuideNumber, Spot); 14],
+  busy: GuideNumber?,
+  own: [GuideNumber?; 2],
+) {
+  var town = Town {}
+  town.draw(none, "0 1 2 3 4 5 6")
+  for (guide, spot) in marks { town.draw(guide, "{spot} {spot + 1}") }
+
+  free_guides = town.guides.keys().filter(guide => busy is not some(n) or Int(guide) != n)
+  at_hand = free_guides.filter(guide => own.any(number => number == Int(guide)))
+  request = Request { ..(town.request("0", "6") else panic("it was drawn")), free_guides, at_hand }
+  best = best_route(town.atlas, town.guides, request) else panic("the path is open")
+  lanes = best.map(step => Step { ..step, guide: none })
+
+  steps = with_best_guides(lanes, town.guides, request)
+  expect steps.map(step => Step { ..step, guide: none }) == lanes
+  expect still_works(steps, town.atlas, town.guides, request)
+  expect route_cost(request, steps) == route_cost(request, best)
+}
+
 test "the two searches agree on a wider map, with a guide on every line" (seed: u64) {
   var rng = random.new(seed), town = Town {}
   for row in 0..8 {

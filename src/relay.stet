@@ -177,9 +177,22 @@ fn Relay.forget(edit self, callers: Set<Caller>) {
 
   @names.retain((caller, _) => not callers.has(caller))
   @walks.retain((carrier, _) => not callers.has(carrier))
-  for _, edit walk in @walks { walk.lose_guides(callers) }
+  lanes = @lanes_known_to(callers)
+  for _, edit walk in @walks {
+    walk.free_route_along(lanes)
+    walk.lose_guides(callers)
+  }
 
   @guides.retain((guide, _) => not callers.has(guide))
+}
+
+fn Relay.lanes_known_to(self, callers: Set<Caller>) -> Set<LaneId> {
+  var known = Set<LaneId>()
+  for guide, lanes in @guides {
+    if callers.has(guide) { known.add_all(lanes) }
+  }
+
+  known
 }
 
 pub fn Relay.hang_up_count(self) -> Int { @call_count - @names.size }
@@ -260,6 +273,7 @@ pub fn Relay.report_blocked(edit self, reporter: Caller, one_end: Name, other_en
 
   lane = @atlas.find_lane(one_end, other_end) else fail Refusal.no_such_lane
   for carrier, edit walk in @walks {
+    walk.free_route_along(Set.of([lane]))
     walk.avoid(lane, has_met_obstacle: carrier == reporter or walk.guide == reporter)
   }
 
@@ -326,7 +340,8 @@ pub fn Relay.begin_walk(edit self, carrier: Caller, from: Name, names: [Name], i
   if @walks.has(carrier) { fail Refusal.already_walking }
   if names.has(from) { fail Refusal.same_landmark }
   landmark = @atlas.find_landmark(from) else fail Refusal.no_such_landmark
-  @replan(carrier, Walk { stops: with_stops([], names, @atlas), is_round, landmark })
+  stops = with_stops([], names, @atlas)
+  @replan(carrier, Walk { stops, is_round, landmark, visits: Frozen.of([landmark]) })
 }
 
 // Puts these stops at the end of a list, other than any that it already has.
@@ -412,16 +427,19 @@ pub fn Relay.reach(edit self, carrier: Caller, name: Name) {
   landmark = @atlas.find_landmark(name) else fail Refusal.not_this_lane
   if landmark != walk.landmark and landmark != underfoot.from { fail Refusal.not_this_lane }
 
+  if walk.stops.has(landmark) { walk.free_route() }
   walk.remove_stop(landmark)
   if walk.stops.is_empty() { return @end_walk(carrier) }
 
-  // A carrier who has gone back may keep their route on a round. A plain walk is planned afresh.
+  // A carrier who has gone back keeps a held route, and may keep one on a round. Otherwise it's
+  // planned afresh.
   var ahead = walk.ahead
   if landmark != walk.landmark and ahead is not none {
-    ahead = if walk.is_round { walk.route() } else { none }
+    ahead = if walk.is_round or walk.is_held { walk.route() } else { none }
   }
 
   @replan(carrier, Walk { ..walk, landmark, underfoot: none, ahead })
+  @walks[carrier].count_visit()
 }
 
 // Where a carrier who has just reached a landmark can go straight on to, if anywhere. Without a
@@ -526,6 +544,7 @@ inline fn Relay.change_round(edit self, carrier: Caller, take walk: Walk) {
   proved require @walks.get(carrier)?.guide == walk.guide
   proved require is_guided_rightly(walk, @guides) and walk.joins_up(@atlas)
 
+  walk.free_route()
   walk.turn_back_if_cut_off(@atlas)
   @replan(carrier, walk)
 }
@@ -721,8 +740,13 @@ fn Relay.can_help(self, carrier: Caller, walk: Walk) -> Bool {
   }
 
   steps = walk.ahead else return planner.can_reach(@atlas, walk.landmark, walk.stops)
-  walk.underfoot is none
-    and planner.has_route_under(planner.route_cost(request, steps), @atlas, @guides, request)
+  if walk.underfoot is not none { return false }
+  cost = planner.route_cost(request, steps)
+  if walk.is_held {
+    planner.route_cost(request, planner.with_best_guides(steps, @guides, request)) < cost
+  } else {
+    planner.has_route_under(cost, @atlas, @guides, request)
+  }
 }
 
 // Whether a waiting carrier has been given a new route that has turned out to be needless.
@@ -751,7 +775,12 @@ fn Relay.plan(edit self, carrier: Caller, take walk: Walk, withheld: Set<Caller>
     and @walks.size == (old @walks).size + Int(not (old @walks).has(carrier))
 
   request = @request_for(carrier, walk, withheld)
-  best = planner.best_route(@atlas, @guides, request)
+  best = if walk.is_held and walk.ahead is some(steps) {
+    some(planner.with_best_guides(steps, @guides, request))
+  } else {
+    planner.best_route(@atlas, @guides, request)
+  }
+
   if not @should_keep(walk.ahead, best, request) { walk.ahead = best }
   walk.guide = request.guide_before(walk.ahead else [])
   walk.guide = walk.current_step()?.guide
@@ -863,7 +892,9 @@ spec fn Relay.is_busy(self, guide: Caller) -> Bool {
 
 // The searches for a route that have been made, which are most of the work of a change.
 pub spec fn search_count() -> Int {
-  planner.best_route.calls.size + planner.has_route_under.calls.size
+  planner.best_route.calls.size
+    + planner.has_route_under.calls.size
+    + planner.with_best_guides.calls.size
 }
 
 spec fn Relay.keeps_others_stops(self, earlier: Relay, carrier: Caller) -> Bool {

@@ -28,6 +28,8 @@ data Phone {
   warning: Set<Lane> = Set(),  // The stretch that they last set off along, if it had no guide.
   heard: List<Text> = [],      // After the last line.
   route: List<ToldStep> = [],
+  visits: List<Text> = [],   // The landmarks that they've been at since the count began.
+  held: List<Text>? = none,  // If the route keeps its lanes, its landmarks from the last on.
   no_way_from: Text? = none,
   next_stop: Text? = none,           // As the last NEXT-STOP or NO-WAY named it.
   reply: List<Text> = [],            // What the last line has to get first.
@@ -40,6 +42,7 @@ data Day {
   board: Switchboard = Switchboard { relay: Frozen.of(Relay(Atlas())) },
   phones: Map<Text, Phone> = Map(),
   walk_count: Int = 0,
+  hold_count: Int = 0,
   closing: List<Caller> = [],  // They've said BYE, but their connections are still open.
   lanes: Set<Lane> = Set(),
   blocked: Set<Lane> = Set(),
@@ -63,6 +66,7 @@ fn play(
   secret: Str = "left",
   has_rounds: Bool = false,
   has_on: Bool = false,
+  has_dithering: Bool = false,
 ) -> Day {
   var rng = random.new(seed), tell_rng = random.new(~seed), day = Day { secret }
   names = guide_names + carrier_names
@@ -78,6 +82,8 @@ fn play(
         else =>
           day.drop_lines(day.phones.keys().filter(other => other == name or rng.below(3) == 0))
       }
+    } else if has_dithering and choose_dither(edit rng, day.phones[name]) is some(line) {
+      day.send(name, line)
     } else if has_rounds and choose_round_line(edit rng, name, day.phones[name]) is some(line) {
       day.send(name, line)
     } else {
@@ -119,6 +125,13 @@ fn Day.end_turn(edit self, name: Text, earlier: Map<Text, Phone>) {
     if is_waiting(phone) { @check_waiting_route(phone, earlier.get(listener)) }
     if phone.is_on_a_lane { @check_heading(listener, earlier[listener]) }
     @check_turn(listener, earlier)
+  }
+
+  for _, edit phone in @phones {
+    if phone.held is none and phone.visits.count(visit => visit == phone.landmark) == 3 {
+      phone.held = [phone.landmark] + phone.route.map(step => copy step.to)
+      @hold_count += 1
+    }
   }
 }
 
@@ -172,6 +185,13 @@ fn choose_tell(edit rng: random.Rng, line: Str, phone: Phone) -> Text? {
   "TELL {if rng.below(3) > 0 { phone.partner else anyone } else { anyone }} {words}"
 }
 
+// Carriers keep setting off and going back, until their routes keep their lanes.
+fn choose_dither(edit rng: random.Rng, phone: Phone) -> Text? {
+  [_, from, to, ..] = phone.prompt else return none
+  if phone.held is not none or rng.below(5) == 0 { return none }
+  if phone.is_on_a_lane { "AT {from}" } else { "ALONE {to}" }
+}
+
 // Most walks are rounds, and their stops change now and then.
 fn choose_round_line(edit rng: random.Rng, name: Str, phone: Phone) -> Text? {
   if guide_names.has(name) or rng.below(4) >= (if phone.stops.is_empty() { 3 } else { 1 }) {
@@ -206,7 +226,23 @@ fn Day.close(edit self, callers: [Caller]) {
 
 fn Day.drop_lines(edit self, names: [Text]) {
   @close(names.map(name => @phones[name].caller))
-  for name in names { @phones.swap_remove(name) }
+  for name in names { @forget(name) }
+}
+
+fn Day.forget(edit self, name: Str) {
+  gone = @phones.swap_remove(name) else panic("they were on the line")
+  free_routes_along(edit @phones, gone.knows)
+}
+
+fn free_routes_along(edit phones: Map<Text, Phone>, lanes: Set<Lane>) {
+  for _, edit phone in phones {
+    if phone.route.any(step => lanes.has(lane(step.from, step.to))) { phone.free_route() }
+  }
+}
+
+fn Phone.free_route(edit self) {
+  @held = none
+  @visits = if @is_on_a_lane { [] } else { [@landmark] }
 }
 
 fn Day.say_bye(edit self, name: Str) {
@@ -214,7 +250,7 @@ fn Day.say_bye(edit self, name: Str) {
   @send(name, "BYE")
   outbox = @board.take_outbox(caller)
   expect outbox.is_last and outbox.text.starts_with("OK\n")
-  @phones.swap_remove(name)
+  @forget(name)
   @closing.push(caller)
 }
 
@@ -263,7 +299,10 @@ fn Day.send(edit self, name: Str, line: Str) {
     }
     ["BLOCKED", a, b] => {
       @report = (name, lane(a, b))
-      if @blocked.add(lane(a, b)) { @newly_blocked = lane(a, b) }
+      if @blocked.add(lane(a, b)) {
+        @newly_blocked = lane(a, b)
+        free_routes_along(edit @phones, Set.of([lane(a, b)]))
+      }
     }
     ["CLEAR", a, b] => { @blocked.swap_remove(lane(a, b)) }
     ["WALK" | "ROUND", from, ..] => {
@@ -271,6 +310,7 @@ fn Day.send(edit self, name: Str, line: Str) {
       phone = Phone {
         caller: phone.caller,
         landmark: from,
+        visits: [from],
         is_round: words[0] == "ROUND",
         walk_number: @walk_count,
         reply: phone.reply,
@@ -281,11 +321,13 @@ fn Day.send(edit self, name: Str, line: Str) {
     ["ADD", ..] => {
       for stop in words[1..] { phone.stops.push_unique(stop) }
 
+      phone.free_route()
       phone.is_route_fresh = true
       @has_changed_stops = true
     }
     ["SKIP", skipped] => {
       phone.stops.retain(stop => stop != skipped)
+      phone.free_route()
       phone.is_route_fresh = true
       @has_changed_stops = true
     }
@@ -307,7 +349,10 @@ fn Day.send(edit self, name: Str, line: Str) {
       phone.landmark = landmark
       phone.is_on_a_lane = false
       phone.is_route_fresh = true
+      phone.visits.push(landmark)
+      if edit phone.held is some(held) and held[0] != landmark { _ = held.remove(0) }
       if phone.stops.find(landmark) is some(place) {
+        phone.free_route()
         _ = phone.stops.remove(place)
         if phone.is_round { phone.reply.push("STOP {landmark} {phone.stops.size}") }
         if phone.stops.is_empty() { phone.arrival = landmark }
@@ -501,6 +546,10 @@ fn Day.check(self, name: Str, phone: Phone) {
   if phone.partner is some(partner) { expect @phones[partner].partner == name }  // Rule 3
   if phone.stops.is_empty() { return }
 
+  if phone.held is some(held) {
+    expect phone.route.map(step => ToldStep { ..step, guide: none }) == steps_along(held, none)
+  }
+
   if phone.no_way_from is some(from) {
     expect not @can_reach(from, phone.stops) and phone.next_stop == phone.stops[0]
     if phone.is_on_a_lane { expect not @can_reach(phone.landmark, phone.stops) }  // Rule 9
@@ -593,11 +642,11 @@ fn Day.may_begin_alone(self, phone: Phone, guide: Text, earlier: Map<Text, Phone
   var guided = Ways(), alone = Ways()
   guided[(to, guide)] = (0, 1, 1)
   for next in landmarks {
-    if @lanes.difference(@blocked).has(lane(from, next)) { alone[(next, none)] = (1, 0, 1) }
+    if @lanes_open_to(phone).has(lane(from, next)) { alone[(next, none)] = (1, 0, 1) }
   }
 
-  @best_score(alone, phone.stops, @free_guides() + taken) is some(best_alone)
-    and @best_score(guided, phone.stops, @free_guides() + [guide]) is some(best_guided)
+  @best_score(alone, phone, @free_guides() + taken) is some(best_alone)
+    and @best_score(guided, phone, @free_guides() + [guide]) is some(best_guided)
     and best_alone <= best_guided
 }
 
@@ -640,10 +689,14 @@ fn score_of(first_guide: Text?, route: [ToldStep]) -> Score {
 // The best way to each landmark with each guide, or with nobody.
 type Ways = Map<(Text, Text?), Score>
 
+fn Day.lanes_open_to(self, phone: Phone) -> Set<Lane> {
+  phone.held.map(held => lanes_along(held)) else @lanes.difference(@blocked)
+}
+
 // Goes on from these ways, a lane at a time, until none can be bettered.
-fn Day.best_score(self, take ways: Ways, stops: [Text], guides: [Text]) -> Score? {
+fn Day.best_score(self, take ways: Ways, phone: Phone, guides: [Text]) -> Score? {
   var steps = List<ToldStep>()
-  for (a, b) in @lanes.difference(@blocked) {
+  for (a, b) in @lanes_open_to(phone) {
     steps.append(steps_along([a, b, a], none))
     for guide in guides {
       if @phones[guide].knows.has((a, b)) { steps.append(steps_along([a, b, a], guide)) }
@@ -662,7 +715,7 @@ fn Day.best_score(self, take ways: Ways, stops: [Text], guides: [Text]) -> Score
     }
   }
 
-  ways.entry_list().filter(entry => stops.has(entry.key.0)).map(entry => entry.value).min()
+  ways.entry_list().filter(entry => phone.stops.has(entry.key.0)).map(entry => entry.value).min()
 }
 
 fn is_free_for(phones: Map<Text, Phone>, guide: Text, carrier: Str) -> Bool {
@@ -704,7 +757,7 @@ fn Day.check_fresh_route(self, name: Text, earlier: Map<Text, Phone>) {
     }
   }
 
-  best = @best_score(ways, phone.stops, guides) else panic("the route is a way there")
+  best = @best_score(ways, phone, guides) else panic("the route is a way there")
   if @may_fall_short(name, earlier) { return }
   expect score_of(own_guide, phone.route) <= best
   for step in phone.route {
@@ -747,8 +800,7 @@ fn Day.was_handed_over_in_vain(
   }
 
   not taken.is_empty()
-    and @best_score(handed_over, phone.stops, guides + taken)
-      == @best_score(kept, phone.stops, guides + taken)
+    and @best_score(handed_over, phone, guides + taken) == @best_score(kept, phone, guides + taken)
 }
 
 // A guide on the route has just hung up, or a report has shut a lane ahead or turned them back.
@@ -801,7 +853,7 @@ fn Day.check_waiting_route(self, phone: Phone, earlier: read Phone?) {
 
   var ways = Ways()
   ways[(phone.landmark, none)] = (0, 0, 0)
-  best = @best_score(ways, phone.stops, guides) else return
+  best = @best_score(ways, phone, guides) else return
   expect not phone.route.is_empty() and score_of(none, phone.route) <= best
 }
 
@@ -821,6 +873,12 @@ test "the rules hold all day with rounds" (seed: u64) {
 test "the rules hold all day with ON" (seed: u64) {
   for later in 0..10 {
     _ = play(seed +% u64(later), 300, has_rounds: later > 2, has_on: true)
+  }
+}
+
+test "the rules hold all day when carriers keep going back" (seed: u64) {
+  for later in 0..10 {
+    _ = play(seed +% u64(later), 300, has_rounds: later > 4, has_on: true, has_dithering: true)
   }
 }
 
@@ -886,6 +944,10 @@ test "a long day has every kind of notice" {
       + "TALKING TURN-BACK WALKING WALKING-ALONE"
   expect play(1, 5_000, has_rounds: true).keywords_heard.difference(heard).keys().sorted()
     == ["LEFT", "NEXT-STOP", "STOP"]
+}
+
+test "a long day of dithering has many routes that keep their lanes" {
+  expect play(1, 5_000, has_dithering: true).hold_count >= 20
 }
 
 test "a caller who falls too far behind is cut off, and never just misses a notice" {

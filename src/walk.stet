@@ -3,6 +3,8 @@ import ./atlas { Atlas, LandmarkId, LaneId }
 import ./caller { Caller }
 import ./planner { Step, can_reach, has_way_to_a_stop, leads_to_a_stop }
 
+const visits_before_holding = 3
+
 // The lane that a carrier has set off along, and the end that they left.
 pub data Underfoot {
   lane: LaneId,
@@ -22,6 +24,10 @@ pub data Walk {
   // take other calls until the carrier reaches their lanes. A waiting carrier then gets a new one.
   ahead: List<Step>? = none,
   guide: Caller? = none,  // Who the carrier is talking to.
+  // The best route may lead to and fro as other carriers take guides. So once the carrier has been
+  // at one landmark too often, their route is held: it keeps its lanes, and only its guides change.
+  is_held: Bool = false,
+  visits: Frozen<List<LandmarkId>>,  // Each landmark that they've been at since the count began.
 } where is_round or stops.size <= 1
 
 // The lane underfoot and the route ahead take the carrier to one of their stops without a break.
@@ -131,6 +137,24 @@ pub fn Walk.next_stop(self) -> LandmarkId {
 pub fn Walk.remove_stop(edit self, stop: LandmarkId) {
   if @next_stop() == stop { @ahead = none }
   @stops.retain(other => other != stop)
+}
+
+// Call this when the carrier has reached a landmark, and their route has been looked at.
+pub fn Walk.count_visit(edit self) {
+  if @is_held { return }
+  @visits.edit_value(visits => visits.push(@landmark))
+  @is_held = @visits.value.count(visit => visit == @landmark) >= visits_before_holding
+}
+
+// The route may take other lanes again, and the count starts from where the carrier is.
+pub fn Walk.free_route(edit self) {
+  @is_held = false
+  @visits = Frozen.of(if @underfoot is none { [@landmark] } else { [] })
+}
+
+// Call this when these lanes have been blocked or have lost a guide.
+pub fn Walk.free_route_along(edit self, lanes: Set<LaneId>) {
+  if @route().any(step => lanes.has(step.lane)) { @free_route() }
 }
 
 // If the carrier is on this lane, sends them back to where it began. A second report doesn't turn
