@@ -913,6 +913,49 @@ test "a carrier with no way from either end is turned back when one opens behind
   })
 }
 
+// Pat has set off for the bakery with Ana. Bo knows that lane too, and Cy knows none.
+fn with_bo_to_spare(scenario: fn()) {
+  with_server(() => {
+    guide("ana", ["well bakery chapel"])
+    guide("bo", ["well bakery"])
+    guide("cy")
+    carrier("pat")
+    set_off("WALK well chapel", "bakery")
+    scenario()
+  })
+}
+
+test "a guide is told once that the lane underfoot is blocked, and so is one who steps in"
+    with scenarios {
+  with_bo_to_spare(() => {
+    expect send("cy", "BLOCKED bakery well") == ["OK"]
+    for name in ["pat", "ana"] { expect heard_by(name) == ["BLOCKED well bakery"] }
+
+    expect send("cy", "BLOCKED bakery well") == ["OK"]
+    for name in ["pat", "ana", "bo"] { expect heard_by(name) == [] }
+
+    close("ana")
+    expect heard_by("bo") == ["TALKING pat", "BLOCKED well bakery", "ASK well bakery"]
+  })
+}
+
+test "a guide hears of a blocked lane the way that the carrier set off, and then the way back"
+    with scenarios {
+  is_pat_reporting = each(true, false)
+  with_bo_to_spare(() => {
+    to_pat: List<Text> = ["BLOCKED well bakery", "NO-WAY well chapel", "TURN-BACK bakery well"]
+    to_ana: List<Text> = ["BLOCKED well bakery", "ASK bakery well"]
+    if is_pat_reporting {
+      expect send("pat", "BLOCKED well bakery") == ["OK"] + to_pat and heard_by("ana") == to_ana
+    } else {
+      expect send("ana", "BLOCKED well bakery") == ["OK"] + to_ana and heard_by("pat") == to_pat
+    }
+
+    close("ana")
+    expect heard_by("bo") == ["TALKING pat", "BLOCKED well bakery", "ASK bakery well"]
+  })
+}
+
 // ## Rounds
 
 // The village is one street, from the pump to the oak. Ana and Bo both know the chapel.
