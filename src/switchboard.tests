@@ -24,6 +24,7 @@ data Phone {
   walk_number: Int = 0,  // An earlier walk has a lower one.
   landmark: Text = "",   // The last one that the carrier was at.
   is_on_a_lane: Bool = false,
+  heading: Text = "",          // Where they last set off for.
   prompt: List<Text> = [],     // The words of the line that said what to do now.
   warning: Set<Lane> = Set(),  // The stretch that they last set off along, if it had no guide.
   heard: List<Text> = [],      // After the last line.
@@ -121,6 +122,7 @@ fn Day.end_turn(edit self, name: Text, earlier: Map<Text, Phone>) {
   expect @words_in_flight is none
   for listener, phone in @phones {
     @check(listener, phone)
+    if guide_names.has(listener) { @check_guide_is_told(phone) }
     if phone.is_route_fresh { @check_fresh_route(listener, earlier) }
     if is_waiting(phone) { @check_waiting_route(phone, earlier.get(listener)) }
     if phone.is_on_a_lane { @check_heading(listener, earlier[listener]) }
@@ -343,6 +345,7 @@ fn Day.send(edit self, name: Str, line: Str) {
       }
 
       phone.is_on_a_lane = true
+      phone.heading = to
     }
     ["AT", landmark] => {
       if phone.route.first()?.to == landmark { _ = phone.route.remove(0) }
@@ -435,7 +438,7 @@ fn Day.listen(edit self, name: Str) {
   var phone = @phones[name]
   earlier_partner = copy phone.partner
   text = @board.take_outbox(phone.caller).text
-  @check_blocked_notices(phone, text)
+  if carrier_names.has(name) { @check_blocked_notices(phone, text) }
   check_stop_notices(replace(edit phone.reply, []), phone.arrival.take(), text)
   phone.is_route_announced = false
   var previous = ""
@@ -528,6 +531,23 @@ fn Day.check_blocked_notices(self, phone: Phone, heard: Str) {
   expected: List<Text> = if step is some(first) { ["BLOCKED {first.from} {first.to}"] } else { [] }
   expect heard.lines().filter(line => line.starts_with("BLOCKED")).map(line => copy line)
     == expected
+}
+
+// A guide is told once that their carrier's lane is blocked, named the way that the carrier set
+// off. That's when it's reported or they're put through, and it comes just ahead of any ASK.
+fn Day.check_guide_is_told(self, guide: Phone) {
+  talking = guide.heard.filter(line => line.starts_with("TALKING"))
+  asks = guide.heard.filter(line => line.starts_with("ASK"))
+  var due = List<Text>()
+  if guide.partner is some(name) and @phones[name].is_on_a_lane {
+    (from, to) = (@phones[name].landmark, @phones[name].heading)
+    if @newly_blocked == lane(from, to) or (@blocked.has(lane(from, to)) and talking.size > 0) {
+      due.push("BLOCKED {from} {to}")
+    }
+  }
+
+  expect guide.heard.filter(line => line.starts_with("BLOCKED")) == due
+  expect guide.heard.last_items(talking.size + due.size + asks.size) == talking + due + asks
 }
 
 fn words_of(line: Str) -> List<Text> { line.words().map(word => copy word) }
