@@ -83,6 +83,7 @@ Notices may come at any time:
 | carrier | `STOP name n` | that stop is crossed off the round, and n are left |
 | carrier | `ARRIVED landmark` | the walk is over |
 | guide | `ASK a b` | please talk the carrier along this lane |
+| guide | `BLOCKED a b` | the lane that the carrier is on, which they set off along from a, is blocked. It comes once, when that's reported or after `TALKING`, and ahead of any `ASK` |
 | both | `TALKING name`, `ENDED name` | who they're talking to |
 | both | `HANDOVER landmark from to` | the call passes from one guide to the next |
 | both | `SAID name words` | what the other said |
@@ -142,7 +143,7 @@ It's also proved that:
 
 ## What's only tested
 - **That a route is the best one (rule 6).** The planner is compared with a search of every path on small maps, which also checks that a tie goes to the stop named first. On random days, each route that's announced or kept at a landmark, or after an `ADD` or a `SKIP`, is compared with a slow model, and so is a waiting carrier's after every line. NOTES.md gives the cases in which a route can fall short, when one line replans several carriers.
-- **What callers hear.** The random days, with rounds and without, check all the rules from that alone. They also check that every change of route or guide is announced, that a waiting carrier is sent no needless route, that nobody is turned back without cause, that a blocked lane is announced once, that a freed guide goes to whoever waited first, that `STOP` comes straight after its `OK`, that `LEFT` has the stops in the order named, that words arrive, and that what's said makes no difference to anything else that's heard.
+- **What callers hear.** The random days, with rounds and without, check all the rules from that alone. They also check that every change of route or guide is announced, that a waiting carrier is sent no needless route, that nobody is turned back without cause, that a blocked lane is announced once, to the carrier and to the guide of one who's on it, that a freed guide goes to whoever waited first, that `STOP` comes straight after its `OK`, that `LEFT` has the stops in the order named, that words arrive, and that what's said makes no difference to anything else that's heard.
 - **That `ON` says what `AT` does.** On random days, each `ON` is compared with an `AT` and then a `GO` or an `ALONE`, in its refusal, in what it changes and in what everyone hears. That also checks that a warning counts for as long as NOTES.md says.
 - **That nobody else's hang-up ends a call (rule 13),** however long it takes, and however many come at once. The gate leaves out slow/pause.stet, which holds the built relay still for over a minute.
 - Reading commands, timeouts, callers who act or hang up at the same time, and that no line finds a caller whose connection has ended.

@@ -874,7 +874,7 @@ const back_to_the_well: List<Text> = [
 
 test "a report from a carrier's own guide turns them back, once" with scenarios {
   with_pat_on_the_stairs(() => {
-    expect send("ana", "BLOCKED well bakery") == ["OK", "ASK bakery well"]
+    expect send("ana", "BLOCKED well bakery") == ["OK", "BLOCKED well bakery", "ASK bakery well"]
     expect heard_by("pat") == ["BLOCKED well bakery"] + back_to_the_well
     expect send("pat", "BLOCKED well bakery") == ["OK"]
   })
@@ -889,7 +889,7 @@ test "a carrier on a blocked lane is turned back when the only way is behind the
 
     _ = send("bo", "BLOCKED {second}")
     expect heard_by("pat") == ["BLOCKED {second}"] + back_to_the_well
-    expect heard_by("ana") == ["ASK bakery well"]
+    expect heard_by("ana") == ["BLOCKED well bakery", "ASK bakery well"]
     expect send("pat", "AT well") == ["OK", "NEXT well pump"]
   })
 }

@@ -98,16 +98,15 @@ pub fn between(before: Relay, after: Relay) -> List<Notice> {
 
   for carrier, walk in after.walks {
     earlier = before.walks.get(carrier)
-    if not has_news(earlier, walk) { continue }
-    notices.append(for_carrier(after, carrier, earlier, walk))
-    notices.append(for_guide(after, carrier, earlier, walk))
+    if has_news(earlier, walk) { notices.append(for_carrier(after, carrier, earlier, walk)) }
+    notices.append(for_guide(before.atlas, after, carrier, earlier, walk))
   }
 
   notices
 }
 
-// Any change to a walk is news, except one to its stops that leaves the route as it was. With no
-// route, the carrier was told of the first stop.
+// Any change to a walk is news, except one to its stops or its count that leaves the route as it
+// was. With no route, the carrier was told of the first stop.
 fn has_news(earlier: read Walk?, walk: Walk) -> Bool {
   was = earlier else return true
   was.landmark != walk.landmark
@@ -169,7 +168,13 @@ fn handover(relay: Relay, earlier: read Walk?, walk: Walk) -> Message? {
   :handover(relay.atlas.name_of(walk.landmark), try relay.names.get(from), relay.names[to])
 }
 
-fn for_guide(relay: Relay, carrier: Caller, earlier: read Walk?, walk: Walk) -> List<Notice> {
+fn for_guide(
+  earlier_atlas: Atlas,
+  relay: Relay,
+  carrier: Caller,
+  earlier: read Walk?,
+  walk: Walk,
+) -> List<Notice> {
   proved require earlier is not some(was) or relay.may_pass_on(was, walk)
   proved require relay.walks.get(carrier) == walk
   claim are_true(result, relay)
@@ -179,6 +184,15 @@ fn for_guide(relay: Relay, carrier: Caller, earlier: read Walk?, walk: Walk) -> 
   if handover(relay, earlier, walk) is some(message) { notices.push(Notice { to: guide, message }) }
   if earlier?.guide != guide {
     notices.push(Notice { to: guide, message: :talking(relay.names[carrier]) })
+  }
+
+  if walk.underfoot is some(entered)
+      and relay.atlas.blocked.has(entered.lane)
+      and (earlier?.guide != guide or not earlier_atlas.blocked.has(entered.lane)) {
+    // The lane is named the way that the carrier set off along it.
+    (from, to) = (relay.atlas.name_of(entered.from), relay.atlas.name_of(walk.landmark))
+    message: Message = if entered.is_turning_back { :blocked(to, from) } else { :blocked(from, to) }
+    notices.push(Notice { to: guide, message })
   }
 
   step = walk.current_step() else panic("a carrier with no route has no guide")
