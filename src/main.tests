@@ -1763,6 +1763,27 @@ test "a carrier can't cut off a slow guide by talking" with scenarios {
   })
 }
 
+// ## Silence
+
+const cut_off: List<Text> = ["BYE you were silent for too long"]
+
+test "a carrier may wait for a guide in silence, and then has half an hour" with scenarios {
+  with_server(() => {
+    survey(["well bakery mill"])
+    carrier("pat")
+    expect send("pat", "ROUND well bakery mill").last() == "NO-GUIDE well bakery"
+    wait(45m)
+    expect heard_by("pat") == []
+    guide("ana")
+    expect send("ana", "KNOW well bakery") == ["OK", "TALKING pat", "ASK well bakery"]
+    expect heard_by("pat").last() == "NEXT well bakery"
+    wait(29m + 55s)
+    expect heard_by("pat") == []
+    wait(5s)
+    expect heard_by("pat") == cut_off and heard_by("ana") == ["ENDED pat"]
+  })
+}
+
 // ## Restarts
 
 fn map_heard_by_a_new_caller() -> List<Text> {
