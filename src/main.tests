@@ -1,5 +1,6 @@
 // These tests run the real main on a simulated network and clock, so a wait takes no time and a
 // race can be repeated. Each connection is named after its caller.
+import random
 import shared_state
 import sim
 import tasks
@@ -1781,6 +1782,74 @@ test "a carrier may wait for a guide in silence, and then has half an hour" with
     expect heard_by("pat") == []
     wait(5s)
     expect heard_by("pat") == cut_off and heard_by("ana") == ["ENDED pat"]
+  })
+}
+
+// What Pat takes their call to be, from the lines that they've sent and heard.
+data Quiet { is_waiting: Bool = false, silence: Duration = 0s }
+
+fn Quiet.hear(edit self, lines: [Text]) {
+  for line in lines {
+    match line.cut(' ').0 {
+      "NO-GUIDE" | "NO-WAY" => @is_waiting = true
+      "TALKING" if @is_waiting => self = Quiet {}
+      "WALKING" | "WALKING-ALONE" | "TURN-BACK" => @is_waiting = false
+      else => {}
+    }
+  }
+}
+
+const happenings: List<(Text, Text)> = [
+  ("pat", "WALK well mill"),
+  ("pat", "ALONE bakery"),
+  ("pat", "AT well"),
+  ("pat", "CANCEL"),
+  ("pat", "DANCE"),
+  ("ana", "KNOW well bakery"),
+  ("ana", "BYE"),
+  ("bo", "KNOW well bakery"),
+  ("bo", "SAY Hello?"),
+  ("bo", "BLOCKED bakery mill"),
+  ("bo", "CLEAR bakery mill"),
+]
+
+// No sum of these is near half an hour, so the seconds that the lines take don't matter.
+const pauses: List<Duration> = [0s, 0s, 7m, 14m, 28m, 35m]
+
+test "a carrier is cut off just when they've been silent for half an hour, other than in waiting" (
+  seed: u64,
+) with scenarios {
+  with_server(() => {
+    var rng = random.new(seed), quiet = Quiet {}
+    survey(["well bakery mill"])
+    for name in ["ana", "bo"] { guide(name) }
+
+    carrier("pat")
+    quiet.hear(send("pat", "WALK well mill"))
+    for _ in 0..20 {
+      (who, line) = happenings[rng.below(happenings.size)]
+      reply = send(who, line)
+      if line == "BYE" {
+        close(who)
+        guide(who)
+      }
+
+      if who == "pat" {
+        quiet = Quiet { is_waiting: quiet.is_waiting and line != "CANCEL" }
+      }
+
+      quiet.hear(if who == "pat" { reply } else { heard_by("pat") })
+
+      pause = pauses[rng.below(pauses.size)]
+      wait(pause)
+      quiet.silence += pause
+      if quiet.silence > 30m and not quiet.is_waiting {
+        expect heard_by("pat") == cut_off
+        return
+      }
+
+      expect heard_by("pat") == []
+    }
   })
 }
 
