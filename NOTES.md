@@ -56,5 +56,6 @@ Rules 1 to 9 hold on a round as they do on a walk. A route, or a way, is then to
 - Every route is sent, even one that's already out of date. So if many commands other than `BYE` change a very long route at the same moment, they can fill its carrier's 512 KB and cut them off, however fast they read. Eight `KNOW`s can do that to a route of 2,000 lanes.
 - A line with a control character, a tab or a mark that changes the direction of text is refused.
 - A bad first line, or a name that's taken, ends the call. A later bad line doesn't. A name is taken until its caller has said `BYE` or their connection has ended, so they can't redial under it before then.
-- A caller is cut off after a minute without introducing themselves or going on with a half-sent line, or with 512 KB unread. One who reads nothing for a minute can be cut off too, once their connection has no room for what they're sent. So is a carrier after 30 minutes of silence, even while waiting. `SAY` and `TELL` are refused while the other has 64 KB unread, though `not_them` and `new_partner` come first.
+- A caller is cut off after a minute without introducing themselves or going on with a half-sent line, or with 512 KB unread. One who reads nothing for a minute can be cut off too, once their connection has no room for what they're sent. `SAY` and `TELL` are refused while the other has 64 KB unread, though `not_them` and `new_partner` come first.
+- A carrier is cut off after 30 minutes of silence, unless they stand at a landmark after `NO-GUIDE` or `NO-WAY`. The 30 minutes start afresh when they're put through from there, but not when one guide follows straight on from another.
 - The map is saved each second and at shutdown, and `OK` doesn't wait for that, so a crash can lose the last second's marks and reports. If the disk fails, calls go on and the relay logs it. Calls and walks aren't saved.

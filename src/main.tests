@@ -1785,6 +1785,25 @@ test "a carrier may wait for a guide in silence, and then has half an hour" with
   })
 }
 
+test "the half hour starts afresh after a wait, however short" with scenarios {
+  scenarios.run(relay_that_stalls, () => {
+    guide("ana", ["well mill"])
+    guide("bo")
+    carrier("pat")
+    _ = send("pat", "WALK well mill")
+    wait(1m)
+    for (who, line) in [("ana", "BLOCKED well mill"), ("bo", "CLEAR well mill")] {
+      _ = send(who, line)
+    }
+
+    wait(31m)
+    expect heard_by("pat").filter(line => line.starts_with("N") or line.starts_with("BYE"))
+      == ["NO-WAY well mill", "NEXT well mill"]
+    wait(1m)
+    expect heard_by("pat") == cut_off
+  })
+}
+
 // What Pat takes their call to be, from the lines that they've sent and heard.
 data Quiet { is_waiting: Bool = false, silence: Duration = 0s }
 

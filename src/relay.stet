@@ -481,6 +481,10 @@ pub fn Relay.end_walk(edit self, carrier: Caller) {
   if had_guide { @improve_routes() }
 }
 
+pub fn Relay.is_waiting(self, carrier: Caller) -> Bool {
+  @walks.get(carrier) is some(walk) and walk.is_waiting()
+}
+
 fn Relay.walk_of(self, carrier: Caller) -> read Walk {
   if @guides.has(carrier) { fail Refusal.not_a_carrier }
   @walks.get(carrier) else fail Refusal.not_walking

@@ -312,6 +312,7 @@ fn Switchboard.commit(edit self, edit tx: Tx, take after: Relay) {
 
   proof warnings_stand(self, after)
   @outboxes.notify_all(edit tx, notices.between(@relay.value, after))
+  @outboxes.note_ended_waits(@relay.value, after)
   @addressees.note_calls(after.walks)
   @relay = Frozen.of(after)
 }
@@ -351,6 +352,7 @@ fn Switchboard.commit_and_go_on(
   news.retain(notice => notice.to != carrier or notice.message is not :prompt(_))
   @outboxes.notify_all(edit tx, news)
   @outboxes.notify_all(edit tx, notices.between(reached, after))
+  @outboxes.note_ended_waits(@relay.value, after)
   @addressees.note_calls(after.walks)
   @relay = Frozen.of(after)
 }

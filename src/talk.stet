@@ -3,7 +3,7 @@ import net
 import shared_state
 import tasks
 import server/listener
-import ./caller { Caller, max_callers }
+import ./caller { Caller, Role, max_callers }
 import ./outboxes
 import ./protocol { max_line_size }
 import ./refusal { Refusal }
@@ -73,19 +73,30 @@ pub fn handle_connection(edit connection: listener.Connection) {
   }
 
   call = Call { caller }
-
-  connection.idle_timeout = match introduction.role {
-    :guide => forever  // A guide may only be waiting. TCP keepalive drops a dead connection.
-    :carrier => max_carrier_silence
-  }
-
-  converse(edit connection, call)
+  converse(edit connection, call, introduction.role)
 }
 
-fn converse(edit connection: listener.Connection, call: Call) {
+// The time since a caller's last line, and how much of it came before they were put through.
+data Silence { since: MonotonicTime, excused: Duration = 0s }
+
+fn Silence.new() -> Silence { Silence { since: Clock.monotonic() } }
+
+// A guide may only be waiting, and so may a carrier. TCP keepalive drops a dead connection.
+fn Silence.limit(self, caller: Caller, role: Role) -> Duration {
+  if role is :guide or shared_state.read(Shared, board => board.relay.is_waiting(caller)) {
+    return forever
+  }
+
+  @excused + max_carrier_silence
+}
+
+fn converse(edit connection: listener.Connection, call: Call, role: Role) {
   caller = call.caller
+  var silence = Silence()
   loop {
     outbox = shared_state.change(Shared, (board, _) => board.take_outbox(caller))
+    if outbox.ends_a_wait { silence.excused = Clock.monotonic() - silence.since }
+    connection.idle_timeout = silence.limit(caller, role)
     connection.send(outbox.text)
     if outbox.is_last { return }
 
@@ -96,11 +107,15 @@ fn converse(edit connection: listener.Connection, call: Call) {
       () => shared_state.read(Shared, board => board.has_output(caller)),
     ) catch :too_long {
       connection.skip_line()
+      silence = Silence()
       refuse(caller, :too_long)
       continue
     }
 
-    run_line(caller, line else continue) catch refusal { refuse(caller, refusal) }
+    if line is some(bytes) {
+      silence = Silence()
+      run_line(caller, bytes) catch refusal { refuse(caller, refusal) }
+    }
   }
 }
 
