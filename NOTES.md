@@ -1,7 +1,6 @@
 # Notes
 
 ## Open questions about the spec
-- **May `ON` take a carrier into a stretch that no `NO-GUIDE` has named?** No. The ticket has `ON` go on with a guide or without, and give one prompt, but then they'd be on the stretch before they were warned, and rule 2 comes first. So there `ON` is simply an `AT`: they hear `NO-GUIDE`, and wait or say `ALONE`. A `GAP` in an earlier `ROUTE` isn't taken as the warning, since it never has been. If it should be, only a gap that's new at that landmark would stop them.
 - **Which route keeps its lanes, the third time at a landmark?** The one that the carrier has once their `AT` or `ON` is answered. It's looked at as usual that time, so that rule 6 gives way no sooner than it must. The ticket's "the route that I then have" could also mean the one that they came with.
 - **Is 512 KB unread one of the limits in rule 13?** Yes. A carrier's connection gets a turn to send between one hang-up and the next, so one who keeps up stays on. But each hang-up may send them a route of up to 200 KB, and if those come faster than their line can carry them, they're cut off. To stop that, the relay would have to leave out routes that are out of date.
 - **Where does the map come from?** The lanes are unmapped, so the map is whatever residents have marked. A lane stays on it when its guides hang up, which is how a route can have a stretch without a guide.
@@ -25,6 +24,7 @@
 12. My words reach only my first partner on this call, or one whom I've named.
 13. Within the limits, nobody else's hang-up ends my call.
 14. If there's a way and I follow every prompt, going `ALONE` where I must, I reach a stop whatever other carriers' walks do, while the lanes, the guides and my stops stay the same.
+15. `ON` never takes me into a stretch that no `NO-GUIDE` has named. A `GAP` in a route isn't the warning.
 
 Rules 1 to 9 hold on a round as they do on a walk. A route, or a way, is then to any stop that's left.
 

@@ -100,7 +100,7 @@ The best route could lead to and fro for ever, as other carriers take guides and
     ON bakery         OK
                       WALKING bakery chapel
 
-Where the carrier can't go on, `ON` is simply an `AT`, and isn't remembered. That's at the last stop, with no way, and at a stretch without a guide that they have yet to be warned of. There they hear `NO-GUIDE`, and wait or say `ALONE`. After that, `ON` takes them along the rest of that stretch, and stops them again if it grows or moves.
+Where the carrier can't go on, `ON` is simply an `AT`, and isn't remembered. That's at the last stop, with no way, and at a stretch without a guide that they have yet to be warned of. There they hear `NO-GUIDE`, and wait or say `ALONE`. After that, `ON` takes them along the rest of that stretch, and stops them again if it grows or moves. It also stops after a guided lane within that stretch, if a guide has turned up for one, and warns them afresh of what's left. A `GAP` in a route is never taken as the warning.
 
 Your partner can change while you type, and the relay can't know whom you meant. So once you're put through to anyone but your last partner, `SAY` is refused with `new_partner` until a `TELL` of yours is accepted. Your first partner on a call needs no `TELL`, and someone who has redialed is someone new. `TELL` is refused with `not_them` if you have another partner, and with `nobody_there` if you have none.
 

@@ -1428,6 +1428,18 @@ test "a warning doesn't stand for a lane that has since been promised a guide" w
   })
 }
 
+test "ON stops after a guided lane within the stretch that was warned of" with scenarios {
+  with_server(() => {
+    survey(["well bakery chapel mill"])
+    carrier("pat")
+    for line in ["WALK well mill", "ALONE bakery"] { _ = send("pat", line) }
+
+    guide("bo", ["bakery chapel"])
+    expect send("pat", "ON bakery").last() == "WALKING bakery chapel"
+    expect send("pat", "ON chapel") == ["OK", "ENDED bo", "NO-GUIDE chapel mill"]
+  })
+}
+
 test "an ON that crosses with the next guide's hanging up never sets off unwarned" with scenarios {
   with_village(() => {
     set_off("WALK bakery mill", "chapel")
