@@ -79,11 +79,14 @@ pub fn between(before: Relay, after: Relay) -> List<Notice> {
   proved require after.follows(before)
   claim are_true(result, after)
 
-  // A carrier whose walk has changed in more than its stops is told what to do now, if they have a
-  // lane to go along.
+  // A carrier whose walk has changed in more than its stops and its count is told what to do now,
+  // if they have a lane to go along.
   claim every carrier, walk in after.walks {
     (before.walks.get(carrier) is some(was)
-        and walk == Walk { ..was, stops: walk.stops, is_round: walk.is_round })
+        and walk.landmark == was.landmark
+        and walk.underfoot == was.underfoot
+        and walk.ahead == was.ahead
+        and walk.guide == was.guide)
       or walk.current_step() is none
       or has_prompt(result, carrier)
   }

@@ -23,11 +23,22 @@ pub fn Request.guide_before(self, route: [Step]) -> Caller? {
   @at_hand.first()
 }
 
-// The step's lane is open. Its guide is free and knows the lane, or else no free guide does.
 pub spec fn is_sound(step: Step, atlas: Atlas, guides: Guides, request: Request) -> Bool {
-  not atlas.blocked.has(step.lane) and match step.guide {
+  not atlas.blocked.has(step.lane) and is_staffed(step, guides, request)
+}
+
+// The step's guide is free and knows the lane, or else no free guide does.
+pub spec fn is_staffed(step: Step, guides: Guides, request: Request) -> Bool {
+  match step.guide {
     some(guide) => request.free_guides.has(guide) and knows(guides, guide, step.lane)
     none => every guide in request.free_guides { not knows(guides, guide, step.lane) }
+  }
+}
+
+// The routes differ only in their guides.
+pub spec fn has_same_lanes(route: [Step], other: [Step]) -> Bool {
+  route.size == other.size and every i, step in route {
+    step.lane == other[i].lane and step.from == other[i].from and step.to == other[i].to
   }
 }
 
@@ -379,9 +390,16 @@ pub fn best_route(atlas: Atlas, guides: Guides, request: Request) -> List<Step>?
 // The best route along just these lanes. A guide stays for as long as they know the way, and then
 // whoever knows most of what follows takes over.
 pub fn with_best_guides(route: [Step], guides: Guides, request: Request) -> List<Step> {
+  claim has_same_lanes(result, route)
+  claim every step in result { is_staffed(step, guides, request) }
+
   at_hand = request.free_guides.filter(free => request.at_hand.has(free))
   var steps = List<Step>(), guide = who_goes_farthest(at_hand, route, guides)
   for at, step in route {
+    invariant has_same_lanes(steps, route[..at])
+    invariant every done in steps { is_staffed(done, guides, request) }
+    invariant guide is not some(own) or request.free_guides.has(own)
+
     if guide is not some(own) or not guides[own].has(step.lane) {
       guide = who_goes_farthest(request.free_guides, route[at..], guides)
     }
@@ -392,8 +410,14 @@ pub fn with_best_guides(route: [Step], guides: Guides, request: Request) -> List
   steps
 }
 
-// Returns none if none of them knows the first lane.
 fn who_goes_farthest(choices: [Caller], route: [Step], guides: Guides) -> Caller? {
+  claim if result is some(guide) {
+    choices.has(guide) and route.first() is some(step) and knows(guides, guide, step.lane)
+  } else {
+    route.first() is not some(step)
+      or every guide in choices { not knows(guides, guide, step.lane) }
+  }
+
   first = try route.first()
   able = choices.filter(guide => guides[guide].has(first.lane))
   able.max_by(guide => route.find_where(step => not guides[guide].has(step.lane)) else route.size)

@@ -57,6 +57,9 @@ pub type Relay {
   // Every route joins up, from the carrier to one of their stops.
   claim every _, walk in @walks { walk.joins_up(@atlas) }
 
+  // A route is freed before it breaks.
+  claim every _, walk in @walks { walk.is_open_if_held(@atlas) }
+
   claim every guide, _ in @guides { Int(guide) <= @call_count }
 
   // A lane stays blocked until it's reported clear.
@@ -178,18 +181,23 @@ fn Relay.forget(edit self, callers: Set<Caller>) {
   @names.retain((caller, _) => not callers.has(caller))
   @walks.retain((carrier, _) => not callers.has(carrier))
   lanes = @lanes_known_to(callers)
-  for _, edit walk in @walks {
-    walk.free_route_along(lanes)
-    walk.lose_guides(callers)
-  }
+  for _, edit walk in @walks { walk.lose_guides(callers, lanes) }
 
   @guides.retain((guide, _) => not callers.has(guide))
 }
 
 fn Relay.lanes_known_to(self, callers: Set<Caller>) -> Set<LaneId> {
+  claim every lane: LaneId {
+    result.has(lane) == any guide in callers { knows(@guides, guide, lane) }
+  }
+
   var known = Set<LaneId>()
-  for guide, lanes in @guides {
-    if callers.has(guide) { known.add_all(lanes) }
+  for caller in callers {
+    invariant every lane: LaneId {
+      known.has(lane) == any done in callers { not _rest.has(done) and knows(@guides, done, lane) }
+    }
+
+    if @guides.get(caller) is some(lanes) { known.add_all(lanes) }
   }
 
   known
@@ -273,7 +281,6 @@ pub fn Relay.report_blocked(edit self, reporter: Caller, one_end: Name, other_en
 
   lane = @atlas.find_lane(one_end, other_end) else fail Refusal.no_such_lane
   for carrier, edit walk in @walks {
-    walk.free_route_along(Set.of([lane]))
     walk.avoid(lane, has_met_obstacle: carrier == reporter or walk.guide == reporter)
   }
 
@@ -634,7 +641,7 @@ fn Relay.replan_together(edit self, carriers: [Caller], busy: Set<Caller>, told:
 fn Relay.replan(edit self, carrier: Caller, walk: Walk) {
   proved require walk.guide is none or @walks.get(carrier)?.guide == walk.guide
   proved require walk.underfoot is none or is_guided_rightly(walk, @guides)
-  proved require walk.joins_up(@atlas)
+  proved require walk.joins_up(@atlas) and walk.is_open_if_held(@atlas)
   claim @has_same_setting(old self)
   claim @walks.get(carrier) is some(now) and now.is_replan_of(walk)
   claim search_count()
@@ -767,7 +774,7 @@ fn Relay.was_told_as_good(self, carrier: Caller, told: Walks) -> Bool {
 fn Relay.plan(edit self, carrier: Caller, take walk: Walk, withheld: Set<Caller> = Set()) {
   proved require walk.guide is none or @walks.get(carrier)?.guide == walk.guide
   proved require walk.underfoot is none or is_guided_rightly(walk, @guides)
-  proved require walk.joins_up(@atlas)
+  proved require walk.joins_up(@atlas) and walk.is_open_if_held(@atlas)
   claim @has_same_setting(old self)
   claim @walks.get(carrier) is some(now) and now.is_replan_of(old walk)
   claim if withheld.is_empty() { @walks.get(carrier) is some(now) and not @strands(now) }
@@ -779,16 +786,31 @@ fn Relay.plan(edit self, carrier: Caller, take walk: Walk, withheld: Set<Caller>
     and @walks.size == (old @walks).size + Int(not (old @walks).has(carrier))
 
   request = @request_for(carrier, walk, withheld)
-  best = if walk.is_held and walk.ahead is some(steps) {
-    some(planner.with_best_guides(steps, @guides, request))
-  } else {
-    planner.best_route(@atlas, @guides, request)
-  }
-
+  best = @best_route_for(walk, request)
   if not @should_keep(walk.ahead, best, request) { walk.ahead = best }
   walk.guide = request.guide_before(walk.ahead else [])
   walk.guide = walk.current_step()?.guide
   @walks[carrier] = walk
+}
+
+fn Relay.best_route_for(self, walk: Walk, request: planner.Request) -> List<Step>? {
+  proved require walk.joins_up(@atlas) and walk.is_open_if_held(@atlas)
+  proved require request.from == walk.landmark and request.stops == walk.stops
+  claim if result is some(route) {
+    planner.leads_to_a_stop(route, @atlas, request.from, request.stops)
+      and (every step in route { planner.is_sound(step, @atlas, @guides, request) })
+      and (not walk.is_held or (walk.ahead is some(held) and planner.has_same_lanes(route, held)))
+  } else {
+    not walk.is_held and not planner.has_way_to_a_stop(@atlas, request.from, request.stops)
+  }
+
+  claim search_count() <= 1
+
+  if walk.is_held and walk.ahead is some(steps) {
+    return planner.with_best_guides(steps, @guides, request)
+  }
+
+  planner.best_route(@atlas, @guides, request)
 }
 
 fn Relay.request_for(
@@ -1012,6 +1034,7 @@ spec fn Relay.had_waiting(self, told: Walks) -> Bool {
   every carrier, was in told {
     was.is_waiting()
       and was.joins_up(@atlas)
+      and was.is_open_if_held(@atlas)
       and @walks.get(carrier) is some(walk)
       and walk.is_replan_of(was)
   }

@@ -1,7 +1,7 @@
 // One carrier's walk, to a single destination or round several stops.
 import ./atlas { Atlas, LandmarkId, LaneId }
 import ./caller { Caller }
-import ./planner { Step, can_reach, has_way_to_a_stop, leads_to_a_stop }
+import ./planner { Step, can_reach, has_same_lanes, has_way_to_a_stop, leads_to_a_stop }
 
 const visits_before_holding = 3
 
@@ -54,9 +54,28 @@ pub spec fn Walk.has_stops_of(self, was: Walk) -> Bool {
   @stops == was.stops and @is_round == was.is_round
 }
 
-// Planning moves nobody, and leaves a guide with the carrier to the end of a lane.
+pub spec fn Walk.has_count_of(self, was: Walk) -> Bool {
+  @is_held == was.is_held and @visits.value == was.visits.value
+}
+
+// Only a route that can still be walked is held.
+pub spec fn Walk.is_open_if_held(self, atlas: Atlas) -> Bool {
+  if not @is_held { return true }
+  (@underfoot is not some(entered) or not atlas.blocked.has(entered.lane))
+    and @ahead is some(steps)
+    and every step in steps { not atlas.blocked.has(step.lane) }
+}
+
+pub spec fn Walk.has_lanes_ahead_of(self, was: Walk) -> Bool {
+  @ahead is some(steps) and was.ahead is some(earlier) and has_same_lanes(steps, earlier)
+}
+
+// Planning moves nobody, leaves a held route its lanes, and leaves a guide with the carrier to the
+// end of a lane.
 pub spec fn Walk.is_replan_of(self, was: Walk) -> Bool {
   @has_stops_of(was)
+    and @has_count_of(was)
+    and (not was.is_held or @has_lanes_ahead_of(was))
     and @landmark == was.landmark
     and @underfoot == was.underfoot
     and (@underfoot is none or was.guide is none or @guide == was.guide)
@@ -69,6 +88,7 @@ pub spec fn Walk.is_turn_of(self, was: Walk) -> Bool {
     and @underfoot == Underfoot { ..entered, from: was.landmark, is_turning_back: true }
     and @landmark == entered.from
     and @has_stops_of(was)
+    and @has_count_of(was)
     and @guide == was.guide
     and @ahead is none
 }
@@ -143,18 +163,14 @@ pub fn Walk.remove_stop(edit self, stop: LandmarkId) {
 pub fn Walk.count_visit(edit self) {
   if @is_held { return }
   @visits.edit_value(visits => visits.push(@landmark))
-  @is_held = @visits.value.count(visit => visit == @landmark) >= visits_before_holding
+  count = @visits.value.count(visit => visit == @landmark)
+  @is_held = count >= visits_before_holding and @ahead is not none
 }
 
 // The route may take other lanes again, and the count starts from where the carrier is.
 pub fn Walk.free_route(edit self) {
   @is_held = false
   @visits = Frozen.of(if @underfoot is none { [@landmark] } else { [] })
-}
-
-// Call this when these lanes have been blocked or have lost a guide.
-pub fn Walk.free_route_along(edit self, lanes: Set<LaneId>) {
-  if @route().any(step => lanes.has(step.lane)) { @free_route() }
 }
 
 // If the carrier is on this lane, sends them back to where it began. A second report doesn't turn
@@ -180,18 +196,22 @@ pub fn Walk.turn_back_if_cut_off(edit self, atlas: Atlas) {
   }
 }
 
-// Drops the route if it has this lane, and turns back a carrier who can't get along it.
+// Frees and drops the route if it has this lane, and turns back a carrier who can't get along it.
 pub fn Walk.avoid(edit self, lane: LaneId, has_met_obstacle: Bool) {
   claim @ahead is not some(steps) or every step in steps { step.lane != lane }
   claim if has_met_obstacle
       and old @underfoot is some(entered)
       and entered.lane == lane
       and not entered.is_turning_back {
-    @is_turn_of(old self)
+    @is_turn_of(Walk { ..old self, is_held: false, visits: @visits })
   } else {
-    self == old self or self == Walk { ..old self, ahead: none }
+    self == Walk { ..old self, ahead: @ahead, is_held: @is_held, visits: @visits }
+      and (@ahead is none or @ahead == old @ahead)
   }
 
+  claim not @is_held or (self == old self and @underfoot?.lane != lane)
+
+  if @underfoot?.lane == lane or @has_ahead(lane) { @free_route() }
   if has_met_obstacle { @turn_back_from(lane) }
   if @has_ahead(lane) { @ahead = none }
 }
@@ -210,6 +230,7 @@ pub fn Walk.counts_on(self, guides: Set<Caller>) -> Bool {
 // The route keeps its lanes, and those that had one of these guides now have none.
 pub fn Walk.strike_off(edit self, guides: Set<Caller>) {
   claim not @counts_on(guides)
+  claim old @ahead is none or @has_lanes_ahead_of(old self)
 
   @ahead = @ahead.map(steps => steps.map(step => {
     if step.guide is some(guide) and guides.has(guide) {
@@ -220,8 +241,14 @@ pub fn Walk.strike_off(edit self, guides: Set<Caller>) {
   }))
 }
 
-// Drops any guide who has hung up, and the route too if one of them was on it.
-pub fn Walk.lose_guides(edit self, gone: Set<Caller>) {
+// Drops any guide who has hung up, and the route too if one of them was on it. It's freed if it has
+// any of the lanes that they knew.
+pub fn Walk.lose_guides(edit self, gone: Set<Caller>, their_lanes: Set<LaneId>) {
+  claim if their_lanes.is_empty() { @has_count_of(old self) }
+  claim not @is_held
+    or (old @is_held and every step in (old self).route() { not their_lanes.has(step.lane) })
+  claim @ahead == old @ahead
+    or any step in (old self).route() { step.guide is some(guide) and gone.has(guide) }
   claim @guide == if old @guide is some(guide) and gone.has(guide) { none } else { old @guide }
   claim @ahead is not some(steps)
     or (@ahead == old @ahead
@@ -229,6 +256,7 @@ pub fn Walk.lose_guides(edit self, gone: Set<Caller>) {
   claim if (old self).is_with_next_guide() { @is_with_next_guide() }
   claim @landmark == old @landmark and @underfoot == old @underfoot and @has_stops_of(old self)
 
+  if @route().any(step => their_lanes.has(step.lane)) { @free_route() }
   if @route().any(step => step.guide is some(guide) and gone.has(guide)) { @ahead = none }
   if @guide is some(guide) and gone.has(guide) { @guide = none }
 }
