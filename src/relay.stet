@@ -149,6 +149,10 @@ pub fn Relay.hang_up(edit self, callers: Set<Caller>) {
   claim every caller in callers { not @guides.has(caller) }
   claim every guide, _ in old @guides { callers.has(guide) or @guides.has(guide) }
   claim every carrier, _ in old @walks { callers.has(carrier) or @walks.has(carrier) }
+  claim if every caller in callers { not (old @guides).has(caller) } {
+    every carrier, _ in old @walks { callers.has(carrier) or @only_replans(old self, carrier) }
+  }
+
   claim search_count() <= 8 * (old @walks).size
 
   busy = @busy_guides().difference(callers)
@@ -176,6 +180,10 @@ fn Relay.forget(edit self, callers: Set<Caller>) {
       and walk.has_stops_of(was)
       and walk.underfoot == was.underfoot
       and (walk.guide == was.guide or (was.guide is some(guide) and callers.has(guide)))
+  }
+
+  claim if every caller in callers { not (old @guides).has(caller) } {
+    every carrier, walk in @walks { (old @walks).get(carrier) == walk }
   }
 
   @names.retain((caller, _) => not callers.has(caller))
@@ -341,6 +349,7 @@ pub fn Relay.begin_walk(edit self, carrier: Caller, from: Name, names: [Name], i
       and adds_stops([], names, walk.stops, @atlas)
   }
 
+  claim @only_replans_others(old self, carrier)
   claim search_count() <= 2 * (old @walks).size + 3
 
   if @guides.has(carrier) { fail Refusal.not_a_carrier }
@@ -426,7 +435,15 @@ pub fn Relay.reach(edit self, carrier: Caller, name: Name) {
       }
   }
 
-  claim @keeps_others_stops(old self, carrier)
+  // Each lane that's walked to its end brings the carrier to a stop, or nearer to one.
+  claim if succeeds
+      and (old @walks).get(carrier) is some(was)
+      and @atlas.is_named(was.landmark, name)
+      and not was.stops.has(was.landmark) {
+    @walks.get(carrier) is some(now) and now.is_nearer_than(was)
+  }
+
+  claim @only_replans_others(old self, carrier)
   claim search_count() <= 4 * (old @walks).size + 1
 
   var walk = copy @walk_of(carrier)
@@ -471,7 +488,7 @@ pub fn Relay.way_on(self, earlier: Relay, carrier: Caller) -> Name? {
 pub fn Relay.end_walk(edit self, carrier: Caller) {
   claim @follows(old self) and @has_same_setting(old self)
   claim if succeeds { not @walks.has(carrier) }
-  claim @keeps_others_stops(old self, carrier)
+  claim @only_replans_others(old self, carrier)
   claim if (old self).strands_nobody() { @strands_nobody() }
   claim if (old self).misleads_nobody() { @misleads_nobody() }
   claim search_count() <= 4 * (old @walks).size
@@ -516,7 +533,7 @@ pub fn Relay.add_stops(edit self, carrier: Caller, names: [Name]) {
     succeeds
   }
 
-  claim @keeps_others_stops(old self, carrier)
+  claim @only_replans_others(old self, carrier)
   claim search_count() <= 4 * (old @walks).size + 1
 
   walk = copy @round_of(carrier)
@@ -539,7 +556,7 @@ pub fn Relay.skip_stop(edit self, carrier: Caller, name: Name) {
       and @stops_of(carrier) == (old self).stops_of(carrier).filter(stop => stop != skipped)
   }
 
-  claim @keeps_others_stops(old self, carrier)
+  claim @only_replans_others(old self, carrier)
   claim search_count() <= 4 * (old @walks).size + 1
 
   var walk = copy @round_of(carrier)
@@ -923,8 +940,15 @@ pub spec fn search_count() -> Int {
     + planner.with_best_guides.calls.size
 }
 
-spec fn Relay.keeps_others_stops(self, earlier: Relay, carrier: Caller) -> Bool {
-  every other, _ in earlier.walks { other == carrier or @keeps_stops(earlier, other) }
+spec fn Relay.only_replans_others(self, earlier: Relay, carrier: Caller) -> Bool {
+  every other, _ in earlier.walks { other == carrier or @only_replans(earlier, other) }
+}
+
+// The carrier's walk goes on from the same place, and has lost none of its progress toward a stop.
+pub spec fn Relay.only_replans(self, earlier: Relay, carrier: Caller) -> Bool {
+  earlier.walks.get(carrier) is some(was)
+    and @walks.get(carrier) is some(walk)
+    and walk.is_replan_of(was)
 }
 
 // The carrier's walk goes on, with the same stops in the same order.
@@ -960,6 +984,11 @@ pub spec fn Relay.is_setting_off(self, earlier: Relay, carrier: Caller) -> Bool 
     and was.underfoot is none
     and @walks.get(carrier) is some(now)
     and now.has_stops_of(was)
+    and now.has_count_of(was)
+    and was.ahead is some(steps)
+    and steps.size > 0
+    and now.ahead is some(rest)
+    and rest == steps[1..]
     and now.current_step() == was.current_step()
     and now.underfoot is some(entered)
     and entered.from == was.landmark

@@ -45,9 +45,9 @@ pub type Switchboard {
   // Only a command can give a guide marks, and `run` says which.
   claim every pub method except [run] { @relay.has_marks_of(old @relay.value) }
 
-  // Only a command or a hang-up can change a carrier's stops, and those say how.
+  // Only a command or a hang-up can change a carrier's stops or set them back, and those say how.
   claim every pub method except [run, hang_up_dropped] {
-    every carrier, _ in old @relay.walks { @relay.keeps_stops(old @relay.value, carrier) }
+    every carrier, _ in old @relay.walks { @relay.only_replans(old @relay.value, carrier) }
   }
 
   // A carrier whose next lane has no guide was last told of that whole stretch.
@@ -91,6 +91,13 @@ pub fn Switchboard.hang_up_dropped(edit self, edit tx: Tx) {
   claim search_count() <= 8 * (old @relay.walks).size
   claim every carrier, _ in old @relay.walks {
     (old @dropped).has(carrier) or @relay.keeps_stops(old @relay.value, carrier)
+  }
+
+  // Only a guide's hanging up can set a carrier back.
+  claim if every caller in old @dropped { not (old @relay.guides).has(caller) } {
+    every carrier, _ in old @relay.walks {
+      (old @dropped).has(carrier) or @relay.only_replans(old @relay.value, carrier)
+    }
   }
 
   if @dropped.is_empty() { return }
@@ -154,6 +161,14 @@ pub fn Switchboard.run(edit self, edit tx: Tx, caller: Caller, command: Command)
   // Nobody else's line changes a carrier's stops.
   claim every carrier, _ in old @relay.walks {
     carrier == caller or @relay.keeps_stops(old @relay.value, carrier)
+  }
+
+  // Nor does it set them back, unless it changes the lanes or the guides.
+  claim every carrier, _ in old @relay.walks {
+    carrier == caller
+      or command is :know(_) | :blocked(_, _) | :clear(_, _)
+      or (command is :bye and (old @relay.guides).has(caller))
+      or @relay.only_replans(old @relay.value, carrier)
   }
 
   // A stop only leaves their list when they say that they're at it, skip it or give up the walk.

@@ -81,6 +81,15 @@ pub spec fn Walk.is_replan_of(self, was: Walk) -> Bool {
     and (@underfoot is none or was.guide is none or @guide == was.guide)
 }
 
+// The carrier was on a lane, and has come to its far end with no stop crossed off. A held route is
+// a lane shorter. Otherwise one more visit is counted, and a landmark's third holds the route. So
+// this can only happen so many times running.
+pub spec fn Walk.is_nearer_than(self, was: Walk) -> Bool {
+  if was.is_held { return @is_held and @has_lanes_ahead_of(was) }
+  @visits.value == was.visits.value + [@landmark]
+    and @is_held == (@ahead is not none and @visits.value.count(visit => visit == @landmark) >= 3)
+}
+
 // The carrier has just been turned back, and has yet to be given a route.
 pub spec fn Walk.is_turn_of(self, was: Walk) -> Bool {
   was.underfoot is some(entered)
@@ -244,7 +253,7 @@ pub fn Walk.strike_off(edit self, guides: Set<Caller>) {
 // Drops any guide who has hung up, and the route too if one of them was on it. It's freed if it has
 // any of the lanes that they knew.
 pub fn Walk.lose_guides(edit self, gone: Set<Caller>, their_lanes: Set<LaneId>) {
-  claim if their_lanes.is_empty() { @has_count_of(old self) }
+  claim @has_count_of(old self) or any step in (old self).route() { their_lanes.has(step.lane) }
   claim not @is_held
     or (old @is_held and every step in (old self).route() { not their_lanes.has(step.lane) })
   claim @ahead == old @ahead
