@@ -112,10 +112,10 @@ There's room for 256 callers, 2,000 lanes, 500 lanes for each guide, 100 stops l
 These hold while the relay runs, whatever commands callers send, in any order. The numbers are the rules in NOTES.md. A plain walk's only stop is its destination. A stretch is all the unguided lanes up to the next guide on the route, or to its end.
 
 1. An `ASK` names the two ends of a lane that its guide has marked. A guide has marked just the lanes that they named in a `KNOW` on this call.
-2. A carrier only sets off without a guide by their own `ALONE` or `ON`, and `NEXT` is only said of a lane that has a guide.
+2. A carrier only sets off without a guide by their own `ALONE` or `ON`, and `NEXT` is only said of a lane that has a guide. This covers rule 15 too.
    - With `ALONE`, their last prompt was a `NO-GUIDE` that named the whole stretch. The guide at the end of it, if any, is free when they set off.
    - With `ON`, their last `NO-GUIDE` named every lane of the stretch, and their route until then had no guide for any of them.
-3. No guide is on a call with two carriers. `SAY` adds nothing to what any third caller is sent.
+3. No guide is on a call with two carriers. `SAY` and `TELL` add nothing to what any third caller is sent.
 4. A `HANDOVER` names the landmark where the carrier stands, or that their `ON` takes them past, and both guides have marked a lane that ends there. A guide who stays on the line only leaves a walk partway at a landmark that they know.
 5. A lane that's reported blocked stays blocked until it's reported clear. Meanwhile it's on no route ahead of a carrier, and nobody sets off along it.
 6. A route runs without a break from the carrier to one of their stops. Each guide on it is still on the line, though perhaps busy, and has marked their lanes of it. That it's the best route is only tested.
@@ -124,6 +124,7 @@ These hold while the relay runs, whatever commands callers send, in any order. T
 9. A carrier on a blocked lane has a route, if any open lanes lead to a stop from the end that they left. They're turned back if the only way is from that end, or if they or their guide report the lane, and never twice on one lane.
 10. A stop only leaves a carrier's list by their own `AT`, `ON` or `SKIP` that names it, or when they cancel or their call ends. An `AT` or an `ON` that's accepted at a stop crosses it off. On a round it gets one `STOP`, with the number left, and no other line gets one. `ARRIVED` is sent just when an `AT` or an `ON` leaves no stop.
 11. So an `ON` that's accepted crosses off a stop, and ends a walk, by the same rule as `AT`. It then sets the carrier off if their next lane has a guide. If it has none, it does so just when the stretch lies within the one that they last set off along, and their route until then had no guide for any of it. `AT` never sets them off.
+12. A `SAY` or a `TELL` adds nothing to what anyone else is sent, unless they're the speaker's first partner on this call, or one whom an accepted `TELL` of the speaker's has named. A `TELL` reaches nobody of another name. Just when either is refused is only tested.
 
 Of rule 14, it's proved that each lane that a carrier walks to its end crosses off a stop or brings them nearer to one. That is, a route that keeps its lanes is a lane shorter, and otherwise a visit is counted, and a landmark's third makes the route keep its lanes. Setting off undoes none of that, and nor does another carrier's hang-up, or anyone else's line but a `KNOW`, a `BLOCKED`, a `CLEAR` or a guide's `BYE`. That these steps add up to arriving is only tested, and so is what frees a route.
 
@@ -148,5 +149,5 @@ It's also proved that:
 - **What callers hear.** The random days, with rounds and without, check all the rules from that alone. They also check that every change of route or guide is announced, that a waiting carrier is sent no needless route, that nobody is turned back without cause, that a blocked lane is announced once, to the carrier and to the guide of one who's on it, that a freed guide goes to whoever waited first, that `STOP` comes straight after its `OK`, that `LEFT` has the stops in the order named, that words arrive, and that what's said makes no difference to anything else that's heard.
 - **That `ON` says what `AT` does.** On random days, each `ON` is compared with an `AT` and then a `GO` or an `ALONE`, in its refusal, in what it changes and in what everyone hears. That also checks that a warning counts for as long as NOTES.md says.
 - **That nobody else's hang-up ends a call (rule 13),** however long it takes, and however many come at once. The gate leaves out slow/pause.stet, which holds the built relay still for over a minute.
-- Reading commands, timeouts, callers who act or hang up at the same time, and that no line finds a caller whose connection has ended.
+- Reading commands, timeouts, that a waiting carrier isn't cut off for silence, callers who act or hang up at the same time, and that no line finds a caller whose connection has ended.
 - That the map survives a restart, a power failure and a full disk, and that the built relay works at its limits.

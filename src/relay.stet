@@ -146,7 +146,7 @@ pub fn Relay.dial_in(edit self, role: Role, name: Name) -> Caller {
 
 // Routes are planned just once, however many callers leave.
 pub fn Relay.hang_up(edit self, callers: Set<Caller>) {
-  claim every caller in callers { not @guides.has(caller) }
+  claim every caller in callers { not @guides.has(caller) and not @walks.has(caller) }
   claim every guide, _ in old @guides { callers.has(guide) or @guides.has(guide) }
   claim every carrier, _ in old @walks { callers.has(carrier) or @walks.has(carrier) }
   claim if every caller in callers { not (old @guides).has(caller) } {
@@ -171,7 +171,10 @@ pub fn Relay.hang_up(edit self, callers: Set<Caller>) {
 
 // Removes these callers, and any route that counts on them.
 fn Relay.forget(edit self, callers: Set<Caller>) {
-  claim every caller in callers { not @guides.has(caller) and not @names.has(caller) }
+  claim every caller in callers {
+    not @guides.has(caller) and not @names.has(caller) and not @walks.has(caller)
+  }
+
   claim every guide, _ in old @guides { callers.has(guide) or @guides.has(guide) }
   claim every carrier, _ in old @walks { callers.has(carrier) or @walks.has(carrier) }
   claim @walks.size <= (old @walks).size

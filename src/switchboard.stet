@@ -64,6 +64,17 @@ pub type Switchboard {
   // Only a command sets anyone off, and `run` says what they must have been warned of.
   claim every pub method except [run] { @relay.lets_nobody_set_off(old @relay.value) }
 
+  // A caller's first partner is noted as they're put through, and stays until they hang up.
+  claim @addressees.covers(@relay.walks)
+  claim every pub method {
+    every speaker: Caller {
+      (old @dropped).has(speaker) or @addressees.keeps_first(old @addressees, speaker, @relay.walks)
+    }
+  }
+
+  // Only a command names a partner, and `run` says which.
+  claim every pub method except [run] { identical(@addressees.named, old @addressees.named) }
+
 fn Switchboard.visit_tables(edit self, edit visitor: Visitor) {
   @outboxes.visit_tables(edit visitor)
   @addressees.visit_tables(edit visitor)
@@ -198,6 +209,29 @@ pub fn Switchboard.run(edit self, edit tx: Tx, caller: Caller, command: Command)
     carrier == caller and command is :at(name, _) and name == landmark
   }
 
+  // A partner only counts as named by a caller's own TELL that's accepted, and has their name.
+  claim every speaker: Caller {
+    every partner: Caller {
+      if @addressees.named.has((speaker, partner))
+          and not (old @addressees).named.has((speaker, partner)) {
+        succeeds
+          and speaker == caller
+          and command is :say(_, some(name))
+          and @relay.names.get(partner) == name
+      }
+    }
+  }
+
+  // Words reach only the speaker's first partner, or one whom they've named. A TELL's reach nobody
+  // of another name.
+  claim every other: Caller {
+    if command is :say(_, to)
+        and other != caller
+        and @outboxes.by_caller.get(other) != (old @outboxes).by_caller.get(other) {
+      @addressees.may_hear(other, caller) and (to is none or @relay.names.get(other) == to)
+    }
+  }
+
   // However many guides a line sets free, it only takes a few searches for each carrier.
   claim search_count() <= 8 * (old @relay.walks).size + 3
 
@@ -324,6 +358,10 @@ fn Switchboard.commit(edit self, edit tx: Tx, take after: Relay) {
   proved require after.strands_nobody() and after.misleads_nobody() and after.cuts_nobody_off()
   proved require after.keeps_warnings(@relay.value)
   claim identical(@relay.value, old after)
+  claim identical(@addressees.named, old @addressees.named)
+  claim every speaker: Caller {
+    @addressees.keeps_first(old @addressees, speaker, @relay.walks)
+  }
 
   proof warnings_stand(self, after)
   @outboxes.notify_all(edit tx, notices.between(@relay.value, after))
@@ -349,6 +387,10 @@ fn Switchboard.commit_and_go_on(
   proved require reached.may_go_on(@relay.value, carrier, toward)
   proved require not reached.guides.has(carrier) and reached.walks.get(carrier)?.underfoot is none
   claim succeeds and @relay.is_setting_off(reached, carrier)
+  claim identical(@addressees.named, old @addressees.named)
+  claim every speaker: Caller {
+    @addressees.keeps_first(old @addressees, speaker, @relay.walks)
+  }
 
   var after = copy reached
   after.set_off(carrier, toward, accepts_no_guide: true)
