@@ -1,4 +1,5 @@
 # Reviews
+Each review describes the code as it then was. All three bugs below have since been mended, and so have gaps 7 and 9. README.md or NOTES.md now names gaps 6 and 11.
 
 ## 2027-01-09, a second look at the same code (9cad748)
 Two bugs. The first can happen in ordinary use, and the second takes a nearly full relay. The bug and the gaps in the review below are still open.
