@@ -38,7 +38,7 @@ Rules 1 to 9 hold on a round as they do on a walk. A route, or a way, is then to
 - A route is looked at again at each landmark. It's kept unless it no longer works or there's a better one. A carrier who is waiting for a guide hears of a better one as soon as it opens.
 - Going back to the start of a lane counts as reaching that landmark, and a route that keeps its lanes keeps that one too. What frees a route starts the count again even if it hadn't got to three. The landmark where the carrier stands then counts once, and on a lane none does.
 - A route that's freed isn't planned again just for that. A waiting carrier hears of a better one at once, and anyone else when theirs breaks or is next looked at. Only lanes that are underfoot or ahead count as the route's.
-- On a round, a carrier who goes back to the start of their lane keeps their route in the same way. A plain `WALK` is planned afresh there, unless it keeps its lanes, so it can get another route that's only as good.
+- On a round, a carrier who goes back to the start of their lane keeps their route in the same way. A plain `WALK` whose route is free is planned afresh there, so it can get another route that's only as good.
 - `ON` only goes on without a guide if every lane up to the next guide is in what's left of the stretch that they were warned of, and was still a `GAP` on the route that they last heard. What's left includes the lane that they've just walked, either way. So they're stopped and warned again if the stretch has grown or moved, or if they lost their guide partway along a lane that they set off along with one.
 - When a guide on a waiting carrier's route takes another call, the carrier gets the best route among the free guides, and is put through if it begins with one. Earlier walks go first. A carrier who has a guide, or is on a lane, isn't told until their route is next looked at.
 - Those new routes may take guides in their turn. The relay follows that up for about as many routes as there are walks. After that, a route that's upset keeps its lanes, with a `GAP` in place of the busy guide, so it may not be the best until it's next looked at.

@@ -146,7 +146,7 @@ It's also proved that:
 ## What's only tested
 - **That a route is the best one (rule 6).** The planner is compared with a search of every path on small maps, which also checks that a tie goes to the stop named first. On random days, each route that's announced or kept at a landmark, or after an `ADD` or a `SKIP`, is compared with a slow model, and so is a waiting carrier's after every line. For a route that keeps its lanes, that's the best guides for them. NOTES.md gives the cases in which a route can fall short, when one line replans several carriers.
 - **That a carrier arrives (rule 14),** on random maps where two rivals keep taking the guides whom they need next.
-- **What callers hear.** The random days, with rounds and without, check all the rules from that alone. They also check that every change of route or guide is announced, that a waiting carrier is sent no needless route, that nobody is turned back without cause, that a blocked lane is announced once, to the carrier and to the guide of one who's on it, that a freed guide goes to whoever waited first, that `STOP` comes straight after its `OK`, that `LEFT` has the stops in the order named, that words arrive, and that what's said makes no difference to anything else that's heard.
+- **What callers hear.** The random days, with rounds and without, check all the rules but 13 and 14 from that alone. They also check that every change of route or guide is announced, that a waiting carrier is sent no needless route, that nobody is turned back without cause, that a blocked lane is announced once, to the carrier and to the guide of one who's on it, that a freed guide goes to whoever waited first, that `STOP` comes straight after its `OK`, that `LEFT` has the stops in the order named, that words arrive, and that what's said makes no difference to anything else that's heard.
 - **That `ON` says what `AT` does.** On random days, each `ON` is compared with an `AT` and then a `GO` or an `ALONE`, in its refusal, in what it changes and in what everyone hears. That also checks that a warning counts for as long as NOTES.md says.
 - **That nobody else's hang-up ends a call (rule 13),** however long it takes, and however many come at once. The gate leaves out slow/pause.stet, which holds the built relay still for over a minute.
 - Reading commands, timeouts, that a waiting carrier isn't cut off for silence, callers who act or hang up at the same time, and that no line finds a caller whose connection has ended.

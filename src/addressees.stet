@@ -56,13 +56,6 @@ pub fn Addressees.note_calls(edit self, walks: Walks) {
   claim every speaker: Caller { @keeps_first(old self, speaker, walks) }
 
   for carrier, walk in walks {
-    invariant every speaker: Caller { @keeps_first(old self, speaker, walks) }
-    invariant every done, its_walk in walks {
-      _rest.has(done)
-        or its_walk.guide is not some(guide)
-        or (@firsts.has(done) and @firsts.has(guide))
-    }
-
     guide = walk.guide else continue
     @note_partner(carrier, guide)
     @note_partner(guide, carrier)

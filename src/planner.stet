@@ -396,8 +396,6 @@ pub fn with_best_guides(route: [Step], guides: Guides, request: Request) -> List
   at_hand = request.free_guides.filter(free => request.at_hand.has(free))
   var steps = List<Step>(), guide = who_goes_farthest(at_hand, route, guides)
   for at, step in route {
-    invariant has_same_lanes(steps, route[..at])
-    invariant every done in steps { is_staffed(done, guides, request) }
     invariant guide is not some(own) or request.free_guides.has(own)
 
     if guide is not some(own) or not guides[own].has(step.lane) {

@@ -178,6 +178,7 @@ fn Relay.forget(edit self, callers: Set<Caller>) {
   claim every guide, _ in old @guides { callers.has(guide) or @guides.has(guide) }
   claim every carrier, _ in old @walks { callers.has(carrier) or @walks.has(carrier) }
   claim @walks.size <= (old @walks).size
+  claim if (old self).cuts_nobody_off() { @cuts_nobody_off() }
   claim every carrier, walk in @walks {
     (old @walks).get(carrier) is some(was)
       and walk.has_stops_of(was)
