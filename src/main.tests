@@ -1819,12 +1819,14 @@ test "the half hour starts afresh after a wait, however short" with scenarios {
 // What Pat takes their call to be, from the lines that they've sent and heard.
 data Quiet { is_waiting: Bool = false, silence: Duration = 0s }
 
+// These lines come of one change. On a lane, a NO-WAY is followed by a prompt, and begins no wait.
 fn Quiet.hear(edit self, lines: [Text]) {
+  was_waiting = @is_waiting
   for line in lines {
     match line.cut(' ').0 {
       "NO-GUIDE" | "NO-WAY" => @is_waiting = true
-      "TALKING" if @is_waiting => self = Quiet {}
-      "WALKING" | "WALKING-ALONE" | "TURN-BACK" => @is_waiting = false
+      "TALKING" if was_waiting => @silence = 0s
+      "NEXT" | "WALKING" | "WALKING-ALONE" | "TURN-BACK" => @is_waiting = false
       else => {}
     }
   }
