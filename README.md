@@ -91,7 +91,7 @@ Notices may come at any time:
 
 A round's route is the best one to any stop that's left, so a hang-up, a blocked lane or a freed guide can change the next stop. So can `ADD` and `SKIP`, which get only `OK` if the route stays.
 
-The best route could lead to and fro for ever, as other carriers take guides and let them go. So when a carrier reaches a landmark for the third time, counting their start once, the route that they then have keeps its lanes. Only its guides change, and they're the best for those lanes. Where none is free, the carrier hears `NO-GUIDE`, and waits or goes `ALONE`. A better way may be passed up meanwhile. The route is freed, and the count starts again from where they are, by crossing off a stop, an `ADD` or a `SKIP`, a blocked lane on the route, or a hang-up by a guide who knows one of its lanes.
+The best route could lead to and fro for ever, as other carriers take guides and let them go. So when a carrier reaches a landmark for the third time, counting their start once, the route that they have once that `AT` or `ON` is answered is held: it keeps its lanes. Only its guides change, and they're the best for those lanes. Where none is free, the carrier hears `NO-GUIDE`, and waits or goes `ALONE`. A better way may be passed up meanwhile. The route is freed, and the count starts again from where they are, by crossing off a stop, an `ADD` or a `SKIP`, a blocked lane on the route, or a hang-up by a guide who knows one of its lanes.
 
 `ON` does for an `AT` and the `GO` or `ALONE` after it. It takes either end of the lane, and is refused just as `AT` is. Everyone hears what the `AT` would have told them, but the carrier's one prompt is for the lane that's now underfoot. In the walk above:
 
@@ -112,7 +112,7 @@ There's room for 256 callers, 2,000 lanes, 500 lanes for each guide, 100 stops l
 These hold while the relay runs, whatever commands callers send, in any order. The numbers are the rules in NOTES.md. A plain walk's only stop is its destination. A stretch is all the unguided lanes up to the next guide on the route, or to its end.
 
 1. An `ASK` names the two ends of a lane that its guide has marked. A guide has marked just the lanes that they named in a `KNOW` on this call.
-2. A carrier only sets off without a guide by their own `ALONE` or `ON`, and `NEXT` is only said of a lane that has a guide. This covers rule 15 too.
+2. A carrier only sets off without a guide by their own `ALONE` or `ON`, and `NEXT` is only said of a lane that has a guide.
    - With `ALONE`, their last prompt was a `NO-GUIDE` that named the whole stretch. The guide at the end of it, if any, is free when they set off.
    - With `ON`, their last `NO-GUIDE` named every lane of the stretch, and their route until then had no guide for any of them.
 3. No guide is on a call with two carriers. `SAY` and `TELL` add nothing to what any third caller is sent.
@@ -122,11 +122,10 @@ These hold while the relay runs, whatever commands callers send, in any order. T
 7. No carrier is without a guide while a free guide knows the lane that they're on, or at a landmark their next one. A carrier who has no guide, or is on a lane, has a route if any open lanes lead to a stop. On a lane, that's from the end that they're heading for.
 8. The route of a carrier who stands at a landmark with no guide names no guide who's on a call.
 9. A carrier on a blocked lane has a route, if any open lanes lead to a stop from the end that they left. They're turned back if the only way is from that end, or if they or their guide report the lane, and never twice on one lane.
-10. A stop only leaves a carrier's list by their own `AT`, `ON` or `SKIP` that names it, or when they cancel or their call ends. An `AT` or an `ON` that's accepted at a stop crosses it off. On a round it gets one `STOP`, with the number left, and no other line gets one. `ARRIVED` is sent just when an `AT` or an `ON` leaves no stop.
-11. So an `ON` that's accepted crosses off a stop, and ends a walk, by the same rule as `AT`. It then sets the carrier off if their next lane has a guide. If it has none, it does so just when the stretch lies within the one that they last set off along, and their route until then had no guide for any of it. `AT` never sets them off.
-12. A `SAY` or a `TELL` adds nothing to what anyone else is sent, unless they're the speaker's first partner on this call, or one whom an accepted `TELL` of the speaker's has named. A `TELL` reaches nobody of another name. Just when either is refused is only tested.
+10. A stop only leaves a carrier's list by their own `AT`, `ON` or `SKIP` that names it, or when they cancel or their call ends. An `AT` or an `ON` that's accepted at a stop crosses it off. On a round it gets one `STOP`, with the number left, and no other line gets one. `ARRIVED` is sent just when an `AT` or an `ON` leaves no stop. An `ON` then sets the carrier off if their next lane has a guide. If it has none, it does so just when the stretch lies within the one that they last set off along, and their route until then had no guide for any of it. `AT` never sets them off.
+11. A `SAY` or a `TELL` adds nothing to what anyone else is sent, unless they're the speaker's first partner on this call, or one whom an accepted `TELL` of the speaker's has named. A `TELL` reaches nobody of another name. Just when either is refused is only tested.
 
-Of rule 14, it's proved that each lane that a carrier walks to its end crosses off a stop or brings them nearer to one. That is, a route that keeps its lanes is a lane shorter, and otherwise a visit is counted, and a landmark's third makes the route keep its lanes. Setting off undoes none of that, and nor does another carrier's hang-up, or anyone else's line but a `KNOW`, a `BLOCKED`, a `CLEAR` or a guide's `BYE`. That these steps add up to arriving is only tested, and so is what frees a route.
+Of rule 13, it's proved that each lane that a carrier walks to its end crosses off a stop or brings them nearer to one. That is, a route that keeps its lanes is a lane shorter, and otherwise a visit is counted, and a landmark's third makes the route keep its lanes. Setting off undoes none of that, and nor does another carrier's hang-up, or anyone else's line but a `KNOW`, a `BLOCKED`, a `CLEAR` or a guide's `BYE`. That these steps add up to arriving is only tested, and so is what frees a route.
 
 It's also proved that:
 - A carrier who has no walk can begin one from any landmark on the map: a `WALK` to another, or a `ROUND` of up to 100 others. `GO` or `ALONE` along the next lane is accepted, as the prompt allows.
@@ -140,14 +139,14 @@ It's also proved that:
 - They begin with a command that has been read, and end with a notice that's queued for a caller. Reading a line, noticing that a connection has dropped, wording a notice and sending it are only tested.
 - So in rule 2, the warning is sent ahead of the `OK` for `ALONE` or `ON`, but the carrier may not have read it yet. A caller who is being cut off for falling behind is sent neither.
 - `NO-GUIDE`, `STOP` and `ARRIVED` are proved to be right, and to be sent when they're due. `ASK` and `HANDOVER` are proved to be true if they're sent, and `NEXT`, `WALKING`, `WALKING-ALONE` and `TURN-BACK` to name the right lane. The rest is only tested, such as that a carrier who's turned back hears `TURN-BACK`, and all that `ROUTE`, `NEXT-STOP`, `NO-WAY` and `LEFT` say.
-- What one command does, such as `BLOCKED` or `ADD`, is mostly proved of its method in src/relay.stet. That the command calls the right method is only tested. Rule 2, that only `KNOW` adds a mark, and rules 10 and 11 for a round don't depend on that.
+- What one command does, such as `BLOCKED` or `ADD`, is mostly proved of its method in src/relay.stet. That the command calls the right method is only tested. Rule 2, that only `KNOW` adds a mark, and rule 10 for a round don't depend on that.
 - They cover commands that finish. Indexes and sums are checked at run time, and the planner panics if its search misses a way that exists. A panic ends that call and undoes the command. A hang-up that's undone is tried again before anyone's next line, so a panic in one would end other calls.
 
 ## What's only tested
 - **That a route is the best one (rule 6).** The planner is compared with a search of every path on small maps, which also checks that a tie goes to the stop named first. On random days, each route that's announced or kept at a landmark, or after an `ADD` or a `SKIP`, is compared with a slow model, and so is a waiting carrier's after every line. For a route that keeps its lanes, that's the best guides for them. NOTES.md gives the cases in which a route can fall short, when one line replans several carriers.
-- **That a carrier arrives (rule 14),** on random maps where two rivals keep taking the guides whom they need next.
-- **What callers hear.** The random days, with rounds and without, check all the rules but 13 and 14 from that alone. They also check that every change of route or guide is announced, that a waiting carrier is sent no needless route, that nobody is turned back without cause, that a blocked lane is announced once, to the carrier and to the guide of one who's on it, that a freed guide goes to whoever waited first, that `STOP` comes straight after its `OK`, that `LEFT` has the stops in the order named, that words arrive, and that what's said makes no difference to anything else that's heard.
+- **That a carrier arrives (rule 13),** on random maps where two rivals keep taking the guides whom they need next.
+- **What callers hear.** The random days, with rounds and without, check all the rules but 12 and 13 from that alone. They also check that every change of route or guide is announced, that a waiting carrier is sent no needless route, that nobody is turned back without cause, that a blocked lane is announced once, to the carrier and to the guide of one who's on it, that a freed guide goes to whoever waited first, that `STOP` comes straight after its `OK`, that `LEFT` has the stops in the order named, that words arrive, and that what's said makes no difference to anything else that's heard.
 - **That `ON` says what `AT` does.** On random days, each `ON` is compared with an `AT` and then a `GO` or an `ALONE`, in its refusal, in what it changes and in what everyone hears. That also checks that a warning counts for as long as NOTES.md says.
-- **That nobody else's hang-up ends a call (rule 13),** however long it takes, and however many come at once. The gate leaves out slow/pause.stet, which holds the built relay still for over a minute.
+- **That nobody else's hang-up ends a call (rule 12),** however long it takes, and however many come at once. The gate leaves out slow/pause.stet, which holds the built relay still for over a minute.
 - Reading commands, timeouts, that a waiting carrier isn't cut off for silence, callers who act or hang up at the same time, and that no line finds a caller whose connection has ended.
 - That the map survives a restart, a power failure and a full disk, and that the built relay works at its limits.

@@ -365,7 +365,7 @@ fn Day.send(edit self, name: Str, line: Str) {
   }
 }
 
-// Rule 11. The day goes on by an AT and then any GO or ALONE that's due, with every check after
+// Rule 10. The day goes on by an AT and then any GO or ALONE that's due, with every check after
 // each. On a copy of the switchboard, one ON has to do and say the same, less a prompt and an OK.
 fn Day.send_on(edit self, name: Text, landmark: Str) {
   was = copy @phones[name]
@@ -464,7 +464,7 @@ fn Day.listen(edit self, name: Str) {
       ["SAID", speaker, said, secret] => {
         expect secret == @secret
         expect phone.partner == speaker and said == speaker and @words_in_flight.take() == said
-        expect @may_hear[@phones[speaker].caller].has(phone.caller)  // Rule 12
+        expect @may_hear[@phones[speaker].caller].has(phone.caller)  // Rule 11
       }
       ["ASK", from, to] => {
         expect phone.knows.has(lane(from, to))  // Rule 1
@@ -902,7 +902,7 @@ test "the rules hold all day when carriers keep going back" (seed: u64) {
   }
 }
 
-// Rule 14. While Pat is on each lane, the other carriers try to take guides who come later on Pat's
+// Rule 13. While Pat is on each lane, the other carriers try to take guides who come later on Pat's
 // route. Returns whether Pat has arrived, or has no way, after three lanes for each landmark.
 fn walk_against_rivals(seed: u64) -> Bool {
   var rng = random.new(seed), day = Day {}
