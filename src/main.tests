@@ -63,6 +63,26 @@ test "a later slip doesn't end the call, and BYE does" with scenarios {
   })
 }
 
+test "a line may end with CR LF, and be in any case" with scenarios {
+  with_server(() => {
+    expect send("ana", "guide Ana\r").last() == "OK guide ana"
+    expect send("ana", "know Well Mill\r") == ["OK"]
+    for line in ["\r", "GUIDE bo\r"] { expect refusal("ana", line) == "bad_command" }
+
+    expect send("ana", "MAP\r") == ["OK 1", "LANE well mill known"]
+  })
+}
+
+test "a first line that's too long, or has a name that's taken, ends the call" with scenarios {
+  (line, word): (Text, Text) = each(("CARRIER ana", "name_taken"), ("x".repeat(1_025), "too_long"))
+  with_server(() => {
+    guide("ana")
+    _ = heard_by("newcomer")
+    reply = write_bytes("newcomer", "{line}\n", 1s)
+    expect reply.bytes().starts_with("ERR {word}:") and reply.is_closed()
+  })
+}
+
 test "of callers who ask for one name at once, one gets it" with scenarios {
   with_server(() => {
     replies = simulate(only: [], () => tasks.map_index(3, i => send("phone-{i}", "GUIDE ana")))
@@ -914,6 +934,49 @@ test "a carrier with no way from either end is turned back when one opens behind
   })
 }
 
+test "a lane that's cleared and blocked again is announced again" with scenarios {
+  with_server(() => {
+    guide("ana", ["well bakery chapel", "bakery steps chapel"])
+    guide("cy")
+    carrier("pat")
+    set_off("WALK well chapel", "bakery")
+    expect send("cy", "BLOCKED bakery chapel") == ["OK"]
+    expect heard_by("pat") == [
+      "BLOCKED bakery chapel",
+      "ROUTE 1",
+      "LEG ana well bakery steps chapel",
+      "WALKING well bakery",
+    ]
+    expect heard_by("ana") == []
+
+    told: List<Text> = ["BLOCKED well bakery"]
+    for line in ["BLOCKED well bakery", "CLEAR well bakery", "BLOCKED bakery well"] {
+      expect send("cy", line) == ["OK"]
+      for name in ["pat", "ana"] {
+        expect heard_by(name) == if line.starts_with("CLEAR") { [] } else { told }
+      }
+    }
+  })
+}
+
+test "a carrier stays turned back when the lane is cleared, but may take either end"
+    with scenarios {
+  with_server(() => {
+    guide("ana", ["well bakery chapel"])
+    carrier("pat")
+    set_off("WALK well chapel", "bakery")
+    expect send("pat", "BLOCKED well bakery").last() == "TURN-BACK bakery well"
+    _ = heard_by("ana")
+
+    expect send("pat", "CLEAR well bakery")
+      == ["OK", "ROUTE 1", "LEG ana bakery well bakery chapel", "TURN-BACK bakery well"]
+    expect heard_by("ana") == []
+    expect send("pat", "ON bakery")
+      == ["OK", "ROUTE 1", "LEG ana bakery chapel", "WALKING bakery chapel"]
+    expect heard_by("ana") == ["ASK bakery chapel"]
+  })
+}
+
 // Pat has set off for the bakery with Ana. Bo knows that lane too, and Cy knows none.
 fn with_bo_to_spare(scenario: fn()) {
   with_server(() => {
@@ -1240,6 +1303,20 @@ test "a round that makes no sense is refused" with scenarios {
     expect send("pat", "WALK well chapel")[..2] == ["OK", "ROUTE 1"]
     expect refusal("pat", "ROUND well oak") == "already_walking"
     for line in round_lines { expect refusal("pat", line) == "no_round" }
+  })
+}
+
+test "a line with several faults is refused for the first, and changes nothing" with scenarios {
+  with_server(() => {
+    guide("ana", ["well bakery chapel"])
+    carrier("pat")
+    expect refusal("pat", "ROUND well moon well") == "same_landmark"
+    _ = send("pat", "ROUND well chapel")
+    expect refusal("pat", "ADD well moon") == "no_such_landmark"
+    expect refusal("pat", "ADD bakery well") == "same_landmark"
+    expect refusal("pat", "ROUND moon moon") == "already_walking"
+    expect send("pat", "STOPS") == ["OK", "LEFT chapel"]
+    expect send("pat", "ALONE bakery") == ["OK", "WALKING well bakery"]
   })
 }
 
@@ -1616,6 +1693,26 @@ test "only what bears on a route frees it, and then the count starts again" with
   })
 }
 
+test "a held route passes up a guide for another way, until the walk is begun again"
+    with scenarios {
+  with_server(() => {
+    survey(["well bakery chapel mill"])
+    carrier("pat")
+    for line in ["WALK well mill", "ALONE bakery"] { _ = send("pat", line) }
+
+    for _ in 0..2 {
+      expect send("pat", "ON well") == ["OK", "WALKING-ALONE well bakery"]
+    }
+
+    guide("bo", ["well mill"])
+    expect heard_by("pat") == []
+    expect send("pat", "AT well") == ["OK", "NO-GUIDE well bakery chapel mill"]
+    expect send("pat", "CANCEL") == ["OK"]
+    expect send("pat", "WALK well mill")
+      == ["OK", "ROUTE 1", "LEG bo well mill", "TALKING bo", "NEXT well mill"]
+  })
+}
+
 test "crossing off a stop starts the count again" with scenarios {
   with_village(() => {
     _ = send("pat", "ROUND well bakery pump oak")
@@ -1718,6 +1815,24 @@ test "TELL reaches only the partner that it names, and then so does SAY" with sc
   })
 }
 
+test "a guide who steps in is a new partner, even after their own TELL" with scenarios {
+  with_server(() => {
+    for name in ["ana", "bo"] { guide(name, ["well bakery"]) }
+
+    carrier("pat")
+    set_off("WALK well bakery", "bakery")
+    close("ana")
+    expect heard_by("pat").has("TALKING bo") and heard_by("bo").has("TALKING pat")
+
+    expect refusal("pat", "SAY Hello") == "new_partner"
+    expect send("bo", "TELL pat Keep left") == ["OK"]
+    expect heard_by("pat") == ["SAID bo Keep left"]
+    expect refusal("pat", "SAY Thanks") == "new_partner"
+    expect send("pat", "tell BO à direita?") == ["OK"]
+    expect heard_by("bo") == ["SAID pat à direita?"]
+  })
+}
+
 test "words that cross with a change of partner reach the one that was meant, or nobody"
     with scenarios {
   line = each("SAY 4471", "TELL pat 4471")
@@ -1779,6 +1894,27 @@ test "a carrier can't cut off a slow guide by talking" with scenarios {
 // ## Silence
 
 const cut_off: List<Text> = ["BYE you were silent for too long"]
+
+test "a caller has a minute to begin, or to go on with a line" with scenarios {
+  with_server(() => {
+    guide("ana", ["well mill"])
+    carrier("pat")
+    _ = send("pat", "WALK well mill")
+    _ = exchange("ana", "SAY Turn le")
+    _ = heard_by("stranger")
+    wait(55s)
+    for name in ["ana", "stranger", "pat"] { expect heard_by(name) == [] }
+
+    wait(5s)
+    for name in ["ana", "stranger"] {
+      reply = write_bytes(name, "", 1s)
+      expect reply.bytes() == "{cut_off[0]}\n" and reply.is_closed()
+    }
+
+    expect heard_by("pat")
+      == ["HUNG-UP ana", "ENDED ana", "ROUTE 1", "GAP well mill", "NO-GUIDE well mill"]
+  })
+}
 
 test "a carrier may wait for a guide in silence, and then has half an hour" with scenarios {
   with_server(() => {

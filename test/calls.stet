@@ -14,8 +14,7 @@ pub const lanes_per_guide = 500
 pub fn with_relay<E>(scene: fn() fails E) { with_process(_ => scene()) }
 
 pub fn with_process<E>(scene: fn(exec.Child) fails E) {
-  program = Env.get("PROGRAM") else panic("PROGRAM isn't set")
-  command = exec.any_program(program, ["--listen", "127.0.0.1:{port()}"])
+  command = relay_command(["--listen", "127.0.0.1:{port()}"])
   streams = exec.Start { output: :pipe, error: :file("relay.log", :truncate) }
   :started(server) = exec.start(command, streams) else panic("the relay didn't start")
   if Exec.stream(server, :output)?.next() is none { panic("the relay didn't start: {log()}") }
@@ -31,11 +30,15 @@ pub fn with_process<E>(scene: fn(exec.Child) fails E) {
   if log().contains("stopped:") { panic("the relay left work unfinished: {log()}") }
 }
 
+pub fn relay_command(options: [Text]) -> exec.Command {
+  exec.any_program(Env.get("PROGRAM") else panic("PROGRAM isn't set"), options)
+}
+
 fn log() -> Text {
   io.read_text("relay.log") catch _ { panic("the relay has no log") }
 }
 
-fn port() -> net.Port { settings.port("PORT") else panic("PORT isn't set") }
+pub fn port() -> net.Port { settings.port("PORT") else panic("PORT isn't set") }
 
 pub type Phone {
   socket: net.Conn,
