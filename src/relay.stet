@@ -163,7 +163,7 @@ pub fn Relay.hang_up(edit self, callers: Set<Caller>) {
   busy = @busy_guides().difference(callers)
   @forget(callers)
   spec left = self
-  @mend_routes(busy)
+  @replan_after_setback(busy)
 
   // Any other guide who has left a carrier did so in that replanning.
   prove every carrier, walk in @walks {
@@ -265,7 +265,7 @@ pub fn Relay.mark_lanes(edit self, guide: Caller, path: [Name]) {
   if lanes.size > max_lanes_per_guide { fail Refusal.too_many_lanes }
   @turn_back_the_cut_off()
   spec turned = self
-  @improve_routes()
+  @replan_after_opening()
 
   // Any guide who has left a carrier did so in that replanning.
   prove every carrier, walk in @walks {
@@ -303,7 +303,7 @@ pub fn Relay.report_blocked(edit self, reporter: Caller, one_end: Name, other_en
 
   @atlas.block(lane)
   @turn_back_the_cut_off()
-  @mend_routes(@busy_guides())
+  @replan_after_setback(@busy_guides())
 }
 
 pub fn Relay.report_clear(edit self, one_end: Name, other_end: Name) {
@@ -317,10 +317,10 @@ pub fn Relay.report_clear(edit self, one_end: Name, other_end: Name) {
   lane = @atlas.find_lane(one_end, other_end) else fail Refusal.no_such_lane
   @atlas.unblock(lane)
   @turn_back_the_cut_off()
-  @improve_routes()
+  @replan_after_opening()
 }
 
-// Call this when the map has changed, and then plan.
+// Call this when the map has changed, and then replan.
 fn Relay.turn_back_the_cut_off(edit self) {
   claim @cuts_nobody_off()
   claim @has_same_setting(old self) and @walks.size == (old @walks).size
@@ -366,7 +366,12 @@ pub fn Relay.begin_walk(edit self, carrier: Caller, from: Name, names: [Name], i
   if names.has(from) { fail Refusal.same_landmark }
   landmark = @atlas.find_landmark(from) else fail Refusal.no_such_landmark
   stops = with_stops([], names, @atlas)
-  @replan(carrier, Walk { stops, is_round, landmark, visits: Frozen.of([landmark]) })
+  @replan_after_own_change(carrier, Walk {
+    stops,
+    is_round,
+    landmark,
+    visits: Frozen.of([landmark]),
+  })
 }
 
 // Puts these stops at the end of a list, other than any that it already has.
@@ -471,7 +476,7 @@ pub fn Relay.reach(edit self, carrier: Caller, name: Name) {
     ahead = if walk.is_round or walk.is_held { walk.route() } else { none }
   }
 
-  @replan(carrier, Walk { ..walk, landmark, underfoot: none, ahead })
+  @replan_after_own_change(carrier, Walk { ..walk, landmark, underfoot: none, ahead })
   @walks[carrier].count_visit()
 }
 
@@ -511,7 +516,7 @@ pub fn Relay.end_walk(edit self, carrier: Caller) {
   // A carrier with no guide frees nobody by leaving.
   prove had_guide or every guide, _ in @guides { not (old self).is_busy(guide) or @is_busy(guide) }
   prove every other, walk in @walks { (old @walks).get(other) == walk }
-  if had_guide { @improve_routes() }
+  if had_guide { @replan_after_opening() }
 }
 
 pub fn Relay.is_waiting(self, carrier: Caller) -> Bool {
@@ -583,7 +588,7 @@ inline fn Relay.change_round(edit self, carrier: Caller, take walk: Walk) {
 
   walk.free_route()
   walk.turn_back_if_cut_off(@atlas)
-  @replan(carrier, walk)
+  @replan_after_own_change(carrier, walk)
 }
 
 pub fn Relay.round_of(self, carrier: Caller) -> read Walk {

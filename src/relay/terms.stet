@@ -164,8 +164,8 @@ spec fn Relay.is_replan_of(self, earlier: Relay) -> Bool {
 }
 
 // These carriers were waiting, and nothing has changed for them since but routes and guides.
-spec fn Relay.had_waiting(self, told: Walks) -> Bool {
-  every carrier, was in told {
+spec fn Relay.had_waiting(self, last_heard: LastHeard) -> Bool {
+  every carrier, was in last_heard {
     was.is_waiting()
       and was.joins_up(@atlas)
       and was.is_open_if_held(@atlas)
