@@ -76,7 +76,7 @@ spec fn are_true(notices: [Notice], relay: Relay) -> Bool {
 
 // What to tell whom, in order. Some may be for a caller who has just hung up.
 pub fn between(before: Relay, after: Relay) -> List<Notice> {
-  proved require after.follows(before)
+  proved require after.guides_leave_rightly(before)
   claim are_true(result, after)
 
   // A carrier whose walk has changed in more than its stops and its count is told what to do now,
@@ -145,7 +145,8 @@ fn setbacks(before: Relay, after: Relay, carrier: Caller, earlier: Walk) -> List
 }
 
 fn endings(before: Relay, after: Relay, carrier: Caller, earlier: Walk) -> List<Notice> {
-  proved require after.walks.get(carrier) is not some(walk) or after.may_pass_on(earlier, walk)
+  proved require after.walks.get(carrier) is not some(walk)
+    or after.guide_stays_or_may_leave(earlier, walk)
   claim are_true(result, after)
 
   guide = earlier.guide else return []
@@ -178,7 +179,7 @@ fn for_guide(
   earlier: read Walk?,
   walk: Walk,
 ) -> List<Notice> {
-  proved require earlier is not some(was) or relay.may_pass_on(was, walk)
+  proved require earlier is not some(was) or relay.guide_stays_or_may_leave(was, walk)
   proved require relay.walks.get(carrier) == walk
   claim are_true(result, relay)
 

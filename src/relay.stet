@@ -74,8 +74,9 @@ pub type Relay {
   claim every method except [mark_lanes] { @has_marks_of(old self) }
   claim every method { @atlas.grew_from(old @atlas) }
 
-  // A guide who's still on the line only leaves a carrier at a landmark that the guide knows.
-  claim every pub method { @follows(old self) }
+  // A guide who's still on the line only leaves a carrier at a landmark that the guide knows. That
+  // is half of rule 4, and the claim above on a guide's knowing the landmark is the other.
+  claim every pub method { @guides_leave_rightly(old self) }
 
   // A walk keeps its stops. The methods that change them say how.
   claim every pub method except [reach, add_stops, skip_stop] {
@@ -170,7 +171,7 @@ pub fn Relay.hang_up(edit self, callers: Set<Caller>) {
     (old @walks).get(carrier) is some(was)
       and left.walks.get(carrier) is some(kept)
       and (kept.guide == was.guide or (was.guide is some(guide) and callers.has(guide)))
-      and @may_pass_on(kept, walk)
+      and @guide_stays_or_may_leave(kept, walk)
   }
 }
 
@@ -272,7 +273,7 @@ pub fn Relay.mark_lanes(edit self, guide: Caller, path: [Name]) {
     (old @walks).get(carrier) is some(was)
       and turned.walks.get(carrier) is some(kept)
       and kept.guide == was.guide
-      and @may_pass_on(kept, walk)
+      and @guide_stays_or_may_leave(kept, walk)
   }
 }
 
@@ -413,7 +414,7 @@ pub fn Relay.set_off(edit self, carrier: Caller, toward: Name, accepts_no_guide:
   }
 
   // It's the first lane of their route, with the guide that they had, and nobody else is affected.
-  claim if succeeds { @is_setting_off(old self, carrier) }
+  claim if succeeds { @only_sets_off(old self, carrier) }
   claim every other: Caller {
     other == carrier or @walks.get(other) == (old @walks).get(other)
   }
@@ -500,7 +501,7 @@ pub fn Relay.way_on(self, earlier: Relay, carrier: Caller) -> Name? {
 }
 
 pub fn Relay.end_walk(edit self, carrier: Caller) {
-  claim @follows(old self) and @has_same_setting(old self)
+  claim @guides_leave_rightly(old self) and @has_same_setting(old self)
   claim if succeeds { not @walks.has(carrier) }
   claim @only_replans_others(old self, carrier)
   claim if (old self).strands_nobody() { @strands_nobody() }

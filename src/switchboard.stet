@@ -135,7 +135,7 @@ pub fn Switchboard.run(edit self, edit tx: Tx, caller: Caller, command: Command)
   // Only a carrier's own ALONE or ON sends them along a lane that has no guide. With ALONE, their
   // last prompt warned them of it.
   claim every carrier, walk in @relay.walks {
-    if @relay.has_set_off(old @relay.value, carrier) and walk.guide is none {
+    if @relay.is_on_a_new_lane(old @relay.value, carrier) and walk.guide is none {
       carrier == caller
         and (command is :at(_, true)
           or (command is :go(_, true)
@@ -354,7 +354,7 @@ inline fn Switchboard.accept<E>(
 }
 
 fn Switchboard.commit(edit self, edit tx: Tx, take after: Relay) {
-  proved require after.follows(@relay.value) and after.atlas.grew_from(@relay.atlas)
+  proved require after.guides_leave_rightly(@relay.value) and after.atlas.grew_from(@relay.atlas)
   proved require after.strands_nobody() and after.misleads_nobody() and after.cuts_nobody_off()
   proved require after.keeps_warnings(@relay.value)
   claim identical(@relay.value, old after)
@@ -379,14 +379,15 @@ fn Switchboard.commit_and_go_on(
   carrier: Caller,
   toward: Name,
 ) {
-  proved require reached.follows(@relay.value) and reached.atlas.grew_from(@relay.atlas)
+  proved require reached.guides_leave_rightly(@relay.value)
+    and reached.atlas.grew_from(@relay.atlas)
   proved require reached.strands_nobody()
     and reached.misleads_nobody()
     and reached.cuts_nobody_off()
   proved require reached.keeps_warnings(@relay.value)
   proved require reached.may_go_on(@relay.value, carrier, toward)
   proved require not reached.guides.has(carrier) and reached.walks.get(carrier)?.underfoot is none
-  claim succeeds and @relay.is_setting_off(reached, carrier)
+  claim succeeds and @relay.only_sets_off(reached, carrier)
   claim identical(@addressees.named, old @addressees.named)
   claim every speaker: Caller {
     @addressees.keeps_first(old @addressees, speaker, @relay.walks)

@@ -24,7 +24,7 @@ fn Relay.last_heard(self) -> LastHeard { @walks.filter((_, walk) => walk.is_wait
 // Call this when a hang-up or a blocked lane has dropped routes, with the guides who were busy when
 // the change began.
 fn Relay.replan_after_setback(edit self, busy: Set<Caller>) {
-  claim @follows(old self)
+  claim @guides_leave_rightly(old self)
   claim @is_replan_of(old self)
   claim @strands_nobody() and @misleads_nobody()
   claim search_count() <= 8 * (old @walks).size
