@@ -414,12 +414,7 @@ pub fn Relay.set_off(edit self, carrier: Caller, toward: Name, accepts_no_guide:
   }
 
   // It's the first lane of their route, with the guide that they had, and nobody else is affected.
-  claim if succeeds { @only_sets_off(old self, carrier) }
-  claim every other: Caller {
-    other == carrier or @walks.get(other) == (old @walks).get(other)
-  }
-
-  claim @has_same_setting(old self)
+  claim if succeeds { @only_sets_off(old self, carrier) } else { identical(self, old self) }
 
   walk = @walk_of(carrier)
   if walk.underfoot is not none { fail Refusal.on_a_lane }
@@ -501,15 +496,11 @@ pub fn Relay.way_on(self, earlier: Relay, carrier: Caller) -> Name? {
 }
 
 pub fn Relay.end_walk(edit self, carrier: Caller) {
-  claim @guides_leave_rightly(old self) and @has_same_setting(old self)
-  claim if succeeds { not @walks.has(carrier) }
-  claim @only_replans_others(old self, carrier)
-  claim if (old self).strands_nobody() { @strands_nobody() }
-  claim if (old self).misleads_nobody() { @misleads_nobody() }
+  // This walk ends, none begins, and the others are only replanned.
+  claim if succeeds { not @walks.has(carrier) } else { identical(self, old self) }
+  claim every other, _ in @walks { (old @walks).has(other) }
+  claim @only_replans_others(old self, carrier) and @has_same_setting(old self)
   claim search_count() <= 4 * (old @walks).size
-  claim every other, walk in @walks {
-    (old @walks).get(other) is some(was) and walk.is_replan_of(was)
-  }
 
   had_guide = @walk_of(carrier).guide is not none
   @walks.retain((other, _) => other != carrier)

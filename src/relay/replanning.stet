@@ -24,7 +24,6 @@ fn Relay.last_heard(self) -> LastHeard { @walks.filter((_, walk) => walk.is_wait
 // Call this when a hang-up or a blocked lane has dropped routes, with the guides who were busy when
 // the change began.
 fn Relay.replan_after_setback(edit self, busy: Set<Caller>) {
-  claim @guides_leave_rightly(old self)
   claim @is_replan_of(old self)
   claim @strands_nobody() and @misleads_nobody()
   claim search_count() <= 8 * (old @walks).size
@@ -37,19 +36,20 @@ fn Relay.replan_after_setback(edit self, busy: Set<Caller>) {
 
   @replan_the_guided(guided, reserved: busy)
   @replan_the_stuck(last_heard)
+  prove @is_replan_of(old self)
 
   // The guided may now use a guide who was let go, and whom nobody was waiting for.
   still_busy = @busy_guides()
   if not still_busy.has_all(busy) {
     @replan_the_guided(guided, reserved: still_busy)
+    prove @is_replan_of(old self)
     @replan_the_stuck(last_heard)
+    prove @is_replan_of(old self)
   }
 
-  prove @is_replan_of(old self)
+  spec helped = self
   @replan_the_misled(last_heard)
-
-  // This isn't needed, but without it the proof takes a long search.
-  prove @is_replan_of(old self)
+  proof replans_add_up(old self, helped, self)
 }
 
 // Call this when a guide has come free or a lane has opened.

@@ -209,6 +209,11 @@ spec fn Relay.is_replan_of(self, earlier: Relay) -> Bool {
     }
 }
 
+proof fn replans_add_up(first: Relay, second: Relay, third: Relay) {
+  require second.is_replan_of(first) and third.is_replan_of(second)
+  claim third.is_replan_of(first)
+}
+
 // Nothing has changed but walks.
 spec fn Relay.has_same_setting(self, earlier: Relay) -> Bool {
   identical(@atlas, earlier.atlas)
