@@ -12,15 +12,18 @@ pub type Command =
   | know(path: List<Name>)
   | walk(from: Name, to: Name)
   | round(from: Name, stops: List<Name>)
-  | go(toward: Name, accepts_no_guide: Bool)
-  | at(landmark: Name, goes_on: Bool)
+  | go(toward: Name)
+  | alone(toward: Name)
+  | at(landmark: Name)
+  | on(landmark: Name)
   | add(stops: List<Name>)
   | skip(stop: Name)
   | stops
   | cancel
   | blocked(one_end: Name, other_end: Name)
   | clear(one_end: Name, other_end: Name)
-  | say(words: Text, to: Name?)
+  | say(words: Text)
+  | tell(partner: Name, words: Text)
   | map
   | help
   | bye
@@ -58,18 +61,18 @@ pub fn parse_command(line: [u8]) -> Command {
     ("KNOW", path) if path.size >= 2 => :know(parse_names(path))
     ("WALK", [from, to]) => :walk(parse_name(from), parse_name(to))
     ("ROUND", names) if names.size >= 2 => :round(parse_name(names[0]), parse_names(names[1..]))
-    ("GO", [toward]) => :go(parse_name(toward), accepts_no_guide: false)
-    ("ALONE", [toward]) => :go(parse_name(toward), accepts_no_guide: true)
-    ("AT", [landmark]) => :at(parse_name(landmark), goes_on: false)
-    ("ON", [landmark]) => :at(parse_name(landmark), goes_on: true)
+    ("GO", [toward]) => :go(parse_name(toward))
+    ("ALONE", [toward]) => :alone(parse_name(toward))
+    ("AT", [landmark]) => :at(parse_name(landmark))
+    ("ON", [landmark]) => :on(parse_name(landmark))
     ("ADD", stops) if not stops.is_empty() => :add(parse_names(stops))
     ("SKIP", [stop]) => :skip(parse_name(stop))
     ("STOPS", []) => :stops
     ("CANCEL", []) => :cancel
     ("BLOCKED", [one_end, other_end]) => :blocked(parse_name(one_end), parse_name(other_end))
     ("CLEAR", [one_end, other_end]) => :clear(parse_name(one_end), parse_name(other_end))
-    ("SAY", [_, ..]) => :say(arguments, to: none)
-    ("TELL", [partner, _, ..]) => :say(arguments[partner.size..].trim(), to: parse_name(partner))
+    ("SAY", [_, ..]) => :say(arguments)
+    ("TELL", [partner, _, ..]) => :tell(parse_name(partner), arguments[partner.size..].trim())
     ("MAP", []) => :map
     ("HELP", []) => :help
     ("BYE", []) => :bye
@@ -95,8 +98,8 @@ expect parse_command(" bye ") == :bye
 expect parse_command("know Well  mill") == :know(["well", "mill"])
 expect parse_command("KNOW well") fails :bad_command
 expect parse_command("round Well oak mill") == :round("well", ["oak", "mill"])
-expect parse_command("say  Suba  a escada, à direita") == :say("Suba  a escada, à direita", none)
-expect parse_command("tell  Pat  Up  there ") == :say("Up  there", "pat")
+expect parse_command("say  Suba  a escada, à direita") == :say("Suba  a escada, à direita")
+expect parse_command("tell  Pat  Up  there ") == :tell("pat", "Up  there")
 expect parse_command("SAY ") fails :bad_command
 expect parse_command("BYE now") fails :bad_command
 expect parse_command("BYE\rOK") fails :bad_text

@@ -137,8 +137,8 @@ pub fn Switchboard.run(edit self, edit tx: Tx, caller: Caller, command: Command)
   claim every carrier, walk in @relay.walks {
     if @relay.is_on_a_new_lane(old @relay.value, carrier) and walk.guide is none {
       carrier == caller
-        and (command is :at(_, true)
-          or (command is :go(_, true)
+        and (command is :on(_)
+          or (command is :alone(_)
             and walk.underfoot is some(entered)
             and (old @outboxes).last_prompts.get(carrier) is some(:no_guide([from, to, ..]))
             and @relay.atlas.runs_between(entered.lane, from, to)))
@@ -148,7 +148,7 @@ pub fn Switchboard.run(edit self, edit tx: Tx, caller: Caller, command: Command)
   // With ON, an earlier NO-GUIDE named that lane and each one after it, up to the next guide. That
   // goes for the lane that they've just walked too.
   claim if succeeds
-      and command is :at(_, true)
+      and command is :on(_)
       and @relay.walks.get(caller) is some(walk)
       and walk.underfoot is some(entered)
       and walk.guide is none {
@@ -160,12 +160,14 @@ pub fn Switchboard.run(edit self, edit tx: Tx, caller: Caller, command: Command)
   }
 
   // AT leaves a carrier at the landmark that they name. ON sets them off from it, if it may.
-  claim if succeeds and command is :at(name, goes_on) and @relay.walks.get(caller) is some(walk) {
+  claim if succeeds
+      and command is :at(name) | :on(name)
+      and @relay.walks.get(caller) is some(walk) {
     if walk.underfoot is some(entered) {
-      goes_on and @relay.atlas.is_named(entered.from, name)
+      command is :on(_) and @relay.atlas.is_named(entered.from, name)
     } else {
       @relay.atlas.is_named(walk.landmark, name)
-        and (not goes_on or @relay.must_stop(old @relay.value, caller))
+        and (command is :at(_) or @relay.must_stop(old @relay.value, caller))
     }
   }
 
@@ -185,18 +187,19 @@ pub fn Switchboard.run(edit self, edit tx: Tx, caller: Caller, command: Command)
   // A stop only leaves their list when they say that they're at it, skip it or give up the walk.
   claim every stop in (old @relay.value).stops_of(caller) {
     @relay.stops_of(caller).has(stop) or match command {
-      :at(name, _) | :skip(name) => @relay.atlas.is_named(stop, name)
+      :at(name) | :on(name) | :skip(name) => @relay.atlas.is_named(stop, name)
       :cancel | :bye => true
       else => false
     }
   }
 
   // They hear STOP once for each that they cross off a round, with the number that are left.
-  claim tell_stop.calls.size
-    == Int(succeeds and command is :at(name, _) and (old @relay.value).is_on_round(caller, name))
+  claim tell_stop.calls.size == Int(
+    succeeds and command is :at(name) | :on(name) and (old @relay.value).is_on_round(caller, name)
+  )
   claim every tell_stop(_, _, carrier, stop, left) returned _ {
     carrier == caller
-      and command is :at(name, _)
+      and command is :at(name) | :on(name)
       and name == stop
       and not @relay.is_on_round(caller, stop)
       and left == @relay.stops_of(caller).size
@@ -204,9 +207,9 @@ pub fn Switchboard.run(edit self, edit tx: Tx, caller: Caller, command: Command)
 
   // They hear ARRIVED just when that leaves none.
   claim tell_arrived.calls.size
-    == Int(succeeds and command is :at(_, _) and @relay.stops_of(caller).is_empty())
+    == Int(succeeds and command is :at(_) | :on(_) and @relay.stops_of(caller).is_empty())
   claim before tell_arrived(_, _, carrier, landmark) {
-    carrier == caller and command is :at(name, _) and name == landmark
+    carrier == caller and command is :at(name) | :on(name) and name == landmark
   }
 
   // A partner only counts as named by a caller's own TELL that's accepted, and has their name.
@@ -216,7 +219,7 @@ pub fn Switchboard.run(edit self, edit tx: Tx, caller: Caller, command: Command)
           and not (old @addressees).named.has((speaker, partner)) {
         succeeds
           and speaker == caller
-          and command is :say(_, some(name))
+          and command is :tell(name, _)
           and @relay.names.get(partner) == name
       }
     }
@@ -225,10 +228,11 @@ pub fn Switchboard.run(edit self, edit tx: Tx, caller: Caller, command: Command)
   // Words reach only the speaker's first partner, or one whom they've named. A TELL's reach nobody
   // of another name.
   claim every other: Caller {
-    if command is :say(_, to)
+    if command is :say(_) | :tell(_, _)
         and other != caller
         and @outboxes.by_caller.get(other) != (old @outboxes).by_caller.get(other) {
-      @addressees.may_hear(other, caller) and (to is none or @relay.names.get(other) == to)
+      @addressees.may_hear(other, caller)
+        and (command is not :tell(name, _) or @relay.names.get(other) == name)
     }
   }
 
@@ -246,16 +250,17 @@ pub fn Switchboard.run(edit self, edit tx: Tx, caller: Caller, command: Command)
     :round(from, stops) => {
       @change_relay(edit tx, caller, relay => relay.begin_walk(caller, from, stops, is_round: true))
     }
-    :go(toward, accepts_no_guide) => {
+    :go(toward) | :alone(toward) => {
+      accepts_no_guide = command is :alone(_)
       @change_relay(edit tx, caller, relay => relay.set_off(caller, toward, accepts_no_guide))
     }
-    :at(landmark, goes_on) => {
+    :at(landmark) | :on(landmark) => {
       after = @accept(edit tx, caller, relay => relay.reach(caller, landmark))
       if @relay.is_on_round(caller, landmark) {
         tell_stop(edit @outboxes, edit tx, caller, landmark, after.stops_of(caller).size)
       }
 
-      if goes_on and after.way_on(@relay.value, caller) is some(toward) {
+      if command is :on(_) and after.way_on(@relay.value, caller) is some(toward) {
         @commit_and_go_on(edit tx, after, caller, toward)
       } else {
         @commit(edit tx, after)
@@ -284,7 +289,8 @@ pub fn Switchboard.run(edit self, edit tx: Tx, caller: Caller, command: Command)
     :clear(one_end, other_end) => {
       @change_relay(edit tx, caller, relay => relay.report_clear(one_end, other_end))
     }
-    :say(words, to) => @say(edit tx, caller, words, to)
+    :say(words) => @say(edit tx, caller, words, to: none)
+    :tell(partner, words) => @say(edit tx, caller, words, to: partner)
     :help => @outboxes.tell(edit tx, caller, listing("HELP", protocol.help))
     :map => @outboxes.tell(edit tx, caller, listing("LANE", notices.lane_lines(@relay.value)))
     :bye => {
