@@ -260,12 +260,8 @@ pub fn Switchboard.run(edit self, edit tx: Tx, caller: Caller, command: Command)
         tell_stop(edit @outboxes, edit tx, caller, landmark, after.stops_of(caller).size)
       }
 
-      if command is :on(_) and after.way_on(@relay.value, caller) is some(toward) {
-        @commit_and_go_on(edit tx, after, caller, toward)
-      } else {
-        @commit(edit tx, after)
-      }
-
+      way_on = if command is :on(_) { after.way_on(@relay.value, caller) } else { none }
+      @commit(edit tx, after, way_on.map(toward => Onward { carrier: caller, toward }))
       if not @relay.walks.has(caller) { tell_arrived(edit @outboxes, edit tx, caller, landmark) }
     }
     :add(stops) => @change_relay(edit tx, caller, relay => relay.add_stops(caller, stops))
@@ -359,66 +355,50 @@ inline fn Switchboard.accept<E>(
   after
 }
 
-fn Switchboard.commit(edit self, edit tx: Tx, take after: Relay) {
+// A carrier who goes straight on from the landmark that they've just reached.
+data Onward { carrier: Caller, toward: Name }
+
+// Tells everyone what a change means for them, and makes it the relay that callers see. With
+// `onward`, that carrier also sets off. Everyone then hears what they would of the two changes in
+// turn, other than the carrier's prompt in between.
+fn Switchboard.commit(edit self, edit tx: Tx, take after: Relay, onward: Onward? = none) {
   proved require after.guides_leave_rightly(@relay.value) and after.atlas.grew_from(@relay.atlas)
   proved require after.strands_nobody() and after.misleads_nobody() and after.cuts_nobody_off()
   proved require after.keeps_warnings(@relay.value)
-  claim identical(@relay.value, old after)
+  proved require onward is not some(way) or way.is_allowed(@relay.value, after)
+  claim Relay.set_off never failed
+  claim match onward {
+    some(way) => @relay.only_sets_off(old after, way.carrier)
+    none => identical(@relay.value, old after)
+  }
+
   claim identical(@addressees.named, old @addressees.named)
   claim every speaker: Caller {
     @addressees.keeps_first(old @addressees, speaker, @relay.walks)
   }
 
   proof warnings_stand(self, after)
-  @outboxes.notify_all(edit tx, notices.between(@relay.value, after))
+  var news = notices.between(@relay.value, after)
+  if onward is some(way) {
+    reached = copy after
+    after.set_off(way.carrier, way.toward, accepts_no_guide: true) catch _ { never }
+    proof warnings_go_on(self, reached, after, way)
+    news.retain(notice => notice.to != way.carrier or notice.message is not :prompt(_))
+    @outboxes.notify_all(edit tx, news)
+    news = notices.between(reached, after)
+  }
+
+  @outboxes.notify_all(edit tx, news)
   @outboxes.note_ended_waits(@relay.value, after)
   @addressees.note_calls(after.walks)
   @relay = Frozen.of(after)
 }
 
-// Commits a carrier's reaching a landmark, and their setting off from it. Everyone hears what they
-// would of the two changes in turn, other than the carrier's prompt in between.
-fn Switchboard.commit_and_go_on(
-  edit self,
-  edit tx: Tx,
-  reached: Relay,
-  carrier: Caller,
-  toward: Name,
-) {
-  proved require reached.guides_leave_rightly(@relay.value)
-    and reached.atlas.grew_from(@relay.atlas)
-  proved require reached.strands_nobody()
-    and reached.misleads_nobody()
-    and reached.cuts_nobody_off()
-  proved require reached.keeps_warnings(@relay.value)
-  proved require reached.may_go_on(@relay.value, carrier, toward)
-  proved require not reached.guides.has(carrier) and reached.walks.get(carrier)?.underfoot is none
-  claim succeeds and @relay.only_sets_off(reached, carrier)
-  claim identical(@addressees.named, old @addressees.named)
-  claim every speaker: Caller {
-    @addressees.keeps_first(old @addressees, speaker, @relay.walks)
-  }
-
-  var after = copy reached
-  after.set_off(carrier, toward, accepts_no_guide: true)
-  proof warnings_stand(self, reached)
-  prove every lane in reached.walks[carrier].first_gap() {
-    @relay.walks[carrier].expects_no_guide(lane)
-      and was_named(@outboxes, carrier, lane, @relay.atlas)
-  }
-
-  prove every lane in reached.walks[carrier].first_gap() {
-    was_named(@outboxes, carrier, lane, after.atlas)
-  }
-
-  prove has_warned(@outboxes, after)
-  var news = notices.between(@relay.value, reached)
-  news.retain(notice => notice.to != carrier or notice.message is not :prompt(_))
-  @outboxes.notify_all(edit tx, news)
-  @outboxes.notify_all(edit tx, notices.between(reached, after))
-  @outboxes.note_ended_waits(@relay.value, after)
-  @addressees.note_calls(after.walks)
-  @relay = Frozen.of(after)
+// The carrier stands at a landmark, and may go on from it without a prompt.
+spec fn Onward.is_allowed(self, before: Relay, reached: Relay) -> Bool {
+  reached.may_go_on(before, @carrier, @toward)
+    and not reached.guides.has(@carrier)
+    and reached.walks.get(@carrier)?.underfoot is none
 }
 
 spec fn has_warned(outboxes: Outboxes, relay: Relay) -> Bool {
@@ -452,6 +432,25 @@ proof fn warnings_stand(board: Switchboard, after: Relay) {
         was_named(board.outboxes, carrier, lane, board.relay.atlas)
       }
     }
+  }
+}
+
+// A carrier who goes straight on without a guide was on a lane, and had been warned of each lane of
+// the stretch ahead.
+proof fn warnings_go_on(board: Switchboard, reached: Relay, after: Relay, onward: Onward) {
+  require onward.is_allowed(board.relay.value, reached)
+    and after.only_sets_off(reached, onward.carrier)
+  require reached.atlas.grew_from(board.relay.atlas) and has_warned(board.outboxes, reached)
+  claim has_warned(board.outboxes, after)
+
+  carrier = onward.carrier
+  prove every lane in reached.walks[carrier].first_gap() {
+    board.relay.walks[carrier].expects_no_guide(lane)
+      and was_named(board.outboxes, carrier, lane, board.relay.atlas)
+  }
+
+  prove every lane in reached.walks[carrier].first_gap() {
+    was_named(board.outboxes, carrier, lane, after.atlas)
   }
 }
 
