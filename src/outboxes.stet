@@ -5,7 +5,6 @@ import ./caller { Caller }
 import ./message { Message, Prompt }
 import ./name { Name }
 import ./notices { Notice, has_prompt, has_warning }
-import ./relay { Relay }
 
 // A caller who falls further behind than this is disconnected.
 pub const max_outbox_size = 512 << 10
@@ -14,8 +13,7 @@ const output_added = tasks.Notify.new()
 
 pub data Outbox {
   text: Text = "",
-  is_last: Bool = false,      // The call ends after this text.
-  ends_a_wait: Bool = false,  // It puts through a carrier who was waiting.
+  is_last: Bool = false,  // The call ends after this text.
 }
 
 pub type Outboxes {
@@ -44,15 +42,6 @@ pub fn Outboxes.open(edit self, caller: Caller) { @by_caller.put(caller, Outbox 
 
 // The call ends once what's there has been sent.
 pub fn Outboxes.close(edit self, caller: Caller) { @by_caller.at_to_edit(caller).is_last = true }
-
-// Call this with each change to the relay.
-pub fn Outboxes.note_ended_waits(edit self, before: Relay, after: Relay) {
-  for carrier, walk in after.walks {
-    if walk.guide is not none and before.is_waiting(carrier) {
-      @by_caller.at_to_edit(carrier).ends_a_wait = true
-    }
-  }
-}
 
 pub fn Outboxes.remove(edit self, caller: Caller) { @by_caller.remove(caller) }
 

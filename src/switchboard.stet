@@ -10,6 +10,7 @@ import ./planner { has_way_to_a_stop }
 import ./protocol { Command, Introduction }
 import ./refusal { Refusal }
 import ./relay { Relay, is_along, search_count }
+import ./silence { Wait, Waits }
 import ./walk { Walk }
 
 // Talk is refused well before an outbox fills, so that nobody can cut off a slow partner by
@@ -22,6 +23,7 @@ pub type Switchboard {
   pub readonly relay: Frozen<Relay>,  // It's frozen so that a change to an outbox doesn't copy it.
   outboxes: Outboxes = Outboxes(),
   addressees: Addressees = Addressees(),
+  waits: Waits = Waits(),
   dropped: Set<Caller> = Set(),  // Their connections have ended, and they have yet to be hung up.
 }
   // Nobody is left without a guide while one who knows their next lane is free, and nobody who
@@ -78,6 +80,7 @@ pub type Switchboard {
 fn Switchboard.visit_tables(edit self, edit visitor: Visitor) {
   @outboxes.visit_tables(edit visitor)
   @addressees.visit_tables(edit visitor)
+  @waits.visit_tables(edit visitor)
 }
 
 pub fn new(take atlas: Atlas) -> SharedState<Switchboard> {
@@ -119,6 +122,7 @@ pub fn Switchboard.hang_up_dropped(edit self, edit tx: Tx) {
   for caller in dropped {
     @outboxes.remove(caller)
     @addressees.remove(caller)
+    @waits.remove(caller)
   }
 }
 
@@ -389,7 +393,7 @@ fn Switchboard.commit(edit self, edit tx: Tx, take after: Relay, onward: Onward?
   }
 
   @outboxes.notify_all(edit tx, news)
-  @outboxes.note_ended_waits(@relay.value, after)
+  @waits.note_change(@relay.value, after)
   @addressees.note_calls(after.walks)
   @relay = Frozen.of(after)
 }
@@ -468,7 +472,7 @@ spec fn was_named(outboxes: Outboxes, carrier: Caller, lane: LaneId, atlas: Atla
   outboxes.last_warnings.get(carrier) is some(stretch) and is_along(stretch, atlas, lane)
 }
 
-// ## Outboxes
+// ## What a connection asks for
 
 pub fn Switchboard.refuse(edit self, edit tx: Tx, caller: Caller, refusal: Refusal) {
   @outboxes.tell(edit tx, caller, refusal.line())
@@ -477,3 +481,7 @@ pub fn Switchboard.refuse(edit self, edit tx: Tx, caller: Caller, refusal: Refus
 pub fn Switchboard.has_output(self, caller: Caller) -> Bool { @outboxes.unread_size(caller) > 0 }
 
 pub fn Switchboard.take_outbox(edit self, caller: Caller) -> Outbox { @outboxes.take_for(caller) }
+
+pub fn Switchboard.take_wait(edit self, caller: Caller) -> Wait {
+  @waits.take_for(caller, @relay.value)
+}

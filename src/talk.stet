@@ -7,12 +7,10 @@ import ./caller { Caller, Role, max_callers }
 import ./outboxes
 import ./protocol { max_line_size }
 import ./refusal { Refusal }
+import ./silence { Silence }
 import ./switchboard { Shared }
 
 const greeting = "HELLO this is the neighbors' relay. Say GUIDE name or CARRIER name"
-
-// A carrier who has gone quiet mustn't keep a guide for good.
-const max_carrier_silence = 30m
 
 // A call has no limit of its own on time or memory, since one line or hang-up may do work for every
 // carrier, and a hang-up may fall to any call. The quotas bound that work.
@@ -76,27 +74,15 @@ pub fn handle_connection(edit connection: listener.Connection) {
   converse(edit connection, call, introduction.role)
 }
 
-// The time since a caller's last line, and how much of it came before they were put through.
-data Silence { since: MonotonicTime, excused: Duration = 0s }
-
-fn Silence.new() -> Silence { Silence { since: Clock.monotonic() } }
-
-// A guide may only be waiting, and so may a carrier. TCP keepalive drops a dead connection.
-fn Silence.limit(self, caller: Caller, role: Role) -> Duration {
-  if role is :guide or shared_state.read(Shared, board => board.relay.is_waiting(caller)) {
-    return forever
-  }
-
-  @excused + max_carrier_silence
-}
-
 fn converse(edit connection: listener.Connection, call: Call, role: Role) {
   caller = call.caller
   var silence = Silence()
   loop {
-    outbox = shared_state.change(Shared, (board, _) => board.take_outbox(caller))
-    if outbox.ends_a_wait { silence.excused = Clock.monotonic() - silence.since }
-    connection.idle_timeout = silence.limit(caller, role)
+    (outbox, wait) = shared_state.change(Shared, (board, _) => {
+      (board.take_outbox(caller), board.take_wait(caller))
+    })
+
+    connection.idle_timeout = silence.limit(role, wait)
     connection.send(outbox.text)
     if outbox.is_last { return }
 
