@@ -131,119 +131,43 @@ pub fn Switchboard.hang_up_dropped(edit self, edit tx: Tx) {
   }
 }
 
+// ## Commands
+
 pub fn Switchboard.run(edit self, edit tx: Tx, caller: Caller, command: Command) {
-  // A guide only gets a mark by naming that lane in a KNOW of their own.
-  claim every guide: Caller {
-    every lane: LaneId {
-      if knows(@relay.guides, guide, lane) and not knows(old @relay.guides, guide, lane) {
-        guide == caller and command is :know(path) and is_along(path, @relay.atlas, lane)
-      }
-    }
-  }
+  // Rule 1
+  claim @only_adds_named_marks(old self, caller, command)
 
-  // Only a carrier's own ALONE or ON sends them along a lane that has no guide. With ALONE, their
-  // last prompt warned them of it.
-  claim every carrier, walk in @relay.walks {
-    if @relay.is_on_a_new_lane(old @relay.value, carrier) and walk.guide is none {
-      carrier == caller
-        and (command is :on(_)
-          or (command is :alone(_)
-            and walk.underfoot is some(entered)
-            and (old @outboxes).last_prompts.get(carrier) is some(:no_guide([from, to, ..]))
-            and @relay.atlas.runs_between(entered.lane, from, to)))
-    }
-  }
+  // Rule 2
+  claim @only_alone_or_on_goes_unguided(old self, caller, command)
+  claim if succeeds and command is :on(_) { @only_goes_on_if_warned(old self, caller) }
+  claim if succeeds { @stands_or_goes_on(old self, caller, command) }
 
-  // With ON, an earlier NO-GUIDE named that lane and each one after it, up to the next guide. That
-  // goes for the lane that they've just walked too.
-  claim if succeeds
-      and command is :on(_)
-      and @relay.walks.get(caller) is some(walk)
-      and walk.underfoot is some(entered)
-      and walk.guide is none {
-    walk.is_on_stretch(entered.warned_of.value) and every lane in entered.warned_of.value {
-      was_named(old @outboxes, caller, lane, @relay.atlas)
-        and (old @relay.walks).get(caller) is some(was)
-        and was.expects_no_guide(lane)
-    }
-  }
-
-  // AT leaves a carrier at the landmark that they name. ON sets them off from it, if it may.
-  claim if succeeds
-      and command is :at(name) | :on(name)
-      and @relay.walks.get(caller) is some(walk) {
-    if walk.underfoot is some(entered) {
-      command is :on(_) and @relay.atlas.is_named(entered.from, name)
-    } else {
-      @relay.atlas.is_named(walk.landmark, name)
-        and (command is :at(_) or @relay.must_stop(old @relay.value, caller))
-    }
-  }
-
-  // Nobody else's line changes a carrier's stops.
-  claim every carrier, _ in old @relay.walks {
-    carrier == caller or @relay.keeps_stops(old @relay.value, carrier)
-  }
-
-  // Nor does it set them back, unless it changes the lanes or the guides.
-  claim every carrier, _ in old @relay.walks {
-    carrier == caller
-      or command is :know(_) | :blocked(_, _) | :clear(_, _)
-      or (command is :bye and (old @relay.guides).has(caller))
-      or @relay.only_replans(old @relay.value, carrier)
-  }
-
-  // A stop only leaves their list when they say that they're at it, skip it or give up the walk.
-  claim every stop in (old @relay.value).stops_of(caller) {
-    @relay.stops_of(caller).has(stop) or match command {
-      :at(name) | :on(name) | :skip(name) => @relay.atlas.is_named(stop, name)
-      :cancel | :bye => true
-      else => false
-    }
-  }
-
-  // They hear STOP once for each that they cross off a round, with the number that are left.
+  // Rule 10. STOP comes once for each stop that's crossed off a round, with the number that are
+  // left, and ARRIVED just when that leaves none.
+  claim @only_drops_named_stops(old self, caller, command)
   claim tell_stop.calls.size == Int(
-    succeeds and command is :at(name) | :on(name) and (old @relay.value).is_on_round(caller, name)
+    succeeds and reached_by(command) is some(name) and (old @relay.value).is_on_round(caller, name)
   )
   claim every tell_stop(_, _, carrier, stop, left) returned _ {
     carrier == caller
-      and command is :at(name) | :on(name)
-      and name == stop
+      and reached_by(command) == stop
       and not @relay.is_on_round(caller, stop)
       and left == @relay.stops_of(caller).size
   }
 
-  // They hear ARRIVED just when that leaves none.
   claim tell_arrived.calls.size
-    == Int(succeeds and command is :at(_) | :on(_) and @relay.stops_of(caller).is_empty())
+    == Int(succeeds and reached_by(command) is not none and @relay.stops_of(caller).is_empty())
   claim before tell_arrived(_, _, carrier, landmark) {
-    carrier == caller and command is :at(name) | :on(name) and name == landmark
+    carrier == caller and reached_by(command) == landmark
   }
 
-  // A partner only counts as named by a caller's own TELL that's accepted, and has their name.
-  claim every speaker: Caller {
-    every partner: Caller {
-      if @addressees.named.has((speaker, partner))
-          and not (old @addressees).named.has((speaker, partner)) {
-        succeeds
-          and speaker == caller
-          and command is :tell(name, _)
-          and @relay.names.get(partner) == name
-      }
-    }
-  }
+  // Rules 10 and 13, for everyone else
+  claim @keeps_others_stops(old self, caller)
+  claim @sets_no_other_back(old self, caller, command)
 
-  // Words reach only the speaker's first partner, or one whom they've named. A TELL's reach nobody
-  // of another name.
-  claim every other: Caller {
-    if command is :say(_) | :tell(_, _)
-        and other != caller
-        and @outboxes.by_caller.get(other) != (old @outboxes).by_caller.get(other) {
-      @addressees.may_hear(other, caller)
-        and (command is not :tell(name, _) or @relay.names.get(other) == name)
-    }
-  }
+  // Rule 11
+  claim @only_tell_names_a_partner(old self, caller, command, is_accepted: succeeds)
+  claim @words_reach_only_addressees(old self, caller, command)
 
   // However many guides a line sets free, it only takes a few searches for each carrier.
   claim search_count() <= 8 * (old @relay.walks).size + 3
@@ -339,6 +263,8 @@ fn Switchboard.say(edit self, edit tx: Tx, speaker: Caller, words: Str, to: Name
   @outboxes.tell(edit tx, partner, "SAID {@relay.names[speaker]} {words}")
   @outboxes.tell(edit tx, speaker, "OK")
 }
+
+// ## Changing the relay
 
 // Makes a change for a caller, replies, and tells everyone what it means for them.
 inline fn Switchboard.change_relay<E>(
