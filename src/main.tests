@@ -318,7 +318,7 @@ test "when a guide's line drops, the carrier gets a new route and a new guide" w
   })
 }
 
-test "when a guide further on hangs up, the gap is announced at once" with scenarios {
+test "when a guide further on hangs up, the stretch is announced at once" with scenarios {
   with_hillside(() => {
     _ = send("pat", "WALK bakery mill")
     _ = send("bo", "BYE")
@@ -594,7 +594,7 @@ test "a waiting carrier's route changes when a guide on it takes another call" w
   })
 }
 
-test "a waiting carrier is warned of the longer gap if there's no other guide" with scenarios {
+test "a waiting carrier is warned of the longer stretch if there's no other guide" with scenarios {
   with_pat_waiting(() => {
     _ = send("sam", "WALK gate arch")
     expect heard_by("pat") == ["ROUTE 1", "GAP well gate arch mill", "NO-GUIDE well gate arch mill"]
@@ -1447,7 +1447,7 @@ test "the warning still stands on going back, or when the stretch has shrunk" wi
   })
 }
 
-test "ON stops for the warning where a stretch with no guide begins" with scenarios {
+test "ON stops for the warning where a stretch begins" with scenarios {
   with_village(() => {
     _ = send("bo", "BYE")
     set_off("WALK bakery oak", "chapel")

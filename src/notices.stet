@@ -37,7 +37,8 @@ spec fn fits(prompt: Prompt, walk: Walk, atlas: Atlas) -> Bool {
   (is_on_it, has_guide) = (walk.underfoot is not none, walk.guide is not none)
   match prompt {
     :next(from, to) => not is_on_it and has_guide and names(from, to, step, atlas)
-    :no_guide(stretch) => not is_on_it and not has_guide and is_first_gap(stretch, walk, atlas)
+    :no_guide(stretch) =>
+      not is_on_it and not has_guide and names_stretch_ahead(stretch, walk, atlas)
     :walking(from, to) => is_on_it and has_guide and names(from, to, step, atlas)
     :walking_alone(from, to) => is_on_it and not has_guide and names(from, to, step, atlas)
     :turn_back(from, to) => is_on_it and names(from, to, step, atlas)
@@ -48,8 +49,8 @@ spec fn names(from: Name, to: Name, step: Step, atlas: Atlas) -> Bool {
   atlas.is_named(step.from, from) and atlas.is_named(step.to, to)
 }
 
-// These are all the landmarks from where the carrier stands to the next guide, or to the end.
-pub spec fn is_first_gap(stretch: [Name], walk: Walk, atlas: Atlas) -> Bool {
+// These are the landmarks along the stretch ahead, from where the carrier stands.
+pub spec fn names_stretch_ahead(stretch: [Name], walk: Walk, atlas: Atlas) -> Bool {
   steps = walk.ahead else return false
   size = stretch.size - 1
   1 <= size <= steps.size
@@ -265,9 +266,7 @@ fn prompt_for(atlas: Atlas, walk: Walk) -> Prompt? {
   }
 
   if walk.guide is not none { return :next(from, to) }
-  steps = try walk.ahead
-  size = steps.find_where(later => later.guide is not none) else steps.size
-  :no_guide(landmarks_along(atlas, steps[..size]))
+  :no_guide(landmarks_along(atlas, walk.stretch_ahead()))
 }
 
 fn landmarks_along(atlas: Atlas, steps: [Step]) -> List<Name> {

@@ -21,17 +21,17 @@ pub type Outboxes {
   // What each carrier was last told to do. Only proofs read this, and it takes no memory.
   pub readonly last_prompts: ProofOnly<SpecMap<Caller, Prompt>> =
     proof_only(SpecMap<Caller, Prompt>()),
-  // The same for the last NO-GUIDE that each was sent.
-  pub readonly last_warnings: ProofOnly<SpecMap<Caller, List<Name>>> =
+  // The same for the stretch in the last NO-GUIDE that each was sent.
+  pub readonly last_stretches: ProofOnly<SpecMap<Caller, List<Name>>> =
     proof_only(SpecMap<Caller, List<Name>>()),
 }
   claim every method except [notify, notify_all] {
-    identical(@last_prompts, old @last_prompts) and identical(@last_warnings, old @last_warnings)
+    identical(@last_prompts, old @last_prompts) and identical(@last_stretches, old @last_stretches)
   }
 
   claim every carrier: Caller {
     @last_prompts.get(carrier) is not some(:no_guide(stretch))
-      or @last_warnings.get(carrier) == stretch
+      or @last_stretches.get(carrier) == stretch
   }
 
 pub fn Outboxes.new() -> Outboxes { Outboxes {} }
@@ -67,7 +67,7 @@ pub fn Outboxes.notify_all(edit self, edit tx: Tx, notices: [Notice]) {
   claim @has_recorded(old self, notices)
   claim every carrier: Caller {
     has_warning(notices, carrier)
-      or @last_warnings.get(carrier) == (old @last_warnings).get(carrier)
+      or @last_stretches.get(carrier) == (old @last_stretches).get(carrier)
   }
 
   claim before Outboxes.notify(_, _, to, message) { notices.has(Notice { to, message }) }
@@ -103,11 +103,11 @@ fn Outboxes.notify(edit self, edit tx: Tx, caller: Caller, message: Message) {
   }
 
   claim every carrier: Caller {
-    @last_warnings.get(carrier)
+    @last_stretches.get(carrier)
       == if carrier == caller and message is :prompt(:no_guide(stretch)) {
         some(stretch)
       } else {
-        (old @last_warnings).get(carrier)
+        (old @last_stretches).get(carrier)
       }
   }
 
@@ -117,7 +117,7 @@ fn Outboxes.notify(edit self, edit tx: Tx, caller: Caller, message: Message) {
   }
 
   if message is :prompt(:no_guide(stretch)) {
-    @last_warnings = proof_only(@last_warnings.with_entry(caller, stretch))
+    @last_stretches = proof_only(@last_stretches.with_entry(caller, stretch))
   }
 }
 

@@ -176,8 +176,8 @@ proof fn stays_within(
   if route.first() is some(step) { stays_within(is_reached, route[1..], atlas, step.to, to) }
 }
 
-// Whether a route that was planned earlier can still be walked with the same guides, and has no gap
-// that a free guide could fill.
+// Whether a route that was planned earlier can still be walked with the same guides, and has no
+// unguided lane that a free guide knows.
 pub fn still_works(route: [Step], atlas: Atlas, guides: Guides, request: Request) -> Bool {
   claim if result {
     every step in route { is_sound(step, atlas, guides, request) }

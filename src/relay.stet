@@ -103,7 +103,7 @@ pub type Relay {
   claim every pub method except [set_off] { @lets_nobody_set_off(old self) }
 
   // What they're taken to have been warned of is the stretch that was ahead when they set off.
-  claim every pub method { @keeps_warnings(old self) }
+  claim every pub method { @keeps_warned_stretches(old self) }
 
   // Nobody is stranded. That doesn't hold partway through a change, so each change only keeps it
   // true, and Switchboard claims it of the relay that callers see.
@@ -423,7 +423,12 @@ pub fn Relay.set_off(edit self, carrier: Caller, toward: Name, accepts_no_guide:
   if @atlas.name_of(step.to) != toward { fail Refusal.not_next }
   if walk.guide is none and not accepts_no_guide { fail Refusal.no_guide }
 
-  underfoot = Underfoot { lane: step.lane, from: step.from, warned_of: Frozen.of(walk.first_gap()) }
+  underfoot = Underfoot {
+    lane: step.lane,
+    from: step.from,
+    warned_stretch: Frozen.of(walk.lanes_of_stretch_ahead()),
+  }
+
   @walks[carrier] = Walk { ..walk, landmark: step.to, underfoot, ahead: copy ahead[1..] }
 }
 
@@ -488,7 +493,7 @@ pub fn Relay.way_on(self, earlier: Relay, carrier: Caller) -> Name? {
 
   walk = try @walks.get(carrier)
   step = try walk.current_step()
-  if walk.guide is none and not earlier.walks[carrier].is_warned_of(walk.first_gap()) {
+  if walk.guide is none and not earlier.walks[carrier].is_warned_of(walk.lanes_of_stretch_ahead()) {
     return none
   }
 

@@ -61,7 +61,7 @@ pub type Switchboard {
   claim every carrier, walk in @relay.walks {
     if walk.guide is none and walk.underfoot is none and walk.current_step() is not none {
       @outboxes.last_prompts.get(carrier) is some(:no_guide(stretch))
-        and notices.is_first_gap(stretch, walk, @relay.atlas)
+        and notices.names_stretch_ahead(stretch, walk, @relay.atlas)
     }
   }
 
@@ -299,7 +299,7 @@ data Onward { carrier: Caller, toward: Name }
 fn Switchboard.commit(edit self, edit tx: Tx, take after: Relay, onward: Onward? = none) {
   proved require after.guides_leave_rightly(@relay.value) and after.atlas.grew_from(@relay.atlas)
   proved require after.strands_nobody() and after.misleads_nobody() and after.cuts_nobody_off()
-  proved require after.keeps_warnings(@relay.value)
+  proved require after.keeps_warned_stretches(@relay.value)
   proved require onward is not some(way) or way.is_allowed(@relay.value, after)
   claim Relay.set_off never failed
   claim match onward {

@@ -24,10 +24,11 @@ data Phone {
   walk_number: Int = 0,  // An earlier walk has a lower one.
   landmark: Text = "",   // The last one that the carrier was at.
   is_on_a_lane: Bool = false,
-  heading: Text = "",          // Where they last set off for.
-  prompt: List<Text> = [],     // The words of the line that said what to do now.
-  warning: Set<Lane> = Set(),  // The stretch that they last set off along, if it had no guide.
-  heard: List<Text> = [],      // After the last line.
+  heading: Text = "",       // Where they last set off for.
+  prompt: List<Text> = [],  // The words of the line that said what to do now.
+  // The stretch that they last set off along, if it had no guide.
+  warned_stretch: Set<Lane> = Set(),
+  heard: List<Text> = [],  // After the last line.
   route: List<ToldStep> = [],
   visits: List<Text> = [],   // The landmarks that they've been at since the count began.
   held: List<Text>? = none,  // If the route keeps its lanes, its landmarks from the last on.
@@ -338,10 +339,10 @@ fn Day.send(edit self, name: Str, line: Str) {
     }
     ["GO" | "ALONE", to] => {
       expect not @blocked.has(lane(phone.landmark, to))  // Rule 5
-      phone.warning = Set()
+      phone.warned_stretch = Set()
       if phone.partner is none {  // Rule 2
         expect line == "ALONE {to}" and phone.prompt[..3] == ["NO-GUIDE", phone.landmark, to]
-        phone.warning = lanes_along(phone.prompt[1..])
+        phone.warned_stretch = lanes_along(phone.prompt[1..])
       }
 
       phone.is_on_a_lane = true
@@ -402,8 +403,13 @@ fn line_to_go_on(was: Phone, now: Phone) -> Text? {
   [keyword, _, to, ..] = now.prompt else return none
   if keyword == "NEXT" { return "GO {to}" }
   stretch = lanes_along(now.prompt[1..])
-  gaps = Set.of(was.route.filter(step => step.guide is none).map(step => lane(step.from, step.to)))
-  if was.warning.has_all(stretch) and gaps.has_all(stretch) { "ALONE {to}" } else { none }
+  unguided =
+    Set.of(was.route.filter(step => step.guide is none).map(step => lane(step.from, step.to)))
+  if was.warned_stretch.has_all(stretch) and unguided.has_all(stretch) {
+    "ALONE {to}"
+  } else {
+    none
+  }
 }
 
 // Why a SAY or a TELL should be refused.
@@ -650,8 +656,9 @@ fn Day.check_turn(self, name: Text, earlier: Map<Text, Phone>) {
   }
 }
 
-// Even with this guide, the waiting carrier has a best route that begins with a gap. A guide isn't
-// kept for a later lane, so they may go to someone else, and leave the carrier's route as it was.
+// Even with this guide, the waiting carrier has a best route that begins with a stretch. A guide
+// isn't kept for a later lane, so they may go to someone else, and leave the carrier's route as it
+// was.
 fn Day.may_begin_alone(self, phone: Phone, guide: Text, earlier: Map<Text, Phone>) -> Bool {
   if phone.stops.is_empty() { return false }
   ["NO-GUIDE", from, to, ..] = phone.prompt else return false

@@ -1,4 +1,7 @@
 // One carrier's walk, to a single destination or round several stops.
+//
+// A stretch is a run of lanes that have no guide, up to the next guide on the route or to its end.
+// A ROUTE shows one as a GAP, and a NO-GUIDE warns the carrier of the one that's just ahead.
 import ./atlas { Atlas, LandmarkId, LaneId }
 import ./caller { Caller }
 import ./planner { Step, can_reach, has_same_lanes, has_way_to_a_stop, leads_to_a_stop }
@@ -12,7 +15,7 @@ pub data Underfoot {
   is_turning_back: Bool = false,
   // If they set off without a guide, the stretch that they were warned of, from this lane on.
   // It's frozen so that other callers' lines don't copy it.
-  warned_of: Frozen<List<LaneId>>,
+  warned_stretch: Frozen<List<LaneId>>,
 }
 
 pub data Walk {
@@ -102,8 +105,8 @@ pub spec fn Walk.is_turn_of(self, was: Walk) -> Bool {
     and @ahead is none
 }
 
-// These are all the lanes ahead, up to the next guide or the end.
-pub spec fn Walk.has_first_gap(self, lanes: [LaneId]) -> Bool {
+// These are the lanes of the stretch ahead.
+pub spec fn Walk.has_stretch_ahead(self, lanes: [LaneId]) -> Bool {
   steps = @ahead else return lanes.size == 0
   lanes.size <= steps.size
     and (every i, lane in lanes { steps[i].lane == lane and steps[i].guide is none })
@@ -112,13 +115,13 @@ pub spec fn Walk.has_first_gap(self, lanes: [LaneId]) -> Bool {
 
 // The same, from the lane underfoot.
 pub spec fn Walk.is_on_stretch(self, lanes: [LaneId]) -> Bool {
-  @underfoot is some(entered) and lanes.first() == entered.lane and @has_first_gap(lanes[1..])
+  @underfoot is some(entered) and lanes.first() == entered.lane and @has_stretch_ahead(lanes[1..])
 }
 
 // The carrier was warned of this lane, and it's on their route with no guide.
 pub spec fn Walk.expects_no_guide(self, lane: LaneId) -> Bool {
   @underfoot is some(entered)
-    and entered.warned_of.value.has(lane)
+    and entered.warned_stretch.value.has(lane)
     and ((entered.lane == lane and @guide is none)
       or (@ahead is some(steps) and any step in steps { step.lane == lane and step.guide is none }))
 }
@@ -136,13 +139,17 @@ pub fn Walk.route(self) -> List<Step> {
   steps
 }
 
-// The lanes ahead, up to the first that has a guide.
-pub fn Walk.first_gap(self) -> List<LaneId> {
-  claim @has_first_gap(result)
-
+// The stretch that begins at `landmark`. It's empty if the next lane has a guide.
+pub fn Walk.stretch_ahead(self) -> [Step] {
   steps = @ahead else return []
   size = steps.find_where(step => step.guide is not none) else steps.size
-  steps[..size].map(step => step.lane)
+  steps[..size]
+}
+
+pub fn Walk.lanes_of_stretch_ahead(self) -> List<LaneId> {
+  claim @has_stretch_ahead(result)
+
+  @stretch_ahead().map(step => step.lane)
 }
 
 // Whether a carrier on a lane knows that these lanes have no guide. It isn't enough that they were
@@ -151,9 +158,9 @@ pub fn Walk.is_warned_of(self, lanes: [LaneId]) -> Bool {
   claim result == (@underfoot is not none and every lane in lanes { @expects_no_guide(lane) })
 
   underfoot = @underfoot else return false
-  warned_of = Set.of(underfoot.warned_of.value)
+  warned = Set.of(underfoot.warned_stretch.value)
   unguided = Set.of(@route().filter(step => step.guide is none).map(step => step.lane))
-  lanes.all(lane => warned_of.has(lane) and unguided.has(lane))
+  lanes.all(lane => warned.has(lane) and unguided.has(lane))
 }
 
 // The stop where the route ends. With no way to any, it's the first that's left.

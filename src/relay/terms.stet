@@ -63,17 +63,17 @@ pub spec fn Relay.only_sets_off(self, earlier: Relay, carrier: Caller) -> Bool {
     and now.current_step() == was.current_step()
     and now.underfoot is some(entered)
     and entered.from == was.landmark
-    and entered.warned_of.value == was.first_gap()
-    and (now.guide is not none or now.is_on_stretch(entered.warned_of.value))
+    and entered.warned_stretch.value == was.lanes_of_stretch_ahead()
+    and (now.guide is not none or now.is_on_stretch(entered.warned_stretch.value))
 }
 
 // A carrier on a lane counts as warned of just the stretch that was ahead when they set off.
-pub spec fn Relay.keeps_warnings(self, earlier: Relay) -> Bool {
+pub spec fn Relay.keeps_warned_stretches(self, earlier: Relay) -> Bool {
   every carrier, walk in @walks {
     walk.underfoot is not some(entered)
       or (earlier.walks.get(carrier) is some(was) and match was.underfoot {
-        some(kept) => kept.warned_of.value == entered.warned_of.value
-        none => was.has_first_gap(entered.warned_of.value)
+        some(kept) => kept.warned_stretch.value == entered.warned_stretch.value
+        none => was.has_stretch_ahead(entered.warned_stretch.value)
       })
   }
 }
@@ -85,7 +85,7 @@ pub spec fn Relay.may_go_on(self, earlier: Relay, carrier: Caller, toward: Name)
     and @atlas.is_named(next.to, toward)
     and (walk.guide is not none
       or (earlier.walks.get(carrier) is some(was)
-        and every lane in walk.first_gap() { was.expects_no_guide(lane) }))
+        and every lane in walk.lanes_of_stretch_ahead() { was.expects_no_guide(lane) }))
 }
 
 // The carrier has arrived, or has no way, or doesn't expect a lane that comes before their next
@@ -95,7 +95,7 @@ pub spec fn Relay.must_stop(self, earlier: Relay, carrier: Caller) -> Bool {
   walk.current_step() is none
     or (walk.guide is none
       and earlier.walks.get(carrier) is some(was)
-      and any lane in walk.first_gap() { not was.expects_no_guide(lane) })
+      and any lane in walk.lanes_of_stretch_ahead() { not was.expects_no_guide(lane) })
 }
 
 // ## Who is busy (rule 3)

@@ -50,11 +50,12 @@ spec fn Switchboard.only_goes_on_if_warned(self, earlier: Switchboard, carrier: 
   if @relay.walks.get(carrier) is some(walk)
       and walk.underfoot is some(entered)
       and walk.guide is none {
-    walk.is_on_stretch(entered.warned_of.value) and every lane in entered.warned_of.value {
-      was_named(earlier.outboxes, carrier, lane, @relay.atlas)
-        and earlier.relay.walks.get(carrier) is some(was)
-        and was.expects_no_guide(lane)
-    }
+    walk.is_on_stretch(entered.warned_stretch.value)
+      and every lane in entered.warned_stretch.value {
+        was_named(earlier.outboxes, carrier, lane, @relay.atlas)
+          and earlier.relay.walks.get(carrier) is some(was)
+          and was.expects_no_guide(lane)
+      }
   }
 }
 
@@ -78,14 +79,15 @@ spec fn Switchboard.stands_or_goes_on(
 // Each lane that a carrier on a lane is taken to have been warned of, their last NO-GUIDE did name.
 spec fn has_warned(outboxes: Outboxes, relay: Relay) -> Bool {
   every carrier, walk in relay.walks {
-    walk.underfoot is not some(entered)
-      or every lane in entered.warned_of.value { was_named(outboxes, carrier, lane, relay.atlas) }
+    walk.underfoot is not some(entered) or every lane in entered.warned_stretch.value {
+      was_named(outboxes, carrier, lane, relay.atlas)
+    }
   }
 }
 
 // The last NO-GUIDE that the carrier was sent named this lane.
 spec fn was_named(outboxes: Outboxes, carrier: Caller, lane: LaneId, atlas: Atlas) -> Bool {
-  outboxes.last_warnings.get(carrier) is some(stretch) and is_along(stretch, atlas, lane)
+  outboxes.last_stretches.get(carrier) is some(stretch) and is_along(stretch, atlas, lane)
 }
 
 // The carrier stands at a landmark, and may go on from it without a prompt.
