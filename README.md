@@ -125,7 +125,7 @@ These hold while the relay runs, whatever commands callers send, in any order. T
 10. A stop only leaves a carrier's list by their own `AT`, `ON` or `SKIP` that names it, or when they cancel or their call ends. An `AT` or an `ON` that's accepted at a stop crosses it off. On a round it gets one `STOP`, with the number left, and no other line gets one. `ARRIVED` is sent just when an `AT` or an `ON` leaves no stop. An `ON` then sets the carrier off if their next lane has a guide. If it has none, it does so just when the stretch lies within the one that they last set off along, and their route until then had no guide for any of it. `AT` never sets them off.
 11. A `SAY` or a `TELL` adds nothing to what anyone else is sent, unless they're the speaker's first partner on this call, or one whom an accepted `TELL` of the speaker's has named. A `TELL` reaches nobody of another name. Just when either is refused is only tested.
 
-Of rule 13, it's proved that each lane that a carrier walks to its end crosses off a stop or brings them nearer to one. That is, a route that keeps its lanes is a lane shorter, and otherwise a visit is counted, and a landmark's third makes the route keep its lanes. Setting off undoes none of that, and nor does another carrier's hang-up, or anyone else's line but a `KNOW`, a `BLOCKED`, a `CLEAR` or a guide's `BYE`. That these steps add up to arriving is only tested, and so is what frees a route.
+Of rule 13, it's proved that each lane that a carrier walks to its end crosses off a stop or brings them nearer to one. That is, a held route is a lane shorter, and otherwise a visit is counted, and a landmark's third holds the route. Setting off undoes none of that, and nor does another carrier's hang-up, or anyone else's line but a `KNOW`, a `BLOCKED`, a `CLEAR` or a guide's `BYE`. That these steps add up to arriving is only tested, and so is what frees a route.
 
 It's also proved that:
 - A carrier who has no walk can begin one from any landmark on the map: a `WALK` to another, or a `ROUND` of up to 100 others. `GO` or `ALONE` along the next lane is accepted, as the prompt allows.
@@ -143,7 +143,7 @@ It's also proved that:
 - They cover commands that finish. Indexes and sums are checked at run time, and the planner panics if its search misses a way that exists. A panic ends that call and undoes the command. A hang-up that's undone is tried again before anyone's next line, so a panic in one would end other calls.
 
 ## What's only tested
-- **That a route is the best one (rule 6).** The planner is compared with a search of every path on small maps, which also checks that a tie goes to the stop named first. On random days, each route that's announced or kept at a landmark, or after an `ADD` or a `SKIP`, is compared with a slow model, and so is a waiting carrier's after every line. For a route that keeps its lanes, that's the best guides for them. NOTES.md gives the cases in which a route can fall short, when one line replans several carriers.
+- **That a route is the best one (rule 6).** The planner is compared with a search of every path on small maps, which also checks that a tie goes to the stop named first. On random days, each route that's announced or kept at a landmark, or after an `ADD` or a `SKIP`, is compared with a slow model, and so is a waiting carrier's after every line. For a held route, that's the best guides for them. NOTES.md gives the cases in which a route can fall short, when one line replans several carriers.
 - **That a carrier arrives (rule 13),** on random maps where two rivals keep taking the guides whom they need next.
 - **What callers hear.** The random days, with rounds and without, check all the rules but 12 and 13 from that alone. They also check that every change of route or guide is announced, that a waiting carrier is sent no needless route, that nobody is turned back without cause, that a blocked lane is announced once, to the carrier and to the guide of one who's on it, that a freed guide goes to whoever waited first, that `STOP` comes straight after its `OK`, that `LEFT` has the stops in the order named, that words arrive, and that what's said makes no difference to anything else that's heard.
 - **That `ON` says what `AT` does.** On random days, each `ON` is compared with an `AT` and then a `GO` or an `ALONE`, in its refusal, in what it changes and in what everyone hears. That also checks that a warning counts for as long as NOTES.md says.

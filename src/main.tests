@@ -1553,7 +1553,7 @@ test "HELP lists ON, and it's refused as AT is" with scenarios {
   })
 }
 
-// ## Routes that keep their lanes
+// ## Held routes
 
 // Pat and Sam have each turned round twice, because the other had the guide that they needed next.
 // Each has just set off from their start for the third time.
@@ -1655,7 +1655,7 @@ test "a better way is passed up from the third time at a landmark, counting the 
   with_pat_dithering(times, () => { expect takes_the_short_cut() == (times < 2) })
 }
 
-test "a route is looked at as usual that third time, and then keeps its lanes" with scenarios {
+test "a route is looked at as usual that third time, and is then held" with scenarios {
   with_pat_dithering(1, () => {
     _ = send("pat", "GO bakery")
     _ = send("ana", "KNOW bakery mill")
@@ -1664,7 +1664,7 @@ test "a route is looked at as usual that third time, and then keeps its lanes" w
   })
 }
 
-test "a route that keeps its lanes still gets the best guides for them" with scenarios {
+test "a held route still gets the best guides for its lanes" with scenarios {
   with_pat_dithering(2, () => {
     guide("ed", ["bakery oak", "bakery chapel mill oak"])
     expect walk_to("pat", "bakery") == ["OK", "NEXT bakery chapel"]
@@ -1674,7 +1674,7 @@ test "a route that keeps its lanes still gets the best guides for them" with sce
   })
 }
 
-test "only what bears on a route frees it, and then the count starts again" with scenarios {
+test "only what bears on a route frees it, and then visits are counted afresh" with scenarios {
   (who, line, frees) = each(
     ("pat", "ADD pier", true),
     ("pat", "SKIP ferry", true),
@@ -1713,7 +1713,7 @@ test "a held route passes up a guide for another way, until the walk is begun ag
   })
 }
 
-test "crossing off a stop starts the count again" with scenarios {
+test "crossing off a stop has visits counted afresh" with scenarios {
   with_village(() => {
     _ = send("pat", "ROUND well bakery pump oak")
     for _ in 0..2 { go_back_to_the_well() }

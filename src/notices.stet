@@ -80,7 +80,7 @@ pub fn between(before: Relay, after: Relay) -> List<Notice> {
   proved require after.guides_leave_rightly(before)
   claim are_true(result, after)
 
-  // A carrier whose walk has changed in more than its stops and its count is told what to do now,
+  // A carrier whose walk has changed in more than its stops and its visits is told what to do now,
   // if they have a lane to go along.
   claim every carrier, walk in after.walks {
     (before.walks.get(carrier) is some(was)
@@ -109,7 +109,7 @@ pub fn between(before: Relay, after: Relay) -> List<Notice> {
   notices
 }
 
-// Any change to a walk is news, except one to its stops or its count that leaves the route as it
+// Any change to a walk is news, except one to its stops or its visits that leaves the route as it
 // was. With no route, the carrier was told of the first stop.
 fn has_news(earlier: read Walk?, walk: Walk) -> Bool {
   was = earlier else return true

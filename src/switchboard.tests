@@ -30,8 +30,8 @@ data Phone {
   warned_stretch: Set<Lane> = Set(),
   heard: List<Text> = [],  // After the last line.
   route: List<ToldStep> = [],
-  visits: List<Text> = [],   // The landmarks that they've been at since the count began.
-  held: List<Text>? = none,  // If the route keeps its lanes, its landmarks from the last on.
+  visits: List<Text> = [],   // The landmarks that they've been at since the route was freed.
+  held: List<Text>? = none,  // If the route is held, its landmarks from the last on.
   no_way_from: Text? = none,
   next_stop: Text? = none,           // As the last NEXT-STOP or NO-WAY named it.
   reply: List<Text> = [],            // What the last line has to get first.
@@ -188,7 +188,7 @@ fn choose_tell(edit rng: random.Rng, line: Str, phone: Phone) -> Text? {
   "TELL {if rng.below(3) > 0 { phone.partner else anyone } else { anyone }} {words}"
 }
 
-// Carriers keep setting off and going back, until their routes keep their lanes.
+// Carriers keep setting off and going back, until their routes are held.
 fn choose_dither(edit rng: random.Rng, phone: Phone) -> Text? {
   [_, from, to, ..] = phone.prompt else return none
   if phone.held is not none or rng.below(5) == 0 { return none }
@@ -973,7 +973,7 @@ test "a long day has every kind of notice" {
     == ["LEFT", "NEXT-STOP", "STOP"]
 }
 
-test "a long day of dithering has many routes that keep their lanes" {
+test "a long day of dithering has many held routes" {
   expect play(1, 5_000, has_dithering: true).hold_count >= 20
 }
 

@@ -30,7 +30,7 @@ pub data Walk {
   // The best route may lead to and fro as other carriers take guides. So once the carrier has been
   // at one landmark too often, their route is held: it keeps its lanes, and only its guides change.
   is_held: Bool = false,
-  visits: Frozen<List<LandmarkId>>,  // Each landmark that they've been at since the count began.
+  visits: Frozen<List<LandmarkId>>,  // Where they've been since the route was last freed.
 } where is_round or stops.size <= 1
 
 // The lane underfoot and the route ahead take the carrier to one of their stops without a break.
@@ -57,7 +57,7 @@ pub spec fn Walk.has_stops_of(self, was: Walk) -> Bool {
   @stops == was.stops and @is_round == was.is_round
 }
 
-pub spec fn Walk.has_count_of(self, was: Walk) -> Bool {
+pub spec fn Walk.has_visits_and_hold_of(self, was: Walk) -> Bool {
   @is_held == was.is_held and @visits.value == was.visits.value
 }
 
@@ -77,7 +77,7 @@ pub spec fn Walk.has_lanes_ahead_of(self, was: Walk) -> Bool {
 // end of a lane.
 pub spec fn Walk.is_replan_of(self, was: Walk) -> Bool {
   @has_stops_of(was)
-    and @has_count_of(was)
+    and @has_visits_and_hold_of(was)
     and (not was.is_held or @has_lanes_ahead_of(was))
     and @landmark == was.landmark
     and @underfoot == was.underfoot
@@ -100,7 +100,7 @@ pub spec fn Walk.is_turn_of(self, was: Walk) -> Bool {
     and @underfoot == Underfoot { ..entered, from: was.landmark, is_turning_back: true }
     and @landmark == entered.from
     and @has_stops_of(was)
-    and @has_count_of(was)
+    and @has_visits_and_hold_of(was)
     and @guide == was.guide
     and @ahead is none
 }
@@ -183,7 +183,7 @@ pub fn Walk.count_visit(edit self) {
   @is_held = count >= visits_before_holding and @ahead is not none
 }
 
-// The route may take other lanes again, and the count starts from where the carrier is.
+// The route may take other lanes again, and visits are counted afresh from where the carrier is.
 pub fn Walk.free_route(edit self) {
   @is_held = false
   @visits = Frozen.of(if @underfoot is none { [@landmark] } else { [] })
@@ -243,7 +243,7 @@ pub fn Walk.counts_on(self, guides: Set<Caller>) -> Bool {
   @ahead is some(steps) and steps.any(step => step.guide is some(guide) and guides.has(guide))
 }
 
-// The route keeps its lanes, and those that had one of these guides now have none.
+// Each lane of the route that had one of these guides now has none.
 pub fn Walk.strike_off(edit self, guides: Set<Caller>) {
   claim not @counts_on(guides)
   claim old @ahead is none or @has_lanes_ahead_of(old self)
@@ -260,7 +260,8 @@ pub fn Walk.strike_off(edit self, guides: Set<Caller>) {
 // Drops any guide who has hung up, and the route too if one of them was on it. It's freed if it has
 // any of the lanes that they knew.
 pub fn Walk.lose_guides(edit self, gone: Set<Caller>, their_lanes: Set<LaneId>) {
-  claim @has_count_of(old self) or any step in (old self).route() { their_lanes.has(step.lane) }
+  claim @has_visits_and_hold_of(old self)
+    or any step in (old self).route() { their_lanes.has(step.lane) }
   claim not @is_held
     or (old @is_held and every step in (old self).route() { not their_lanes.has(step.lane) })
   claim @ahead == old @ahead

@@ -1,4 +1,4 @@
-// Every carrier's route keeps its lanes, and runs the whole length of the map. This checks that the
+// Every carrier's route is held, and runs the whole length of the map. This checks that the
 // built relay finishes the lines that change all of their guides, and that free them.
 import ./calls { Phone, dial, landmark, lane_count, lanes_per_guide }
 

@@ -55,7 +55,7 @@ pub spec fn Relay.only_sets_off(self, earlier: Relay, carrier: Caller) -> Bool {
     and was.underfoot is none
     and @walks.get(carrier) is some(now)
     and now.has_stops_of(was)
-    and now.has_count_of(was)
+    and now.has_visits_and_hold_of(was)
     and was.ahead is some(steps)
     and steps.size > 0
     and now.ahead is some(rest)
