@@ -1,9 +1,10 @@
 // What has to be true of each turn of a random day. The numbers are the rules in NOTES.md. A check
-// changes nothing, and none depends on another.
+// changes nothing, and only lets the relay off by one of the excuses in excuses.tests.
 import ../refusal { Refusal }
+import ./best_routes { best_score, can_reach, score_of }
+import ./excuses
 import ./model {
-  Lane, Model, Phone, ToldStep, ToldWalk, Turn, guide_names, landmarks, lane, lanes_along,
-  steps_along, words_of,
+  Lane, Model, Phone, ToldStep, ToldWalk, Turn, guide_names, lane, steps_along, words_of,
 }
 
 pub fn check_turn(turn: Turn) {
@@ -310,12 +311,12 @@ fn Turn.check_place_in_line(self, name: Text) {
     guide = other.partner else continue
     if other.walk.number > phone.walk.number and @before.phones[other_name].partner != guide {
       expect not @after.phones[guide].knows.has(lane(from, to))
-        or may_begin_alone(self, name, guide)
+        or excuses.may_begin_alone(self, name, guide)
     }
   }
 }
 
-// ## Rule 6, against a slow model
+// ## Rule 6, against the slow model
 
 // A route is the best with the guides who are free after the line. It can't count on one who was
 // busy throughout.
@@ -323,11 +324,11 @@ fn Turn.check_fresh_route(self, name: Text) {
   phone = @after.phones[name]
   first = phone.walk.route.first() else return
   guides = guide_names.filter(guide => {
-    @after.is_free_for(guide, name) and not may_leave_out(self, name, guide)
+    @after.is_free_for(guide, name) and not excuses.may_leave_out(self, name, guide)
   })
 
   // Only the handover is excused. From the new guide on, the route still has to be the best.
-  is_excused = was_handed_over_in_vain(self, name, guides)
+  is_excused = excuses.was_handed_over_in_vain(self, name, guides)
   own_guide = if is_excused { phone.partner } else { @before.phones[name].partner }
 
   // A guide stays to the end of a lane.
@@ -336,7 +337,7 @@ fn Turn.check_fresh_route(self, name: Text) {
   }
 
   best = best_score(@after, phone.walk, own_guide, guides) else panic("the route is a way there")
-  if may_fall_short(self, name) { return }
+  if excuses.may_fall_short(self, name) { return }
   expect score_of(own_guide, phone.walk.route) <= best
   for step in phone.walk.route {
     guide = step.guide else continue
@@ -349,7 +350,7 @@ fn Turn.check_fresh_route(self, name: Text) {
 fn Turn.check_kept_route(self, name: Text) {
   (was, walk) = (@before.phones[name], @after.phones[name].walk)
   last = was.walk.route.last() else return
-  if may_be_upset(self, name) { return }
+  if excuses.may_be_upset(self, name) { return }
   guides = guide_names.filter(guide => @before.is_free_for(guide, name))
   ahead = was.walk.route[Int(was.walk.is_on_a_lane)..]
   if @is_route_announced(name) and walk.stops.has(last.to) and @after.can_be_walked(ahead, guides) {
@@ -377,180 +378,4 @@ fn Model.can_be_walked(self, route: [ToldStep], guides: [Text]) -> Bool {
   route.all(step => {
     not @blocked.has(step.lane()) and (step.guide is not some(guide) or guides.has(guide))
   })
-}
-
-// ## The slow model
-
-fn can_reach(model: Model, from: Str, stops: [Text]) -> Bool {
-  var reached = Set<Text>()
-  reached.add(from)
-  for _ in landmarks {
-    for (a, b) in model.lanes.difference(model.blocked) {
-      if reached.has(a) or reached.has(b) { reached.extend([a, b]) }
-    }
-  }
-
-  stops.any(stop => reached.has(stop))
-}
-
-// The lanes without a guide, the changes of guide, and the lanes.
-type Score = (Int, Int, Int)
-
-fn add_step(score: Score, before: Text?, guide: Text?) -> Score {
-  is_change = guide is not none and guide != before
-  (score.0 + Int(guide is none), score.1 + Int(is_change), score.2 + 1)
-}
-
-fn score_of(first_guide: Text?, route: [ToldStep]) -> Score {
-  var score: Score = (0, 0, 0), before = first_guide
-  for step in route {
-    score = add_step(score, before, step.guide)
-    before = step.guide
-  }
-
-  score
-}
-
-// The best way to each landmark with each guide, or with nobody.
-type Ways = Map<(Text, Text?), Score>
-
-fn lanes_open_to(model: Model, walk: ToldWalk) -> Set<Lane> {
-  walk.held.map(held => lanes_along(held)) else model.lanes.difference(model.blocked)
-}
-
-// The best that these guides can do for a carrier who had `own_guide`. On a lane, that's from the
-// start of it, and one of them may step in if the carrier's own isn't on the line.
-fn best_score(model: Model, walk: ToldWalk, own_guide: Text?, guides: [Text]) -> Score? {
-  var ways = Ways()
-  if not walk.is_on_a_lane {
-    ways[(walk.landmark, own_guide)] = (0, 0, 0)
-  } else if own_guide is some(guide) and model.phones.has(guide) {
-    ways[(walk.route[0].to, own_guide)] = (0, 0, 1)
-  } else {
-    underfoot = walk.route[0]
-    ways[(underfoot.to, none)] = (1, 0, 1)
-    for guide in guides {
-      if model.phones[guide].knows.has(underfoot.lane()) { ways[(underfoot.to, guide)] = (0, 1, 1) }
-    }
-  }
-
-  best_score_from(ways, model, walk, guides)
-}
-
-// Goes on from these ways, a lane at a time, until none can be bettered.
-fn best_score_from(take ways: Ways, model: Model, walk: ToldWalk, guides: [Text]) -> Score? {
-  var steps = List<ToldStep>()
-  for (a, b) in lanes_open_to(model, walk) {
-    steps.append(steps_along([a, b, a], none))
-    for guide in guides {
-      if model.phones[guide].knows.has((a, b)) { steps.append(steps_along([a, b, a], guide)) }
-    }
-  }
-
-  var unexplored = ways.keys()
-  while unexplored.pop() is some(way) {
-    for step in steps {
-      if step.from != way.0 { continue }
-      score = add_step(ways[way], way.1, step.guide)
-      next = (copy step.to, copy step.guide)
-      if ways.get(next) is some(known) and known <= score { continue }
-      ways[next] = score
-      unexplored.insert(0, next)
-    }
-  }
-
-  ways.entry_list().filter(entry => walk.stops.has(entry.key.0)).map(entry => entry.value).min()
-}
-
-// ## Excuses
-
-// The line took several guides from their carriers, and this guide wasn't free before it.
-fn may_leave_out(turn: Turn, carrier: Text, guide: Text) -> Bool {
-  let_go = guide_names.count(name => {
-    turn.before.phones.get(name)?.partner is some(partner)
-      and turn.after.phones.get(name) is some(now)
-      and now.partner != partner
-  })
-
-  let_go > 1 and not turn.before.is_free_for(guide, carrier)
-}
-
-// The line broke the routes of several carriers who had guides, and this is one of them.
-fn may_fall_short(turn: Turn, carrier: Text) -> Bool {
-  replanned = turn.before.phones.keys().filter(name => {
-    turn.after.phones.has(name)
-      and turn.before.phones[name].partner is not none
-      and has_lost_route(turn, name)
-  })
-
-  replanned.size > 1 and replanned.has(carrier)
-}
-
-// The line broke this carrier's route, and they were handed over to a new guide. With the guides
-// whom waiting carriers then took, as well as these, that would have been on a best route.
-fn was_handed_over_in_vain(turn: Turn, carrier: Text, guides: [Text]) -> Bool {
-  (before, after) = (turn.before, turn.after)
-  (some(from), some(to)) =
-    (before.phones[carrier].partner, after.phones[carrier].partner) else return false
-  if from == to or not after.phones.has(from) or not has_lost_route(turn, carrier) { return false }
-  taken = guide_names.filter(guide => {
-    after.phones.get(guide)?.partner is some(other)
-      and other != carrier
-      and before.phones[other].is_waiting()
-  })
-
-  walk = after.phones[carrier].walk
-  var kept = Ways(), handed_over = Ways()
-  kept[(walk.landmark, from)] = (0, 0, 0)
-  for next in landmarks {
-    if after.phones[to].knows.difference(after.blocked).has(lane(walk.landmark, next)) {
-      handed_over[(next, to)] = (0, 1, 1)
-    }
-  }
-
-  not taken.is_empty()
-    and best_score_from(handed_over, after, walk, guides + taken)
-      == best_score_from(kept, after, walk, guides + taken)
-}
-
-// A guide on the route has just hung up, or a report has shut a lane ahead or turned them back.
-fn has_lost_route(turn: Turn, carrier: Text) -> Bool {
-  (was, walk) = (turn.before.phones[carrier].walk, turn.after.phones[carrier].walk)
-  ahead = was.route.last_items(max(was.route.size - Int(was.is_on_a_lane), 0))
-  is_turned = walk.prompt is ["TURN-BACK", ..] and was.prompt is not ["TURN-BACK", ..]
-  was.route.any(step => step.guide is some(guide) and not turn.after.phones.has(guide))
-    or ahead.any(step => step.lane() == turn.newly_blocked())
-    or (turn.report() is not none and is_turned)
-}
-
-// The carrier had a guide, and their ADD or SKIP has put someone else through. That may have upset
-// the better route that they let the guide go for, and led to one that's no better than before.
-fn may_be_upset(turn: Turn, carrier: Text) -> Bool {
-  turn.before.phones[carrier].partner is not none and turn.after.phones.any((other, now) => {
-    other != carrier
-      and now.is_walking()
-      and now.partner is not none
-      and turn.before.phones[other].partner is none
-  })
-}
-
-// Even with this guide, the waiting carrier has a best route that begins with a stretch. So the
-// guide may go to someone else, and leave the carrier's route as it was.
-fn may_begin_alone(turn: Turn, carrier: Text, guide: Text) -> Bool {
-  (before, after) = (turn.before, turn.after)
-  walk = after.phones[carrier].walk
-  ["NO-GUIDE", from, to, ..] = walk.prompt else return false
-  taken = guide_names.filter(name => {
-    after.phones.get(name)?.partner is some(partner) and before.phones.get(name)?.partner != partner
-  })
-
-  var guided = Ways(), alone = Ways()
-  guided[(to, guide)] = (0, 1, 1)
-  for next in landmarks {
-    if lanes_open_to(after, walk).has(lane(from, next)) { alone[(next, none)] = (1, 0, 1) }
-  }
-
-  best_score_from(alone, after, walk, after.free_guides() + taken) is some(best_alone)
-    and best_score_from(guided, after, walk, after.free_guides() + [guide]) is some(best_guided)
-    and best_alone <= best_guided
 }
