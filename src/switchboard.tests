@@ -1,7 +1,9 @@
 // Random days on a small hillside. Each turn does one thing to the switchboard, brings a model of
 // what callers know up to date (days/model.tests), and then checks the rules (days/checks.tests).
 import random
+import ./days/best_routes { best_score, score_of }
 import ./days/checks { check_turn }
+import ./days/excuses
 import ./days/model {
   Event, Model, Phone, ToldWalk, Turn, carrier_names, guide_names, landmarks, lanes_along, words_of,
 }
@@ -296,17 +298,6 @@ test "a carrier who follows every prompt arrives, whatever the others do" (seed:
   for later in 0..20 { expect walk_against_rivals(seed +% u64(later)) }
 }
 
-test "a route may fall short when one line replans several carriers who have guides" {
-  _ = play(940323560014394652, 150)
-
-  // One route counts on a guide whom another carrier lets go, and then takes back.
-  _ = play(3177, 60)
-}
-
-test "a handover may be needless when a waiting carrier takes the guide that it was for" {
-  _ = play(26247, 300)
-}
-
 test "what's said on a call makes no difference to anything else that's heard" (seed: u64) {
   for has_rounds in [false, true] {
     expect play(seed, 150, "left", has_rounds).overheard
@@ -326,6 +317,91 @@ test "a long day has every kind of notice" {
 test "a long day of dithering has many held routes" {
   expect play(1, 5_000, has_dithering: true).model.hold_count >= 20
 }
+
+// ## Days that need an excuse
+
+// Everyone dials in and sends these lines, each of which begins with its sender's name. Returns the
+// last turn.
+fn play_lines(lines: [Str]) -> Turn {
+  var day = Day {}, last: Turn? = none
+  for name in guide_names + carrier_names { day.dial_in(name) }
+
+  for line in lines {
+    (name, some(command)) = line.cut(' ') else panic("a line has a command")
+    last = day.send(name, command)
+  }
+
+  last else panic("a day has a line")
+}
+
+// The guides who are now free would give this carrier a better route than the one they've heard.
+fn falls_short(turn: Turn, carrier: Text) -> Bool {
+  (own_guide, walk) = (turn.before.phones[carrier].partner, turn.after.phones[carrier].walk)
+  guides = guide_names.filter(guide => turn.after.is_free_for(guide, carrier))
+  best_score(turn.after, walk, own_guide, guides) is some(best)
+    and best < score_of(own_guide, walk.route)
+}
+
+test "when one line replans several carriers with guides, one may miss a guide who was free" {
+  turn = play_lines([
+    "cy KNOW h f g e",
+    "tam WALK g f",
+    "di KNOW f g h",
+    "ana KNOW g e c d f",
+    "sam WALK f h",
+    "di BLOCKED f g",
+  ])
+
+  // Ana could take Tam all the way.
+  expect turn.lines_heard("tam", "LEG") == ["LEG di g h", "LEG cy h f"]
+  expect falls_short(turn, "tam") and excuses.may_fall_short(turn, "tam")
+}
+
+test "when one line replans several carriers with guides, one may count on a guide who's busy" {
+  turn = play_lines([
+    "bo KNOW g h",
+    "ana KNOW b d",
+    "cy KNOW c e",
+    "di KNOW c d",
+    "pat WALK c h",
+    "di KNOW d f e g h",
+    "sam WALK h b",
+    "sam ALONE g",
+    "tam WALK b g",
+    "sam AT g",
+    "cy KNOW h g e",
+    "bo KNOW c b",
+    "di BLOCKED c d",
+  ])
+
+  // Tam lets Ana go, and takes her back once Sam has been planned.
+  expect turn.lines_heard("sam", "LEG") == ["LEG cy g e", "LEG di e f d", "LEG ana d b"]
+  expect turn.heard["ana"] == [] and turn.after.phones["ana"].partner == "tam"
+  expect falls_short(turn, "sam") and excuses.may_fall_short(turn, "sam")
+}
+
+test "a handover may be needless when a waiting carrier takes the guide that it was for" {
+  turn = play_lines([
+    "ana KNOW a c",
+    "ana BYE",
+    "bo KNOW f e d g h a",
+    "cy KNOW d f",
+    "di KNOW d f",
+    "di KNOW e c",
+    "sam WALK d c",
+    "tam WALK d e",
+    "bo BLOCKED d e",
+  ])
+
+  // Sam leaves Bo for Cy so as to have Di for the last lane, and then Tam takes Di. Without Di, Sam
+  // would have done better to stay with Bo, and go round by g.
+  expect turn.heard["sam"][1..7]
+    == ["HANDOVER d bo cy", "ENDED bo", "ROUTE 3", "LEG cy d f", "LEG bo f e", "GAP e c"]
+  expect turn.after.phones["di"].partner == "tam" and not excuses.may_fall_short(turn, "sam")
+  expect falls_short(turn, "sam") and excuses.was_handed_over_in_vain(turn, "sam", ["bo", "cy"])
+}
+
+// ## Outboxes
 
 test "a caller who falls too far behind is cut off, and never just misses a notice" {
   var day = Day {}, tx = Tx.for_test()
