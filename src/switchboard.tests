@@ -4,6 +4,7 @@ import random
 import ./days/best_routes { best_score, score_of }
 import ./days/checks { check_turn }
 import ./days/excuses
+import ./days/lines { Habit, choose_line, choose_path, pick }
 import ./days/model {
   Event, Model, Phone, ToldWalk, Turn, carrier_names, guide_names, landmarks, lanes_along, words_of,
 }
@@ -131,41 +132,21 @@ fn line_to_go_on(was: ToldWalk, now: ToldWalk) -> Text? {
 
 // ## Random days
 
-fn play(
-  seed: u64,
-  turns: Size,
-  secret: Str = "left",
-  has_rounds: Bool = false,
-  has_on: Bool = false,
-  has_dithering: Bool = false,
-) -> Day {
-  var rng = random.new(seed), tell_rng = random.new(~seed), day = Day {}
-  names = guide_names + carrier_names
+fn play(seed: u64, turns: Size, habits: [Habit] = [], secret: Str = "left") -> Day {
+  var rng = random.new(seed), day = Day {}
   for _ in 0..turns {
-    name = pick(edit rng, names)
+    name = pick(edit rng, guide_names + carrier_names)
     if not day.model.phones.has(name) {
       day.dial_in(name)
     } else if rng.below(25) == 0 {
-      match rng.below(5) {
-        0 | 1 => day.say_bye(name)
-        2 | 3 => day.drop_lines([name])
-        else => day.drop_lines(
-          day.model.phones.keys().filter(other => other == name or rng.below(3) == 0)
-        )
-      }
-    } else if has_dithering and choose_dither(edit rng, day.model.phones[name]) is some(line) {
-      _ = day.send(name, line)
-    } else if has_rounds
-        and choose_round_line(edit rng, name, day.model.phones[name]) is some(line) {
-      _ = day.send(name, line)
+      day.hang_up_somehow(edit rng, name)
     } else {
-      line = choose_line(edit rng, name, day.model.phones[name], secret)
-      if has_on and line.strip_prefix("AT ") is some(landmark) and rng.below(4) > 0 {
+      line = choose_line(edit rng, name, day.model.phones[name], habits, secret)
+      if line.strip_prefix("ON ") is some(landmark) {
         day.send_on(name, landmark)
-        continue
+      } else {
+        _ = day.send(name, line)
       }
-
-      _ = day.send(name, choose_tell(edit tell_rng, line, day.model.phones[name]) else line)
     }
 
     if rng.below(20) == 0 { day.close_after_bye() }
@@ -174,93 +155,32 @@ fn play(
   day
 }
 
-fn pick(edit rng: random.Rng, options: [Text]) -> Text { options[rng.below(options.size)] }
-
-// Lanes join nearby landmarks, so that routes are long. A path may double back, and one that runs
-// off the hillside names a landmark twice, which is refused.
-fn choose_path(edit rng: random.Rng, lanes: Size) -> Text {
-  var at = rng.below(landmarks.size), path = copy landmarks[at]
-  for _ in 0..lanes {
-    at = (at + [-2, -1, 1, 2][rng.below(4)]).clamp(0, landmarks.size - 1)
-    path.add(" {landmarks[at]}")
+// The caller says BYE, or their line drops, perhaps along with others.
+fn Day.hang_up_somehow(edit self, edit rng: random.Rng, name: Text) {
+  match rng.below(5) {
+    0 | 1 => @say_bye(name)
+    2 | 3 => @drop_lines([name])
+    else => @drop_lines(@model.phones.keys().filter(other => other == name or rng.below(3) == 0))
   }
-
-  path
-}
-
-fn choose_line(edit rng: random.Rng, name: Str, phone: Phone, secret: Str) -> Text {
-  pair = choose_path(edit rng, 1)
-  if guide_names.has(name) {
-    if rng.below(12) == 0 {
-      return "BLOCKED {phone.asked.map(((from, to)) => "{from} {to}") else pair}"
-    }
-
-    path = choose_path(edit rng, 2 + rng.below(3))
-    return pick(edit rng, ["KNOW {pair}", "KNOW {path}", "CLEAR {pair}", "SAY {name} {secret}"])
-  }
-
-  if not phone.is_walking() {
-    return "WALK {pick(edit rng, landmarks)} {pick(edit rng, landmarks)}"
-  }
-
-  [_, from, to, ..] = phone.walk.prompt else return pick(edit rng, ["CANCEL", "CLEAR {pair}"])
-  if rng.below(3) > 0 { return "{pick(edit rng, ["GO", "ALONE", "AT", "AT"])} {to}" }
-
-  other = pick(edit rng, landmarks)
-  pick(edit rng, [
-    "BLOCKED {from} {to}",
-    "BLOCKED {pair}",
-    "AT {from}",
-    "ALONE {other}",
-    "SAY {name} {secret}",
-  ])
-}
-
-// Some talk is by TELL, which mostly names the right partner.
-fn choose_tell(edit rng: random.Rng, line: Str, phone: Phone) -> Text? {
-  words = try line.strip_prefix("SAY ")
-  if rng.below(3) > 0 { return none }
-  anyone = pick(edit rng, guide_names + carrier_names)
-  "TELL {if rng.below(3) > 0 { phone.partner else anyone } else { anyone }} {words}"
-}
-
-// Carriers keep setting off and going back, until their routes are held.
-fn choose_dither(edit rng: random.Rng, phone: Phone) -> Text? {
-  [_, from, to, ..] = phone.walk.prompt else return none
-  if phone.walk.held is not none or rng.below(5) == 0 { return none }
-  if phone.walk.is_on_a_lane { "AT {from}" } else { "ALONE {to}" }
-}
-
-// Most walks are rounds, and their stops change now and then.
-fn choose_round_line(edit rng: random.Rng, name: Str, phone: Phone) -> Text? {
-  if guide_names.has(name) or rng.below(4) >= (if phone.is_walking() { 1 } else { 3 }) {
-    return none
-  }
-
-  var stops = pick(edit rng, landmarks)
-  for _ in 0..rng.below(3) { stops.add(" {pick(edit rng, landmarks)}") }
-
-  other = pick(edit rng, landmarks)
-  if not phone.is_walking() { return "ROUND {other} {stops}" }
-  listed = pick(edit rng, phone.walk.stops)
-  pick(edit rng, ["ADD {stops}", "ADD {other}", "SKIP {listed}", "SKIP {other}", "STOPS"])
 }
 
 test "the rules hold all day" (seed: u64) { _ = play(seed, 300) }
 
 test "the rules hold all day with rounds" (seed: u64) {
-  for later in 0..10 { _ = play(seed +% u64(later), 300, has_rounds: true) }
+  for later in 0..10 { _ = play(seed +% u64(later), 300, [:rounds]) }
 }
 
 test "the rules hold all day with ON" (seed: u64) {
-  for later in 0..10 {
-    _ = play(seed +% u64(later), 300, has_rounds: later > 2, has_on: true)
-  }
+  for later in 0..3 { _ = play(seed +% u64(later), 300, [:going_on]) }
+
+  for later in 3..10 { _ = play(seed +% u64(later), 300, [:rounds, :going_on]) }
 }
 
 test "the rules hold all day when carriers keep going back" (seed: u64) {
-  for later in 0..10 {
-    _ = play(seed +% u64(later), 300, has_rounds: later > 4, has_on: true, has_dithering: true)
+  for later in 0..5 { _ = play(seed +% u64(later), 300, [:dithering, :going_on]) }
+
+  for later in 5..10 {
+    _ = play(seed +% u64(later), 300, [:dithering, :rounds, :going_on])
   }
 }
 
@@ -299,9 +219,9 @@ test "a carrier who follows every prompt arrives, whatever the others do" (seed:
 }
 
 test "what's said on a call makes no difference to anything else that's heard" (seed: u64) {
-  for has_rounds in [false, true] {
-    expect play(seed, 150, "left", has_rounds).overheard
-      == play(seed, 150, "upstairs", has_rounds).overheard
+  for habits in [List<Habit>(), [:rounds]] {
+    expect play(seed, 150, habits, "left").overheard
+      == play(seed, 150, habits, "upstairs").overheard
   }
 }
 
@@ -310,12 +230,12 @@ test "a long day has every kind of notice" {
   expect heard.keys().sorted().join(" ")
     == "ARRIVED ASK BLOCKED ENDED GAP HANDOVER HUNG-UP LEG NEXT NO-GUIDE NO-WAY OK ROUTE SAID "
       + "TALKING TURN-BACK WALKING WALKING-ALONE"
-  expect play(1, 5_000, has_rounds: true).keywords_heard.difference(heard).keys().sorted()
+  expect play(1, 5_000, [:rounds]).keywords_heard.difference(heard).keys().sorted()
     == ["LEFT", "NEXT-STOP", "STOP"]
 }
 
 test "a long day of dithering has many held routes" {
-  expect play(1, 5_000, has_dithering: true).model.hold_count >= 20
+  expect play(1, 5_000, [:dithering]).model.hold_count >= 20
 }
 
 // ## Days that need an excuse
