@@ -1,5 +1,5 @@
 // These tests run the real main on a simulated network and clock, so a wait takes no time and a
-// race can be repeated. Each connection is named after its caller.
+// race can be repeated.
 import random
 import shared_state
 import sim
@@ -9,34 +9,58 @@ import server/scenarios {
 }
 import ./atlas { Atlas }
 import ./protocol
+import ./scenes/steps {
+  carrier, exchange, guide, heard_by, long_path, refusal, send, set_off, survey, walk_to,
+  with_hillside, with_village,
+}
 
-fn with_server(scenario: fn()) {
+// ## The relays that scenes run
+
+pub fn with_server(scenario: fn()) {
   scenarios.run(main, settings: ["--listen", "127.0.0.1:8090"], scenario)
 }
 
-// Sends a line on the named connection, and returns the lines that arrive within a second.
-fn send(who: Str, line: Str) -> List<Text> { exchange(who, "{line}\n") }
+// This relay stands still for two minutes, as a slow machine may over one hang-up. Whatever is sent
+// meanwhile reaches it at the same moment.
+fn relay_that_stalls() -> u8 {
+  with Shared = switchboard.new(Atlas()) { serve_with(mishap: () => sim.block_core(2m)) }
 
-fn heard_by(who: Str) -> List<Text> { exchange(who, "") }
-
-fn exchange(who: Str, text: Str) -> List<Text> {
-  write_bytes(who, text, 1s).bytes().utf8_lossy().lines().map(line => copy line)
+  0
 }
 
-// Sends a line that should be refused, and returns the word that says why.
-fn refusal(who: Str, line: Str) -> Text {
-  [reply] = send(who, line) else panic("a refusal is one line")
-  reply.cut(':').0.trim_prefix("ERR ")
+// This relay begins with Bo on the line, who alone knows the way from the well to the bakery. A
+// minute later it notes that Bo's connection has ended, as if the hang-up were then stopped.
+fn relay_that_loses_bo() -> u8 {
+  with Shared = switchboard.new(Atlas()) {
+    bo = shared_state.change(Shared, (board, tx) => {
+      caller = board.dial_in(edit tx, protocol.parse_introduction("GUIDE bo"))
+      board.run(edit tx, caller, protocol.parse_command("KNOW well bakery"))
+      caller
+    }) catch _ {
+      panic("the relay is empty")
+    }
+
+    serve_with(mishap: () => shared_state.change(Shared, (board, _) => board.note_drop(bo)))
+  }
+
+  0
 }
 
-// Dials in, and marks the lanes along each path.
-fn guide(name: Str, paths: [Str] = []) {
-  expect send(name, "GUIDE {name}").last() == "OK guide {name}"
-  for path in paths { expect send(name, "KNOW {path}") == ["OK"] }
-}
-
-fn carrier(name: Str) {
-  expect send(name, "CARRIER {name}").last() == "OK carrier {name}"
+// Takes calls as main does. The mishap comes a minute after the relay starts.
+fn serve_with(mishap: concurrent fn()) {
+  _ = listener.serve(
+    "127.0.0.1",
+    8090,
+    talk.options,
+    _ => {},
+    connection => talk.handle_connection(edit connection),
+    talk.send_goodbye,
+    background: () => {
+      _ = tasks.sleep(1m)
+      mishap()
+      _ = tasks.sleep(forever)
+    },
+  )
 }
 
 // ## Calls
@@ -152,10 +176,6 @@ test "a refused KNOW marks nothing" with scenarios {
   })
 }
 
-fn long_path(start: Int, lanes: Size) -> Text {
-  List.filled_by(lanes + 1, i => "p{start + i}").join(" ")
-}
-
 test "a caller who stops reading is cut off, and nobody else is" with scenarios {
   with_server(() => {
     guide("ana", [long_path(0, 100)])
@@ -168,18 +188,6 @@ test "a caller who stops reading is cut off, and nobody else is" with scenarios 
 }
 
 // ## Walks
-
-// Ana knows the bottom of the hill and Bo the middle. Whoever marked the top has hung up.
-fn with_hillside(scenario: fn()) {
-  with_server(() => {
-    guide("ana", ["well bakery chapel"])
-    guide("bo", ["chapel mill"])
-    guide("cy", ["mill tank school", "pier ferry"])
-    expect send("cy", "BYE") == ["OK"]
-    carrier("pat")
-    scenario()
-  })
-}
 
 test "a walk begins with its whole route, and a call to its first guide" with scenarios {
   with_hillside(() => {
@@ -223,12 +231,6 @@ test "of carriers who want one guide at once, one gets her and the rest are warn
     expect replies.count(lines => lines.last() == "NO-GUIDE well bakery chapel") == 2
     expect heard_by("ana").count(line => line.starts_with("TALKING")) == 1
   })
-}
-
-// Walks a guided lane, and returns what the carrier hears at its end.
-fn walk_to(who: Str, landmark: Str) -> List<Text> {
-  expect send(who, "GO {landmark}")[0] == "OK"
-  send(who, "AT {landmark}")
 }
 
 test "a carrier is handed from guide to guide, and warned before going on alone" with scenarios {
@@ -351,31 +353,6 @@ test "lines that drop together make one new route, which has none of them" with 
   })
 }
 
-// The mishap comes a minute after the relay starts.
-fn serve_with(mishap: concurrent fn()) {
-  _ = listener.serve(
-    "127.0.0.1",
-    8090,
-    talk.options,
-    _ => {},
-    connection => talk.handle_connection(edit connection),
-    talk.send_goodbye,
-    background: () => {
-      _ = tasks.sleep(1m)
-      mishap()
-      _ = tasks.sleep(forever)
-    },
-  )
-}
-
-// This relay stands still for two minutes, as a slow machine may over one hang-up. Whatever is sent
-// meanwhile reaches it at the same moment.
-fn relay_that_stalls() -> u8 {
-  with Shared = switchboard.new(Atlas()) { serve_with(mishap: () => sim.block_core(2m)) }
-
-  0
-}
-
 // A scene's work takes no time, and on a slow enough machine any limit would stop a hang-up.
 test "no limit on time or memory ends a call that does the work of someone else's hang-up" {
   limits = talk.options.limits.for_server()
@@ -420,24 +397,6 @@ test "a carrier who's reading stays on, however several guides hang up at once" 
     expect heard.bytes().contains("HUNG-UP ana") and not heard.is_closed()
     expect send("pat", "CANCEL") == ["OK"]
   })
-}
-
-// This relay begins with Bo on the line, who alone knows the way from the well to the bakery. A
-// minute later it notes that Bo's connection has ended, as if the hang-up were then stopped.
-fn relay_that_loses_bo() -> u8 {
-  with Shared = switchboard.new(Atlas()) {
-    bo = shared_state.change(Shared, (board, tx) => {
-      caller = board.dial_in(edit tx, protocol.parse_introduction("GUIDE bo"))
-      board.run(edit tx, caller, protocol.parse_command("KNOW well bakery"))
-      caller
-    }) catch _ {
-      panic("the relay is empty")
-    }
-
-    serve_with(mishap: () => shared_state.change(Shared, (board, _) => board.note_drop(bo)))
-  }
-
-  0
 }
 
 fn with_bo_gone(scenario: fn()) {
@@ -550,12 +509,6 @@ test "a carrier with no way there gets a route when someone marks one" with scen
 }
 
 // ## Guides who take other calls
-
-// Leaves lanes on the map that nobody on the line knows.
-fn survey(paths: [Str]) {
-  guide("surveyor", paths)
-  expect send("surveyor", "BYE") == ["OK"]
-}
 
 const by_the_gate: List<Text> = [
   "ROUTE 2",
@@ -939,7 +892,7 @@ test "a lane that's cleared and blocked again is announced again" with scenarios
     guide("ana", ["well bakery chapel", "bakery steps chapel"])
     guide("cy")
     carrier("pat")
-    set_off("WALK well chapel", "bakery")
+    set_off("pat", "WALK well chapel", "bakery", with_guide: "ana")
     expect send("cy", "BLOCKED bakery chapel") == ["OK"]
     expect heard_by("pat") == [
       "BLOCKED bakery chapel",
@@ -964,7 +917,7 @@ test "a carrier stays turned back when the lane is cleared, but may take either 
   with_server(() => {
     guide("ana", ["well bakery chapel"])
     carrier("pat")
-    set_off("WALK well chapel", "bakery")
+    set_off("pat", "WALK well chapel", "bakery", with_guide: "ana")
     expect send("pat", "BLOCKED well bakery").last() == "TURN-BACK bakery well"
     _ = heard_by("ana")
 
@@ -984,7 +937,7 @@ fn with_bo_to_spare(scenario: fn()) {
     guide("bo", ["well bakery"])
     guide("cy")
     carrier("pat")
-    set_off("WALK well chapel", "bakery")
+    set_off("pat", "WALK well chapel", "bakery", with_guide: "ana")
     scenario()
   })
 }
@@ -1021,16 +974,6 @@ test "a guide hears of a blocked lane the way that the carrier set off, and then
 }
 
 // ## Rounds
-
-// The village is one street, from the pump to the oak. Ana and Bo both know the chapel.
-fn with_village(scenario: fn()) {
-  with_server(() => {
-    guide("ana", ["pump well bakery chapel"])
-    guide("bo", ["chapel mill oak"])
-    carrier("pat")
-    scenario()
-  })
-}
 
 test "a round takes the best stop each time, and keeps its guide past one" with scenarios {
   with_village(() => {
@@ -1322,16 +1265,9 @@ test "a line with several faults is refused for the first, and changes nothing" 
 
 // ## Going straight on
 
-// Begins a walk or a round, and sets off along its first lane with a guide.
-fn set_off(walk: Str, toward: Str) {
-  _ = send("pat", walk)
-  expect send("pat", "GO {toward}")[0] == "OK"
-  _ = heard_by("ana")
-}
-
 test "ON takes a carrier from lane to lane and guide to guide, with one prompt" with scenarios {
   with_village(() => {
-    set_off("WALK well oak", "bakery")
+    set_off("pat", "WALK well oak", "bakery", with_guide: "ana")
     expect send("pat", "ON bakery") == ["OK", "WALKING bakery chapel"]
     expect heard_by("ana") == ["ASK bakery chapel"]
     expect send("pat", "ON chapel")
@@ -1345,7 +1281,7 @@ test "ON takes a carrier from lane to lane and guide to guide, with one prompt" 
 
 test "ON crosses off a stop, and mixes with AT and GO" with scenarios {
   with_village(() => {
-    set_off("ROUND well bakery mill", "bakery")
+    set_off("pat", "ROUND well bakery mill", "bakery", with_guide: "ana")
     expect send("pat", "ON bakery") == [
       "OK",
       "STOP bakery 1",
@@ -1364,7 +1300,7 @@ test "ON crosses off a stop, and mixes with AT and GO" with scenarios {
 
 test "ON may go back along the same lane, from either end" with scenarios {
   with_village(() => {
-    set_off("ROUND well bakery pump", "bakery")
+    set_off("pat", "ROUND well bakery pump", "bakery", with_guide: "ana")
     expect send("pat", "ON bakery") == [
       "OK",
       "STOP bakery 1",
@@ -1385,7 +1321,7 @@ test "ON may go back along the same lane, from either end" with scenarios {
 test "a carrier who's turned back goes on from the end that they left" with scenarios {
   with_village(() => {
     guide("cy", ["well steps bakery"])
-    set_off("WALK well bakery", "bakery")
+    set_off("pat", "WALK well bakery", "bakery", with_guide: "ana")
     expect send("pat", "BLOCKED well bakery").last() == "TURN-BACK bakery well"
     expect send("pat", "ON well")
       == ["OK", "HANDOVER well ana cy", "ENDED ana", "TALKING cy", "WALKING well steps"]
@@ -1395,7 +1331,7 @@ test "a carrier who's turned back goes on from the end that they left" with scen
 test "with no way, ON is an AT, and isn't remembered" with scenarios {
   with_village(() => {
     _ = send("bo", "BLOCKED mill oak")
-    set_off("ROUND well bakery oak", "bakery")
+    set_off("pat", "ROUND well bakery oak", "bakery", with_guide: "ana")
     expect send("pat", "ON bakery") == ["OK", "STOP bakery 1", "ENDED ana", "NO-WAY bakery oak"]
     _ = send("bo", "CLEAR mill oak")
     expect heard_by("pat") == [
@@ -1450,7 +1386,7 @@ test "the warning still stands on going back, or when the stretch has shrunk" wi
 test "ON stops for the warning where a stretch begins" with scenarios {
   with_village(() => {
     _ = send("bo", "BYE")
-    set_off("WALK bakery oak", "chapel")
+    set_off("pat", "WALK bakery oak", "chapel", with_guide: "ana")
     expect send("pat", "ON chapel") == ["OK", "ENDED ana", "NO-GUIDE chapel mill oak"]
     expect refusal("pat", "ON mill") == "not_on_a_lane"
     expect send("pat", "ALONE mill") == ["OK", "WALKING-ALONE chapel mill"]
@@ -1459,7 +1395,7 @@ test "ON stops for the warning where a stretch begins" with scenarios {
 
 test "ON stops for the warning when the next guide has taken another call" with scenarios {
   with_village(() => {
-    set_off("WALK bakery mill", "chapel")
+    set_off("pat", "WALK bakery mill", "chapel", with_guide: "ana")
     carrier("sam")
     expect send("sam", "WALK oak mill").has("TALKING bo")
     expect send("pat", "ON chapel")
@@ -1469,7 +1405,7 @@ test "ON stops for the warning when the next guide has taken another call" with 
 
 test "a carrier who lost their guide on a lane is warned at either end of it" with scenarios {
   with_village(() => {
-    set_off("WALK well chapel", "bakery")
+    set_off("pat", "WALK well chapel", "bakery", with_guide: "ana")
     _ = send("ana", "BYE")
     expect heard_by("pat").last() == "WALKING-ALONE well bakery"
     (end, warning) =
@@ -1519,7 +1455,7 @@ test "ON stops after a guided lane within the stretch that was warned of" with s
 
 test "an ON that crosses with the next guide's hanging up never sets off unwarned" with scenarios {
   with_village(() => {
-    set_off("WALK bakery mill", "chapel")
+    set_off("pat", "WALK bakery mill", "chapel", with_guide: "ana")
     (lines, _) =
       simulate(only: [], () => tasks.all(() => send("pat", "ON chapel"), () => send("bo", "BYE")))
     heard = lines + heard_by("pat")
@@ -1820,7 +1756,7 @@ test "a guide who steps in is a new partner, even after their own TELL" with sce
     for name in ["ana", "bo"] { guide(name, ["well bakery"]) }
 
     carrier("pat")
-    set_off("WALK well bakery", "bakery")
+    set_off("pat", "WALK well bakery", "bakery", with_guide: "ana")
     close("ana")
     expect heard_by("pat").has("TALKING bo") and heard_by("bo").has("TALKING pat")
 
