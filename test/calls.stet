@@ -6,9 +6,6 @@ import settings
 import tasks
 import unix
 
-pub const lane_count = 2_000
-pub const lanes_per_guide = 500
-
 // Starts the relay, runs a scene against it, and then stops it. Nothing that callers do
 // within the quotas may make the relay panic, or run into a limit on memory or time.
 pub fn with_relay<E>(scene: fn() fails E) { with_process(_ => scene()) }
@@ -64,16 +61,27 @@ pub fn Phone.send(edit self, line: Str) {
 
 // Returns what arrives up to the first line that has this prefix, ending with that line.
 pub fn Phone.read_through(edit self, prefix: Str) -> List<Text> {
+  @read_until(prefix, line => line.starts_with(prefix))
+}
+
+// The same, up to the line that tells a carrier at a landmark what to do now.
+pub fn Phone.read_through_prompt(edit self) -> List<Text> {
+  @read_until("prompt", line => line.cut(' ').0 is "NEXT" | "NO-GUIDE" | "NO-WAY")
+}
+
+pub fn Phone.read_line(edit self) -> Text { @read_until("line", _ => true)[0] }
+
+fn Phone.read_until(edit self, awaited: Str, is_awaited: fn(Str) -> Bool) -> List<Text> {
   var lines = List<Text>()
   loop {
     line = @lines.pop_front() else {
-      @receive(prefix)
+      @receive(awaited)
       continue
     }
 
     if line.starts_with("ERR") { panic("refused: {line}") }
     lines.push(line)
-    if line.starts_with(prefix) { return lines }
+    if is_awaited(line) { return lines }
   }
 }
 
@@ -88,13 +96,3 @@ fn Phone.receive(edit self, awaited: Str) {
 
   @partial_line = @lines.pop_back() else panic("a split has at least one part")
 }
-
-// Marks the lanes from one numbered landmark up to another.
-pub fn Phone.mark_path(edit self, first: Int, last: Int) {
-  for start in first..last by 25 {
-    @send("KNOW {List.filled_by(min(25, last - start) + 1, i => landmark(start + i)).join(" ")}")
-  }
-}
-
-// It's as long as a name can be.
-pub fn landmark(number: Int) -> Text { number.zero_pad(32) }

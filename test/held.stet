@@ -1,23 +1,24 @@
 // Every carrier's route is held, and runs the whole length of the map. This checks that the
 // built relay finishes the lines that change all of their guides, and that free them.
-import ./calls { Phone, dial, landmark, lane_count, lanes_per_guide }
+import ./calls { Phone }
+import ./town {
+  dial_carrier, dial_guide, landmark, lane_count, lanes_per_guide, path, road, survey,
+}
 
 const guide_count = 127
 const carrier_count = 127
 
 fn main() { calls.with_relay(every_route_is_held) }
 
-// The map is one long path. Nobody on the line knows its first lane, so every guide stays free.
-fn dial_guide(number: Int) -> Phone {
-  var guide = dial("GUIDE guide-{number}")
+// The map is one long road. Nobody on the line knows its first lane, so every guide stays free.
+fn paths_of_guide(number: Int) -> List<Text> {
   first = 1 + number * (lanes_per_guide - 1) % (lane_count - 4)
-  guide.mark_path(first, first + lanes_per_guide - 1)
-  guide
+  road(first, first + lanes_per_guide - 1)
 }
 
-fn dial_carrier(number: Int) -> Phone {
-  var carrier = dial("CARRIER carrier-{number}")
-  carrier.send("WALK {landmark(0)} {landmark(lane_count - 1)}")
+// The carrier goes back to the start twice.
+fn dial_held_carrier(name: Str) -> Phone {
+  var carrier = dial_carrier(name, "WALK {landmark(0)} {landmark(lane_count - 1)}", "NO-GUIDE")
   for _ in 0..2 {
     carrier.send("ALONE {landmark(1)}")
     carrier.send("AT {landmark(0)}")
@@ -27,7 +28,7 @@ fn dial_carrier(number: Int) -> Phone {
   carrier
 }
 
-fn all_hear(edit carriers: [Phone], legs: Int) {
+fn all_get_a_route(edit carriers: [Phone], legs: Int) {
   for edit carrier in carriers {
     if carrier.read_through("ROUTE").last() != "ROUTE {legs}" {
       panic("it should have {legs} legs")
@@ -37,20 +38,19 @@ fn all_hear(edit carriers: [Phone], legs: Int) {
 
 fn every_route_is_held() {
   var guides = List<Phone>(), carriers = List<Phone>()
-  for number in 0..guide_count { guides.push(dial_guide(number)) }
+  for number in 0..guide_count {
+    guides.push(dial_guide("guide-{number}", paths_of_guide(number)))
+  }
 
-  var surveyor = dial("GUIDE surveyor")
-  surveyor.mark_path(0, 1)
-  surveyor.mark_path(lane_count - 3, lane_count - 1)
-  surveyor.send("BYE")
-  for number in 0..carrier_count { carriers.push(dial_carrier(number)) }
+  last_lanes = path(lane_count - 3, lane_count - 1)
+  survey([path(0, 1), last_lanes])
+  for number in 0..carrier_count { carriers.push(dial_held_carrier("carrier-{number}")) }
 
   // A short cut opens, and is passed up. A guide for the last lanes isn't.
   guides[0].send("KNOW {landmark(1)} {landmark(lane_count - 1)}")
-  var ana = dial("GUIDE ana")
-  ana.mark_path(lane_count - 3, lane_count - 1)
-  all_hear(edit carriers, 6)
+  var ana = dial_guide("ana", [last_lanes])
+  all_get_a_route(edit carriers, legs: 6)
 
   ana.send("BYE")
-  all_hear(edit carriers, 2)
+  all_get_a_route(edit carriers, legs: 2)
 }

@@ -1,29 +1,31 @@
 // One caller can give every carrier a new route at once. This checks that the built relay has the
 // memory to finish each such change, with the longest routes that there can be.
-import ./calls { Phone, dial, landmark, lane_count }
+import ./calls { Phone, dial }
+import ./town { dial_guide, landmark, lane_count, path }
 
 const guide_count = 4
 const carrier_count = 250
 
 fn main() { calls.with_relay(every_route_changes) }
 
-// The guides take turns along one long path, so that each lane is a leg of its own.
+// The guides take turns along one long road, so that each lane is a leg of its own.
 fn dial_guides() -> List<Phone> {
   var guides = List<Phone>()
-  for number in 0..guide_count { guides.push(dial_guide(number)) }
+  for number in 0..guide_count { guides.push(dial_guide(guide_name(number))) }
 
-  for lane in 0..lane_count { guides[lane % guide_count].mark_path(lane, lane + 1) }
+  for lane in 0..lane_count {
+    guides[lane % guide_count].send("KNOW {path(lane, lane + 1)}")
+  }
 
   guides
 }
 
-fn dial_guide(number: Int) -> Phone { dial("GUIDE {"guide-{number}".pad_end(32, 'x')}") }
+fn guide_name(number: Int) -> Text { "guide-{number}".pad_end(32, 'x') }
 
-// Each of them hears this news, and then what to do now.
-fn all_hear(edit carriers: [Phone], news: Str) {
+fn all_are_prompted_after(edit carriers: [Phone], news: Str) {
   for edit carrier in carriers {
     _ = carrier.read_through(news)
-    _ = carrier.read_through("N")  // NEXT, NO-GUIDE or NO-WAY
+    _ = carrier.read_through_prompt()
   }
 }
 
@@ -34,27 +36,26 @@ fn every_route_changes() {
     carriers[number].send("WALK {landmark(0)} {landmark(lane_count)}")
   }
 
-  all_hear(edit carriers, "ROUTE")
+  all_are_prompted_after(edit carriers, "ROUTE")
 
   guides.truncate(3)
-  all_hear(edit carriers, "HUNG-UP")
+  all_are_prompted_after(edit carriers, "HUNG-UP")
 
   // That guide calls back. The first carrier has a guide, so only the others are waiting for news.
-  var returned = dial_guide(3)
-  returned.mark_path(3, 4)
-  all_hear(edit carriers[1..], "ROUTE")
+  var returned = dial_guide(guide_name(3), [path(3, 4)])
+  all_are_prompted_after(edit carriers[1..], "ROUTE")
 
-  returned.send("BLOCKED {landmark(3)} {landmark(4)}")
-  all_hear(edit carriers, "BLOCKED")
-  returned.send("CLEAR {landmark(3)} {landmark(4)}")
-  all_hear(edit carriers, "ROUTE")
+  returned.send("BLOCKED {path(3, 4)}")
+  all_are_prompted_after(edit carriers, "BLOCKED")
+  returned.send("CLEAR {path(3, 4)}")
+  all_are_prompted_after(edit carriers, "ROUTE")
 
   returned.send("BYE")
-  all_hear(edit carriers, "HUNG-UP")
+  all_are_prompted_after(edit carriers, "HUNG-UP")
 
   // Two lines drop at once.
   guides.truncate(1)
   for edit carrier in carriers { _ = carrier.read_through("HUNG-UP") }
 
-  all_hear(edit carriers, "HUNG-UP")
+  all_are_prompted_after(edit carriers, "HUNG-UP")
 }

@@ -1,6 +1,7 @@
 // Every carrier has as many stops as there can be, and they all tie. This checks that the built
 // relay finishes the lines that give them all a new route.
-import ./calls { Phone, dial, landmark }
+import ./calls { Phone, dial }
+import ./town { dial_guide, landmark, path, survey }
 
 const guide_count = 128
 const carrier_count = 127
@@ -17,18 +18,15 @@ fn last_on(arm: Int) -> Int { first_on(arm + 1) - 1 }
 fn end_of(arm: Int) -> Text { landmark(last_on(arm)) }
 
 // The map is a star, with a stop at the end of each arm.
-fn dial_guide(number: Int) -> Phone {
-  var guide = dial("GUIDE guide-{number}")
-  for nth in 0..arms_per_guide {
+fn paths_of_guide(number: Int) -> List<Text> {
+  List.filled_by(arms_per_guide, nth => {
     arm = (number + nth) % arm_count
-    guide.send("KNOW hub {List.filled_by(arm_length, i => landmark(first_on(arm) + i)).join(" ")}")
-  }
-
-  guide
+    "hub {path(first_on(arm), last_on(arm))}"
+  })
 }
 
 // One line can't hold all the stops.
-fn dial_carrier(number: Int) -> Phone {
+fn dial_carrier_with_every_stop(number: Int) -> Phone {
   var carrier = dial("CARRIER carrier-{number}")
   for first in 0..arm_count by 25 {
     command = if first == 0 { "ROUND foot" } else { "ADD" }
@@ -48,14 +46,14 @@ fn all_head_for(edit carriers: [Phone], arm: Int) {
 
 fn every_round_changes() {
   // No guide on the line knows the first lane, so every carrier waits and every guide stays free.
-  var surveyor = dial("GUIDE surveyor")
-  surveyor.send("KNOW foot gate hub")
-  surveyor.send("BYE")
+  survey(["foot gate hub"])
 
   var guides = List<Phone>(), carriers = List<Phone>()
-  for number in 0..guide_count { guides.push(dial_guide(number)) }
+  for number in 0..guide_count {
+    guides.push(dial_guide("guide-{number}", paths_of_guide(number)))
+  }
 
-  for number in 0..carrier_count { carriers.push(dial_carrier(number)) }
+  for number in 0..carrier_count { carriers.push(dial_carrier_with_every_stop(number)) }
 
   guides[0].send("KNOW gate hub")
   all_head_for(edit carriers, 0)

@@ -1,20 +1,10 @@
 // Runs the built relay on real sockets at its limits: a full map of the longest names, and a caller
-// on every line. Tests of behavior, races and failures are in src/main.tests.
-import ./calls { Phone, dial, landmark, lane_count, lanes_per_guide }
-
-const guide_count = 128
-const carrier_count = 128
+// on every line. Tests of behavior, races and failures are the scenes in src/.
+import ./calls { Phone }
+import ./town { begin_longest_walk, dial_crowd, landmark, lane_count, lanes_per_guide }
 
 fn landmarks_down_from(top: Size) -> Text {
   List.filled_by(top + 1, i => landmark(top - i)).join(" ")
-}
-
-// The map is one long path, and each guide knows a quarter of it.
-fn dial_guide(number: Int) -> Phone {
-  var phone = dial("GUIDE guide-{number}")
-  first = number * lanes_per_guide % lane_count
-  phone.mark_path(first, first + lanes_per_guide)
-  phone
 }
 
 fn walk_between(edit carrier: Phone, from: Int, to: Int) {
@@ -27,11 +17,8 @@ fn walk_between(edit carrier: Phone, from: Int, to: Int) {
 fn main() { calls.with_relay(a_full_day) }
 
 fn a_full_day() {
-  var guides = List<Phone>(), carriers = List<Phone>()
-  for number in 0..guide_count { guides.push(dial_guide(number)) }
-
-  for number in 0..carrier_count { carriers.push(dial("CARRIER carrier-{number}")) }
-
+  var crowd = dial_crowd()
+  var guides = take crowd.guides, carriers = take crowd.carriers
   var one_too_many = calls.connect()
   _ = one_too_many.read_through("BYE all lines are busy")
 
@@ -39,11 +26,10 @@ fn a_full_day() {
   last_lane = "LANE {landmark(lane_count - 1)}"
   if carriers[0].read_through(last_lane).size != lane_count { panic("the map isn't whole") }
 
-  // Everyone wants the whole path, and a quarter of the guides know its start.
+  // Everyone wants the whole road, and a quarter of the guides know its start.
   var talking = Set<Text>()
   for edit carrier in carriers {
-    carrier.send("WALK {landmark(0)} {landmark(lane_count)}")
-    lines = carrier.read_through("N")  // NEXT or NO-GUIDE
+    lines = begin_longest_walk(edit carrier)
     if lines[0] != "ROUTE 4" { panic("the route should have four legs") }
     if lines.first_where(line => line.starts_with("TALKING")) is some(line)
         and not talking.add(line) {
@@ -51,11 +37,11 @@ fn a_full_day() {
     }
   }
 
-  if talking.size != guide_count / 4 { panic("a guide was left idle") }
+  if talking.size != guides.size / 4 { panic("a guide was left idle") }
 
   // The first carrier walks a leg, and their guide goes on to the first who is waiting.
   walk_between(edit carriers[0], 0, lanes_per_guide)
-  _ = carriers[guide_count / 4].read_through("TALKING guide-0")
+  _ = carriers[guides.size / 4].read_through("TALKING guide-0")
 
   // The other carriers' lines all drop at once.
   carriers.truncate(1)

@@ -1,7 +1,8 @@
 // One dropped call can take several long searches for each carrier. This checks that the built
 // relay finishes such a hang-up, and that those who speak meanwhile stay on the line.
 import random
-import ./calls { Phone, dial, lanes_per_guide }
+import ./calls { Phone }
+import ./town { dial_carrier, dial_carriers, dial_guide, lanes_per_guide, survey }
 
 const chain_length = 4
 const ring_size = 485
@@ -11,26 +12,11 @@ const crowd = 120
 
 fn main() { calls.with_relay(a_guide_drops) }
 
-fn dial_guide(name: Str, paths: [Text]) -> Phone {
-  var guide = dial("GUIDE {name}")
-  for path in paths { guide.send("KNOW {path}") }
-
-  guide
-}
-
-fn dial_carrier(name: Str, walk: Str, prompt: Str) -> Phone {
-  var carrier = dial("CARRIER {name}")
-  carrier.send(walk)
-  _ = carrier.read_through(prompt)
-  carrier
-}
-
 fn draw_map() {
   var paths: List<Text> = ["foot n0", "square school"]
   for k in 0..chain_length { paths.append(["well{k} gate{k}", "pump{k} oak{k} mill{k}"]) }
 
-  var surveyor = dial_guide("surveyor", paths)
-  surveyor.send("BYE")
+  survey(paths)
 }
 
 // Each is taken when the one before is, and the crowd counts on whoever is next.
@@ -58,17 +44,14 @@ fn dial_ring_guides() -> List<Phone> {
 
 fn a_guide_drops() {
   draw_map()
-  var others = List<Phone>(), chain = List<Phone>(), waiting = List<Phone>()
+  var others = List<Phone>(), chain = List<Phone>()
   others.push(dial_guide("ana", ["n1 t0", "t1 t2", "t3 t4"]))
   others.push(dial_guide("bo", ["t0 t1", "t2 t3"]))
   for k in 0..=chain_length { chain.push(dial_chain_guide(k)) }
 
   others.push(dial_guide("cy", ["square stairs"]))
   var guides = dial_ring_guides()
-  for n in 0..crowd {
-    waiting.push(dial_carrier("carrier-{n}", "WALK foot end", "NO-GUIDE"))
-  }
-
+  var waiting = dial_carriers(crowd, "carrier", "WALK foot end", "NO-GUIDE")
   for k in reverse 0..chain_length {
     others.push(dial_carrier("chained-{k}", "WALK well{k} mill{k}", "NO-GUIDE"))
   }
