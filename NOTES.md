@@ -18,12 +18,12 @@ A walk is a `WALK` or a `ROUND`, and a route or a way leads to any stop that's l
 13. If there's a way and I follow every prompt, going `ALONE` where I must, I reach a stop whatever other carriers' walks do, while the lanes, the guides and my stops stay the same.
 
 ## Other rules
+These are the ones that neither SPEC.md nor README.md gives.
 
 ### The map
-- The map is whatever residents have marked, and a lane stays on it when its guides hang up.
 - A guide's marks last for one call, since the next caller with that name may be someone else. They can't be taken back, except by hanging up.
-- A lane can be walked either way, and two landmarks have at most one between them. It never leaves the map, so report a mistaken one as blocked.
-- A blocked lane stays shut to everyone until someone reports it clear. Marking it again doesn't open it.
+- A lane can be walked either way, and two landmarks have at most one between them.
+- Marking a blocked lane again doesn't open it.
 
 ### Who gets a guide
 - A guide is only taken while talking, and isn't kept for a carrier who will need them later.
@@ -54,7 +54,7 @@ A route may fall short of rule 6, until it's next looked at, when one line or ha
 
 ### Setting off
 - `ON` only goes on without a guide if every lane of the stretch ahead is in what's left of the one that the carrier was warned of, and was still a `GAP` on the route that they last heard. What's left includes the lane that they've just walked, either way. A carrier who set off with a guide, and lost them partway along the lane, has been warned of nothing.
-- An `ALONE` that crosses with a hang-up or a new route is accepted, if it names the next landmark. The carrier then gets the `NO-GUIDE` just ahead of the `OK`. A `GO` is refused if the lane has lost its guide.
+- An `ALONE` that crosses with a hang-up or a new route is accepted, if it names the next landmark. A `GO` is refused if the lane has lost its guide.
 
 ### Rounds
 - A stop that's named twice counts once and keeps its first place. One that was crossed off may be added again, and so may either end of the lane underfoot. One with no open way stays on the list.
@@ -65,13 +65,3 @@ A route may fall short of rule 6, until it's next looked at, when one line or ha
 - If a line has several faults, `ROUND` is refused as `WALK` would be before it's refused with `too_many_stops`. For `ADD`, the order is `no_such_landmark`, `too_many_stops`, `same_landmark`. For `SAY` and `TELL`, `not_them` and `new_partner` come before `slow_down`.
 - `SKIP` of a landmark that isn't on the map is `not_a_stop`.
 - A line with a control character, a tab or a mark that changes the direction of text is refused.
-- A bad first line, or a name that's taken, ends the call. A later bad line doesn't.
-
-### Limits and cutoffs
-- Anyone who can reach the port may call, under any name that's free, and every caller is believed. So anyone can block a lane, or fill the map for good.
-- Lanes have no lengths, so a guide is worth going any distance round for.
-- A name is taken until its caller has said `BYE` or their connection has ended, so they can't redial under it before then. A walk ends with its call.
-- A caller is cut off after a minute without introducing themselves or going on with a half-sent line, or with 512 KB unread. One who reads nothing for a minute can be cut off too, once their connection has no room for what they're sent. `SAY` and `TELL` are refused while the other has 64 KB unread.
-- Every route is sent, even one that's already out of date. So if many commands other than `BYE` change a very long route at the same moment, they can fill its carrier's 512 KB and cut them off, however fast they read. Eight `KNOW`s can do that to a route of 2,000 lanes. Many hang-ups only do so if the routes come faster than the carrier's line can carry them.
-- A carrier is cut off after 30 minutes of silence, unless they stand at a landmark after `NO-GUIDE` or `NO-WAY`. The 30 minutes start afresh when they're put through from there, but not when one guide follows straight on from another.
-- The map is saved each second and at shutdown, and `OK` doesn't wait for that, so a crash can lose the last second's marks and reports. If the disk fails, calls go on and the relay logs it. Calls and walks aren't saved.

@@ -1,152 +1,223 @@
 # Neighbors Talk You There
 
-A call relay that passes a mail carrier from one resident guide to the next, through lanes that are on no map. Residents dial in and mark the lanes they know. A carrier names two landmarks, or a whole round of stops, and the relay plans a walk around who is on the line. It plans again when a guide hangs up or a stairway is blocked. Calls are lines of text over TCP.
+This relay talks a new mail carrier through a neighborhood whose lanes are on no map. Residents dial in as guides, and mark the lanes that they know. A carrier says where they are and where they need to go, and the relay passes their call from one guide to the next along the way. It plans again when a guide hangs up or a stairway is blocked. Calls are lines of text over TCP.
+
+## Run it
 
     stet build
     tmp/main --listen 127.0.0.1:7000 --data data
 
-The map is saved in the `--data` folder. There's no sign-in or encryption, so listen only where you trust the callers.
+`--listen` is required. The map is saved in the `--data` folder, which is `data` by default. There's no sign-in or encryption, so listen only where you trust the callers. Ctrl-C or SIGTERM saves the map and stops the relay.
+
+| Exit code | When |
+|-|-|
+| 0 | It was stopped, and the map is saved. |
+| 2 | An option is missing, unknown or wrong. |
+| 3 | Another relay is using the data folder. |
+| 4 | The saved map is damaged. |
+| 1 | Something else failed, such as listening on the port, or saving the map as it stopped. |
+
+Stet's runtime adds 101 for a crash outside any call, 102 for running out of memory, and 143 if stopping interrupted a write.
 
 ## Try it
-Open three terminals, and run `nc 127.0.0.1 7000` in each. Two are residents:
+Open three terminals, and run `nc 127.0.0.1 7000` in each. Type the lines that are marked with `>`, without the mark. In the first terminal, Ana marks two lanes:
 
-    GUIDE ana                     GUIDE bo
-    KNOW well bakery chapel       KNOW chapel mill
+    HELLO this is the neighbors' relay. Say GUIDE name or CARRIER name
+    > GUIDE ana
+    OK guide ana
+    > KNOW well bakery chapel
+    OK
 
-The third is the carrier, who types the lines on the left:
+In the second, Bo marks one:
 
-    CARRIER pat       OK carrier pat
-    WALK well mill    OK
-                      ROUTE 2
-                      LEG ana well bakery chapel
-                      LEG bo chapel mill
-                      TALKING ana
-                      NEXT well bakery
-    SAY Which way?    OK
-    GO bakery         OK
-                      WALKING well bakery
-    AT bakery         OK
-                      NEXT bakery chapel
-    GO chapel         OK
-                      WALKING bakery chapel
-    AT chapel         OK
-                      HANDOVER chapel ana bo
-                      ENDED ana
-                      TALKING bo
-                      NEXT chapel mill
+    HELLO this is the neighbors' relay. Say GUIDE name or CARRIER name
+    > GUIDE bo
+    OK guide bo
+    > KNOW chapel mill
+    OK
 
-Now close Bo's terminal:
+In the third, Pat asks the way from the well to the mill, and walks as far as the chapel:
 
-                      HUNG-UP bo
-                      ENDED bo
-                      ROUTE 1
-                      GAP chapel mill
-                      NO-GUIDE chapel mill
-    GO mill           ERR no_guide: that lane has no guide. Wait for one, or set off with ALONE
-    ALONE mill        OK
-                      WALKING-ALONE chapel mill
-    AT mill           OK
-                      ARRIVED mill
+    HELLO this is the neighbors' relay. Say GUIDE name or CARRIER name
+    > CARRIER pat
+    OK carrier pat
+    > WALK well mill
+    OK
+    ROUTE 2
+    LEG ana well bakery chapel
+    LEG bo chapel mill
+    TALKING ana
+    NEXT well bakery
+    > SAY Which way?
+    OK
+    > GO bakery
+    OK
+    WALKING well bakery
+    > ON bakery
+    OK
+    WALKING bakery chapel
+    > AT chapel
+    OK
+    HANDOVER chapel ana bo
+    ENDED ana
+    TALKING bo
+    NEXT chapel mill
 
-## The protocol
-The relay says `HELLO`, and a call begins with `GUIDE name` or `CARRIER name`. A name of a caller or a landmark is 1 to 32 ASCII letters, digits or hyphens, and case is ignored. Each line gets `OK` or `ERR word: why`, and a refused line changes nothing.
+Meanwhile Ana has heard:
+
+    TALKING pat
+    ASK well bakery
+    SAID pat Which way?
+    ASK bakery chapel
+    HANDOVER chapel ana bo
+    ENDED pat
+
+Now close Bo's terminal. Pat is warned that the last lane has no guide, and goes on alone:
+
+    HUNG-UP bo
+    ENDED bo
+    ROUTE 1
+    GAP chapel mill
+    NO-GUIDE chapel mill
+    > GO mill
+    ERR no_guide: that lane has no guide. Wait for one, or set off with ALONE
+    > ALONE mill
+    OK
+    WALKING-ALONE chapel mill
+    > AT mill
+    OK
+    ARRIVED mill
+
+## Make a call
+A call begins with `GUIDE name` or `CARRIER name`. A name of a caller or a landmark is 1 to 32 ASCII letters, digits or hyphens. Case is ignored in names and commands, and a line may end with LF or CR LF. Each line gets `OK` or `ERR word: why`, and a refused line changes nothing. Notices may come at any time.
+
+### Marking the map
+The map is whatever residents have marked. A lane stays on it when its guides hang up, so a route can have lanes that nobody on the line knows.
 
 | Who | Sends | To |
 |-|-|-|
 | guide | `KNOW a b c …` | mark the lane from each landmark to the next |
-| carrier | `WALK from to`, `CANCEL` | begin a walk, or give it up |
-| carrier | `ROUND from stop …` | begin a walk round several stops, in the order that the relay chooses |
-| carrier | `ADD stop …`, `SKIP stop` | put stops on the round, or take one off |
-| carrier | `STOPS` | get `OK` and then `LEFT a b …`, in the order named. So does `CANCEL` on a round |
-| carrier | `GO landmark` | set off along the next lane, if it has a guide |
-| carrier | `ALONE landmark` | set off along it even if it has none |
-| carrier | `AT landmark` | say which end of the lane they've reached |
-| carrier | `ON landmark` | say that, and go straight on along the next lane |
-| anyone | `SAY words` | talk to their guide or carrier |
-| anyone | `TELL name words` | do that, but only if that's who it is |
 | anyone | `BLOCKED a b`, `CLEAR a b` | report a lane as blocked, or as open again |
-| anyone | `MAP`, `HELP` | get `OK n` and then n lines. A lane is `known`, `unguided` or `blocked` |
+| anyone | `MAP` | get `OK n` and then n lanes, each `known`, `unguided` or `blocked` |
+| anyone | `HELP` | get `OK n` and then n lines that list the commands |
 | anyone | `BYE` | hang up |
 
-Notices may come at any time:
+### Walking
+The relay looks for the route with the fewest unguided lanes, then the fewest changes of guide, and then the fewest lanes. A *stretch* is a run of unguided lanes, up to the next guide or the end of the route. A carrier is warned of each stretch before they set off along it.
 
-| Who | Hears | Meaning |
+| A carrier sends | To |
+|-|-|
+| `WALK from to` | begin a walk, whose one stop is `to` |
+| `GO landmark` | set off along the next lane, if it has a guide |
+| `ALONE landmark` | set off along it even if it has none |
+| `AT landmark` | say which end of the lane they've reached |
+| `ON landmark` | say that, and go straight on along the next lane |
+| `CANCEL` | give up the walk |
+
+| A carrier hears | Which means |
+|-|-|
+| `ROUTE n` | A new route follows, in n lines. Each is `LEG guide a b …`, or `GAP a b …` for a stretch. |
+| `NO-WAY a b` | No open lanes lead from a to b. A route follows if that changes. |
+| `NEXT a b` | This is the next lane, and it has a guide. |
+| `NO-GUIDE a b …` | This stretch is next. Wait for a guide, or go `ALONE`. |
+| `WALKING a b`, `WALKING-ALONE a b` | This is the lane underfoot. |
+| `TURN-BACK a b` | Go back to b, as the lane is blocked. |
+| `HUNG-UP guide`, `BLOCKED a b` | This is what has gone wrong with the route. |
+| `ARRIVED landmark` | The walk is over. |
+
+`ON` does the work of an `AT` and the `GO` or `ALONE` after it, and is refused just when `AT` would be. Everyone hears what the `AT` would have told them, except that the carrier is only told of the lane that's now underfoot.
+
+Where the carrier can't go on, `ON` is simply an `AT`, and isn't remembered. That happens at the last stop, when there's no way, and at a stretch that they have yet to be warned of. Once they've set off along that stretch with `ALONE`, `ON` takes them along the rest of it. It stops and warns them again if the stretch grows or moves, or after a lane of it that a guide has turned up for.
+
+The best route could lead to and fro for ever, as other carriers take guides and let them go. So when a carrier reaches a landmark for the third time, counting their start once, the route that they have once that `AT` or `ON` is answered is *held*. A held route keeps its lanes, even if a better way opens, and gets the best free guides for them. It's freed when the carrier crosses off, adds or skips a stop, when one of its lanes is blocked, or when a guide who knows one of its lanes hangs up.
+
+### Rounds
+A round is a walk with several stops. Its route is the best one to any stop that's left, so a hang-up, a blocked lane or a guide who comes free can change the next stop. So can `ADD` and `SKIP`, which get only `OK` if the route stays.
+
+| A carrier sends | To |
+|-|-|
+| `ROUND from stop …` | begin a round |
+| `ADD stop …`, `SKIP stop` | put stops on the round, or take one off |
+| `STOPS` | get `OK` and then `LEFT a b …`, in the order named, as `CANCEL` does too |
+
+| A carrier hears | Which means |
+|-|-|
+| `NEXT-STOP name` | The `ROUTE` that follows ends at this stop. |
+| `STOP name n` | This stop is crossed off, and n are left. |
+| `NO-WAY a b` | No open lanes lead from a to any stop, of which b is the first. |
+
+### Guiding and talking
+The relay puts a carrier through to the guide of their next lane, and the two are then partners. It passes on what they say without reading it.
+
+| Either sends | To |
+|-|-|
+| `SAY words` | talk to their partner |
+| `TELL name words` | do that, but only if that's who their partner is |
+
+| Who | Hears | Which means |
 |-|-|-|
-| carrier | `ROUTE n` | a new route, in n lines of `LEG guide a b …` or, with no guide, `GAP a b …` |
-| carrier | `NEXT-STOP name` | on a round, where the `ROUTE` that follows ends |
-| carrier | `NO-WAY a b` | no open lanes lead there, or on a round to any stop, of which b is the first. A route follows if that changes |
-| carrier | `NEXT a b` | the next lane, which has a guide |
-| carrier | `NO-GUIDE a b …` | this stretch has none. Wait for one, or go `ALONE` |
-| carrier | `WALKING a b`, `WALKING-ALONE a b` | the lane underfoot |
-| carrier | `TURN-BACK a b` | go back to b, as the lane is blocked |
-| carrier | `HUNG-UP guide`, `BLOCKED a b` | what has gone wrong with the route |
-| carrier | `STOP name n` | that stop is crossed off the round, and n are left |
-| carrier | `ARRIVED landmark` | the walk is over |
-| guide | `ASK a b` | please talk the carrier along this lane |
-| guide | `BLOCKED a b` | the lane that the carrier is on, which they set off along from a, is blocked. It comes once, when that's reported or after `TALKING`, and ahead of any `ASK` |
-| both | `TALKING name`, `ENDED name` | who they're talking to |
-| both | `HANDOVER landmark from to` | the call passes from one guide to the next |
-| both | `SAID name words` | what the other said |
-| anyone | `BYE why` | the relay is ending the call |
+| both | `TALKING name`, `ENDED name` | This is their partner now, or no longer is. |
+| both | `HANDOVER landmark from to` | The call passes from one guide to the next. |
+| both | `SAID name words` | Their partner said this. |
+| guide | `ASK a b` | Please talk the carrier along this lane. |
+| guide | `BLOCKED a b` | The lane that the carrier set off along from a is blocked. This comes once, when it's reported or after `TALKING`, and ahead of any `ASK`. |
 
-A round's route is the best one to any stop that's left, so a hang-up, a blocked lane or a freed guide can change the next stop. So can `ADD` and `SKIP`, which get only `OK` if the route stays.
+Your partner can change while you type, and the relay can't know whom you meant. So once you're put through to anyone but your last partner, `SAY` is refused with `new_partner` until a `TELL` of yours is accepted. Your first partner on a call needs no `TELL`, and someone who has redialed is someone new. `TELL` is refused with `not_them` if you have another partner, and both are refused with `nobody_there` if you have none.
 
-The best route could lead to and fro for ever, as other carriers take guides and let them go. So when a carrier reaches a landmark for the third time, counting their start once, the route that they have once that `AT` or `ON` is answered is held: it keeps its lanes. Only its guides change, and they're the best for those lanes. Where none is free, the carrier hears `NO-GUIDE`, and waits or goes `ALONE`. A better way may be passed up meanwhile. The route is freed, and the count starts again from where they are, by crossing off a stop, an `ADD` or a `SKIP`, a blocked lane on the route, or a hang-up by a guide who knows one of its lanes.
-
-`ON` does for an `AT` and the `GO` or `ALONE` after it. It takes either end of the lane, and is refused just as `AT` is. Everyone hears what the `AT` would have told them, but the carrier's one prompt is for the lane that's now underfoot. In the walk above:
-
-    GO bakery         OK
-                      WALKING well bakery
-    ON bakery         OK
-                      WALKING bakery chapel
-
-Where the carrier can't go on, `ON` is simply an `AT`, and isn't remembered. That's at the last stop, with no way, and at a stretch without a guide that they have yet to be warned of. There they hear `NO-GUIDE`, and wait or say `ALONE`. After that, `ON` takes them along the rest of that stretch, and stops them again if it grows or moves. It also stops after a guided lane within that stretch, if a guide has turned up for one, and warns them afresh of what's left. A `GAP` in a route is never taken as the warning.
-
-Your partner can change while you type, and the relay can't know whom you meant. So once you're put through to anyone but your last partner, `SAY` is refused with `new_partner` until a `TELL` of yours is accepted. Your first partner on a call needs no `TELL`, and someone who has redialed is someone new. `TELL` is refused with `not_them` if you have another partner, and with `nobody_there` if you have none.
-
-Two limits are left. `TELL` goes by name, so if Pat hangs up while you type, and another caller takes that name and is put through to you, your `TELL pat` reaches them. And a `SAY` that you began before you had any partner reaches your first.
-
+## Limits and cutoffs
 There's room for 256 callers, 2,000 lanes, 500 lanes for each guide, 100 stops left on each round, and 1,024 bytes in a line. With all of that in use, the relay can need about 1 GB of memory. On a map that's built to be slow to search, one line or hang-up can then keep everyone waiting for 15 s, or longer on a slow machine. Nobody loses their call by that.
 
+The relay ends a call in these cases, and first sends `BYE why` or an `ERR` if it can:
+- All lines are busy, or the relay is stopping.
+- The first line is bad, or has a name that's taken. A later bad line is only refused.
+- A caller goes a minute without introducing themselves, or without going on with a half-sent line.
+- A carrier is silent for 30 minutes, even if their guide is talking. One who stands at a landmark after `NO-GUIDE` or `NO-WAY` may wait for as long as it takes. Their 30 minutes start afresh when they're put through from there, but not when one guide follows straight on from another.
+- A caller reads nothing for a minute, once their connection has no room for what they're sent. A partner's talk can fill it, though `SAY` and `TELL` are refused with `slow_down` while another 64 KB is unread.
+- A caller has 512 KB unread. Every route is sent, even one that's already out of date, and the longest takes about 200 KB. So eight `KNOW`s at the same moment can cut off a carrier on a route of 2,000 lanes, however fast they read. Many hang-ups only do so if the routes come faster than the carrier's line can carry them.
+
+There are also things that the relay can't do for you:
+- **It believes every caller.** Anyone who can reach the port can take any name that's free, block a lane, clear one that's really blocked, or fill the map for good.
+- **No lane ever leaves the map.** A slip in a `KNOW` looks like any other lane, and may be offered as a short cut with no guide, so report it as blocked.
+- **Lanes have no lengths.** A carrier is sent any distance round to have a guide, even if the guide of a short way is only busy for a moment. They may also be turned round a few times before their route is held.
+- **A walk ends with its call.** A carrier who redials has to type their stops again, and their name is taken until the old connection has ended or said `BYE`.
+- **A warning can cross with `ALONE`.** If the stretch grows just as a carrier sends `ALONE`, the new `NO-GUIDE` comes just ahead of the `OK`, and `ON` then takes them along all of it.
+- **Words can still reach someone unexpected, in two ways.** `TELL` goes by name, so it reaches a new partner who has taken the old one's name while you typed. And a `SAY` that you began before you had any partner reaches your first.
+- **A crash can lose the last second's marks and reports.** The map is saved each second, and `OK` doesn't wait for that. SIGHUP ends the relay as a crash does. If the disk fails, calls go on and the relay logs it. Calls and walks are never saved.
+
 ## What's proved
-These hold while the relay runs, whatever commands callers send, in any order. The numbers are the rules in NOTES.md. A plain walk's only stop is its destination. A stretch is all the unguided lanes up to the next guide on the route, or to its end.
+The compiler proves these for any commands that callers send, in any order. The numbers are those of the rules in NOTES.md.
 
-1. An `ASK` names the two ends of a lane that its guide has marked. A guide has marked just the lanes that they named in a `KNOW` on this call.
-2. A carrier only sets off without a guide by their own `ALONE` or `ON`, and `NEXT` is only said of a lane that has a guide.
-   - With `ALONE`, their last prompt was a `NO-GUIDE` that named the whole stretch. The guide at the end of it, if any, is free when they set off.
-   - With `ON`, their last `NO-GUIDE` named every lane of the stretch, and their route until then had no guide for any of them.
-3. No guide is on a call with two carriers. `SAY` and `TELL` add nothing to what any third caller is sent.
-4. A `HANDOVER` names the landmark where the carrier stands, or that their `ON` takes them past, and both guides have marked a lane that ends there. A guide who stays on the line only leaves a walk partway at a landmark that they know.
-5. A lane that's reported blocked stays blocked until it's reported clear. Meanwhile it's on no route ahead of a carrier, and nobody sets off along it.
-6. A route runs without a break from the carrier to one of their stops. Each guide on it is still on the line, though perhaps busy, and has marked their lanes of it. That it's the best route is only tested.
-7. No carrier is without a guide while a free guide knows the lane that they're on, or at a landmark their next one. A carrier who has no guide, or is on a lane, has a route if any open lanes lead to a stop. On a lane, that's from the end that they're heading for.
-8. The route of a carrier who stands at a landmark with no guide names no guide who's on a call.
-9. A carrier on a blocked lane has a route, if any open lanes lead to a stop from the end that they left. They're turned back if the only way is from that end, or if they or their guide report the lane, and never twice on one lane.
-10. A stop only leaves a carrier's list by their own `AT`, `ON` or `SKIP` that names it, or when they cancel or their call ends. An `AT` or an `ON` that's accepted at a stop crosses it off. On a round it gets one `STOP`, with the number left, and no other line gets one. `ARRIVED` is sent just when an `AT` or an `ON` leaves no stop. An `ON` then sets the carrier off if their next lane has a guide. If it has none, it does so just when the stretch lies within the one that they last set off along, and their route until then had no guide for any of it. `AT` never sets them off.
-11. A `SAY` or a `TELL` adds nothing to what anyone else is sent, unless they're the speaker's first partner on this call, or one whom an accepted `TELL` of the speaker's has named. A `TELL` reaches nobody of another name. Just when either is refused is only tested.
+1. A guide is only asked about a lane that they named in a `KNOW` on this call.
+2. A carrier only sets off without a guide by their own `ALONE` or `ON`, and only after a `NO-GUIDE` that named every lane of the stretch.
+3. No guide is on a call with two carriers, and `SAY` and `TELL` reach no third caller.
+4. A `HANDOVER` is at the landmark that the carrier has reached, and both guides have marked a lane that ends there.
+5. A blocked lane stays blocked until it's reported clear. Meanwhile it's on no route ahead of a carrier, and nobody sets off along it.
+6. A route runs without a break from the carrier to one of their stops. Each guide on it is on the line, and has marked their lanes of it.
+7. No carrier is without a guide while a free one knows the lane that they're on, or at a landmark their next one. A carrier with no guide has a route, if open lanes lead on to a stop.
+8. A carrier who waits at a landmark has no guide on their route who's talking to someone else.
+9. A carrier on a blocked lane has a route, if open lanes lead to a stop from the end that they left. They're turned back if that's the only way, or if they or their guide report the lane, and never twice on one lane.
+10. While a walk lasts, a stop only leaves it by the carrier's own `AT`, `ON` or `SKIP` that names it. `STOP` is sent once for each that's crossed off a round, and `ARRIVED` just when none is left.
+11. Words reach only the speaker's first partner, or one whom they've named in a `TELL`.
 
-Of rule 13, it's proved that each lane that a carrier walks to its end crosses off a stop or brings them nearer to one. That is, a held route is a lane shorter, and otherwise a visit is counted, and a landmark's third holds the route. Setting off undoes none of that, and nor does another carrier's hang-up, or anyone else's line but a `KNOW`, a `BLOCKED`, a `CLEAR` or a guide's `BYE`. That these steps add up to arriving is only tested, and so is what frees a route.
+It's also proved that a carrier who has no walk can begin one between any two landmarks on the map, that a carrier can set off as `NEXT` or `NO-GUIDE` says, and that a refused command changes no mark, lane or walk. `stet prove --list-claims` lists all the claims.
 
-It's also proved that:
-- A carrier who has no walk can begin one from any landmark on the map: a `WALK` to another, or a `ROUND` of up to 100 others. `GO` or `ALONE` along the next lane is accepted, as the prompt allows.
-- On a round, any stop but the only one can be skipped. While there's room, any landmark can be added but the one where the carrier stands.
-- `ROUND` and `ADD` put just the stops that they name on the list, once each, after those that were there, and never make it longer than 100.
-- A refused command changes no mark, lane or walk.
-- A command or a hang-up takes no more than about eight searches for a route for each walk.
-
-### Where the proofs stop
-- They say what `AT` and `ON` do once they're accepted. That they're accepted at either end of the lane, and nowhere else, is only tested.
-- They begin with a command that has been read, and end with a notice that's queued for a caller. Reading a line, noticing that a connection has dropped, wording a notice and sending it are only tested.
-- So in rule 2, the warning is sent ahead of the `OK` for `ALONE` or `ON`, but the carrier may not have read it yet. A caller who is being cut off for falling behind is sent neither.
-- `NO-GUIDE`, `STOP` and `ARRIVED` are proved to be right, and to be sent when they're due. `ASK` and `HANDOVER` are proved to be true if they're sent, and `NEXT`, `WALKING`, `WALKING-ALONE` and `TURN-BACK` to name the right lane. The rest is only tested, such as that a carrier who's turned back hears `TURN-BACK`, and all that `ROUTE`, `NEXT-STOP`, `NO-WAY` and `LEFT` say.
-- What one command does, such as `BLOCKED` or `ADD`, is mostly proved of its method in src/relay.stet. That the command calls the right method is only tested. Rule 2, that only `KNOW` adds a mark, and rule 10 for a round don't depend on that.
-- They cover commands that finish. Indexes and sums are checked at run time, and the planner panics if its search misses a way that exists. A panic ends that call and undoes the command. A hang-up that's undone is tried again before anyone's next line, so a panic in one would end other calls.
+The proofs begin with a command that has been read, and end with a notice that's waiting to be sent. So in rule 2, the carrier may not yet have read the warning, and a caller who's being cut off is sent nothing more. The proofs don't rule out a bug that makes a command panic. That ends the caller's call and undoes the command, and a panic in a hang-up would end other calls too, since the hang-up is tried again before anyone's next line.
 
 ## What's only tested
-- **That a route is the best one (rule 6).** The planner is compared with a search of every path on small maps, which also checks that a tie goes to the stop named first. On random days, each route that's announced or kept at a landmark, or after an `ADD` or a `SKIP`, is compared with a slow model, and so is a waiting carrier's after every line. For a held route, that's the best guides for them. NOTES.md gives the cases in which a route can fall short, when one line replans several carriers.
-- **That a carrier arrives (rule 13),** on random maps where two rivals keep taking the guides whom they need next.
-- **What callers hear.** The random days, with rounds and without, check all the rules but 12 and 13 from that alone. They also check that every change of route or guide is announced, that a waiting carrier is sent no needless route, that nobody is turned back without cause, that a blocked lane is announced once, to the carrier and to the guide of one who's on it, that a freed guide goes to whoever waited first, that `STOP` comes straight after its `OK`, that `LEFT` has the stops in the order named, that words arrive, and that what's said makes no difference to anything else that's heard.
-- **That `ON` says what `AT` does.** On random days, each `ON` is compared with an `AT` and then a `GO` or an `ALONE`, in its refusal, in what it changes and in what everyone hears. That also checks that a warning counts for as long as NOTES.md says.
-- **That nobody else's hang-up ends a call (rule 12),** however long it takes, and however many come at once. The gate leaves out slow/pause.stet, which holds the built relay still for over a minute.
-- Reading commands, timeouts, that a waiting carrier isn't cut off for silence, callers who act or hang up at the same time, and that no line finds a caller whose connection has ended.
-- That the map survives a restart, a power failure and a full disk, and that the built relay works at its limits.
+- **A route is the best one (rule 6).** Routes are compared with a slow search, on small maps and through random days of calls. NOTES.md lists the cases in which one may fall short.
+- **Nobody else's hang-up ends a call (rule 12),** however long it takes, and however many come at once.
+- **A carrier who follows every prompt arrives (rule 13).** It's proved that each lane that they walk to its far end crosses off a stop, shortens a held route or counts toward holding one. That this adds up to arriving is only tested, and so is what frees a route.
+- **Callers hear all that they should.** That covers each change of route or guide, each blocked lane and `TURN-BACK`, and the wording of every notice. The random days check rules 1 to 11 from nothing but what callers say and hear, and that `ON` says what `AT` would.
+- **Each line is read rightly, and does the right thing.** Much of the proof is about the code behind a command, and that the command runs that code is only tested. So is just when `AT`, `ON`, `SAY` and `TELL` are refused.
+- **The relay works as a server.** That covers the limits and cutoffs, callers who act at the same time, and the map's surviving a restart, a power failure and a full disk.
+
+To run the proofs and the tests:
+
+    stet prove --thorough
+    stet test --thorough --scripts
+
+That leaves out slow/pause.stet, which holds the built relay still for over a minute, and checks that nobody is cut off for it. Run it from an empty folder:
+
+    stet build
+    mkdir -p tmp/pause && cd tmp/pause
+    PROGRAM=../main PORT=7001 stet run ../../slow/pause.stet

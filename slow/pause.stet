@@ -1,6 +1,6 @@
 // On a slow machine, one hang-up may outlast the minute that a caller has to go on with a line.
 // This holds the built relay still for that long, and checks that whoever did their part meanwhile
-// stays on. It's run like the scripts in test/, from an empty folder and with PROGRAM and PORT set.
+// stays on. README.md gives the command that runs it.
 import tasks
 import ../test/calls { dial }
 

@@ -7,15 +7,56 @@ import server/scenarios {
 }
 import ./scenes/steps { carrier, guide, heard_by, long_path, refusal, send }
 
+const greeting = "HELLO this is the neighbors' relay. Say GUIDE name or CARRIER name"
+
 pub fn with_server(scenario: fn()) {
   scenarios.run(main, settings: ["--listen", "127.0.0.1:8090"], scenario)
+}
+
+test "the example in README.md runs as shown" with scenarios {
+  with_server(() => {
+    for name in ["ana", "bo", "pat"] { expect heard_by(name) == [greeting] }
+
+    guide("ana", ["well bakery chapel"])
+    guide("bo", ["chapel mill"])
+    carrier("pat")
+    expect send("pat", "WALK well mill") == [
+      "OK",
+      "ROUTE 2",
+      "LEG ana well bakery chapel",
+      "LEG bo chapel mill",
+      "TALKING ana",
+      "NEXT well bakery",
+    ]
+    expect send("pat", "SAY Which way?") == ["OK"]
+    expect send("pat", "GO bakery") == ["OK", "WALKING well bakery"]
+    expect send("pat", "ON bakery") == ["OK", "WALKING bakery chapel"]
+    expect send("pat", "AT chapel")
+      == ["OK", "HANDOVER chapel ana bo", "ENDED ana", "TALKING bo", "NEXT chapel mill"]
+    expect heard_by("ana") == [
+      "TALKING pat",
+      "ASK well bakery",
+      "SAID pat Which way?",
+      "ASK bakery chapel",
+      "HANDOVER chapel ana bo",
+      "ENDED pat",
+    ]
+
+    close("bo")
+    expect heard_by("pat")
+      == ["HUNG-UP bo", "ENDED bo", "ROUTE 1", "GAP chapel mill", "NO-GUIDE chapel mill"]
+    expect send("pat", "GO mill")
+      == ["ERR no_guide: that lane has no guide. Wait for one, or set off with ALONE"]
+    expect send("pat", "ALONE mill") == ["OK", "WALKING-ALONE chapel mill"]
+    expect send("pat", "AT mill") == ["OK", "ARRIVED mill"]
+  })
 }
 
 // ## Calls
 
 test "a caller is greeted, and cut off if the first line isn't an introduction" with scenarios {
   with_server(() => {
-    expect heard_by("ana") == ["HELLO this is the neighbors' relay. Say GUIDE name or CARRIER name"]
+    expect heard_by("ana") == [greeting]
     reply = write_bytes("ana", "EHLO there\nGUIDE ana\n", 1s)
     expect reply.bytes() == "ERR say_who: begin with GUIDE name or CARRIER name\n"
     expect reply.is_closed()
