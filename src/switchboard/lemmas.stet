@@ -53,6 +53,4 @@ proof fn names_each_lane(stretch: [Name], lanes: [LaneId], walk: Walk, atlas: At
     and walk.has_stretch_ahead(lanes)
     and walk.joins_up(atlas)
   claim every lane in lanes { is_along(stretch, atlas, lane) }
-
-  prove every i in 1..stretch.size { atlas.runs_between(lanes[i - 1], stretch[i - 1], stretch[i]) }
 }
